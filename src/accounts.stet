@@ -2,18 +2,30 @@
 import error
 import json { Json }
 import sql { Row }
-import server/db { Tx }
+import server/auth
+import server/db { Page, Tx }
 import server/http { Created, Staff }
 import server/row
 import server/row_ids { Id }
 import server/verbs { Verbs }
 import ./access { Accounts, Role }
-import ./fields { ClassYear, Name }
+import ./fields { ClassYear, Name, Paging }
 
-pub fn add_routes(edit router: http.Router<Text>) { router.change("POST /accounts", add_account) }
+pub fn add_routes(edit router: http.Router<Text>) {
+  router.read("GET /accounts", list_accounts)
+  router.change("POST /accounts", add_account)
+
+  // A token is never stored, so a retry can't be sent the same one. It gets a new one.
+  router.change("POST /accounts/:id/token", replace_token, key: :ignored)
+  router.change("DELETE /accounts/:id/token", revoke_token)
+}
 
 data NewAccount is Json { name: Name, role: Role, class_year: ClassYear? }
 data Account is Json, Row { id: Id<Accounts>, name: Text, role: Role, class_year: ClassYear? }
+
+fn list_accounts(staff: Staff<Text>, paging: Paging) -> Page<Account> {
+  db.page<Account>(access.accounts(staff), "id", paging.page())
+}
 
 fn add_account(staff: Staff<Text>, edit tx: Tx, new: NewAccount) -> Created<Account> {
   error.check(
@@ -25,4 +37,15 @@ fn add_account(staff: Staff<Text>, edit tx: Tx, new: NewAccount) -> Created<Acco
     insert into {access.accounts(staff)} (name, role, class_year)
     values ({new.name}, {new.role}, {new.class_year}) returning *
     """)))
+}
+
+// The account's last token stops working.
+fn replace_token(staff: Staff<Text>, edit tx: Tx, id: Int) -> http.Response {
+  token = auth.new_token()
+  tx.must_change("update {access.accounts(staff)} set token_hash = {token.hash} where id = {id}")
+  http.json_with_token(201, "token", token)
+}
+
+fn revoke_token(staff: Staff<Text>, edit tx: Tx, id: Int) {
+  tx.must_change("update {access.accounts(staff)} set token_hash = null where id = {id}")
 }

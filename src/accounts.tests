@@ -1,5 +1,5 @@
 import server/scenarios { anonymous }
-import ./scenes { admin, with_server, with_token }
+import ./scenes { add_volunteer, admin, with_server, with_token }
 
 with scenarios
 
@@ -24,5 +24,31 @@ test "a volunteer has a class, and staff have none" {
     ] {
       expect admin().post("/accounts", body).status() == 400
     }
+  })
+}
+
+test "only staff manage accounts" {
+  with_server(() => {
+    ann = add_volunteer("Ann")
+    expect ann.get("/accounts").status() == 403
+    expect ann.post("/accounts", `{"name":"Ann","role":"staff"}`).status() == 403
+    expect ann.post("/accounts/1/token", "").status() == 403
+    expect ann.delete("/accounts/1/token").status() == 403
+    expect admin().get("/accounts").text_at("items.1.name") == "Ann"
+  })
+}
+
+test "a token works until it's replaced or revoked" {
+  with_server(() => {
+    id = admin().post("/accounts", `{"name":"Sam","role":"staff"}`).int_at("id")
+    first = with_token("first", admin().post("/accounts/{id}/token", "").text_at("token"))
+    expect first.get("/accounts").status() == 200
+
+    second = with_token("second", admin().post("/accounts/{id}/token", "").text_at("token"))
+    expect first.get("/accounts").status() == 401 and second.get("/accounts").status() == 200
+
+    expect admin().delete("/accounts/{id}/token").status() == 204
+    expect second.get("/accounts").status() == 401
+    expect admin().post("/accounts/99/token", "").status() == 404
   })
 }

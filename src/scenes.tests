@@ -1,5 +1,6 @@
 // Helpers for the tests that run the real server beside an empty database, on a simulated network
 // and clock.
+import json
 import server/db { Schema }
 import server/scenarios { TestClient, as_user }
 import server/test_db
@@ -17,3 +18,9 @@ pub fn with_token(name: Str, token: Str) -> TestClient {
 }
 
 pub fn admin() -> TestClient { with_token("admin", admin_token) }
+
+pub fn add_volunteer(name: Str, class_year: Int = 1990) -> TestClient {
+  body = json.object().put("name", name).put("role", "volunteer").put("class_year", class_year)
+  id = admin().post("/accounts", body.finish()).int_at("id")
+  with_token(name, admin().post("/accounts/{id}/token", "").text_at("token"))
+}
