@@ -5,9 +5,13 @@ import json { Json }
 import keys
 import sql { Row }
 import server/auth
+import server/db { Tx }
 import server/http { MaybeStaff, SignedIn, Staff }
+import server/row
 import server/row_ids { Id }
 import server/tables
+import server/verbs
+import ./fields { ClassYear }
 
 // ## Callers
 
@@ -37,6 +41,26 @@ pub fn sign_in(request: http.SignInRequest, admin_token: keys.Key) -> auth.SignI
   })
 }
 
+// Anyone who has signed in. Only a volunteer has a class, which a constraint makes sure of.
+pub check User { pub readonly id: Int, class_year: ClassYear? }
+
+data Identity is Row { id: Int, class_year: ClassYear? }
+
+fn identify(edit tx: Tx, caller: SignedIn<Text>) -> Identity {
+  id = caller.id.to_int() else panic("sign_in only returns the ids of accounts")
+  row.required(tx.find<Identity>(Accounts.rows(), id))
+}
+
+pub User is verbs.Caller<Text> {
+  checks = []
+  fn admit(take by: SignedIn<Text>, _given: (), edit tx: Tx) -> User {
+    identity = identify(edit tx, by)
+    User { id: identity.id, class_year: identity.class_year }
+  }
+}
+
+pub fn User.is_staff(self) -> Bool { @class_year is none }
+
 // ## Tables
 
 pub type Accounts {}
@@ -52,3 +76,22 @@ pub Accounts is row_ids.Table {
 }
 
 pub fn accounts(_: Staff<Text>) -> sql.Writable<Accounts, sql.Everyone> { Accounts.rows() }
+
+pub type Alumni {}
+Alumni is tables.Shared { name = "alumnus" }
+
+pub Alumni is row_ids.Table {
+  Key = Int
+  fn column() -> row_ids.Column { Alumni.whole().ids_in("id") }
+}
+
+// Staff see everyone, and a volunteer only their own class.
+pub fn User.alumni(self) -> sql.Rows<Alumni> {
+  if @class_year is some(year) {
+    return Alumni.rows().where("class_year = {year}").read_only()
+  }
+
+  Alumni.rows().read_only()
+}
+
+pub fn alumni_for_staff(_: Staff<Text>) -> sql.Writable<Alumni, sql.Everyone> { Alumni.rows() }

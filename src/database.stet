@@ -27,5 +27,21 @@ pub Migrations is db.Schema {
         insert into account (name, role) values ('admin', 'staff')
         """,
     ),
+    db.step(
+      "create_alumnus",
+      """
+        create table alumnus (
+          id bigserial primary key,
+          name text not null,
+          class_year integer not null,
+          allows_call boolean not null,
+          allows_email boolean not null,
+          allows_letter boolean not null,
+          phone text,
+          email text,
+          postal text);
+        create index alumnus_by_class on alumnus (class_year, id)
+        """,
+    ),
   ]
 }

@@ -2,8 +2,9 @@
 // and clock.
 import json
 import server/db { Schema }
-import server/scenarios { TestClient, as_user }
+import server/scenarios { Reply, TestClient, as_user }
 import server/test_db
+import ./consent { Consent }
 import ./database
 import ./main
 
@@ -23,4 +24,21 @@ pub fn add_volunteer(name: Str, class_year: Int = 1990) -> TestClient {
   body = json.object().put("name", name).put("role", "volunteer").put("class_year", class_year)
   id = admin().post("/accounts", body.finish()).int_at("id")
   with_token(name, admin().post("/accounts/{id}/token", "").text_at("token"))
+}
+
+pub const allows_all = Consent { call: true, email: true, letter: true }
+
+pub fn new_alumnus(name: Str, class_year: Int = 1990, consent: Consent = allows_all) -> Int {
+  addresses = json.object()
+    .put("phone", "{name}'s phone")
+    .put("email", "{name}'s email")
+    .put("postal", "{name}'s street")
+
+  body = json.object().put("name", name).put("class_year", class_year).put("consent", consent)
+  admin().post("/alumni", body.object("addresses", addresses).finish()).int_at("id")
+}
+
+// Returns the ids on a page of a list.
+pub fn ids_in(page: Reply) -> List<Int> {
+  List.filled_by(page.int_at("items.size"), i => page.int_at("items.{i}.id"))
 }

@@ -1,0 +1,84 @@
+// The routes for alumni records.
+import error
+import json { Json }
+import sql { Row }
+import server/db { Page, Tx }
+import server/http { Created, Staff }
+import server/row
+import server/row_ids { Id }
+import server/verbs { Verbs }
+import ./access { Alumni, User }
+import ./consent { Consent }
+import ./fields { ClassYear, Name, Paging }
+
+pub fn add_routes(edit router: http.Router<Text>) {
+  router.query("GET /alumni", list_alumni)
+  router.query("GET /alumni/:id", show_alumnus)
+  router.change("POST /alumni", add_alumnus)
+}
+
+type Address = Text
+  where not it.is_blank() and it.char_count() <= 500, "must have 1 to 500 characters"
+
+data Addresses is Json, Row { phone: Address?, email: Address?, postal: Address? }
+
+data Stored is Row {
+  id: Id<Alumni>,
+  name: Name,
+  class_year: ClassYear,
+  consent: Consent,
+  addresses: Addresses,
+}
+
+// A record as a caller sees it.
+pub data Alumnus is Json {
+  id: Id<Alumni>,
+  name: Text,
+  class_year: ClassYear,
+  consent: Consent,
+  addresses: Addresses?,  // Only staff are shown these.
+}
+
+Alumnus is row_ids.Searchable { skip addresses }
+
+fn Stored.view(self, shows_addresses: Bool) -> Alumnus {
+  addresses = if shows_addresses { some(@addresses) } else { none }
+  Alumnus { id: @id, name: @name, class_year: @class_year, consent: @consent, addresses }
+}
+
+data Filter is http.Query { class_year: ClassYear?, name: Name? }
+
+fn list_alumni(user: User, edit tx: Tx, filter: Filter, paging: Paging) -> Page<Alumnus> {
+  var rows = user.alumni()
+  if filter.class_year is some(year) { rows = rows.where("class_year = {year}") }
+  if filter.name is some(part) {
+    rows = rows.where("name ilike '%' || {db.escape_like(part)} || '%'")
+  }
+
+  page = tx.page<Stored>(rows, "id", paging.page())
+  Page { items: page.items.map(stored => stored.view(user.is_staff())), next: page.next }
+}
+
+fn show_alumnus(user: User, edit tx: Tx, id: Int) -> Alumnus {
+  error.found(tx.find<Stored>(user.alumni(), id)).view(user.is_staff())
+}
+
+data NewAlumnus is Json {
+  name: Name,
+  class_year: ClassYear,
+  consent: Consent,
+  addresses: Addresses = Addresses { phone: none, email: none, postal: none },
+}
+
+fn add_alumnus(staff: Staff<Text>, edit tx: Tx, new: NewAlumnus) -> Created<Alumnus> {
+  added = row.required(tx.execute_one<Stored>("""
+    insert into {access.alumni_for_staff(staff)}
+      (name, class_year, allows_call, allows_email, allows_letter, phone, email, postal)
+    values ({new.name}, {new.class_year},
+      {new.consent.call}, {new.consent.email}, {new.consent.letter},
+      {new.addresses.phone}, {new.addresses.email}, {new.addresses.postal})
+    returning *
+    """))
+
+  Created(added.view(shows_addresses: true))
+}

@@ -1,0 +1,39 @@
+import server/scenarios
+import ./scenes { new_alumnus, add_volunteer, admin, ids_in, with_server }
+
+with scenarios
+
+test "staff see a record's addresses, and a classmate doesn't" {
+  with_server(() => {
+    id = new_alumnus("Pat")
+    seen = add_volunteer("Ann").get("/alumni/{id}")
+    expect seen.text_at("name") == "Pat" and not seen.contains("addresses")
+    expect seen.json_at("consent") == `{"call":true,"email":true,"letter":true}`
+    expect admin().get("/alumni/{id}").text_at("addresses.phone") == "Pat's phone"
+  })
+}
+
+test "a volunteer finds only their own class" {
+  with_server(() => {
+    (pat, lee) = (new_alumnus("Pat"), new_alumnus("Lee", class_year: 1991))
+    ann = add_volunteer("Ann")
+    expect ids_in(ann.get("/alumni")) == [pat]
+    expect ids_in(ann.get("/alumni?class_year=1991")).is_empty()
+    expect ann.get("/alumni/{lee}").status() == 404
+    expect ids_in(admin().get("/alumni")) == [pat, lee]
+    expect ids_in(admin().get("/alumni?class_year=1991")) == [lee]
+    expect ids_in(admin().get("/alumni?name=pA")) == [pat]
+    expect ids_in(admin().get("/alumni?name=%25")).is_empty()
+  })
+}
+
+test "a new record needs a choice for every channel, and comes from staff" {
+  with_server(() => {
+    partial = `{"name":"Pat","class_year":1990,"consent":{"call":true,"email":true}}`
+    expect admin().post("/alumni", partial).status() == 400
+
+    whole = partial.replace("true}", `true,"letter":false}`)
+    expect add_volunteer("Ann").post("/alumni", whole).status() == 403
+    expect admin().post("/alumni", whole).status() == 201
+  })
+}
