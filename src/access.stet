@@ -95,3 +95,21 @@ pub fn User.alumni(self) -> sql.Rows<Alumni> {
 }
 
 pub fn alumni_for_staff(_: Staff<Text>) -> sql.Writable<Alumni, sql.Everyone> { Alumni.rows() }
+
+pub type Campaigns {}
+
+Campaigns is tables.Shared {
+  name = "campaign"
+  fixed = ["channels"]
+}
+
+pub Campaigns is row_ids.Table {
+  Key = Int
+  fn column() -> row_ids.Column { Campaigns.whole().ids_in("id") }
+}
+
+pub fn campaigns() -> sql.Rows<Campaigns> { Campaigns.rows().read_only() }
+
+pub fn campaigns_for_staff(_: Staff<Text>) -> sql.Writable<Campaigns, sql.Everyone> {
+  Campaigns.rows()
+}

@@ -43,5 +43,15 @@ pub Migrations is db.Schema {
         create index alumnus_by_class on alumnus (class_year, id)
         """,
     ),
+    db.step(
+      "create_campaign",
+      """
+        create table campaign (
+          id bigserial primary key,
+          name text not null,
+          channels text[] not null,
+          is_open boolean not null default true)
+        """,
+    ),
   ]
 }

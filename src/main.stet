@@ -11,11 +11,13 @@ import server/http
 import ./access { Role }
 import ./accounts
 import ./alumni
+import ./campaigns
 import ./database
 
 fn add_routes(edit router: http.Router<Text>) {
   accounts.add_routes(edit router)
   alumni.add_routes(edit router)
+  campaigns.add_routes(edit router)
   router.health("/healthz", () => true)
 }
 

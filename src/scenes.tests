@@ -4,7 +4,7 @@ import json
 import server/db { Schema }
 import server/scenarios { Reply, TestClient, as_user }
 import server/test_db
-import ./consent { Consent }
+import ./consent { Channel, Consent }
 import ./database
 import ./main
 
@@ -36,6 +36,11 @@ pub fn new_alumnus(name: Str, class_year: Int = 1990, consent: Consent = allows_
 
   body = json.object().put("name", name).put("class_year", class_year).put("consent", consent)
   admin().post("/alumni", body.object("addresses", addresses).finish()).int_at("id")
+}
+
+pub fn new_campaign(name: Str, channels: [Channel] = [:call, :email, :letter]) -> Int {
+  body = json.object().put("name", name).put("channels", channels).finish()
+  admin().post("/campaigns", body).int_at("id")
 }
 
 // Returns the ids on a page of a list.

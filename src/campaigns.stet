@@ -1,0 +1,43 @@
+// The routes for campaigns.
+import error
+import json { Json }
+import sql { Row }
+import server/db { Page, Tx }
+import server/http { Created, SignedIn, Staff }
+import server/row
+import server/row_ids { Id }
+import server/verbs { Verbs }
+import ./access { Campaigns }
+import ./consent { Channel }
+import ./fields { Name, Paging }
+
+pub fn add_routes(edit router: http.Router<Text>) {
+  router.read("GET /campaigns", list_campaigns)
+  router.change("POST /campaigns", add_campaign)
+  router.change("POST /campaigns/:id/close", close_campaign)
+}
+
+type Channels = Set<Channel> where it.size > 0, "must name at least one channel"
+
+pub data Campaign is Json, Row { id: Id<Campaigns>, name: Text, channels: Channels, is_open: Bool }
+
+fn list_campaigns(_: SignedIn<Text>, paging: Paging) -> Page<Campaign> {
+  db.page<Campaign>(access.campaigns(), "id", paging.page())
+}
+
+data NewCampaign is Json { name: Name, channels: Channels }
+
+fn add_campaign(staff: Staff<Text>, edit tx: Tx, new: NewCampaign) -> Created<Campaign> {
+  Created(row.required(tx.execute_one<Campaign>("""
+    insert into {access.campaigns_for_staff(staff)} (name, channels)
+    values ({new.name}, {new.channels}::text[]) returning *
+    """)))
+}
+
+fn close_campaign(staff: Staff<Text>, edit tx: Tx, id: Int) -> Campaign {
+  error.found(
+    tx.execute_one<Campaign>(
+      "update {access.campaigns_for_staff(staff)} set is_open = false where id = {id} returning *"
+    )
+  )
+}
