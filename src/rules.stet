@@ -1,0 +1,87 @@
+// Decides who may be reserved. These are pure functions of what's known about one person, and every
+// route goes by them.
+import json { Json }
+import sql { Row }
+import ./consent { Channel, Consent }
+import ./fields { ClassYear }
+
+pub type ContactCount = Int where 0 <= it <= 1000
+pub type Days = Int where 1 <= it <= 3650
+
+// A person may be contacted at most `max_contacts` times in any `period_days` days.
+pub data Cap is Json, Row { max_contacts: ContactCount, period_days: Days }
+
+// Contacts that were made after this count against the cap.
+pub fn Cap.period_start(self, now: Moment) -> Moment { now - 24h * @period_days }
+
+// A reservation that hasn't been used, released or cancelled. It may have expired.
+pub data Hold is Row { id: Int, channel: Channel, class_year: ClassYear, expires_at: Moment }
+
+// One person's contacts and reservations, from every campaign. The oldest reservation is first.
+pub data Person {
+  id: Int,
+  class_year: ClassYear,
+  consent: Consent,
+  contacted_at: List<Moment>,
+  holds: List<Hold>,
+}
+
+// What a campaign permits.
+pub data Terms is Row { channels: Set<Channel>, is_open: Bool }
+
+// What a volunteer from `class_year` asks for.
+pub data Request { terms: Terms, channel: Channel, class_year: ClassYear }
+
+pub type Refusal =
+  | other_class
+  | campaign_closed
+  | channel_not_in_campaign
+  | no_consent
+  | cap_reached
+
+// These two are the cap in the spec's words, for the claims. Keep them apart from the code.
+spec fn contacts_in_period(person: Person, cap: Cap, now: Moment) -> Int {
+  person.contacted_at.count(at => now.micros() - at.micros() < cap.period_days * 86_400_000_000)
+}
+
+spec fn open_reservations(person: Person, now: Moment) -> Int {
+  person.holds.count(hold => now < hold.expires_at)
+}
+
+fn Person.recent_contacts(self, cap: Cap, now: Moment) -> Size {
+  claim result == contacts_in_period(self, cap, now)
+
+  period = 24h * cap.period_days
+  @contacted_at.count(at => now - at < period)
+}
+
+// Returns how many more reservations the cap has room for.
+pub fn Person.room(self, cap: Cap, now: Moment) -> Int {
+  claim result
+    == max(cap.max_contacts - contacts_in_period(self, cap, now) - open_reservations(self, now), 0)
+
+  open = @holds.count(hold => now < hold.expires_at)
+  max(cap.max_contacts - @recent_contacts(cap, now) - open, 0)
+}
+
+// Returns why the request can't be granted, or none if it can.
+pub fn Person.refusal(self, request: Request, cap: Cap, now: Moment) -> Refusal? {
+  claim (result is none)
+    == (request.class_year == @class_year
+      and request.terms.is_open
+      and request.terms.channels.has(request.channel)
+      and @consent.allows(request.channel)
+      and contacts_in_period(self, cap, now) + open_reservations(self, now) < cap.max_contacts)
+
+  // Someone who said no is never reserved for that kind of contact.
+  claim if request.channel is :call and not @consent.call { result is not none }
+  claim if request.channel is :email and not @consent.email { result is not none }
+  claim if request.channel is :letter and not @consent.letter { result is not none }
+
+  if request.class_year != @class_year { return :other_class }
+  if not request.terms.is_open { return :campaign_closed }
+  if not request.terms.channels.has(request.channel) { return :channel_not_in_campaign }
+  if not @consent.allows(request.channel) { return :no_consent }
+  if @room(cap, now) == 0 { return :cap_reached }
+  none
+}

@@ -1,0 +1,46 @@
+const noon = Moment.from_seconds(1_800_014_400)
+const two_a_week = Cap { max_contacts: 2, period_days: 7 }
+
+fn pat(contacted_at: List<Moment> = [], holds: List<Hold> = []) -> Person {
+  consent = Consent { call: true, email: false, letter: true }
+  Person { id: 1, class_year: 1990, consent, contacted_at, holds }
+}
+
+fn hold(id: Int, channel: Channel = :call, expires_at: Moment = noon + 1h) -> Hold {
+  Hold { id, channel, class_year: 1990, expires_at }
+}
+
+fn asking(channel: Channel) -> Request {
+  Request {
+    terms: Terms { channels: Set.of([:call, :email]), is_open: true },
+    channel,
+    class_year: 1990,
+  }
+}
+
+test "each refusal names its reason" {
+  call = asking(:call)
+  closed = Request { ..copy call, terms: Terms { ..copy call.terms, is_open: false } }
+  expect pat().refusal(call, two_a_week, noon) is none
+  expect pat().refusal(Request { ..copy call, class_year: 1991 }, two_a_week, noon) == :other_class
+  expect pat().refusal(closed, two_a_week, noon) == :campaign_closed
+  expect pat().refusal(asking(:letter), two_a_week, noon) == :channel_not_in_campaign
+  expect pat().refusal(asking(:email), two_a_week, noon) == :no_consent
+  expect pat([noon], [hold(1)]).refusal(call, two_a_week, noon) == :cap_reached
+  expect pat().refusal(call, Cap { max_contacts: 0, period_days: 1 }, noon) == :cap_reached
+}
+
+test "a contact stops counting exactly a period later" {
+  expect pat([noon - 168h + 1us]).room(two_a_week, noon) == 1
+  expect pat([noon - 168h]).room(two_a_week, noon) == 2
+}
+
+test "contacts count in any order, even if they tie or the clock has gone back" {
+  expect pat([noon, noon - 1000h, noon]).room(two_a_week, noon) == 0
+  expect pat([noon + 100_000h]).room(two_a_week, noon) == 1
+}
+
+test "a reservation stops counting as it expires" {
+  expect pat(holds: [hold(1, expires_at: noon + 1us)]).room(two_a_week, noon) == 1
+  expect pat(holds: [hold(1, expires_at: noon)]).room(two_a_week, noon) == 2
+}
