@@ -113,3 +113,11 @@ pub fn campaigns() -> sql.Rows<Campaigns> { Campaigns.rows().read_only() }
 pub fn campaigns_for_staff(_: Staff<Text>) -> sql.Writable<Campaigns, sql.Everyone> {
   Campaigns.rows()
 }
+
+// This table always has one row.
+pub type CapRow {}
+CapRow is tables.Shared { name = "cap" }
+
+pub fn cap() -> sql.Rows<CapRow> { CapRow.rows().read_only() }
+
+pub fn cap_for_staff(_: Staff<Text>) -> sql.Writable<CapRow, sql.Everyone> { CapRow.rows() }

@@ -53,5 +53,15 @@ pub Migrations is db.Schema {
           is_open boolean not null default true)
         """,
     ),
+    db.step(
+      "create_cap",
+      """
+        create table cap (
+          id integer primary key check (id = 1),
+          max_contacts integer not null check (max_contacts between 0 and 1000),
+          period_days integer not null check (period_days between 1 and 3650));
+        insert into cap values (1, 2, 30)
+        """,
+    ),
   ]
 }

@@ -12,12 +12,14 @@ import ./access { Role }
 import ./accounts
 import ./alumni
 import ./campaigns
+import ./cap
 import ./database
 
 fn add_routes(edit router: http.Router<Text>) {
   accounts.add_routes(edit router)
   alumni.add_routes(edit router)
   campaigns.add_routes(edit router)
+  cap.add_routes(edit router)
   router.health("/healthz", () => true)
 }
 

@@ -43,6 +43,11 @@ pub fn new_campaign(name: Str, channels: [Channel] = [:call, :email, :letter]) -
   admin().post("/campaigns", body).int_at("id")
 }
 
+pub fn change_cap(max_contacts: Int, days: Int = 30) {
+  body = json.object().put("max_contacts", max_contacts).put("period_days", days).finish()
+  expect admin().put("/cap", body).status() == 200
+}
+
 // Returns the ids on a page of a list.
 pub fn ids_in(page: Reply) -> List<Int> {
   List.filled_by(page.int_at("items.size"), i => page.int_at("items.{i}.id"))

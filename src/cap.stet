@@ -1,0 +1,23 @@
+// The routes for the contact cap, which all campaigns share.
+import server/db { Tx }
+import server/http { SignedIn, Staff }
+import server/row
+import server/verbs { Verbs }
+import ./access
+import ./rules { Cap }
+
+pub fn add_routes(edit router: http.Router<Text>) {
+  router.read("GET /cap", show_cap)
+  router.change("PUT /cap", set_cap)
+}
+
+fn show_cap(_: SignedIn<Text>) -> Cap { row.required(db.one<Cap>("select * from {access.cap()}")) }
+
+fn set_cap(staff: Staff<Text>, edit tx: Tx, cap: Cap) -> Cap {
+  tx.must_change("""
+    update {access.cap_for_staff(staff)}
+    set max_contacts = {cap.max_contacts}, period_days = {cap.period_days}
+    """)
+
+  cap
+}
