@@ -1,6 +1,7 @@
 // Who is calling, and which rows they may reach. A statement takes each table from one of these
 // functions, so a handler can't forget the rule.
 
+import error
 import json { Json }
 import keys
 import sql { Row }
@@ -60,6 +61,17 @@ pub User is verbs.Caller<Text> {
 }
 
 pub fn User.is_staff(self) -> Bool { @class_year is none }
+
+pub check Volunteer { pub readonly user: User, pub readonly class_year: ClassYear }
+
+pub Volunteer is verbs.Caller<Text> {
+  checks = ["volunteer"]
+  fn admit(take by: SignedIn<Text>, _given: (), edit tx: Tx) -> Volunteer {
+    identity = identify(edit tx, by)
+    class_year = identity.class_year else fail error.forbidden("only a volunteer may do that")
+    Volunteer { user: User { id: identity.id, class_year }, class_year }
+  }
+}
 
 // ## Tables
 
@@ -121,3 +133,21 @@ CapRow is tables.Shared { name = "cap" }
 pub fn cap() -> sql.Rows<CapRow> { CapRow.rows().read_only() }
 
 pub fn cap_for_staff(_: Staff<Text>) -> sql.Writable<CapRow, sql.Everyone> { CapRow.rows() }
+
+pub type Reservations {}
+
+Reservations is tables.Shared {
+  name = "reservation"
+  fixed = ["campaign_id", "volunteer_id", "class_year", "channel", "created_at", "expires_at"]
+}
+
+// Staff reach every reservation, and a volunteer only their own.
+pub fn User.reservations(self) -> sql.Writable<Reservations, sql.Everyone> {
+  if @is_staff() { Reservations.rows() } else { Reservations.rows().where("volunteer_id = {@id}") }
+}
+
+// ## Everyone's rows
+// The rules need these, whoever is calling. package.stet lets only people.stet use them.
+
+pub fn all_alumni() -> sql.Writable<Alumni, sql.Everyone> { Alumni.rows() }
+pub fn all_reservations() -> sql.Writable<Reservations, sql.Everyone> { Reservations.rows() }

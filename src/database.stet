@@ -63,5 +63,27 @@ pub Migrations is db.Schema {
         insert into cap values (1, 2, 30)
         """,
     ),
+    db.step(
+      "create_reservation",
+      """
+        alter table account add unique (id, class_year);
+        create table reservation (
+          id bigserial primary key,
+          alumnus_id bigint not null references alumnus,
+          campaign_id bigint not null references campaign,
+          volunteer_id bigint not null,
+          class_year integer not null,
+          channel text not null check (channel in ('call', 'email', 'letter')),
+          status text not null default 'open'
+            check (status in ('open', 'used', 'released', 'expired', 'cancelled')),
+          created_at timestamptz not null,
+          expires_at timestamptz not null,
+          foreign key (volunteer_id, class_year) references account (id, class_year),
+          unique (alumnus_id, id));
+        create index reservation_open on reservation (alumnus_id) where status = 'open';
+        create index reservation_by_volunteer on reservation (volunteer_id, id);
+        create index reservation_by_campaign on reservation (campaign_id, id)
+        """,
+    ),
   ]
 }

@@ -14,12 +14,14 @@ import ./alumni
 import ./campaigns
 import ./cap
 import ./database
+import ./reservations
 
 fn add_routes(edit router: http.Router<Text>) {
   accounts.add_routes(edit router)
   alumni.add_routes(edit router)
   campaigns.add_routes(edit router)
   cap.add_routes(edit router)
+  reservations.add_routes(edit router)
   router.health("/healthz", () => true)
 }
 

@@ -48,6 +48,25 @@ pub fn change_cap(max_contacts: Int, days: Int = 30) {
   expect admin().put("/cap", body).status() == 200
 }
 
+pub fn reserve_for(
+  client: TestClient,
+  alumnus: Int,
+  campaign: Int,
+  channel: Channel = :call,
+) -> Reply {
+  body = json.object().put("alumnus_id", alumnus).put("campaign_id", campaign)
+  client.post("/reservations", body.put("channel", channel).finish())
+}
+
+pub fn status_of(reservation: Int) -> Text {
+  admin().get("/reservations/{reservation}").text_at("status")
+}
+
+// Returns the reply's status, along with its code if it's a conflict, as in "409 no_consent".
+pub fn outcome(reply: Reply) -> Text {
+  if reply.status() == 409 { "409 {reply.text_at("code")}" } else { "{reply.status()}" }
+}
+
 // Returns the ids on a page of a list.
 pub fn ids_in(page: Reply) -> List<Int> {
   List.filled_by(page.int_at("items.size"), i => page.int_at("items.{i}.id"))

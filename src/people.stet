@@ -1,0 +1,80 @@
+// Applies the rules to what's stored. They have to count every volunteer's reservations, so this is
+// the only module that reaches them all.
+import error
+import sql { Row }
+import server/db { Tx }
+import server/row
+import ./access { Volunteer }
+import ./consent { Channel, Consent }
+import ./fields { ClassYear }
+import ./rules { Cap, Hold, Person, Refusal, Request, Terms }
+
+const reservation_lifetime = 72h
+
+// What every decision depends on. The time is the database's, so all copies of the server agree.
+pub data Present is Row { cap: Cap, now: Moment }
+
+pub fn present(edit tx: Tx) -> Present {
+  row.required(
+    tx.one<Present>("select max_contacts, period_days, now() as now from {access.cap()}")
+  )
+}
+
+data Head is Row { id: Int, class_year: ClassYear, consent: Consent }
+data HoldOf is Row { alumnus_id: Int, hold: Hold }
+
+// Returns the people who have these ids, in order of id.
+pub fn load(edit tx: Tx, ids: [Int]) -> List<Person> {
+  heads = tx.all<Head>("select * from {access.all_alumni()} where id = any({ids}) order by id")
+  var people = Map.of(heads, head => {
+    Head { id, class_year, consent } = head
+    (id, Person { id, class_year, consent, contacted_at: [], holds: [] })
+  })
+
+  for found in tx.all<HoldOf>("""
+    select * from {access.all_reservations()}
+    where alumnus_id = any({ids}) and status = 'open' order by id
+    """) {
+    edit person = people.get(found.alumnus_id) else panic("a foreign key keeps its alumnus")
+    person.holds.push(found.hold)
+  }
+
+  people.values()
+}
+
+fn load_one(edit tx: Tx, id: Int) -> Person { error.found(load(edit tx, [id]).pop()) }
+
+// Returns the new reservation's id, or fails with the reason that it's refused.
+pub fn reserve(
+  edit tx: Tx,
+  volunteer: Volunteer,
+  person_id: Int,
+  campaign_id: Int,
+  channel: Channel,
+) -> Int {
+  terms = error.found(tx.one<Terms>("select * from {access.campaigns()} where id = {campaign_id}"))
+  Present { cap, now } = present(edit tx)
+  person = load_one(edit tx, person_id)
+
+  request = Request { terms, channel, class_year: volunteer.class_year }
+  if person.refusal(request, cap, now) is some(refusal) { fail as_error(refusal) }
+
+  row.required(tx.execute_one<Int>("""
+    insert into {access.all_reservations()}
+      (alumnus_id, campaign_id, volunteer_id, class_year, channel, created_at, expires_at)
+    values ({person.id}, {campaign_id}, {volunteer.user.id}, {volunteer.class_year}, {channel},
+      {now}, {now + reservation_lifetime})
+    returning id
+    """))
+}
+
+fn as_error(refusal: Refusal) -> error.Error {
+  match refusal {
+    :other_class => error.not_found()  // A volunteer isn't told who exists outside their class.
+    :campaign_closed => error.conflict("the campaign is closed", code: "campaign_closed")
+    :channel_not_in_campaign =>
+      error.conflict("the campaign doesn't use that channel", code: "channel_not_in_campaign")
+    :no_consent => error.conflict("they don't allow that kind of contact", code: "no_consent")
+    :cap_reached => error.conflict("they have no room under the cap", code: "cap_reached")
+  }
+}

@@ -1,0 +1,88 @@
+import tasks
+import server/scenarios { move_clock }
+import server/test_db
+import ./consent { Consent }
+import ./scenes {
+  add_volunteer, admin, change_cap, new_alumnus, new_campaign, outcome, reserve_for, status_of,
+  with_server,
+}
+
+with scenarios
+
+test "a reservation needs consent, and an open campaign that uses the channel" {
+  with_server(() => {
+    (ann, fund) = (add_volunteer("Ann"), new_campaign("Fund", [:call, :email]))
+    pat = new_alumnus("Pat", consent: Consent { call: false, email: true, letter: true })
+    expect outcome(reserve_for(ann, pat, fund, :call)) == "409 no_consent"
+    expect outcome(reserve_for(ann, pat, fund, :letter)) == "409 channel_not_in_campaign"
+    expect outcome(reserve_for(ann, pat, fund, :email)) == "201"
+    expect outcome(reserve_for(ann, pat, 99, :email)) == "404"
+
+    _ = admin().post("/campaigns/{fund}/close", "")
+    expect outcome(reserve_for(ann, pat, fund, :email)) == "409 campaign_closed"
+  })
+}
+
+test "only a classmate reserves, and another class looks like nobody" {
+  with_server(() => {
+    (pat, fund) = (new_alumnus("Pat"), new_campaign("Fund"))
+    cy = add_volunteer("Cy", class_year: 1991)
+    expect outcome(reserve_for(cy, pat, fund)) == "404"
+    expect reserve_for(cy, pat, fund).body == reserve_for(cy, 99, fund).body
+    expect outcome(reserve_for(admin(), pat, fund)) == "403"
+  })
+}
+
+test "the cap counts reservations from every campaign, volunteer and channel" {
+  with_server(() => {
+    (ann, bo, pat) = (add_volunteer("Ann"), add_volunteer("Bo"), new_alumnus("Pat"))
+    expect outcome(reserve_for(ann, pat, new_campaign("Fund"), :call)) == "201"
+    expect outcome(reserve_for(bo, pat, new_campaign("Reunion"), :email)) == "201"
+
+    gala = new_campaign("Gala")
+    expect outcome(reserve_for(bo, pat, gala, :letter)) == "409 cap_reached"
+    expect outcome(reserve_for(bo, new_alumnus("Lee"), gala)) == "201"
+  })
+}
+
+test "a reservation shows its holder one address, until it expires after 72 hours" {
+  with_server(() => {
+    change_cap(1)
+    (ann, bo) = (add_volunteer("Ann"), add_volunteer("Bo"))
+    (pat, fund) = (new_alumnus("Pat"), new_campaign("Fund"))
+    granted = reserve_for(ann, pat, fund, :letter)
+    id = granted.int_at("id")
+    expect granted.text_at("address") == "Pat's street" and not granted.contains("phone")
+    expect bo.get("/reservations/{id}").status() == 404
+
+    move_clock(72h - 1m)
+    expect status_of(id) == "open" and outcome(reserve_for(bo, pat, fund)) == "409 cap_reached"
+
+    move_clock(1m)
+    expect status_of(id) == "expired" and not ann.get("/reservations/{id}").contains("street")
+    expect outcome(reserve_for(bo, pat, fund)) == "201"
+  })
+}
+
+test "when volunteers ask at once, they get only what the cap has room for" {
+  with_server(() => {
+    volunteers = ["Ann", "Bo", "Cy", "Di"].map(name => add_volunteer(name))
+    (pat, campaigns) = (new_alumnus("Pat"), [new_campaign("Fund"), new_campaign("Reunion")])
+    replies = simulate(only: [], () => {
+      tasks.map_index(4, i => reserve_for(volunteers[i], pat, campaigns[i % 2]))
+    })
+
+    expect replies.map(outcome).sorted() == ["201", "201", "409 cap_reached", "409 cap_reached"]
+  })
+}
+
+test "a retry doesn't reserve twice, whatever failed" {
+  set_time_limit(5m)
+  with_server(() => {
+    ann = add_volunteer("Ann").with_header("idempotency-key", "k")
+    (pat, fund) = (new_alumnus("Pat"), new_campaign("Fund"))
+    _ = simulate(() => reserve_for(ann, pat, fund))
+    expect outcome(reserve_for(ann, pat, fund)) == "201"
+    expect test_db.rows("select id from reservation").size == 1
+  })
+}
