@@ -2,15 +2,18 @@
 import error
 import json { Json }
 import sql { Row }
-import server/db { Tx }
+import server/db { Page, Tx }
 import server/http { Created, Noted }
 import server/verbs { Verbs }
 import ./access { User, Volunteer }
 import ./consent { Channel }
+import ./fields { Paging }
 import ./people
 
 pub fn add_routes(edit router: http.Router<Text>) {
+  router.query("GET /reservations", list_reservations)
   router.query("GET /reservations/:id", show_reservation)
+  router.change("POST /reservations/:id/release", release)
 
   // A retry is shown the reservation as it is now, since it may have been cancelled.
   router.change_then("POST /reservations", reserve, show_granted)
@@ -48,6 +51,16 @@ fn views(user: User) -> sql.Rows<Reservation> {
     """
 }
 
+data Filter is http.Query { alumnus_id: Int?, campaign_id: Int?, status: Status? }
+
+fn list_reservations(user: User, edit tx: Tx, filter: Filter, paging: Paging) -> Page<Reservation> {
+  var rows = views(user)
+  if filter.alumnus_id is some(id) { rows = rows.where("alumnus_id = {id}") }
+  if filter.campaign_id is some(id) { rows = rows.where("campaign_id = {id}") }
+  if filter.status is some(status) { rows = rows.where("status = {status}") }
+  tx.page<Reservation>(rows, "id", paging.page())
+}
+
 fn show_reservation(user: User, edit tx: Tx, id: Int) -> Reservation {
   error.found(tx.find<Reservation>(views(user), id))
 }
@@ -61,4 +74,13 @@ fn reserve(volunteer: Volunteer, edit tx: Tx, new: NewReservation) -> Noted<db.N
 
 fn show_granted(volunteer: Volunteer, edit tx: Tx, id: Int) -> Created<Reservation>? {
   Created(try tx.find<Reservation>(views(volunteer.user), id))
+}
+
+// Gives a reservation back unused, which frees its room under the cap.
+fn release(user: User, edit tx: Tx, id: Int) {
+  if show_reservation(user, edit tx, id).status is not :open {
+    fail error.conflict("the reservation is no longer open", code: "reservation_ended")
+  }
+
+  tx.must_change("update {user.reservations()} set status = 'released' where id = {id}")
 }

@@ -3,8 +3,8 @@ import server/scenarios { move_clock }
 import server/test_db
 import ./consent { Consent }
 import ./scenes {
-  add_volunteer, admin, change_cap, new_alumnus, new_campaign, outcome, reserve_for, status_of,
-  with_server,
+  add_volunteer, admin, change_cap, ids_in, new_alumnus, new_campaign, outcome, reserve_for,
+  status_of, with_server,
 }
 
 with scenarios
@@ -84,5 +84,39 @@ test "a retry doesn't reserve twice, whatever failed" {
     _ = simulate(() => reserve_for(ann, pat, fund))
     expect outcome(reserve_for(ann, pat, fund)) == "201"
     expect test_db.rows("select id from reservation").size == 1
+  })
+}
+
+test "its holder or staff can release a reservation, once, and that frees the room" {
+  with_server(() => {
+    change_cap(1)
+    (ann, bo) = (add_volunteer("Ann"), add_volunteer("Bo"))
+    (pat, fund) = (new_alumnus("Pat"), new_campaign("Fund"))
+    first = reserve_for(ann, pat, fund).int_at("id")
+    expect outcome(bo.post("/reservations/{first}/release", "")) == "404"
+    expect outcome(ann.post("/reservations/{first}/release", "")) == "204"
+    expect outcome(ann.post("/reservations/{first}/release", "")) == "409 reservation_ended"
+
+    second = reserve_for(bo, pat, fund).int_at("id")
+    expect outcome(admin().post("/reservations/{second}/release", "")) == "204"
+    expect status_of(second) == "released"
+  })
+}
+
+test "volunteers list their own reservations, and staff everyone's" {
+  with_server(() => {
+    (ann, bo) = (add_volunteer("Ann"), add_volunteer("Bo"))
+    (pat, lee) = (new_alumnus("Pat"), new_alumnus("Lee"))
+    (fund, gala) = (new_campaign("Fund"), new_campaign("Gala"))
+    stale = reserve_for(ann, pat, fund).int_at("id")
+    move_clock(72h)
+    anns = reserve_for(ann, lee, gala).int_at("id")
+    bos = reserve_for(bo, lee, fund).int_at("id")
+
+    expect ids_in(ann.get("/reservations")) == [stale, anns]
+    expect ids_in(ann.get("/reservations?status=expired")) == [stale]
+    expect ids_in(admin().get("/reservations?status=open")) == [anns, bos]
+    expect ids_in(admin().get("/reservations?alumnus_id={pat}")) == [stale]
+    expect ids_in(admin().get("/reservations?campaign_id={fund}")) == [stale, bos]
   })
 }
