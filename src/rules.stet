@@ -85,3 +85,51 @@ pub fn Person.refusal(self, request: Request, cap: Cap, now: Moment) -> Refusal?
   if @room(cap, now) == 0 { return :cap_reached }
   none
 }
+
+// Why a reservation can't stay open.
+pub type Ending = expired | other_class | no_consent | cap_reached
+
+// Whether a reservation could stay open if there were no cap.
+spec fn is_permitted(person: Person, hold: Hold, now: Moment) -> Bool {
+  now < hold.expires_at
+    and hold.class_year == person.class_year
+    and person.consent.allows(hold.channel)
+}
+
+fn Person.objection(self, hold: Hold, now: Moment) -> Ending? {
+  claim (result is none) == is_permitted(self, hold, now)
+
+  if hold.expires_at <= now { return :expired }
+  if hold.class_year != @class_year { return :other_class }
+  if not @consent.allows(hold.channel) { return :no_consent }
+  none
+}
+
+// Returns, for each of `holds` in turn, why it has to end, or none if it stays open. Where the cap
+// hasn't room for them all, the oldest stay.
+pub fn Person.review(self, cap: Cap, now: Moment) -> List<Ending?> {
+  claim result.size == @holds.size
+  claim every i in 0..@holds.size {
+    (result[i] is none)
+      == (is_permitted(self, @holds[i], now)
+        and contacts_in_period(self, cap, now)
+            + @holds[..i].count(older => is_permitted(self, older, now))
+          < cap.max_contacts)
+  }
+
+  // Even if every reservation that stays is used, that won't take the person over the cap.
+  claim result.count(ending => ending is none)
+    <= max(cap.max_contacts - contacts_in_period(self, cap, now), 0)
+
+  var endings = List<Ending?>(), taken = @recent_contacts(cap, now)
+  for hold in @holds {
+    if @objection(hold, now) is some(ending) {
+      endings.push(ending)
+    } else {
+      endings.push(if taken < cap.max_contacts { none } else { :cap_reached })
+      taken += 1
+    }
+  }
+
+  endings
+}

@@ -44,3 +44,19 @@ test "a reservation stops counting as it expires" {
   expect pat(holds: [hold(1, expires_at: noon + 1us)]).room(two_a_week, noon) == 1
   expect pat(holds: [hold(1, expires_at: noon)]).room(two_a_week, noon) == 2
 }
+
+test "a review ends what isn't allowed, and gives its room to the oldest of the rest" {
+  holds = [
+    hold(1, expires_at: noon),
+    hold(2, :email),
+    Hold { ..hold(3), class_year: 1991 },
+    hold(4),
+    hold(5, :letter),
+  ]
+
+  endings: List<Ending?> = [:expired, :no_consent, :other_class, none, :cap_reached]
+  expect pat([noon], holds).review(two_a_week, noon) == endings
+  expect pat([], holds).review(two_a_week, noon)[4] is none
+  expect pat([noon, noon, noon], holds).review(two_a_week, noon)[3] == :cap_reached
+  expect pat().review(two_a_week, noon).is_empty()
+}
