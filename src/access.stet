@@ -47,9 +47,12 @@ pub check User { pub readonly id: Int, class_year: ClassYear? }
 
 data Identity is Row { id: Int, class_year: ClassYear? }
 
+fn account_id(caller_id: Str) -> Int {
+  caller_id.to_int() else panic("sign_in only returns the ids of accounts")
+}
+
 fn identify(edit tx: Tx, caller: SignedIn<Text>) -> Identity {
-  id = caller.id.to_int() else panic("sign_in only returns the ids of accounts")
-  row.required(tx.find<Identity>(Accounts.rows(), id))
+  row.required(tx.find<Identity>(Accounts.rows(), account_id(caller.id)))
 }
 
 pub User is verbs.Caller<Text> {
@@ -70,6 +73,16 @@ pub Volunteer is verbs.Caller<Text> {
     identity = identify(edit tx, by)
     class_year = identity.class_year else fail error.forbidden("only a volunteer may do that")
     Volunteer { user: User { id: identity.id, class_year }, class_year }
+  }
+}
+
+// Like Staff, for a handler that also needs the User.
+pub check StaffUser { pub readonly user: User, pub readonly staff: Staff<Text> }
+
+pub StaffUser is verbs.Caller<Text> {
+  checks = ["staff"]
+  fn admit(take by: Staff<Text>, _given: (), edit _tx: verbs.NoDatabase) -> StaffUser {
+    StaffUser { user: User { id: account_id(by.id), class_year: none }, staff: by }
   }
 }
 
@@ -144,6 +157,14 @@ Reservations is tables.Shared {
 // Staff reach every reservation, and a volunteer only their own.
 pub fn User.reservations(self) -> sql.Writable<Reservations, sql.Everyone> {
   if @is_staff() { Reservations.rows() } else { Reservations.rows().where("volunteer_id = {@id}") }
+}
+
+pub type Choices {}
+Choices is tables.Shared { name = "consent_choice" }
+
+// Staff reach every consent choice, and a volunteer only those that they recorded.
+pub fn User.choices(self) -> sql.Writable<Choices, sql.Everyone> {
+  if @is_staff() { Choices.rows() } else { Choices.rows().where("recorded_by = {@id}") }
 }
 
 // ## Everyone's rows

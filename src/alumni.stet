@@ -3,12 +3,13 @@ import error
 import json { Json }
 import sql { Row }
 import server/db { Page, Tx }
-import server/http { Created, Staff }
+import server/http { Created }
 import server/row
 import server/row_ids { Id }
 import server/verbs { Verbs }
-import ./access { Alumni, User }
-import ./consent { Consent }
+import ./access { Alumni, StaffUser, User }
+import ./choices
+import ./consent { Channel, Consent }
 import ./fields { ClassYear, Name, Paging }
 
 pub fn add_routes(edit router: http.Router<Text>) {
@@ -46,6 +47,11 @@ fn Stored.view(self, shows_addresses: Bool) -> Alumnus {
   Alumnus { id: @id, name: @name, class_year: @class_year, consent: @consent, addresses }
 }
 
+// Returns the id of the person whom `id` names, or fails with 404 if the user may not see them.
+pub fn person_id(edit tx: Tx, user: User, id: Int) -> Int {
+  error.found(tx.one<Int>("select id from {user.alumni()} where id = {id}"))
+}
+
 data Filter is http.Query { class_year: ClassYear?, name: Name? }
 
 fn list_alumni(user: User, edit tx: Tx, filter: Filter, paging: Paging) -> Page<Alumnus> {
@@ -70,15 +76,19 @@ data NewAlumnus is Json {
   addresses: Addresses = Addresses { phone: none, email: none, postal: none },
 }
 
-fn add_alumnus(staff: Staff<Text>, edit tx: Tx, new: NewAlumnus) -> Created<Alumnus> {
+fn add_alumnus(caller: StaffUser, edit tx: Tx, new: NewAlumnus) -> Created<Alumnus> {
   added = row.required(tx.execute_one<Stored>("""
-    insert into {access.alumni_for_staff(staff)}
+    insert into {access.alumni_for_staff(caller.staff)}
       (name, class_year, allows_call, allows_email, allows_letter, phone, email, postal)
     values ({new.name}, {new.class_year},
       {new.consent.call}, {new.consent.email}, {new.consent.letter},
       {new.addresses.phone}, {new.addresses.email}, {new.addresses.postal})
     returning *
     """))
+
+  for channel in Channel.all {
+    choices.record(edit tx, caller.user, added.id.value, channel, new.consent.allows(channel))
+  }
 
   Created(added.view(shows_addresses: true))
 }

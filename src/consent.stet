@@ -23,3 +23,15 @@ pub fn Consent.allows(self, channel: Channel) -> Bool {
     :letter => @letter
   }
 }
+
+pub fn Consent.with_choice(self, channel: Channel, is_allowed: Bool) -> Consent {
+  claim every each: Channel {
+    result.allows(each) == if each == channel { is_allowed } else { @allows(each) }
+  }
+
+  match channel {
+    :call => Consent { ..self, call: is_allowed }
+    :email => Consent { ..self, email: is_allowed }
+    :letter => Consent { ..self, letter: is_allowed }
+  }
+}

@@ -1,5 +1,6 @@
 // The tables. `stet test` checks every statement in the program against them.
 import server/db
+import server/db_rules
 import server/idempotency_sql
 
 pub type Migrations {}
@@ -84,6 +85,42 @@ pub Migrations is db.Schema {
         create index reservation_by_volunteer on reservation (volunteer_id, id);
         create index reservation_by_campaign on reservation (campaign_id, id)
         """,
+    ),
+    db.step(
+      "create_consent_choice",
+      """
+        create table consent_choice (
+          id bigserial primary key,
+          alumnus_id bigint not null references alumnus,
+          channel text not null check (channel in ('call', 'email', 'letter')),
+          is_allowed boolean not null,
+          recorded_by bigint not null references account,
+          recorded_at timestamptz not null default now());
+        create index consent_choice_by_alumnus on consent_choice (alumnus_id, id);
+        alter table reservation
+          add cancel_reason text,
+          add check ((status = 'cancelled') = (cancel_reason is not null))
+        """,
+    ),
+
+    // This catches a route that changes a person, and forgets to review their reservations.
+    db_rules.always(
+      "open_reservations_are_allowed",
+      "alumnus",
+      """
+        not exists (
+          select 1 from reservation
+          where reservation.alumnus_id = alumnus.id and reservation.status = 'open' and not (
+            reservation.class_year = alumnus.class_year and case reservation.channel
+              when 'call' then alumnus.allows_call
+              when 'email' then alumnus.allows_email
+              else alumnus.allows_letter end))
+        """,
+    ),
+    db_rules.on_update(
+      "an_ending_is_final",
+      "reservation",
+      "old.status = 'open' or new.status = old.status",
     ),
   ]
 }

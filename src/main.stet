@@ -13,6 +13,7 @@ import ./accounts
 import ./alumni
 import ./campaigns
 import ./cap
+import ./choices
 import ./database
 import ./reservations
 
@@ -22,6 +23,7 @@ fn add_routes(edit router: http.Router<Text>) {
   campaigns.add_routes(edit router)
   cap.add_routes(edit router)
   reservations.add_routes(edit router)
+  choices.add_routes(edit router)
   router.health("/healthz", () => true)
 }
 

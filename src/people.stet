@@ -7,7 +7,7 @@ import server/row
 import ./access { Volunteer }
 import ./consent { Channel, Consent }
 import ./fields { ClassYear }
-import ./rules { Cap, Hold, Person, Refusal, Request, Terms }
+import ./rules { Cap, Ending, Hold, Person, Refusal, Request, Terms }
 
 const reservation_lifetime = 72h
 
@@ -59,6 +59,9 @@ pub fn reserve(
   request = Request { terms, channel, class_year: volunteer.class_year }
   if person.refusal(request, cap, now) is some(refusal) { fail as_error(refusal) }
 
+  // This marks the ones that have expired, so they aren't loaded again.
+  _ = end_disallowed(edit tx, [person], cap, now)
+
   row.required(tx.execute_one<Int>("""
     insert into {access.all_reservations()}
       (alumnus_id, campaign_id, volunteer_id, class_year, channel, created_at, expires_at)
@@ -77,4 +80,45 @@ fn as_error(refusal: Refusal) -> error.Error {
     :no_consent => error.conflict("they don't allow that kind of contact", code: "no_consent")
     :cap_reached => error.conflict("they have no room under the cap", code: "cap_reached")
   }
+}
+
+// Returns the person's consent as it now is. Follow this with a `review`.
+pub fn change_consent(edit tx: Tx, person_id: Int, channel: Channel, is_allowed: Bool) -> Consent {
+  head = error.found(tx.find<Head>(access.all_alumni(), person_id))
+  consent = head.consent.with_choice(channel, is_allowed)
+  tx.save(access.all_alumni(), head, Head { ..head, consent })
+  consent
+}
+
+// Ends those of these people's reservations that can't stay open, and returns the ids of the ones
+// that it cancelled. Call it after any change that could disallow one.
+pub fn review(edit tx: Tx, ids: [Int]) -> List<Int> {
+  Present { cap, now } = present(edit tx)
+  end_disallowed(edit tx, load(edit tx, ids), cap, now)
+}
+
+fn end_disallowed(edit tx: Tx, people: [Person], cap: Cap, now: Moment) -> List<Int> {
+  var ended = Map<Ending, List<Int>>()
+  for person in people {
+    for at, verdict in person.review(cap, now) {
+      if verdict is some(ending) { ended.get_or_insert(ending, []).push(person.holds[at].id) }
+    }
+  }
+
+  reservations = access.all_reservations()
+  var cancelled = List<Int>()
+  for ending, ids in ended {
+    if ending is :expired {
+      tx.execute("update {reservations} set status = 'expired' where id = any({ids})")
+    } else {
+      tx.execute("""
+        update {reservations} set status = 'cancelled', cancel_reason = {ending.name}
+        where id = any({ids})
+        """)
+
+      cancelled.extend(ids)
+    }
+  }
+
+  cancelled.sorted()
 }

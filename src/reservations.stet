@@ -30,6 +30,7 @@ data Reservation is Json, Row {
   volunteer_id: Int,
   channel: Channel,
   status: Status,
+  cancel_reason: Text?,
   created_at: Moment,
   expires_at: Moment,
 
@@ -43,7 +44,7 @@ fn views(user: User) -> sql.Rows<Reservation> {
   """
     select reservation.id, alumnus_id, campaign_id, volunteer_id, channel,
       case when status = 'open' and expires_at <= now() then 'expired' else status end as status,
-      created_at, expires_at, alumnus.name,
+      cancel_reason, created_at, expires_at, alumnus.name,
       case channel when 'call' then phone when 'email' then email else postal end as address
     from {user.reservations()}
     left join {user.alumni()}

@@ -1,6 +1,7 @@
 // Helpers for the tests that run the real server beside an empty database, on a simulated network
 // and clock.
 import json
+import sql
 import server/db { Schema }
 import server/scenarios { Reply, TestClient, as_user }
 import server/test_db
@@ -58,8 +59,16 @@ pub fn reserve_for(
   client.post("/reservations", body.put("channel", channel).finish())
 }
 
+pub fn set_consent(client: TestClient, alumnus: Int, channel: Channel, is_allowed: Bool) -> Reply {
+  body = json.object().put("is_allowed", is_allowed).finish()
+  client.put("/alumni/{alumnus}/consent/{channel.name}", body)
+}
+
+// Returns the reservation's status, along with any reason, as in "cancelled no_consent".
 pub fn status_of(reservation: Int) -> Text {
-  admin().get("/reservations/{reservation}").text_at("status")
+  reply = admin().get("/reservations/{reservation}")
+  status = reply.text_at("status")
+  if status == "cancelled" { "cancelled {reply.text_at("cancel_reason")}" } else { status }
 }
 
 // Returns the reply's status, along with its code if it's a conflict, as in "409 no_consent".
@@ -70,4 +79,16 @@ pub fn outcome(reply: Reply) -> Text {
 // Returns the ids on a page of a list.
 pub fn ids_in(page: Reply) -> List<Int> {
   List.filled_by(page.int_at("items.size"), i => page.int_at("items.{i}.id"))
+}
+
+// Sends a statement straight to the database, as a route with a bug might.
+pub fn is_refused_by_database(statement: Sql) -> Bool {
+  with db.Pool = db.new_pool(), db.Db = test_db.of_scene() {
+    _ = db.execute(db.unchecked(statement)) catch e {
+      expect e.detail().text().contains("rule")
+      return true
+    }
+  }
+
+  false
 }

@@ -1,0 +1,53 @@
+// The routes for consent choices, and their history.
+import error
+import json { Json }
+import sql { Row }
+import server/db { Page, Tx }
+import server/http
+import server/verbs { Verbs }
+import ./access { StaffUser, User }
+import ./alumni
+import ./consent { Channel, Consent }
+import ./fields { Paging }
+import ./people
+
+pub fn add_routes(edit router: http.Router<Text>) {
+  router.query("GET /alumni/:id/consent-history", list_choices)
+  router.change("PUT /alumni/:id/consent/:channel", choose)
+}
+
+data Choice is Json, Row {
+  id: Int,
+  channel: Channel,
+  is_allowed: Bool,
+  recorded_by: Int,
+  recorded_at: Moment,
+}
+
+fn list_choices(caller: StaffUser, edit tx: Tx, id: Int, paging: Paging) -> Page<Choice> {
+  person_id = alumni.person_id(edit tx, caller.user, id)
+  tx.page<Choice>(caller.user.choices().where("alumnus_id = {person_id}"), "id", paging.page())
+}
+
+data NewChoice is Json { is_allowed: Bool }
+data Chosen is Json { consent: Consent, cancelled_reservations: List<Int> }
+
+// A volunteer can pass on a classmate's no, but can't give themselves a yes.
+fn choose(user: User, edit tx: Tx, id: Int, channel: Channel, choice: NewChoice) -> Chosen {
+  person_id = alumni.person_id(edit tx, user, id)
+  if choice.is_allowed and not user.is_staff() {
+    fail error.forbidden("only staff may record that someone allows contact")
+  }
+
+  consent = people.change_consent(edit tx, person_id, channel, choice.is_allowed)
+  record(edit tx, user, person_id, channel, choice.is_allowed)
+  Chosen { consent, cancelled_reservations: people.review(edit tx, [person_id]) }
+}
+
+// Adds a choice to the person's history.
+pub fn record(edit tx: Tx, by: User, person_id: Int, channel: Channel, is_allowed: Bool) {
+  tx.execute("""
+    insert into {by.choices()} (alumnus_id, channel, is_allowed, recorded_by)
+    values ({person_id}, {channel}, {is_allowed}, {by.id})
+    """)
+}
