@@ -7,5 +7,5 @@ limits src/main.stet
 
   // One file says which rows a statement can reach. Plain SQL can reach any (stet doc POSTGRES).
   only src/access may use server/tables
-  only src/people may use src/access.all_alumni, src/access.all_reservations
+  only src/people may use src/access.all_alumni, src/access.all_reservations, src/access.all_contacts
   nobody may use db.unchecked

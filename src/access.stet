@@ -167,8 +167,22 @@ pub fn User.choices(self) -> sql.Writable<Choices, sql.Everyone> {
   if @is_staff() { Choices.rows() } else { Choices.rows().where("recorded_by = {@id}") }
 }
 
+pub type Contacts {}
+Contacts is tables.Shared { name = "contact" }
+
+pub Contacts is row_ids.Table {
+  Key = Int
+  fn column() -> row_ids.Column { Contacts.whole().ids_in("id") }
+}
+
+// Staff reach every contact, and a volunteer only their own.
+pub fn User.contacts(self) -> sql.Writable<Contacts, sql.Everyone> {
+  if @is_staff() { Contacts.rows() } else { Contacts.rows().where("volunteer_id = {@id}") }
+}
+
 // ## Everyone's rows
 // The rules need these, whoever is calling. package.stet lets only people.stet use them.
 
 pub fn all_alumni() -> sql.Writable<Alumni, sql.Everyone> { Alumni.rows() }
 pub fn all_reservations() -> sql.Writable<Reservations, sql.Everyone> { Reservations.rows() }
+pub fn all_contacts() -> sql.Rows<Contacts> { Contacts.rows().read_only() }

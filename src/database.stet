@@ -122,5 +122,36 @@ pub Migrations is db.Schema {
       "reservation",
       "old.status = 'open' or new.status = old.status",
     ),
+    db.step(
+      "create_contact",
+      """
+        create table contact (
+          id bigserial primary key,
+          alumnus_id bigint not null,
+          reservation_id bigint not null unique,
+          campaign_id bigint not null references campaign,
+          volunteer_id bigint not null references account,
+          channel text not null check (channel in ('call', 'email', 'letter')),
+          note text not null,
+          is_late boolean not null,
+          logged_at timestamptz not null default now(),
+          foreign key (alumnus_id, reservation_id) references reservation (alumnus_id, id)
+            on update cascade);
+        create index contact_by_alumnus on contact (alumnus_id, logged_at)
+        """,
+    ),
+    db_rules.on_delete("contacts_are_kept", "contact", "false"),
+
+    // The key above keeps a contact with its reservation's person, which only a merge changes.
+    db_rules.on_update(
+      "contacts_are_final",
+      "contact",
+      """
+        (new.reservation_id, new.campaign_id, new.volunteer_id, new.channel, new.note, new.is_late,
+          new.logged_at)
+        = (old.reservation_id, old.campaign_id, old.volunteer_id, old.channel, old.note, old.is_late,
+          old.logged_at)
+        """,
+    ),
   ]
 }

@@ -14,6 +14,7 @@ import ./alumni
 import ./campaigns
 import ./cap
 import ./choices
+import ./contacts
 import ./database
 import ./reservations
 
@@ -24,6 +25,7 @@ fn add_routes(edit router: http.Router<Text>) {
   cap.add_routes(edit router)
   reservations.add_routes(edit router)
   choices.add_routes(edit router)
+  contacts.add_routes(edit router)
   router.health("/healthz", () => true)
 }
 

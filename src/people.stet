@@ -12,9 +12,9 @@ import ./rules { Cap, Ending, Hold, Person, Refusal, Request, Terms }
 const reservation_lifetime = 72h
 
 // What every decision depends on. The time is the database's, so all copies of the server agree.
-pub data Present is Row { cap: Cap, now: Moment }
+data Present is Row { cap: Cap, now: Moment }
 
-pub fn present(edit tx: Tx) -> Present {
+fn present(edit tx: Tx) -> Present {
   row.required(
     tx.one<Present>("select max_contacts, period_days, now() as now from {access.cap()}")
   )
@@ -22,9 +22,10 @@ pub fn present(edit tx: Tx) -> Present {
 
 data Head is Row { id: Int, class_year: ClassYear, consent: Consent }
 data HoldOf is Row { alumnus_id: Int, hold: Hold }
+data ContactOf is Row { alumnus_id: Int, logged_at: Moment }
 
-// Returns the people who have these ids, in order of id.
-pub fn load(edit tx: Tx, ids: [Int]) -> List<Person> {
+// Returns the people who have these ids, in order of id, with the contacts that may count.
+fn load(edit tx: Tx, ids: [Int], cap: Cap, now: Moment) -> List<Person> {
   heads = tx.all<Head>("select * from {access.all_alumni()} where id = any({ids}) order by id")
   var people = Map.of(heads, head => {
     Head { id, class_year, consent } = head
@@ -39,10 +40,20 @@ pub fn load(edit tx: Tx, ids: [Int]) -> List<Person> {
     person.holds.push(found.hold)
   }
 
+  for found in tx.all<ContactOf>("""
+    select * from {access.all_contacts()}
+    where alumnus_id = any({ids}) and logged_at >= {cap.period_start(now)}
+    """) {
+    edit person = people.get(found.alumnus_id) else panic("a foreign key keeps its alumnus")
+    person.contacted_at.push(found.logged_at)
+  }
+
   people.values()
 }
 
-fn load_one(edit tx: Tx, id: Int) -> Person { error.found(load(edit tx, [id]).pop()) }
+fn load_one(edit tx: Tx, id: Int, cap: Cap, now: Moment) -> Person {
+  error.found(load(edit tx, [id], cap, now).pop())
+}
 
 // Returns the new reservation's id, or fails with the reason that it's refused.
 pub fn reserve(
@@ -54,7 +65,7 @@ pub fn reserve(
 ) -> Int {
   terms = error.found(tx.one<Terms>("select * from {access.campaigns()} where id = {campaign_id}"))
   Present { cap, now } = present(edit tx)
-  person = load_one(edit tx, person_id)
+  person = load_one(edit tx, person_id, cap, now)
 
   request = Request { terms, channel, class_year: volunteer.class_year }
   if person.refusal(request, cap, now) is some(refusal) { fail as_error(refusal) }
@@ -82,6 +93,14 @@ fn as_error(refusal: Refusal) -> error.Error {
   }
 }
 
+// Marks the reservation as used, or returns false if it has ended.
+pub fn use_reservation(edit tx: Tx, person_id: Int, id: Int) -> Bool {
+  Present { cap, now } = present(edit tx)
+  if not load_one(edit tx, person_id, cap, now).may_use(id, cap, now) { return false }
+  tx.must_change("update {access.all_reservations()} set status = 'used' where id = {id}")
+  true
+}
+
 // Returns the person's consent as it now is. Follow this with a `review`.
 pub fn change_consent(edit tx: Tx, person_id: Int, channel: Channel, is_allowed: Bool) -> Consent {
   head = error.found(tx.find<Head>(access.all_alumni(), person_id))
@@ -94,7 +113,7 @@ pub fn change_consent(edit tx: Tx, person_id: Int, channel: Channel, is_allowed:
 // that it cancelled. Call it after any change that could disallow one.
 pub fn review(edit tx: Tx, ids: [Int]) -> List<Int> {
   Present { cap, now } = present(edit tx)
-  end_disallowed(edit tx, load(edit tx, ids), cap, now)
+  end_disallowed(edit tx, load(edit tx, ids, cap, now), cap, now)
 }
 
 fn end_disallowed(edit tx: Tx, people: [Person], cap: Cap, now: Moment) -> List<Int> {

@@ -11,8 +11,14 @@ pub type Days = Int where 1 <= it <= 3650
 // A person may be contacted at most `max_contacts` times in any `period_days` days.
 pub data Cap is Json, Row { max_contacts: ContactCount, period_days: Days }
 
-// Contacts that were made after this count against the cap.
-pub fn Cap.period_start(self, now: Moment) -> Moment { now - 24h * @period_days }
+// No contact from before this counts against the cap, so those needn't be loaded.
+pub fn Cap.period_start(self, now: Moment) -> Moment {
+  claim every at: Moment {
+    if now.micros() - at.micros() < @period_days * 86_400_000_000 { at >= result }
+  }
+
+  now - 24h * @period_days
+}
 
 // A reservation that hasn't been used, released or cancelled. It may have expired.
 pub data Hold is Row { id: Int, channel: Channel, class_year: ClassYear, expires_at: Moment }
@@ -132,4 +138,23 @@ pub fn Person.review(self, cap: Cap, now: Moment) -> List<Ending?> {
   }
 
   endings
+}
+
+// Returns true if a contact may be made now under this reservation.
+pub fn Person.may_use(self, reservation_id: Int, cap: Cap, now: Moment) -> Bool {
+  claim result == any i in 0..@holds.size {
+    @holds[i].id == reservation_id and @review(cap, now)[i] is none
+  }
+
+  // The contact is one that the person allows, and it doesn't take them over the cap.
+  claim if result {
+    contacts_in_period(self, cap, now) + 1 <= cap.max_contacts
+      and any hold in @holds { hold.id == reservation_id and is_permitted(self, hold, now) }
+  }
+
+  for at, ending in @review(cap, now) {
+    if @holds[at].id == reservation_id and ending is none { return true }
+  }
+
+  false
 }

@@ -60,3 +60,8 @@ test "a review ends what isn't allowed, and gives its room to the oldest of the 
   expect pat([noon, noon, noon], holds).review(two_a_week, noon)[3] == :cap_reached
   expect pat().review(two_a_week, noon).is_empty()
 }
+
+test "only a reservation that would stay open may be used" {
+  person = pat([noon], [hold(1, expires_at: noon), hold(2), hold(3)])
+  expect [1, 2, 3, 4].map(id => person.may_use(id, two_a_week, noon)) == [false, true, false, false]
+}

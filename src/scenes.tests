@@ -59,6 +59,16 @@ pub fn reserve_for(
   client.post("/reservations", body.put("channel", channel).finish())
 }
 
+pub fn log(
+  client: TestClient,
+  reservation: Int,
+  note: Str = "",
+  allow_late: Bool = false,
+) -> Reply {
+  body = json.object().put("note", note).put("allow_late", allow_late).finish()
+  client.post("/reservations/{reservation}/contact", body)
+}
+
 pub fn set_consent(client: TestClient, alumnus: Int, channel: Channel, is_allowed: Bool) -> Reply {
   body = json.object().put("is_allowed", is_allowed).finish()
   client.put("/alumni/{alumnus}/consent/{channel.name}", body)

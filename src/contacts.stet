@@ -1,0 +1,73 @@
+// The routes for logging contacts, and reading their history.
+import error
+import json { Json }
+import sql { Row }
+import server/db { Page, Tx }
+import server/http { Created }
+import server/row
+import server/row_ids { Id }
+import server/verbs { Verbs }
+import ./access { Contacts, User, Volunteer }
+import ./alumni
+import ./consent { Channel }
+import ./fields { Paging }
+import ./people
+
+pub fn add_routes(edit router: http.Router<Text>) {
+  router.query("GET /alumni/:id/contacts", list_contacts)
+  router.change("POST /reservations/:id/contact", log_contact)
+}
+
+data Contact is Json, Row {
+  id: Id<Contacts>,
+  alumnus_id: Int,
+  reservation_id: Int,
+  campaign_id: Int,
+  volunteer_id: Int,
+  channel: Channel,
+  note: Text,
+  is_late: Bool,
+  logged_at: Moment,
+}
+
+fn list_contacts(user: User, edit tx: Tx, id: Int, paging: Paging) -> Page<Contact> {
+  person_id = alumni.person_id(edit tx, user, id)
+  tx.page<Contact>(user.contacts().where("alumnus_id = {person_id}"), "id", paging.page())
+}
+
+type Note = Text where it.char_count() <= 10_000, "must have at most 10,000 characters"
+
+data NewContact is Json {
+  note: Note = "",
+  allow_late: Bool = false,  // Logs the contact even if the reservation has ended.
+}
+
+data Reserved is Row { id: Int, alumnus_id: Int, campaign_id: Int, channel: Channel }
+
+fn log_contact(volunteer: Volunteer, edit tx: Tx, id: Int, new: NewContact) -> Created<Contact> {
+  user = volunteer.user
+  reserved = error.found(tx.find<Reserved>(user.reservations(), id))
+  if tx.one<Int>("select id from {user.contacts()} where reservation_id = {id}") is not none {
+    fail error.conflict("the reservation's contact is already logged", code: "already_logged")
+  }
+
+  is_late = not people.use_reservation(edit tx, reserved.alumnus_id, id)
+  if is_late and not new.allow_late {
+    fail error.conflict(
+      "the reservation has ended, so send allow_late if the contact was already made",
+      code: "reservation_ended",
+    )
+  }
+
+  contact = row.required(tx.execute_one<Contact>("""
+    insert into {user.contacts()}
+      (alumnus_id, reservation_id, campaign_id, volunteer_id, channel, note, is_late)
+    values ({reserved.alumnus_id}, {id}, {reserved.campaign_id}, {user.id}, {reserved.channel},
+      {new.note}, {is_late})
+    returning *
+    """))
+
+  // A late contact takes room that may since have gone to another reservation.
+  if is_late { _ = people.review(edit tx, [reserved.alumnus_id]) }
+  Created(contact)
+}

@@ -1,0 +1,91 @@
+import tasks
+import server/scenarios { move_clock }
+import server/test_db
+import ./scenes {
+  add_volunteer, admin, change_cap, is_refused_by_database, log, new_alumnus, new_campaign, outcome,
+  reserve_for, set_consent, status_of, with_server,
+}
+
+with scenarios
+
+test "a contact uses up its reservation, and counts in every campaign for a period" {
+  with_server(() => {
+    change_cap(1, days: 30)
+    (ann, bo, pat) = (add_volunteer("Ann"), add_volunteer("Bo"), new_alumnus("Pat"))
+    (fund, gala) = (new_campaign("Fund"), new_campaign("Gala"))
+    id = reserve_for(ann, pat, fund).int_at("id")
+    expect outcome(log(bo, id)) == "404" and outcome(log(admin(), id)) == "403"
+    expect outcome(log(ann, id)) == "201" and status_of(id) == "used"
+    expect outcome(log(ann, id, allow_late: true)) == "409 already_logged"
+
+    move_clock(24h * 30 - 1m)
+    expect outcome(reserve_for(bo, pat, gala, :email)) == "409 cap_reached"
+    move_clock(1m)
+    expect outcome(reserve_for(bo, pat, gala, :email)) == "201"
+  })
+}
+
+test "staff read a person's whole history, and a volunteer their own part" {
+  with_server(() => {
+    (ann, bo) = (add_volunteer("Ann"), add_volunteer("Bo"))
+    (pat, fund) = (new_alumnus("Pat"), new_campaign("Fund"))
+    _ = log(ann, reserve_for(ann, pat, fund).int_at("id"), note: "Will come")
+    _ = log(bo, reserve_for(bo, pat, fund).int_at("id"), note: "Pledged")
+    expect admin().get("/alumni/{pat}/contacts").int_at("items.size") == 2
+
+    bos = bo.get("/alumni/{pat}/contacts")
+    expect bos.int_at("items.size") == 1 and bos.text_at("items.0.note") == "Pledged"
+    expect add_volunteer("Cy", 1991).get("/alumni/{pat}/contacts").status() == 404
+  })
+}
+
+test "a call in which someone said no can still be logged, but only as late" {
+  with_server(() => {
+    (ann, pat) = (add_volunteer("Ann"), new_alumnus("Pat"))
+    id = reserve_for(ann, pat, new_campaign("Fund")).int_at("id")
+    _ = set_consent(ann, pat, :call, false)
+    expect outcome(log(ann, id)) == "409 reservation_ended"
+    expect log(ann, id, allow_late: true).json_at("is_late") == "true"
+    expect status_of(id) == "cancelled no_consent"
+  })
+}
+
+test "a late contact counts, and cancels the reservation that took its room" {
+  with_server(() => {
+    change_cap(1)
+    (ann, bo) = (add_volunteer("Ann"), add_volunteer("Bo"))
+    (pat, fund) = (new_alumnus("Pat"), new_campaign("Fund"))
+    anns = reserve_for(ann, pat, fund).int_at("id")
+    move_clock(72h)
+    expect outcome(log(ann, anns)) == "409 reservation_ended"
+
+    bos = reserve_for(bo, pat, fund).int_at("id")
+    expect outcome(log(ann, anns, allow_late: true)) == "201"
+    expect status_of(anns) == "expired" and status_of(bos) == "cancelled cap_reached"
+  })
+}
+
+test "two logs of one reservation at once save one contact, and open no gap in the cap" {
+  with_server(() => {
+    change_cap(1)
+    (ann, bo) = (add_volunteer("Ann"), add_volunteer("Bo"))
+    (pat, fund) = (new_alumnus("Pat"), new_campaign("Fund"))
+    id = reserve_for(ann, pat, fund).int_at("id")
+    replies = simulate(only: [], () => {
+      tasks.map_index(3, i => if i < 2 { log(ann, id) } else { reserve_for(bo, pat, fund) })
+    })
+
+    expect replies.map(outcome).sorted() == ["201", "409 already_logged", "409 cap_reached"]
+    expect test_db.rows("select id from contact").size == 1
+  })
+}
+
+test "the database refuses to delete or rewrite a contact" {
+  with_server(() => {
+    ann = add_volunteer("Ann")
+    _ = log(ann, reserve_for(ann, new_alumnus("Pat"), new_campaign("Fund")).int_at("id"))
+    expect is_refused_by_database("delete from contact")
+    expect is_refused_by_database("update contact set logged_at = '2001-01-01'")
+    expect is_refused_by_database("update contact set note = 'Something else'")
+  })
+}
