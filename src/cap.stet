@@ -1,9 +1,11 @@
 // The routes for the contact cap, which all campaigns share.
+import json { Json }
 import server/db { Tx }
 import server/http { SignedIn, Staff }
 import server/row
 import server/verbs { Verbs }
 import ./access
+import ./people
 import ./rules { Cap }
 
 pub fn add_routes(edit router: http.Router<Text>) {
@@ -13,11 +15,13 @@ pub fn add_routes(edit router: http.Router<Text>) {
 
 fn show_cap(_: SignedIn<Text>) -> Cap { row.required(db.one<Cap>("select * from {access.cap()}")) }
 
-fn set_cap(staff: Staff<Text>, edit tx: Tx, cap: Cap) -> Cap {
+data CapSet is Json { cap: Cap, cancelled_reservations: List<Int> }
+
+fn set_cap(staff: Staff<Text>, edit tx: Tx, cap: Cap) -> CapSet {
   tx.must_change("""
     update {access.cap_for_staff(staff)}
     set max_contacts = {cap.max_contacts}, period_days = {cap.period_days}
     """)
 
-  cap
+  CapSet { cap, cancelled_reservations: people.review_everyone(edit tx) }
 }

@@ -1,5 +1,10 @@
-import server/scenarios
-import ./scenes { add_volunteer, admin, change_cap, with_server }
+import tasks
+import server/scenarios { move_clock }
+import server/test_db
+import ./scenes {
+  add_volunteer, admin, change_cap, log, new_alumnus, new_campaign, outcome, reserve_for, status_of,
+  with_server,
+}
 
 with scenarios
 
@@ -13,5 +18,39 @@ test "only staff set the cap, within its range" {
 
     change_cap(1, days: 7)
     expect ann.get("/cap").body == `{"max_contacts":1,"period_days":7}`
+  })
+}
+
+test "a lower cap cancels the newest reservations that no longer fit" {
+  with_server(() => {
+    (ann, fund) = (add_volunteer("Ann"), new_campaign("Fund"))
+    (pat, lee) = (new_alumnus("Pat"), new_alumnus("Lee"))
+    ids = [pat, pat, lee].map(person => reserve_for(ann, person, fund).int_at("id"))
+
+    reply = admin().put("/cap", `{"max_contacts":1,"period_days":30}`)
+    expect reply.json_at("cancelled_reservations") == "[{ids[1]}]"
+    expect ids.map(status_of) == ["open", "cancelled cap_reached", "open"]
+  })
+}
+
+test "a longer period makes old contacts count again" {
+  with_server(() => {
+    change_cap(1, days: 7)
+    (ann, pat, fund) = (add_volunteer("Ann"), new_alumnus("Pat"), new_campaign("Fund"))
+    _ = log(ann, reserve_for(ann, pat, fund).int_at("id"))
+    move_clock(24h * 8)
+    id = reserve_for(ann, pat, fund).int_at("id")
+
+    change_cap(1, days: 9)
+    expect status_of(id) == "cancelled cap_reached"
+  })
+}
+
+test "a lower cap that races with a reservation leaves nobody over it" {
+  with_server(() => {
+    (ann, pat, fund) = (add_volunteer("Ann"), new_alumnus("Pat"), new_campaign("Fund"))
+    expect outcome(reserve_for(ann, pat, fund)) == "201"
+    _ = simulate(only: [], () => tasks.all(() => reserve_for(ann, pat, fund), () => change_cap(1)))
+    expect test_db.rows("select id from reservation where status = 'open'").size == 1
   })
 }

@@ -10,6 +10,7 @@ import ./fields { ClassYear }
 import ./rules { Cap, Ending, Hold, Person, Refusal, Request, Terms }
 
 const reservation_lifetime = 72h
+const batch_size = 500  // How many people are loaded at a time.
 
 // What every decision depends on. The time is the database's, so all copies of the server agree.
 data Present is Row { cap: Cap, now: Moment }
@@ -113,7 +114,22 @@ pub fn change_consent(edit tx: Tx, person_id: Int, channel: Channel, is_allowed:
 // that it cancelled. Call it after any change that could disallow one.
 pub fn review(edit tx: Tx, ids: [Int]) -> List<Int> {
   Present { cap, now } = present(edit tx)
-  end_disallowed(edit tx, load(edit tx, ids, cap, now), cap, now)
+  var cancelled = List<Int>()
+  for batch in ids.chunks(batch_size) {
+    cancelled.append(end_disallowed(edit tx, load(edit tx, batch, cap, now), cap, now))
+  }
+
+  cancelled.sorted()
+}
+
+// Like `review`, for everyone who has an open reservation.
+pub fn review_everyone(edit tx: Tx) -> List<Int> {
+  ids = tx.all<Int>("""
+    select distinct alumnus_id from {access.all_reservations()}
+    where status = 'open' and expires_at > now() order by alumnus_id
+    """)
+
+  review(edit tx, ids)
 }
 
 fn end_disallowed(edit tx: Tx, people: [Person], cap: Cap, now: Moment) -> List<Int> {
@@ -139,5 +155,5 @@ fn end_disallowed(edit tx: Tx, people: [Person], cap: Cap, now: Moment) -> List<
     }
   }
 
-  cancelled.sorted()
+  cancelled
 }
