@@ -7,7 +7,7 @@ import server/http { Created, SignedIn, Staff }
 import server/row
 import server/row_ids { Id }
 import server/verbs { Verbs }
-import ./access { Campaigns }
+import ./access { Campaigns, StaffUser }
 import ./consent { Channel }
 import ./fields { Name, Paging }
 
@@ -19,7 +19,7 @@ pub fn add_routes(edit router: http.Router<Text>) {
 
 type Channels = Set<Channel> where it.size > 0, "must name at least one channel"
 
-pub data Campaign is Json, Row { id: Id<Campaigns>, name: Text, channels: Channels, is_open: Bool }
+data Campaign is Json, Row { id: Id<Campaigns>, name: Text, channels: Channels, is_open: Bool }
 
 fn list_campaigns(_: SignedIn<Text>, paging: Paging) -> Page<Campaign> {
   db.page<Campaign>(access.campaigns(), "id", paging.page())
@@ -34,10 +34,20 @@ fn add_campaign(staff: Staff<Text>, edit tx: Tx, new: NewCampaign) -> Created<Ca
     """)))
 }
 
-fn close_campaign(staff: Staff<Text>, edit tx: Tx, id: Int) -> Campaign {
-  error.found(
-    tx.execute_one<Campaign>(
-      "update {access.campaigns_for_staff(staff)} set is_open = false where id = {id} returning *"
-    )
+data Closed is Json { campaign: Campaign, cancelled_reservations: List<Int> }
+
+fn close_campaign(caller: StaffUser, edit tx: Tx, id: Int) -> Closed {
+  campaigns = access.campaigns_for_staff(caller.staff)
+  campaign = error.found(
+    tx.execute_one<Campaign>("update {campaigns} set is_open = false where id = {id} returning *")
   )
+
+  reservations = caller.user.reservations().where("campaign_id = {id} and status = 'open'")
+  tx.execute("update {reservations} set status = 'expired' where expires_at <= now()")
+  cancelled = tx.execute_all<Int>("""
+    update {reservations} set status = 'cancelled', cancel_reason = 'campaign_closed'
+    where expires_at > now() returning id
+    """)
+
+  Closed { campaign, cancelled_reservations: cancelled.sorted() }
 }
