@@ -11,11 +11,13 @@ import ./access { Alumni, StaffUser, User }
 import ./choices
 import ./consent { Channel, Consent }
 import ./fields { ClassYear, Name, Paging }
+import ./people
 
 pub fn add_routes(edit router: http.Router<Text>) {
   router.query("GET /alumni", list_alumni)
   router.query("GET /alumni/:id", show_alumnus)
   router.change("POST /alumni", add_alumnus)
+  router.change("PATCH /alumni/:id", correct_alumnus)
 }
 
 type Address = Text
@@ -91,4 +93,23 @@ fn add_alumnus(caller: StaffUser, edit tx: Tx, new: NewAlumnus) -> Created<Alumn
   }
 
   Created(added.view(shows_addresses: true))
+}
+
+// Consent isn't here, since each choice has to go into its history.
+data Details is Json, Row { name: Name, class_year: ClassYear, addresses: Addresses }
+data Editable is Row { id: Int, details: Details }
+
+pub data Changed is Json { alumnus: Alumnus, cancelled_reservations: List<Int> }
+
+fn correct_alumnus(caller: StaffUser, edit tx: Tx, id: Int, patch: http.Patch<Details>) -> Changed {
+  rows = access.alumni_for_staff(caller.staff)
+  was = error.found(tx.find<Editable>(rows, person_id(edit tx, caller.user, id)))
+  tx.save(rows, was, Editable { id: was.id, details: patch.applied_to(was.details) })
+  after_change(edit tx, caller.user, was.id)
+}
+
+// Cancels the reservations that a change to this person has disallowed, and returns the reply.
+pub fn after_change(edit tx: Tx, user: User, id: Int) -> Changed {
+  cancelled_reservations = people.review(edit tx, [id])
+  Changed { alumnus: show_alumnus(user, edit tx, id), cancelled_reservations }
 }

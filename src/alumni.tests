@@ -1,5 +1,7 @@
 import server/scenarios
-import ./scenes { new_alumnus, add_volunteer, admin, ids_in, with_server }
+import ./scenes {
+  add_volunteer, admin, ids_in, new_alumnus, new_campaign, reserve_for, status_of, with_server,
+}
 
 with scenarios
 
@@ -35,5 +37,27 @@ test "a new record needs a choice for every channel, and comes from staff" {
     whole = partial.replace("true}", `true,"letter":false}`)
     expect add_volunteer("Ann").post("/alumni", whole).status() == 403
     expect admin().post("/alumni", whole).status() == 201
+  })
+}
+
+test "staff correct a record's details, but not its consent" {
+  with_server(() => {
+    path = "/alumni/{new_alumnus("Pat")}"
+    expect add_volunteer("Ann").patch(path, `{"name":"Patty"}`).status() == 403
+    expect admin().patch(path, `{"consent":{"call":false}}`).status() == 400
+
+    reply = admin().patch(path, `{"name":"Patty","addresses":{"phone":"555","email":null}}`)
+    expect reply.text_at("alumnus.name") == "Patty"
+    expect reply.json_at("alumnus.addresses") == `{"phone":"555","postal":"Pat's street"}`
+  })
+}
+
+test "moving someone to another class cancels their old classmates' reservations" {
+  with_server(() => {
+    pat = new_alumnus("Pat")
+    id = reserve_for(add_volunteer("Ann"), pat, new_campaign("Fund")).int_at("id")
+    reply = admin().patch("/alumni/{pat}", `{"class_year":1991}`)
+    expect reply.json_at("cancelled_reservations") == "[{id}]"
+    expect status_of(id) == "cancelled other_class"
   })
 }
