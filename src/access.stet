@@ -110,13 +110,19 @@ pub Alumni is row_ids.Table {
   fn column() -> row_ids.Column { Alumni.whole().ids_in("id") }
 }
 
-// Staff see everyone, and a volunteer only their own class.
+// Staff see everyone, and a volunteer only their own class. Merged duplicates are left out.
 pub fn User.alumni(self) -> sql.Rows<Alumni> {
-  if @class_year is some(year) {
-    return Alumni.rows().where("class_year = {year}").read_only()
-  }
+  rows = Alumni.rows().where("merged_into is null").read_only()
+  if @class_year is some(year) { rows.where("class_year = {year}") } else { rows }
+}
 
-  Alumni.rows().read_only()
+// Returns the id of the person whom a record's id names, which differs if the record was merged
+// into another. Fails with 404 if the user may not see them.
+pub fn User.person_id(self, edit tx: Tx, record_id: Int) -> Int {
+  error.found(tx.one<Int>("""
+    select id from {@alumni()}
+    where id = (select coalesce(merged_into, id) from {Alumni.rows()} where id = {record_id})
+    """))
 }
 
 pub fn alumni_for_staff(_: Staff<Text>) -> sql.Writable<Alumni, sql.Everyone> { Alumni.rows() }

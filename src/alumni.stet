@@ -23,7 +23,7 @@ pub fn add_routes(edit router: http.Router<Text>) {
 type Address = Text
   where not it.is_blank() and it.char_count() <= 500, "must have 1 to 500 characters"
 
-data Addresses is Json, Row { phone: Address?, email: Address?, postal: Address? }
+pub data Addresses is Json, Row { phone: Address?, email: Address?, postal: Address? }
 
 data Stored is Row {
   id: Id<Alumni>,
@@ -49,11 +49,6 @@ fn Stored.view(self, shows_addresses: Bool) -> Alumnus {
   Alumnus { id: @id, name: @name, class_year: @class_year, consent: @consent, addresses }
 }
 
-// Returns the id of the person whom `id` names, or fails with 404 if the user may not see them.
-pub fn person_id(edit tx: Tx, user: User, id: Int) -> Int {
-  error.found(tx.one<Int>("select id from {user.alumni()} where id = {id}"))
-}
-
 data Filter is http.Query { class_year: ClassYear?, name: Name? }
 
 fn list_alumni(user: User, edit tx: Tx, filter: Filter, paging: Paging) -> Page<Alumnus> {
@@ -68,7 +63,7 @@ fn list_alumni(user: User, edit tx: Tx, filter: Filter, paging: Paging) -> Page<
 }
 
 fn show_alumnus(user: User, edit tx: Tx, id: Int) -> Alumnus {
-  error.found(tx.find<Stored>(user.alumni(), id)).view(user.is_staff())
+  error.found(tx.find<Stored>(user.alumni(), user.person_id(edit tx, id))).view(user.is_staff())
 }
 
 data NewAlumnus is Json {
@@ -103,7 +98,7 @@ pub data Changed is Json { alumnus: Alumnus, cancelled_reservations: List<Int> }
 
 fn correct_alumnus(caller: StaffUser, edit tx: Tx, id: Int, patch: http.Patch<Details>) -> Changed {
   rows = access.alumni_for_staff(caller.staff)
-  was = error.found(tx.find<Editable>(rows, person_id(edit tx, caller.user, id)))
+  was = error.found(tx.find<Editable>(rows, caller.user.person_id(edit tx, id)))
   tx.save(rows, was, Editable { id: was.id, details: patch.applied_to(was.details) })
   after_change(edit tx, caller.user, was.id)
 }

@@ -6,7 +6,6 @@ import server/db { Page, Tx }
 import server/http
 import server/verbs { Verbs }
 import ./access { StaffUser, User }
-import ./alumni
 import ./consent { Channel, Consent }
 import ./fields { Paging }
 import ./people
@@ -25,7 +24,7 @@ data Choice is Json, Row {
 }
 
 fn list_choices(caller: StaffUser, edit tx: Tx, id: Int, paging: Paging) -> Page<Choice> {
-  person_id = alumni.person_id(edit tx, caller.user, id)
+  person_id = caller.user.person_id(edit tx, id)
   tx.page<Choice>(caller.user.choices().where("alumnus_id = {person_id}"), "id", paging.page())
 }
 
@@ -34,7 +33,7 @@ data Chosen is Json { consent: Consent, cancelled_reservations: List<Int> }
 
 // A volunteer can pass on a classmate's no, but can't give themselves a yes.
 fn choose(user: User, edit tx: Tx, id: Int, channel: Channel, choice: NewChoice) -> Chosen {
-  person_id = alumni.person_id(edit tx, user, id)
+  person_id = user.person_id(edit tx, id)
   if choice.is_allowed and not user.is_staff() {
     fail error.forbidden("only staff may record that someone allows contact")
   }

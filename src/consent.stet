@@ -35,3 +35,12 @@ pub fn Consent.with_choice(self, channel: Channel, is_allowed: Bool) -> Consent 
     :letter => Consent { ..self, letter: is_allowed }
   }
 }
+
+// Returns consent for only what both allow.
+pub fn Consent.stricter(self, other: Consent) -> Consent {
+  Consent {
+    call: @call and other.call,
+    email: @email and other.email,
+    letter: @letter and other.letter,
+  }
+}

@@ -8,7 +8,6 @@ import server/row
 import server/row_ids { Id }
 import server/verbs { Verbs }
 import ./access { Contacts, User, Volunteer }
-import ./alumni
 import ./consent { Channel }
 import ./fields { Paging }
 import ./people
@@ -31,7 +30,7 @@ data Contact is Json, Row {
 }
 
 fn list_contacts(user: User, edit tx: Tx, id: Int, paging: Paging) -> Page<Contact> {
-  person_id = alumni.person_id(edit tx, user, id)
+  person_id = user.person_id(edit tx, id)
   tx.page<Contact>(user.contacts().where("alumnus_id = {person_id}"), "id", paging.page())
 }
 

@@ -153,5 +153,19 @@ pub Migrations is db.Schema {
           old.logged_at)
         """,
     ),
+    db.step(
+      "merge_alumni",
+      """
+        alter table alumnus add merged_into bigint references alumnus check (merged_into <> id);
+        create index alumnus_by_merge on alumnus (merged_into) where merged_into is not null
+        """,
+    ),
+
+    // What was left on a merged record would no longer count.
+    db_rules.always(
+      "merged_records_are_empty",
+      "alumnus",
+      "merged_into is null or not exists (select 1 from reservation where alumnus_id = alumnus.id)",
+    ),
   ]
 }

@@ -16,6 +16,7 @@ import ./cap
 import ./choices
 import ./contacts
 import ./database
+import ./merging
 import ./reservations
 
 fn add_routes(edit router: http.Router<Text>) {
@@ -26,6 +27,7 @@ fn add_routes(edit router: http.Router<Text>) {
   reservations.add_routes(edit router)
   choices.add_routes(edit router)
   contacts.add_routes(edit router)
+  merging.add_routes(edit router)
   router.health("/healthz", () => true)
 }
 

@@ -56,7 +56,11 @@ data Filter is http.Query { alumnus_id: Int?, campaign_id: Int?, status: Status?
 
 fn list_reservations(user: User, edit tx: Tx, filter: Filter, paging: Paging) -> Page<Reservation> {
   var rows = views(user)
-  if filter.alumnus_id is some(id) { rows = rows.where("alumnus_id = {id}") }
+  if filter.alumnus_id is some(id) {
+    person_id = user.person_id(edit tx, id)
+    rows = rows.where("alumnus_id = {person_id}")
+  }
+
   if filter.campaign_id is some(id) { rows = rows.where("campaign_id = {id}") }
   if filter.status is some(status) { rows = rows.where("status = {status}") }
   tx.page<Reservation>(rows, "id", paging.page())
@@ -69,7 +73,8 @@ fn show_reservation(user: User, edit tx: Tx, id: Int) -> Reservation {
 data NewReservation is Json { alumnus_id: Int, campaign_id: Int, channel: Channel }
 
 fn reserve(volunteer: Volunteer, edit tx: Tx, new: NewReservation) -> Noted<db.NoNote, Int> {
-  id = people.reserve(edit tx, volunteer, new.alumnus_id, new.campaign_id, new.channel)
+  person_id = volunteer.user.person_id(edit tx, new.alumnus_id)
+  id = people.reserve(edit tx, volunteer, person_id, new.campaign_id, new.channel)
   Noted { note: (), reply: id }
 }
 

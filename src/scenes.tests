@@ -74,6 +74,10 @@ pub fn set_consent(client: TestClient, alumnus: Int, channel: Channel, is_allowe
   client.put("/alumni/{alumnus}/consent/{channel.name}", body)
 }
 
+pub fn merge_records(kept: Int, duplicate: Int) -> Reply {
+  admin().post("/alumni/{kept}/merge", json.object().put("duplicate_id", duplicate).finish())
+}
+
 // Returns the reservation's status, along with any reason, as in "cancelled no_consent".
 pub fn status_of(reservation: Int) -> Text {
   reply = admin().get("/reservations/{reservation}")

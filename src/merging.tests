@@ -1,0 +1,133 @@
+import tasks
+import server/scenarios
+import server/test_db
+import ./scenes {
+  add_volunteer, admin, allows_all, change_cap, ids_in, log, merge_records, new_alumnus,
+  new_campaign, outcome, reserve_for, set_consent, status_of, with_server,
+}
+
+with scenarios
+
+test "a merge keeps each no, and cancels the reservations that it rules out" {
+  with_server(() => {
+    change_cap(9)
+    (ann, fund) = (add_volunteer("Ann"), new_campaign("Fund"))
+    pat = new_alumnus("Pat", consent: Consent { ..allows_all, call: false })
+    patty = new_alumnus("Patty", consent: Consent { ..allows_all, email: false })
+    ids = [
+      reserve_for(ann, pat, fund, :email).int_at("id"),
+      reserve_for(ann, patty, fund, :call).int_at("id"),
+      reserve_for(ann, patty, fund, :letter).int_at("id"),
+    ]
+
+    reply = merge_records(pat, patty)
+    expect reply.json_at("alumnus.consent") == `{"call":false,"email":false,"letter":true}`
+    expect reply.json_at("cancelled_reservations") == "[{ids[0]},{ids[1]}]"
+    expect ids.map(status_of) == ["cancelled no_consent", "cancelled no_consent", "open"]
+    expect log(ann, ids[2]).int_at("alumnus_id") == pat
+
+    // Each record brought three choices, and the merge settled two.
+    history = admin().get("/alumni/{pat}/consent-history")
+    expect history.int_at("items.size") == 8
+    expect [6, 7].all(i => history.json_at("items.{i}.is_allowed") == "false")
+  })
+}
+
+test "both histories count under the cap, and the oldest reservation stays" {
+  with_server(() => {
+    change_cap(3)
+    (ann, fund) = (add_volunteer("Ann"), new_campaign("Fund"))
+    (pat, patty) = (new_alumnus("Pat"), new_alumnus("Patty"))
+    contacts =
+      [pat, patty].map(id => log(ann, reserve_for(ann, id, fund).int_at("id")).int_at("id"))
+    ids = [patty, pat].map(id => reserve_for(ann, id, fund).int_at("id"))
+
+    expect outcome(merge_records(pat, patty)) == "200"
+    expect ids_in(admin().get("/alumni/{pat}/contacts")) == contacts
+    expect admin().get("/reservations?alumnus_id={patty}").int_at("items.size") == 4
+    expect ids.map(status_of) == ["open", "cancelled cap_reached"]
+    expect outcome(reserve_for(ann, patty, fund)) == "409 cap_reached"
+  })
+}
+
+test "the kept record's class and addresses stand, and the duplicate fills its blanks" {
+  with_server(() => {
+    (cy, fund) = (add_volunteer("Cy", 1991), new_campaign("Fund"))
+    (pat, patty) = (new_alumnus("Pat"), new_alumnus("Patty", class_year: 1991))
+    _ = admin().patch("/alumni/{pat}", `{"addresses":{"email":null}}`)
+    id = reserve_for(cy, patty, fund).int_at("id")
+
+    expect merge_records(pat, patty).json_at("alumnus.addresses")
+      == `{"phone":"Pat's phone","email":"Patty's email","postal":"Pat's street"}`
+    expect status_of(id) == "cancelled other_class"
+    expect cy.get("/alumni/{patty}").status() == 404 and ids_in(cy.get("/alumni")).is_empty()
+    expect outcome(reserve_for(cy, patty, fund)) == "404"
+  })
+}
+
+test "a merged record's id goes on naming the person, through any number of merges" {
+  with_server(() => {
+    ids = ["Pat", "Patty", "Patricia"].map(name => new_alumnus(name))
+    _ = merge_records(ids[1], ids[2])
+    _ = merge_records(ids[0], ids[1])
+    expect ids_in(admin().get("/alumni")) == [ids[0]]
+
+    _ = set_consent(add_volunteer("Ann"), ids[2], :call, false)
+    for id in ids {
+      seen = admin().get("/alumni/{id}")
+      expect seen.int_at("id") == ids[0] and seen.json_at("consent.call") == "false"
+      expect outcome(merge_records(id, ids[0])) == "409 same_person"
+    }
+  })
+}
+
+test "only staff merge, and only records that exist" {
+  with_server(() => {
+    (pat, _) = (new_alumnus("Pat"), new_alumnus("Patty"))
+    expect add_volunteer("Ann").post("/alumni/{pat}/merge", `{"duplicate_id":2}`).status() == 403
+    expect outcome(merge_records(pat, 99)) == "404" and outcome(merge_records(99, pat)) == "404"
+  })
+}
+
+test "a merge that races with reservations and a no still keeps the cap and the no" {
+  with_server(() => {
+    change_cap(1)
+    (ann, fund) = (add_volunteer("Ann"), new_campaign("Fund"))
+    (pat, patty) = (new_alumnus("Pat"), new_alumnus("Patty"))
+    _ = simulate(
+      only: [],
+      () => tasks.all(
+        () => expect outcome(merge_records(pat, patty)) == "200",
+        () => expect outcome(set_consent(ann, patty, :email, false)) == "200",
+        () => tasks.map([pat, patty], id => reserve_for(ann, id, fund)),
+      ),
+    )
+
+    expect admin().get("/reservations?status=open").int_at("items.size") == 1
+    expect admin().get("/reservations?status=open&alumnus_id={pat}").int_at("items.size") == 1
+    expect admin().get("/alumni/{pat}").json_at("consent.email") == "false"
+  })
+}
+
+test "opposite merges at once leave one person" {
+  with_server(() => {
+    ids = [new_alumnus("Pat"), new_alumnus("Patty")]
+    replies = simulate(only: [], () => tasks.map_index(2, i => merge_records(ids[i], ids[1 - i])))
+    expect replies.map(outcome).sorted() == ["200", "409 same_person"]
+    expect ids_in(admin().get("/alumni")).size == 1
+  })
+}
+
+test "whatever fails, a merge happens whole or not at all" {
+  set_time_limit(5m)
+  with_server(() => {
+    pat = new_alumnus("Pat", consent: Consent { ..allows_all, call: false })
+    patty = new_alumnus("Patty")
+    _ = reserve_for(add_volunteer("Ann"), patty, new_campaign("Fund"))
+    _ = simulate(() => merge_records(pat, patty))
+
+    is_merged = not test_db.rows("select 1 from alumnus where merged_into is not null").is_empty()
+    expect test_db.rows("select alumnus_id || ' ' || status from reservation")[0][0]
+      == if is_merged { "{pat} cancelled" } else { "{patty} open" }
+  })
+}
