@@ -17,6 +17,7 @@ import ./choices
 import ./contacts
 import ./database
 import ./merging
+import ./reachable
 import ./reservations
 
 fn add_routes(edit router: http.Router<Text>) {
@@ -28,6 +29,7 @@ fn add_routes(edit router: http.Router<Text>) {
   choices.add_routes(edit router)
   contacts.add_routes(edit router)
   merging.add_routes(edit router)
+  reachable.add_routes(edit router)
   router.health("/healthz", () => true)
 }
 

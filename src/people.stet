@@ -10,7 +10,7 @@ import ./fields { ClassYear }
 import ./rules { Cap, Ending, Hold, Person, Refusal, Request, Terms }
 
 const reservation_lifetime = 72h
-const batch_size = 500  // How many people are loaded at a time.
+pub const batch_size = 500  // How many people are loaded at a time.
 
 // What every decision depends on. The time is the database's, so all copies of the server agree.
 data Present is Row { cap: Cap, now: Moment }
@@ -56,6 +56,23 @@ fn load_one(edit tx: Tx, id: Int, cap: Cap, now: Moment) -> Person {
   error.found(load(edit tx, [id], cap, now).pop())
 }
 
+pub fn terms_of(edit tx: Tx, campaign_id: Int) -> Terms {
+  error.found(tx.one<Terms>("select * from {access.campaigns()} where id = {campaign_id}"))
+}
+
+// How someone could be reserved, and how many more times.
+pub data Opening { person_id: Int, channels: List<Channel>, room: Int }
+
+// Returns an opening for each of these people who could be reserved now.
+pub fn openings(edit tx: Tx, ids: [Int], terms: Terms) -> List<Opening> {
+  Present { cap, now } = present(edit tx)
+  load(edit tx, ids, cap, now).filter_map(person => {
+    channels = person.reachable_by(terms, cap, now)
+    if channels.is_empty() { return none }
+    Opening { person_id: person.id, channels, room: person.room(cap, now) }
+  })
+}
+
 // Returns the new reservation's id, or fails with the reason that it's refused.
 pub fn reserve(
   edit tx: Tx,
@@ -64,7 +81,7 @@ pub fn reserve(
   campaign_id: Int,
   channel: Channel,
 ) -> Int {
-  terms = error.found(tx.one<Terms>("select * from {access.campaigns()} where id = {campaign_id}"))
+  terms = terms_of(edit tx, campaign_id)
   Present { cap, now } = present(edit tx)
   person = load_one(edit tx, person_id, cap, now)
 

@@ -36,7 +36,7 @@ pub data Person {
 pub data Terms is Row { channels: Set<Channel>, is_open: Bool }
 
 // What a volunteer from `class_year` asks for.
-pub data Request { terms: Terms, channel: Channel, class_year: ClassYear }
+pub data Request { terms: read Terms, channel: Channel, class_year: ClassYear }
 
 pub type Refusal =
   | other_class
@@ -90,6 +90,18 @@ pub fn Person.refusal(self, request: Request, cap: Cap, now: Moment) -> Refusal?
   if not @consent.allows(request.channel) { return :no_consent }
   if @room(cap, now) == 0 { return :cap_reached }
   none
+}
+
+// Returns the channels by which a classmate could reserve this person for a campaign.
+pub fn Person.reachable_by(self, terms: Terms, cap: Cap, now: Moment) -> List<Channel> {
+  claim every channel: Channel {
+    result.has(channel)
+      == (@refusal(Request { terms, channel, class_year: @class_year }, cap, now) is none)
+  }
+
+  Channel.all.filter(channel => {
+    @refusal(Request { terms, channel, class_year: @class_year }, cap, now) is none
+  })
 }
 
 // Why a reservation can't stay open.

@@ -10,19 +10,16 @@ fn hold(id: Int, channel: Channel = :call, expires_at: Moment = noon + 1h) -> Ho
   Hold { id, channel, class_year: 1990, expires_at }
 }
 
-fn asking(channel: Channel) -> Request {
-  Request {
-    terms: Terms { channels: Set.of([:call, :email]), is_open: true },
-    channel,
-    class_year: 1990,
-  }
-}
+const open_terms = Terms { channels: Set.of([:call, :email]), is_open: true }
+
+fn asking(channel: Channel) -> Request { Request { terms: open_terms, channel, class_year: 1990 } }
 
 test "each refusal names its reason" {
   call = asking(:call)
-  closed = Request { ..copy call, terms: Terms { ..copy call.terms, is_open: false } }
+  closed_terms = Terms { ..copy open_terms, is_open: false }
+  closed = Request { ..call, terms: closed_terms }
   expect pat().refusal(call, two_a_week, noon) is none
-  expect pat().refusal(Request { ..copy call, class_year: 1991 }, two_a_week, noon) == :other_class
+  expect pat().refusal(Request { ..call, class_year: 1991 }, two_a_week, noon) == :other_class
   expect pat().refusal(closed, two_a_week, noon) == :campaign_closed
   expect pat().refusal(asking(:letter), two_a_week, noon) == :channel_not_in_campaign
   expect pat().refusal(asking(:email), two_a_week, noon) == :no_consent
