@@ -1,0 +1,220 @@
+// Compares the whole server with a plain model of SPEC.md and NOTES.md, which shares no code with
+// it.
+import random
+import server/scenarios { TestClient, move_clock }
+import ./consent { Channel }
+import ./scenes {
+  add_volunteer, admin, change_cap, ids_in, log, merge_records, new_alumnus, new_campaign, outcome,
+  reserve_for, set_consent, with_server,
+}
+
+// There are few of each thing, so that steps often meet. Records 1 to 3 are from 1990, and 4 from
+// 1991. Volunteers 0 and 1 are from 1990, and 2 from 1991.
+type RecordId = Int where 1 <= it <= 4
+type CampaignId = Int where 1 <= it <= 2
+type Volunteer = Int where 0 <= it <= 2
+
+const record_classes = [1990, 1990, 1990, 1991]
+const volunteer_classes = [1990, 1990, 1991]
+
+data ModelReservation {
+  id: Int,
+  record: RecordId,
+  campaign: CampaignId,
+  volunteer: Volunteer,
+  channel: Channel,
+  hour: Int,
+  status: Text = "open",
+  logged_hour: Int? = none,
+}
+
+// Nothing moves in a merge here. A person is just the records that have the same `kept`.
+data Model {
+  hour: Int = 0,
+  max_contacts: Int = 2,
+  period_days: Int = 30,
+  kept: List<RecordId> = [1, 2, 3, 4],
+  refused: List<(RecordId, Channel)> = [],
+  closed: List<CampaignId> = [],
+  reservations: List<ModelReservation> = [],
+}
+
+fn Model.person(self, record: RecordId) -> RecordId { @kept[record - 1] }
+fn Model.class_of(self, record: RecordId) -> Int { record_classes[@person(record) - 1] }
+
+fn Model.is_same(self, a: RecordId, b: RecordId) -> Bool { @person(a) == @person(b) }
+
+fn Model.has_refused(self, record: RecordId, channel: Channel) -> Bool {
+  @refused.any(no => @is_same(no.0, record) and no.1 == channel)
+}
+
+fn Model.load(self, record: RecordId) -> Int {
+  theirs = @reservations.filter(each => @is_same(each.record, record))
+  theirs.count(each => each.status == "open")
+    + theirs.count(each => each.logged_hour is some(hour) and @hour - hour < @period_days * 24)
+}
+
+fn Model.answer(
+  self,
+  class: Int,
+  record: RecordId,
+  campaign: CampaignId,
+  channel: Channel,
+) -> Text {
+  if class != @class_of(record) { return "404" }
+  if @closed.has(campaign) { return "409 campaign_closed" }
+  if campaign == 2 and channel is :letter { return "409 channel_not_in_campaign" }
+  if @has_refused(record, channel) { return "409 no_consent" }
+  if @load(record) >= @max_contacts { "409 cap_reached" } else { "201" }
+}
+
+fn Model.end_what_is_disallowed(edit self) {
+  for at in 0..@reservations.size {
+    each = copy @reservations[at]
+    if each.status != "open" { continue }
+    @reservations[at].status = if @hour >= each.hour + 72 {
+      "expired"
+    } else if @closed.has(each.campaign) {
+      "cancelled campaign_closed"
+    } else if volunteer_classes[each.volunteer] != @class_of(each.record) {
+      "cancelled other_class"
+    } else if @has_refused(each.record, each.channel) {
+      "cancelled no_consent"
+    } else {
+      "open"
+    }
+  }
+
+  for at in reverse 0..@reservations.size {
+    if @reservations[at].status == "open" and @load(@reservations[at].record) > @max_contacts {
+      @reservations[at].status = "cancelled cap_reached"
+    }
+  }
+}
+
+fn pick_record(edit rng: random.Rng) -> RecordId { 1 + rng.below(4) }
+fn pick_campaign(edit rng: random.Rng) -> CampaignId { 1 + rng.below(2) }
+fn pick_channel(edit rng: random.Rng) -> Channel { Channel.all[rng.below(3)] }
+
+// Takes one random step on both the server and the model. Most steps reserve or log, so that people
+// often reach the cap.
+fn Model.step(edit self, edit rng: random.Rng, clients: [TestClient]) {
+  (record, campaign, channel) =
+    (pick_record(edit rng), pick_campaign(edit rng), pick_channel(edit rng))
+  match rng.below(40) {
+    0..=15 => @reserve(clients, rng.below(3), record, campaign, channel)
+    16..=23 => if not @reservations.is_empty() {
+      @log(clients, rng.below(@reservations.size), allow_late: rng.below(3) == 0)
+    }
+    24..=25 => if not @reservations.is_empty() { @release(clients, rng.below(@reservations.size)) }
+    26..=29 => @choose(record, channel, is_allowed: rng.below(3) == 0)
+    30..=32 => @merge(record, pick_record(edit rng))
+    33..=35 => {
+      (@max_contacts, @period_days) = (rng.below(5), [1, 3, 30][rng.below(3)])
+      change_cap(@max_contacts, @period_days)
+    }
+    36..=38 => {
+      hours = [23, 24, 48, 72, 700][rng.below(5)]
+      move_clock(1h * hours)
+      @hour += hours
+    }
+    else => {
+      expect outcome(admin().post("/campaigns/{campaign}/close", "")) == "200"
+      @closed.push(campaign)
+    }
+  }
+
+  @end_what_is_disallowed()
+}
+
+fn Model.reserve(
+  edit self,
+  clients: [TestClient],
+  volunteer: Volunteer,
+  record: RecordId,
+  campaign: CampaignId,
+  channel: Channel,
+) {
+  reply = reserve_for(clients[volunteer], record, campaign, channel)
+  expect outcome(reply) == @answer(volunteer_classes[volunteer], record, campaign, channel)
+  if reply.status() != 201 { return }
+  id = reply.int_at("id")
+  @reservations.push(ModelReservation { id, record, campaign, volunteer, channel, hour: @hour })
+}
+
+fn Model.log(edit self, clients: [TestClient], at: Int, allow_late: Bool) {
+  edit each = @reservations[at]
+  answer = outcome(log(clients[each.volunteer], each.id, allow_late: allow_late))
+  if each.logged_hour is not none {
+    expect answer == "409 already_logged"
+  } else if each.status != "open" and not allow_late {
+    expect answer == "409 reservation_ended"
+  } else {
+    expect answer == "201"
+    each.logged_hour = @hour
+    if each.status == "open" { each.status = "used" }
+  }
+}
+
+fn Model.release(edit self, clients: [TestClient], at: Int) {
+  edit each = @reservations[at]
+  answer = outcome(clients[each.volunteer].post("/reservations/{each.id}/release", ""))
+  expect answer == if each.status == "open" { "204" } else { "409 reservation_ended" }
+  if each.status == "open" { each.status = "released" }
+}
+
+fn Model.choose(edit self, record: RecordId, channel: Channel, is_allowed: Bool) {
+  expect outcome(set_consent(admin(), record, channel, is_allowed)) == "200"
+  @refused = @refused.filter(no => not (@is_same(no.0, record) and no.1 == channel))
+  if not is_allowed { @refused.push((record, channel)) }
+}
+
+fn Model.merge(edit self, record: RecordId, duplicate: RecordId) {
+  (kept, gone) = (@person(record), @person(duplicate))
+  expect outcome(merge_records(record, duplicate))
+    == if kept == gone { "409 same_person" } else { "200" }
+  @kept = @kept.map(each => if each == gone { kept } else { each })
+}
+
+fn Model.compare(self, campaign: CampaignId) {
+  page = admin().get("/reservations")
+  expect ids_in(page) == @reservations.map(each => each.id)
+  for at, each in @reservations {
+    (status, reason) = each.status.cut(' ')
+    expect page.text_at("items.{at}.status") == status
+    if reason is some(word) { expect page.text_at("items.{at}.cancel_reason") == word }
+    expect page.int_at("items.{at}.alumnus_id") == @person(each.record)
+  }
+
+  records: List<RecordId> = [1, 2, 3, 4]
+  reachable = records.filter(record => {
+    @person(record) == record
+      and Channel.all.any(channel => @answer(1990, record, campaign, channel) == "201")
+  })
+
+  listed = ids_in(admin().get("/campaigns/{campaign}/reachable?class_year=1990"))
+  expect listed == reachable.map(id => Int(id))
+}
+
+test "the server agrees with the model" (seed: u64) with scenarios {
+  set_time_limit(5m)
+  with_server(() => {
+    clients = List.filled_by(3, i => add_volunteer("Volunteer {i}", volunteer_classes[i]))
+    for year in record_classes { _ = new_alumnus("Pat", year) }
+    _ = (new_campaign("Fund"), new_campaign("Gala", [:call, :email]))
+
+    var model = Model {}, rng = random.new(seed)
+    for _ in 0..50 {
+      model.step(edit rng, clients)
+      model.compare(pick_campaign(edit rng))
+    }
+
+    for record in 1..=4 {
+      logged = model.reservations.count(each => {
+        model.is_same(each.record, record) and each.logged_hour is not none
+      })
+
+      expect admin().get("/alumni/{record}/contacts").int_at("items.size") == logged
+    }
+  })
+}
