@@ -1,0 +1,78 @@
+import server/access_test { Customer }
+import server/request_search
+import server/scenarios
+import server/test_db
+import ./consent { Channel }
+import ./scenes {
+  add_volunteer, admin, log, merge_records, new_alumnus, new_campaign, reserve_for, set_consent,
+  with_server,
+}
+
+with scenarios
+
+// What the server keeps apart is graduating classes, so each name gets its own.
+fn set_up_class(name: Str) -> Customer {
+  year = 1990 + (access_test.names.find_where(each => each == name) else panic("an unknown name"))
+  volunteer = add_volunteer(name, year)
+  fund = new_campaign("Fund")
+  ids = [1, 2, 3, 4].map(n => new_alumnus("{name} {n}", year))
+  _ = merge_records(ids[2], ids[3])
+  _ = admin().post("/accounts", `{"name":"Sam","role":"staff"}`)
+
+  for channel in [Channel.email, :letter] {
+    _ = log(volunteer, reserve_for(volunteer, ids[0], fund, channel).int_at("id"), note: name)
+  }
+
+  _ = volunteer.post(
+    "/reservations/{reserve_for(volunteer, ids[1], fund).int_at("id")}/release",
+    "",
+  )
+  _ = reserve_for(volunteer, ids[1], fund)
+  _ = set_consent(volunteer, ids[1], :letter, false)
+  for channel in [Channel.call, :email] { _ = set_consent(volunteer, ids[0], channel, false) }
+
+  for list in ["/alumni?limit=1", "/campaigns/{fund}/reachable?class_year={year}&limit=1"] {
+    _ = volunteer.get("{list}&after={volunteer.get(list).text_at("next")}")
+  }
+
+  Customer {
+    people: [volunteer],
+    staff: [admin()],
+    staff_only: [
+      "/accounts/*",
+      "POST /alumni",
+      "PATCH /alumni/:id",
+      "/alumni/:id/merge",
+      "/alumni/:id/consent-history",
+      "POST /campaigns",
+      "/campaigns/:id/close",
+      "PUT /cap",
+    ],
+    never_changes: [
+      ([volunteer], "select id, name, class_year, phone, email, postal, merged_into from alumnus"),
+      ([volunteer], "select allows_letter from alumnus where id = {ids[1]}"),
+    ],
+    never_sees: [([volunteer], "select postal from alumnus where id = {ids[1]}")],
+  }
+}
+
+// This finds each route by itself, including any that's added later.
+test "each route keeps classes apart" {
+  set_time_limit(5m)
+  access_test.run(
+    scene => with_server(scene),
+    set_up_class,
+    [
+      :shared("/campaigns"),
+      :shared("/cap"),
+      :shared_input("POST /reservations", "campaign_id"),
+      :shared_input("GET /campaigns/:id/reachable", "id"),
+    ],
+    read_rows: test_db.rows,
+  )
+}
+
+test "no request breaks one of the database's rules, or gets a 500" (seed: request_search.Seed) {
+  set_time_limit(5m)
+  request_search.run(scene => with_server(scene), seed, set_up_class, requests: 250)
+}
