@@ -1,0 +1,59 @@
+#!/usr/bin/env python3
+"""Races volunteers through two copies of the server that share one database."""
+import collections
+import sys
+import time
+from concurrent.futures import ThreadPoolExecutor
+
+sys.dont_write_bytecode = True
+from service import ALLOWS_ALL, running
+
+with running(0) as first, running(1) as second, ThreadPoolExecutor(32) as pool:
+    servers = [first, second]
+    tokens = [first.add_volunteer(1990) for _ in range(16)]
+    campaigns = [
+        first.ok("POST", "/campaigns", {"name": name, "channels": ["call"]})["id"]
+        for name in ["Fund", "Reunion", "Gala"]
+    ]
+    first.ok("PUT", "/cap", {"max_contacts": 3, "period_days": 30})
+
+    def add_alumnus():
+        record = {"name": "Pat", "class_year": 1990, "consent": ALLOWS_ALL}
+        return first.ok("POST", "/alumni", record)["id"]
+
+    def reserve(turn, alumnus):
+        wanted = {"alumnus_id": alumnus, "campaign_id": campaigns[turn % 3], "channel": "call"}
+        status, reply = servers[turn % 2].call("POST", "/reservations", wanted, tokens[turn % 16])
+        return "granted" if status == 201 else reply.get("code", status)
+
+    def count_open(alumnus):
+        return len(second.ok("GET", f"/reservations?status=open&alumnus_id={alumnus}")["items"])
+
+    started = time.time()
+    for _ in range(10):
+        pat = add_alumnus()
+        answers = collections.Counter(pool.map(reserve, range(32), [pat] * 32))
+        assert answers == {"granted": 3, "cap_reached": 29}, answers
+        assert count_open(pat) == 3
+    print(f"32 at once for one person, 10 times: {time.time() - started:.1f} s")
+
+    for _ in range(10):
+        pat, patty = add_alumnus(), add_alumnus()
+        answers = pool.map(reserve, range(24), [pat, patty, patty] * 8)
+        second.ok("POST", f"/alumni/{pat}/merge", {"duplicate_id": patty})
+        assert set(answers) == {"granted", "cap_reached"}
+        assert count_open(pat) == 3
+
+    for _ in range(10):
+        pat = add_alumnus()
+        answers = pool.map(reserve, range(8), [pat] * 8)
+        second.ok("PUT", f"/alumni/{pat}/consent/call", {"is_allowed": False})
+        assert set(answers) <= {"granted", "cap_reached", "no_consent"}
+        assert count_open(pat) == 0
+
+    # Volunteers who want different people mustn't be refused because of each other.
+    alumni = [add_alumnus() for _ in range(500)]
+    started = time.time()
+    answers = collections.Counter(pool.map(reserve, range(500), alumni))
+    assert answers == {"granted": 500}, answers
+    print(f"500 different people, 32 at once: {time.time() - started:.1f} s")

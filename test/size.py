@@ -1,0 +1,86 @@
+#!/usr/bin/env python3
+"""Runs the heaviest requests for a large college, in the middle of a large campaign."""
+import os
+import subprocess
+import sys
+import threading
+import time
+
+sys.dont_write_bytecode = True
+from service import ALLOWS_ALL, running
+
+# Twenty classes. Everyone was contacted lately, and two classes are also fully reserved.
+ALUMNI = int(os.environ.get("ALUMNI", 100_000))
+ROWS = f"""
+    insert into account (name, role, class_year)
+    select 'Volunteer', 'volunteer', year from generate_series(1990, 2009) year;
+    insert into campaign (name, channels) values
+      ('Fund', '{{call}}'), ('Gala', '{{call}}'), ('Reunion', '{{call}}');
+    insert into alumnus (name, class_year, allows_call, allows_email, allows_letter)
+    select 'Person ' || n, 1990 + n % 20, true, true, true from generate_series(1, {ALUMNI}) n;
+    insert into reservation
+      (alumnus_id, campaign_id, volunteer_id, class_year, channel, status, created_at, expires_at)
+    select id, 1, class_year - 1988, class_year, 'call', 'used', now(), now() from alumnus;
+    insert into contact (alumnus_id, reservation_id, campaign_id, volunteer_id, channel, note, is_late)
+    select alumnus_id, id, campaign_id, volunteer_id, channel, '', false from reservation;
+    insert into reservation
+      (alumnus_id, campaign_id, volunteer_id, class_year, channel, created_at, expires_at)
+    select id, campaign, class_year - 1988, class_year, 'call', now(), now() + interval '3 days'
+    from alumnus, generate_series(1, 2) campaign where class_year < 1992;
+"""
+
+with running() as server:
+    def timed(method, path, body=None, **caller):
+        started = time.time()
+        reply = server.ok(method, path, body, **caller)
+        print(f"{time.time() - started:6.2f} s  {method} {path}", flush=True)
+        return reply
+
+    server.ok("PUT", "/cap", {"max_contacts": 3, "period_days": 30})
+    psql = ["psql", os.environ["DATABASE_URL"], "-q", "-v", "ON_ERROR_STOP=1"]
+    subprocess.run(psql + ["-c", ROWS, "-c", "analyze account, alumnus, reservation, contact"], check=True)
+
+    assert timed("GET", "/campaigns/1/reachable?class_year=1990") == {"items": []}
+    assert len(timed("GET", "/campaigns/1/reachable?class_year=1999")["items"]) == 200
+    assert len(timed("GET", "/reservations?status=open")["items"]) == 200
+    assert timed("GET", "/alumni?name=nobody") == {"items": []}
+    assert len(timed("POST", "/alumni/20/merge", {"duplicate_id": 40})["cancelled_reservations"]) == 3
+
+    # The longest texts, in the characters that take the most room in JSON.
+    addresses = {kind: "\U0001F393" * 500 for kind in ["phone", "email", "postal"]}
+    record = {"name": "\U0001F393" * 200, "class_year": 1999, "consent": ALLOWS_ALL}
+    pat = timed("POST", "/alumni", {**record, "addresses": addresses})["id"]
+    token = server.add_volunteer(1999)
+    wanted = {"alumnus_id": pat, "campaign_id": 3, "channel": "call"}
+    reserved = timed("POST", "/reservations", wanted, token=token)["id"]
+    timed("POST", f"/reservations/{reserved}/contact", {"note": "\U0001F393" * 10_000}, token=token)
+
+    # Volunteers go on working while staff make changes that touch thousands of reservations.
+    is_done = threading.Event()
+    statuses = set()
+
+    def keep_reserving(alumnus):
+        while not is_done.is_set():
+            status, reply = server.call("POST", "/reservations", {**wanted, "alumnus_id": alumnus}, token)
+            if status == 201:
+                status, _ = server.call("POST", f"/reservations/{reply['id']}/release", None, token)
+            statuses.add(status)
+
+    volunteers = [threading.Thread(target=keep_reserving, args=[9 + 20 * n]) for n in range(4)]
+    for volunteer in volunteers:
+        volunteer.start()
+    try:
+        lowered = timed("PUT", "/cap", {"max_contacts": 2, "period_days": 30})
+        closed = [timed("POST", f"/campaigns/{campaign}/close") for campaign in [1, 2]]
+    finally:
+        is_done.set()
+        for volunteer in volunteers:
+            volunteer.join()
+
+    assert statuses == {204}, statuses
+
+    # The merge left one person fewer. Each loses one reservation to the cap, and all but the merged
+    # person have another to lose when its campaign closes.
+    reserved_people = ALUMNI // 10 - 1
+    assert len(lowered["cancelled_reservations"]) == reserved_people
+    assert sum(len(reply["cancelled_reservations"]) for reply in closed) == reserved_people - 1
