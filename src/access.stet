@@ -7,7 +7,7 @@ import keys
 import sql { Row }
 import server/auth
 import server/db { Tx }
-import server/http { MaybeStaff, SignedIn, Staff }
+import server/http { SignedIn, Staff }
 import server/row
 import server/row_ids { Id }
 import server/tables

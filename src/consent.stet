@@ -17,6 +17,11 @@ pub Consent is Row {
 }
 
 pub fn Consent.allows(self, channel: Channel) -> Bool {
+  // The rules' claims call this too, so it's pinned down by itself.
+  claim if channel is :call { result == @call }
+  claim if channel is :email { result == @email }
+  claim if channel is :letter { result == @letter }
+
   match channel {
     :call => @call
     :email => @email

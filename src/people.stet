@@ -81,6 +81,13 @@ pub fn reserve(
   campaign_id: Int,
   channel: Channel,
 ) -> Int {
+  // Nothing is granted unless the rule was asked about this volunteer and channel, and agreed.
+  claim if succeeds {
+    any Person.refusal(_, asked, _, _) returned answer {
+      answer is none and asked.channel == channel and asked.class_year == volunteer.class_year
+    }
+  }
+
   terms = terms_of(edit tx, campaign_id)
   Present { cap, now } = present(edit tx)
   person = load_one(edit tx, person_id, cap, now)
