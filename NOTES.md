@@ -5,11 +5,13 @@
   cap as conditions, so they may, as long as the cap has room for both.
 - **What if a contact was made, but its reservation ended before it was logged?** Refusing it would
   leave a real contact uncounted. So a plain log is refused, and the volunteer can send it again
-  marked as late. It then counts against the cap, and is the one way for a history to exceed it.
+  with `allow_late`. It's then marked as late, and counts even if that takes the person over the cap.
 - **What does a lower cap do to open reservations?** The spec only cancels on a merge. We cancel
   whenever a reservation stops being allowed, for any reason, since that's safer for the alumni.
 - **Is "never asked" a consent choice?** Here it isn't. A new record has to say yes or no for each
   way of making contact, so a no that was entered for want of an answer wins in a merge.
+- **May volunteers ask who is reachable?** The spec only says that staff can. Volunteers may too, for
+  their own class, since they need it to choose whom to reserve.
 
 ## Rules that must always hold
 1. Nobody is reserved for a kind of contact that they don't allow.
@@ -20,3 +22,16 @@
 5. A contact that was logged is never lost, rewritten or counted twice.
 6. A volunteer sees and reserves only people from their own class.
 7. The people listed as reachable are exactly those who could be reserved at that moment.
+
+## Other rules
+- A contact counts from when it's logged, whether or not anyone answered, until exactly one period
+  later. A day is 24 hours.
+- A cap of 0 stops all outreach, and cancels every open reservation.
+- A reservation that has ended never reopens, and nor does a closed campaign.
+- A late contact leaves its reservation's status as it was.
+- A reservation doesn't need an address to be on file for its channel.
+- A merge can't be undone. If both records have an address of one kind, the duplicate's is no longer
+  shown.
+- Where merged records disagreed on consent, the history gets a no in the name of whoever merged.
+- An account's role and class never change. Revoking its token leaves its reservations to expire.
+- Nothing is ever deleted, and there's no quota on how many people one volunteer reserves.
