@@ -1,8 +1,8 @@
 import tasks
 import server/scenarios { move_clock }
 import ./scenes {
-  add_volunteer, admin, is_refused_by_database, new_alumnus, new_campaign, outcome, reserve_for,
-  set_consent, status_of, with_server,
+  add_volunteer, admin, broken_rule, new_alumnus, new_campaign, outcome, reserve_for, set_consent,
+  status_of, with_server,
 }
 
 with scenarios
@@ -68,11 +68,12 @@ test "the database refuses a write that leaves a disallowed reservation open, or
   with_server(() => {
     (ann, pat) = (add_volunteer("Ann"), new_alumnus("Pat"))
     id = reserve_for(ann, pat, new_campaign("Fund")).int_at("id")
-    expect is_refused_by_database("update alumnus set allows_call = false")
-    expect is_refused_by_database("update alumnus set class_year = 1991")
-    expect not is_refused_by_database("update alumnus set allows_email = false")
+    expect broken_rule(["update alumnus set allows_call = false"])
+      == "open_reservations_are_allowed"
+    expect broken_rule(["update alumnus set class_year = 1991"]) == "open_reservations_are_allowed"
+    expect broken_rule(["update alumnus set allows_email = false"]) is none
 
     _ = ann.post("/reservations/{id}/release", "")
-    expect is_refused_by_database("update reservation set status = 'open'")
+    expect broken_rule(["update reservation set status = 'open'"]) == "an_ending_is_final"
   })
 }

@@ -2,7 +2,7 @@ import tasks
 import server/scenarios { move_clock }
 import server/test_db
 import ./scenes {
-  add_volunteer, admin, change_cap, is_refused_by_database, log, new_alumnus, new_campaign, outcome,
+  add_volunteer, admin, change_cap, broken_rule, log, new_alumnus, new_campaign, outcome,
   reserve_for, set_consent, status_of, with_server,
 }
 
@@ -84,8 +84,8 @@ test "the database refuses to delete or rewrite a contact" {
   with_server(() => {
     ann = add_volunteer("Ann")
     _ = log(ann, reserve_for(ann, new_alumnus("Pat"), new_campaign("Fund")).int_at("id"))
-    expect is_refused_by_database("delete from contact")
-    expect is_refused_by_database("update contact set logged_at = '2001-01-01'")
-    expect is_refused_by_database("update contact set note = 'Something else'")
+    expect broken_rule(["delete from contact"]) == "contacts_are_kept"
+    expect broken_rule(["update contact set logged_at = '2001-01-01'"]) == "contacts_are_final"
+    expect broken_rule(["update contact set note = 'Something else'"]) == "contacts_are_final"
   })
 }

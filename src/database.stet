@@ -167,5 +167,62 @@ pub Migrations is db.Schema {
       "alumnus",
       "merged_into is null or not exists (select 1 from reservation where alumnus_id = alumnus.id)",
     ),
+
+    // The cap, counted here from the rows, apart from rules.stet. Time passing only frees room, so
+    // it's enough to check the writes that can take some. With db_rules, every reservation would
+    // wait its turn for the cap's one row. These triggers take no lock, so writes that overlap have
+    // to be serializable. They fail with the same code as db_rules, so the log names the rule.
+    db.step(
+      "check_the_cap",
+      """
+        create function check_persons_cap() returns trigger language plpgsql as $$
+        declare
+          rule cap;
+          room bigint;
+        begin
+          -- In a join, the planner would take the cap for a large table, and compile every query.
+          select * into strict rule from cap;
+          select rule.max_contacts - count(*) into room from contact
+          where alumnus_id = new.alumnus_id
+            and logged_at > now() - rule.period_days * interval '24 hours';
+
+          -- A contact that's on time only takes the place of its reservation.
+          if tg_table_name = 'contact' and tg_op = 'INSERT' then
+            if not new.is_late then
+              if room >= 0 then return null; end if;
+              raise sqlstate '23R01' using constraint = 'contacts_fit_the_cap';
+            end if;
+          end if;
+
+          if greatest(room, 0) < (
+            select count(*) from reservation
+            where alumnus_id = new.alumnus_id and status = 'open' and expires_at > now())
+          then raise sqlstate '23R01' using constraint = 'reservations_fit_the_cap'; end if;
+          return null;
+        end $$;
+
+        create function check_everyones_cap() returns trigger language plpgsql as $$
+        begin
+          if exists (
+            select 1 from reservation
+            where status = 'open' and expires_at > now()
+            group by alumnus_id
+            having new.max_contacts < count(*) + (
+              select count(*) from contact
+              where alumnus_id = reservation.alumnus_id
+                and logged_at > now() - new.period_days * interval '24 hours'))
+          then raise sqlstate '23R01' using constraint = 'reservations_fit_the_cap'; end if;
+          return null;
+        end $$;
+
+        create constraint trigger fits_the_cap after insert or update on cap
+          initially deferred for each row execute function check_everyones_cap();
+        create constraint trigger fits_the_cap after insert or update on reservation
+          initially deferred for each row when (new.status = 'open')
+          execute function check_persons_cap();
+        create constraint trigger fits_the_cap after insert or update on contact
+          initially deferred for each row execute function check_persons_cap()
+        """,
+    ),
   ]
 }

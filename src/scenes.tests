@@ -101,14 +101,15 @@ pub fn ids_in(page: Reply) -> List<Int> {
   List.filled_by(page.int_at("items.size"), i => page.int_at("items.{i}.id"))
 }
 
-// Sends a statement straight to the database, as a route with a bug might.
-pub fn is_refused_by_database(statement: Sql) -> Bool {
+// Sends statements straight to the database, in one transaction, as a route with a bug might.
+// Returns the name of the rule that refused them, or none if they were saved.
+pub fn broken_rule(statements: [Sql]) -> Text? {
   with db.Pool = db.new_pool(), db.Db = test_db.of_scene() {
-    _ = db.execute(db.unchecked(statement)) catch e {
-      expect e.detail().text().contains("rule")
-      return true
+    db.transaction(tx => for each in statements { tx.execute(db.unchecked(each)) }) catch e {
+      detail = e.detail().text()
+      return detail.cut_text("broke the rule ").1 else panic("no rule refused it: {detail}")
     }
   }
 
-  false
+  none
 }

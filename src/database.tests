@@ -1,0 +1,116 @@
+// Sends the database the writes that a route with a bug might, to see that each rule refuses them.
+// Each refusal has a write beside it that's only just allowed.
+import sql
+import server/scenarios { move_clock }
+import ./scenes {
+  add_volunteer, admin, broken_rule, change_cap, log, new_alumnus, new_campaign, reserve_for,
+  with_server,
+}
+
+with scenarios
+
+// These are for a scene whose first volunteer is from 1990.
+fn reserving(alumnus: Int, campaign: Int = 1) -> Sql {
+  """
+    insert into reservation
+      (alumnus_id, campaign_id, volunteer_id, class_year, channel, created_at, expires_at)
+    values ({alumnus}, {campaign}, 2, 1990, 'call', now(), now() + interval '72 hours')
+    """
+}
+
+fn logging(reservation: Int, is_late: Bool) -> Sql {
+  """
+    insert into contact
+      (alumnus_id, reservation_id, campaign_id, volunteer_id, channel, note, is_late)
+    select alumnus_id, id, campaign_id, volunteer_id, channel, '', {is_late}
+    from reservation where id = {reservation}
+    """
+}
+
+fn ending(reservation: Int, status: Str) -> Sql {
+  "update reservation set status = {status} where id = {reservation}"
+}
+
+// Moves the histories, but doesn't combine the consent or review the reservations.
+fn merging(kept: Int, duplicate: Int) -> List<Sql> {
+  [
+    "update alumnus set merged_into = {kept} where id = {duplicate}",
+    "update reservation set alumnus_id = {kept} where alumnus_id = {duplicate}",
+    "update consent_choice set alumnus_id = {kept} where alumnus_id = {duplicate}",
+  ]
+}
+
+const over_the_cap: Str = "reservations_fit_the_cap"
+
+test "the database refuses a reservation over the cap, until room is freed" {
+  with_server(() => {
+    (ann, pat, lee) = (add_volunteer("Ann"), new_alumnus("Pat"), new_alumnus("Lee"))
+    (_, gala) = (new_campaign("Fund"), new_campaign("Gala"))
+    _ = log(ann, reserve_for(ann, pat, gala, :email).int_at("id"))
+    expect broken_rule([reserving(pat)]) is none
+    expect broken_rule([reserving(pat, gala)]) == over_the_cap
+    expect broken_rule([reserving(lee), reserving(lee), reserving(lee)]) == over_the_cap
+    expect broken_rule([reserving(lee), reserving(lee)]) is none
+
+    move_clock(72h - 1m)
+    expect broken_rule([reserving(pat)]) == over_the_cap
+
+    // The reservations have expired, though no write has said so, and the contact still counts.
+    move_clock(24h * 27)
+    expect broken_rule([reserving(pat), reserving(pat)]) == over_the_cap
+    move_clock(1m)
+    expect broken_rule([reserving(pat), reserving(pat)]) is none
+    expect broken_rule(["update reservation set expires_at = now() + interval '1 hour'"])
+      == over_the_cap
+  })
+}
+
+test "the database refuses a stricter cap that leaves too many reservations open" {
+  with_server(() => {
+    change_cap(2, days: 7)
+    (ann, pat, fund) = (add_volunteer("Ann"), new_alumnus("Pat"), new_campaign("Fund"))
+    _ = log(ann, reserve_for(ann, pat, fund).int_at("id"))
+    move_clock(24h * 8)
+    ids = [pat, pat].map(person => reserve_for(ann, person, fund).int_at("id"))
+
+    expect broken_rule(["update cap set max_contacts = 1"]) == over_the_cap
+    expect broken_rule(["update cap set period_days = 9"]) == over_the_cap
+    expect broken_rule(["update cap set period_days = 8"]) is none
+    expect broken_rule(["update cap set max_contacts = 1", ending(ids[1], "released")]) is none
+
+    // Neither an expired reservation nor a contact that was already made stands in the way.
+    move_clock(72h)
+    expect broken_rule(["update cap set max_contacts = 0, period_days = 30"]) is none
+  })
+}
+
+test "the database refuses a merge that leaves too many reservations open" {
+  with_server(() => {
+    change_cap(1)
+    (ann, fund) = (add_volunteer("Ann"), new_campaign("Fund"))
+    (pat, patty, patricia) = (new_alumnus("Pat"), new_alumnus("Patty"), new_alumnus("Patricia"))
+    ids = [pat, patty, patricia].map(person => reserve_for(ann, person, fund).int_at("id"))
+    _ = log(ann, ids[2])
+
+    expect broken_rule(merging(pat, patty)) == over_the_cap
+    expect broken_rule(merging(pat, patricia)) == over_the_cap
+    expect broken_rule(merging(pat, patty) + [ending(ids[1], "released")]) is none
+  })
+}
+
+test "the database takes a contact over the cap only if it's late, and nothing stays open" {
+  with_server(() => {
+    change_cap(1)
+    (ann, pat, fund) = (add_volunteer("Ann"), new_alumnus("Pat"), new_campaign("Fund"))
+    released = reserve_for(ann, pat, fund).int_at("id")
+    _ = admin().post("/reservations/{released}/release", "")
+    open = reserve_for(ann, pat, fund).int_at("id")
+    late = logging(released, is_late: true)
+    on_time = [ending(open, "used"), logging(open, is_late: false)]
+
+    expect broken_rule([late]) == over_the_cap
+    expect broken_rule([late, on_time[0], on_time[1]]) == "contacts_fit_the_cap"
+    expect broken_rule(on_time) is none
+    expect broken_rule([late]) is none
+  })
+}
