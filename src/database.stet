@@ -224,5 +224,35 @@ pub Migrations is db.Schema {
           initially deferred for each row execute function check_persons_cap()
         """,
     ),
+
+    // These are triggers too, or a campaign's reservations would all take turns.
+    db.step(
+      "check_closed_campaigns",
+      """
+        create function check_campaign_is_open() returns trigger language plpgsql as $$
+        begin
+          if exists (
+            select 1 from reservation join campaign on campaign.id = campaign_id
+            where reservation.id = new.id and status = 'open' and not is_open)
+          then raise sqlstate '23R01' using constraint = 'closed_campaigns_hold_nobody'; end if;
+          return null;
+        end $$;
+
+        create function check_campaign_is_empty() returns trigger language plpgsql as $$
+        begin
+          if exists (select 1 from reservation where campaign_id = new.id and status = 'open')
+          then raise sqlstate '23R01' using constraint = 'closed_campaigns_hold_nobody'; end if;
+          return null;
+        end $$;
+
+        create constraint trigger campaign_is_empty after update on campaign
+          initially deferred for each row when (not new.is_open)
+          execute function check_campaign_is_empty();
+        create constraint trigger campaign_is_open after insert or update on reservation
+          initially deferred for each row when (new.status = 'open')
+          execute function check_campaign_is_open()
+        """,
+    ),
+    db_rules.on_update("a_close_is_final", "campaign", "old.is_open or not new.is_open"),
   ]
 }

@@ -114,3 +114,20 @@ test "the database takes a contact over the cap only if it's late, and nothing s
     expect broken_rule([late]) is none
   })
 }
+
+test "the database refuses an open reservation in a closed campaign, and never reopens one" {
+  with_server(() => {
+    (ann, pat) = (add_volunteer("Ann"), new_alumnus("Pat"))
+    (fund, gala) = (new_campaign("Fund"), new_campaign("Gala"))
+    id = reserve_for(ann, pat, fund).int_at("id")
+    closing: Sql = "update campaign set is_open = false where id = {fund}"
+    rule = "closed_campaigns_hold_nobody"
+
+    expect broken_rule([closing]) == rule
+    expect broken_rule([closing, ending(id, "released")]) is none
+    expect broken_rule([reserving(pat, fund)]) == rule
+    expect broken_rule([reserving(pat, gala)]) is none
+    expect broken_rule(["update reservation set campaign_id = {fund}"]) == rule
+    expect broken_rule(["update campaign set is_open = true"]) == "a_close_is_final"
+  })
+}
