@@ -89,3 +89,16 @@ test "the database refuses to delete or rewrite a contact" {
     expect broken_rule(["update contact set note = 'Something else'"]) == "contacts_are_final"
   })
 }
+
+test "if the clock goes back, the oldest reservation can still be used" {
+  with_server(() => {
+    (ann, pat, fund) = (add_volunteer("Ann"), new_alumnus("Pat"), new_campaign("Fund"))
+    _ = log(ann, reserve_for(ann, pat, fund).int_at("id"))
+    move_clock(24h * 30)
+    ids = [pat, pat].map(person => reserve_for(ann, person, fund).int_at("id"))
+
+    // The first contact counts again, so the cap has room for only one of them.
+    move_clock(-1m)
+    expect ids.map(id => outcome(log(ann, id))) == ["201", "409 reservation_ended"]
+  })
+}

@@ -254,5 +254,36 @@ pub Migrations is db.Schema {
         """,
     ),
     db_rules.on_update("a_close_is_final", "campaign", "old.is_open or not new.is_open"),
+
+    // The cap counts a reservation until it's used, and its contact from then on. If one came
+    // without the other, it would count twice or not at all. As a step from db_rules, this would
+    // also run for each of the thousands of reservations that a close cancels.
+    db.step(
+      "check_uses",
+      """
+        create function check_use_has_contact() returns trigger language plpgsql as $$
+        begin
+          if not exists (select 1 from contact where reservation_id = new.id and not is_late)
+          then raise sqlstate '23R01' using constraint = 'a_use_is_a_contact'; end if;
+          return null;
+        end $$;
+
+        create function check_contact_is_use() returns trigger language plpgsql as $$
+        begin
+          if not exists (
+            select 1 from reservation
+            where id = new.reservation_id and status = 'used' and new.logged_at < expires_at)
+          then raise sqlstate '23R01' using constraint = 'a_use_is_a_contact'; end if;
+          return null;
+        end $$;
+
+        create constraint trigger use_has_contact after insert or update on reservation
+          initially deferred for each row when (new.status = 'used')
+          execute function check_use_has_contact();
+        create constraint trigger contact_is_use after insert on contact
+          initially deferred for each row when (not new.is_late)
+          execute function check_contact_is_use()
+        """,
+    ),
   ]
 }

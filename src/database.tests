@@ -131,3 +131,19 @@ test "the database refuses an open reservation in a closed campaign, and never r
     expect broken_rule(["update campaign set is_open = true"]) == "a_close_is_final"
   })
 }
+
+test "the database only lets a reservation be used by a contact that's on time" {
+  with_server(() => {
+    (ann, pat, fund) = (add_volunteer("Ann"), new_alumnus("Pat"), new_campaign("Fund"))
+    ids = [pat, pat].map(person => reserve_for(ann, person, fund).int_at("id"))
+    rule = "a_use_is_a_contact"
+    expect broken_rule([ending(ids[0], "used")]) == rule
+    expect broken_rule([logging(ids[0], is_late: false)]) == rule
+    expect broken_rule([ending(ids[0], "used"), logging(ids[0], is_late: true)]) == rule
+
+    move_clock(72h - 1m)
+    expect broken_rule([ending(ids[0], "used"), logging(ids[0], is_late: false)]) is none
+    move_clock(1m)
+    expect broken_rule([ending(ids[1], "used"), logging(ids[1], is_late: false)]) == rule
+  })
+}

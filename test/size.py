@@ -20,7 +20,8 @@ ROWS = f"""
     select 'Person ' || n, 1990 + n % 20, true, true, true from generate_series(1, {ALUMNI}) n;
     insert into reservation
       (alumnus_id, campaign_id, volunteer_id, class_year, channel, status, created_at, expires_at)
-    select id, 1, class_year - 1988, class_year, 'call', 'used', now(), now() from alumnus;
+    select id, 1, class_year - 1988, class_year, 'call', 'used', now(), now() + interval '3 days'
+    from alumnus;
     insert into contact (alumnus_id, reservation_id, campaign_id, volunteer_id, channel, note, is_late)
     select alumnus_id, id, campaign_id, volunteer_id, channel, '', false from reservation;
     insert into reservation
