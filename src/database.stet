@@ -285,5 +285,48 @@ pub Migrations is db.Schema {
           execute function check_contact_is_use()
         """,
     ),
+    db_rules.on_delete("reservations_are_kept", "reservation", "false"),
+    db_rules.on_delete("choices_are_kept", "consent_choice", "false"),
+
+    // The id is a choice's place in the history.
+    db_rules.on_update(
+      "choices_are_final",
+      "consent_choice",
+      """
+        (new.id, new.channel, new.is_allowed, new.recorded_by, new.recorded_at)
+        = (old.id, old.channel, old.is_allowed, old.recorded_by, old.recorded_at)
+        """,
+    ),
+
+    // To move a row to someone else would lose it as surely as to delete it.
+    db_rules.on_update(
+      "only_a_merge_moves_a_choice",
+      "consent_choice",
+      """
+        new.alumnus_id = old.alumnus_id
+        or exists (select 1 from alumnus where id = old.alumnus_id and merged_into = new.alumnus_id)
+        """,
+    ),
+    db_rules.on_update(
+      "only_a_merge_moves_a_contact",
+      "contact",
+      """
+        new.alumnus_id = old.alumnus_id
+        or exists (select 1 from alumnus where id = old.alumnus_id and merged_into = new.alumnus_id)
+        """,
+    ),
+    db_rules.always(
+      "merged_records_have_no_choices",
+      "alumnus",
+      """
+        merged_into is null
+        or not exists (select 1 from consent_choice where alumnus_id = alumnus.id)
+        """,
+    ),
+    db_rules.on_update(
+      "a_merge_is_final",
+      "alumnus",
+      "old.merged_into is null or new.merged_into is not null",
+    ),
   ]
 }

@@ -147,3 +147,38 @@ test "the database only lets a reservation be used by a contact that's on time" 
     expect broken_rule([ending(ids[1], "used"), logging(ids[1], is_late: false)]) == rule
   })
 }
+
+test "the database refuses to delete or rewrite a consent choice" {
+  with_server(() => {
+    _ = (add_volunteer("Ann"), new_alumnus("Pat"))
+    expect broken_rule(["delete from consent_choice where id = 1"]) == "choices_are_kept"
+
+    rewrites: List<Sql> = [
+      "update consent_choice set id = 99 where id = 1",
+      "update consent_choice set channel = 'email' where id = 1",
+      "update consent_choice set is_allowed = false where id = 1",
+      "update consent_choice set recorded_by = 2 where id = 1",
+      "update consent_choice set recorded_at = '2001-01-01' where id = 1",
+    ]
+
+    for rewrite in rewrites { expect broken_rule([rewrite]) == "choices_are_final" }
+  })
+}
+
+test "the database only moves a history in a merge, which has to move all of it" {
+  with_server(() => {
+    (ann, pat, patty) = (add_volunteer("Ann"), new_alumnus("Pat"), new_alumnus("Patty"))
+    fund = new_campaign("Fund")
+    ids = [patty, patty].map(person => reserve_for(ann, person, fund).int_at("id"))
+    _ = log(ann, ids[0])
+    expect broken_rule(["delete from reservation where id = {ids[1]}"]) == "reservations_are_kept"
+
+    [mark, move_reservations, move_choices] = merging(pat, patty) else panic("it has three steps")
+    expect broken_rule([move_choices]) == "only_a_merge_moves_a_choice"
+    expect broken_rule([move_reservations]) == "only_a_merge_moves_a_contact"
+    expect broken_rule([mark, move_reservations]) == "merged_records_have_no_choices"
+    expect broken_rule([mark, move_choices]) == "merged_records_are_empty"
+    expect broken_rule([mark, move_reservations, move_choices]) is none
+    expect broken_rule(["update alumnus set merged_into = null"]) == "a_merge_is_final"
+  })
+}
