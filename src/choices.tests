@@ -1,8 +1,8 @@
 import tasks
 import server/scenarios { move_clock }
 import ./scenes {
-  add_volunteer, admin, broken_rule, new_alumnus, new_campaign, outcome, reserve_for, set_consent,
-  status_of, with_server,
+  add_volunteer, admin, new_alumnus, new_campaign, outcome, reserve_for, set_consent, status_of,
+  with_server,
 }
 
 with scenarios
@@ -64,16 +64,16 @@ test "a no that races with a reservation leaves none open" {
   })
 }
 
-test "the database refuses a write that leaves a disallowed reservation open, or reopens one" {
+test "when a yes and a no race, the history ends with the one that stands" {
   with_server(() => {
-    (ann, pat) = (add_volunteer("Ann"), new_alumnus("Pat"))
-    id = reserve_for(ann, pat, new_campaign("Fund")).int_at("id")
-    expect broken_rule(["update alumnus set allows_call = false"])
-      == "open_reservations_are_allowed"
-    expect broken_rule(["update alumnus set class_year = 1991"]) == "open_reservations_are_allowed"
-    expect broken_rule(["update alumnus set allows_email = false"]) is none
+    pat = new_alumnus("Pat")
+    _ = set_consent(admin(), pat, :call, each(false, true))
+    replies = simulate(only: [], () => {
+      tasks.map([true, false], is_allowed => set_consent(admin(), pat, :call, is_allowed))
+    })
 
-    _ = ann.post("/reservations/{id}/release", "")
-    expect broken_rule(["update reservation set status = 'open'"]) == "an_ending_is_final"
+    expect replies.map(outcome) == ["200", "200"]
+    expect admin().get("/alumni/{pat}/consent-history").json_at("items.5.is_allowed")
+      == admin().get("/alumni/{pat}").json_at("consent.call")
   })
 }

@@ -328,5 +328,37 @@ pub Migrations is db.Schema {
       "alumnus",
       "old.merged_into is null or new.merged_into is not null",
     ),
+
+    // A record's consent is the latest choice in its history. These also make a person's choices
+    // take turns, which being serializable doesn't, since one that changes nothing only adds a row.
+    // They aren't one `always`, because a history from before them may be out of order.
+    db_rules.on_insert(
+      "the_latest_choice_stands",
+      "consent_choice",
+      """
+        exists (
+          select 1 from alumnus
+          where id = new.alumnus_id and new.is_allowed = case new.channel
+            when 'call' then allows_call when 'email' then allows_email else allows_letter end)
+        or exists (
+          select 1 from consent_choice
+          where alumnus_id = new.alumnus_id and channel = new.channel and id > new.id)
+        """,
+    ),
+    db_rules.on_update(
+      "consent_is_on_record",
+      "alumnus",
+      """
+        (new.allows_call = old.allows_call or new.allows_call = (
+          select is_allowed from consent_choice
+          where alumnus_id = new.id and channel = 'call' order by id desc limit 1))
+        and (new.allows_email = old.allows_email or new.allows_email = (
+          select is_allowed from consent_choice
+          where alumnus_id = new.id and channel = 'email' order by id desc limit 1))
+        and (new.allows_letter = old.allows_letter or new.allows_letter = (
+          select is_allowed from consent_choice
+          where alumnus_id = new.id and channel = 'letter' order by id desc limit 1))
+        """,
+    ),
   ]
 }

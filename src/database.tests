@@ -2,6 +2,7 @@
 // Each refusal has a write beside it that's only just allowed.
 import sql
 import server/scenarios { move_clock }
+import ./consent { Channel }
 import ./scenes {
   add_volunteer, admin, broken_rule, change_cap, log, new_alumnus, new_campaign, reserve_for,
   with_server,
@@ -25,6 +26,21 @@ fn logging(reservation: Int, is_late: Bool) -> Sql {
     select alumnus_id, id, campaign_id, volunteer_id, channel, '', {is_late}
     from reservation where id = {reservation}
     """
+}
+
+fn recording(alumnus: Int, channel: Channel, is_allowed: Bool) -> Sql {
+  """
+    insert into consent_choice (alumnus_id, channel, is_allowed, recorded_by)
+    values ({alumnus}, {channel.name}, {is_allowed}, 1)
+    """
+}
+
+fn allowing(alumnus: Int, channel: Channel, is_allowed: Bool) -> Sql {
+  match channel {
+    :call => "update alumnus set allows_call = {is_allowed} where id = {alumnus}"
+    :email => "update alumnus set allows_email = {is_allowed} where id = {alumnus}"
+    :letter => "update alumnus set allows_letter = {is_allowed} where id = {alumnus}"
+  }
 }
 
 fn ending(reservation: Int, status: Str) -> Sql {
@@ -180,5 +196,34 @@ test "the database only moves a history in a merge, which has to move all of it"
     expect broken_rule([mark, move_choices]) == "merged_records_are_empty"
     expect broken_rule([mark, move_reservations, move_choices]) is none
     expect broken_rule(["update alumnus set merged_into = null"]) == "a_merge_is_final"
+  })
+}
+
+test "the database only changes consent along with its history" {
+  with_server(() => {
+    pat = new_alumnus("Pat")
+    for channel in Channel.all {
+      for is_allowed in [false, true] {
+        (saved, recorded) =
+          (allowing(pat, channel, is_allowed), recording(pat, channel, is_allowed))
+        expect broken_rule([saved]) == "consent_is_on_record"
+        expect broken_rule([recorded]) == "the_latest_choice_stands"
+        expect broken_rule([saved, recording(pat, channel, not is_allowed), recorded]) is none
+      }
+    }
+  })
+}
+
+test "the database refuses a write that leaves a disallowed reservation open, or reopens one" {
+  with_server(() => {
+    (ann, pat) = (add_volunteer("Ann"), new_alumnus("Pat"))
+    id = reserve_for(ann, pat, new_campaign("Fund")).int_at("id")
+    rule = "open_reservations_are_allowed"
+    expect broken_rule([allowing(pat, :call, false), recording(pat, :call, false)]) == rule
+    expect broken_rule(["update alumnus set class_year = 1991"]) == rule
+    expect broken_rule([allowing(pat, :email, false), recording(pat, :email, false)]) is none
+
+    _ = ann.post("/reservations/{id}/release", "")
+    expect broken_rule(["update reservation set status = 'open'"]) == "an_ending_is_final"
   })
 }

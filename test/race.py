@@ -51,6 +51,18 @@ with running(0) as first, running(1) as second, ThreadPoolExecutor(32) as pool:
         assert set(answers) <= {"granted", "cap_reached", "no_consent"}
         assert count_open(pat) == 0
 
+    # A choice that changes nothing writes only to the history, which still has to end with the
+    # choice that stands.
+    def choose(turn, alumnus):
+        servers[turn % 2].ok("PUT", f"/alumni/{alumnus}/consent/call", {"is_allowed": turn != 0})
+
+    for _ in range(100):
+        pat = add_alumnus()
+        list(pool.map(choose, range(3), [pat] * 3))
+        history = first.ok("GET", f"/alumni/{pat}/consent-history")["items"]
+        consent = first.ok("GET", f"/alumni/{pat}")["consent"]
+        assert len(history) == 6 and history[-1]["is_allowed"] == consent["call"], (consent, history)
+
     # Volunteers who want different people mustn't be refused because of each other.
     alumni = [add_alumnus() for _ in range(500)]
     started = time.time()
