@@ -360,5 +360,17 @@ pub Migrations is db.Schema {
           where alumnus_id = new.id and channel = 'letter' order by id desc limit 1))
         """,
     ),
+    db_rules.on_update(
+      "a_merge_keeps_each_no",
+      "alumnus",
+      """
+        old.merged_into is not null or new.merged_into is null or exists (
+          select 1 from alumnus kept
+          where kept.id = new.merged_into and kept.merged_into is null
+            and (old.allows_call or not kept.allows_call)
+            and (old.allows_email or not kept.allows_email)
+            and (old.allows_letter or not kept.allows_letter))
+        """,
+    ),
   ]
 }

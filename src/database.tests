@@ -4,8 +4,8 @@ import sql
 import server/scenarios { move_clock }
 import ./consent { Channel }
 import ./scenes {
-  add_volunteer, admin, broken_rule, change_cap, log, new_alumnus, new_campaign, reserve_for,
-  with_server,
+  add_volunteer, admin, allows_all, broken_rule, change_cap, log, new_alumnus, new_campaign,
+  reserve_for, with_server,
 }
 
 with scenarios
@@ -225,5 +225,16 @@ test "the database refuses a write that leaves a disallowed reservation open, or
 
     _ = ann.post("/reservations/{id}/release", "")
     expect broken_rule(["update reservation set status = 'open'"]) == "an_ending_is_final"
+  })
+}
+
+test "the database refuses a merge that drops the duplicate's no" {
+  with_server(() => {
+    for channel in Channel.all {
+      pat = new_alumnus("Pat")
+      patty = new_alumnus("Patty", consent: allows_all.with_choice(channel, false))
+      expect broken_rule(merging(pat, patty)) == "a_merge_keeps_each_no"
+      expect broken_rule(merging(pat, patty) + [allowing(pat, channel, false)]) is none
+    }
   })
 }
