@@ -17,8 +17,12 @@ import ./choices
 import ./contacts
 import ./database
 import ./merging
+import ./people
 import ./reachable
 import ./reservations
+
+// No route, however new, can call this without going through the claims that guard it.
+claim never uses people.save_grant except [people.reserve]
 
 fn add_routes(edit router: http.Router<Text>) {
   accounts.add_routes(edit router)

@@ -53,7 +53,9 @@ fn load(edit tx: Tx, ids: [Int], cap: Cap, now: Moment) -> List<Person> {
 }
 
 fn load_one(edit tx: Tx, id: Int, cap: Cap, now: Moment) -> Person {
-  error.found(load(edit tx, [id], cap, now).pop())
+  claim if succeeds { result.id == id }
+
+  error.found(load(edit tx, [id], cap, now).first_where(person => person.id == id))
 }
 
 pub fn terms_of(edit tx: Tx, campaign_id: Int) -> Terms {
@@ -73,6 +75,40 @@ pub fn openings(edit tx: Tx, ids: [Int], terms: Terms) -> List<Opening> {
   })
 }
 
+// A reservation as it's first saved.
+data Grant {
+  alumnus_id: Int,
+  campaign_id: Int,
+  volunteer_id: Int,
+  class_year: ClassYear,
+  channel: Channel,
+  created_at: Moment,
+  expires_at: Moment,
+}
+
+// Whether the rule agreed to exactly this reservation: its person and its campaign as
+// they were loaded, its class, channel and time, and the cap that's stored.
+spec fn rule_allowed(grant: Grant) -> Bool {
+  any Person.refusal(person, asked, cap, now) returned answer {
+    answer is none
+      and asked.channel == grant.channel
+      and asked.class_year == grant.class_year
+      and now == grant.created_at
+      and last present returned stored
+      and stored.cap == cap
+      and stored.now == now
+      and any load_one(_, id, loaded_for, loaded_at) returned loaded {
+        id == grant.alumnus_id
+          and loaded_for == cap
+          and loaded_at == now
+          and identical(loaded, person)
+      }
+      and any terms_of(_, id) returned terms {
+        id == grant.campaign_id and identical(terms, asked.terms)
+      }
+  }
+}
+
 // Returns the new reservation's id, or fails with the reason that it's refused.
 pub fn reserve(
   edit tx: Tx,
@@ -81,12 +117,22 @@ pub fn reserve(
   campaign_id: Int,
   channel: Channel,
 ) -> Int {
-  // Nothing is granted unless the rule was asked about this volunteer and channel, and agreed.
-  claim if succeeds {
-    any Person.refusal(_, asked, _, _) returned answer {
-      answer is none and asked.channel == channel and asked.class_year == volunteer.class_year
-    }
+  // What's saved is what was asked for, and the rule agreed to it.
+  claim before save_grant(_, grant) {
+    grant.alumnus_id == person_id
+      and grant.campaign_id == campaign_id
+      and grant.channel == channel
+      and grant.volunteer_id == volunteer.user.id
+      and grant.class_year == volunteer.class_year
+      and grant.expires_at == grant.created_at + 72h
+      and rule_allowed(grant)
   }
+
+  claim save_grant.calls.size <= 1
+  claim if succeeds { last save_grant returned id and id == result }
+
+  // Once the rule has agreed, only the database can stop it.
+  claim after Person.refusal returned none { save_grant called }
 
   terms = terms_of(edit tx, campaign_id)
   Present { cap, now } = present(edit tx)
@@ -98,11 +144,23 @@ pub fn reserve(
   // This marks the ones that have expired, so they aren't loaded again.
   _ = end_disallowed(edit tx, [person], cap, now)
 
+  save_grant(edit tx, Grant {
+    alumnus_id: person_id,
+    campaign_id,
+    volunteer_id: volunteer.user.id,
+    class_year: volunteer.class_year,
+    channel,
+    created_at: now,
+    expires_at: now + reservation_lifetime,
+  })
+}
+
+fn save_grant(edit tx: Tx, grant: Grant) -> Int {
   row.required(tx.execute_one<Int>("""
     insert into {access.all_reservations()}
       (alumnus_id, campaign_id, volunteer_id, class_year, channel, created_at, expires_at)
-    values ({person.id}, {campaign_id}, {volunteer.user.id}, {volunteer.class_year}, {channel},
-      {now}, {now + reservation_lifetime})
+    values ({grant.alumnus_id}, {grant.campaign_id}, {grant.volunteer_id}, {grant.class_year},
+      {grant.channel}, {grant.created_at}, {grant.expires_at})
     returning id
     """))
 }

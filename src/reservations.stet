@@ -73,6 +73,17 @@ fn show_reservation(user: User, edit tx: Tx, id: Int) -> Reservation {
 data NewReservation is Json { alumnus_id: Int, campaign_id: Int, channel: Channel }
 
 fn reserve(volunteer: Volunteer, edit tx: Tx, new: NewReservation) -> Noted<db.NoNote, Int> {
+  claim before people.reserve(_, by, person_id, campaign_id, channel) {
+    identical(by, volunteer)
+      and campaign_id == new.campaign_id
+      and channel == new.channel
+      and any User.person_id(user, _, id) returned found {
+        identical(user, volunteer.user) and id == new.alumnus_id and found == person_id
+      }
+  }
+
+  claim if succeeds { last people.reserve returned id and id == result.reply }
+
   person_id = volunteer.user.person_id(edit tx, new.alumnus_id)
   id = people.reserve(edit tx, volunteer, person_id, new.campaign_id, new.channel)
   Noted { note: (), reply: id }
