@@ -2,14 +2,15 @@
 import error
 import json { Json }
 import sql { Row }
-import server/db { Tx }
+import server/db { Db, Tx }
 import server/http
 import server/row
 import server/verbs { Verbs }
-import ./access { StaffUser }
+import ./access { Alumni, StaffUser }
 import ./alumni { Addresses, Changed }
 import ./choices
 import ./consent { Channel, Consent }
+import ./people
 
 pub fn add_routes(edit router: http.Router<Text>) { router.change("POST /alumni/:id/merge", merge) }
 
@@ -38,36 +39,68 @@ fn find(edit tx: Tx, caller: StaffUser, id: Int) -> Record {
   row.required(tx.find<Record>(caller.user.alumni(), caller.user.person_id(edit tx, id)))
 }
 
+// Whether `kept` was saved with a yes for just the channels that both records allowed.
+spec fn saved_stricter(kept: Record, duplicate: Record) -> Bool {
+  any Tx.save<Alumni, sql.Everyone, Record>(_, _, was, saved) returned _ {
+    was == kept
+      and saved.id == kept.id
+      and saved.consent.call == (kept.consent.call and duplicate.consent.call)
+      and saved.consent.email == (kept.consent.email and duplicate.consent.email)
+      and saved.consent.letter == (kept.consent.letter and duplicate.consent.letter)
+  }
+}
+
 fn merge(caller: StaffUser, edit tx: Tx, id: Int, named: Duplicate) -> Changed {
+  claim if succeeds {
+    any find(_, _, first) returned kept {
+      any find(_, _, second) returned duplicate {
+        first == id
+          and second == named.duplicate_id
+          and kept.id != duplicate.id
+          and saved_stricter(kept, duplicate)
+          and move_into(_, _, kept.id, duplicate.id) returned _
+          and people.reviewed(kept.id, result.cancelled_reservations)
+      }
+    }
+  }
+
+  // Nothing undoes that, and the review sees all of it.
+  claim Tx.save.calls.size <= 1
+  claim before Db.write { people.review never returned _ }
+
   kept = find(edit tx, caller, id)
   duplicate = find(edit tx, caller, named.duplicate_id)
   if kept.id == duplicate.id {
     fail error.conflict("those are already the same person", code: "same_person")
   }
 
+  merged = kept.absorb(duplicate)
+  tx.save(access.alumni_for_staff(caller.staff), kept, merged)
+  move_into(edit tx, caller, kept.id, duplicate.id)
+
+  // Where the two histories disagree, the combined one has to end with the choice that now stands.
+  for channel in Channel.all {
+    if kept.consent.allows(channel) != duplicate.consent.allows(channel) {
+      choices.record(edit tx, caller.user, kept.id, channel, merged.consent.allows(channel))
+    }
+  }
+
+  alumni.after_change(edit tx, caller.user, kept.id)
+}
+
+// Makes the duplicate's id name the kept record, and gives that record its history.
+fn move_into(edit tx: Tx, caller: StaffUser, kept_id: Int, duplicate_id: Int) {
   // Records that were merged into the duplicate move too, so none is ever two steps from its
   // person.
-  records = access.alumni_for_staff(caller.staff)
-  merged = kept.absorb(duplicate)
-  tx.save(records, kept, merged)
   tx.execute("""
-    update {records} set merged_into = {kept.id}
-    where id = {duplicate.id} or merged_into = {duplicate.id}
+    update {access.alumni_for_staff(caller.staff)} set merged_into = {kept_id}
+    where id = {duplicate_id} or merged_into = {duplicate_id}
     """)
 
   // Contacts follow their reservations, by their foreign key.
   user = caller.user
   tx.execute(
-    "update {user.reservations()} set alumnus_id = {kept.id} where alumnus_id = {duplicate.id}"
+    "update {user.reservations()} set alumnus_id = {kept_id} where alumnus_id = {duplicate_id}"
   )
-  tx.execute("update {user.choices()} set alumnus_id = {kept.id} where alumnus_id = {duplicate.id}")
-
-  // Where the two histories disagree, the combined one has to end with the choice that now stands.
-  for channel in Channel.all {
-    if kept.consent.allows(channel) != duplicate.consent.allows(channel) {
-      choices.record(edit tx, user, kept.id, channel, merged.consent.allows(channel))
-    }
-  }
-
-  alumni.after_change(edit tx, user, kept.id)
+  tx.execute("update {user.choices()} set alumnus_id = {kept_id} where alumnus_id = {duplicate_id}")
 }

@@ -204,6 +204,11 @@ pub fn review(edit tx: Tx, ids: [Int]) -> List<Int> {
   cancelled.sorted()
 }
 
+// For a route's claims: whether this person was reviewed, and these reservations were cancelled.
+pub spec fn reviewed(person_id: Int, cancelled: [Int]) -> Bool {
+  any review(_, ids) returned found { ids.has(person_id) and found == cancelled }
+}
+
 // Like `review`, for everyone who has an open reservation.
 pub fn review_everyone(edit tx: Tx) -> List<Int> {
   ids = tx.all<Int>("""
