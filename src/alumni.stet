@@ -2,7 +2,7 @@
 import error
 import json { Json }
 import sql { Row }
-import server/db { Page, Tx }
+import server/db { Db, Page, Tx }
 import server/http { Created }
 import server/row
 import server/row_ids { Id }
@@ -97,6 +97,14 @@ data Editable is Row { id: Int, details: Details }
 pub data Changed is Json { alumnus: Alumnus, cancelled_reservations: List<Int> }
 
 fn correct_alumnus(caller: StaffUser, edit tx: Tx, id: Int, patch: http.Patch<Details>) -> Changed {
+  claim if succeeds {
+    any Tx.save<Alumni, sql.Everyone, Editable>(_, _, _, saved) returned _ {
+      people.reviewed(saved.id, result.cancelled_reservations)
+    }
+  }
+
+  claim before Db.write { people.review never returned _ }
+
   rows = access.alumni_for_staff(caller.staff)
   was = error.found(tx.find<Editable>(rows, caller.user.person_id(edit tx, id)))
   tx.save(rows, was, Editable { id: was.id, details: patch.applied_to(was.details) })

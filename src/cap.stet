@@ -1,6 +1,6 @@
 // The routes for the contact cap, which all campaigns share.
 import json { Json }
-import server/db { Tx }
+import server/db { Db, Tx }
 import server/http { SignedIn, Staff }
 import server/row
 import server/verbs { Verbs }
@@ -18,6 +18,12 @@ fn show_cap(_: SignedIn<Text>) -> Cap { row.required(db.one<Cap>("select * from 
 data CapSet is Json { cap: Cap, cancelled_reservations: List<Int> }
 
 fn set_cap(staff: Staff<Text>, edit tx: Tx, cap: Cap) -> CapSet {
+  claim if succeeds {
+    people.review_everyone returned result.cancelled_reservations
+  }
+
+  claim before Db.write { people.review_everyone never returned _ }
+
   tx.must_change("""
     update {access.cap_for_staff(staff)}
     set max_contacts = {cap.max_contacts}, period_days = {cap.period_days}

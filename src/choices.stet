@@ -2,7 +2,7 @@
 import error
 import json { Json }
 import sql { Row }
-import server/db { Page, Tx }
+import server/db { Db, Page, Tx }
 import server/http
 import server/verbs { Verbs }
 import ./access { StaffUser, User }
@@ -33,6 +33,22 @@ data Chosen is Json { consent: Consent, cancelled_reservations: List<Int> }
 
 // A volunteer can pass on a classmate's no, but can't give themselves a yes.
 fn choose(user: User, edit tx: Tx, id: Int, channel: Channel, choice: NewChoice) -> Chosen {
+  claim before people.change_consent(_, person_id, changed, is_allowed) {
+    User.person_id(user, _, id) returned person_id
+      and changed == channel
+      and is_allowed == choice.is_allowed
+      and (user.is_staff() or not is_allowed)
+  }
+
+  claim if succeeds {
+    any people.change_consent(_, person_id, _, _) returned _ {
+      record(_, user, person_id, channel, choice.is_allowed) returned _
+        and people.reviewed(person_id, result.cancelled_reservations)
+    }
+  }
+
+  claim before Db.write { people.review never returned _ }
+
   person_id = user.person_id(edit tx, id)
   if choice.is_allowed and not user.is_staff() {
     fail error.forbidden("only staff may record that someone allows contact")

@@ -2,7 +2,7 @@
 import error
 import json { Json }
 import sql { Row }
-import server/db { Page, Tx }
+import server/db { Db, Page, Tx }
 import server/http { Created }
 import server/row
 import server/row_ids { Id }
@@ -44,13 +44,30 @@ data NewContact is Json {
 data Reserved is Row { id: Int, alumnus_id: Int, campaign_id: Int, channel: Channel }
 
 fn log_contact(volunteer: Volunteer, edit tx: Tx, id: Int, new: NewContact) -> Created<Contact> {
+  // A contact is on time only if its own reservation could be used. Any other needs `allow_late`.
+  claim before save_contact(_, _, reserved, _, is_late) {
+    Tx.find<Reserved> returned some(reserved)
+      and last people.use_reservation(_, reserved.alumnus_id, reserved.id) returned was_used
+      and is_late != was_used
+      and (new.allow_late or not is_late)
+  }
+
+  claim save_contact.calls.size <= 1
+  claim if succeeds {
+    any save_contact(_, _, reserved, _, is_late) returned _ {
+      not is_late or any people.review(_, ids) returned _ { ids.has(reserved.alumnus_id) }
+    }
+  }
+
+  claim before Db.write { people.review never returned _ }
+
   user = volunteer.user
   reserved = error.found(tx.find<Reserved>(user.reservations(), id))
   if tx.one<Int>("select id from {user.contacts()} where reservation_id = {id}") is not none {
     fail error.conflict("the reservation's contact is already logged", code: "already_logged")
   }
 
-  is_late = not people.use_reservation(edit tx, reserved.alumnus_id, id)
+  is_late = not people.use_reservation(edit tx, reserved.alumnus_id, reserved.id)
   if is_late and not new.allow_late {
     fail error.conflict(
       "the reservation has ended, so send allow_late if the contact was already made",
@@ -58,15 +75,19 @@ fn log_contact(volunteer: Volunteer, edit tx: Tx, id: Int, new: NewContact) -> C
     )
   }
 
-  contact = row.required(tx.execute_one<Contact>("""
-    insert into {user.contacts()}
-      (alumnus_id, reservation_id, campaign_id, volunteer_id, channel, note, is_late)
-    values ({reserved.alumnus_id}, {id}, {reserved.campaign_id}, {user.id}, {reserved.channel},
-      {new.note}, {is_late})
-    returning *
-    """))
+  contact = save_contact(edit tx, user, reserved, new.note, is_late)
 
   // A late contact takes room that may since have gone to another reservation.
   if is_late { _ = people.review(edit tx, [reserved.alumnus_id]) }
   Created(contact)
+}
+
+fn save_contact(edit tx: Tx, by: User, reserved: Reserved, note: Str, is_late: Bool) -> Contact {
+  row.required(tx.execute_one<Contact>("""
+    insert into {by.contacts()}
+      (alumnus_id, reservation_id, campaign_id, volunteer_id, channel, note, is_late)
+    values ({reserved.alumnus_id}, {reserved.id}, {reserved.campaign_id}, {by.id},
+      {reserved.channel}, {note}, {is_late})
+    returning *
+    """))
 }

@@ -21,8 +21,10 @@ import ./people
 import ./reachable
 import ./reservations
 
-// No route, however new, can call this without going through the claims that guard it.
+// No route, however new, can call these without going through the claims that guard them.
 claim never uses people.save_grant except [people.reserve]
+claim never uses people.change_consent except [choices.choose]
+claim never uses contacts.save_contact except [contacts.log_contact]
 
 fn add_routes(edit router: http.Router<Text>) {
   accounts.add_routes(edit router)

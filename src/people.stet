@@ -2,9 +2,9 @@
 // the only module that reaches them all.
 import error
 import sql { Row }
-import server/db { Tx }
+import server/db { Db, Tx }
 import server/row
-import ./access { Volunteer }
+import ./access { Alumni, Volunteer }
 import ./consent { Channel, Consent }
 import ./fields { ClassYear }
 import ./rules { Cap, Ending, Hold, Person, Refusal, Request, Terms }
@@ -58,6 +58,14 @@ fn load_one(edit tx: Tx, id: Int, cap: Cap, now: Moment) -> Person {
   error.found(load(edit tx, [id], cap, now).first_where(person => person.id == id))
 }
 
+// Whether a rule was given this person as they were loaded, and the database's cap and time.
+spec fn is_as_stored(person: Person, id: Int, cap: Cap, now: Moment) -> Bool {
+  present returned Present { cap, now }
+    and any load_one(_, loaded_id, loaded_for, loaded_at) returned loaded {
+      loaded_id == id and loaded_for == cap and loaded_at == now and identical(loaded, person)
+    }
+}
+
 pub fn terms_of(edit tx: Tx, campaign_id: Int) -> Terms {
   error.found(tx.one<Terms>("select * from {access.campaigns()} where id = {campaign_id}"))
 }
@@ -94,15 +102,7 @@ spec fn rule_allowed(grant: Grant) -> Bool {
       and asked.channel == grant.channel
       and asked.class_year == grant.class_year
       and now == grant.created_at
-      and last present returned stored
-      and stored.cap == cap
-      and stored.now == now
-      and any load_one(_, id, loaded_for, loaded_at) returned loaded {
-        id == grant.alumnus_id
-          and loaded_for == cap
-          and loaded_at == now
-          and identical(loaded, person)
-      }
+      and is_as_stored(person, grant.alumnus_id, cap, now)
       and any terms_of(_, id) returned terms {
         id == grant.campaign_id and identical(terms, asked.terms)
       }
@@ -178,6 +178,14 @@ fn as_error(refusal: Refusal) -> error.Error {
 
 // Marks the reservation as used, or returns false if it has ended.
 pub fn use_reservation(edit tx: Tx, person_id: Int, id: Int) -> Bool {
+  claim if succeeds {
+    any Person.may_use(person, asked_id, cap, now) returned answer {
+      answer == result and asked_id == id and is_as_stored(person, person_id, cap, now)
+    }
+  }
+
+  claim before Db.write { Person.may_use returned true }
+
   Present { cap, now } = present(edit tx)
   if not load_one(edit tx, person_id, cap, now).may_use(id, cap, now) { return false }
   tx.must_change("update {access.all_reservations()} set status = 'used' where id = {id}")
@@ -186,6 +194,13 @@ pub fn use_reservation(edit tx: Tx, person_id: Int, id: Int) -> Bool {
 
 // Returns the person's consent as it now is. Follow this with a `review`.
 pub fn change_consent(edit tx: Tx, person_id: Int, channel: Channel, is_allowed: Bool) -> Consent {
+  claim if succeeds {
+    any Tx.save<Alumni, sql.Everyone, Head>(_, _, was, saved) returned _ {
+      saved == Head { ..was, consent: was.consent.with_choice(channel, is_allowed) }
+        and saved.consent == result
+    }
+  }
+
   head = error.found(tx.find<Head>(access.all_alumni(), person_id))
   consent = head.consent.with_choice(channel, is_allowed)
   tx.save(access.all_alumni(), head, Head { ..head, consent })
