@@ -43,7 +43,7 @@ pub fn sign_in(request: http.SignInRequest, admin_token: keys.Key) -> auth.SignI
 }
 
 // Anyone who has signed in. Only a volunteer has a class, which a constraint makes sure of.
-pub check User { pub readonly id: Int, class_year: ClassYear? }
+pub check User { pub readonly id: Int, pub readonly class_year: ClassYear? }
 
 data Identity is Row { id: Int, class_year: ClassYear? }
 

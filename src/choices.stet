@@ -37,7 +37,7 @@ fn choose(user: User, edit tx: Tx, id: Int, channel: Channel, choice: NewChoice)
     User.person_id(user, _, id) returned person_id
       and changed == channel
       and is_allowed == choice.is_allowed
-      and (user.is_staff() or not is_allowed)
+      and (user.class_year is none or not is_allowed)
   }
 
   claim if succeeds {

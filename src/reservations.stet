@@ -9,6 +9,7 @@ import ./access { User, Volunteer }
 import ./consent { Channel }
 import ./fields { Paging }
 import ./people
+import ./views { Booking, Reservation, Status }
 
 pub fn add_routes(edit router: http.Router<Text>) {
   router.query("GET /reservations", list_reservations)
@@ -19,33 +20,13 @@ pub fn add_routes(edit router: http.Router<Text>) {
   router.change_then("POST /reservations", reserve, show_granted)
 }
 
-pub type Status = open | used | released | expired | cancelled
-pub Status is Json
-pub Status is Row
-
-data Reservation is Json, Row {
-  id: Int,
-  alumnus_id: Int,
-  campaign_id: Int,
-  volunteer_id: Int,
-  channel: Channel,
-  status: Status,
-  cancel_reason: Text?,
-  created_at: Moment,
-  expires_at: Moment,
-
-  // Whom to contact, and where. These are only shown while the reservation is open.
-  name: Text?,
-  address: Text?,
-}
-
 // A reservation expires by the clock, without waiting for a write to say so.
-fn views(user: User) -> sql.Rows<Reservation> {
+fn bookings(user: User) -> sql.Rows<Booking> {
   """
     select reservation.id, alumnus_id, campaign_id, volunteer_id, channel,
       case when status = 'open' and expires_at <= now() then 'expired' else status end as status,
-      cancel_reason, created_at, expires_at, alumnus.name,
-      case channel when 'call' then phone when 'email' then email else postal end as address
+      cancel_reason, created_at, expires_at, now() as now,
+      alumnus.class_year, alumnus.name, phone, email, postal
     from {user.reservations()}
     left join {user.alumni()}
       on alumnus.id = alumnus_id and status = 'open' and expires_at > now()
@@ -55,7 +36,9 @@ fn views(user: User) -> sql.Rows<Reservation> {
 data Filter is http.Query { alumnus_id: Int?, campaign_id: Int?, status: Status? }
 
 fn list_reservations(user: User, edit tx: Tx, filter: Filter, paging: Paging) -> Page<Reservation> {
-  var rows = views(user)
+  claim before Booking.view(_, viewer) { viewer == user }
+
+  var rows = bookings(user)
   if filter.alumnus_id is some(id) {
     person_id = user.person_id(edit tx, id)
     rows = rows.where("alumnus_id = {person_id}")
@@ -63,11 +46,14 @@ fn list_reservations(user: User, edit tx: Tx, filter: Filter, paging: Paging) ->
 
   if filter.campaign_id is some(id) { rows = rows.where("campaign_id = {id}") }
   if filter.status is some(status) { rows = rows.where("status = {status}") }
-  tx.page<Reservation>(rows, "id", paging.page())
+  page = tx.page<Booking>(rows, "id", paging.page())
+  Page { items: page.items.map(booking => booking.view(user)), next: page.next }
 }
 
 fn show_reservation(user: User, edit tx: Tx, id: Int) -> Reservation {
-  error.found(tx.find<Reservation>(views(user), id))
+  claim before Booking.view(_, viewer) { viewer == user }
+
+  error.found(tx.find<Booking>(bookings(user), id)).view(user)
 }
 
 data NewReservation is Json { alumnus_id: Int, campaign_id: Int, channel: Channel }
@@ -90,7 +76,10 @@ fn reserve(volunteer: Volunteer, edit tx: Tx, new: NewReservation) -> Noted<db.N
 }
 
 fn show_granted(volunteer: Volunteer, edit tx: Tx, id: Int) -> Created<Reservation>? {
-  Created(try tx.find<Reservation>(views(volunteer.user), id))
+  claim before Booking.view(_, viewer) { viewer == volunteer.user }
+
+  booking = try tx.find<Booking>(bookings(volunteer.user), id)
+  Created(booking.view(volunteer.user))
 }
 
 // Gives a reservation back unused, which frees its room under the cap.
