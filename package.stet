@@ -8,4 +8,5 @@ limits src/main.stet
   // One file says which rows a statement can reach. Plain SQL can reach any.
   only src/access may use server/tables
   only src/people may use src/access.all_alumni, src/access.all_reservations, src/access.all_contacts
+  only src/reservations may use src/access.User.alumni_with_addresses
   nobody may use db.unchecked

@@ -13,6 +13,7 @@ import server/row_ids { Id }
 import server/tables
 import server/verbs
 import ./fields { ClassYear }
+import ./views { Profile }
 
 // ## Callers
 
@@ -111,9 +112,21 @@ pub Alumni is row_ids.Table {
 }
 
 // Staff see everyone, and a volunteer only their own class. Merged duplicates are left out.
-pub fn User.alumni(self) -> sql.Rows<Alumni> {
+// package.stet keeps this for the query that shows a reservation's address.
+pub fn User.alumni_with_addresses(self) -> sql.Rows<Alumni> {
   rows = Alumni.rows().where("merged_into is null").read_only()
   if @class_year is some(year) { rows.where("class_year = {year}") } else { rows }
+}
+
+// The same people. For a volunteer every address is null, so no search or order can depend on one.
+pub fn User.alumni(self) -> sql.Rows<Profile> {
+  """
+    select id, name, class_year, allows_call, allows_email, allows_letter,
+      case when {@is_staff()} then phone end as phone,
+      case when {@is_staff()} then email end as email,
+      case when {@is_staff()} then postal end as postal
+    from {@alumni_with_addresses()}
+    """
 }
 
 // Returns the id of the person whom a record's id names, which differs if the record was merged

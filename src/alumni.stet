@@ -5,13 +5,13 @@ import sql { Row }
 import server/db { Db, Page, Tx }
 import server/http { Created }
 import server/row
-import server/row_ids { Id }
 import server/verbs { Verbs }
 import ./access { Alumni, StaffUser, User }
 import ./choices
 import ./consent { Channel, Consent }
-import ./fields { ClassYear, Name, Paging }
+import ./fields { Addresses, ClassYear, Name, Paging }
 import ./people
+import ./views { Alumnus, Profile }
 
 pub fn add_routes(edit router: http.Router<Text>) {
   router.query("GET /alumni", list_alumni)
@@ -20,50 +20,25 @@ pub fn add_routes(edit router: http.Router<Text>) {
   router.change("PATCH /alumni/:id", correct_alumnus)
 }
 
-type Address = Text
-  where not it.is_blank() and it.char_count() <= 500, "must have 1 to 500 characters"
-
-pub data Addresses is Json, Row { phone: Address?, email: Address?, postal: Address? }
-
-data Stored is Row {
-  id: Id<Alumni>,
-  name: Name,
-  class_year: ClassYear,
-  consent: Consent,
-  addresses: Addresses,
-}
-
-// A record as a caller sees it.
-pub data Alumnus is Json {
-  id: Id<Alumni>,
-  name: Text,
-  class_year: ClassYear,
-  consent: Consent,
-  addresses: Addresses?,  // Only staff are shown these.
-}
-
-Alumnus is row_ids.Searchable { skip addresses }
-
-fn Stored.view(self, shows_addresses: Bool) -> Alumnus {
-  addresses = if shows_addresses { some(@addresses) } else { none }
-  Alumnus { id: @id, name: @name, class_year: @class_year, consent: @consent, addresses }
-}
-
 data Filter is http.Query { class_year: ClassYear?, name: Name? }
 
 fn list_alumni(user: User, edit tx: Tx, filter: Filter, paging: Paging) -> Page<Alumnus> {
+  claim before Profile.view(_, viewer) { viewer == user }
+
   var rows = user.alumni()
   if filter.class_year is some(year) { rows = rows.where("class_year = {year}") }
   if filter.name is some(part) {
     rows = rows.where("name ilike '%' || {db.escape_like(part)} || '%'")
   }
 
-  page = tx.page<Stored>(rows, "id", paging.page())
-  Page { items: page.items.map(stored => stored.view(user.is_staff())), next: page.next }
+  page = tx.page<Profile>(rows, "id", paging.page())
+  Page { items: page.items.map(profile => profile.view(user)), next: page.next }
 }
 
 fn show_alumnus(user: User, edit tx: Tx, id: Int) -> Alumnus {
-  error.found(tx.find<Stored>(user.alumni(), user.person_id(edit tx, id))).view(user.is_staff())
+  claim before Profile.view(_, viewer) { viewer == user }
+
+  error.found(tx.find<Profile>(user.alumni(), user.person_id(edit tx, id))).view(user)
 }
 
 data NewAlumnus is Json {
@@ -74,7 +49,7 @@ data NewAlumnus is Json {
 }
 
 fn add_alumnus(caller: StaffUser, edit tx: Tx, new: NewAlumnus) -> Created<Alumnus> {
-  added = row.required(tx.execute_one<Stored>("""
+  added = row.required(tx.execute_one<Profile>("""
     insert into {access.alumni_for_staff(caller.staff)}
       (name, class_year, allows_call, allows_email, allows_letter, phone, email, postal)
     values ({new.name}, {new.class_year},
@@ -87,7 +62,7 @@ fn add_alumnus(caller: StaffUser, edit tx: Tx, new: NewAlumnus) -> Created<Alumn
     choices.record(edit tx, caller.user, added.id.value, channel, new.consent.allows(channel))
   }
 
-  Created(added.view(shows_addresses: true))
+  Created(added.view(caller.user))
 }
 
 // Consent isn't here, since each choice has to go into its history.

@@ -7,9 +7,10 @@ import server/http
 import server/row
 import server/verbs { Verbs }
 import ./access { Alumni, StaffUser }
-import ./alumni { Addresses, Changed }
+import ./alumni { Changed }
 import ./choices
 import ./consent { Channel, Consent }
+import ./fields { Addresses }
 import ./people
 
 pub fn add_routes(edit router: http.Router<Text>) { router.change("POST /alumni/:id/merge", merge) }

@@ -8,13 +8,14 @@ import ./access { User }
 import ./consent { Channel }
 import ./fields { ClassYear, Paging }
 import ./people { Opening }
+import ./views { Profile }
 
 pub fn add_routes(edit router: http.Router<Text>) {
   router.query("GET /campaigns/:id/reachable", list_reachable)
 }
 
 data Filter is http.Query { class_year: ClassYear, channel: Channel? }
-data Classmate is Row { id: Int, name: Text }
+data Classmate is Row { id: Int }
 data Reachable is Json { id: Int, name: Text, channels: List<Channel>, room: Int }
 
 // This asks the rule that grants reservations, since a copy of it in SQL could come to differ.
@@ -25,6 +26,8 @@ fn list_reachable(
   filter: Filter,
   paging: Paging,
 ) -> Page<Reachable> {
+  claim before Profile.view(_, viewer) { viewer == user }
+
   terms = people.terms_of(edit tx, id)
   class = user.alumni().where("class_year = {filter.class_year}")
   wanted = paging.page()
@@ -41,10 +44,11 @@ fn list_reachable(
     after = batch.next else break
   }
 
-  page = tx.page<Classmate>(class.where("id = any({found.keys()})"), "id", wanted)
+  page = tx.page<Profile>(class.where("id = any({found.keys()})"), "id", wanted)
   items = page.items.map(each => {
-    opening = found.get(each.id) else panic("the page only has people who were found")
-    Reachable { id: each.id, name: each.name, channels: opening.channels, room: opening.room }
+    (person_id, name) = (each.id.value, each.view(user).name)
+    opening = found.get(person_id) else panic("the page only has people who were found")
+    Reachable { id: person_id, name, channels: opening.channels, room: opening.room }
   })
 
   Page { items, next: page.next }

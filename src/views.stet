@@ -1,12 +1,63 @@
-// Decides what a caller is shown of a reservation and its person. The queries already leave out
-// what a volunteer may not see, but a proof can't read SQL, so these claims hold for any rows at
-// all.
+// Decides what a caller is shown of a person or a reservation. The queries already leave out what a
+// volunteer may not see, but a proof can't read SQL, so these claims hold for any rows at all.
+import error
 import json { Json }
 import sql { Row }
-import ./access { User }
-import ./alumni { Addresses }
-import ./consent { Channel }
-import ./fields { ClassYear }
+import server/row_ids { Id }
+import ./access { Alumni, User }
+import ./consent { Channel, Consent }
+import ./fields { Addresses, ClassYear, Name }
+
+// ## People
+
+// A record as it's read.
+pub data Profile is Row {
+  id: Id<Alumni>,
+  name: Name,
+  class_year: ClassYear,
+  consent: Consent,
+  addresses: Addresses,
+}
+
+// A record as a caller sees it. Its fields are private, so a route can only get one from `view`.
+pub type Alumnus {
+  id: Id<Alumni>,
+  pub readonly name: Text,
+  class_year: ClassYear,
+  consent: Consent,
+  addresses: Addresses?,  // Only staff are shown these.
+}
+
+pub Alumnus is Json
+pub Alumnus is row_ids.Searchable { skip addresses }
+
+// Fails with 500 if the viewer may not see this person, since the query should have left them out.
+pub fn Profile.view(self, viewer: User) -> Alumnus {
+  claim succeeds == (viewer.class_year is none or viewer.class_year == @class_year)
+  claim if succeeds {
+    if viewer.class_year is none {
+      result.addresses == @addresses
+    } else {
+      result.addresses is none
+    }
+  }
+
+  if viewer.class_year is some(year) and year != @class_year {
+    fail error.other("a volunteer's query reached another class")
+  }
+
+  addresses = if viewer.is_staff() { some(@addresses) } else { none }
+  Alumnus { id: @id, name: @name, class_year: @class_year, consent: @consent, addresses }
+}
+
+// No other part of what a volunteer is shown depends on an address.
+pub proof fn profiles_hide_addresses(profile: Profile, other: Addresses, viewer: User) {
+  require viewer.class_year == profile.class_year
+
+  claim Profile { ..profile, addresses: other }.view(viewer) == profile.view(viewer)
+}
+
+// ## Reservations
 
 pub type Status = open | used | released | expired | cancelled
 pub Status is Json
