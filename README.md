@@ -63,6 +63,8 @@ else is a 404 or is left out of a list.
 - A merge, a no, a change of class, a stricter cap and a close each cancel the reservations that they
   rule out, and list them in `cancelled_reservations`. A late contact can cancel some too. Where the
   cap has room for only some, the oldest stay. Each cancelled one has a `cancel_reason`.
+- Once someone has left a volunteer's class, that volunteer's reservations and late contacts for them
+  have no `alumnus_id`.
 - To retry a write safely, send it with an `idempotency-key` header.
 
 ## What's proved, checked and tested

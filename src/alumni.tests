@@ -55,9 +55,14 @@ test "staff correct a record's details, but not its consent" {
 test "moving someone to another class cancels their old classmates' reservations" {
   with_server(() => {
     pat = new_alumnus("Pat")
-    id = reserve_for(add_volunteer("Ann"), pat, new_campaign("Fund")).int_at("id")
+    ann = add_volunteer("Ann")
+    id = reserve_for(ann, pat, new_campaign("Fund")).int_at("id")
+    expect ann.get("/reservations/{id}").int_at("alumnus_id") == pat
+
     reply = admin().patch("/alumni/{pat}", `{"class_year":1991}`)
     expect reply.json_at("cancelled_reservations") == "[{id}]"
     expect status_of(id) == "cancelled other_class"
+    expect ann.get("/reservations/{id}").text_at("cancel_reason") == "other_class"
+    expect not ann.get("/reservations/{id}").contains("alumnus_id")
   })
 }

@@ -19,7 +19,7 @@ pub fn add_routes(edit router: http.Router<Text>) {
 
 data Contact is Json, Row {
   id: Id<Contacts>,
-  alumnus_id: Int,
+  alumnus_id: Int?,  // A volunteer isn't shown this once the person has left their class.
   reservation_id: Int,
   campaign_id: Int,
   volunteer_id: Int,
@@ -75,10 +75,16 @@ fn log_contact(volunteer: Volunteer, edit tx: Tx, id: Int, new: NewContact) -> C
     )
   }
 
-  contact = save_contact(edit tx, user, reserved, new.note, is_late)
+  var contact = save_contact(edit tx, user, reserved, new.note, is_late)
 
-  // A late contact takes room that may since have gone to another reservation.
-  if is_late { _ = people.review(edit tx, [reserved.alumnus_id]) }
+  // A late contact takes room that may since have gone to another reservation, and its person may
+  // be in another class by now.
+  if is_late {
+    _ = people.review(edit tx, [reserved.alumnus_id])
+    contact.alumnus_id =
+      tx.one<Int>("select id from {user.alumni()} where id = {reserved.alumnus_id}")
+  }
+
   Created(contact)
 }
 

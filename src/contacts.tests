@@ -45,7 +45,8 @@ test "a call in which someone said no can still be logged, but only as late" {
     id = reserve_for(ann, pat, new_campaign("Fund")).int_at("id")
     _ = set_consent(ann, pat, :call, false)
     expect outcome(log(ann, id)) == "409 reservation_ended"
-    expect log(ann, id, allow_late: true).json_at("is_late") == "true"
+    late = log(ann, id, allow_late: true)
+    expect late.json_at("is_late") == "true" and late.int_at("alumnus_id") == pat
     expect status_of(id) == "cancelled no_consent"
   })
 }

@@ -28,8 +28,7 @@ fn bookings(user: User) -> sql.Rows<Booking> {
       cancel_reason, created_at, expires_at, now() as now,
       alumnus.class_year, alumnus.name, phone, email, postal
     from {user.reservations()}
-    left join {user.alumni_with_addresses()}
-      on alumnus.id = alumnus_id and status = 'open' and expires_at > now()
+    left join {user.alumni_with_addresses()} on alumnus.id = alumnus_id
     """
 }
 

@@ -1,5 +1,5 @@
-// Decides what a caller is shown of a person or a reservation. The queries already leave out what a
-// volunteer may not see, but a proof can't read SQL, so these claims hold for any rows at all.
+// Decides what a caller is shown of a person or a reservation. A proof can't read SQL, so these
+// claims hold for whatever rows a query returns.
 import error
 import json { Json }
 import sql { Row }
@@ -83,7 +83,7 @@ pub data Booking is Row {
 // Its fields are private, so a route can only get one from `view`.
 pub type Reservation {
   id: Int,
-  alumnus_id: Int,
+  alumnus_id: Int?,  // A volunteer isn't shown this once the person has left their class.
   campaign_id: Int,
   volunteer_id: Int,
   channel: Channel,
@@ -108,6 +108,12 @@ spec fn may_contact(viewer: User, booking: Booking) -> Bool {
 }
 
 pub fn Booking.view(self, viewer: User) -> Reservation {
+  claim if viewer.class_year is none or viewer.class_year == @class_year {
+    result.alumnus_id == @alumnus_id
+  } else {
+    result.alumnus_id is none
+  }
+
   claim if not may_contact(viewer, self) { result.name is none and result.address is none }
   claim if may_contact(viewer, self) {
     result.name == @name
@@ -116,8 +122,9 @@ pub fn Booking.view(self, viewer: User) -> Reservation {
       and (@channel is not :letter or result.address == @addresses.postal)
   }
 
-  is_theirs = viewer.id == @volunteer_id and viewer.class_year == @class_year
-  is_shown = @status is :open and @now < @expires_at and (viewer.is_staff() or is_theirs)
+  sees_person = viewer.is_staff() or viewer.class_year == @class_year
+  is_theirs = viewer.is_staff() or viewer.id == @volunteer_id
+  is_shown = sees_person and is_theirs and @status is :open and @now < @expires_at
   address: Text? = match @channel {
     :call => @addresses.phone
     :email => @addresses.email
@@ -126,7 +133,7 @@ pub fn Booking.view(self, viewer: User) -> Reservation {
 
   Reservation {
     id: @id,
-    alumnus_id: @alumnus_id,
+    alumnus_id: if sees_person { some(@alumnus_id) } else { none },
     campaign_id: @campaign_id,
     volunteer_id: @volunteer_id,
     channel: @channel,
@@ -147,4 +154,18 @@ pub proof fn other_addresses_are_hidden(booking: Booking, other: Addresses, view
     or (booking.channel is :letter and other.postal == booking.addresses.postal)
 
   claim Booking { ..booking, addresses: other }.view(viewer) == booking.view(viewer)
+}
+
+// No part of a reply depends on who a person is, or where, once they've left the viewer's class.
+pub proof fn other_classes_are_hidden(booking: Booking, other: Booking, viewer: User) {
+  require viewer.class_year is not none
+  require booking.class_year != viewer.class_year and other.class_year != viewer.class_year
+
+  claim Booking {
+    ..booking,
+    alumnus_id: other.alumnus_id,
+    class_year: other.class_year,
+    name: other.name,
+    addresses: other.addresses,
+  }.view(viewer) == booking.view(viewer)
 }

@@ -1,0 +1,103 @@
+// Plays a scene with a secret and without it, and has a volunteer try every route in both. Any byte
+// that differs is a leak, even in a count, an order or a refusal.
+import server/scenarios { TestClient, move_clock }
+import server/two_worlds
+import ./scenes {
+  add_volunteer, admin, change_cap, log, merge_records, new_alumnus, new_campaign, reserve_for,
+  set_consent, with_server,
+}
+
+with scenarios
+
+const lists: List<Text> = [
+  "/alumni?limit=1",
+  "/alumni?class_year=1991",
+  "/alumni?name=Lee",
+  "/campaigns/1/reachable?class_year=1990&limit=1",
+  "/campaigns/1/reachable?class_year=1991",
+  "/reservations?status=open",
+]
+
+fn release(client: TestClient, id: Int) {
+  expect client.post("/reservations/{id}/release", "").status() == 204
+}
+
+test "a volunteer can't tell what happens in another class" {
+  set_time_limit(5m)
+  two_worlds.run(
+    scene => with_server(scene),
+    worlds => {
+      (ann, cy, fund) = (add_volunteer("Ann"), add_volunteer("Cy", 1991), new_campaign("Fund"))
+      (pat, lee, leigh) = (new_alumnus("Pat"), new_alumnus("Lee", 1991), new_alumnus("Leigh", 1991))
+      _ = reserve_for(ann, pat, fund)
+      held = [lee, lee, leigh].map(person => reserve_for(cy, person, fund).int_at("id"))
+
+      // Each world logs one contact, since a gap in Ann's own ids would count them (NOTES.md).
+      _ = worlds.secretly_either(
+        owner: cy,
+        outsiders: [ann],
+        () => {
+          expect log(cy, held[0], note: "Pledged").status() == 201
+          release(cy, held[1])
+          expect set_consent(cy, leigh, :call, false).status() == 200
+          expect admin().patch("/alumni/{lee}", `{"name":"Kim","class_year":1992}`).status() == 200
+          expect merge_records(leigh, lee).status() == 200
+          cy.get("/alumni/{new_alumnus("Lou", 1991)}")
+        },
+        () => log(cy, held[2]),
+      )
+
+      // The made-up writes change one input at a time, so they might miss these.
+      _ = (reserve_for(ann, lee, fund), log(ann, held[0], allow_late: true))
+      worlds.also_get(lists)
+    },
+  )
+}
+
+test "a volunteer can't follow someone who has left their class" {
+  set_time_limit(5m)
+  two_worlds.run(
+    scene => with_server(scene),
+    worlds => {
+      (ann, fund) = (add_volunteer("Ann"), new_campaign("Fund"))
+      (pat, lee) = (new_alumnus("Pat"), new_alumnus("Lee", 1991))
+      ids = [pat, pat].map(person => reserve_for(ann, person, fund).int_at("id"))
+      _ = log(ann, ids[0])
+      _ = admin().patch("/alumni/{pat}", `{"class_year":1991}`)
+
+      _ = worlds.secretly(owner: admin(), outsiders: [ann], () => merge_records(lee, pat))
+      expect log(ann, ids[1], allow_late: true).status() == 201
+      worlds.also_get(lists)
+    },
+  )
+}
+
+test "a volunteer can't tell an address that they hold no open reservation for" {
+  set_time_limit(5m)
+  two_worlds.run(
+    scene => with_server(scene),
+    worlds => {
+      change_cap(9)
+      (ann, bo) = (add_volunteer("Ann"), add_volunteer("Bo"))
+      (pat, lee, fund) = (new_alumnus("Pat"), new_alumnus("Lee"), new_campaign("Fund"))
+
+      // Ann's letters have ended in each way, and the only open ones are Bo's or for Lee.
+      _ = log(ann, reserve_for(ann, pat, fund, :letter).int_at("id"))
+      release(ann, reserve_for(ann, pat, fund, :letter).int_at("id"))
+      _ = reserve_for(ann, pat, fund, :letter)
+      for is_allowed in [false, true] { _ = set_consent(admin(), pat, :letter, is_allowed) }
+      _ = reserve_for(ann, pat, fund, :letter)
+      move_clock(1h)
+      _ = (reserve_for(bo, pat, fund, :letter), reserve_for(ann, lee, fund, :letter))
+      expect reserve_for(ann, pat, fund, :call).text_at("address") == "Pat's phone"
+      move_clock(71h)
+
+      _ = worlds.secretly(owner: admin(), outsiders: [ann], () => {
+        admin().patch("/alumni/{pat}", `{"addresses":{"email":null,"postal":"12 Elm Street"}}`)
+      })
+
+      worlds.also_get(lists)
+    },
+    except: ["POST /reservations"],  // That's how to be shown one.
+  )
+}
