@@ -2,20 +2,25 @@ import server/access_test { Customer }
 import server/request_search
 import server/scenarios
 import server/test_db
-import ./consent { Channel }
+import ./consent { Channel, Consent }
 import ./scenes {
-  add_volunteer, admin, log, merge_records, new_alumnus, new_campaign, reserve_for, set_consent,
-  with_server,
+  add_volunteer, admin, allows_all, ids_in, log, merge_records, new_alumnus, new_campaign,
+  reserve_for, set_consent, with_server,
 }
 
 with scenarios
 
-// What the server keeps apart is graduating classes, so each name gets its own.
+// What the server keeps apart is graduating classes, so each name gets its own. This sends no
+// consent choice, or the test would copy that request's channel, and not try the others.
 fn set_up_class(name: Str) -> Customer {
   year = 1990 + (access_test.names.find_where(each => each == name) else panic("an unknown name"))
   volunteer = add_volunteer(name, year)
   fund = new_campaign("Fund")
-  ids = [1, 2, 3, 4].map(n => new_alumnus("{name} {n}", year))
+  ids = [1, 2, 3, 4].map(n => new_alumnus("{name} {n}", year, Consent {
+    ..allows_all,
+    letter: n != 2,
+  }))
+
   _ = merge_records(ids[2], ids[3])
   _ = admin().post("/accounts", `{"name":"Sam","role":"staff"}`)
 
@@ -28,8 +33,6 @@ fn set_up_class(name: Str) -> Customer {
     "",
   )
   _ = reserve_for(volunteer, ids[1], fund)
-  _ = set_consent(volunteer, ids[1], :letter, false)
-  for channel in [Channel.call, :email] { _ = set_consent(volunteer, ids[0], channel, false) }
 
   for list in ["/alumni?limit=1", "/campaigns/{fund}/reachable?class_year={year}&limit=1"] {
     _ = volunteer.get("{list}&after={volunteer.get(list).text_at("next")}")
@@ -72,7 +75,17 @@ test "each route keeps classes apart" {
   )
 }
 
+// The search replays the set-up's requests, so it's given some choices too.
+fn set_up_with_choices(name: Str) -> Customer {
+  customer = set_up_class(name)
+  volunteer = customer.people[0]
+  ids = ids_in(volunteer.get("/alumni"))
+  _ = set_consent(volunteer, ids[1], :letter, false)
+  for channel in [Channel.call, :email] { _ = set_consent(volunteer, ids[0], channel, false) }
+  customer
+}
+
 test "no request breaks one of the database's rules, or gets a 500" (seed: request_search.Seed) {
   set_time_limit(5m)
-  request_search.run(scene => with_server(scene), seed, set_up_class, requests: 250)
+  request_search.run(scene => with_server(scene), seed, set_up_with_choices, requests: 250)
 }
