@@ -1,5 +1,6 @@
 // Compares the whole server with a plain model of SPEC.md and NOTES.md, which shares no code with
 // it.
+import json
 import random
 import server/scenarios { TestClient, move_clock }
 import ./consent { Channel }
@@ -8,7 +9,7 @@ import ./scenes {
   reserve_for, set_consent, with_server,
 }
 
-// There are few of each thing, so that steps often meet. Records 1 to 3 are from 1990, and 4 from
+// There are few of each thing, so that steps often meet. Records 1 to 3 start in 1990, and 4 in
 // 1991. Volunteers 0 and 1 are from 1990, and 2 from 1991.
 type RecordId = Int where 1 <= it <= 4
 type CampaignId = Int where 1 <= it <= 2
@@ -34,13 +35,14 @@ data Model {
   max_contacts: Int = 2,
   period_days: Int = 30,
   kept: List<RecordId> = [1, 2, 3, 4],
+  classes: List<Int> = copy record_classes,
   refused: List<(RecordId, Channel)> = [],
   closed: List<CampaignId> = [],
   reservations: List<ModelReservation> = [],
 }
 
 fn Model.person(self, record: RecordId) -> RecordId { @kept[record - 1] }
-fn Model.class_of(self, record: RecordId) -> Int { record_classes[@person(record) - 1] }
+fn Model.class_of(self, record: RecordId) -> Int { @classes[@person(record) - 1] }
 
 fn Model.is_same(self, a: RecordId, b: RecordId) -> Bool { @person(a) == @person(b) }
 
@@ -101,7 +103,7 @@ fn pick_channel(edit rng: random.Rng) -> Channel { Channel.all[rng.below(3)] }
 fn Model.step(edit self, edit rng: random.Rng, clients: [TestClient]) {
   (record, campaign, channel) =
     (pick_record(edit rng), pick_campaign(edit rng), pick_channel(edit rng))
-  match rng.below(40) {
+  match rng.below(43) {
     0..=15 => @reserve(clients, rng.below(3), record, campaign, channel)
     16..=23 => if not @reservations.is_empty() {
       @log(clients, rng.below(@reservations.size), allow_late: rng.below(3) == 0)
@@ -118,6 +120,7 @@ fn Model.step(edit self, edit rng: random.Rng, clients: [TestClient]) {
       move_clock(1h * hours)
       @hour += hours
     }
+    39..=41 => @correct_class(record, 1990 + rng.below(2))
     else => {
       expect outcome(admin().post("/campaigns/{campaign}/close", "")) == "200"
       @closed.push(campaign)
@@ -176,7 +179,18 @@ fn Model.merge(edit self, record: RecordId, duplicate: RecordId) {
   @kept = @kept.map(each => if each == gone { kept } else { each })
 }
 
-fn Model.compare(self, campaign: CampaignId) {
+fn Model.correct_class(edit self, record: RecordId, year: Int) {
+  body = json.object().put("class_year", year).finish()
+  expect admin().patch("/alumni/{record}", body).int_at("alumnus.class_year") == year
+  @classes[@person(record) - 1] = year
+}
+
+fn Model.people_in(self, class: Int) -> List<RecordId> {
+  records: List<RecordId> = [1, 2, 3, 4]
+  records.filter(record => @person(record) == record and @class_of(record) == class)
+}
+
+fn Model.compare_reservations(self) {
   page = admin().get("/reservations")
   expect ids_in(page) == @reservations.map(each => each.id)
   for at, each in @reservations {
@@ -185,28 +199,79 @@ fn Model.compare(self, campaign: CampaignId) {
     if reason is some(word) { expect page.text_at("items.{at}.cancel_reason") == word }
     expect page.int_at("items.{at}.alumnus_id") == @person(each.record)
   }
+}
 
-  records: List<RecordId> = [1, 2, 3, 4]
-  reachable = records.filter(record => {
-    @person(record) == record
-      and Channel.all.any(channel => @answer(1990, record, campaign, channel) == "201")
+// Compares who is reachable, by which channels and how often. The list may be for one channel.
+fn Model.compare_reachable(
+  self,
+  client: TestClient,
+  class: Int,
+  campaign: CampaignId,
+  only: Channel?,
+) {
+  var expected = List<Text>()
+  for person in @people_in(class) {
+    channels = Channel.all.filter(channel => @answer(class, person, campaign, channel) == "201")
+    if channels.any(channel => only is none or only == channel) {
+      entry = json.object().put("id", person).put("name", "Pat {person}").put("channels", channels)
+      expected.push(entry.put("room", @max_contacts - @load(person)).finish())
+    }
+  }
+
+  query = "class_year={class}&channel={only?.name else ""}"
+  expect client.get("/campaigns/{campaign}/reachable?{query}").json_at("items")
+    == "[{expected.join(",")}]"
+}
+
+data Shown is json.Json { id: Int, alumnus_id: Int?, name: Text?, address: Text? }
+
+// Compares what a volunteer is shown of the people whom they've reserved.
+fn Model.compare_shown(self, clients: [TestClient], volunteer: Volunteer) {
+  expected = @reservations.filter(each => each.volunteer == volunteer).map(each => {
+    person = @person(each.record)
+    kind = match each.channel {
+      :call => "phone"
+      :email => "email"
+      :letter => "street"
+    }
+
+    is_classmate = @class_of(person) == volunteer_classes[volunteer]
+    Shown {
+      id: each.id,
+      alumnus_id: if is_classmate { some(Int(person)) } else { none },
+      name: if each.status == "open" { some("Pat {person}") } else { none },
+      address: if each.status == "open" { some("Pat {person}'s {kind}") } else { none },
+    }
   })
 
-  listed = ids_in(admin().get("/campaigns/{campaign}/reachable?class_year=1990"))
-  expect listed == reachable.map(id => Int(id))
+  expect json.decode<List<Shown>>(clients[volunteer].get("/reservations").json_at("items"))
+    == expected
+}
+
+fn Model.compare(self, edit rng: random.Rng, clients: [TestClient]) {
+  @compare_reservations()
+  for year in [1990, 1991] {
+    @compare_reachable(admin(), year, pick_campaign(edit rng), none)
+  }
+
+  volunteer: Volunteer = rng.below(3)
+  (client, class) = (clients[volunteer], volunteer_classes[volunteer])
+  @compare_reachable(client, class, pick_campaign(edit rng), only: pick_channel(edit rng))
+  @compare_shown(clients, volunteer)
+  expect ids_in(client.get("/alumni")) == @people_in(class).map(id => Int(id))
 }
 
 test "the server agrees with the model" (seed: u64) with scenarios {
   set_time_limit(5m)
   with_server(() => {
     clients = List.filled_by(3, i => add_volunteer("Volunteer {i}", volunteer_classes[i]))
-    for year in record_classes { _ = new_alumnus("Pat", year) }
+    for at, year in record_classes { _ = new_alumnus("Pat {at + 1}", year) }
     _ = (new_campaign("Fund"), new_campaign("Gala", [:call, :email]))
 
     var model = Model {}, rng = random.new(seed)
     for _ in 0..50 {
       model.step(edit rng, clients)
-      model.compare(pick_campaign(edit rng))
+      model.compare(edit rng, clients)
     }
 
     for record in 1..=4 {
