@@ -69,3 +69,22 @@ with running(0) as first, running(1) as second, ThreadPoolExecutor(32) as pool:
     answers = collections.Counter(pool.map(reserve, range(500), alumni))
     assert answers == {"granted": 500}, answers
     print(f"500 different people, 32 at once: {time.time() - started:.1f} s")
+
+    # The database's checks of the cap and of closed campaigns take no locks. An overlap has to end
+    # in a retry, and neither get past them nor be refused by them with a 500.
+    for _ in range(10):
+        pat = add_alumnus()
+        answers = pool.map(reserve, range(8), [pat] * 8)
+        second.ok("PUT", "/cap", {"max_contacts": 1, "period_days": 30})
+        assert set(answers) == {"granted", "cap_reached"}
+        assert count_open(pat) == 1
+        first.ok("PUT", "/cap", {"max_contacts": 3, "period_days": 30})
+
+    for start in range(0, 500, 50):
+        closing = first.ok("POST", "/campaigns", {"name": "Drive", "channels": ["call"]})["id"]
+        campaigns = [closing] * 3
+        answers = pool.map(reserve, range(50), alumni[start:start + 50])
+        assert next(answers) == "granted"
+        second.ok("POST", f"/campaigns/{closing}/close")
+        assert set(answers) <= {"granted", "campaign_closed"}
+        assert second.ok("GET", f"/reservations?status=open&campaign_id={closing}")["items"] == []
