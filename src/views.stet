@@ -34,6 +34,7 @@ pub Alumnus is row_ids.Searchable { skip addresses }
 // Fails with 500 if the viewer may not see this person, since the query should have left them out.
 pub fn Profile.view(self, viewer: User) -> Alumnus {
   claim succeeds == (viewer.class_year is none or viewer.class_year == @class_year)
+  claim succeeds or fails error.Error { status: 500, .. }  // Its message is only logged.
   claim if succeeds {
     if viewer.class_year is none {
       result.addresses == @addresses
