@@ -5,7 +5,7 @@ import server/scenarios { move_clock }
 import ./consent { Channel }
 import ./scenes {
   add_volunteer, admin, allows_all, broken_rule, change_cap, log, new_alumnus, new_campaign,
-  reserve_for, with_server,
+  reserve_for, set_consent, with_server,
 }
 
 with scenarios
@@ -236,5 +236,22 @@ test "the database refuses a merge that drops the duplicate's no" {
       expect broken_rule(merging(pat, patty)) == "a_merge_keeps_each_no"
       expect broken_rule(merging(pat, patty) + [allowing(pat, channel, false)]) is none
     }
+  })
+}
+
+test "a database from before these rules upgrades, even with a history that's out of order" {
+  inserts: List<Sql> = [
+    """
+      insert into alumnus (name, class_year, allows_call, allows_email, allows_letter)
+      values ('Pat', 1990, false, true, true)
+      """,
+    recording(1, :call, false),
+    recording(1, :call, true),
+  ]
+
+  with_server(inserts, migrated: 15, () => {
+    expect admin().patch("/alumni/1", `{"name":"Patty"}`).json_at("alumnus.consent.call") == "false"
+    expect set_consent(admin(), 1, :email, false).status() == 200
+    expect broken_rule(["delete from consent_choice"]) == "choices_are_kept"
   })
 }

@@ -11,10 +11,15 @@ import ./main
 
 const admin_token: Str = "the admin's token for tests"
 
-pub fn with_server(inserts: [Sql] = [], scene: fn()) {
+// The database has only `migrated` steps when it's given `inserts`, and the server runs the rest.
+pub fn with_server(
+  inserts: [Sql] = [],
+  migrated: Size = database.Migrations.steps.size,
+  scene: fn(),
+) {
   test_db.run(
     main.main,
-    database.Migrations.steps,
+    database.Migrations.steps[..migrated],
     settings: ["ADMIN_TOKEN={admin_token}"],
     inserts: inserts,
     scene,
