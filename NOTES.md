@@ -12,6 +12,9 @@
   way of making contact, so a no that was entered for want of an answer wins in a merge.
 - **May volunteers ask who is reachable?** The spec only says that staff can. Volunteers may too, for
   their own class, since they need it to choose whom to reserve.
+- **May a volunteer tell how busy other classes are?** Ids are numbered across all classes, so the
+  gaps between a volunteer's own show how many records, reservations and contacts others have added,
+  though not whose. Hiding that would take random ids, which changes the API.
 
 ## Rules that must always hold
 1. Nobody is reserved for a kind of contact that they don't allow.
@@ -22,6 +25,8 @@
 5. A contact that was logged is never lost, rewritten or counted twice.
 6. A volunteer sees and reserves only people from their own class.
 7. The people listed as reachable are exactly those who could be reserved at that moment.
+8. A volunteer sees an address only while they hold an open reservation for that channel.
+9. A consent choice is never lost or rewritten, and the history ends with the one that stands.
 
 ## Other rules
 - A contact counts from when it's logged, whether or not anyone answered, until exactly one period

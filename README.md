@@ -69,26 +69,74 @@ else is a 404 or is left out of a list.
 
 ## What's proved, checked and tested
 
-**Proved,** of the decisions about one person, given their record, contacts and reservations:
+### Proved
+**The decisions about one person,** given their record, contacts and reservations:
 - A reservation is allowed exactly when the volunteer is a classmate, the campaign is open and uses
   the channel, the person allows it, and their recent contacts and open reservations are under the
-  cap. A request only succeeds after that rule has said yes.
+  cap.
 - After a review, the reservations that stay open are exactly the oldest that are still allowed and
   fit. Using all of them wouldn't take the person over the cap.
 - A contact is only taken as on time if the person still allows it, and it fits under the cap.
 - The channels by which someone is reachable are exactly those that they could be reserved by.
-- A merged record allows a channel only if both records did, and always if both did.
 
-**Checked by the database at every commit:** no open reservation lacks consent or is for another
-class, an ended one never reopens, none is left on a merged duplicate, and a contact is never deleted,
-rewritten or logged twice for one reservation.
+**What the routes do with those decisions:**
+- A reservation is only saved if the rule allowed that same person, campaign, channel, class and
+  time, under the cap that was read from the database. It's the one that the volunteer asked for, and
+  if the rule allows it, it's sent to be saved, once.
+- A contact is only saved as on time if the rule said so of its reservation. Any other needs
+  `allow_late`.
+- A merge saves a yes for just the channels that both records allowed, and runs the step that moves
+  the duplicate's history.
+- A consent choice changes only its own channel, and is sent to the history. A volunteer's is never
+  a yes.
+- A merge, a choice, a correction and a late contact each review that person, and a change of the
+  cap reviews everyone. None of them writes anything after its review.
 
-**Only tested:** loading the right rows for those decisions and saving what they decide, reviewing
-after each change, closing a campaign, moving histories in a merge, paging, and who may see and do
-what. Requests that overlap rely on serializable transactions. The tests compare the server with a
-plain model, try every route as every kind of caller, inject crashes and lost replies, and race two
-real servers on one database.
+**What a reply shows,** whichever rows were read:
+- A volunteer is shown a name and an address on a reservation only if it's theirs, open and
+  unexpired, and for a classmate. The address is that channel's, and no other affects what's shown.
+- Once the person is in another class, a reservation shows the volunteer nothing of their id, name,
+  class or addresses.
+- A record shows a volunteer no address.
 
-With 500,000 alumni and 100,000 open reservations, a change of the cap took 4 seconds, and a
+**Where the proofs stop.** A proof sees which functions are called, and with which values. It doesn't
+see what a SQL statement reads or writes. The claims about routes are for those that exist today, so
+a new one with SQL of its own is held only by the database's checks and the tests.
+
+### Checked as it runs
+The database refuses any commit, from any route, that breaks one of these:
+- **The cap.** A person's open reservations fit under the cap, along with their recent contacts. Only
+  a late contact can take someone over it. A reservation is marked as used exactly when it has a
+  contact that was on time.
+- **Reservations.** No open one lacks consent, is for another class or is in a closed campaign. None
+  is deleted, an ended one never reopens, and nor does a closed campaign.
+- **Histories.** A contact or a consent choice is never deleted or rewritten, and only a merge moves
+  it to another record. A reservation has at most one contact. Consent only changes to what the
+  history's latest choice says, and a new choice has to be saved on the record too.
+- **Merges.** The duplicate's no is kept, no reservation, contact or choice is left on it, and it
+  stays merged.
+
+The checks of the cap and of closed campaigns take no locks, so they don't slow volunteers down.
+They cover writes that overlap only if those are serializable, as all of the server's are.
+
+Each record that's shown to a volunteer, including in the list of who is reachable, is checked to be
+from their class. If a query let another through, the request would fail with a 500.
+
+### Only tested
+- Loading the right rows for a decision, and that a review cancels no more than it has to.
+- That the list of who is reachable leaves nobody out, and paging.
+- Signing in, which role may call each route, and that volunteers reach only their own reservations
+  and contacts.
+- That no other part of a reply, such as a count, an order or a refusal, tells a volunteer about
+  another class or an address that they haven't reserved. For that, every route is tried in two
+  worlds that differ only in the secret. Timing isn't compared, and ids are numbered across all
+  classes, so their gaps show how many rows others have added.
+
+The tests also compare the server with a plain model, try every route as every kind of caller, send
+the database writes that break its rules, inject crashes and lost replies, and race two real servers
+on one database.
+
+### At size
+With 500,000 alumni and 100,000 open reservations, a change of the cap took 3 seconds, and a
 reservation 10 ms. Other writes may wait for such a change, for up to 10 seconds. One that needs longer
 can get a 503 until volunteers are less busy.

@@ -94,8 +94,8 @@ data Grant {
   expires_at: Moment,
 }
 
-// Whether the rule agreed to exactly this reservation: its person and its campaign as
-// they were loaded, its class, channel and time, and the cap that's stored.
+// Whether the rule agreed to exactly this reservation: its person and its campaign as they were
+// loaded, its class, channel and time, and the cap that's stored.
 spec fn rule_allowed(grant: Grant) -> Bool {
   any Person.refusal(person, asked, cap, now) returned answer {
     answer is none
