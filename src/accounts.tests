@@ -1,4 +1,5 @@
-import server/scenarios { anonymous }
+import tasks
+import server/scenarios { anonymous, wait }
 import ./scenes { add_volunteer, admin, with_server, with_token }
 
 with scenarios
@@ -50,5 +51,22 @@ test "a token works until it's replaced or revoked" {
     expect admin().delete("/accounts/{id}/token").status() == 204
     expect second.get("/accounts").status() == 401
     expect admin().post("/accounts/99/token", "").status() == 404
+  })
+}
+
+test "revoked staff can't get a new token by finishing a request that they had begun" {
+  with_server(() => {
+    id = admin().post("/accounts", `{"name":"Sam","role":"staff"}`).int_at("id")
+    path = "/accounts/{id}/token"
+    sam = with_token("Sam", admin().post(path, "").text_at("token"))
+    (reply, _) = tasks.all(
+      () => sam.with_slow_body(1s).post(path, "\{}"),
+      () => {
+        wait(200ms)
+        expect admin().delete(path).status() == 204
+      },
+    )
+
+    expect reply.status() == 401
   })
 }
