@@ -5,6 +5,10 @@ limits src/main.stet
   may listen on ($HOST or 127.0.0.1):($PORT or 8080)
   may connect to $DATABASE_URL
 
+  // The library's callers don't check that a token is still good when the transaction begins.
+  only src/access may use http.SignedIn.admit, http.Staff.admit, http.MaybeStaff.admit
+  only src/access may use http.IfSignedIn.admit, verbs.HasRole.admit
+
   // One file says which rows a statement can reach. Plain SQL can reach any.
   only src/access may use server/tables
   only src/people may use src/access.all_alumni, src/access.all_reservations, src/access.all_contacts

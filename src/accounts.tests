@@ -1,5 +1,5 @@
 import tasks
-import server/scenarios { anonymous, wait }
+import server/scenarios { anonymous, fill_in_path, served_routes, wait }
 import ./scenes { add_volunteer, admin, with_server, with_token }
 
 with scenarios
@@ -68,5 +68,41 @@ test "revoked staff can't get a new token by finishing a request that they had b
     )
 
     expect reply.status() == 401
+  })
+}
+
+// This finds each route by itself, including any that's added later. A caller is admitted before
+// any input is read, so the requests needn't be ones that would work.
+test "no route takes a token that ended while its request was arriving" {
+  set_time_limit(5m)
+  account =
+    each(`{"name":"Sam","role":"staff"}`, `{"name":"Ann","role":"volunteer","class_year":1990}`)
+
+  (ending, ended) = each(("DELETE", 204), ("POST", 201))
+  with_server(() => {
+    token_path = "/accounts/{admin().post("/accounts", account).int_at("id")}/token"
+    routes = served_routes().filter(route => route.1 != "/healthz")
+    expect routes.has(("PUT", "/cap"))
+
+    var let_in = List<Text>()
+    for (method, pattern) in routes {
+      path = fill_in_path(pattern, ["99"])[0]
+      client = with_token("leaver", admin().post(token_path, "").text_at("token"))
+      with_good_token = client.with_slow_body(1s).call(method, path, `{}`).status()
+      expect with_good_token != 401
+
+      (reply, _) = tasks.all(
+        () => client.with_slow_body(1s).call(method, path, `{}`),
+        () => {
+          wait(200ms)
+          expect admin().call(ending, token_path, "").status() == ended
+        },
+      )
+
+      is_for_another_role = with_good_token == 403 and reply.status() == 403
+      if reply.status() != 401 and not is_for_another_role { let_in.push("{method} {pattern}") }
+    }
+
+    expect let_in == []
   })
 }
