@@ -27,6 +27,7 @@
 7. The people listed as reachable are exactly those who could be reserved at that moment.
 8. A volunteer sees an address only while they hold an open reservation for that channel.
 9. A consent choice is never lost or rewritten, and the history ends with the one that stands.
+10. A token that was revoked or replaced is refused, even in a request that was already arriving.
 
 ## Other rules
 - A contact counts from when it's logged, whether or not anyone answered, until exactly one period

@@ -8,7 +8,6 @@ import sql { Row }
 import server/auth
 import server/db { Tx }
 import server/http { SignedIn, Staff }
-import server/row
 import server/row_ids { Id }
 import server/tables
 import server/verbs
@@ -23,43 +22,51 @@ pub Role is Json
 pub Role is Row
 
 // The first migration adds this account, which is staff.
-const admin_id: Str = "1"
+const admin_id = 1
+
+// Who signed in, and with which stored token. The admin's token is a setting, so it has no hash.
+pub type Login { account_id: Int, token_hash: [u8; 32]? }
 
 data TokenOwner is Row { id: Int, role: Role }
 
-// The admin's token is a setting. Every other is stored, as its hash.
-pub fn sign_in(request: http.SignInRequest, admin_token: keys.Key) -> auth.SignIn<Text> {
+pub fn sign_in(request: http.SignInRequest, admin_token: keys.Key) -> auth.SignIn<Login> {
   proof = auth.verify_key("ADMIN_TOKEN", request.bearer(), admin_token) catch e {
     return auth.key_unavailable(e)
   }
 
   if proof is not none {
-    return auth.by_proof_lookup(proof, _ => :found(copy admin_id, Int(Role.staff)))
+    admin = Login { account_id: admin_id, token_hash: none }
+    return auth.by_proof_lookup_with_id(proof, _ => :found(admin, Int(Role.staff)), id_as_text)
   }
 
-  auth.by_hash(request.bearer(), hash => {
-    owner = Accounts.whole().find_by_token<TokenOwner>("token_hash", hash) else return :unknown
-    :found("{owner.id}", Int(owner.role))
-  })
+  auth.by_hash_with_id(request.bearer(), find_token, id_as_text)
 }
 
-// Anyone who has signed in. Only a volunteer has a class, which a constraint makes sure of.
+fn find_token(hash: [u8; 32]) -> auth.LookupResult<Login> {
+  owner = Accounts.whole().find_by_token<TokenOwner>("token_hash", hash) else return :unknown
+  :found(Login { account_id: owner.id, token_hash: hash }, Int(owner.role))
+}
+
+fn id_as_text(login: Login) -> Text { "{login.account_id}" }
+
+// Anyone whose token is good in this transaction. Only a volunteer has a class, which a constraint
+// makes sure of.
 pub check User { pub readonly id: Int, pub readonly class_year: ClassYear? }
 
 data Identity is Row { id: Int, class_year: ClassYear? }
 
-fn account_id(caller_id: Str) -> Int {
-  caller_id.to_int() else panic("sign_in only returns the ids of accounts")
+// `sign_in` runs when a request's headers arrive, and the token may be revoked before its body
+// does.
+fn identify(edit tx: Tx, login: Login) -> Identity {
+  hash = login.token_hash else return Identity { id: admin_id, class_year: none }
+  tx.find<Identity>(Accounts.rows().where("token_hash = {hash}"), login.account_id)
+    else fail error.new(401, "sign in to do this")
 }
 
-fn identify(edit tx: Tx, caller: SignedIn<Text>) -> Identity {
-  row.required(tx.find<Identity>(Accounts.rows(), account_id(caller.id)))
-}
-
-pub User is verbs.Caller<Text> {
+pub User is verbs.Caller<Login> {
   checks = []
-  fn admit(take by: SignedIn<Text>, _given: (), edit tx: Tx) -> User {
-    identity = identify(edit tx, by)
+  fn admit(take by: SignedIn<Login>, _given: (), edit tx: Tx) -> User {
+    identity = identify(edit tx, by.id)
     User { id: identity.id, class_year: identity.class_year }
   }
 }
@@ -68,22 +75,21 @@ pub fn User.is_staff(self) -> Bool { @class_year is none }
 
 pub check Volunteer { pub readonly user: User, pub readonly class_year: ClassYear }
 
-pub Volunteer is verbs.Caller<Text> {
+pub Volunteer is verbs.Caller<Login> {
   checks = ["volunteer"]
-  fn admit(take by: SignedIn<Text>, _given: (), edit tx: Tx) -> Volunteer {
-    identity = identify(edit tx, by)
+  fn admit(take by: SignedIn<Login>, _given: (), edit tx: Tx) -> Volunteer {
+    identity = identify(edit tx, by.id)
     class_year = identity.class_year else fail error.forbidden("only a volunteer may do that")
     Volunteer { user: User { id: identity.id, class_year }, class_year }
   }
 }
 
-// Like Staff, for a handler that also needs the User.
-pub check StaffUser { pub readonly user: User, pub readonly staff: Staff<Text> }
+pub check StaffUser { pub readonly user: User }
 
-pub StaffUser is verbs.Caller<Text> {
+pub StaffUser is verbs.Caller<Login> {
   checks = ["staff"]
-  fn admit(take by: Staff<Text>, _given: (), edit _tx: verbs.NoDatabase) -> StaffUser {
-    StaffUser { user: User { id: account_id(by.id), class_year: none }, staff: by }
+  fn admit(take by: Staff<Login>, _given: (), edit tx: Tx) -> StaffUser {
+    StaffUser { user: User { id: identify(edit tx, by.id).id, class_year: none } }
   }
 }
 
@@ -101,7 +107,7 @@ pub Accounts is row_ids.Table {
   fn column() -> row_ids.Column { Accounts.whole().ids_in("id") }
 }
 
-pub fn accounts(_: Staff<Text>) -> sql.Writable<Accounts, sql.Everyone> { Accounts.rows() }
+pub fn accounts(_: StaffUser) -> sql.Writable<Accounts, sql.Everyone> { Accounts.rows() }
 
 pub type Alumni {}
 Alumni is tables.Shared { name = "alumnus" }
@@ -138,7 +144,7 @@ pub fn User.person_id(self, edit tx: Tx, record_id: Int) -> Int {
     """))
 }
 
-pub fn alumni_for_staff(_: Staff<Text>) -> sql.Writable<Alumni, sql.Everyone> { Alumni.rows() }
+pub fn alumni_for_staff(_: StaffUser) -> sql.Writable<Alumni, sql.Everyone> { Alumni.rows() }
 
 pub type Campaigns {}
 
@@ -154,7 +160,7 @@ pub Campaigns is row_ids.Table {
 
 pub fn campaigns() -> sql.Rows<Campaigns> { Campaigns.rows().read_only() }
 
-pub fn campaigns_for_staff(_: Staff<Text>) -> sql.Writable<Campaigns, sql.Everyone> {
+pub fn campaigns_for_staff(_: StaffUser) -> sql.Writable<Campaigns, sql.Everyone> {
   Campaigns.rows()
 }
 
@@ -164,7 +170,7 @@ CapRow is tables.Shared { name = "cap" }
 
 pub fn cap() -> sql.Rows<CapRow> { CapRow.rows().read_only() }
 
-pub fn cap_for_staff(_: Staff<Text>) -> sql.Writable<CapRow, sql.Everyone> { CapRow.rows() }
+pub fn cap_for_staff(_: StaffUser) -> sql.Writable<CapRow, sql.Everyone> { CapRow.rows() }
 
 pub type Reservations {}
 

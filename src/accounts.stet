@@ -4,15 +4,15 @@ import json { Json }
 import sql { Row }
 import server/auth
 import server/db { Page, Tx }
-import server/http { Created, Staff }
+import server/http { Created }
 import server/row
 import server/row_ids { Id }
 import server/verbs { Verbs }
-import ./access { Accounts, Role }
+import ./access { Accounts, Login, Role, StaffUser }
 import ./fields { ClassYear, Name, Paging }
 
-pub fn add_routes(edit router: http.Router<Text>) {
-  router.read("GET /accounts", list_accounts)
+pub fn add_routes(edit router: http.Router<Login>) {
+  router.query("GET /accounts", list_accounts)
   router.change("POST /accounts", add_account)
 
   // A token is never stored, so a retry can't be sent the same one. It gets a new one.
@@ -23,29 +23,29 @@ pub fn add_routes(edit router: http.Router<Text>) {
 data NewAccount is Json { name: Name, role: Role, class_year: ClassYear? }
 data Account is Json, Row { id: Id<Accounts>, name: Text, role: Role, class_year: ClassYear? }
 
-fn list_accounts(staff: Staff<Text>, paging: Paging) -> Page<Account> {
-  db.page<Account>(access.accounts(staff), "id", paging.page())
+fn list_accounts(caller: StaffUser, edit tx: Tx, paging: Paging) -> Page<Account> {
+  tx.page<Account>(access.accounts(caller), "id", paging.page())
 }
 
-fn add_account(staff: Staff<Text>, edit tx: Tx, new: NewAccount) -> Created<Account> {
+fn add_account(caller: StaffUser, edit tx: Tx, new: NewAccount) -> Created<Account> {
   error.check(
     (new.role is :volunteer) == (new.class_year is not none),
     "a volunteer needs a class_year, and staff can't have one",
   )
 
   Created(row.required(tx.execute_one<Account>("""
-    insert into {access.accounts(staff)} (name, role, class_year)
+    insert into {access.accounts(caller)} (name, role, class_year)
     values ({new.name}, {new.role}, {new.class_year}) returning *
     """)))
 }
 
 // The account's last token stops working.
-fn replace_token(staff: Staff<Text>, edit tx: Tx, id: Int) -> http.Response {
+fn replace_token(caller: StaffUser, edit tx: Tx, id: Int) -> http.Response {
   token = auth.new_token()
-  tx.must_change("update {access.accounts(staff)} set token_hash = {token.hash} where id = {id}")
+  tx.must_change("update {access.accounts(caller)} set token_hash = {token.hash} where id = {id}")
   http.json_with_token(201, "token", token)
 }
 
-fn revoke_token(staff: Staff<Text>, edit tx: Tx, id: Int) {
-  tx.must_change("update {access.accounts(staff)} set token_hash = null where id = {id}")
+fn revoke_token(caller: StaffUser, edit tx: Tx, id: Int) {
+  tx.must_change("update {access.accounts(caller)} set token_hash = null where id = {id}")
 }

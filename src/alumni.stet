@@ -6,14 +6,14 @@ import server/db { Db, Page, Tx }
 import server/http { Created }
 import server/row
 import server/verbs { Verbs }
-import ./access { Alumni, StaffUser, User }
+import ./access { Alumni, Login, StaffUser, User }
 import ./choices
 import ./consent { Channel, Consent }
 import ./fields { Addresses, ClassYear, Name, Paging }
 import ./people
 import ./views { Alumnus, Profile }
 
-pub fn add_routes(edit router: http.Router<Text>) {
+pub fn add_routes(edit router: http.Router<Login>) {
   router.query("GET /alumni", list_alumni)
   router.query("GET /alumni/:id", show_alumnus)
   router.change("POST /alumni", add_alumnus)
@@ -50,7 +50,7 @@ data NewAlumnus is Json {
 
 fn add_alumnus(caller: StaffUser, edit tx: Tx, new: NewAlumnus) -> Created<Alumnus> {
   added = row.required(tx.execute_one<Profile>("""
-    insert into {access.alumni_for_staff(caller.staff)}
+    insert into {access.alumni_for_staff(caller)}
       (name, class_year, allows_call, allows_email, allows_letter, phone, email, postal)
     values ({new.name}, {new.class_year},
       {new.consent.call}, {new.consent.email}, {new.consent.letter},
@@ -80,7 +80,7 @@ fn correct_alumnus(caller: StaffUser, edit tx: Tx, id: Int, patch: http.Patch<De
 
   claim before Db.write { people.review never returned _ }
 
-  rows = access.alumni_for_staff(caller.staff)
+  rows = access.alumni_for_staff(caller)
   was = error.found(tx.find<Editable>(rows, caller.user.person_id(edit tx, id)))
   tx.save(rows, was, Editable { id: was.id, details: patch.applied_to(was.details) })
   after_change(edit tx, caller.user, was.id)

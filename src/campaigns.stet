@@ -3,16 +3,16 @@ import error
 import json { Json }
 import sql { Row }
 import server/db { Page, Tx }
-import server/http { Created, SignedIn, Staff }
+import server/http { Created }
 import server/row
 import server/row_ids { Id }
 import server/verbs { Verbs }
-import ./access { Campaigns, StaffUser }
+import ./access { Campaigns, Login, StaffUser, User }
 import ./consent { Channel }
 import ./fields { Name, Paging }
 
-pub fn add_routes(edit router: http.Router<Text>) {
-  router.read("GET /campaigns", list_campaigns)
+pub fn add_routes(edit router: http.Router<Login>) {
+  router.query("GET /campaigns", list_campaigns)
   router.change("POST /campaigns", add_campaign)
   router.change("POST /campaigns/:id/close", close_campaign)
 }
@@ -21,15 +21,15 @@ type Channels = Set<Channel> where it.size > 0, "must name at least one channel"
 
 data Campaign is Json, Row { id: Id<Campaigns>, name: Text, channels: Channels, is_open: Bool }
 
-fn list_campaigns(_: SignedIn<Text>, paging: Paging) -> Page<Campaign> {
-  db.page<Campaign>(access.campaigns(), "id", paging.page())
+fn list_campaigns(_: User, edit tx: Tx, paging: Paging) -> Page<Campaign> {
+  tx.page<Campaign>(access.campaigns(), "id", paging.page())
 }
 
 data NewCampaign is Json { name: Name, channels: Channels }
 
-fn add_campaign(staff: Staff<Text>, edit tx: Tx, new: NewCampaign) -> Created<Campaign> {
+fn add_campaign(caller: StaffUser, edit tx: Tx, new: NewCampaign) -> Created<Campaign> {
   Created(row.required(tx.execute_one<Campaign>("""
-    insert into {access.campaigns_for_staff(staff)} (name, channels)
+    insert into {access.campaigns_for_staff(caller)} (name, channels)
     values ({new.name}, {new.channels}::text[]) returning *
     """)))
 }
@@ -37,7 +37,7 @@ fn add_campaign(staff: Staff<Text>, edit tx: Tx, new: NewCampaign) -> Created<Ca
 data Closed is Json { campaign: Campaign, cancelled_reservations: List<Int> }
 
 fn close_campaign(caller: StaffUser, edit tx: Tx, id: Int) -> Closed {
-  campaigns = access.campaigns_for_staff(caller.staff)
+  campaigns = access.campaigns_for_staff(caller)
   campaign = error.found(
     tx.execute_one<Campaign>("update {campaigns} set is_open = false where id = {id} returning *")
   )

@@ -5,12 +5,12 @@ import sql { Row }
 import server/db { Db, Page, Tx }
 import server/http
 import server/verbs { Verbs }
-import ./access { StaffUser, User }
+import ./access { Login, StaffUser, User }
 import ./consent { Channel, Consent }
 import ./fields { Paging }
 import ./people
 
-pub fn add_routes(edit router: http.Router<Text>) {
+pub fn add_routes(edit router: http.Router<Login>) {
   router.query("GET /alumni/:id/consent-history", list_choices)
   router.change("PUT /alumni/:id/consent/:channel", choose)
 }

@@ -7,12 +7,12 @@ import server/http { Created }
 import server/row
 import server/row_ids { Id }
 import server/verbs { Verbs }
-import ./access { Contacts, User, Volunteer }
+import ./access { Contacts, Login, User, Volunteer }
 import ./consent { Channel }
 import ./fields { Paging }
 import ./people
 
-pub fn add_routes(edit router: http.Router<Text>) {
+pub fn add_routes(edit router: http.Router<Login>) {
   router.query("GET /alumni/:id/contacts", list_contacts)
   router.change("POST /reservations/:id/contact", log_contact)
 }

@@ -8,7 +8,7 @@ import system
 import server/config
 import server/db { Db, Tx }
 import server/http
-import ./access { Role }
+import ./access { Login, Role }
 import ./accounts
 import ./alumni
 import ./campaigns
@@ -26,7 +26,7 @@ claim never uses people.save_grant except [people.reserve]
 claim never uses people.change_consent except [choices.choose]
 claim never uses contacts.save_contact except [contacts.log_contact]
 
-fn add_routes(edit router: http.Router<Text>) {
+fn add_routes(edit router: http.Router<Login>) {
   accounts.add_routes(edit router)
   alumni.add_routes(edit router)
   campaigns.add_routes(edit router)

@@ -6,14 +6,16 @@ import server/db { Db, Tx }
 import server/http
 import server/row
 import server/verbs { Verbs }
-import ./access { Alumni, StaffUser }
+import ./access { Alumni, Login, StaffUser }
 import ./alumni { Changed }
 import ./choices
 import ./consent { Channel, Consent }
 import ./fields { Addresses }
 import ./people
 
-pub fn add_routes(edit router: http.Router<Text>) { router.change("POST /alumni/:id/merge", merge) }
+pub fn add_routes(edit router: http.Router<Login>) {
+  router.change("POST /alumni/:id/merge", merge)
+}
 
 data Duplicate is Json { duplicate_id: Int }
 
@@ -76,7 +78,7 @@ fn merge(caller: StaffUser, edit tx: Tx, id: Int, named: Duplicate) -> Changed {
   }
 
   merged = kept.absorb(duplicate)
-  tx.save(access.alumni_for_staff(caller.staff), kept, merged)
+  tx.save(access.alumni_for_staff(caller), kept, merged)
   move_into(edit tx, caller, kept.id, duplicate.id)
 
   // Where the two histories disagree, the combined one has to end with the choice that now stands.
@@ -94,7 +96,7 @@ fn move_into(edit tx: Tx, caller: StaffUser, kept_id: Int, duplicate_id: Int) {
   // Records that were merged into the duplicate move too, so none is ever two steps from its
   // person.
   tx.execute("""
-    update {access.alumni_for_staff(caller.staff)} set merged_into = {kept_id}
+    update {access.alumni_for_staff(caller)} set merged_into = {kept_id}
     where id = {duplicate_id} or merged_into = {duplicate_id}
     """)
 

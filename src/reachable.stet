@@ -4,13 +4,13 @@ import sql { Row }
 import server/db { Page, PageRequest, Tx }
 import server/http
 import server/verbs { Verbs }
-import ./access { User }
+import ./access { Login, User }
 import ./consent { Channel }
 import ./fields { ClassYear, Paging }
 import ./people { Opening }
 import ./views { Profile }
 
-pub fn add_routes(edit router: http.Router<Text>) {
+pub fn add_routes(edit router: http.Router<Login>) {
   router.query("GET /campaigns/:id/reachable", list_reachable)
 }
 

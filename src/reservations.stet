@@ -5,13 +5,13 @@ import sql { Row }
 import server/db { Page, Tx }
 import server/http { Created, Noted }
 import server/verbs { Verbs }
-import ./access { User, Volunteer }
+import ./access { Login, User, Volunteer }
 import ./consent { Channel }
 import ./fields { Paging }
 import ./people
 import ./views { Booking, Reservation, Status }
 
-pub fn add_routes(edit router: http.Router<Text>) {
+pub fn add_routes(edit router: http.Router<Login>) {
   router.query("GET /reservations", list_reservations)
   router.query("GET /reservations/:id", show_reservation)
   router.change("POST /reservations/:id/release", release)

@@ -88,3 +88,14 @@ with running(0) as first, running(1) as second, ThreadPoolExecutor(32) as pool:
         second.ok("POST", f"/campaigns/{closing}/close")
         assert set(answers) <= {"granted", "campaign_closed"}
         assert second.ok("GET", f"/reservations?status=open&campaign_id={closing}")["items"] == []
+
+    # Staff ask for a new token while theirs is revoked. In either order, they end up with none.
+    token_path = f"/accounts/{first.ok('POST', '/accounts', {'name': 'Sam', 'role': 'staff'})['id']}/token"
+    for _ in range(100):
+        sam = first.ok("POST", token_path)["token"]
+        renewal = pool.submit(first.call, "POST", token_path, None, sam)
+        second.ok("DELETE", token_path)
+        status, reply = renewal.result()
+        if status == 201:
+            status, reply = second.call("GET", "/cap", None, reply["token"])
+        assert status == 401, (status, reply)
