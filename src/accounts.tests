@@ -1,6 +1,6 @@
 import tasks
 import server/scenarios { anonymous, fill_in_path, served_routes, wait }
-import ./scenes { add_volunteer, admin, with_server, with_token }
+import ./scenes { add_volunteer, admin, outcome, with_server, with_token }
 
 with scenarios
 
@@ -104,5 +104,12 @@ test "no route takes a token that ended while its request was arriving" {
     }
 
     expect let_in == []
+  })
+}
+
+test "a route can't revoke or replace ADMIN_TOKEN, and says so" {
+  with_server(() => {
+    expect outcome(admin().delete("/accounts/1/token")) == "409 token_is_a_setting"
+    expect outcome(admin().post("/accounts/1/token", "")) == "409 token_is_a_setting"
   })
 }
