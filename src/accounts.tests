@@ -1,5 +1,5 @@
 import tasks
-import server/scenarios { anonymous, fill_in_path, served_routes, wait }
+import server/scenarios { TestClient, anonymous, fill_in_path, served_routes, wait }
 import ./scenes { add_volunteer, admin, outcome, with_server, with_token }
 
 with scenarios
@@ -111,5 +111,28 @@ test "a route can't revoke or replace ADMIN_TOKEN, and says so" {
   with_server(() => {
     expect outcome(admin().delete("/accounts/1/token")) == "409 token_is_a_setting"
     expect outcome(admin().post("/accounts/1/token", "")) == "409 token_is_a_setting"
+  })
+}
+
+test "once a change of any account's token succeeds, none of its earlier tokens works" {
+  (id, methods) = (each(1..=3), [each("POST", "DELETE"), each("POST", "DELETE")])
+  with_server(() => {
+    ann = add_volunteer("Ann")
+    _ = admin().post("/accounts", `{"name":"Sam","role":"staff"}`)
+    sam = with_token("Sam", admin().post("/accounts/3/token", "").text_at("token"))
+
+    var good: List<(Int, TestClient)> = [(1, admin()), (2, ann), (3, sam)]
+    var ended = List<TestClient>()
+    for method in methods {
+      reply = admin().call(method, "/accounts/{id}/token", "")
+      if reply.status() < 300 {
+        ended.append(good.filter(held => held.0 == id).map(held => held.1))
+        good.retain(held => held.0 != id)
+        if method == "POST" { good.push((id, with_token("new", reply.text_at("token")))) }
+      }
+
+      for (_, client) in good { expect client.get("/cap").status() == 200 }
+      for client in ended { expect client.get("/cap").status() == 401 }
+    }
   })
 }
