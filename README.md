@@ -14,7 +14,8 @@ It needs Postgres 14 or later. This builds it, and runs it on a development data
 
 For your own database, set `DATABASE_URL`. The server creates its tables, and any number of copies
 can share them. It listens on `HOST` and `PORT`, which are 127.0.0.1 and 8080 by default, and `HOSTS`
-lists the names that it answers to. `ADMIN_TOKEN` signs in as the first member of staff.
+lists the names that it answers to. `ADMIN_TOKEN` signs in as account 1, the first member of staff.
+No route can revoke or replace it, so to end it, change the setting and restart every copy.
 
 Once it's ready, add a volunteer, an alumnus and a campaign. Then reserve a call, and log it:
 
@@ -38,7 +39,7 @@ else is a 404 or is left out of a list.
 |-|-|-|
 | `POST /accounts` | Staff | `name`, `role` (`volunteer` or `staff`), and a volunteer's `class_year` |
 | `GET /accounts` | Staff | Lists them |
-| `POST`, `DELETE /accounts/:id/token` | Staff | Issues a token in place of the last, or revokes it |
+| `POST`, `DELETE /accounts/:id/token` | Staff | Issues a token in place of the last, or revokes it. Account 1 is refused |
 | `POST /alumni` | Staff | `name`, `class_year`, `consent` for each channel, `addresses?` (`phone?`, `email?`, `postal?`) |
 | `GET /alumni`, `/alumni/:id` | All | Filters by `class_year?` and part of a `name?`. Only staff see addresses |
 | `PATCH /alumni/:id` | Staff | `name?`, `class_year?`, `addresses?` |
@@ -59,7 +60,8 @@ else is a 404 or is left out of a list.
 
 - A list returns `items`, and a `next` to pass as `after` if there are more. `limit` is at most 200.
 - A refusal is a 409 whose `code` is `no_consent`, `cap_reached`, `campaign_closed`,
-  `channel_not_in_campaign`, `reservation_ended`, `already_logged` or `same_person`.
+  `channel_not_in_campaign`, `reservation_ended`, `already_logged`, `same_person` or
+  `token_is_a_setting`.
 - A merge, a no, a change of class, a stricter cap and a close each cancel the reservations that they
   rule out, and list them in `cancelled_reservations`. A late contact can cancel some too. Where the
   cap has room for only some, the oldest stay. Each cancelled one has a `cancel_reason`.

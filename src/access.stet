@@ -22,7 +22,7 @@ pub Role is Json
 pub Role is Row
 
 // The first migration adds this account, which is staff.
-const admin_id = 1
+pub const admin_id = 1
 
 // Who signed in, and with which stored token. The admin's token is a setting, so it has no hash.
 pub type Login { account_id: Int, token_hash: [u8; 32]? }

@@ -42,10 +42,19 @@ fn add_account(caller: StaffUser, edit tx: Tx, new: NewAccount) -> Created<Accou
 // The account's last token stops working.
 fn replace_token(caller: StaffUser, edit tx: Tx, id: Int) -> http.Response {
   token = auth.new_token()
-  tx.must_change("update {access.accounts(caller)} set token_hash = {token.hash} where id = {id}")
+  set_token(edit tx, caller, id, token.hash)
   http.json_with_token(201, "token", token)
 }
 
-fn revoke_token(caller: StaffUser, edit tx: Tx, id: Int) {
-  tx.must_change("update {access.accounts(caller)} set token_hash = null where id = {id}")
+fn revoke_token(caller: StaffUser, edit tx: Tx, id: Int) { set_token(edit tx, caller, id, none) }
+
+fn set_token(edit tx: Tx, caller: StaffUser, id: Int, hash: [u8; 32]?) {
+  if id == access.admin_id {
+    fail error.conflict(
+      "that account's token is ADMIN_TOKEN, so change that setting and restart",
+      code: "token_is_a_setting",
+    )
+  }
+
+  tx.must_change("update {access.accounts(caller)} set token_hash = {hash} where id = {id}")
 }

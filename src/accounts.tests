@@ -136,3 +136,15 @@ test "once a change of any account's token succeeds, none of its earlier tokens 
     }
   })
 }
+
+test "an upgrade ends a token that was stored for the admin, and no other" {
+  inserts: List<Sql> = [
+    "insert into account (name, role) values ('Sam', 'staff')",
+    "update account set token_hash = sha256(convert_to('the old token of ' || name, 'UTF8'))",
+  ]
+
+  with_server(inserts, migrated: 3, () => {
+    expect with_token("admin", "the old token of admin").get("/cap").status() == 401
+    expect with_token("Sam", "the old token of Sam").get("/cap").status() == 200
+  })
+}

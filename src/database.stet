@@ -372,5 +372,15 @@ pub Migrations is db.Schema {
             and (old.allows_letter or not kept.allows_letter))
         """,
     ),
+
+    // A stored token for the admin would go on working after ADMIN_TOKEN was changed.
+    db.step(
+      "admin_has_no_stored_token",
+      """
+        update account set token_hash = null where id = 1;
+        alter table account
+          add constraint admin_has_no_stored_token check (id <> 1 or token_hash is null)
+        """,
+    ).ignorable(),
   ]
 }
