@@ -47,6 +47,8 @@ fn choose(user: User, edit tx: Tx, id: Int, channel: Channel, choice: NewChoice)
     }
   }
 
+  // No second save changes another channel, and the review sees the choice.
+  claim Tx.save.calls.size <= 1
   claim before Db.write { people.review never returned _ }
 
   person_id = user.person_id(edit tx, id)
