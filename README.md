@@ -63,11 +63,13 @@ else is a 404 or is left out of a list.
   `channel_not_in_campaign`, `reservation_ended`, `already_logged`, `same_person` or
   `token_is_a_setting`.
 - A merge, a no, a change of class, a stricter cap and a close each cancel the reservations that they
-  rule out, and list them in `cancelled_reservations`. A late contact can cancel some too. Where the
-  cap has room for only some, the oldest stay. Each cancelled one has a `cancel_reason`.
+  rule out, and list their ids in `cancelled_reservations`, whoever held them. A late contact can
+  cancel some too. Where the cap has room for only some, the oldest stay. Each cancelled one has a
+  `cancel_reason`.
 - Once someone has left a volunteer's class, that volunteer's reservations and late contacts for them
   have no `alumnus_id`.
-- To retry a write safely, send it with an `idempotency-key` header.
+- To retry a write safely, send it with an `idempotency-key` header. A retry gets the first reply,
+  except that a reservation is shown as it now is, and a token is issued afresh.
 
 ## What's proved, checked and tested
 
@@ -76,7 +78,7 @@ else is a 404 or is left out of a list.
 - A reservation is allowed exactly when the volunteer is a classmate, the campaign is open and uses
   the channel, the person allows it, and their recent contacts and open reservations are under the
   cap.
-- After a review, the reservations that stay open are exactly the oldest that are still allowed and
+- A review picks which reservations may stay open: exactly the oldest that are still allowed and
   fit. Using all of them wouldn't take the person over the cap.
 - A contact is only taken as on time if the person still allows it, and it fits under the cap.
 - The channels by which someone is reachable are exactly those that they could be reserved by.
@@ -91,8 +93,9 @@ else is a 404 or is left out of a list.
   the duplicate's history.
 - A consent choice changes only its own channel, and is sent to the history. A volunteer's is never
   a yes.
-- A merge, a choice, a correction and a late contact each review that person, and a change of the
-  cap reviews everyone. None of them writes anything after its review.
+- A merge, a choice, a correction and a late contact each ask for a review of that person, and a
+  change of the cap asks for one of everyone. None of them writes anything afterwards. That the review
+  then cancels all that it should isn't proved, but the database checks it.
 
 **What a reply shows,** whichever rows were read:
 - A volunteer is shown a name and an address on a reservation only if it's theirs, open and
@@ -125,10 +128,14 @@ Each record that's shown to a volunteer, including in the list of who is reachab
 from their class. If a query let another through, the request would fail with a 500.
 
 ### Only tested
-- Loading the right rows for a decision, and that a review cancels no more than it has to.
+- Finding the record or reservation that a request names, and loading the right rows for a decision.
+- That a valid request isn't refused for some other reason, and which `code` a refusal has.
+- That a new cap is saved, and that a review cancels no more than it has to.
 - That the list of who is reachable leaves nobody out, and paging.
 - Signing in, which role may call each route, and that volunteers reach only their own reservations
   and contacts.
+- That every route refuses a revoked or replaced token, even if its request was already arriving. One
+  whose transaction had begun may still finish, as if it had come first.
 - That no other part of a reply, such as a count, an order or a refusal, tells a volunteer about
   another class or an address that they haven't reserved. For that, every route is tried in two
   worlds that differ only in the secret. Timing isn't compared, and ids are numbered across all
@@ -141,4 +148,4 @@ on one database.
 ### At size
 With 500,000 alumni and 100,000 open reservations, a change of the cap took 3 seconds, and a
 reservation 10 ms. Other writes may wait for such a change, for up to 10 seconds. One that needs longer
-can get a 503 until volunteers are less busy.
+can get a 503 until volunteers are less busy, as a cap of 0 did with 380,000 open reservations.
