@@ -172,6 +172,14 @@ pub fn cap() -> sql.Rows<CapRow> { CapRow.rows().read_only() }
 
 pub fn cap_for_staff(_: StaffUser) -> sql.Writable<CapRow, sql.Everyone> { CapRow.rows() }
 
+// This table always has one row.
+pub type QuotaRow {}
+QuotaRow is tables.Shared { name = "quota" }
+
+pub fn quota() -> sql.Rows<QuotaRow> { QuotaRow.rows().read_only() }
+
+pub fn quota_for_staff(_: StaffUser) -> sql.Writable<QuotaRow, sql.Everyone> { QuotaRow.rows() }
+
 pub type Reservations {}
 
 Reservations is tables.Shared {

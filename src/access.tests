@@ -50,6 +50,7 @@ fn set_up_class(name: Str) -> Customer {
       "POST /campaigns",
       "/campaigns/:id/close",
       "PUT /cap",
+      "PUT /quota",
     ],
     never_changes: [
       ([volunteer], "select id, name, class_year, phone, email, postal, merged_into from alumnus"),
@@ -68,6 +69,7 @@ test "each route keeps classes apart" {
     [
       :shared("/campaigns"),
       :shared("/cap"),
+      :shared("/quota"),
       :shared_input("POST /reservations", "campaign_id"),
       :shared_input("GET /campaigns/:id/reachable", "id"),
     ],

@@ -382,5 +382,14 @@ pub Migrations is db.Schema {
           add constraint admin_has_no_stored_token check (id <> 1 or token_hash is null)
         """,
     ).ignorable(),
+    db.step(
+      "create_quota",
+      """
+        create table quota (
+          id integer primary key check (id = 1),
+          max_reservations integer not null check (max_reservations between 1 and 100000));
+        insert into quota values (1, 50)
+        """,
+    ),
   ]
 }

@@ -18,6 +18,7 @@ import ./contacts
 import ./database
 import ./merging
 import ./people
+import ./quota
 import ./reachable
 import ./reservations
 
@@ -31,6 +32,7 @@ fn add_routes(edit router: http.Router<Login>) {
   alumni.add_routes(edit router)
   campaigns.add_routes(edit router)
   cap.add_routes(edit router)
+  quota.add_routes(edit router)
   reservations.add_routes(edit router)
   choices.add_routes(edit router)
   contacts.add_routes(edit router)

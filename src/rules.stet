@@ -20,6 +20,11 @@ pub fn Cap.period_start(self, now: Moment) -> Moment {
   now - 24h * @period_days
 }
 
+pub type ReservationCount = Int where 1 <= it <= 100_000
+
+// A volunteer is granted at most `max_reservations` reservations in any 24 hours.
+pub data Quota is Json, Row { max_reservations: ReservationCount }
+
 // A reservation that hasn't been used, released or cancelled. It may have expired.
 pub data Hold is Row { id: Int, channel: Channel, class_year: ClassYear, expires_at: Moment }
 

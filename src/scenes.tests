@@ -60,6 +60,12 @@ pub fn change_cap(max_contacts: Int, days: Int = 30) {
   expect admin().put("/cap", body).status() == 200
 }
 
+pub fn change_quota(max_reservations: Int) {
+  body = json.object().put("max_reservations", max_reservations).finish()
+  reply = admin().put("/quota", body)
+  expect reply.status() == 200 and reply.body == body
+}
+
 pub fn reserve_for(
   client: TestClient,
   alumnus: Int,
