@@ -391,5 +391,12 @@ pub Migrations is db.Schema {
         insert into quota values (1, 50)
         """,
     ),
+    db.step(
+      "index_grants",
+      """
+        create index concurrently if not exists reservation_by_grant
+        on reservation (volunteer_id, created_at)
+        """,
+    ),
   ]
 }

@@ -5,8 +5,8 @@ import random
 import server/scenarios { TestClient, move_clock }
 import ./consent { Channel }
 import ./scenes {
-  add_volunteer, admin, change_cap, ids_in, log, merge_records, new_alumnus, new_campaign, outcome,
-  reserve_for, set_consent, with_server,
+  add_volunteer, admin, change_cap, change_quota, ids_in, log, merge_records, new_alumnus,
+  new_campaign, outcome, reserve_for, set_consent, with_server,
 }
 
 // There are few of each thing, so that steps often meet. Records 1 to 3 start in 1990, and 4 in
@@ -34,6 +34,7 @@ data Model {
   hour: Int = 0,
   max_contacts: Int = 2,
   period_days: Int = 30,
+  max_reservations: Int = 50,
   kept: List<RecordId> = [1, 2, 3, 4],
   classes: List<Int> = copy record_classes,
   refused: List<(RecordId, Channel)> = [],
@@ -103,7 +104,7 @@ fn pick_channel(edit rng: random.Rng) -> Channel { Channel.all[rng.below(3)] }
 fn Model.step(edit self, edit rng: random.Rng, clients: [TestClient]) {
   (record, campaign, channel) =
     (pick_record(edit rng), pick_campaign(edit rng), pick_channel(edit rng))
-  match rng.below(43) {
+  match rng.below(45) {
     0..=15 => @reserve(clients, rng.below(3), record, campaign, channel)
     16..=23 => if not @reservations.is_empty() {
       @log(clients, rng.below(@reservations.size), allow_late: rng.below(3) == 0)
@@ -121,6 +122,7 @@ fn Model.step(edit self, edit rng: random.Rng, clients: [TestClient]) {
       @hour += hours
     }
     39..=41 => @correct_class(record, 1990 + rng.below(2))
+    42..=43 => @set_quota(1 + rng.below(4))
     else => {
       expect outcome(admin().post("/campaigns/{campaign}/close", "")) == "200"
       @closed.push(campaign)
@@ -139,10 +141,18 @@ fn Model.reserve(
   channel: Channel,
 ) {
   reply = reserve_for(clients[volunteer], record, campaign, channel)
-  expect outcome(reply) == @answer(volunteer_classes[volunteer], record, campaign, channel)
+  answer = @answer(volunteer_classes[volunteer], record, campaign, channel)
+  granted = @reservations.count(each => each.volunteer == volunteer and @hour < each.hour + 24)
+  is_beyond_quota = answer == "201" and granted >= @max_reservations
+  expect outcome(reply) == if is_beyond_quota { "409 quota_reached" } else { answer }
   if reply.status() != 201 { return }
   id = reply.int_at("id")
   @reservations.push(ModelReservation { id, record, campaign, volunteer, channel, hour: @hour })
+}
+
+fn Model.set_quota(edit self, max_reservations: Int) {
+  change_quota(max_reservations)
+  @max_reservations = max_reservations
 }
 
 fn Model.log(edit self, clients: [TestClient], at: Int, allow_late: Bool) {

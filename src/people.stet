@@ -7,7 +7,7 @@ import server/row
 import ./access { Alumni, Volunteer }
 import ./consent { Channel, Consent }
 import ./fields { ClassYear }
-import ./rules { Cap, Ending, Hold, Person, Refusal, Request, Terms }
+import ./rules { Cap, Ending, Hold, Person, Refusal, Request, Terms, Usage }
 
 const reservation_lifetime = 72h
 pub const batch_size = 500  // How many people are loaded at a time.
@@ -83,6 +83,16 @@ pub fn openings(edit tx: Tx, ids: [Int], terms: Terms) -> List<Opening> {
   })
 }
 
+// The database counts these, since there may be 100,000.
+fn usage_of(edit tx: Tx, volunteer_id: Int, now: Moment) -> Usage {
+  row.required(tx.one<Usage>("""
+    select max_reservations, (
+      select count(*) from {access.all_reservations()}
+      where volunteer_id = {volunteer_id} and created_at > {rules.quota_start(now)}) as granted
+    from {access.quota()}
+    """))
+}
+
 // A reservation as it's first saved.
 data Grant {
   alumnus_id: Int,
@@ -109,6 +119,15 @@ spec fn rule_allowed(grant: Grant) -> Bool {
   }
 }
 
+// Whether this reservation fits in its volunteer's quota, along with those counted at its time.
+spec fn quota_allowed(grant: Grant) -> Bool {
+  any usage_of(_, volunteer_id, now) returned usage {
+    volunteer_id == grant.volunteer_id
+      and now == grant.created_at
+      and usage.granted + 1 <= usage.quota.max_reservations
+  }
+}
+
 // Returns the new reservation's id, or fails with the reason that it's refused.
 pub fn reserve(
   edit tx: Tx,
@@ -126,13 +145,18 @@ pub fn reserve(
       and grant.class_year == volunteer.class_year
       and grant.expires_at == grant.created_at + 72h
       and rule_allowed(grant)
+      and quota_allowed(grant)
   }
 
   claim save_grant.calls.size <= 1
   claim if succeeds { last save_grant returned id and id == result }
 
-  // Once the rule has agreed, only the database can stop it.
-  claim after Person.refusal returned none { save_grant called }
+  // Every other refusal comes before the quota's. Once both agree, only the database can stop it.
+  claim before usage_of { Person.refusal returned none }
+  claim after Person.refusal returned none { usage_of called }
+  claim after usage_of returned usage {
+    usage.granted >= usage.quota.max_reservations or save_grant called
+  }
 
   terms = terms_of(edit tx, campaign_id)
   Present { cap, now } = present(edit tx)
@@ -140,6 +164,9 @@ pub fn reserve(
 
   request = Request { terms, channel, class_year: volunteer.class_year }
   if person.refusal(request, cap, now) is some(refusal) { fail as_error(refusal) }
+  if not usage_of(edit tx, volunteer.user.id, now).has_quota_left() {
+    fail error.conflict("you've had your quota of reservations for 24 hours", code: "quota_reached")
+  }
 
   // This marks the ones that have expired, so they aren't loaded again.
   _ = end_disallowed(edit tx, [person], cap, now)

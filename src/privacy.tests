@@ -1,10 +1,10 @@
 // Plays a scene with a secret and without it, and has a volunteer try every route in both. Any byte
 // that differs is a leak, even in a count, an order or a refusal.
-import server/scenarios { TestClient, move_clock }
+import server/scenarios { move_clock }
 import server/two_worlds
 import ./scenes {
-  add_volunteer, admin, change_cap, log, merge_records, new_alumnus, new_campaign, reserve_for,
-  set_consent, with_server,
+  add_volunteer, admin, change_cap, log, merge_records, new_alumnus, new_campaign, release,
+  reserve_for, set_consent, with_server,
 }
 
 with scenarios
@@ -17,10 +17,6 @@ const lists: List<Text> = [
   "/campaigns/1/reachable?class_year=1991",
   "/reservations?status=open",
 ]
-
-fn release(client: TestClient, id: Int) {
-  expect client.post("/reservations/{id}/release", "").status() == 204
-}
 
 test "a volunteer can't tell what happens in another class" {
   set_time_limit(5m)

@@ -1,5 +1,10 @@
-import server/scenarios { anonymous }
-import ./scenes { add_volunteer, admin, change_quota, with_server }
+import sql
+import tasks
+import server/scenarios { anonymous, move_clock }
+import ./scenes {
+  add_volunteer, admin, allows_all, change_quota, ids_in, log, merge_records, new_alumnus,
+  new_campaign, outcome, release, reserve_for, set_consent, status_of, with_server, with_token,
+}
 
 with scenarios
 
@@ -17,5 +22,123 @@ test "the quota starts at 50, and only staff set it, within its range" {
       change_quota(limit)
       expect ann.get("/quota").int_at("max_reservations") == limit
     }
+  })
+}
+
+test "releasing gives no quota back, and the person stays reachable for a classmate" {
+  with_server(() => {
+    (ann, bo) = (add_volunteer("Ann"), add_volunteer("Bo"))
+    (pat, fund) = (new_alumnus("Pat"), new_campaign("Fund"))
+    for _ in 0..50 { release(ann, reserve_for(ann, pat, fund).int_at("id")) }
+    expect outcome(reserve_for(ann, pat, fund)) == "409 quota_reached"
+    expect ids_in(ann.get("/campaigns/{fund}/reachable?class_year=1990")) == [pat]
+    expect outcome(reserve_for(bo, pat, fund)) == "201"
+  })
+}
+
+test "a grant counts for 24 hours, and a refusal or a retry doesn't count" {
+  with_server(() => {
+    change_quota(2)
+    (ann, fund) = (add_volunteer("Ann"), new_campaign("Fund"))
+    no_calls = new_alumnus("Pat", consent: allows_all.with_choice(:call, false))
+    others = ["Lee", "Kim", "Lou", "Max"].map(name => new_alumnus(name))
+    expect outcome(reserve_for(ann, no_calls, fund)) == "409 no_consent"
+    expect outcome(reserve_for(ann, others[0], fund)) == "201"
+
+    move_clock(1h)
+    with_key = ann.with_header("idempotency-key", "k")
+    granted = reserve_for(with_key, others[1], fund)
+    expect granted.status() == 201 and reserve_for(with_key, others[1], fund).body == granted.body
+    expect outcome(reserve_for(ann, no_calls, fund)) == "409 no_consent"
+
+    move_clock(23h - 1m)
+    expect outcome(reserve_for(ann, others[2], fund)) == "409 quota_reached"
+    move_clock(1m)
+    expect outcome(reserve_for(ann, others[2], fund)) == "201"
+    expect outcome(reserve_for(ann, others[3], fund)) == "409 quota_reached"
+  })
+}
+
+test "a grant counts in any campaign, whatever becomes of it, and even if the clock goes back" {
+  with_server(() => {
+    change_quota(4)
+    (ann, fund, gala) = (add_volunteer("Ann"), new_campaign("Fund"), new_campaign("Gala"))
+    people = ["Pat", "Lee", "Kim", "Lou"].map(name => new_alumnus(name))
+    ids = people.map(person => reserve_for(ann, person, fund).int_at("id"))
+    _ = log(ann, ids[0])
+    _ = set_consent(ann, people[1], :call, false)
+    _ = merge_records(new_alumnus("Kimberly", 1991), people[2])
+    _ = admin().post("/campaigns/{fund}/close", "")
+    expect ids.map(status_of)
+      == ["used", "cancelled no_consent", "cancelled other_class", "cancelled campaign_closed"]
+
+    expect outcome(reserve_for(ann, people[3], gala)) == "409 quota_reached"
+    move_clock(-1h)
+    expect outcome(reserve_for(ann, people[3], gala)) == "409 quota_reached"
+    change_quota(5)
+    expect outcome(reserve_for(ann, people[3], gala)) == "201"
+  })
+}
+
+test "every other refusal comes before the quota's" {
+  with_server(() => {
+    change_quota(2)
+    (ann, pat) = (add_volunteer("Ann"), new_alumnus("Pat"))
+    (fund, gala) = (new_campaign("Fund", [:call, :email]), new_campaign("Gala"))
+    for _ in 0..2 { expect outcome(reserve_for(ann, pat, fund)) == "201" }
+    _ = (set_consent(ann, pat, :email, false), admin().post("/campaigns/{gala}/close", ""))
+
+    expect outcome(reserve_for(ann, new_alumnus("Lee", 1991), fund)) == "404"
+    expect outcome(reserve_for(ann, pat, 99)) == "404"
+    expect outcome(reserve_for(ann, pat, gala)) == "409 campaign_closed"
+    expect outcome(reserve_for(ann, pat, fund, :letter)) == "409 channel_not_in_campaign"
+    expect outcome(reserve_for(ann, pat, fund, :email)) == "409 no_consent"
+    expect outcome(reserve_for(ann, pat, fund)) == "409 cap_reached"
+  })
+}
+
+test "a volunteer who asks for several at once gets only the quota, and a lower one ends none" {
+  with_server(() => {
+    change_quota(2)
+    (ann, fund) = (add_volunteer("Ann"), new_campaign("Fund"))
+    people = ["Pat", "Lee", "Kim", "Lou"].map(name => new_alumnus(name))
+    replies = simulate(only: [], () => tasks.map(people, id => reserve_for(ann, id, fund)))
+    expect replies.map(outcome).sorted() == ["201", "201", "409 quota_reached", "409 quota_reached"]
+
+    change_quota(1)
+    open = ids_in(ann.get("/reservations?status=open"))
+    expect open.map(id => log(ann, id).json_at("is_late")) == ["false", "false"]
+  })
+}
+
+test "an upgraded database has a quota of 50, which counts the last day's grants" {
+  inserts: List<Sql> = [
+    """
+      insert into account (name, role, class_year, token_hash)
+      values ('Ann', 'volunteer', 1990, sha256('the old token of Ann'))
+      """,
+    """
+      insert into alumnus (name, class_year, allows_call, allows_email, allows_letter)
+      values ('Pat', 1990, true, true, true)
+      """,
+    "insert into campaign (name, channels) values ('Fund', array['call'])",
+    """
+      insert into reservation
+        (alumnus_id, campaign_id, volunteer_id, class_year, channel, status, created_at, expires_at)
+      select 1, 1, 2, 1990, 'call', case when n = 1 then 'open' else 'released' end,
+        now(), now() + interval '72 hours'
+      from generate_series(1, 60) n
+      """,
+  ]
+
+  with_server(inserts, migrated: 15, () => {
+    ann = with_token("Ann", "the old token of Ann")
+    expect ann.get("/quota").int_at("max_reservations") == 50
+    expect outcome(reserve_for(ann, 1, 1)) == "409 quota_reached"
+    expect outcome(merge_records(new_alumnus("Patty"), 1)) == "200"
+    expect outcome(log(ann, 1)) == "201"
+
+    move_clock(24h)
+    expect outcome(reserve_for(ann, 1, 1)) == "201"
   })
 }

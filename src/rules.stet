@@ -1,5 +1,5 @@
-// Decides who may be reserved. These are pure functions of what's known about one person, and every
-// route goes by them.
+// Decides who may be reserved. These are pure functions of what's known about one person or one
+// volunteer, and every route goes by them.
 import json { Json }
 import sql { Row }
 import ./consent { Channel, Consent }
@@ -24,6 +24,25 @@ pub type ReservationCount = Int where 1 <= it <= 100_000
 
 // A volunteer is granted at most `max_reservations` reservations in any 24 hours.
 pub data Quota is Json, Row { max_reservations: ReservationCount }
+
+// How many reservations count against one volunteer's quota. That's over it if it has been lowered.
+pub data Usage is Row { quota: Quota, granted: Int }
+
+pub fn Usage.has_quota_left(self) -> Bool {
+  // One more doesn't take the volunteer beyond the quota.
+  claim result == (@granted + 1 <= @quota.max_reservations)
+
+  @granted < @quota.max_reservations
+}
+
+// A reservation counts against the quota if it was granted after this.
+pub fn quota_start(now: Moment) -> Moment {
+  claim every at: Moment {
+    (at > result) == (now.micros() - at.micros() < 86_400_000_000)
+  }
+
+  now - 24h
+}
 
 // A reservation that hasn't been used, released or cancelled. It may have expired.
 pub data Hold is Row { id: Int, channel: Channel, class_year: ClassYear, expires_at: Moment }

@@ -62,3 +62,9 @@ test "only a reservation that would stay open may be used" {
   person = pat([noon], [hold(1, expires_at: noon), hold(2), hold(3)])
   expect [1, 2, 3, 4].map(id => person.may_use(id, two_a_week, noon)) == [false, true, false, false]
 }
+
+test "a volunteer has quota left until they reach it, and none if it was lowered past them" {
+  quota = Quota { max_reservations: 2 }
+  expect [0, 1, 2, 3].map(granted => Usage { quota, granted }.has_quota_left())
+    == [true, true, false, false]
+}

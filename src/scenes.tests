@@ -76,6 +76,10 @@ pub fn reserve_for(
   client.post("/reservations", body.put("channel", channel).finish())
 }
 
+pub fn release(client: TestClient, id: Int) {
+  expect client.post("/reservations/{id}/release", "").status() == 204
+}
+
 pub fn log(
   client: TestClient,
   reservation: Int,

@@ -29,6 +29,31 @@ with running(0) as first, running(1) as second, ThreadPoolExecutor(32) as pool:
     def count_open(alumnus):
         return len(second.ok("GET", f"/reservations?status=open&alumnus_id={alumnus}")["items"])
 
+    # One volunteer asks for ten different people at once.
+    def insist(turn, alumnus, token):
+        wanted = {"alumnus_id": alumnus, "campaign_id": campaigns[turn % 3], "channel": "call"}
+        for _ in range(20):
+            status, reply = servers[turn % 2].call("POST", "/reservations", wanted, token)
+            if status != 503:
+                break
+        return "granted" if status == 201 else reply.get("code", status)
+
+    for _ in range(10):
+        first.ok("PUT", "/quota", {"max_reservations": 3})
+        ann = first.add_volunteer(1990)
+        people = [add_alumnus() for _ in range(10)]
+        answers = collections.Counter(pool.map(insist, range(10), people, [ann] * 10))
+        assert answers == {"granted": 3, "quota_reached": 7}, answers
+
+        second.ok("PUT", "/quota", {"max_reservations": 1})
+        held = first.ok("GET", "/reservations", token=ann)["items"]
+        assert [each["status"] for each in held] == ["open"] * 3
+        for each in held:
+            assert not first.ok("POST", f"/reservations/{each['id']}/contact", {}, ann)["is_late"]
+
+    # The other races aren't about the quota.
+    first.ok("PUT", "/quota", {"max_reservations": 100_000})
+
     started = time.time()
     for _ in range(10):
         pat = add_alumnus()

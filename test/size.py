@@ -38,6 +38,7 @@ with running() as server:
         return reply
 
     server.ok("PUT", "/cap", {"max_contacts": 3, "period_days": 30})
+    server.ok("PUT", "/quota", {"max_reservations": 100_000})
     psql = ["psql", os.environ["DATABASE_URL"], "-q", "-v", "ON_ERROR_STOP=1"]
     subprocess.run(psql + ["-c", ROWS, "-c", "analyze account, alumnus, reservation, contact"], check=True)
 
