@@ -398,5 +398,31 @@ pub Migrations is db.Schema {
         on reservation (volunteer_id, created_at)
         """,
     ),
+
+    // The quota, counted apart from people.stet, and with no lock, as the cap is. Only a grant is
+    // checked, since a lower quota can leave a volunteer over it. An import is counted once for
+    // each volunteer, and not for each row.
+    db.step(
+      "check_the_quota",
+      """
+        create function check_quota() returns trigger language plpgsql as $$
+        declare
+          rule quota;
+          volunteer bigint;
+        begin
+          select * into strict rule from quota;
+          for volunteer in select distinct volunteer_id from granted loop
+            if rule.max_reservations < (
+              select count(*) from reservation
+              where volunteer_id = volunteer and created_at > now() - interval '24 hours')
+            then raise sqlstate '23R01' using constraint = 'grants_fit_the_quota'; end if;
+          end loop;
+          return null;
+        end $$;
+
+        create trigger fits_the_quota after insert on reservation
+          referencing new table as granted for each statement execute function check_quota()
+        """,
+    ),
   ]
 }

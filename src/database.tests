@@ -4,8 +4,8 @@ import sql
 import server/scenarios { move_clock }
 import ./consent { Channel }
 import ./scenes {
-  add_volunteer, admin, allows_all, broken_rule, change_cap, log, new_alumnus, new_campaign,
-  reserve_for, set_consent, with_server,
+  add_volunteer, admin, allows_all, broken_rule, change_cap, change_quota, log, new_alumnus,
+  new_campaign, reserve_for, set_consent, with_server,
 }
 
 with scenarios
@@ -78,6 +78,25 @@ test "the database refuses a reservation over the cap, until room is freed" {
     expect broken_rule([reserving(pat), reserving(pat)]) is none
     expect broken_rule(["update reservation set expires_at = now() + interval '1 hour'"])
       == over_the_cap
+  })
+}
+
+test "the database refuses a grant beyond the quota, until an earlier one is 24 hours old" {
+  with_server(() => {
+    change_cap(9)
+    change_quota(2)
+    (_, bo) = (add_volunteer("Ann"), add_volunteer("Bo"))
+    (pat, fund) = (new_alumnus("Pat"), new_campaign("Fund"))
+    _ = reserve_for(bo, pat, fund)
+    rule = "grants_fit_the_quota"
+    expect broken_rule([reserving(pat), reserving(pat), reserving(pat)]) == rule
+    expect broken_rule([reserving(pat), reserving(pat)]) is none
+    expect broken_rule(["update reservation set status = 'released'", reserving(pat)]) == rule
+
+    move_clock(24h - 1m)
+    expect broken_rule([reserving(pat)]) == rule
+    move_clock(1m)
+    expect broken_rule([reserving(pat), reserving(pat)]) is none
   })
 }
 
