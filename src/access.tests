@@ -51,6 +51,7 @@ fn set_up_class(name: Str) -> Customer {
       "/campaigns/:id/close",
       "PUT /cap",
       "PUT /quota",
+      "/contacts/*",
     ],
     never_changes: [
       ([volunteer], "select id, name, class_year, phone, email, postal, merged_into from alumnus"),

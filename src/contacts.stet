@@ -7,12 +7,13 @@ import server/http { Created }
 import server/row
 import server/row_ids { Id }
 import server/verbs { Verbs }
-import ./access { Contacts, Login, User, Volunteer }
+import ./access { Contacts, Login, StaffUser, User, Volunteer }
 import ./consent { Channel }
 import ./fields { Paging }
 import ./people
 
 pub fn add_routes(edit router: http.Router<Login>) {
+  router.query("GET /contacts", list_all_contacts)
   router.query("GET /alumni/:id/contacts", list_contacts)
   router.change("POST /reservations/:id/contact", log_contact)
 }
@@ -27,6 +28,20 @@ data Contact is Json, Row {
   note: Text,
   is_late: Bool,
   logged_at: Moment,
+}
+
+data Filter is http.Query { volunteer_id: Int?, is_late: Bool? }
+
+fn list_all_contacts(
+  caller: StaffUser,
+  edit tx: Tx,
+  filter: Filter,
+  paging: Paging,
+) -> Page<Contact> {
+  var rows = caller.user.contacts()
+  if filter.volunteer_id is some(id) { rows = rows.where("volunteer_id = {id}") }
+  if filter.is_late is some(is_late) { rows = rows.where("is_late = {is_late}") }
+  tx.page<Contact>(rows, "id", paging.page())
 }
 
 fn list_contacts(user: User, edit tx: Tx, id: Int, paging: Paging) -> Page<Contact> {

@@ -2,8 +2,8 @@ import tasks
 import server/scenarios { move_clock }
 import server/test_db
 import ./scenes {
-  add_volunteer, admin, change_cap, broken_rule, log, new_alumnus, new_campaign, outcome,
-  reserve_for, set_consent, status_of, with_server,
+  add_volunteer, admin, change_cap, broken_rule, ids_in, log, new_alumnus, new_campaign, outcome,
+  release, reserve_for, set_consent, status_of, with_server,
 }
 
 with scenarios
@@ -36,6 +36,30 @@ test "staff read a person's whole history, and a volunteer their own part" {
     bos = bo.get("/alumni/{pat}/contacts")
     expect bos.int_at("items.size") == 1 and bos.text_at("items.0.note") == "Pledged"
     expect add_volunteer("Cy", 1991).get("/alumni/{pat}/contacts").status() == 404
+  })
+}
+
+test "staff list all contacts in order of id, by volunteer and by lateness" {
+  with_server(() => {
+    (ann, cy, fund) = (add_volunteer("Ann"), add_volunteer("Cy", 1991), new_campaign("Fund"))
+    for is_late in [false, true] {
+      for (volunteer, year) in [(ann, 1990), (cy, 1991)] {
+        id = reserve_for(volunteer, new_alumnus("Pat", year), fund).int_at("id")
+        if is_late { release(volunteer, id) }
+        _ = log(volunteer, id, allow_late: true)
+      }
+    }
+
+    expect ids_in(admin().get("/contacts")) == [1, 2, 3, 4]
+    expect ids_in(admin().get("/contacts?volunteer_id=2")) == [1, 3]
+    expect ids_in(admin().get("/contacts?is_late=false")) == [1, 2]
+    expect ids_in(admin().get("/contacts?volunteer_id=3&is_late=true")) == [4]
+    expect ids_in(admin().get("/contacts?volunteer_id=99")).is_empty()
+    expect ann.get("/contacts").status() == 403
+
+    first = admin().get("/contacts?limit=3")
+    expect ids_in(first) == [1, 2, 3]
+    expect ids_in(admin().get("/contacts?after={first.text_at("next")}")) == [4]
   })
 }
 

@@ -424,5 +424,9 @@ pub Migrations is db.Schema {
           referencing new table as granted for each statement execute function check_quota()
         """,
     ),
+    db.step(
+      "index_contacts_by_volunteer",
+      "create index concurrently if not exists contact_by_volunteer on contact (volunteer_id, id)",
+    ),
   ]
 }
