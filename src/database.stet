@@ -428,5 +428,88 @@ pub Migrations is db.Schema {
       "index_contacts_by_volunteer",
       "create index concurrently if not exists contact_by_volunteer on contact (volunteer_id, id)",
     ),
+    db.step(
+      "strike_contacts",
+      """
+        alter table contact
+          add struck_at timestamptz,
+          add struck_by bigint references account,
+          add strike_reason text
+        """,
+    ),
+    db_rules.on_insert(
+      "a_contact_starts_unstruck",
+      "contact",
+      "num_nonnulls(new.struck_at, new.struck_by, new.strike_reason) = 0",
+    ),
+    db_rules.on_update(
+      "a_strike_is_whole_and_by_staff",
+      "contact",
+      """
+        num_nonnulls(new.struck_at, new.struck_by, new.strike_reason) = 0
+        or (new.struck_at is not null and new.strike_reason is not null
+          and exists (select 1 from account where id = new.struck_by and role = 'staff'))
+        """,
+    ),
+    db_rules.on_update(
+      "a_strike_is_final",
+      "contact",
+      """
+        old.struck_at is null
+        or (new.struck_at, new.struck_by, new.strike_reason)
+          = (old.struck_at, old.struck_by, old.strike_reason)
+        """,
+    ),
+
+    // These replace the functions of `check_the_cap`.
+    db.step(
+      "struck_contacts_do_not_count",
+      """
+        create or replace function check_persons_cap() returns trigger language plpgsql as $$
+        declare
+          rule cap;
+          room bigint;
+        begin
+          -- A strike only frees room, so it's taken even if that still isn't enough.
+          if tg_table_name = 'contact' and tg_op = 'UPDATE' then
+            if new.struck_at is not null then return null; end if;
+          end if;
+
+          -- In a join, the planner would take the cap for a large table, and compile every query.
+          select * into strict rule from cap;
+          select rule.max_contacts - count(*) into room from contact
+          where alumnus_id = new.alumnus_id and struck_at is null
+            and logged_at > now() - rule.period_days * interval '24 hours';
+
+          -- A contact that's on time only takes the place of its reservation.
+          if tg_table_name = 'contact' and tg_op = 'INSERT' then
+            if not new.is_late then
+              if room >= 0 then return null; end if;
+              raise sqlstate '23R01' using constraint = 'contacts_fit_the_cap';
+            end if;
+          end if;
+
+          if greatest(room, 0) < (
+            select count(*) from reservation
+            where alumnus_id = new.alumnus_id and status = 'open' and expires_at > now())
+          then raise sqlstate '23R01' using constraint = 'reservations_fit_the_cap'; end if;
+          return null;
+        end $$;
+
+        create or replace function check_everyones_cap() returns trigger language plpgsql as $$
+        begin
+          if exists (
+            select 1 from reservation
+            where status = 'open' and expires_at > now()
+            group by alumnus_id
+            having new.max_contacts < count(*) + (
+              select count(*) from contact
+              where alumnus_id = reservation.alumnus_id and struck_at is null
+                and logged_at > now() - new.period_days * interval '24 hours'))
+          then raise sqlstate '23R01' using constraint = 'reservations_fit_the_cap'; end if;
+          return null;
+        end $$
+        """,
+    ),
   ]
 }

@@ -28,6 +28,13 @@ fn logging(reservation: Int, is_late: Bool) -> Sql {
     """
 }
 
+fn striking(contact: Int, by: Int = 1) -> Sql {
+  """
+    update contact set struck_at = now(), struck_by = {by}, strike_reason = 'False'
+    where id = {contact}
+    """
+}
+
 fn recording(alumnus: Int, channel: Channel, is_allowed: Bool) -> Sql {
   """
     insert into consent_choice (alumnus_id, channel, is_allowed, recorded_by)
@@ -147,6 +154,61 @@ test "the database takes a contact over the cap only if it's late, and nothing s
     expect broken_rule([late, on_time[0], on_time[1]]) == "contacts_fit_the_cap"
     expect broken_rule(on_time) is none
     expect broken_rule([late]) is none
+  })
+}
+
+test "the database counts no struck contact, for a reservation, a contact, a merge or a new cap" {
+  with_server(() => {
+    change_cap(1)
+    (ann, pat, fund) = (add_volunteer("Ann"), new_alumnus("Pat"), new_campaign("Fund"))
+    contact = log(ann, reserve_for(ann, pat, fund).int_at("id")).int_at("id")
+    expect broken_rule([reserving(pat)]) == over_the_cap
+    expect broken_rule([striking(contact)]) is none
+
+    id = reserve_for(ann, pat, fund).int_at("id")
+    expect broken_rule([reserving(pat)]) == over_the_cap
+    expect broken_rule(["update cap set period_days = 99"]) is none
+    expect broken_rule(merging(new_alumnus("Patty"), pat)) is none
+    expect broken_rule([ending(id, "used"), logging(id, is_late: false)]) is none
+  })
+}
+
+test "the database only takes a whole strike by staff, and never loses or rewrites it" {
+  with_server(() => {
+    (ann, pat, fund) = (add_volunteer("Ann"), new_alumnus("Pat"), new_campaign("Fund"))
+    sam = admin().post("/accounts", `{"name":"Sam","role":"staff"}`).int_at("id")
+    ids = [pat, pat].map(person => reserve_for(ann, person, fund).int_at("id"))
+    contact = log(ann, ids[0]).int_at("id")
+    logging_struck: Sql = """
+      insert into contact
+        (alumnus_id, reservation_id, campaign_id, volunteer_id, channel, note, is_late, struck_at)
+      values ({pat}, {ids[1]}, {fund}, 2, 'call', '', true, now())
+      """
+
+    expect broken_rule([logging_struck]) == "a_contact_starts_unstruck"
+    bad_strikes: List<Sql> = [
+      striking(contact, by: 2),
+      "update contact set struck_at = now(), struck_by = 1",
+      "update contact set struck_at = now(), strike_reason = 'False'",
+      "update contact set struck_by = 1, strike_reason = 'False'",
+    ]
+
+    for bad in bad_strikes {
+      expect broken_rule([bad]) == "a_strike_is_whole_and_by_staff"
+    }
+
+    expect broken_rule([striking(contact)]) is none
+
+    rewrites: List<Sql> = [
+      "update contact set struck_at = null, struck_by = null, strike_reason = null",
+      "update contact set struck_at = '2001-01-01'",
+      "update contact set struck_by = {sam}",
+      "update contact set strike_reason = 'Something else'",
+    ]
+
+    for rewrite in rewrites { expect broken_rule([rewrite]) == "a_strike_is_final" }
+    expect broken_rule(["update contact set note = 'Something else'"]) == "contacts_are_final"
+    expect broken_rule(["delete from contact"]) == "contacts_are_kept"
   })
 }
 

@@ -43,7 +43,7 @@ fn load(edit tx: Tx, ids: [Int], cap: Cap, now: Moment) -> List<Person> {
 
   for found in tx.all<ContactOf>("""
     select * from {access.all_contacts()}
-    where alumnus_id = any({ids}) and logged_at >= {cap.period_start(now)}
+    where alumnus_id = any({ids}) and struck_at is null and logged_at >= {cap.period_start(now)}
     """) {
     edit person = people.get(found.alumnus_id) else panic("a foreign key keeps its alumnus")
     person.contacted_at.push(found.logged_at)
