@@ -1,33 +1,22 @@
-// The routes for logging contacts, and reading their history.
+// The routes for logging contacts, striking them out and reading their history.
 import error
 import json { Json }
 import sql { Row }
 import server/db { Db, Page, Tx }
 import server/http { Created }
 import server/row
-import server/row_ids { Id }
 import server/verbs { Verbs }
 import ./access { Contacts, Login, StaffUser, User, Volunteer }
 import ./consent { Channel }
 import ./fields { Paging }
 import ./people
+import ./views { Contact, Logged }
 
 pub fn add_routes(edit router: http.Router<Login>) {
   router.query("GET /contacts", list_all_contacts)
   router.query("GET /alumni/:id/contacts", list_contacts)
   router.change("POST /reservations/:id/contact", log_contact)
-}
-
-data Contact is Json, Row {
-  id: Id<Contacts>,
-  alumnus_id: Int?,  // A volunteer isn't shown this once the person has left their class.
-  reservation_id: Int,
-  campaign_id: Int,
-  volunteer_id: Int,
-  channel: Channel,
-  note: Text,
-  is_late: Bool,
-  logged_at: Moment,
+  router.change("POST /contacts/:id/strike", strike)
 }
 
 data Filter is http.Query { volunteer_id: Int?, is_late: Bool? }
@@ -38,15 +27,24 @@ fn list_all_contacts(
   filter: Filter,
   paging: Paging,
 ) -> Page<Contact> {
+  claim before Logged.view(_, viewer) { viewer == caller.user }
+
   var rows = caller.user.contacts()
   if filter.volunteer_id is some(id) { rows = rows.where("volunteer_id = {id}") }
   if filter.is_late is some(is_late) { rows = rows.where("is_late = {is_late}") }
-  tx.page<Contact>(rows, "id", paging.page())
+  show_page(edit tx, caller.user, rows.read_only(), paging)
 }
 
 fn list_contacts(user: User, edit tx: Tx, id: Int, paging: Paging) -> Page<Contact> {
+  claim before Logged.view(_, viewer) { viewer == user }
+
   person_id = user.person_id(edit tx, id)
-  tx.page<Contact>(user.contacts().where("alumnus_id = {person_id}"), "id", paging.page())
+  show_page(edit tx, user, user.contacts().where("alumnus_id = {person_id}").read_only(), paging)
+}
+
+fn show_page(edit tx: Tx, user: User, rows: sql.Rows<Contacts>, paging: Paging) -> Page<Contact> {
+  page = tx.page<Logged>(rows, "id", paging.page())
+  Page { items: page.items.map(logged => logged.view(user)), next: page.next }
 }
 
 type Note = Text where it.char_count() <= 10_000, "must have at most 10,000 characters"
@@ -75,6 +73,7 @@ fn log_contact(volunteer: Volunteer, edit tx: Tx, id: Int, new: NewContact) -> C
   }
 
   claim before Db.write { people.review never returned _ }
+  claim before Logged.view(_, viewer) { viewer == volunteer.user }
 
   user = volunteer.user
   reserved = error.found(tx.find<Reserved>(user.reservations(), id))
@@ -100,15 +99,35 @@ fn log_contact(volunteer: Volunteer, edit tx: Tx, id: Int, new: NewContact) -> C
       tx.one<Int>("select id from {user.alumni()} where id = {reserved.alumnus_id}")
   }
 
-  Created(contact)
+  Created(contact.view(user))
 }
 
-fn save_contact(edit tx: Tx, by: User, reserved: Reserved, note: Str, is_late: Bool) -> Contact {
-  row.required(tx.execute_one<Contact>("""
+fn save_contact(edit tx: Tx, by: User, reserved: Reserved, note: Str, is_late: Bool) -> Logged {
+  row.required(tx.execute_one<Logged>("""
     insert into {by.contacts()}
       (alumnus_id, reservation_id, campaign_id, volunteer_id, channel, note, is_late)
     values ({reserved.alumnus_id}, {reserved.id}, {reserved.campaign_id}, {by.id},
       {reserved.channel}, {note}, {is_late})
     returning *
     """))
+}
+
+type Reason = Text where 1 <= it.char_count() <= 500, "must have 1 to 500 characters"
+
+data NewStrike is Json { reason: Reason }
+
+// A strike only frees room under the cap, so it needs no review.
+fn strike(caller: StaffUser, edit tx: Tx, id: Int, new: NewStrike) -> Contact {
+  user = caller.user
+  if error.found(tx.find<Logged>(user.contacts(), id)).struck_at is not none {
+    fail error.conflict("the contact is already struck", code: "already_struck")
+  }
+
+  struck = row.required(tx.execute_one<Logged>("""
+    update {user.contacts()}
+    set struck_at = now(), struck_by = {user.id}, strike_reason = {new.reason}
+    where id = {id} returning *
+    """))
+
+  struck.view(user)
 }

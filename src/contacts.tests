@@ -2,8 +2,8 @@ import tasks
 import server/scenarios { move_clock }
 import server/test_db
 import ./scenes {
-  add_volunteer, admin, change_cap, broken_rule, ids_in, log, new_alumnus, new_campaign, outcome,
-  release, reserve_for, set_consent, status_of, with_server,
+  add_volunteer, admin, change_cap, broken_rule, ids_in, log, merge_records, new_alumnus,
+  new_campaign, outcome, release, reserve_for, set_consent, status_of, strike_out, with_server,
 }
 
 with scenarios
@@ -125,5 +125,120 @@ test "if the clock goes back, the oldest reservation can still be used" {
     // The first contact counts again, so the cap has room for only one of them.
     move_clock(-1m)
     expect ids.map(id => outcome(log(ann, id))) == ["201", "409 reservation_ended"]
+  })
+}
+
+test "striking false late contacts frees their room, and reopens nothing" {
+  with_server(() => {
+    (ann, cy) = (add_volunteer("Ann"), add_volunteer("Cy", 1991))
+    (pat, fund) = (new_alumnus("Pat"), new_campaign("Fund"))
+    anns = [pat, pat].map(person => reserve_for(ann, person, fund).int_at("id"))
+    for id in anns { release(ann, id) }
+    _ = admin().patch("/alumni/{pat}", `{"class_year":1991}`)
+    cys = reserve_for(cy, pat, fund).int_at("id")
+    ids = anns.map(id => log(ann, id, "Note {id}", allow_late: true).int_at("id"))
+    expect status_of(cys) == "cancelled cap_reached"
+    expect ids_in(admin().get("/contacts?volunteer_id=2&is_late=true")) == ids
+
+    for id in ids {
+      expect outcome(strike_out(admin(), id, "Reason {id}")) == "200"
+    }
+
+    expect cy.get("/campaigns/{fund}/reachable?class_year=1991").int_at("items.0.room") == 2
+    history = admin().get("/alumni/{pat}/contacts")
+    for at, id in ids {
+      expect history.text_at("items.{at}.note") == "Note {anns[at]}"
+      expect history.text_at("items.{at}.strike_reason") == "Reason {id}"
+    }
+
+    expect outcome(log(ann, anns[0], allow_late: true)) == "409 already_logged"
+    expect status_of(cys) == "cancelled cap_reached"
+    expect outcome(reserve_for(cy, pat, fund)) == "201"
+  })
+}
+
+test "only staff strike a contact, once, and its volunteer only sees when" {
+  with_server(() => {
+    (ann, pat) = (add_volunteer("Ann"), new_alumnus("Pat"))
+    reserved = reserve_for(ann, pat, new_campaign("Fund")).int_at("id")
+    logged = log(ann, reserved, "Pledged")
+    id = logged.int_at("id")
+    expect outcome(strike_out(ann, id)) == "403" and outcome(strike_out(admin(), 99)) == "404"
+
+    move_clock(1h)
+    struck = strike_out(admin(), id, "Never made")
+    expect struck.text_at("struck_at") > logged.text_at("logged_at")
+    expect status_of(reserved) == "used" and outcome(log(ann, reserved)) == "409 already_logged"
+    expect outcome(strike_out(admin(), id, "Something else")) == "409 already_struck"
+
+    for_ann = logged.body.trim_suffix(`}`) + `,"struck_at":` + struck.json_at("struck_at")
+    expect struck.body == for_ann + `,"struck_by":1,"strike_reason":"Never made"}`
+    expect admin().get("/contacts").json_at("items.0") == struck.body
+    expect ann.get("/alumni/{pat}/contacts").json_at("items.0") == for_ann + `}`
+  })
+}
+
+test "a strike needs a reason of 1 to 500 characters" {
+  with_server(() => {
+    (ann, pat, fund) = (add_volunteer("Ann"), new_alumnus("Pat"), new_campaign("Fund"))
+    ids = [pat, pat].map(id => log(ann, reserve_for(ann, id, fund).int_at("id")).int_at("id"))
+    for body in [`{}`, `{"reason":""}`, `{"reason":"\u0000"}`] {
+      expect outcome(admin().post("/contacts/{ids[0]}/strike", body)) == "400"
+    }
+
+    expect outcome(strike_out(admin(), ids[0], "é".repeat(501))) == "400"
+    expect outcome(strike_out(admin(), ids[0], "é".repeat(500))) == "200"
+    expect outcome(strike_out(admin(), ids[1], "?")) == "200"
+  })
+}
+
+test "a struck contact doesn't count after a merge or a change of the cap" {
+  keeps_struck = each(true, false)
+  with_server(() => {
+    (ann, fund) = (add_volunteer("Ann"), new_campaign("Fund"))
+    (pat, patty) = (new_alumnus("Pat"), new_alumnus("Patty"))
+    ids = [pat, patty].map(id => log(ann, reserve_for(ann, id, fund).int_at("id")).int_at("id"))
+    open = reserve_for(ann, pat, fund).int_at("id")
+    struck_at = strike_out(admin(), ids[0]).text_at("struck_at")
+
+    merged = if keeps_struck { merge_records(pat, patty) } else { merge_records(patty, pat) }
+    expect merged.json_at("cancelled_reservations") == "[]"
+    history = admin().get("/alumni/{pat}/contacts")
+    expect ids_in(history) == ids and history.text_at("items.0.struck_at") == struck_at
+    expect not history.json_at("items.1").contains("struck_at")
+
+    change_cap(2, days: 60)
+    expect outcome(reserve_for(ann, pat, fund)) == "409 cap_reached"
+    expect log(ann, open).json_at("is_late") == "false"
+  })
+}
+
+test "of two strikes at once only one stands, even if a merge is moving the contact" {
+  with_server(() => {
+    (ann, pat, patty) = (add_volunteer("Ann"), new_alumnus("Pat"), new_alumnus("Patty"))
+    id = log(ann, reserve_for(ann, patty, new_campaign("Fund")).int_at("id")).int_at("id")
+    (replies, _) = simulate(
+      only: [],
+      () => tasks.all(
+        () => tasks.map_index(2, i => strike_out(admin(), id, "Reason {i}")),
+        () => expect outcome(merge_records(pat, patty)) == "200",
+      ),
+    )
+
+    expect replies.map(outcome).sorted() == ["200", "409 already_struck"]
+    winner = if replies[0].status() == 200 { 0 } else { 1 }
+    expect admin().get("/alumni/{pat}/contacts").text_at("items.0.strike_reason")
+      == "Reason {winner}"
+  })
+}
+
+test "a strike is taken even if the clock has gone back, and left the person over the cap" {
+  with_server(() => {
+    (ann, pat, fund) = (add_volunteer("Ann"), new_alumnus("Pat"), new_campaign("Fund"))
+    ids = [pat, pat].map(id => log(ann, reserve_for(ann, id, fund).int_at("id")).int_at("id"))
+    move_clock(24h * 30)
+    for _ in 0..2 { expect outcome(reserve_for(ann, pat, fund)) == "201" }
+    move_clock(-1m)
+    expect outcome(strike_out(admin(), ids[0])) == "200"
   })
 }

@@ -90,6 +90,10 @@ pub fn log(
   client.post("/reservations/{reservation}/contact", body)
 }
 
+pub fn strike_out(client: TestClient, contact: Int, reason: Str = "False") -> Reply {
+  client.post("/contacts/{contact}/strike", json.object().put("reason", reason).finish())
+}
+
 pub fn set_consent(client: TestClient, alumnus: Int, channel: Channel, is_allowed: Bool) -> Reply {
   body = json.object().put("is_allowed", is_allowed).finish()
   client.put("/alumni/{alumnus}/consent/{channel.name}", body)

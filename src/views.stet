@@ -1,10 +1,10 @@
-// Decides what a caller is shown of a person or a reservation. A proof can't read SQL, so these
-// claims hold for whatever rows a query returns.
+// Decides what a caller is shown of a person, a reservation or a contact. A proof can't read SQL,
+// so these claims hold for whatever rows a query returns.
 import error
 import json { Json }
 import sql { Row }
 import server/row_ids { Id }
-import ./access { Alumni, User }
+import ./access { Alumni, Contacts, User }
 import ./consent { Channel, Consent }
 import ./fields { Addresses, ClassYear, Name }
 
@@ -169,4 +169,75 @@ pub proof fn other_classes_are_hidden(booking: Booking, other: Booking, viewer: 
     name: other.name,
     addresses: other.addresses,
   }.view(viewer) == booking.view(viewer)
+}
+
+// ## Contacts
+
+// A contact as it's read.
+pub data Logged is Row {
+  id: Id<Contacts>,
+  alumnus_id: Int?,  // This is cleared for a volunteer once the person has left their class.
+  reservation_id: Int,
+  campaign_id: Int,
+  volunteer_id: Int,
+  channel: Channel,
+  note: Text,
+  is_late: Bool,
+  logged_at: Moment,
+  struck_at: Moment?,
+  struck_by: Int?,
+  strike_reason: Text?,
+}
+
+// Its fields are private, so a route can only get one from `view`.
+pub type Contact {
+  id: Id<Contacts>,
+  alumnus_id: Int?,
+  reservation_id: Int,
+  campaign_id: Int,
+  volunteer_id: Int,
+  channel: Channel,
+  note: Text,
+  is_late: Bool,
+  logged_at: Moment,
+  struck_at: Moment?,
+
+  // Only staff are shown these.
+  struck_by: Int?,
+  strike_reason: Text?,
+}
+
+pub Contact is Json
+pub Contact is row_ids.Searchable
+
+pub fn Logged.view(self, viewer: User) -> Contact {
+  claim result.struck_at == @struck_at
+  claim if viewer.class_year is none {
+    result.struck_by == @struck_by and result.strike_reason == @strike_reason
+  } else {
+    result.struck_by is none and result.strike_reason is none
+  }
+
+  Contact {
+    id: @id,
+    alumnus_id: @alumnus_id,
+    reservation_id: @reservation_id,
+    campaign_id: @campaign_id,
+    volunteer_id: @volunteer_id,
+    channel: @channel,
+    note: @note,
+    is_late: @is_late,
+    logged_at: @logged_at,
+    struck_at: @struck_at,
+    struck_by: if viewer.is_staff() { @struck_by } else { none },
+    strike_reason: if viewer.is_staff() { @strike_reason } else { none },
+  }
+}
+
+// No part of what a volunteer is shown depends on who struck a contact, or why.
+pub proof fn strikes_hide_who_and_why(logged: Logged, by: Int?, reason: Text?, viewer: User) {
+  require viewer.class_year is not none
+
+  claim Logged { ..logged, struck_by: by, strike_reason: reason }.view(viewer)
+    == logged.view(viewer)
 }
