@@ -5,7 +5,7 @@ import server/test_db
 import ./consent { Channel, Consent }
 import ./scenes {
   add_volunteer, admin, allows_all, ids_in, log, merge_records, new_alumnus, new_campaign,
-  reserve_for, set_consent, with_server,
+  reserve_for, set_consent, strike_out, with_server,
 }
 
 with scenarios
@@ -27,6 +27,9 @@ fn set_up_class(name: Str) -> Customer {
   for channel in [Channel.email, :letter] {
     _ = log(volunteer, reserve_for(volunteer, ids[0], fund, channel).int_at("id"), note: name)
   }
+
+  contacts = ids_in(volunteer.get("/alumni/{ids[0]}/contacts"))
+  _ = strike_out(admin(), contacts[0], "{name} never wrote")
 
   _ = volunteer.post(
     "/reservations/{reserve_for(volunteer, ids[1], fund).int_at("id")}/release",
@@ -56,8 +59,13 @@ fn set_up_class(name: Str) -> Customer {
     never_changes: [
       ([volunteer], "select id, name, class_year, phone, email, postal, merged_into from alumnus"),
       ([volunteer], "select allows_letter from alumnus where id = {ids[1]}"),
+      ([volunteer], "select id, strike_reason from contact where struck_at is not null"),
+      ([volunteer], "select max_reservations from quota"),
     ],
-    never_sees: [([volunteer], "select postal from alumnus where id = {ids[1]}")],
+    never_sees: [
+      ([volunteer], "select postal from alumnus where id = {ids[1]}"),
+      ([volunteer], "select strike_reason from contact where struck_at is not null"),
+    ],
   }
 }
 

@@ -6,7 +6,7 @@ import server/scenarios { TestClient, move_clock }
 import ./consent { Channel }
 import ./scenes {
   add_volunteer, admin, change_cap, change_quota, ids_in, log, merge_records, new_alumnus,
-  new_campaign, outcome, reserve_for, set_consent, with_server,
+  new_campaign, outcome, reserve_for, set_consent, strike_out, with_server,
 }
 
 // There are few of each thing, so that steps often meet. Records 1 to 3 start in 1990, and 4 in
@@ -27,6 +27,8 @@ data ModelReservation {
   hour: Int,
   status: Text = "open",
   logged_hour: Int? = none,
+  contact_id: Int? = none,
+  is_struck: Bool = false,
 }
 
 // Nothing moves in a merge here. A person is just the records that have the same `kept`.
@@ -53,8 +55,9 @@ fn Model.has_refused(self, record: RecordId, channel: Channel) -> Bool {
 
 fn Model.load(self, record: RecordId) -> Int {
   theirs = @reservations.filter(each => @is_same(each.record, record))
+  standing = theirs.filter(each => not each.is_struck)
   theirs.count(each => each.status == "open")
-    + theirs.count(each => each.logged_hour is some(hour) and @hour - hour < @period_days * 24)
+    + standing.count(each => each.logged_hour is some(hour) and @hour - hour < @period_days * 24)
 }
 
 fn Model.answer(
@@ -104,7 +107,7 @@ fn pick_channel(edit rng: random.Rng) -> Channel { Channel.all[rng.below(3)] }
 fn Model.step(edit self, edit rng: random.Rng, clients: [TestClient]) {
   (record, campaign, channel) =
     (pick_record(edit rng), pick_campaign(edit rng), pick_channel(edit rng))
-  match rng.below(45) {
+  match rng.below(49) {
     0..=15 => @reserve(clients, rng.below(3), record, campaign, channel)
     16..=23 => if not @reservations.is_empty() {
       @log(clients, rng.below(@reservations.size), allow_late: rng.below(3) == 0)
@@ -123,6 +126,7 @@ fn Model.step(edit self, edit rng: random.Rng, clients: [TestClient]) {
     }
     39..=41 => @correct_class(record, 1990 + rng.below(2))
     42..=43 => @set_quota(1 + rng.below(4))
+    44..=47 => @strike(edit rng)
     else => {
       expect outcome(admin().post("/campaigns/{campaign}/close", "")) == "200"
       @closed.push(campaign)
@@ -157,7 +161,8 @@ fn Model.set_quota(edit self, max_reservations: Int) {
 
 fn Model.log(edit self, clients: [TestClient], at: Int, allow_late: Bool) {
   edit each = @reservations[at]
-  answer = outcome(log(clients[each.volunteer], each.id, allow_late: allow_late))
+  reply = log(clients[each.volunteer], each.id, allow_late: allow_late)
+  answer = outcome(reply)
   if each.logged_hour is not none {
     expect answer == "409 already_logged"
   } else if each.status != "open" and not allow_late {
@@ -165,8 +170,18 @@ fn Model.log(edit self, clients: [TestClient], at: Int, allow_late: Bool) {
   } else {
     expect answer == "201"
     each.logged_hour = @hour
+    each.contact_id = reply.int_at("id")
     if each.status == "open" { each.status = "used" }
   }
+}
+
+fn Model.strike(edit self, edit rng: random.Rng) {
+  ids = @reservations.filter_map(each => each.contact_id)
+  id = rng.choice(ids) else return
+  edit logged = @reservations.first_where(each => each.contact_id == id) else panic("it was listed")
+  expect outcome(strike_out(admin(), id))
+    == if logged.is_struck { "409 already_struck" } else { "200" }
+  logged.is_struck = true
 }
 
 fn Model.release(edit self, clients: [TestClient], at: Int) {
@@ -285,11 +300,13 @@ test "the server agrees with the model" (seed: u64) with scenarios {
     }
 
     for record in 1..=4 {
-      logged = model.reservations.count(each => {
+      logged = model.reservations.filter(each => {
         model.is_same(each.record, record) and each.logged_hour is not none
       })
 
-      expect admin().get("/alumni/{record}/contacts").int_at("items.size") == logged
+      history = admin().get("/alumni/{record}/contacts")
+      expect history.int_at("items.size") == logged.size
+      expect history.body.count("struck_at") == logged.count(each => each.is_struck)
     }
   })
 }

@@ -4,7 +4,7 @@ import server/scenarios { move_clock }
 import server/two_worlds
 import ./scenes {
   add_volunteer, admin, change_cap, log, merge_records, new_alumnus, new_campaign, release,
-  reserve_for, set_consent, with_server,
+  reserve_for, set_consent, strike_out, with_server, with_token,
 }
 
 with scenarios
@@ -95,5 +95,26 @@ test "a volunteer can't tell an address that they hold no open reservation for" 
       worlds.also_get(lists)
     },
     except: ["POST /reservations"],  // That's how to be shown one.
+  )
+}
+
+test "a volunteer can't tell who struck their contact, or why" {
+  set_time_limit(5m)
+  two_worlds.run(
+    scene => with_server(scene),
+    worlds => {
+      (ann, pat, fund) = (add_volunteer("Ann"), new_alumnus("Pat"), new_campaign("Fund"))
+      sam_id = admin().post("/accounts", `{"name":"Sam","role":"staff"}`).int_at("id")
+      sam = with_token("Sam", admin().post("/accounts/{sam_id}/token", "").text_at("token"))
+      id = log(ann, reserve_for(ann, pat, fund).int_at("id")).int_at("id")
+      _ = reserve_for(ann, pat, fund)
+
+      _ = worlds.secretly_either(
+        owner: admin(),
+        outsiders: [ann],
+        () => strike_out(admin(), id, "Pat says that nobody called"),
+        () => strike_out(sam, id, "A slip"),
+      )
+    },
   )
 }
