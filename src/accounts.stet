@@ -23,8 +23,23 @@ pub fn add_routes(edit router: http.Router<Login>) {
 data NewAccount is Json { name: Name, role: Role, class_year: ClassYear? }
 data Account is Json, Row { id: Id<Accounts>, name: Text, role: Role, class_year: ClassYear? }
 
-fn list_accounts(caller: StaffUser, edit tx: Tx, paging: Paging) -> Page<Account> {
-  tx.page<Account>(access.accounts(caller), "id", paging.page())
+data Listed is Json, Row {
+  id: Int,
+  name: Text,
+  role: Role,
+  class_year: ClassYear?,
+  has_token: Bool,
+  token_issued_by: Int?,  // A token from before issuers were recorded has none.
+}
+
+fn list_accounts(caller: StaffUser, edit tx: Tx, paging: Paging) -> Page<Listed> {
+  rows: sql.Rows<Listed> = """
+    select id, name, role, class_year, token_issued_by,
+      token_hash is not null or id = {access.admin_id} as has_token
+    from {access.accounts(caller)}
+    """
+
+  tx.page<Listed>(rows, "id", paging.page())
 }
 
 fn add_account(caller: StaffUser, edit tx: Tx, new: NewAccount) -> Created<Account> {
@@ -56,5 +71,9 @@ fn set_token(edit tx: Tx, caller: StaffUser, id: Int, hash: [u8; 32]?) {
     )
   }
 
-  tx.must_change("update {access.accounts(caller)} set token_hash = {hash} where id = {id}")
+  issuer = hash.map(_ => caller.user.id)
+  tx.must_change("""
+    update {access.accounts(caller)} set token_hash = {hash}, token_issued_by = {issuer}
+    where id = {id}
+    """)
 }

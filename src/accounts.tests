@@ -148,3 +148,33 @@ test "an upgrade ends a token that was stored for the admin, and no other" {
     expect with_token("Sam", "the old token of Sam").get("/cap").status() == 200
   })
 }
+
+test "staff see who issued each token, which outlasts its issuer's" {
+  with_server(() => {
+    _ = admin().post("/accounts", `{"name":"Sam","role":"staff"}`)
+    _ = admin().post("/accounts", `{"name":"Ann","role":"volunteer","class_year":1990}`)
+    sam = with_token("Sam", admin().post("/accounts/2/token", "").text_at("token"))
+    ann = with_token("Ann", sam.post("/accounts/3/token", "").text_at("token"))
+    expect admin().delete("/accounts/2/token").status() == 204
+
+    page = admin().get("/accounts")
+    expect page.json_at("items.0") == `{"id":1,"name":"admin","role":"staff","has_token":true}`
+    expect page.json_at("items.1") == `{"id":2,"name":"Sam","role":"staff","has_token":false}`
+    expect page.json_at("items.2.has_token") == "true" and page.int_at("items.2.class_year") == 1990
+    expect page.int_at("items.2.token_issued_by") == 2 and ann.get("/cap").status() == 200
+
+    _ = admin().post("/accounts/3/token", "")
+    expect admin().get("/accounts").int_at("items.2.token_issued_by") == 1
+  })
+}
+
+test "a token from before issuers were recorded shows none" {
+  inserts: List<Sql> = [
+    "insert into account (name, role, token_hash) values ('Sam', 'staff', sha256('an old token'))",
+  ]
+
+  with_server(inserts, migrated: 3, () => {
+    expect admin().get("/accounts").json_at("items.1")
+      == `{"id":2,"name":"Sam","role":"staff","has_token":true}`
+  })
+}

@@ -511,5 +511,14 @@ pub Migrations is db.Schema {
         end $$
         """,
     ),
+    db.step(
+      "record_token_issuers",
+      """
+        alter table account
+          add token_issued_by bigint references account,
+          add constraint only_a_token_has_an_issuer
+            check (token_issued_by is null or token_hash is not null)
+        """,
+    ).block_rollback(),  // An older build would leave the last issuer's id on a token that it issued.
   ]
 }
