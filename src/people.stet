@@ -88,7 +88,7 @@ fn usage_of(edit tx: Tx, volunteer_id: Int, now: Moment) -> Usage {
   row.required(tx.one<Usage>("""
     select max_reservations, (
       select count(*) from {access.all_reservations()}
-      where volunteer_id = {volunteer_id} and created_at > {rules.quota_start(now)}) as granted
+      where volunteer_id = {volunteer_id} and created_at >= {rules.quota_start(now)}) as granted
     from {access.quota()}
     """))
 }

@@ -35,13 +35,13 @@ pub fn Usage.has_quota_left(self) -> Bool {
   @granted < @quota.max_reservations
 }
 
-// A reservation counts against the quota if it was granted after this.
+// A reservation counts against the quota if it was granted at or after this.
 pub fn quota_start(now: Moment) -> Moment {
   claim every at: Moment {
-    (at > result) == (now.micros() - at.micros() < 86_400_000_000)
+    (at >= result) == (now.micros() - at.micros() < 86_400_000_000)
   }
 
-  now - 24h
+  now - (24h - 1us)
 }
 
 // A reservation that hasn't been used, released or cancelled. It may have expired.

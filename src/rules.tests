@@ -63,6 +63,10 @@ test "only a reservation that would stay open may be used" {
   expect [1, 2, 3, 4].map(id => person.may_use(id, two_a_week, noon)) == [false, true, false, false]
 }
 
+test "a grant stops counting exactly 24 hours later" {
+  expect quota_start(noon) == noon - 24h + 1us
+}
+
 test "a volunteer has quota left until they reach it, and none if it was lowered past them" {
   quota = Quota { max_reservations: 2 }
   expect [0, 1, 2, 3].map(granted => Usage { quota, granted }.has_quota_left())
