@@ -36,11 +36,26 @@ class Server:
         assert status < 300, (method, path, status, reply)
         return reply
 
+    def timed(self, method, path, body=None, token=ADMIN):
+        started = time.time()
+        reply = self.ok(method, path, body, token)
+        print(f"{time.time() - started:6.2f} s  {method} {path}", flush=True)
+        return reply
+
     def add_volunteer(self, class_year):
         """Returns the new volunteer's token."""
         account = {"name": "Ann", "role": "volunteer", "class_year": class_year}
         account_id = self.ok("POST", "/accounts", account)["id"]
         return self.ok("POST", f"/accounts/{account_id}/token")["token"]
+
+
+def psql(*commands):
+    """Sends each command straight to the database, in a transaction of its own."""
+    for command in commands:
+        subprocess.run(
+            ["psql", os.environ["DATABASE_URL"], "-q", "-v", "ON_ERROR_STOP=1", "-c", command],
+            check=True,
+        )
 
 
 @contextlib.contextmanager

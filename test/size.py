@@ -1,13 +1,11 @@
 #!/usr/bin/env python3
 """Runs the heaviest requests for a large college, in the middle of a large campaign."""
 import os
-import subprocess
 import sys
 import threading
-import time
 
 sys.dont_write_bytecode = True
-from service import ALLOWS_ALL, running
+from service import ALLOWS_ALL, psql, running
 
 # Twenty classes. Everyone was contacted lately, and two classes are also fully reserved.
 ALUMNI = int(os.environ.get("ALUMNI", 100_000))
@@ -31,16 +29,10 @@ ROWS = f"""
 """
 
 with running() as server:
-    def timed(method, path, body=None, **caller):
-        started = time.time()
-        reply = server.ok(method, path, body, **caller)
-        print(f"{time.time() - started:6.2f} s  {method} {path}", flush=True)
-        return reply
-
+    timed = server.timed
     server.ok("PUT", "/cap", {"max_contacts": 3, "period_days": 30})
     server.ok("PUT", "/quota", {"max_reservations": 100_000})
-    psql = ["psql", os.environ["DATABASE_URL"], "-q", "-v", "ON_ERROR_STOP=1"]
-    subprocess.run(psql + ["-c", ROWS, "-c", "analyze account, alumnus, reservation, contact"], check=True)
+    psql(ROWS, "analyze account, alumnus, reservation, contact")
 
     assert timed("GET", "/campaigns/1/reachable?class_year=1990") == {"items": []}
     assert len(timed("GET", "/campaigns/1/reachable?class_year=1999")["items"]) == 200
