@@ -2,7 +2,8 @@
 
 An HTTP service on Postgres where class volunteers reserve classmates to contact, and log each
 contact. A reservation is granted only if the person allows that kind of contact and has room under
-the cap, counting every campaign. Staff run campaigns, set the cap and merge duplicate records.
+the cap, counting every campaign, and the volunteer has quota left. Staff run campaigns, set the cap
+and the quota, merge duplicate records and strike out false contacts.
 
 ## Running it
 
@@ -16,6 +17,9 @@ For your own database, set `DATABASE_URL`. The server creates its tables, and an
 can share them. It listens on `HOST` and `PORT`, which are 127.0.0.1 and 8080 by default, and `HOSTS`
 lists the names that it answers to. `ADMIN_TOKEN` signs in as account 1, the first member of staff.
 No route can revoke or replace it, so to end it, change the setting and restart every copy.
+
+To upgrade from a build that has no quota, stop every old copy first. They know nothing of strikes or
+of who issued a token, and won't start on the upgraded database.
 
 Once it's ready, add a volunteer, an alumnus and a campaign. Then reserve a call, and log it:
 
@@ -38,7 +42,7 @@ else is a 404 or is left out of a list.
 | Route | Who | What it takes and does |
 |-|-|-|
 | `POST /accounts` | Staff | `name`, `role` (`volunteer` or `staff`), and a volunteer's `class_year` |
-| `GET /accounts` | Staff | Lists them |
+| `GET /accounts` | Staff | Lists them, with `has_token` and `token_issued_by`, the id of the account that issued the present token |
 | `POST`, `DELETE /accounts/:id/token` | Staff | Issues a token in place of the last, or revokes it. Account 1 is refused |
 | `POST /alumni` | Staff | `name`, `class_year`, `consent` for each channel, `addresses?` (`phone?`, `email?`, `postal?`) |
 | `GET /alumni`, `/alumni/:id` | All | Filters by `class_year?` and part of a `name?`. Only staff see addresses |
@@ -50,18 +54,22 @@ else is a 404 or is left out of a list.
 | `POST /campaigns` | Staff | `name`, `channels` |
 | `GET /campaigns` | All | Lists them |
 | `POST /campaigns/:id/close` | Staff | Ends it |
-| `GET /campaigns/:id/reachable` | All | `class_year`, `channel?`. Who could be reserved now, by which `channels`, and their `room` under the cap |
+| `GET /campaigns/:id/reachable` | All | `class_year`, `channel?`. Whom a classmate with quota left could reserve now, by which `channels`, and their `room` under the cap |
 | `GET /cap` | All | It starts at 2 contacts in any 30 days |
 | `PUT /cap` | Staff | `max_contacts` (0 to 1,000) and `period_days` (1 to 3,650) |
+| `GET /quota` | All | It starts at 50 reservations for each volunteer in any 24 hours |
+| `PUT /quota` | Staff | `max_reservations` (1 to 100,000). Returns the quota |
 | `POST /reservations` | Volunteers | `alumnus_id`, `campaign_id`, `channel`. While it's open, it shows the name and that channel's address. It expires after 72 hours |
 | `GET /reservations`, `/reservations/:id` | All | Filters by `alumnus_id?`, `campaign_id?` and `status?` (`open`, `used`, `released`, `expired` or `cancelled`) |
 | `POST /reservations/:id/release` | All | Gives it back unused |
 | `POST /reservations/:id/contact` | Volunteers | `note?`. Logs its one contact. If the reservation has ended, that needs `allow_late: true` |
+| `GET /contacts` | Staff | All contacts, in order of id. Filters by `volunteer_id?` and `is_late?` |
+| `POST /contacts/:id/strike` | Staff | `reason` (1 to 500 characters). The contact stops counting against the cap, for good. It then has `struck_at`, and for staff `struck_by` and `strike_reason` |
 
 - A list returns `items`, and a `next` to pass as `after` if there are more. `limit` is at most 200.
-- A refusal is a 409 whose `code` is `no_consent`, `cap_reached`, `campaign_closed`,
-  `channel_not_in_campaign`, `reservation_ended`, `already_logged`, `same_person` or
-  `token_is_a_setting`.
+- A refusal is a 409 whose `code` is `no_consent`, `cap_reached`, `quota_reached`,
+  `campaign_closed`, `channel_not_in_campaign`, `reservation_ended`, `already_logged`,
+  `already_struck`, `same_person` or `token_is_a_setting`.
 - A merge, a no, a change of class, a stricter cap and a close each cancel the reservations that they
   rule out, and list their ids in `cancelled_reservations`, whoever held them. A late contact can
   cancel some too. Where the cap has room for only some, the oldest stay. Each cancelled one has a
@@ -69,24 +77,44 @@ else is a 404 or is left out of a list.
 - Once someone has left a volunteer's class, that volunteer's reservations and late contacts for them
   have no `alumnus_id`.
 - To retry a write safely, send it with an `idempotency-key` header. A retry gets the first reply,
-  except that a reservation is shown as it now is, and a token is issued afresh.
+  except that a reservation is shown as it now is, and a token is issued afresh. A key lasts a day,
+  and after that the request counts as a new one.
+
+## When staff leave
+
+The tokens that they issued go on working, and they may have kept copies.
+
+1. Revoke their own token, by `DELETE /accounts/:id/token`. If they knew `ADMIN_TOKEN`, change it too.
+2. Wait a minute, for any request that had begun. Then go through every page of `GET /accounts`, and
+   note each account whose `token_issued_by` is their id. If one of those is staff, note the accounts
+   that it issued tokens for too, and so on.
+3. As the admin, replace each of those tokens by `POST /accounts/:id/token`, staff first, and hand it
+   to its owner. Revoke it instead if nobody knows the account. Then look through the list again.
+
+**Only the latest issuer is shown.** So someone who used a colleague's token may have left no trace.
+If you suspect that, replace every token that account 1 didn't issue, or all of them if they knew
+`ADMIN_TOKEN`. A token from before issuers were recorded shows none, so treat it as one that they
+could have issued. Account 1 always has a token, and no issuer.
 
 ## What's proved, checked and tested
 
 ### Proved
-**The decisions about one person,** given their record, contacts and reservations:
-- A reservation is allowed exactly when the volunteer is a classmate, the campaign is open and uses
-  the channel, the person allows it, and their recent contacts and open reservations are under the
-  cap.
+**The decisions about one person,** given their record, unstruck contacts and reservations:
+- Apart from the quota, a reservation is allowed exactly when the volunteer is a classmate, the
+  campaign is open and uses the channel, the person allows it, and their recent contacts and open
+  reservations are under the cap.
 - A review picks which reservations may stay open: exactly the oldest that are still allowed and
   fit. Using all of them wouldn't take the person over the cap.
 - A contact is only taken as on time if the person still allows it, and it fits under the cap.
-- The channels by which someone is reachable are exactly those that they could be reserved by.
+- The channels by which someone is reachable are exactly those that this rule allows a classmate.
 
 **What the routes do with those decisions:**
 - A reservation is only saved if the rule allowed that same person, campaign, channel, class and
   time, under the cap that was read from the database. It's the one that the volunteer asked for, and
-  if the rule allows it, it's sent to be saved, once.
+  if the rule and the quota allow it, it's sent to be saved, once.
+- A reservation is only saved if it fits in the quota, along with those that the database counted for
+  that volunteer at that time. The quota is only looked at once the rule above has agreed. The
+  counting itself isn't proved, but the database checks it.
 - A contact is only saved as on time if the rule said so of its reservation. Any other needs
   `allow_late`.
 - A merge saves a yes for just the channels that both records allowed, and runs the step that moves
@@ -103,6 +131,7 @@ else is a 404 or is left out of a list.
 - Once the person is in another class, a reservation shows the volunteer nothing of their id, name,
   class or addresses.
 - A record shows a volunteer no address.
+- A contact shows a volunteer when it was struck, and nothing of who struck it or why.
 
 **Where the proofs stop.** A proof sees which functions are called, and with which values. It doesn't
 see what a SQL statement reads or writes. The claims about routes are for those that exist today, so
@@ -110,18 +139,21 @@ a new one with SQL of its own is held only by the database's checks and the test
 
 ### Checked as it runs
 The database refuses any commit, from any route, that breaks one of these:
-- **The cap.** A person's open reservations fit under the cap, along with their recent contacts. Only
-  a late contact can take someone over it. A reservation is marked as used exactly when it has a
-  contact that was on time.
+- **The cap.** A person's open reservations fit under the cap, along with their recent contacts that
+  aren't struck. Only a late contact can take someone over it. A reservation is marked as used exactly
+  when it has a contact that was on time.
+- **The quota.** A new reservation fits in it, along with all that its volunteer was granted in the
+  last 24 hours.
 - **Reservations.** No open one lacks consent, is for another class or is in a closed campaign. None
   is deleted, an ended one never reopens, and nor does a closed campaign.
 - **Histories.** A contact or a consent choice is never deleted or rewritten, and only a merge moves
   it to another record. A reservation has at most one contact. Consent only changes to what the
   history's latest choice says, and a new choice has to be saved on the record too.
+- **Strikes.** Each has a time, a reason and a member of staff, and is never undone or rewritten.
 - **Merges.** The duplicate's no is kept, no reservation, contact or choice is left on it, and it
   stays merged.
 
-The checks of the cap and of closed campaigns take no locks, so they don't slow volunteers down.
+The checks of the cap, the quota and closed campaigns take no locks, so volunteers don't wait on them.
 They cover writes that overlap only if those are serializable, as all of the server's are.
 
 Each record that's shown to a volunteer, including in the list of who is reachable, is checked to be
@@ -130,7 +162,9 @@ from their class. If a query let another through, the request would fail with a 
 ### Only tested
 - Finding the record or reservation that a request names, and loading the right rows for a decision.
 - That a valid request isn't refused for some other reason, and which `code` a refusal has.
-- That a new cap is saved, and that a review cancels no more than it has to.
+- That a new cap or quota is saved, and that a review cancels no more than it has to.
+- That a strike is saved, frees its room under the cap and changes no reservation.
+- The filters on the list of contacts, and who is shown as a token's issuer.
 - That the list of who is reachable leaves nobody out, and paging.
 - Signing in, which role may call each route, and that volunteers reach only their own reservations
   and contacts.
@@ -149,3 +183,5 @@ on one database.
 With 500,000 alumni and 100,000 open reservations, a change of the cap took 3 seconds, and a
 reservation 10 ms. Other writes may wait for such a change, for up to 10 seconds. One that needs longer
 can get a 503 until volunteers are less busy, as a cap of 0 did with 380,000 open reservations.
+
+A volunteer's 100,000th reservation in 24 hours took 60 ms.
