@@ -1,9 +1,9 @@
 # Notes
 
 ## Open questions about the spec
-- **Should every issue of a token be kept?** Only the latest issuer is, as the owner asked. Staff who
-  issue a colleague's token can use it to issue more in the colleague's name, and once it's replaced,
-  nothing leads back to them. README.md says how to be sure anyway, by replacing more tokens.
+- **Which address should `bad_address` mark, if it changed while the reservation was open?** It marks
+  the one from the grant, as the owner asked. But an open reservation shows the one that's on file now.
+  So a volunteer who looks again, and finds the new one wrong, marks the old one instead.
 
 ## Rules that must always hold
 1. Nobody is reserved for a kind of contact that they don't allow.
@@ -20,6 +20,11 @@
 9. A consent choice is never lost or rewritten, and the history ends with the one that stands.
 10. A token that was revoked or replaced is refused, even in a request that was already arriving.
 11. No volunteer is granted a reservation beyond the quota, even when they ask for several at once.
+12. Nobody has two open reservations for one campaign, or one for a campaign in which they're reached
+    or waiting, even when volunteers ask at once or records are merged.
+13. No open reservation lacks a usable address.
+14. A campaign's six counts add up to `people`, and a class's `ready` is exactly the length of its
+    reachable list.
 
 ## Other rules
 - The quota is how many reservations one volunteer is granted in any 24 hours, across all campaigns.
@@ -29,7 +34,9 @@
 - Every other refusal comes before `quota_reached`.
 - A lower quota cancels nothing, and the quota never stops a volunteer logging a contact or recording
   a no.
-- For now, two volunteers may hold one person for one campaign, while the cap has room.
+- Reservations are reviewed oldest first, each against those that stay. So if the cap has room for
+  neither of two in one campaign, both are cancelled with `cap_reached`.
+- A reservation that has expired is never cancelled, and keeps nobody else out, even in an upgrade.
 - A no, a stricter cap, a change of class and a close all cancel the reservations that they rule out.
 - Consent is only yes or no. So a no that was entered for want of an answer wins in a merge.
 - Volunteers may ask who is reachable in their own class.
@@ -53,9 +60,17 @@
   if that's only spaces.
 - A token goes on working when its issuer's is revoked. Only its latest issuer is shown, and none for
   a token from before issuers were recorded.
-- A reservation doesn't need an address to be on file for its channel.
-- A merge can't be undone. If both records have an address of one kind, the duplicate's is no longer
-  shown. Nor is its name, which a search no longer finds.
+- A mark is on exactly one text, for one channel of one person. Another spelling of it is usable, and
+  so is the same text on someone else's record, until the two are merged.
+- Only a strike undoes a `reached`, a wait or a mark. A later contact doesn't, nor does saving the
+  address again.
+- A late contact's outcome has its full effect, and its wait runs from when it's logged.
+- A null `outcome` or `wait_days` is the same as leaving it out.
+- The `outcome` filter lists struck contacts too.
+- A merge can't be undone. If both records have an address of one kind, the one that loses is no longer
+  shown, even if its mark is later struck. Nor is the duplicate's name, which a search no longer finds.
+- If neither of two merged addresses is usable, the kept record's stays, and a marked one still fills
+  a blank.
 - Where merged records disagreed on consent, the history gets a no in the name of whoever merged.
 - An account's role and class never change. Revoking its token leaves its reservations to expire.
 - Nothing is ever deleted.
