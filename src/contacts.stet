@@ -10,6 +10,7 @@ import ./access { Contacts, Login, StaffUser, User, Volunteer }
 import ./consent { Channel }
 import ./fields { Paging }
 import ./people
+import ./rules { Outcome }
 import ./views { Contact, Logged }
 
 pub fn add_routes(edit router: http.Router<Login>) {
@@ -49,10 +50,16 @@ fn show_page(edit tx: Tx, user: User, rows: sql.Rows<Contacts>, paging: Paging) 
 
 type Note = Text where it.char_count() <= 10_000, "must have at most 10,000 characters"
 
+type WaitDays = Int where 1 <= it <= 90
+
 data NewContact is Json {
   note: Note = "",
   allow_late: Bool = false,  // Logs the contact even if the reservation has ended.
+  outcome: Outcome?,
+  wait_days: WaitDays?,
 }
+  where (outcome == :try_later) == (wait_days is not none),
+    "must have wait_days if the outcome is try_later, and not otherwise"
 
 data Reserved is Row { id: Int, alumnus_id: Int, campaign_id: Int, channel: Channel }
 
@@ -89,7 +96,7 @@ fn log_contact(volunteer: Volunteer, edit tx: Tx, id: Int, new: NewContact) -> C
     )
   }
 
-  var contact = save_contact(edit tx, user, reserved, new.note, is_late)
+  var contact = save_contact(edit tx, user, reserved, new, is_late)
 
   // A late contact takes room that may since have gone to another reservation, and its person may
   // be in another class by now.
@@ -102,12 +109,20 @@ fn log_contact(volunteer: Volunteer, edit tx: Tx, id: Int, new: NewContact) -> C
   Created(contact.view(user))
 }
 
-fn save_contact(edit tx: Tx, by: User, reserved: Reserved, note: Str, is_late: Bool) -> Logged {
+fn save_contact(
+  edit tx: Tx,
+  by: User,
+  reserved: Reserved,
+  new: NewContact,
+  is_late: Bool,
+) -> Logged {
+  wait = new.wait_days.map(days => 24h * days)
   row.required(tx.execute_one<Logged>("""
     insert into {by.contacts()}
-      (alumnus_id, reservation_id, campaign_id, volunteer_id, channel, note, is_late)
+      (alumnus_id, reservation_id, campaign_id, volunteer_id, channel, note, is_late, outcome,
+        wait_until)
     values ({reserved.alumnus_id}, {reserved.id}, {reserved.campaign_id}, {by.id},
-      {reserved.channel}, {note}, {is_late})
+      {reserved.channel}, {new.note}, {is_late}, {new.outcome}, now() + {wait})
     returning *
     """))
 }

@@ -1,8 +1,10 @@
 import tasks
+import time
 import server/scenarios { move_clock }
 import server/test_db
+import ./rules { Outcome }
 import ./scenes {
-  add_volunteer, admin, change_cap, broken_rule, ids_in, log, merge_records, new_alumnus,
+  add_volunteer, admin, change_cap, broken_rule, ids_in, log, log_as, merge_records, new_alumnus,
   new_campaign, outcome, release, reserve_for, set_consent, status_of, strike_out, with_server,
 }
 
@@ -240,5 +242,54 @@ test "a strike is taken even if the clock has gone back, and left the person ove
     for _ in 0..2 { expect outcome(reserve_for(ann, pat, fund)) == "201" }
     move_clock(-1m)
     expect outcome(strike_out(admin(), ids[0])) == "200"
+  })
+}
+
+test "a contact shows its outcome, late or on time and struck or not, and counts against the cap" {
+  is_late = each(false, true)
+  with_server(() => {
+    change_cap(1)
+    (ann, fund, gala) = (add_volunteer("Ann"), new_campaign("Fund"), new_campaign("Gala"))
+    for kind in Outcome.all {
+      pat = new_alumnus("Pat")
+      id = reserve_for(ann, pat, fund).int_at("id")
+      move_clock(if is_late { 72h } else { 1h })
+      wait_days = if kind is :try_later { some(90) } else { none }
+      logged = log_as(ann, id, kind, wait_days, allow_late: is_late)
+      expect outcome(reserve_for(ann, pat, gala, :email)) == "409 cap_reached"
+
+      for shown in [logged, strike_out(admin(), logged.int_at("id"))] {
+        expect shown.text_at("outcome") == kind.name and not shown.contains("Pat's phone")
+        if kind is :try_later {
+          logged_at = time.parse(shown.text_at("logged_at")) else panic("it's a time")
+          expect time.parse(shown.text_at("wait_until")) == logged_at + 24h * 90
+        } else {
+          expect not shown.contains("wait_until")
+        }
+      }
+    }
+  })
+}
+
+test "an outcome has to be known, and only try_later has wait_days, from 1 to 90" {
+  with_server(() => {
+    ann = add_volunteer("Ann")
+    id = reserve_for(ann, new_alumnus("Pat"), new_campaign("Fund")).int_at("id")
+    for body in [
+      `{"outcome":"try_later"}`,
+      `{"outcome":"try_later","wait_days":null}`,
+      `{"outcome":"try_later","wait_days":0}`,
+      `{"outcome":"try_later","wait_days":91}`,
+      `{"outcome":"try_later","wait_days":1.5}`,
+      `{"outcome":"reached","wait_days":3}`,
+      `{"wait_days":3}`,
+      `{"outcome":"maybe"}`,
+    ] {
+      expect outcome(ann.post("/reservations/{id}/contact", body)) == "400"
+      expect status_of(id) == "open"
+    }
+
+    logged = ann.post("/reservations/{id}/contact", `{"outcome":null,"wait_days":null}`)
+    expect outcome(logged) == "201" and not logged.contains("outcome")
   })
 }

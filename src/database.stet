@@ -520,5 +520,20 @@ pub Migrations is db.Schema {
             check (token_issued_by is null or token_hash is not null)
         """,
     ).block_rollback(),  // An older build would leave the last issuer's id on a token that it issued.
+    db.step(
+      "record_outcomes",
+      """
+        alter table contact
+          add outcome text check (outcome in ('reached', 'try_later', 'bad_address', 'no_answer')),
+          add wait_until timestamptz,
+          add constraint only_try_later_waits
+            check ((outcome is not distinct from 'try_later') = (wait_until is not null))
+        """,
+    ).block_rollback(),  // An older build would reserve people whatever came of their contacts.
+    db_rules.on_update(
+      "an_outcome_is_final",
+      "contact",
+      "(new.outcome, new.wait_until) is not distinct from (old.outcome, old.wait_until)",
+    ),
   ]
 }

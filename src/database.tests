@@ -4,7 +4,7 @@ import sql
 import server/scenarios { move_clock }
 import ./consent { Channel }
 import ./scenes {
-  add_volunteer, admin, allows_all, broken_rule, change_cap, change_quota, log, new_alumnus,
+  add_volunteer, admin, allows_all, broken_rule, change_cap, change_quota, log, log_as, new_alumnus,
   new_campaign, reserve_for, set_consent, with_server,
 }
 
@@ -334,5 +334,21 @@ test "a database from before these rules upgrades, even with a history that's ou
     expect admin().patch("/alumni/1", `{"name":"Patty"}`).json_at("alumnus.consent.call") == "false"
     expect set_consent(admin(), 1, :email, false).status() == 200
     expect broken_rule(["delete from consent_choice"]) == "choices_are_kept"
+  })
+}
+
+test "the database refuses to add, remove or rewrite an outcome" {
+  with_server(() => {
+    (ann, fund) = (add_volunteer("Ann"), new_campaign("Fund"))
+    ids = ["Pat", "Lee"].map(name => reserve_for(ann, new_alumnus(name), fund).int_at("id"))
+    _ = (log(ann, ids[0]), log_as(ann, ids[1], :try_later, wait_days: 3))
+
+    rewrites: List<Sql> = [
+      "update contact set outcome = 'reached' where id = 1",
+      "update contact set outcome = null, wait_until = null where id = 2",
+      "update contact set wait_until = now() where id = 2",
+    ]
+
+    for rewrite in rewrites { expect broken_rule([rewrite]) == "an_outcome_is_final" }
   })
 }

@@ -44,6 +44,11 @@ pub fn quota_start(now: Moment) -> Moment {
   now - (24h - 1us)
 }
 
+// What came of a contact.
+pub type Outcome = reached | try_later | bad_address | no_answer
+pub Outcome is Json
+pub Outcome is Row
+
 // A reservation that hasn't been used, released or cancelled. It may have expired.
 pub data Hold is Row { id: Int, channel: Channel, class_year: ClassYear, expires_at: Moment }
 

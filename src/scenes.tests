@@ -8,6 +8,7 @@ import server/test_db
 import ./consent { Channel, Consent }
 import ./database
 import ./main
+import ./rules { Outcome }
 
 const admin_token: Str = "the admin's token for tests"
 
@@ -88,6 +89,17 @@ pub fn log(
 ) -> Reply {
   body = json.object().put("note", note).put("allow_late", allow_late).finish()
   client.post("/reservations/{reservation}/contact", body)
+}
+
+pub fn log_as(
+  client: TestClient,
+  reservation: Int,
+  what_happened: Outcome?,
+  wait_days: Int? = none,
+  allow_late: Bool = false,
+) -> Reply {
+  body = json.object().put("outcome", what_happened).put("wait_days", wait_days)
+  client.post("/reservations/{reservation}/contact", body.put("allow_late", allow_late).finish())
 }
 
 pub fn strike_out(client: TestClient, contact: Int, reason: Str = "False") -> Reply {

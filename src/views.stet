@@ -7,6 +7,7 @@ import server/row_ids { Id }
 import ./access { Alumni, Contacts, User }
 import ./consent { Channel, Consent }
 import ./fields { Addresses, ClassYear, Name }
+import ./rules { Outcome }
 
 // ## People
 
@@ -184,6 +185,8 @@ pub data Logged is Row {
   note: Text,
   is_late: Bool,
   logged_at: Moment,
+  outcome: Outcome?,
+  wait_until: Moment?,
   struck_at: Moment?,
   struck_by: Int?,
   strike_reason: Text?,
@@ -200,6 +203,8 @@ pub type Contact {
   note: Text,
   is_late: Bool,
   logged_at: Moment,
+  outcome: Outcome?,
+  wait_until: Moment?,
   struck_at: Moment?,
 
   // Only staff are shown these.
@@ -228,6 +233,8 @@ pub fn Logged.view(self, viewer: User) -> Contact {
     note: @note,
     is_late: @is_late,
     logged_at: @logged_at,
+    outcome: @outcome,
+    wait_until: @wait_until,
     struck_at: @struck_at,
     struck_by: if viewer.is_staff() { @struck_by } else { none },
     strike_reason: if viewer.is_staff() { @strike_reason } else { none },
