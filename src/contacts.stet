@@ -20,7 +20,12 @@ pub fn add_routes(edit router: http.Router<Login>) {
   router.change("POST /contacts/:id/strike", strike)
 }
 
-data Filter is http.Query { volunteer_id: Int?, is_late: Bool? }
+data Filter is http.Query {
+  volunteer_id: Int?,
+  campaign_id: Int?,
+  is_late: Bool?,
+  outcome: Outcome?,
+}
 
 fn list_all_contacts(
   caller: StaffUser,
@@ -32,7 +37,9 @@ fn list_all_contacts(
 
   var rows = caller.user.contacts()
   if filter.volunteer_id is some(id) { rows = rows.where("volunteer_id = {id}") }
+  if filter.campaign_id is some(id) { rows = rows.where("campaign_id = {id}") }
   if filter.is_late is some(is_late) { rows = rows.where("is_late = {is_late}") }
+  if filter.outcome is some(outcome) { rows = rows.where("outcome = {outcome}") }
   show_page(edit tx, caller.user, rows.read_only(), paging)
 }
 

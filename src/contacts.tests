@@ -65,6 +65,25 @@ test "staff list all contacts in order of id, by volunteer and by lateness" {
   })
 }
 
+test "staff list contacts by campaign and by outcome, struck or not" {
+  with_server(() => {
+    (ann, fund, gala) = (add_volunteer("Ann"), new_campaign("Fund"), new_campaign("Gala"))
+    kinds: List<Outcome?> = [:reached, :no_answer, none]
+    for campaign in [fund, gala] {
+      for kind in kinds {
+        _ = log_as(ann, reserve_for(ann, new_alumnus("Pat"), campaign).int_at("id"), kind)
+      }
+    }
+
+    _ = strike_out(admin(), 1)
+    expect ids_in(admin().get("/contacts?campaign_id={fund}")) == [1, 2, 3]
+    expect ids_in(admin().get("/contacts?outcome=reached")) == [1, 4]
+    expect ids_in(admin().get("/contacts?campaign_id={gala}&outcome=no_answer")) == [5]
+    expect ids_in(admin().get("/contacts?campaign_id=99")).is_empty()
+    expect admin().get("/contacts?outcome=maybe").status() == 400
+  })
+}
+
 test "a call in which someone said no can still be logged, but only as late" {
   with_server(() => {
     (ann, pat) = (add_volunteer("Ann"), new_alumnus("Pat"))

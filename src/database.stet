@@ -535,5 +535,9 @@ pub Migrations is db.Schema {
       "contact",
       "(new.outcome, new.wait_until) is not distinct from (old.outcome, old.wait_until)",
     ),
+    db.step(
+      "index_contacts_by_campaign",
+      "create index concurrently if not exists contact_by_campaign on contact (campaign_id, id)",
+    ),
   ]
 }
