@@ -1,6 +1,8 @@
 import server/scenarios
+import ./consent { Channel }
 import ./scenes {
-  add_volunteer, admin, ids_in, new_alumnus, new_campaign, reserve_for, status_of, with_server,
+  add_volunteer, admin, ids_in, new_alumnus, new_campaign, outcome, reserve_for, set_address,
+  status_of, with_server,
 }
 
 with scenarios
@@ -64,5 +66,20 @@ test "moving someone to another class cancels their old classmates' reservations
     expect status_of(id) == "cancelled other_class"
     expect ann.get("/reservations/{id}").text_at("cancel_reason") == "other_class"
     expect not ann.get("/reservations/{id}").contains("alumnus_id")
+  })
+}
+
+test "removing an address cancels its channel's reservations, and no more are granted" {
+  channel = each(Channel.all)
+  with_server(() => {
+    (ann, pat) = (add_volunteer("Ann"), new_alumnus("Pat"))
+    (fund, gala) = (new_campaign("Fund", [channel]), new_campaign("Gala"))
+    id = reserve_for(ann, pat, fund, channel).int_at("id")
+    other = reserve_for(ann, pat, gala, if channel is :call { :email } else { :call }).int_at("id")
+
+    expect set_address(pat, channel, none).json_at("cancelled_reservations") == "[{id}]"
+    expect status_of(id) == "cancelled no_address" and status_of(other) == "open"
+    expect outcome(reserve_for(ann, pat, fund, channel)) == "409 no_address"
+    expect ids_in(ann.get("/campaigns/{fund}/reachable?class_year=1990")).is_empty()
   })
 }

@@ -539,5 +539,14 @@ pub Migrations is db.Schema {
       "index_contacts_by_campaign",
       "create index concurrently if not exists contact_by_campaign on contact (campaign_id, id)",
     ),
+    db.step(
+      "cancel_reservations_with_no_address",
+      """
+        update reservation set status = 'cancelled', cancel_reason = 'no_address'
+        from alumnus
+        where alumnus.id = alumnus_id and status = 'open' and expires_at > now()
+          and case channel when 'call' then phone when 'email' then email else postal end is null
+        """,
+    ),
   ]
 }

@@ -5,17 +5,17 @@ import server/scenarios { move_clock }
 import ./consent { Channel }
 import ./scenes {
   add_volunteer, admin, allows_all, broken_rule, change_cap, change_quota, log, log_as, new_alumnus,
-  new_campaign, reserve_for, set_consent, with_server,
+  new_campaign, reserve_for, set_consent, status_of, with_server,
 }
 
 with scenarios
 
 // These are for a scene whose first volunteer is from 1990.
-fn reserving(alumnus: Int, campaign: Int = 1) -> Sql {
+fn reserving(alumnus: Int, campaign: Int = 1, channel: Channel = :call) -> Sql {
   """
     insert into reservation
       (alumnus_id, campaign_id, volunteer_id, class_year, channel, created_at, expires_at)
-    values ({alumnus}, {campaign}, 2, 1990, 'call', now(), now() + interval '72 hours')
+    values ({alumnus}, {campaign}, 2, 1990, {channel.name}, now(), now() + interval '72 hours')
     """
 }
 
@@ -350,5 +350,49 @@ test "the database refuses to add, remove or rewrite an outcome" {
     ]
 
     for rewrite in rewrites { expect broken_rule([rewrite]) == "an_outcome_is_final" }
+  })
+}
+
+const steps_before_outcomes = 40
+
+// Pat has a phone, and Lee only an email address. Each has a reservation for Fund that has expired,
+// though no write has said so.
+fn old_rows() -> List<Sql> {
+  [
+    """
+      insert into account (name, role, class_year, token_hash)
+      values ('Ann', 'volunteer', 1990, sha256('the old token of Ann'))
+      """,
+    """
+      insert into alumnus (name, class_year, allows_call, allows_email, allows_letter, phone, email)
+      values ('Pat', 1990, true, true, true, '555-0100', null),
+        ('Lee', 1990, true, true, true, null, 'lee@x.test')
+      """,
+    """
+      insert into campaign (name, channels)
+      values ('Fund', array['call', 'email']), ('Gala', array['call', 'email'])
+      """,
+    """
+      insert into reservation
+        (alumnus_id, campaign_id, volunteer_id, class_year, channel, created_at, expires_at)
+      select id, 1, 2, 1990, 'call', now() - interval '72 hours', now() from alumnus
+      """,
+  ]
+}
+
+test "an upgrade cancels the open reservations that are now forbidden" {
+  (pat, lee, fund, gala) = (1, 2, 1, 2)
+  reservations: List<(Sql, Str)> = [
+    (reserving(pat, fund, :email), "cancelled no_address"),
+    (reserving(pat, fund), "open"),
+    (reserving(pat, gala), "open"),
+    (reserving(lee, fund, :email), "open"),
+    (reserving(lee, fund), "cancelled no_address"),
+  ]
+
+  inserts = old_rows() + ["update cap set max_contacts = 9"] + reservations.map(each => each.0)
+  with_server(inserts, migrated: steps_before_outcomes, () => {
+    expect [1, 2].map(status_of) == ["expired", "expired"]
+    for at, each in reservations { expect status_of(3 + at) == each.1 }
   })
 }

@@ -6,7 +6,7 @@ import server/scenarios { TestClient, move_clock }
 import ./consent { Channel }
 import ./scenes {
   add_volunteer, admin, change_cap, change_quota, ids_in, log, merge_records, new_alumnus,
-  new_campaign, outcome, reserve_for, set_consent, strike_out, with_server,
+  new_campaign, outcome, reserve_for, set_address, set_consent, strike_out, with_server,
 }
 
 // There are few of each thing, so that steps often meet. Records 1 to 3 start in 1990, and 4 in
@@ -31,6 +31,17 @@ data ModelReservation {
   is_struck: Bool = false,
 }
 
+fn first_addresses() -> Map<(RecordId, Channel), Text> {
+  var addresses = Map<(RecordId, Channel), Text>()
+  for record in 1..=4 {
+    addresses[(record, :call)] = "Pat {record}'s phone"
+    addresses[(record, :email)] = "Pat {record}'s email"
+    addresses[(record, :letter)] = "Pat {record}'s street"
+  }
+
+  addresses
+}
+
 // Nothing moves in a merge here. A person is just the records that have the same `kept`.
 data Model {
   hour: Int = 0,
@@ -40,6 +51,7 @@ data Model {
   kept: List<RecordId> = [1, 2, 3, 4],
   classes: List<Int> = copy record_classes,
   refused: List<(RecordId, Channel)> = [],
+  addresses: Map<(RecordId, Channel), Text>,
   closed: List<CampaignId> = [],
   reservations: List<ModelReservation> = [],
 }
@@ -51,6 +63,10 @@ fn Model.is_same(self, a: RecordId, b: RecordId) -> Bool { @person(a) == @person
 
 fn Model.has_refused(self, record: RecordId, channel: Channel) -> Bool {
   @refused.any(no => @is_same(no.0, record) and no.1 == channel)
+}
+
+fn Model.address(self, record: RecordId, channel: Channel) -> Text? {
+  @addresses.get((@person(record), channel))
 }
 
 fn Model.load(self, record: RecordId) -> Int {
@@ -71,6 +87,7 @@ fn Model.answer(
   if @closed.has(campaign) { return "409 campaign_closed" }
   if campaign == 2 and channel is :letter { return "409 channel_not_in_campaign" }
   if @has_refused(record, channel) { return "409 no_consent" }
+  if @address(record, channel) is none { return "409 no_address" }
   if @load(record) >= @max_contacts { "409 cap_reached" } else { "201" }
 }
 
@@ -86,6 +103,8 @@ fn Model.end_what_is_disallowed(edit self) {
       "cancelled other_class"
     } else if @has_refused(each.record, each.channel) {
       "cancelled no_consent"
+    } else if @address(each.record, each.channel) is none {
+      "cancelled no_address"
     } else {
       "open"
     }
@@ -107,7 +126,7 @@ fn pick_channel(edit rng: random.Rng) -> Channel { Channel.all[rng.below(3)] }
 fn Model.step(edit self, edit rng: random.Rng, clients: [TestClient]) {
   (record, campaign, channel) =
     (pick_record(edit rng), pick_campaign(edit rng), pick_channel(edit rng))
-  match rng.below(49) {
+  match rng.below(54) {
     0..=15 => @reserve(clients, rng.below(3), record, campaign, channel)
     16..=23 => if not @reservations.is_empty() {
       @log(clients, rng.below(@reservations.size), allow_late: rng.below(3) == 0)
@@ -127,6 +146,8 @@ fn Model.step(edit self, edit rng: random.Rng, clients: [TestClient]) {
     39..=41 => @correct_class(record, 1990 + rng.below(2))
     42..=43 => @set_quota(1 + rng.below(4))
     44..=47 => @strike(edit rng)
+    48..=49 => @readdress(record, channel, none)
+    50..=52 => @readdress(record, channel, "Pat {pick_record(edit rng)}'s phone")
     else => {
       expect outcome(admin().post("/campaigns/{campaign}/close", "")) == "200"
       @closed.push(campaign)
@@ -201,7 +222,19 @@ fn Model.merge(edit self, record: RecordId, duplicate: RecordId) {
   (kept, gone) = (@person(record), @person(duplicate))
   expect outcome(merge_records(record, duplicate))
     == if kept == gone { "409 same_person" } else { "200" }
+  for channel in Channel.all {
+    if @address(kept, channel) is none and @address(gone, channel) is some(address) {
+      @addresses[(kept, channel)] = address
+    }
+  }
+
   @kept = @kept.map(each => if each == gone { kept } else { each })
+}
+
+fn Model.readdress(edit self, record: RecordId, channel: Channel, address: Text?) {
+  expect outcome(set_address(record, channel, address)) == "200"
+  key = (@person(record), channel)
+  if address is some(text) { @addresses[key] = text } else { _ = @addresses.swap_remove(key) }
 }
 
 fn Model.correct_class(edit self, record: RecordId, year: Int) {
@@ -254,18 +287,12 @@ data Shown is json.Json { id: Int, alumnus_id: Int?, name: Text?, address: Text?
 fn Model.compare_shown(self, clients: [TestClient], volunteer: Volunteer) {
   expected = @reservations.filter(each => each.volunteer == volunteer).map(each => {
     person = @person(each.record)
-    kind = match each.channel {
-      :call => "phone"
-      :email => "email"
-      :letter => "street"
-    }
-
     is_classmate = @class_of(person) == volunteer_classes[volunteer]
     Shown {
       id: each.id,
       alumnus_id: if is_classmate { some(Int(person)) } else { none },
       name: if each.status == "open" { some("Pat {person}") } else { none },
-      address: if each.status == "open" { some("Pat {person}'s {kind}") } else { none },
+      address: if each.status == "open" { @address(person, each.channel) } else { none },
     }
   })
 
@@ -293,7 +320,7 @@ test "the server agrees with the model" (seed: u64) with scenarios {
     for at, year in record_classes { _ = new_alumnus("Pat {at + 1}", year) }
     _ = (new_campaign("Fund"), new_campaign("Gala", [:call, :email]))
 
-    var model = Model {}, rng = random.new(seed)
+    var model = Model { addresses: first_addresses() }, rng = random.new(seed)
     for _ in 0..50 {
       model.step(edit rng, clients)
       model.compare(edit rng, clients)

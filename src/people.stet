@@ -6,7 +6,7 @@ import server/db { Db, Tx }
 import server/row
 import ./access { Alumni, Volunteer }
 import ./consent { Channel, Consent }
-import ./fields { ClassYear }
+import ./fields { Addresses, ClassYear }
 import ./rules { Cap, Ending, Hold, Person, Refusal, Request, Terms, Usage }
 
 const reservation_lifetime = 72h
@@ -21,7 +21,7 @@ fn present(edit tx: Tx) -> Present {
   )
 }
 
-data Head is Row { id: Int, class_year: ClassYear, consent: Consent }
+data Head is Row { id: Int, class_year: ClassYear, consent: Consent, addresses: Addresses }
 data HoldOf is Row { alumnus_id: Int, hold: Hold }
 data ContactOf is Row { alumnus_id: Int, logged_at: Moment }
 
@@ -29,8 +29,8 @@ data ContactOf is Row { alumnus_id: Int, logged_at: Moment }
 fn load(edit tx: Tx, ids: [Int], cap: Cap, now: Moment) -> List<Person> {
   heads = tx.all<Head>("select * from {access.all_alumni()} where id = any({ids}) order by id")
   var people = Map.of(heads, head => {
-    Head { id, class_year, consent } = head
-    (id, Person { id, class_year, consent, contacted_at: [], holds: [] })
+    Head { id, class_year, consent, addresses } = head
+    (id, Person { id, class_year, consent, addresses, contacted_at: [], holds: [] })
   })
 
   for found in tx.all<HoldOf>("""
@@ -199,6 +199,7 @@ fn as_error(refusal: Refusal) -> error.Error {
     :channel_not_in_campaign =>
       error.conflict("the campaign doesn't use that channel", code: "channel_not_in_campaign")
     :no_consent => error.conflict("they don't allow that kind of contact", code: "no_consent")
+    :no_address => error.conflict("they have no usable address of that kind", code: "no_address")
     :cap_reached => error.conflict("they have no room under the cap", code: "cap_reached")
   }
 }

@@ -89,7 +89,8 @@ test "a volunteer can't tell an address that they hold no open reservation for" 
       move_clock(71h)
 
       _ = worlds.secretly(owner: admin(), outsiders: [ann], () => {
-        admin().patch("/alumni/{pat}", `{"addresses":{"email":null,"postal":"12 Elm Street"}}`)
+        admin()
+          .patch("/alumni/{pat}", `{"addresses":{"email":"p@x.test","postal":"12 Elm Street"}}`)
       })
 
       worlds.also_get(lists)

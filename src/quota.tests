@@ -118,8 +118,8 @@ test "an upgraded database has a quota of 50, which counts the last day's grants
       values ('Ann', 'volunteer', 1990, sha256('the old token of Ann'))
       """,
     """
-      insert into alumnus (name, class_year, allows_call, allows_email, allows_letter)
-      values ('Pat', 1990, true, true, true)
+      insert into alumnus (name, class_year, allows_call, allows_email, allows_letter, phone)
+      values ('Pat', 1990, true, true, true, '555-0100')
       """,
     "insert into campaign (name, channels) values ('Fund', array['call'])",
     """

@@ -46,8 +46,8 @@ test "a volunteer can ask only about their own class" {
 }
 
 const few_allow_calls: Sql = """
-  insert into alumnus (name, class_year, allows_call, allows_email, allows_letter)
-  select 'Person ' || n, 1990, n in (1, 2, 500, 501, 1600), false, false
+  insert into alumnus (name, class_year, allows_call, allows_email, allows_letter, phone)
+  select 'Person ' || n, 1990, n in (1, 2, 500, 501, 1600), false, false, '555-0100'
   from generate_series(1, 1700) n
   """
 

@@ -3,7 +3,7 @@
 import json { Json }
 import sql { Row }
 import ./consent { Channel, Consent }
-import ./fields { ClassYear }
+import ./fields { Addresses, ClassYear }
 
 pub type ContactCount = Int where 0 <= it <= 1000
 pub type Days = Int where 1 <= it <= 3650
@@ -57,6 +57,7 @@ pub data Person {
   id: Int,
   class_year: ClassYear,
   consent: Consent,
+  addresses: Addresses,
   contacted_at: List<Moment>,
   holds: List<Hold>,
 }
@@ -72,6 +73,7 @@ pub type Refusal =
   | campaign_closed
   | channel_not_in_campaign
   | no_consent
+  | no_address
   | cap_reached
 
 // These two are the cap in the spec's words, for the claims. Keep them apart from the code.
@@ -99,6 +101,16 @@ pub fn Person.room(self, cap: Cap, now: Moment) -> Int {
   max(cap.max_contacts - @recent_contacts(cap, now) - open, 0)
 }
 
+spec fn has_usable_address(person: Person, channel: Channel) -> Bool {
+  person.addresses.for_channel(channel) is not none
+}
+
+fn Person.can_address(self, channel: Channel) -> Bool {
+  claim result == has_usable_address(self, channel)
+
+  @addresses.for_channel(channel) is not none
+}
+
 // Returns why the request can't be granted, or none if it can.
 pub fn Person.refusal(self, request: Request, cap: Cap, now: Moment) -> Refusal? {
   claim (result is none)
@@ -106,6 +118,7 @@ pub fn Person.refusal(self, request: Request, cap: Cap, now: Moment) -> Refusal?
       and request.terms.is_open
       and request.terms.channels.has(request.channel)
       and @consent.allows(request.channel)
+      and has_usable_address(self, request.channel)
       and contacts_in_period(self, cap, now) + open_reservations(self, now) < cap.max_contacts)
 
   // Someone who said no is never reserved for that kind of contact.
@@ -117,6 +130,7 @@ pub fn Person.refusal(self, request: Request, cap: Cap, now: Moment) -> Refusal?
   if not request.terms.is_open { return :campaign_closed }
   if not request.terms.channels.has(request.channel) { return :channel_not_in_campaign }
   if not @consent.allows(request.channel) { return :no_consent }
+  if not @can_address(request.channel) { return :no_address }
   if @room(cap, now) == 0 { return :cap_reached }
   none
 }
@@ -134,13 +148,14 @@ pub fn Person.reachable_by(self, terms: Terms, cap: Cap, now: Moment) -> List<Ch
 }
 
 // Why a reservation can't stay open.
-pub type Ending = expired | other_class | no_consent | cap_reached
+pub type Ending = expired | other_class | no_consent | no_address | cap_reached
 
 // Whether a reservation could stay open if there were no cap.
 spec fn is_permitted(person: Person, hold: Hold, now: Moment) -> Bool {
   now < hold.expires_at
     and hold.class_year == person.class_year
     and person.consent.allows(hold.channel)
+    and has_usable_address(person, hold.channel)
 }
 
 fn Person.objection(self, hold: Hold, now: Moment) -> Ending? {
@@ -149,6 +164,7 @@ fn Person.objection(self, hold: Hold, now: Moment) -> Ending? {
   if hold.expires_at <= now { return :expired }
   if hold.class_year != @class_year { return :other_class }
   if not @consent.allows(hold.channel) { return :no_consent }
+  if not @can_address(hold.channel) { return :no_address }
   none
 }
 

@@ -3,7 +3,8 @@ const two_a_week = Cap { max_contacts: 2, period_days: 7 }
 
 fn pat(contacted_at: List<Moment> = [], holds: List<Hold> = []) -> Person {
   consent = Consent { call: true, email: false, letter: true }
-  Person { id: 1, class_year: 1990, consent, contacted_at, holds }
+  addresses = Addresses { phone: "555-0100", email: none, postal: "12 Elm Street" }
+  Person { id: 1, class_year: 1990, consent, addresses, contacted_at, holds }
 }
 
 fn hold(id: Int, channel: Channel = :call, expires_at: Moment = noon + 1h) -> Hold {

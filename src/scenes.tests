@@ -111,6 +111,17 @@ pub fn set_consent(client: TestClient, alumnus: Int, channel: Channel, is_allowe
   client.put("/alumni/{alumnus}/consent/{channel.name}", body)
 }
 
+// None removes the address.
+pub fn set_address(alumnus: Int, channel: Channel, address: Text?) -> Reply {
+  field = match channel {
+    :call => "phone"
+    :email => "email"
+    :letter => "postal"
+  }
+
+  admin().patch("/alumni/{alumnus}", "\{\"addresses\":\{\"{field}\":{json.encode(address)}}}")
+}
+
 pub fn merge_records(kept: Int, duplicate: Int) -> Reply {
   admin().post("/alumni/{kept}/merge", json.object().put("duplicate_id", duplicate).finish())
 }

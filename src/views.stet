@@ -127,11 +127,7 @@ pub fn Booking.view(self, viewer: User) -> Reservation {
   sees_person = viewer.is_staff() or viewer.class_year == @class_year
   is_theirs = viewer.is_staff() or viewer.id == @volunteer_id
   is_shown = sees_person and is_theirs and @status is :open and @now < @expires_at
-  address: Text? = match @channel {
-    :call => @addresses.phone
-    :email => @addresses.email
-    :letter => @addresses.postal
-  }
+  address: Text? = @addresses.for_channel(@channel)
 
   Reservation {
     id: @id,

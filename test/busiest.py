@@ -8,8 +8,8 @@ from service import psql, running
 # Account 2 is one short of the quota. Its notes are in a character that JSON has to escape.
 ROWS = """
     insert into campaign (name, channels) values ('Fund', '{call}');
-    insert into alumnus (name, class_year, allows_call, allows_email, allows_letter)
-    select 'Person ' || n, 1990, true, true, true from generate_series(1, 10000) n;
+    insert into alumnus (name, class_year, allows_call, allows_email, allows_letter, phone)
+    select 'Person ' || n, 1990, true, true, true, '555-0100' from generate_series(1, 10000) n;
     insert into reservation
       (alumnus_id, campaign_id, volunteer_id, class_year, channel, status, created_at, expires_at)
     select 1 + n % 10000, 1, 2, 1990, 'call', 'released', now(), now() + interval '3 days'

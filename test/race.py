@@ -19,7 +19,7 @@ with running(0) as first, running(1) as second, ThreadPoolExecutor(32) as pool:
 
     def add_alumnus():
         record = {"name": "Pat", "class_year": 1990, "consent": ALLOWS_ALL}
-        return first.ok("POST", "/alumni", record)["id"]
+        return first.ok("POST", "/alumni", {**record, "addresses": {"phone": "555-0100"}})["id"]
 
     def reserve(turn, alumnus):
         wanted = {"alumnus_id": alumnus, "campaign_id": campaigns[turn % 3], "channel": "call"}

@@ -14,8 +14,9 @@ ROWS = f"""
     select 'Volunteer', 'volunteer', year from generate_series(1990, 2009) year;
     insert into campaign (name, channels) values
       ('Fund', '{{call}}'), ('Gala', '{{call}}'), ('Reunion', '{{call}}');
-    insert into alumnus (name, class_year, allows_call, allows_email, allows_letter)
-    select 'Person ' || n, 1990 + n % 20, true, true, true from generate_series(1, {ALUMNI}) n;
+    insert into alumnus (name, class_year, allows_call, allows_email, allows_letter, phone)
+    select 'Person ' || n, 1990 + n % 20, true, true, true, '555-0100'
+    from generate_series(1, {ALUMNI}) n;
     insert into reservation
       (alumnus_id, campaign_id, volunteer_id, class_year, channel, status, created_at, expires_at)
     select id, 1, class_year - 1988, class_year, 'call', 'used', now(), now() + interval '3 days'
