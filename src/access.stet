@@ -184,7 +184,10 @@ pub type Reservations {}
 
 Reservations is tables.Shared {
   name = "reservation"
-  fixed = ["campaign_id", "volunteer_id", "class_year", "channel", "created_at", "expires_at"]
+  fixed = [
+    "campaign_id", "volunteer_id", "class_year", "channel", "granted_address", "created_at",
+    "expires_at",
+  ]
 }
 
 // Staff reach every reservation, and a volunteer only their own.

@@ -68,7 +68,13 @@ data NewContact is Json {
   where (outcome == :try_later) == (wait_days is not none),
     "must have wait_days if the outcome is try_later, and not otherwise"
 
-data Reserved is Row { id: Int, alumnus_id: Int, campaign_id: Int, channel: Channel }
+data Reserved is Row {
+  id: Int,
+  alumnus_id: Int,
+  campaign_id: Int,
+  channel: Channel,
+  granted_address: Text?,  // A reservation from before there were outcomes has none.
+}
 
 fn log_contact(volunteer: Volunteer, edit tx: Tx, id: Int, new: NewContact) -> Created<Contact> {
   // A contact is on time only if its own reservation could be used. Any other needs `allow_late`.
@@ -82,7 +88,8 @@ fn log_contact(volunteer: Volunteer, edit tx: Tx, id: Int, new: NewContact) -> C
   claim save_contact.calls.size <= 1
   claim if succeeds {
     any save_contact(_, _, reserved, _, is_late) returned _ {
-      not is_late or any people.review(_, ids) returned _ { ids.has(reserved.alumnus_id) }
+      (not is_late and new.outcome is none)
+        or any people.review(_, ids) returned _ { ids.has(reserved.alumnus_id) }
     }
   }
 
@@ -105,10 +112,12 @@ fn log_contact(volunteer: Volunteer, edit tx: Tx, id: Int, new: NewContact) -> C
 
   var contact = save_contact(edit tx, user, reserved, new, is_late)
 
-  // A late contact takes room that may since have gone to another reservation, and its person may
-  // be in another class by now.
+  // A late contact takes room that may since have gone to another reservation, and an outcome can
+  // rule one out.
+  if is_late or new.outcome is not none { _ = people.review(edit tx, [reserved.alumnus_id]) }
+
+  // The person may be in another class by now.
   if is_late {
-    _ = people.review(edit tx, [reserved.alumnus_id])
     contact.alumnus_id =
       tx.one<Int>("select id from {user.alumni()} where id = {reserved.alumnus_id}")
   }
@@ -124,12 +133,13 @@ fn save_contact(
   is_late: Bool,
 ) -> Logged {
   wait = new.wait_days.map(days => 24h * days)
+  marked = if new.outcome == :bad_address { reserved.granted_address } else { none }
   row.required(tx.execute_one<Logged>("""
     insert into {by.contacts()}
       (alumnus_id, reservation_id, campaign_id, volunteer_id, channel, note, is_late, outcome,
-        wait_until)
+        wait_until, marked_address)
     values ({reserved.alumnus_id}, {reserved.id}, {reserved.campaign_id}, {by.id},
-      {reserved.channel}, {new.note}, {is_late}, {new.outcome}, now() + {wait})
+      {reserved.channel}, {new.note}, {is_late}, {new.outcome}, now() + {wait}, {marked})
     returning *
     """))
 }
@@ -138,7 +148,7 @@ type Reason = Text where 1 <= it.char_count() <= 500, "must have 1 to 500 charac
 
 data NewStrike is Json { reason: Reason }
 
-// A strike only frees room under the cap, so it needs no review.
+// A strike only frees room under the cap and undoes an outcome, so it needs no review.
 fn strike(caller: StaffUser, edit tx: Tx, id: Int, new: NewStrike) -> Contact {
   user = caller.user
   if error.found(tx.find<Logged>(user.contacts(), id)).struck_at is not none {

@@ -5,7 +5,8 @@ import server/test_db
 import ./rules { Outcome }
 import ./scenes {
   add_volunteer, admin, change_cap, broken_rule, ids_in, log, log_as, merge_records, new_alumnus,
-  new_campaign, outcome, release, reserve_for, set_consent, status_of, strike_out, with_server,
+  new_campaign, outcome, release, reserve_for, set_address, set_consent, status_of, strike_out,
+  with_server,
 }
 
 with scenarios
@@ -310,5 +311,55 @@ test "an outcome has to be known, and only try_later has wait_days, from 1 to 90
 
     logged = ann.post("/reservations/{id}/contact", `{"outcome":null,"wait_days":null}`)
     expect outcome(logged) == "201" and not logged.contains("outcome")
+  })
+}
+
+test "bad_address marks that text in every campaign, until it's struck" {
+  with_server(() => {
+    (ann, bo, pat) = (add_volunteer("Ann"), add_volunteer("Bo"), new_alumnus("Pat"))
+    (fund, gala) = (new_campaign("Fund"), new_campaign("Gala"))
+    _ = set_address(pat, :call, "555-0100")
+    anns = reserve_for(ann, pat, fund).int_at("id")
+    bos = reserve_for(bo, pat, gala).int_at("id")
+    contact = log_as(ann, anns, :bad_address).int_at("id")
+    expect status_of(bos) == "cancelled no_address"
+    for campaign in [fund, gala] {
+      expect bo.get("/campaigns/{campaign}/reachable?class_year=1990").json_at("items")
+        == `[{"id":1,"name":"Pat","channels":["email","letter"],"room":1}]`
+    }
+
+    expect ids_in(admin().get("/contacts?outcome=bad_address&campaign_id={fund}")) == [contact]
+    expect ids_in(admin().get("/contacts?outcome=bad_address&campaign_id={gala}")).is_empty()
+
+    _ = set_address(pat, :call, "555-0100")
+    expect outcome(reserve_for(bo, pat, fund)) == "409 no_address"
+    for unusable in [none, some("555-0100")] {
+      _ = set_address(pat, :call, "555-0199")
+      id = reserve_for(bo, pat, fund).int_at("id")
+      expect set_address(pat, :call, unusable).json_at("cancelled_reservations") == "[{id}]"
+    }
+
+    move_clock(24h * 4000)
+    expect outcome(reserve_for(bo, pat, gala)) == "409 no_address"
+    _ = strike_out(admin(), contact)
+    expect outcome(reserve_for(bo, pat, gala)) == "201"
+  })
+}
+
+test "bad_address marks the address from the grant, and not one that was saved since" {
+  with_server(() => {
+    (ann, bo) = (add_volunteer("Ann"), add_volunteer("Bo"))
+    (pat, fund) = (new_alumnus("Pat"), new_campaign("Fund"))
+    _ = set_address(pat, :call, "555-0100")
+    id = reserve_for(ann, pat, fund).int_at("id")
+    expect set_address(pat, :call, "555-0199").json_at("cancelled_reservations") == "[]"
+    _ = log_as(ann, id, :bad_address)
+    expect not ann.get("/alumni/{pat}/contacts").contains("555-01")
+    expect not ann.get("/reservations/{id}").contains("555-01")
+
+    bos = reserve_for(bo, pat, fund)
+    expect bos.text_at("address") == "555-0199"
+    _ = set_address(pat, :call, "555-0100")
+    expect status_of(bos.int_at("id")) == "cancelled no_address"
   })
 }

@@ -548,5 +548,56 @@ pub Migrations is db.Schema {
           and case channel when 'call' then phone when 'email' then email else postal end is null
         """,
     ),
+    db.step("record_granted_addresses", "alter table reservation add granted_address text"),
+    db.step(
+      "record_marks",
+      """
+        alter table contact
+          add marked_address text,
+          add constraint only_bad_address_marks
+            check (marked_address is null or outcome is not distinct from 'bad_address')
+        """,
+    ),
+    db_rules.on_update(
+      "a_mark_is_final",
+      "contact",
+      "new.marked_address is not distinct from old.marked_address",
+    ),
+
+    // This is a trigger because it reads the clock, and needn't run for a cancellation.
+    db.step(
+      "check_addresses",
+      """
+        create function check_persons_addresses() returns trigger language plpgsql as $$
+        declare
+          person bigint;
+        begin
+          if tg_table_name = 'alumnus' then person := new.id; else person := new.alumnus_id; end if;
+          if exists (
+            select 1
+            from alumnus, lateral (values ('call', phone), ('email', email), ('letter', postal))
+              as on_file (channel, address)
+            where id = person
+              and (address is null or (channel, address) in (
+                select channel, marked_address from contact
+                where alumnus_id = person and struck_at is null and marked_address is not null))
+              and channel in (
+                select channel from reservation
+                where alumnus_id = person and status = 'open' and expires_at > now()))
+          then raise sqlstate '23R01' using constraint = 'reservations_have_addresses'; end if;
+          return null;
+        end $$;
+
+        create constraint trigger has_addresses after insert or update on reservation
+          initially deferred for each row when (new.status = 'open')
+          execute function check_persons_addresses();
+        create constraint trigger has_addresses after insert or update on contact
+          initially deferred for each row
+          when (new.marked_address is not null and new.struck_at is null)
+          execute function check_persons_addresses();
+        create constraint trigger has_addresses after update of phone, email, postal on alumnus
+          initially deferred for each row execute function check_persons_addresses()
+        """,
+    ),
   ]
 }

@@ -3,9 +3,10 @@
 import sql
 import server/scenarios { move_clock }
 import ./consent { Channel }
+import ./rules { Outcome }
 import ./scenes {
   add_volunteer, admin, allows_all, broken_rule, change_cap, change_quota, log, log_as, new_alumnus,
-  new_campaign, reserve_for, set_consent, status_of, with_server,
+  new_campaign, reserve_for, set_consent, status_of, with_server, with_token,
 }
 
 with scenarios
@@ -24,6 +25,19 @@ fn logging(reservation: Int, is_late: Bool) -> Sql {
     insert into contact
       (alumnus_id, reservation_id, campaign_id, volunteer_id, channel, note, is_late)
     select alumnus_id, id, campaign_id, volunteer_id, channel, '', {is_late}
+    from reservation where id = {reservation}
+    """
+}
+
+// Any wait is for a day.
+fn logging_late(reservation: Int, outcome: Outcome) -> Sql {
+  """
+    insert into contact
+      (alumnus_id, reservation_id, campaign_id, volunteer_id, channel, note, is_late, outcome,
+        wait_until, marked_address)
+    select alumnus_id, id, campaign_id, volunteer_id, channel, '', true, {outcome.name},
+      case when {outcome is :try_later} then now() + interval '24 hours' end,
+      case when {outcome is :bad_address} then granted_address end
     from reservation where id = {reservation}
     """
 }
@@ -353,6 +367,30 @@ test "the database refuses to add, remove or rewrite an outcome" {
   })
 }
 
+test "the database refuses to leave a reservation open with no usable address, or to lose a mark" {
+  with_server(() => {
+    change_cap(9)
+    (ann, pat, twin) = (add_volunteer("Ann"), new_alumnus("Pat"), new_alumnus("Pat"))
+    (fund, gala) = (new_campaign("Fund"), new_campaign("Gala"))
+    ids = [fund, gala].map(campaign => reserve_for(ann, pat, campaign).int_at("id"))
+    rule = "reservations_have_addresses"
+    expect broken_rule(["update alumnus set phone = null"]) == rule
+    expect broken_rule(["update alumnus set email = null, postal = phone"]) is none
+    expect broken_rule([reserving(twin, fund, :email)]) == rule
+
+    marking: List<Sql> = [ending(ids[0], "released"), logging_late(ids[0], :bad_address)]
+    expect broken_rule(marking) == rule
+    expect broken_rule(marking + [ending(ids[1], "released")]) is none
+    expect broken_rule([reserving(pat)]) == rule
+    expect broken_rule([reserving(pat, fund, :letter), reserving(twin, gala)]) is none
+    expect broken_rule(merging(pat, twin)) == rule and broken_rule(merging(twin, pat)) == rule
+    expect broken_rule(["update contact set marked_address = null"]) == "a_mark_is_final"
+
+    move_clock(72h)
+    expect broken_rule(["update alumnus set phone = null"]) is none
+  })
+}
+
 const steps_before_outcomes = 40
 
 // Pat has a phone, and Lee only an email address. Each has a reservation for Fund that has expired,
@@ -394,5 +432,10 @@ test "an upgrade cancels the open reservations that are now forbidden" {
   with_server(inserts, migrated: steps_before_outcomes, () => {
     expect [1, 2].map(status_of) == ["expired", "expired"]
     for at, each in reservations { expect status_of(3 + at) == each.1 }
+
+    // An old reservation doesn't know its address, so it marks nothing.
+    ann = with_token("Ann", "the old token of Ann")
+    expect log_as(ann, 4, :bad_address).text_at("outcome") == "bad_address"
+    expect reserve_for(ann, pat, fund).text_at("address") == "555-0100"
   })
 }

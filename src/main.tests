@@ -4,8 +4,9 @@ import json
 import random
 import server/scenarios { TestClient, move_clock }
 import ./consent { Channel }
+import ./rules { Outcome }
 import ./scenes {
-  add_volunteer, admin, change_cap, change_quota, ids_in, log, merge_records, new_alumnus,
+  add_volunteer, admin, change_cap, change_quota, ids_in, log_as, merge_records, new_alumnus,
   new_campaign, outcome, reserve_for, set_address, set_consent, strike_out, with_server,
 }
 
@@ -24,10 +25,13 @@ data ModelReservation {
   campaign: CampaignId,
   volunteer: Volunteer,
   channel: Channel,
+  address: Text?,
   hour: Int,
   status: Text = "open",
   logged_hour: Int? = none,
   contact_id: Int? = none,
+  what_happened: Outcome? = none,
+  wait_days: Int? = none,
   is_struck: Bool = false,
 }
 
@@ -69,6 +73,22 @@ fn Model.address(self, record: RecordId, channel: Channel) -> Text? {
   @addresses.get((@person(record), channel))
 }
 
+// Returns the person's reservations whose contact had this outcome, and isn't struck.
+fn Model.logged_as(self, record: RecordId, kind: Outcome) -> List<ModelReservation> {
+  @reservations.filter(each => {
+    @is_same(each.record, record) and each.what_happened == kind and not each.is_struck
+  })
+}
+
+fn Model.is_usable(self, record: RecordId, channel: Channel, address: Text?) -> Bool {
+  marks = @logged_as(record, :bad_address).map(each => (each.channel, each.address))
+  address is not none and not marks.has((channel, address))
+}
+
+fn Model.has_address(self, record: RecordId, channel: Channel) -> Bool {
+  @is_usable(record, channel, @address(record, channel))
+}
+
 fn Model.load(self, record: RecordId) -> Int {
   theirs = @reservations.filter(each => @is_same(each.record, record))
   standing = theirs.filter(each => not each.is_struck)
@@ -87,7 +107,7 @@ fn Model.answer(
   if @closed.has(campaign) { return "409 campaign_closed" }
   if campaign == 2 and channel is :letter { return "409 channel_not_in_campaign" }
   if @has_refused(record, channel) { return "409 no_consent" }
-  if @address(record, channel) is none { return "409 no_address" }
+  if not @has_address(record, channel) { return "409 no_address" }
   if @load(record) >= @max_contacts { "409 cap_reached" } else { "201" }
 }
 
@@ -103,7 +123,7 @@ fn Model.end_what_is_disallowed(edit self) {
       "cancelled other_class"
     } else if @has_refused(each.record, each.channel) {
       "cancelled no_consent"
-    } else if @address(each.record, each.channel) is none {
+    } else if not @has_address(each.record, each.channel) {
       "cancelled no_address"
     } else {
       "open"
@@ -128,9 +148,7 @@ fn Model.step(edit self, edit rng: random.Rng, clients: [TestClient]) {
     (pick_record(edit rng), pick_campaign(edit rng), pick_channel(edit rng))
   match rng.below(54) {
     0..=15 => @reserve(clients, rng.below(3), record, campaign, channel)
-    16..=23 => if not @reservations.is_empty() {
-      @log(clients, rng.below(@reservations.size), allow_late: rng.below(3) == 0)
-    }
+    16..=23 => if not @reservations.is_empty() { @log(edit rng, clients) }
     24..=25 => if not @reservations.is_empty() { @release(clients, rng.below(@reservations.size)) }
     26..=29 => @choose(record, channel, is_allowed: rng.below(3) == 0)
     30..=32 => @merge(record, pick_record(edit rng))
@@ -172,7 +190,16 @@ fn Model.reserve(
   expect outcome(reply) == if is_beyond_quota { "409 quota_reached" } else { answer }
   if reply.status() != 201 { return }
   id = reply.int_at("id")
-  @reservations.push(ModelReservation { id, record, campaign, volunteer, channel, hour: @hour })
+  address = @address(record, channel)
+  @reservations.push(ModelReservation {
+    id,
+    record,
+    campaign,
+    volunteer,
+    channel,
+    address,
+    hour: @hour,
+  })
 }
 
 fn Model.set_quota(edit self, max_reservations: Int) {
@@ -180,9 +207,12 @@ fn Model.set_quota(edit self, max_reservations: Int) {
   @max_reservations = max_reservations
 }
 
-fn Model.log(edit self, clients: [TestClient], at: Int, allow_late: Bool) {
+fn Model.log(edit self, edit rng: random.Rng, clients: [TestClient]) {
+  (what_happened, allow_late) = (Outcome.all.get(rng.below(5)), rng.below(2) == 0)
+  wait_days = if what_happened == :try_later { some(1 + rng.below(3)) } else { none }
+  at = rng.below(@reservations.size)
   edit each = @reservations[at]
-  reply = log(clients[each.volunteer], each.id, allow_late: allow_late)
+  reply = log_as(clients[each.volunteer], each.id, what_happened, wait_days, allow_late)
   answer = outcome(reply)
   if each.logged_hour is not none {
     expect answer == "409 already_logged"
@@ -191,6 +221,7 @@ fn Model.log(edit self, clients: [TestClient], at: Int, allow_late: Bool) {
   } else {
     expect answer == "201"
     each.logged_hour = @hour
+    (each.what_happened, each.wait_days) = (what_happened, wait_days)
     each.contact_id = reply.int_at("id")
     if each.status == "open" { each.status = "used" }
   }

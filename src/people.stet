@@ -6,8 +6,8 @@ import server/db { Db, Tx }
 import server/row
 import ./access { Alumni, Volunteer }
 import ./consent { Channel, Consent }
-import ./fields { Addresses, ClassYear }
-import ./rules { Cap, Ending, Hold, Person, Refusal, Request, Terms, Usage }
+import ./fields { Address, Addresses, ClassYear }
+import ./rules { Attempt, Cap, Ending, Hold, Person, Refusal, Request, Terms, Usage }
 
 const reservation_lifetime = 72h
 pub const batch_size = 500  // How many people are loaded at a time.
@@ -23,14 +23,14 @@ fn present(edit tx: Tx) -> Present {
 
 data Head is Row { id: Int, class_year: ClassYear, consent: Consent, addresses: Addresses }
 data HoldOf is Row { alumnus_id: Int, hold: Hold }
-data ContactOf is Row { alumnus_id: Int, logged_at: Moment }
+data ContactOf is Row { alumnus_id: Int, attempt: Attempt }
 
-// Returns the people who have these ids, in order of id, with the contacts that may count.
+// Returns the people who have these ids, in order of id, with the contacts that may matter.
 fn load(edit tx: Tx, ids: [Int], cap: Cap, now: Moment) -> List<Person> {
   heads = tx.all<Head>("select * from {access.all_alumni()} where id = any({ids}) order by id")
   var people = Map.of(heads, head => {
     Head { id, class_year, consent, addresses } = head
-    (id, Person { id, class_year, consent, addresses, contacted_at: [], holds: [] })
+    (id, Person { id, class_year, consent, addresses, attempts: [], holds: [] })
   })
 
   for found in tx.all<HoldOf>("""
@@ -43,10 +43,11 @@ fn load(edit tx: Tx, ids: [Int], cap: Cap, now: Moment) -> List<Person> {
 
   for found in tx.all<ContactOf>("""
     select * from {access.all_contacts()}
-    where alumnus_id = any({ids}) and struck_at is null and logged_at >= {cap.period_start(now)}
+    where alumnus_id = any({ids}) and struck_at is null
+      and (logged_at >= {cap.period_start(now)} or marked_address is not null)
     """) {
     edit person = people.get(found.alumnus_id) else panic("a foreign key keeps its alumnus")
-    person.contacted_at.push(found.logged_at)
+    person.attempts.push(found.attempt)
   }
 
   people.values()
@@ -100,16 +101,18 @@ data Grant {
   volunteer_id: Int,
   class_year: ClassYear,
   channel: Channel,
+  address: Address?,  // What a `bad_address` would mark.
   created_at: Moment,
   expires_at: Moment,
 }
 
 // Whether the rule agreed to exactly this reservation: its person and its campaign as they were
-// loaded, its class, channel and time, and the cap that's stored.
+// loaded, its class, channel, address and time, and the cap that's stored.
 spec fn rule_allowed(grant: Grant) -> Bool {
   any Person.refusal(person, asked, cap, now) returned answer {
     answer is none
       and asked.channel == grant.channel
+      and grant.address == person.addresses.for_channel(grant.channel)
       and asked.class_year == grant.class_year
       and now == grant.created_at
       and is_as_stored(person, grant.alumnus_id, cap, now)
@@ -177,6 +180,7 @@ pub fn reserve(
     volunteer_id: volunteer.user.id,
     class_year: volunteer.class_year,
     channel,
+    address: person.addresses.for_channel(channel),
     created_at: now,
     expires_at: now + reservation_lifetime,
   })
@@ -185,9 +189,10 @@ pub fn reserve(
 fn save_grant(edit tx: Tx, grant: Grant) -> Int {
   row.required(tx.execute_one<Int>("""
     insert into {access.all_reservations()}
-      (alumnus_id, campaign_id, volunteer_id, class_year, channel, created_at, expires_at)
+      (alumnus_id, campaign_id, volunteer_id, class_year, channel, granted_address, created_at,
+        expires_at)
     values ({grant.alumnus_id}, {grant.campaign_id}, {grant.volunteer_id}, {grant.class_year},
-      {grant.channel}, {grant.created_at}, {grant.expires_at})
+      {grant.channel}, {grant.address}, {grant.created_at}, {grant.expires_at})
     returning id
     """))
 }

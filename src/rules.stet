@@ -3,7 +3,7 @@
 import json { Json }
 import sql { Row }
 import ./consent { Channel, Consent }
-import ./fields { Addresses, ClassYear }
+import ./fields { Address, Addresses, ClassYear }
 
 pub type ContactCount = Int where 0 <= it <= 1000
 pub type Days = Int where 1 <= it <= 3650
@@ -49,6 +49,9 @@ pub type Outcome = reached | try_later | bad_address | no_answer
 pub Outcome is Json
 pub Outcome is Row
 
+// A contact that hasn't been struck.
+pub data Attempt is Row { channel: Channel, logged_at: Moment, marked_address: Address? }
+
 // A reservation that hasn't been used, released or cancelled. It may have expired.
 pub data Hold is Row { id: Int, channel: Channel, class_year: ClassYear, expires_at: Moment }
 
@@ -58,7 +61,7 @@ pub data Person {
   class_year: ClassYear,
   consent: Consent,
   addresses: Addresses,
-  contacted_at: List<Moment>,
+  attempts: List<Attempt>,
   holds: List<Hold>,
 }
 
@@ -78,7 +81,9 @@ pub type Refusal =
 
 // These two are the cap in the spec's words, for the claims. Keep them apart from the code.
 spec fn contacts_in_period(person: Person, cap: Cap, now: Moment) -> Int {
-  person.contacted_at.count(at => now.micros() - at.micros() < cap.period_days * 86_400_000_000)
+  person.attempts.count(attempt => {
+    now.micros() - attempt.logged_at.micros() < cap.period_days * 86_400_000_000
+  })
 }
 
 spec fn open_reservations(person: Person, now: Moment) -> Int {
@@ -89,7 +94,7 @@ fn Person.recent_contacts(self, cap: Cap, now: Moment) -> Size {
   claim result == contacts_in_period(self, cap, now)
 
   period = 24h * cap.period_days
-  @contacted_at.count(at => now - at < period)
+  @attempts.count(attempt => now - attempt.logged_at < period)
 }
 
 // Returns how many more reservations the cap has room for.
@@ -101,14 +106,32 @@ pub fn Person.room(self, cap: Cap, now: Moment) -> Int {
   max(cap.max_contacts - @recent_contacts(cap, now) - open, 0)
 }
 
+// A usable address in the spec's words, for the claims.
+pub spec fn is_on_file_and_unmarked(
+  address: Address?,
+  channel: Channel,
+  history: [Attempt],
+) -> Bool {
+  address is not none and every attempt in history {
+    attempt.channel != channel or attempt.marked_address != address
+  }
+}
+
+pub fn is_usable(address: Address?, channel: Channel, history: [Attempt]) -> Bool {
+  claim result == is_on_file_and_unmarked(address, channel, history)
+
+  address is not none
+    and not history.any(attempt => attempt.channel == channel and attempt.marked_address == address)
+}
+
 spec fn has_usable_address(person: Person, channel: Channel) -> Bool {
-  person.addresses.for_channel(channel) is not none
+  is_on_file_and_unmarked(person.addresses.for_channel(channel), channel, person.attempts)
 }
 
 fn Person.can_address(self, channel: Channel) -> Bool {
   claim result == has_usable_address(self, channel)
 
-  @addresses.for_channel(channel) is not none
+  is_usable(@addresses.for_channel(channel), channel, @attempts)
 }
 
 // Returns why the request can't be granted, or none if it can.

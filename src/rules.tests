@@ -4,7 +4,11 @@ const two_a_week = Cap { max_contacts: 2, period_days: 7 }
 fn pat(contacted_at: List<Moment> = [], holds: List<Hold> = []) -> Person {
   consent = Consent { call: true, email: false, letter: true }
   addresses = Addresses { phone: "555-0100", email: none, postal: "12 Elm Street" }
-  Person { id: 1, class_year: 1990, consent, addresses, contacted_at, holds }
+  Person { id: 1, class_year: 1990, consent, addresses, attempts: contacted_at.map(call_at), holds }
+}
+
+fn call_at(logged_at: Moment) -> Attempt {
+  Attempt { channel: :call, logged_at, marked_address: none }
 }
 
 fn hold(id: Int, channel: Channel = :call, expires_at: Moment = noon + 1h) -> Hold {
@@ -72,4 +76,12 @@ test "a volunteer has quota left until they reach it, and none if it was lowered
   quota = Quota { max_reservations: 2 }
   expect [0, 1, 2, 3].map(granted => Usage { quota, granted }.has_quota_left())
     == [true, true, false, false]
+}
+
+test "a mark is on exactly one text, for one channel" {
+  history = [call_at(noon), Attempt { ..call_at(noon), marked_address: "555-0100 x2" }]
+  expect not is_usable("555-0100 x2", :call, history)
+  expect is_usable("555-0100 X2", :call, history) and is_usable("555-0100 x2 ", :call, history)
+  expect is_usable("555-0100 x2", :letter, history)
+  expect not is_usable(none, :call, [])
 }
