@@ -253,13 +253,12 @@ fn Model.merge(edit self, record: RecordId, duplicate: RecordId) {
   (kept, gone) = (@person(record), @person(duplicate))
   expect outcome(merge_records(record, duplicate))
     == if kept == gone { "409 same_person" } else { "200" }
-  for channel in Channel.all {
-    if @address(kept, channel) is none and @address(gone, channel) is some(address) {
-      @addresses[(kept, channel)] = address
-    }
-  }
-
   @kept = @kept.map(each => if each == gone { kept } else { each })
+  for channel in Channel.all {
+    offered = @addresses.get((gone, channel)) else continue
+    is_better = @is_usable(kept, channel, offered) and not @has_address(kept, channel)
+    if is_better or @address(kept, channel) is none { @addresses[(kept, channel)] = offered }
+  }
 }
 
 fn Model.readdress(edit self, record: RecordId, channel: Channel, address: Text?) {

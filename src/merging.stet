@@ -10,8 +10,9 @@ import ./access { Alumni, Login, StaffUser }
 import ./alumni { Changed }
 import ./choices
 import ./consent { Channel, Consent }
-import ./fields { Addresses }
+import ./fields { Address, Addresses }
 import ./people
+import ./rules { Attempt }
 
 pub fn add_routes(edit router: http.Router<Login>) {
   router.change("POST /alumni/:id/merge", merge)
@@ -22,17 +23,45 @@ data Duplicate is Json { duplicate_id: Int }
 // The part of a record that a merge combines. The kept record's name and class stay as they are.
 data Record is Row { id: Int, consent: Consent, addresses: Addresses }
 
-fn Record.absorb(self, duplicate: Record) -> Record {
+fn Record.better_address(
+  self,
+  duplicate: Record,
+  channel: Channel,
+  history: [Attempt],
+) -> Address? {
+  (own, other) = (@addresses.for_channel(channel), duplicate.addresses.for_channel(channel))
+  if rules.is_usable(other, channel, history) and not rules.is_usable(own, channel, history) {
+    return other
+  }
+
+  own else other
+}
+
+spec fn has_usable(record: Record, channel: Channel, history: [Attempt]) -> Bool {
+  rules.is_on_file_and_unmarked(record.addresses.for_channel(channel), channel, history)
+}
+
+// `history` is from both records.
+fn Record.absorb(self, duplicate: Record, history: [Attempt]) -> Record {
   claim result.id == @id
   claim every channel: Channel {
     result.consent.allows(channel)
       == (@consent.allows(channel) and duplicate.consent.allows(channel))
   }
 
+  // A usable address is never replaced, and the person has one if either record did.
+  claim every channel: Channel {
+    if has_usable(self, channel, history) {
+      result.addresses.for_channel(channel) == @addresses.for_channel(channel)
+    } else if has_usable(duplicate, channel, history) {
+      result.addresses.for_channel(channel) == duplicate.addresses.for_channel(channel)
+    }
+  }
+
   addresses = Addresses {
-    phone: @addresses.phone else duplicate.addresses.phone,
-    email: @addresses.email else duplicate.addresses.email,
-    postal: @addresses.postal else duplicate.addresses.postal,
+    phone: @better_address(duplicate, :call, history),
+    email: @better_address(duplicate, :email, history),
+    postal: @better_address(duplicate, :letter, history),
   }
 
   Record { id: @id, consent: @consent.stricter(duplicate.consent), addresses }
@@ -77,7 +106,7 @@ fn merge(caller: StaffUser, edit tx: Tx, id: Int, named: Duplicate) -> Changed {
     fail error.conflict("those are already the same person", code: "same_person")
   }
 
-  merged = kept.absorb(duplicate)
+  merged = kept.absorb(duplicate, people.attempts_on(edit tx, [kept.id, duplicate.id]))
   tx.save(access.alumni_for_staff(caller), kept, merged)
   move_into(edit tx, caller, kept.id, duplicate.id)
 

@@ -2,8 +2,8 @@ import tasks
 import server/scenarios
 import server/test_db
 import ./scenes {
-  add_volunteer, admin, allows_all, change_cap, ids_in, log, merge_records, new_alumnus,
-  new_campaign, outcome, reserve_for, set_consent, status_of, with_server,
+  add_volunteer, admin, allows_all, change_cap, ids_in, log, log_as, merge_records, new_alumnus,
+  new_campaign, outcome, reserve_for, set_address, set_consent, status_of, with_server,
 }
 
 with scenarios
@@ -62,6 +62,49 @@ test "the kept record's class and addresses stand, and the duplicate fills its b
     expect status_of(id) == "cancelled other_class"
     expect cy.get("/alumni/{patty}").status() == 404 and ids_in(cy.get("/alumni")).is_empty()
     expect outcome(reserve_for(cy, patty, fund)) == "404"
+  })
+}
+
+test "the duplicate's usable address replaces a marked one, but the same text doesn't" {
+  (phone, status) = each(("555-0199", "open"), ("555-0100", "cancelled no_address"))
+  with_server(() => {
+    (ann, fund) = (add_volunteer("Ann"), new_campaign("Fund"))
+    (pat, patty) = (new_alumnus("Pat"), new_alumnus("Patty"))
+    _ = (set_address(pat, :call, "555-0100"), set_address(patty, :call, phone))
+    _ = log_as(ann, reserve_for(ann, pat, fund).int_at("id"), :bad_address)
+    id = reserve_for(ann, patty, fund).int_at("id")
+
+    expect merge_records(pat, patty).text_at("alumnus.addresses.phone") == phone
+    expect status_of(id) == status
+  })
+}
+
+test "a merge judges each address by both histories" {
+  channel = each(Channel.all)
+  with_server(() => {
+    (ann, fund) = (add_volunteer("Ann"), new_campaign("Fund"))
+
+    // These are the kept address, the duplicate's and the result. "X" is marked on the kept record,
+    // and "Y" on the duplicate.
+    cases: List<(Text?, Text?, Text)> = [
+      ("A", "B", "A"),
+      ("Y", "B", "B"),
+      ("Y", "X", "Y"),
+      ("X", "Y", "X"),
+      ("X", none, "X"),
+      (none, "Y", "Y"),
+    ]
+
+    for (kept, duplicate, merged) in cases {
+      (pat, twin) = (new_alumnus("Pat"), new_alumnus("Pat"))
+      for (id, marked) in [(pat, "X"), (twin, "Y")] {
+        _ = set_address(id, channel, marked)
+        _ = log_as(ann, reserve_for(ann, id, fund, channel).int_at("id"), :bad_address)
+      }
+
+      _ = (set_address(pat, channel, kept), set_address(twin, channel, duplicate))
+      expect merge_records(pat, twin).json_at("alumnus.addresses").contains(json.quote(merged))
+    }
   })
 }
 

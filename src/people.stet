@@ -59,6 +59,12 @@ fn load_one(edit tx: Tx, id: Int, cap: Cap, now: Moment) -> Person {
   error.found(load(edit tx, [id], cap, now).first_where(person => person.id == id))
 }
 
+// Returns those of these people's contacts that may matter, including all that mark an address.
+pub fn attempts_on(edit tx: Tx, ids: [Int]) -> List<Attempt> {
+  Present { cap, now } = present(edit tx)
+  load(edit tx, ids, cap, now).flat_map(person => person.attempts)
+}
+
 // Whether a rule was given this person as they were loaded, and the database's cap and time.
 spec fn is_as_stored(person: Person, id: Int, cap: Cap, now: Moment) -> Bool {
   present returned Present { cap, now }
