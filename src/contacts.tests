@@ -363,3 +363,81 @@ test "bad_address marks the address from the grant, and not one that was saved s
     expect status_of(bos.int_at("id")) == "cancelled no_address"
   })
 }
+
+test "someone who is reached is finished with for that campaign, until the contact is struck" {
+  with_server(() => {
+    (ann, pat) = (add_volunteer("Ann"), new_alumnus("Pat"))
+    (fund, gala) = (new_campaign("Fund"), new_campaign("Gala"))
+    contact = log_as(ann, reserve_for(ann, pat, fund).int_at("id"), :reached).int_at("id")
+    move_clock(24h * 31)
+    expect outcome(reserve_for(ann, pat, fund, :email)) == "409 already_reached"
+    expect outcome(reserve_for(ann, pat, gala)) == "201"
+
+    expect strike_out(admin(), contact).text_at("outcome") == "reached"
+    expect outcome(reserve_for(ann, pat, fund)) == "201"
+  })
+}
+
+test "someone who asks to be tried later waits for that campaign only" {
+  with_server(() => {
+    (ann, bo, pat) = (add_volunteer("Ann"), add_volunteer("Bo"), new_alumnus("Pat"))
+    (fund, gala) = (new_campaign("Fund"), new_campaign("Gala"))
+    logged = log_as(ann, reserve_for(ann, pat, fund).int_at("id"), :try_later, wait_days: 3)
+    expect logged.text_at("logged_at").starts_with("2027-03-01T09:00")
+    expect logged.text_at("wait_until").starts_with("2027-03-04T09:00")
+    expect ids_in(bo.get("/campaigns/{fund}/reachable?class_year=1990")).is_empty()
+    expect ids_in(bo.get("/campaigns/{gala}/reachable?class_year=1990")) == [pat]
+
+    move_clock(72h - 1m)
+    for period_days in [1, 30] {  // The wait can outlast the cap's period.
+      change_cap(2, period_days)
+      expect outcome(reserve_for(bo, pat, fund)) == "409 asked_to_wait"
+    }
+
+    move_clock(1m)
+    _ = log_as(bo, reserve_for(bo, pat, fund).int_at("id"), :no_answer)
+    for id in [fund, gala] {
+      expect outcome(reserve_for(bo, pat, id)) == "409 cap_reached"
+    }
+  })
+}
+
+test "a late outcome cancels the reservation that it forbids, which can still be logged late" {
+  (kind, status) = each(
+    (Outcome.reached, "cancelled already_reached"),
+    (Outcome.try_later, "cancelled asked_to_wait"),
+    (Outcome.bad_address, "cancelled no_address"),
+    (Outcome.no_answer, "open"),
+  )
+
+  with_server(() => {
+    (ann, bo) = (add_volunteer("Ann"), add_volunteer("Bo"))
+    (pat, fund) = (new_alumnus("Pat"), new_campaign("Fund"))
+    anns = reserve_for(ann, pat, fund).int_at("id")
+    release(ann, anns)
+    bos = reserve_for(bo, pat, fund).int_at("id")
+    wait_days = if kind is :try_later { some(1) } else { none }
+    expect outcome(log_as(ann, anns, kind, wait_days, allow_late: true)) == "201"
+    expect status_of(bos) == status
+    expect outcome(log_as(bo, bos, kind, wait_days, allow_late: true)) == "201"
+  })
+}
+
+test "an outcome that races with a reservation leaves none open" {
+  kind = each(Outcome.reached, :try_later, :bad_address)
+  with_server(() => {
+    (ann, pat, fund) = (add_volunteer("Ann"), new_alumnus("Pat"), new_campaign("Fund"))
+    id = reserve_for(ann, pat, fund).int_at("id")
+    release(ann, id)
+    wait_days = if kind is :try_later { some(1) } else { none }
+    (logged, reserved) = simulate(only: [], () => {
+      tasks.all(
+        () => log_as(ann, id, kind, wait_days, allow_late: true),
+        () => reserve_for(ann, pat, fund),
+      )
+    })
+
+    expect logged.status() == 201 and reserved.status() is 201 | 409
+    expect test_db.rows("select id from reservation where status = 'open'").is_empty()
+  })
+}

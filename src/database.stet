@@ -599,5 +599,33 @@ pub Migrations is db.Schema {
           initially deferred for each row execute function check_persons_addresses()
         """,
     ),
+
+    // This finds rows by their person alone. Through a campaign's index, its writes would all
+    // conflict.
+    db.step(
+      "check_outcomes",
+      """
+        create function check_persons_outcomes() returns trigger language plpgsql as $$
+        begin
+          if exists (
+            select campaign_id from contact
+            where alumnus_id = new.alumnus_id and struck_at is null
+              and (outcome = 'reached' or wait_until > now())
+            intersect
+            select campaign_id from reservation
+            where alumnus_id = new.alumnus_id and status = 'open' and expires_at > now())
+          then raise sqlstate '23R01' using constraint = 'reservations_follow_outcomes'; end if;
+          return null;
+        end $$;
+
+        create constraint trigger follows_outcomes after insert or update on reservation
+          initially deferred for each row when (new.status = 'open')
+          execute function check_persons_outcomes();
+        create constraint trigger follows_outcomes after insert or update on contact
+          initially deferred for each row
+          when (new.outcome in ('reached', 'try_later') and new.struck_at is null)
+          execute function check_persons_outcomes()
+        """,
+    ),
   ]
 }

@@ -89,6 +89,19 @@ fn Model.has_address(self, record: RecordId, channel: Channel) -> Bool {
   @is_usable(record, channel, @address(record, channel))
 }
 
+fn Model.is_reached(self, record: RecordId, campaign: CampaignId) -> Bool {
+  @logged_as(record, :reached).any(each => each.campaign == campaign)
+}
+
+fn Model.is_waiting(self, record: RecordId, campaign: CampaignId) -> Bool {
+  @logged_as(record, :try_later).any(each => {
+    each.campaign == campaign
+      and each.logged_hour is some(hour)
+      and each.wait_days is some(days)
+      and @hour < hour + days * 24
+  })
+}
+
 fn Model.load(self, record: RecordId) -> Int {
   theirs = @reservations.filter(each => @is_same(each.record, record))
   standing = theirs.filter(each => not each.is_struck)
@@ -108,6 +121,8 @@ fn Model.answer(
   if campaign == 2 and channel is :letter { return "409 channel_not_in_campaign" }
   if @has_refused(record, channel) { return "409 no_consent" }
   if not @has_address(record, channel) { return "409 no_address" }
+  if @is_reached(record, campaign) { return "409 already_reached" }
+  if @is_waiting(record, campaign) { return "409 asked_to_wait" }
   if @load(record) >= @max_contacts { "409 cap_reached" } else { "201" }
 }
 
@@ -125,6 +140,10 @@ fn Model.end_what_is_disallowed(edit self) {
       "cancelled no_consent"
     } else if not @has_address(each.record, each.channel) {
       "cancelled no_address"
+    } else if @is_reached(each.record, each.campaign) {
+      "cancelled already_reached"
+    } else if @is_waiting(each.record, each.campaign) {
+      "cancelled asked_to_wait"
     } else {
       "open"
     }

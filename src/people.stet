@@ -44,7 +44,8 @@ fn load(edit tx: Tx, ids: [Int], cap: Cap, now: Moment) -> List<Person> {
   for found in tx.all<ContactOf>("""
     select * from {access.all_contacts()}
     where alumnus_id = any({ids}) and struck_at is null
-      and (logged_at >= {cap.period_start(now)} or marked_address is not null)
+      and (logged_at >= {cap.period_start(now)} or marked_address is not null
+        or outcome = 'reached' or wait_until > {now})
     """) {
     edit person = people.get(found.alumnus_id) else panic("a foreign key keeps its alumnus")
     person.attempts.push(found.attempt)
@@ -211,6 +212,9 @@ fn as_error(refusal: Refusal) -> error.Error {
       error.conflict("the campaign doesn't use that channel", code: "channel_not_in_campaign")
     :no_consent => error.conflict("they don't allow that kind of contact", code: "no_consent")
     :no_address => error.conflict("they have no usable address of that kind", code: "no_address")
+    :already_reached =>
+      error.conflict("they've been reached for this campaign", code: "already_reached")
+    :asked_to_wait => error.conflict("they asked to be tried later", code: "asked_to_wait")
     :cap_reached => error.conflict("they have no room under the cap", code: "cap_reached")
   }
 }

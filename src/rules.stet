@@ -11,7 +11,7 @@ pub type Days = Int where 1 <= it <= 3650
 // A person may be contacted at most `max_contacts` times in any `period_days` days.
 pub data Cap is Json, Row { max_contacts: ContactCount, period_days: Days }
 
-// No contact from before this counts against the cap, so those needn't be loaded.
+// No contact from before this counts against the cap.
 pub fn Cap.period_start(self, now: Moment) -> Moment {
   claim every at: Moment {
     if now.micros() - at.micros() < @period_days * 86_400_000_000 { at >= result }
@@ -50,10 +50,23 @@ pub Outcome is Json
 pub Outcome is Row
 
 // A contact that hasn't been struck.
-pub data Attempt is Row { channel: Channel, logged_at: Moment, marked_address: Address? }
+pub data Attempt is Row {
+  campaign_id: Int,
+  channel: Channel,
+  logged_at: Moment,
+  outcome: Outcome?,
+  wait_until: Moment?,       // Only a `try_later` has this.
+  marked_address: Address?,  // Only a `bad_address` may have this.
+}
 
 // A reservation that hasn't been used, released or cancelled. It may have expired.
-pub data Hold is Row { id: Int, channel: Channel, class_year: ClassYear, expires_at: Moment }
+pub data Hold is Row {
+  id: Int,
+  campaign_id: Int,
+  channel: Channel,
+  class_year: ClassYear,
+  expires_at: Moment,
+}
 
 // One person's contacts and reservations, from every campaign. The oldest reservation is first.
 pub data Person {
@@ -66,7 +79,8 @@ pub data Person {
 }
 
 // What a campaign permits.
-pub data Terms is Row { channels: Set<Channel>, is_open: Bool }
+pub data Terms { campaign_id: Int, channels: Set<Channel>, is_open: Bool }
+pub Terms is Row { campaign_id as "id" }
 
 // What a volunteer from `class_year` asks for.
 pub data Request { terms: read Terms, channel: Channel, class_year: ClassYear }
@@ -77,6 +91,8 @@ pub type Refusal =
   | channel_not_in_campaign
   | no_consent
   | no_address
+  | already_reached
+  | asked_to_wait
   | cap_reached
 
 // These two are the cap in the spec's words, for the claims. Keep them apart from the code.
@@ -134,6 +150,32 @@ fn Person.can_address(self, channel: Channel) -> Bool {
   is_usable(@addresses.for_channel(channel), channel, @attempts)
 }
 
+spec fn reached_in(person: Person, campaign_id: Int) -> Bool {
+  any attempt in person.attempts {
+    attempt.campaign_id == campaign_id and attempt.outcome is some(:reached)
+  }
+}
+
+fn Person.is_reached(self, campaign_id: Int) -> Bool {
+  claim result == reached_in(self, campaign_id)
+
+  @attempts.any(attempt => attempt.campaign_id == campaign_id and attempt.outcome == :reached)
+}
+
+spec fn every_wait_is_over(person: Person, campaign_id: Int, now: Moment) -> Bool {
+  every attempt in person.attempts {
+    if attempt.campaign_id == campaign_id and attempt.wait_until is some(until) { until <= now }
+  }
+}
+
+fn Person.is_waiting(self, campaign_id: Int, now: Moment) -> Bool {
+  claim result != every_wait_is_over(self, campaign_id, now)
+
+  @attempts.any(attempt => {
+    attempt.campaign_id == campaign_id and attempt.wait_until is some(until) and now < until
+  })
+}
+
 // Returns why the request can't be granted, or none if it can.
 pub fn Person.refusal(self, request: Request, cap: Cap, now: Moment) -> Refusal? {
   claim (result is none)
@@ -142,6 +184,8 @@ pub fn Person.refusal(self, request: Request, cap: Cap, now: Moment) -> Refusal?
       and request.terms.channels.has(request.channel)
       and @consent.allows(request.channel)
       and has_usable_address(self, request.channel)
+      and not reached_in(self, request.terms.campaign_id)
+      and every_wait_is_over(self, request.terms.campaign_id, now)
       and contacts_in_period(self, cap, now) + open_reservations(self, now) < cap.max_contacts)
 
   // Someone who said no is never reserved for that kind of contact.
@@ -154,6 +198,8 @@ pub fn Person.refusal(self, request: Request, cap: Cap, now: Moment) -> Refusal?
   if not request.terms.channels.has(request.channel) { return :channel_not_in_campaign }
   if not @consent.allows(request.channel) { return :no_consent }
   if not @can_address(request.channel) { return :no_address }
+  if @is_reached(request.terms.campaign_id) { return :already_reached }
+  if @is_waiting(request.terms.campaign_id, now) { return :asked_to_wait }
   if @room(cap, now) == 0 { return :cap_reached }
   none
 }
@@ -171,7 +217,14 @@ pub fn Person.reachable_by(self, terms: Terms, cap: Cap, now: Moment) -> List<Ch
 }
 
 // Why a reservation can't stay open.
-pub type Ending = expired | other_class | no_consent | no_address | cap_reached
+pub type Ending =
+  | expired
+  | other_class
+  | no_consent
+  | no_address
+  | already_reached
+  | asked_to_wait
+  | cap_reached
 
 // Whether a reservation could stay open if there were no cap.
 spec fn is_permitted(person: Person, hold: Hold, now: Moment) -> Bool {
@@ -179,6 +232,8 @@ spec fn is_permitted(person: Person, hold: Hold, now: Moment) -> Bool {
     and hold.class_year == person.class_year
     and person.consent.allows(hold.channel)
     and has_usable_address(person, hold.channel)
+    and not reached_in(person, hold.campaign_id)
+    and every_wait_is_over(person, hold.campaign_id, now)
 }
 
 fn Person.objection(self, hold: Hold, now: Moment) -> Ending? {
@@ -188,6 +243,8 @@ fn Person.objection(self, hold: Hold, now: Moment) -> Ending? {
   if hold.class_year != @class_year { return :other_class }
   if not @consent.allows(hold.channel) { return :no_consent }
   if not @can_address(hold.channel) { return :no_address }
+  if @is_reached(hold.campaign_id) { return :already_reached }
+  if @is_waiting(hold.campaign_id, now) { return :asked_to_wait }
   none
 }
 

@@ -1,5 +1,6 @@
 const noon = Moment.from_seconds(1_800_014_400)
 const two_a_week = Cap { max_contacts: 2, period_days: 7 }
+const fund = 99
 
 fn pat(contacted_at: List<Moment> = [], holds: List<Hold> = []) -> Person {
   consent = Consent { call: true, email: false, letter: true }
@@ -8,14 +9,22 @@ fn pat(contacted_at: List<Moment> = [], holds: List<Hold> = []) -> Person {
 }
 
 fn call_at(logged_at: Moment) -> Attempt {
-  Attempt { channel: :call, logged_at, marked_address: none }
+  Attempt {
+    campaign_id: fund,
+    channel: :call,
+    logged_at,
+    outcome: none,
+    wait_until: none,
+    marked_address: none,
+  }
 }
 
+// Each is for a campaign of its own.
 fn hold(id: Int, channel: Channel = :call, expires_at: Moment = noon + 1h) -> Hold {
-  Hold { id, channel, class_year: 1990, expires_at }
+  Hold { id, campaign_id: id, channel, class_year: 1990, expires_at }
 }
 
-const open_terms = Terms { channels: Set.of([:call, :email]), is_open: true }
+const open_terms = Terms { campaign_id: fund, channels: Set.of([:call, :email]), is_open: true }
 
 fn asking(channel: Channel) -> Request { Request { terms: open_terms, channel, class_year: 1990 } }
 
@@ -84,4 +93,15 @@ test "a mark is on exactly one text, for one channel" {
   expect is_usable("555-0100 X2", :call, history) and is_usable("555-0100 x2 ", :call, history)
   expect is_usable("555-0100 x2", :letter, history)
   expect not is_usable(none, :call, [])
+}
+
+test "someone waits until exactly the last of their times, in whichever order those were logged" {
+  days = each([1, 3, 2], [3, 3, 1])
+  attempts = days.map(n => {
+    Attempt { ..call_at(noon - 200h), outcome: :try_later, wait_until: noon + 24h * n }
+  })
+
+  person = Person { ..pat(), attempts }
+  expect person.refusal(asking(:call), two_a_week, noon + 72h - 1us) == :asked_to_wait
+  expect person.refusal(asking(:call), two_a_week, noon + 72h) is none
 }
