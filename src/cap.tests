@@ -2,8 +2,8 @@ import tasks
 import server/scenarios { move_clock }
 import server/test_db
 import ./scenes {
-  add_volunteer, admin, change_cap, log, new_alumnus, new_campaign, outcome, reserve_for, status_of,
-  with_server,
+  add_volunteer, admin, change_cap, log, new_alumnus, new_campaign, outcome, reserve_apart,
+  reserve_for, status_of, with_server,
 }
 
 with scenarios
@@ -23,9 +23,8 @@ test "only staff set the cap, within its range" {
 
 test "a lower cap cancels the newest reservations that no longer fit" {
   with_server(() => {
-    (ann, fund) = (add_volunteer("Ann"), new_campaign("Fund"))
-    (pat, lee) = (new_alumnus("Pat"), new_alumnus("Lee"))
-    ids = [pat, pat, lee].map(person => reserve_for(ann, person, fund).int_at("id"))
+    (ann, pat, lee) = (add_volunteer("Ann"), new_alumnus("Pat"), new_alumnus("Lee"))
+    ids = [pat, pat, lee].map(person => reserve_apart(ann, person))
 
     reply = admin().put("/cap", `{"max_contacts":1,"period_days":30}`)
     expect reply.json_at("cancelled_reservations") == "[{ids[1]}]"
@@ -49,7 +48,7 @@ test "a longer period makes old contacts count again" {
 test "a lower cap that races with a reservation leaves nobody over it" {
   with_server(() => {
     (ann, pat, fund) = (add_volunteer("Ann"), new_alumnus("Pat"), new_campaign("Fund"))
-    expect outcome(reserve_for(ann, pat, fund)) == "201"
+    expect outcome(reserve_for(ann, pat, new_campaign("Gala"))) == "201"
     _ = simulate(only: [], () => tasks.all(() => reserve_for(ann, pat, fund), () => change_cap(1)))
     expect test_db.rows("select id from reservation where status = 'open'").size == 1
   })

@@ -1,8 +1,8 @@
 import tasks
 import server/scenarios { move_clock }
 import ./scenes {
-  add_volunteer, admin, new_alumnus, new_campaign, outcome, reserve_for, set_consent, status_of,
-  with_server,
+  add_volunteer, admin, new_alumnus, new_campaign, outcome, reserve_apart, reserve_for, set_consent,
+  status_of, with_server,
 }
 
 with scenarios
@@ -11,7 +11,7 @@ test "a no cancels the open reservations for that channel, and a yes doesn't bri
   with_server(() => {
     (ann, pat, fund) = (add_volunteer("Ann"), new_alumnus("Pat"), new_campaign("Fund"))
     call = reserve_for(ann, pat, fund, :call).int_at("id")
-    letter = reserve_for(ann, pat, fund, :letter).int_at("id")
+    letter = reserve_apart(ann, pat, :letter)
 
     expect set_consent(admin(), pat, :call, false).json_at("cancelled_reservations") == "[{call}]"
     expect status_of(call) == "cancelled no_consent" and status_of(letter) == "open"

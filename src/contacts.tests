@@ -4,9 +4,9 @@ import server/scenarios { move_clock }
 import server/test_db
 import ./rules { Outcome }
 import ./scenes {
-  add_volunteer, admin, change_cap, broken_rule, ids_in, log, log_as, merge_records, new_alumnus,
-  new_campaign, outcome, release, reserve_for, set_address, set_consent, status_of, strike_out,
-  with_server,
+  add_volunteer, admin, broken_rule, change_cap, ids_in, log, log_as, merge_records, new_alumnus,
+  new_campaign, outcome, release, reserve_apart, reserve_for, set_address, set_consent, status_of,
+  strike_out, with_server,
 }
 
 with scenarios
@@ -117,7 +117,7 @@ test "two logs of one reservation at once save one contact, and open no gap in t
     change_cap(1)
     (ann, bo) = (add_volunteer("Ann"), add_volunteer("Bo"))
     (pat, fund) = (new_alumnus("Pat"), new_campaign("Fund"))
-    id = reserve_for(ann, pat, fund).int_at("id")
+    id = reserve_apart(ann, pat)
     replies = simulate(only: [], () => {
       tasks.map_index(3, i => if i < 2 { log(ann, id) } else { reserve_for(bo, pat, fund) })
     })
@@ -142,7 +142,7 @@ test "if the clock goes back, the oldest reservation can still be used" {
     (ann, pat, fund) = (add_volunteer("Ann"), new_alumnus("Pat"), new_campaign("Fund"))
     _ = log(ann, reserve_for(ann, pat, fund).int_at("id"))
     move_clock(24h * 30)
-    ids = [pat, pat].map(person => reserve_for(ann, person, fund).int_at("id"))
+    ids = [reserve_apart(ann, pat), reserve_apart(ann, pat)]
 
     // The first contact counts again, so the cap has room for only one of them.
     move_clock(-1m)
@@ -154,7 +154,7 @@ test "striking false late contacts frees their room, and reopens nothing" {
   with_server(() => {
     (ann, cy) = (add_volunteer("Ann"), add_volunteer("Cy", 1991))
     (pat, fund) = (new_alumnus("Pat"), new_campaign("Fund"))
-    anns = [pat, pat].map(person => reserve_for(ann, person, fund).int_at("id"))
+    anns = [reserve_apart(ann, pat), reserve_apart(ann, pat)]
     for id in anns { release(ann, id) }
     _ = admin().patch("/alumni/{pat}", `{"class_year":1991}`)
     cys = reserve_for(cy, pat, fund).int_at("id")
@@ -220,7 +220,7 @@ test "a struck contact doesn't count after a merge or a change of the cap" {
     (ann, fund) = (add_volunteer("Ann"), new_campaign("Fund"))
     (pat, patty) = (new_alumnus("Pat"), new_alumnus("Patty"))
     ids = [pat, patty].map(id => log(ann, reserve_for(ann, id, fund).int_at("id")).int_at("id"))
-    open = reserve_for(ann, pat, fund).int_at("id")
+    open = reserve_apart(ann, pat)
     struck_at = strike_out(admin(), ids[0]).text_at("struck_at")
 
     merged = if keeps_struck { merge_records(pat, patty) } else { merge_records(patty, pat) }
@@ -259,7 +259,10 @@ test "a strike is taken even if the clock has gone back, and left the person ove
     (ann, pat, fund) = (add_volunteer("Ann"), new_alumnus("Pat"), new_campaign("Fund"))
     ids = [pat, pat].map(id => log(ann, reserve_for(ann, id, fund).int_at("id")).int_at("id"))
     move_clock(24h * 30)
-    for _ in 0..2 { expect outcome(reserve_for(ann, pat, fund)) == "201" }
+    for _ in 0..2 {
+      expect outcome(reserve_for(ann, pat, new_campaign("Gala"))) == "201"
+    }
+
     move_clock(-1m)
     expect outcome(strike_out(admin(), ids[0])) == "200"
   })

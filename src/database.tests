@@ -6,7 +6,7 @@ import ./consent { Channel }
 import ./rules { Outcome }
 import ./scenes {
   add_volunteer, admin, allows_all, broken_rule, change_cap, change_quota, log, log_as, new_alumnus,
-  new_campaign, reserve_for, set_consent, status_of, with_server, with_token,
+  new_campaign, reserve_apart, reserve_for, set_consent, status_of, with_server, with_token,
 }
 
 with scenarios
@@ -82,21 +82,22 @@ const over_the_cap: Str = "reservations_fit_the_cap"
 test "the database refuses a reservation over the cap, until room is freed" {
   with_server(() => {
     (ann, pat, lee) = (add_volunteer("Ann"), new_alumnus("Pat"), new_alumnus("Lee"))
-    (_, gala) = (new_campaign("Fund"), new_campaign("Gala"))
+    (_, gala, drive) = (new_campaign("Fund"), new_campaign("Gala"), new_campaign("Drive"))
     _ = log(ann, reserve_for(ann, pat, gala, :email).int_at("id"))
     expect broken_rule([reserving(pat)]) is none
     expect broken_rule([reserving(pat, gala)]) == over_the_cap
-    expect broken_rule([reserving(lee), reserving(lee), reserving(lee)]) == over_the_cap
-    expect broken_rule([reserving(lee), reserving(lee)]) is none
+    expect broken_rule([reserving(lee), reserving(lee, gala), reserving(lee, drive)])
+      == over_the_cap
+    expect broken_rule([reserving(lee), reserving(lee, gala)]) is none
 
     move_clock(72h - 1m)
-    expect broken_rule([reserving(pat)]) == over_the_cap
+    expect broken_rule([reserving(pat, gala)]) == over_the_cap
 
     // The reservations have expired, though no write has said so, and the contact still counts.
     move_clock(24h * 27)
-    expect broken_rule([reserving(pat), reserving(pat)]) == over_the_cap
+    expect broken_rule([reserving(pat), reserving(pat, gala)]) == over_the_cap
     move_clock(1m)
-    expect broken_rule([reserving(pat), reserving(pat)]) is none
+    expect broken_rule([reserving(pat), reserving(pat, gala)]) is none
     expect broken_rule(["update reservation set expires_at = now() + interval '1 hour'"])
       == over_the_cap
   })
@@ -107,17 +108,18 @@ test "the database refuses a grant beyond the quota, until an earlier one is 24 
     change_cap(9)
     change_quota(2)
     (_, bo) = (add_volunteer("Ann"), add_volunteer("Bo"))
-    (pat, fund) = (new_alumnus("Pat"), new_campaign("Fund"))
-    _ = reserve_for(bo, pat, fund)
+    pat = new_alumnus("Pat")
+    (_, gala, drive) = (new_campaign("Fund"), new_campaign("Gala"), new_campaign("Drive"))
+    _ = reserve_apart(bo, pat)
     rule = "grants_fit_the_quota"
-    expect broken_rule([reserving(pat), reserving(pat), reserving(pat)]) == rule
-    expect broken_rule([reserving(pat), reserving(pat)]) is none
+    expect broken_rule([reserving(pat), reserving(pat, gala), reserving(pat, drive)]) == rule
+    expect broken_rule([reserving(pat), reserving(pat, gala)]) is none
     expect broken_rule(["update reservation set status = 'released'", reserving(pat)]) == rule
 
     move_clock(24h - 1m)
-    expect broken_rule([reserving(pat)]) == rule
+    expect broken_rule([reserving(pat, drive)]) == rule
     move_clock(1m)
-    expect broken_rule([reserving(pat), reserving(pat)]) is none
+    expect broken_rule([reserving(pat, drive), reserving(new_alumnus("Lee"))]) is none
   })
 }
 
@@ -127,7 +129,7 @@ test "the database refuses a stricter cap that leaves too many reservations open
     (ann, pat, fund) = (add_volunteer("Ann"), new_alumnus("Pat"), new_campaign("Fund"))
     _ = log(ann, reserve_for(ann, pat, fund).int_at("id"))
     move_clock(24h * 8)
-    ids = [pat, pat].map(person => reserve_for(ann, person, fund).int_at("id"))
+    ids = [reserve_apart(ann, pat), reserve_apart(ann, pat)]
 
     expect broken_rule(["update cap set max_contacts = 1"]) == over_the_cap
     expect broken_rule(["update cap set period_days = 9"]) == over_the_cap
@@ -143,9 +145,9 @@ test "the database refuses a stricter cap that leaves too many reservations open
 test "the database refuses a merge that leaves too many reservations open" {
   with_server(() => {
     change_cap(1)
-    (ann, fund) = (add_volunteer("Ann"), new_campaign("Fund"))
+    ann = add_volunteer("Ann")
     (pat, patty, patricia) = (new_alumnus("Pat"), new_alumnus("Patty"), new_alumnus("Patricia"))
-    ids = [pat, patty, patricia].map(person => reserve_for(ann, person, fund).int_at("id"))
+    ids = [pat, patty, patricia].map(person => reserve_apart(ann, person))
     _ = log(ann, ids[2])
 
     expect broken_rule(merging(pat, patty)) == over_the_cap
@@ -179,7 +181,7 @@ test "the database counts no struck contact, for a reservation, a contact, a mer
     expect broken_rule([reserving(pat)]) == over_the_cap
     expect broken_rule([striking(contact)]) is none
 
-    id = reserve_for(ann, pat, fund).int_at("id")
+    id = reserve_apart(ann, pat)
     expect broken_rule([reserving(pat)]) == over_the_cap
     expect broken_rule(["update cap set period_days = 99"]) is none
     expect broken_rule(merging(new_alumnus("Patty"), pat)) is none
@@ -191,7 +193,7 @@ test "the database only takes a whole strike by staff, and never loses or rewrit
   with_server(() => {
     (ann, pat, fund) = (add_volunteer("Ann"), new_alumnus("Pat"), new_campaign("Fund"))
     sam = admin().post("/accounts", `{"name":"Sam","role":"staff"}`).int_at("id")
-    ids = [pat, pat].map(person => reserve_for(ann, person, fund).int_at("id"))
+    ids = [reserve_apart(ann, pat), reserve_for(ann, pat, fund).int_at("id")]
     contact = log(ann, ids[0]).int_at("id")
     logging_struck: Sql = """
       insert into contact
@@ -245,8 +247,8 @@ test "the database refuses an open reservation in a closed campaign, and never r
 
 test "the database only lets a reservation be used by a contact that's on time" {
   with_server(() => {
-    (ann, pat, fund) = (add_volunteer("Ann"), new_alumnus("Pat"), new_campaign("Fund"))
-    ids = [pat, pat].map(person => reserve_for(ann, person, fund).int_at("id"))
+    (ann, pat) = (add_volunteer("Ann"), new_alumnus("Pat"))
+    ids = [reserve_apart(ann, pat), reserve_apart(ann, pat)]
     rule = "a_use_is_a_contact"
     expect broken_rule([ending(ids[0], "used")]) == rule
     expect broken_rule([logging(ids[0], is_late: false)]) == rule
@@ -279,8 +281,7 @@ test "the database refuses to delete or rewrite a consent choice" {
 test "the database only moves a history in a merge, which has to move all of it" {
   with_server(() => {
     (ann, pat, patty) = (add_volunteer("Ann"), new_alumnus("Pat"), new_alumnus("Patty"))
-    fund = new_campaign("Fund")
-    ids = [patty, patty].map(person => reserve_for(ann, person, fund).int_at("id"))
+    ids = [reserve_apart(ann, patty), reserve_apart(ann, patty)]
     _ = log(ann, ids[0])
     expect broken_rule(["delete from reservation where id = {ids[1]}"]) == "reservations_are_kept"
 

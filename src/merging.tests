@@ -3,7 +3,8 @@ import server/scenarios
 import server/test_db
 import ./scenes {
   add_volunteer, admin, allows_all, change_cap, ids_in, log, log_as, merge_records, new_alumnus,
-  new_campaign, outcome, reserve_for, set_address, set_consent, status_of, with_server,
+  new_campaign, outcome, reserve_apart, reserve_for, set_address, set_consent, status_of,
+  with_server,
 }
 
 with scenarios
@@ -17,7 +18,7 @@ test "a merge keeps each no, and cancels the reservations that it rules out" {
     ids = [
       reserve_for(ann, pat, fund, :email).int_at("id"),
       reserve_for(ann, patty, fund, :call).int_at("id"),
-      reserve_for(ann, patty, fund, :letter).int_at("id"),
+      reserve_apart(ann, patty, :letter),
     ]
 
     reply = merge_records(pat, patty)
@@ -40,7 +41,7 @@ test "both histories count under the cap, and the oldest reservation stays" {
     (pat, patty) = (new_alumnus("Pat"), new_alumnus("Patty"))
     contacts =
       [pat, patty].map(id => log(ann, reserve_for(ann, id, fund).int_at("id")).int_at("id"))
-    ids = [patty, pat].map(id => reserve_for(ann, id, fund).int_at("id"))
+    ids = [patty, pat].map(id => reserve_apart(ann, id))
 
     expect outcome(merge_records(pat, patty)) == "200"
     expect ids_in(admin().get("/alumni/{pat}/contacts")) == contacts
@@ -135,14 +136,14 @@ test "only staff merge, and only records that exist" {
 test "a merge that races with reservations and a no still keeps the cap and the no" {
   with_server(() => {
     change_cap(1)
-    (ann, fund) = (add_volunteer("Ann"), new_campaign("Fund"))
+    (ann, fund, gala) = (add_volunteer("Ann"), new_campaign("Fund"), new_campaign("Gala"))
     (pat, patty) = (new_alumnus("Pat"), new_alumnus("Patty"))
     _ = simulate(
       only: [],
       () => tasks.all(
         () => expect outcome(merge_records(pat, patty)) == "200",
         () => expect outcome(set_consent(ann, patty, :email, false)) == "200",
-        () => tasks.map([pat, patty], id => reserve_for(ann, id, fund)),
+        () => tasks.all(() => reserve_for(ann, pat, fund), () => reserve_for(ann, patty, gala)),
       ),
     )
 

@@ -4,7 +4,7 @@ import server/scenarios { move_clock }
 import server/two_worlds
 import ./scenes {
   add_volunteer, admin, change_cap, log, merge_records, new_alumnus, new_campaign, release,
-  reserve_for, set_consent, strike_out, with_server, with_token,
+  reserve_apart, reserve_for, set_consent, strike_out, with_server, with_token,
 }
 
 with scenarios
@@ -26,7 +26,9 @@ test "a volunteer can't tell what happens in another class" {
       (ann, cy, fund) = (add_volunteer("Ann"), add_volunteer("Cy", 1991), new_campaign("Fund"))
       (pat, lee, leigh) = (new_alumnus("Pat"), new_alumnus("Lee", 1991), new_alumnus("Leigh", 1991))
       _ = reserve_for(ann, pat, fund)
-      held = [lee, lee, leigh].map(person => reserve_for(cy, person, fund).int_at("id"))
+      held = [(lee, fund), (lee, new_campaign("Gala")), (leigh, fund)].map(((person, campaign)) => {
+        reserve_for(cy, person, campaign).int_at("id")
+      })
 
       // Each world logs one contact, since a gap in Ann's own ids would count them (NOTES.md).
       _ = worlds.secretly_either(
@@ -57,7 +59,7 @@ test "a volunteer can't follow someone who has left their class" {
     worlds => {
       (ann, fund) = (add_volunteer("Ann"), new_campaign("Fund"))
       (pat, lee) = (new_alumnus("Pat"), new_alumnus("Lee", 1991))
-      ids = [pat, pat].map(person => reserve_for(ann, person, fund).int_at("id"))
+      ids = [reserve_for(ann, pat, fund).int_at("id"), reserve_apart(ann, pat)]
       _ = log(ann, ids[0])
       _ = admin().patch("/alumni/{pat}", `{"class_year":1991}`)
 
@@ -84,8 +86,8 @@ test "a volunteer can't tell an address that they hold no open reservation for" 
       for is_allowed in [false, true] { _ = set_consent(admin(), pat, :letter, is_allowed) }
       _ = reserve_for(ann, pat, fund, :letter)
       move_clock(1h)
-      _ = (reserve_for(bo, pat, fund, :letter), reserve_for(ann, lee, fund, :letter))
-      expect reserve_for(ann, pat, fund, :call).text_at("address") == "Pat's phone"
+      _ = (reserve_apart(bo, pat, :letter), reserve_for(ann, lee, fund, :letter))
+      expect reserve_for(ann, pat, new_campaign("Gala"), :call).text_at("address") == "Pat's phone"
       move_clock(71h)
 
       _ = worlds.secretly(owner: admin(), outsiders: [ann], () => {

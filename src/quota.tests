@@ -85,7 +85,10 @@ test "every other refusal comes before the quota's" {
     change_quota(2)
     (ann, pat) = (add_volunteer("Ann"), new_alumnus("Pat"))
     (fund, gala) = (new_campaign("Fund", [:call, :email]), new_campaign("Gala"))
-    for _ in 0..2 { expect outcome(reserve_for(ann, pat, fund)) == "201" }
+    for _ in 0..2 {
+      expect outcome(reserve_for(ann, pat, new_campaign("Drive"))) == "201"
+    }
+
     _ = (set_consent(ann, pat, :email, false), admin().post("/campaigns/{gala}/close", ""))
 
     expect outcome(reserve_for(ann, new_alumnus("Lee", 1991), fund)) == "404"

@@ -50,7 +50,7 @@ test "a reservation shows its holder one address, until it expires after 72 hour
     change_cap(1)
     (ann, bo) = (add_volunteer("Ann"), add_volunteer("Bo"))
     (pat, fund) = (new_alumnus("Pat"), new_campaign("Fund"))
-    granted = reserve_for(ann, pat, fund, :letter)
+    granted = reserve_for(ann, pat, new_campaign("Gala"), :letter)
     id = granted.int_at("id")
     expect granted.text_at("address") == "Pat's street" and not granted.contains("phone")
     expect bo.get("/reservations/{id}").status() == 404
@@ -67,9 +67,9 @@ test "a reservation shows its holder one address, until it expires after 72 hour
 test "when volunteers ask at once, they get only what the cap has room for" {
   with_server(() => {
     volunteers = ["Ann", "Bo", "Cy", "Di"].map(name => add_volunteer(name))
-    (pat, campaigns) = (new_alumnus("Pat"), [new_campaign("Fund"), new_campaign("Reunion")])
+    (pat, campaigns) = (new_alumnus("Pat"), volunteers.map(_ => new_campaign("Drive")))
     replies = simulate(only: [], () => {
-      tasks.map_index(4, i => reserve_for(volunteers[i], pat, campaigns[i % 2]))
+      tasks.map_index(4, i => reserve_for(volunteers[i], pat, campaigns[i]))
     })
 
     expect replies.map(outcome).sorted() == ["201", "201", "409 cap_reached", "409 cap_reached"]

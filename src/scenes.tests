@@ -77,6 +77,11 @@ pub fn reserve_for(
   client.post("/reservations", body.put("channel", channel).finish())
 }
 
+// Returns the id of a reservation that's in a new campaign, so that it clashes with no other.
+pub fn reserve_apart(client: TestClient, alumnus: Int, channel: Channel = :call) -> Int {
+  reserve_for(client, alumnus, new_campaign("Drive"), channel).int_at("id")
+}
+
 pub fn release(client: TestClient, id: Int) {
   expect client.post("/reservations/{id}/release", "").status() == 204
 }

@@ -26,7 +26,7 @@ with running() as server:
 
     wanted = {"alumnus_id": 1, "campaign_id": 1, "channel": "call"}
     server.timed("POST", "/reservations", wanted, token)
-    _, refusal = server.call("POST", "/reservations", wanted, token)
+    _, refusal = server.call("POST", "/reservations", {**wanted, "alumnus_id": 2}, token)
     assert refusal["code"] == "quota_reached", refusal
 
     strike = {"reason": "\U0001F393" * 500}

@@ -12,8 +12,8 @@ with running(0) as first, running(1) as second, ThreadPoolExecutor(32) as pool:
     servers = [first, second]
     tokens = [first.add_volunteer(1990) for _ in range(16)]
     campaigns = [
-        first.ok("POST", "/campaigns", {"name": name, "channels": ["call"]})["id"]
-        for name in ["Fund", "Reunion", "Gala"]
+        first.ok("POST", "/campaigns", {"name": f"Drive {n}", "channels": ["call"]})["id"]
+        for n in range(32)
     ]
     first.ok("PUT", "/cap", {"max_contacts": 3, "period_days": 30})
 
@@ -22,7 +22,7 @@ with running(0) as first, running(1) as second, ThreadPoolExecutor(32) as pool:
         return first.ok("POST", "/alumni", {**record, "addresses": {"phone": "555-0100"}})["id"]
 
     def reserve(turn, alumnus):
-        wanted = {"alumnus_id": alumnus, "campaign_id": campaigns[turn % 3], "channel": "call"}
+        wanted = {"alumnus_id": alumnus, "campaign_id": campaigns[turn % 32], "channel": "call"}
         status, reply = servers[turn % 2].call("POST", "/reservations", wanted, tokens[turn % 16])
         return "granted" if status == 201 else reply.get("code", status)
 
@@ -31,7 +31,7 @@ with running(0) as first, running(1) as second, ThreadPoolExecutor(32) as pool:
 
     # One volunteer asks for ten different people at once.
     def insist(turn, alumnus, token):
-        wanted = {"alumnus_id": alumnus, "campaign_id": campaigns[turn % 3], "channel": "call"}
+        wanted = {"alumnus_id": alumnus, "campaign_id": campaigns[turn % 32], "channel": "call"}
         for _ in range(20):
             status, reply = servers[turn % 2].call("POST", "/reservations", wanted, token)
             if status != 503:
@@ -107,7 +107,7 @@ with running(0) as first, running(1) as second, ThreadPoolExecutor(32) as pool:
 
     for start in range(0, 500, 50):
         closing = first.ok("POST", "/campaigns", {"name": "Drive", "channels": ["call"]})["id"]
-        campaigns = [closing] * 3
+        campaigns = [closing] * 32
         answers = pool.map(reserve, range(50), alumni[start:start + 50])
         assert next(answers) == "granted"
         second.ok("POST", f"/campaigns/{closing}/close")
