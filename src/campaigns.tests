@@ -43,7 +43,7 @@ test "closing a campaign cancels its open reservations, and no others" {
     expect ids.map(status_of) == ["cancelled campaign_closed", "open"]
     expect status_of(stale) == "expired"
     expect outcome(log(ann, ids[0])) == "409 reservation_ended"
-    expect outcome(reserve_for(ann, pat, gala)) == "201"
+    expect outcome(reserve_for(ann, pat, new_campaign("Drive"))) == "201"
   })
 }
 

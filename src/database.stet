@@ -627,5 +627,38 @@ pub Migrations is db.Schema {
           execute function check_persons_outcomes()
         """,
     ),
+
+    // Those with no address have already gone, so the oldest that's otherwise allowed stays.
+    db.step(
+      "cancel_second_holders",
+      """
+        update reservation set status = 'cancelled', cancel_reason = 'already_reserved'
+        from (
+          select id, min(id) over (partition by alumnus_id, campaign_id) as oldest
+          from reservation where status = 'open' and expires_at > now()) held
+        where reservation.id = held.id and held.id > oldest
+        """,
+    ),
+
+    // A unique index would count reservations that have expired, and couldn't wait for a merge's
+    // review.
+    db.step(
+      "check_holders",
+      """
+        create function check_persons_holders() returns trigger language plpgsql as $$
+        begin
+          if exists (
+            select 1 from reservation
+            where alumnus_id = new.alumnus_id and status = 'open' and expires_at > now()
+            group by campaign_id having count(*) > 1)
+          then raise sqlstate '23R01' using constraint = 'one_holder_in_a_campaign'; end if;
+          return null;
+        end $$;
+
+        create constraint trigger has_one_holder after insert or update on reservation
+          initially deferred for each row when (new.status = 'open')
+          execute function check_persons_holders()
+        """,
+    ),
   ]
 }

@@ -414,6 +414,23 @@ test "the database refuses to leave a reservation open where its person is reach
   })
 }
 
+test "the database refuses two open reservations on one person for one campaign" {
+  with_server(() => {
+    change_cap(9)
+    (_, pat, patty) = (add_volunteer("Ann"), new_alumnus("Pat"), new_alumnus("Patty"))
+    (fund, gala) = (new_campaign("Fund"), new_campaign("Gala"))
+    rule = "one_holder_in_a_campaign"
+    expect broken_rule([reserving(pat, fund), reserving(pat, gala), reserving(patty, fund)]) is none
+    expect broken_rule(["update reservation set campaign_id = {fund}"]) == rule
+    expect broken_rule(merging(pat, patty)) == rule
+
+    move_clock(72h - 1m)
+    expect broken_rule([reserving(pat, fund, :email)]) == rule
+    move_clock(1m)
+    expect broken_rule([reserving(pat, fund)]) is none
+  })
+}
+
 const steps_before_outcomes = 40
 
 // Pat has a phone, and Lee only an email address. Each has a reservation for Fund that has expired,
@@ -446,6 +463,7 @@ test "an upgrade cancels the open reservations that are now forbidden" {
   reservations: List<(Sql, Str)> = [
     (reserving(pat, fund, :email), "cancelled no_address"),
     (reserving(pat, fund), "open"),
+    (reserving(pat, fund), "cancelled already_reserved"),
     (reserving(pat, gala), "open"),
     (reserving(lee, fund, :email), "open"),
     (reserving(lee, fund), "cancelled no_address"),

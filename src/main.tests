@@ -13,7 +13,7 @@ import ./scenes {
 // There are few of each thing, so that steps often meet. Records 1 to 3 start in 1990, and 4 in
 // 1991. Volunteers 0 and 1 are from 1990, and 2 from 1991.
 type RecordId = Int where 1 <= it <= 4
-type CampaignId = Int where 1 <= it <= 2
+type CampaignId = Int where 1 <= it <= 3
 type Volunteer = Int where 0 <= it <= 2
 
 const record_classes = [1990, 1990, 1990, 1991]
@@ -102,6 +102,12 @@ fn Model.is_waiting(self, record: RecordId, campaign: CampaignId) -> Bool {
   })
 }
 
+fn Model.holders(self, record: RecordId, campaign: CampaignId) -> Int {
+  @reservations.count(each => {
+    @is_same(each.record, record) and each.campaign == campaign and each.status == "open"
+  })
+}
+
 fn Model.load(self, record: RecordId) -> Int {
   theirs = @reservations.filter(each => @is_same(each.record, record))
   standing = theirs.filter(each => not each.is_struck)
@@ -123,41 +129,31 @@ fn Model.answer(
   if not @has_address(record, channel) { return "409 no_address" }
   if @is_reached(record, campaign) { return "409 already_reached" }
   if @is_waiting(record, campaign) { return "409 asked_to_wait" }
+  if @holders(record, campaign) > 0 { return "409 already_reserved" }
   if @load(record) >= @max_contacts { "409 cap_reached" } else { "201" }
 }
 
+// An open reservation stays if it would be granted again, with the oldest asking first.
 fn Model.end_what_is_disallowed(edit self) {
-  for at in 0..@reservations.size {
-    each = copy @reservations[at]
+  for edit each in @reservations {
     if each.status != "open" { continue }
-    @reservations[at].status = if @hour >= each.hour + 72 {
-      "expired"
-    } else if @closed.has(each.campaign) {
-      "cancelled campaign_closed"
-    } else if volunteer_classes[each.volunteer] != @class_of(each.record) {
-      "cancelled other_class"
-    } else if @has_refused(each.record, each.channel) {
-      "cancelled no_consent"
-    } else if not @has_address(each.record, each.channel) {
-      "cancelled no_address"
-    } else if @is_reached(each.record, each.campaign) {
-      "cancelled already_reached"
-    } else if @is_waiting(each.record, each.campaign) {
-      "cancelled asked_to_wait"
-    } else {
-      "open"
-    }
+    each.status = if @hour >= each.hour + 72 { "expired" } else { "asking" }
   }
 
-  for at in reverse 0..@reservations.size {
-    if @reservations[at].status == "open" and @load(@reservations[at].record) > @max_contacts {
-      @reservations[at].status = "cancelled cap_reached"
+  for at in 0..@reservations.size {
+    each = copy @reservations[at]
+    if each.status != "asking" { continue }
+    answer = @answer(volunteer_classes[each.volunteer], each.record, each.campaign, each.channel)
+    @reservations[at].status = match answer {
+      "201" => "open"
+      "404" => "cancelled other_class"
+      else => answer.replace("409", "cancelled")
     }
   }
 }
 
 fn pick_record(edit rng: random.Rng) -> RecordId { 1 + rng.below(4) }
-fn pick_campaign(edit rng: random.Rng) -> CampaignId { 1 + rng.below(2) }
+fn pick_campaign(edit rng: random.Rng) -> CampaignId { 1 + rng.below(3) }
 fn pick_channel(edit rng: random.Rng) -> Channel { Channel.all[rng.below(3)] }
 
 // Takes one random step on both the server and the model. Most steps reserve or log, so that people
@@ -367,7 +363,7 @@ test "the server agrees with the model" (seed: u64) with scenarios {
   with_server(() => {
     clients = List.filled_by(3, i => add_volunteer("Volunteer {i}", volunteer_classes[i]))
     for at, year in record_classes { _ = new_alumnus("Pat {at + 1}", year) }
-    _ = (new_campaign("Fund"), new_campaign("Gala", [:call, :email]))
+    _ = (new_campaign("Fund"), new_campaign("Gala", [:call, :email]), new_campaign("Drive"))
 
     var model = Model { addresses: first_addresses() }, rng = random.new(seed)
     for _ in 0..50 {

@@ -51,6 +51,39 @@ test "both histories count under the cap, and the oldest reservation stays" {
   })
 }
 
+test "where both records are held for one campaign, a merge keeps the older reservation" {
+  keeps_older = each(true, false)
+  with_server(() => {
+    (ann, bo, fund) = (add_volunteer("Ann"), add_volunteer("Bo"), new_campaign("Fund"))
+    (pat, patty) = (new_alumnus("Pat"), new_alumnus("Patty"))
+    ids = [
+      reserve_for(ann, pat, fund).int_at("id"),
+      reserve_for(bo, patty, fund).int_at("id"),
+      reserve_apart(bo, patty),
+    ]
+
+    merged = if keeps_older { merge_records(pat, patty) } else { merge_records(patty, pat) }
+    expect merged.json_at("cancelled_reservations") == "[{ids[1]}]"
+    expect ids.map(status_of) == ["open", "cancelled already_reserved", "open"]
+  })
+}
+
+test "a merge that races with reservations for one campaign leaves one holder" {
+  with_server(() => {
+    (ann, fund) = (add_volunteer("Ann"), new_campaign("Fund"))
+    (pat, patty) = (new_alumnus("Pat"), new_alumnus("Patty"))
+    _ = simulate(
+      only: [],
+      () => tasks.all(
+        () => expect outcome(merge_records(pat, patty)) == "200",
+        () => tasks.map([pat, patty], id => reserve_for(ann, id, fund)),
+      ),
+    )
+
+    expect admin().get("/reservations?status=open").int_at("items.size") == 1
+  })
+}
+
 test "the kept record's class and addresses stand, and the duplicate fills its blanks" {
   with_server(() => {
     (cy, fund) = (add_volunteer("Cy", 1991), new_campaign("Fund"))

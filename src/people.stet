@@ -215,6 +215,8 @@ fn as_error(refusal: Refusal) -> error.Error {
     :already_reached =>
       error.conflict("they've been reached for this campaign", code: "already_reached")
     :asked_to_wait => error.conflict("they asked to be tried later", code: "asked_to_wait")
+    :already_reserved =>
+      error.conflict("they're already reserved for this campaign", code: "already_reserved")
     :cap_reached => error.conflict("they have no room under the cap", code: "cap_reached")
   }
 }

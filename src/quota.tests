@@ -137,7 +137,7 @@ test "an upgraded database has a quota of 50, which counts the last day's grants
   with_server(inserts, migrated: 15, () => {
     ann = with_token("Ann", "the old token of Ann")
     expect ann.get("/quota").int_at("max_reservations") == 50
-    expect outcome(reserve_for(ann, 1, 1)) == "409 quota_reached"
+    expect outcome(reserve_for(ann, 1, new_campaign("Gala"))) == "409 quota_reached"
     expect outcome(merge_records(new_alumnus("Patty"), 1)) == "200"
     expect outcome(log(ann, 1)) == "201"
 

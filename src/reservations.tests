@@ -1,7 +1,7 @@
 import tasks
 import server/scenarios { move_clock }
 import server/test_db
-import ./consent { Consent }
+import ./consent { Channel, Consent }
 import ./scenes {
   add_volunteer, admin, change_cap, ids_in, new_alumnus, new_campaign, outcome, reserve_for,
   status_of, with_server,
@@ -73,6 +73,34 @@ test "when volunteers ask at once, they get only what the cap has room for" {
     })
 
     expect replies.map(outcome).sorted() == ["201", "201", "409 cap_reached", "409 cap_reached"]
+  })
+}
+
+test "a campaign holds a person only once, whoever asks and by whichever channel" {
+  with_server(() => {
+    (ann, bo, pat) = (add_volunteer("Ann"), add_volunteer("Bo"), new_alumnus("Pat"))
+    (fund, gala) = (new_campaign("Fund"), new_campaign("Gala"))
+    expect outcome(reserve_for(ann, pat, fund)) == "201"
+    for volunteer in [ann, bo] {
+      for channel in Channel.all {
+        expect outcome(reserve_for(volunteer, pat, fund, channel)) == "409 already_reserved"
+      }
+    }
+
+    expect ids_in(bo.get("/campaigns/{fund}/reachable?class_year=1990")).is_empty()
+    expect bo.get("/campaigns/{gala}/reachable?class_year=1990").int_at("items.0.room") == 1
+  })
+}
+
+test "when volunteers ask at once for one campaign, only one holds the person" {
+  with_server(() => {
+    volunteers = ["Ann", "Bo", "Cy"].map(name => add_volunteer(name))
+    (pat, fund) = (new_alumnus("Pat"), new_campaign("Fund"))
+    replies = simulate(only: [], () => {
+      tasks.map_index(3, i => reserve_for(volunteers[i], pat, fund, Channel.all[i]))
+    })
+
+    expect replies.map(outcome).sorted() == ["201", "409 already_reserved", "409 already_reserved"]
   })
 }
 

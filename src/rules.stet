@@ -93,6 +93,7 @@ pub type Refusal =
   | no_address
   | already_reached
   | asked_to_wait
+  | already_reserved
   | cap_reached
 
 // These two are the cap in the spec's words, for the claims. Keep them apart from the code.
@@ -176,6 +177,16 @@ fn Person.is_waiting(self, campaign_id: Int, now: Moment) -> Bool {
   })
 }
 
+spec fn held_for(person: Person, campaign_id: Int, now: Moment) -> Bool {
+  any hold in person.holds { hold.campaign_id == campaign_id and now < hold.expires_at }
+}
+
+fn Person.is_held(self, campaign_id: Int, now: Moment) -> Bool {
+  claim result == held_for(self, campaign_id, now)
+
+  @holds.any(hold => hold.campaign_id == campaign_id and now < hold.expires_at)
+}
+
 // Returns why the request can't be granted, or none if it can.
 pub fn Person.refusal(self, request: Request, cap: Cap, now: Moment) -> Refusal? {
   claim (result is none)
@@ -186,6 +197,7 @@ pub fn Person.refusal(self, request: Request, cap: Cap, now: Moment) -> Refusal?
       and has_usable_address(self, request.channel)
       and not reached_in(self, request.terms.campaign_id)
       and every_wait_is_over(self, request.terms.campaign_id, now)
+      and not held_for(self, request.terms.campaign_id, now)
       and contacts_in_period(self, cap, now) + open_reservations(self, now) < cap.max_contacts)
 
   // Someone who said no is never reserved for that kind of contact.
@@ -200,6 +212,7 @@ pub fn Person.refusal(self, request: Request, cap: Cap, now: Moment) -> Refusal?
   if not @can_address(request.channel) { return :no_address }
   if @is_reached(request.terms.campaign_id) { return :already_reached }
   if @is_waiting(request.terms.campaign_id, now) { return :asked_to_wait }
+  if @is_held(request.terms.campaign_id, now) { return :already_reserved }
   if @room(cap, now) == 0 { return :cap_reached }
   none
 }
@@ -224,9 +237,10 @@ pub type Ending =
   | no_address
   | already_reached
   | asked_to_wait
+  | already_reserved
   | cap_reached
 
-// Whether a reservation could stay open if there were no cap.
+// Whether a reservation could stay open if there were no cap, and no other reservation.
 spec fn is_permitted(person: Person, hold: Hold, now: Moment) -> Bool {
   now < hold.expires_at
     and hold.class_year == person.class_year
@@ -248,15 +262,25 @@ fn Person.objection(self, hold: Hold, now: Moment) -> Ending? {
   none
 }
 
-// Returns, for each of `holds` in turn, why it has to end, or none if it stays open. Where the cap
-// hasn't room for them all, the oldest stay.
+// Whether one of the first `count` reservations stays open for this campaign.
+spec fn one_stays(holds: [Hold], endings: [Ending?], count: Int, campaign_id: Int) -> Bool {
+  any i in 0..count {
+    i < holds.size
+      and i < endings.size
+      and endings[i] is none
+      and holds[i].campaign_id == campaign_id
+  }
+}
+
+// Returns, for each of `holds` in turn, why it has to end, or none if it stays open. Where several
+// are for one campaign, or the cap hasn't room for them all, the oldest stay.
 pub fn Person.review(self, cap: Cap, now: Moment) -> List<Ending?> {
   claim result.size == @holds.size
   claim every i in 0..@holds.size {
     (result[i] is none)
       == (is_permitted(self, @holds[i], now)
-        and contacts_in_period(self, cap, now)
-            + @holds[..i].count(older => is_permitted(self, older, now))
+        and not one_stays(@holds, result, i, @holds[i].campaign_id)
+        and contacts_in_period(self, cap, now) + result[..i].count(ending => ending is none)
           < cap.max_contacts)
   }
 
@@ -264,13 +288,25 @@ pub fn Person.review(self, cap: Cap, now: Moment) -> List<Ending?> {
   claim result.count(ending => ending is none)
     <= max(cap.max_contacts - contacts_in_period(self, cap, now), 0)
 
-  var endings = List<Ending?>(), taken = @recent_contacts(cap, now)
+  // Nobody is left with two for one campaign.
+  claim every i in 0..@holds.size {
+    every j in 0..i {
+      if result[i] is none and result[j] is none { @holds[i].campaign_id != @holds[j].campaign_id }
+    }
+  }
+
+  contacts = @recent_contacts(cap, now)
+  var endings = List<Ending?>(), held_campaigns = List<Int>()
   for hold in @holds {
     if @objection(hold, now) is some(ending) {
       endings.push(ending)
+    } else if held_campaigns.has(hold.campaign_id) {
+      endings.push(:already_reserved)
+    } else if contacts + held_campaigns.size >= cap.max_contacts {
+      endings.push(:cap_reached)
     } else {
-      endings.push(if taken < cap.max_contacts { none } else { :cap_reached })
-      taken += 1
+      endings.push(none)
+      held_campaigns.push(hold.campaign_id)
     }
   }
 

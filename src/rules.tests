@@ -105,3 +105,33 @@ test "someone waits until exactly the last of their times, in whichever order th
   expect person.refusal(asking(:call), two_a_week, noon + 72h - 1us) == :asked_to_wait
   expect person.refusal(asking(:call), two_a_week, noon + 72h) is none
 }
+
+test "a refusal, and a reason to cancel, is the first that applies" {
+  attempts: List<Attempt> = [
+    Attempt { ..call_at(noon), outcome: :try_later, wait_until: noon + 24h },
+    Attempt { ..call_at(noon), outcome: :reached },
+    Attempt { ..call_at(noon), outcome: :bad_address, marked_address: "555-0100" },
+  ]
+
+  holds = List.filled_by(2, id => Hold { ..hold(id), campaign_id: fund })
+  var person = Person { ..pat(holds: holds), attempts }
+  person.consent.call = false
+  expect person.refusal(asking(:call), two_a_week, noon) == :no_consent
+  expect person.review(two_a_week, noon)[1] == :no_consent
+
+  person.consent.call = true
+  for reason in ["no_address", "already_reached", "asked_to_wait", "already_reserved"] {
+    expect person.refusal(asking(:call), two_a_week, noon)?.name == reason
+    expect person.review(two_a_week, noon)[1]?.name == reason
+    _ = person.attempts.pop()
+  }
+}
+
+test "a campaign's oldest allowed reservation stays, and its others take no room" {
+  holds = [hold(1, :email), Hold { ..hold(1), id: 2 }, Hold { ..hold(1), id: 3 }, hold(4)]
+  with_room: List<Ending?> = [:no_consent, none, :already_reserved, none]
+  expect pat([], holds).review(two_a_week, noon) == with_room
+
+  with_none: List<Ending?> = [:no_consent, :cap_reached, :cap_reached, :cap_reached]
+  expect pat([noon, noon], holds).review(two_a_week, noon) == with_none
+}

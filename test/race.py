@@ -29,20 +29,26 @@ with running(0) as first, running(1) as second, ThreadPoolExecutor(32) as pool:
     def count_open(alumnus):
         return len(second.ok("GET", f"/reservations?status=open&alumnus_id={alumnus}")["items"])
 
-    # One volunteer asks for ten different people at once.
-    def insist(turn, alumnus, token):
-        wanted = {"alumnus_id": alumnus, "campaign_id": campaigns[turn % 32], "channel": "call"}
+    def insist(turn, alumnus, campaign, token):
+        wanted = {"alumnus_id": alumnus, "campaign_id": campaign, "channel": "call"}
         for _ in range(20):
             status, reply = servers[turn % 2].call("POST", "/reservations", wanted, token)
             if status != 503:
                 break
         return "granted" if status == 201 else reply.get("code", status)
 
+    # Ten volunteers ask at once for one person, for one campaign.
+    for _ in range(10):
+        answers = pool.map(insist, range(10), [add_alumnus()] * 10, [campaigns[0]] * 10, tokens)
+        answers = collections.Counter(answers)
+        assert answers == {"granted": 1, "already_reserved": 9}, answers
+
+    # One volunteer asks for ten different people at once.
     for _ in range(10):
         first.ok("PUT", "/quota", {"max_reservations": 3})
         ann = first.add_volunteer(1990)
         people = [add_alumnus() for _ in range(10)]
-        answers = collections.Counter(pool.map(insist, range(10), people, [ann] * 10))
+        answers = collections.Counter(pool.map(insist, range(10), people, campaigns, [ann] * 10))
         assert answers == {"granted": 3, "quota_reached": 7}, answers
 
         second.ok("PUT", "/quota", {"max_reservations": 1})
