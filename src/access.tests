@@ -52,6 +52,7 @@ fn set_up_class(name: Str) -> Customer {
       "/alumni/:id/consent-history",
       "POST /campaigns",
       "/campaigns/:id/close",
+      "/campaigns/:id/progress",
       "PUT /cap",
       "PUT /quota",
       "/contacts/*",

@@ -9,10 +9,13 @@ import server/row_ids { Id }
 import server/verbs { Verbs }
 import ./access { Campaigns, Login, StaffUser, User }
 import ./consent { Channel }
-import ./fields { Name, Paging }
+import ./fields { ClassYear, Name, Paging }
+import ./people
+import ./rules { Standing }
 
 pub fn add_routes(edit router: http.Router<Login>) {
   router.query("GET /campaigns", list_campaigns)
+  router.query("GET /campaigns/:id/progress", show_progress)
   router.change("POST /campaigns", add_campaign)
   router.change("POST /campaigns/:id/close", close_campaign)
 }
@@ -23,6 +26,47 @@ data Campaign is Json, Row { id: Id<Campaigns>, name: Text, channels: Channels, 
 
 fn list_campaigns(_: User, edit tx: Tx, paging: Paging) -> Page<Campaign> {
   tx.page<Campaign>(access.campaigns(), "id", paging.page())
+}
+
+data Filter is http.Query { class_year: ClassYear? }
+
+data Progress is Json {
+  people: Int,
+  reached: Int,
+  held: Int,
+  waiting: Int,
+  ready: Int,
+  capped: Int,
+  unreachable: Int,
+}
+
+// This asks the rule that grants reservations, as the reachable list does, so the two agree.
+fn show_progress(caller: StaffUser, edit tx: Tx, id: Int, filter: Filter) -> Progress {
+  terms = people.terms_of(edit tx, id)
+  var rows = caller.user.alumni()
+  if filter.class_year is some(year) { rows = rows.where("class_year = {year}") }
+  ids = tx.all<Int>("select id from {rows} order by id")
+  tally(people.standings(edit tx, ids, terms))
+}
+
+fn tally(standings: [Standing]) -> Progress {
+  claim result.people
+    == result.reached
+      + result.held
+      + result.waiting
+      + result.ready
+      + result.capped
+      + result.unreachable
+
+  Progress {
+    people: standings.size,
+    reached: standings.count(each => each is :reached),
+    held: standings.count(each => each is :held),
+    waiting: standings.count(each => each is :waiting),
+    ready: standings.count(each => each is :ready),
+    capped: standings.count(each => each is :capped),
+    unreachable: standings.count(each => each is :unreachable),
+  }
 }
 
 data NewCampaign is Json { name: Name, channels: Channels }

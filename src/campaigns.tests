@@ -2,8 +2,8 @@ import tasks
 import server/scenarios { move_clock }
 import server/test_db
 import ./scenes {
-  add_volunteer, admin, ids_in, log, new_alumnus, new_campaign, outcome, reserve_for, status_of,
-  with_server,
+  add_volunteer, admin, ids_in, log, log_as, merge_records, new_alumnus, new_campaign, outcome,
+  reserve_for, set_address, set_consent, status_of, with_server,
 }
 
 with scenarios
@@ -59,5 +59,51 @@ test "a close that races with a reservation leaves none open" {
 
     expect closed.status() == 200
     expect test_db.rows("select id from reservation where status = 'open'").is_empty()
+  })
+}
+
+test "progress counts each person under the first heading that fits, even after a close" {
+  with_server(() => {
+    (ann, fund, gala) = (add_volunteer("Ann"), new_campaign("Fund"), new_campaign("Gala"))
+    ids = List.filled_by(7, i => new_alumnus("Pat {i}"))
+    _ = log_as(ann, reserve_for(ann, ids[0], fund).int_at("id"), :reached)
+    for channel in Channel.all { _ = set_consent(ann, ids[0], channel, false) }
+    _ = reserve_for(ann, ids[1], fund)
+    _ = log_as(ann, reserve_for(ann, ids[2], fund).int_at("id"), :try_later, wait_days: 3)
+    for _ in 0..2 {
+      _ = log_as(ann, reserve_for(ann, ids[3], fund).int_at("id"), :no_answer)
+    }
+
+    for channel in Channel.all { _ = set_address(ids[4], channel, none) }
+    _ = log(ann, reserve_for(ann, ids[5], fund).int_at("id"))
+    _ = reserve_for(ann, ids[6], gala)
+
+    path = "/campaigns/{fund}/progress?class_year=1990"
+    expect admin().get(path).body
+      == `{"people":7,"reached":1,"held":1,"waiting":1,"ready":2,"capped":1,"unreachable":1}`
+    expect ids_in(ann.get("/campaigns/{fund}/reachable?class_year=1990")) == ids[5..]
+
+    _ = admin().post("/campaigns/{fund}/close", "")
+    expect admin().get(path).body
+      == `{"people":7,"reached":1,"held":0,"waiting":1,"ready":0,"capped":0,"unreachable":5}`
+  })
+}
+
+test "only staff see progress, which counts merged records once, in their present class" {
+  with_server(() => {
+    (ann, fund) = (add_volunteer("Ann"), new_campaign("Fund"))
+    (pat, patty, _) = (new_alumnus("Pat"), new_alumnus("Patty", 1991), new_alumnus("Lee", 1992))
+    _ = log_as(ann, reserve_for(ann, pat, fund).int_at("id"), :reached)
+    _ = merge_records(patty, pat)
+
+    path = "/campaigns/{fund}/progress"
+    expect admin().get(path).body
+      == `{"people":2,"reached":1,"held":0,"waiting":0,"ready":1,"capped":0,"unreachable":0}`
+    expect admin().get("{path}?class_year=1990").body
+      == `{"people":0,"reached":0,"held":0,"waiting":0,"ready":0,"capped":0,"unreachable":0}`
+    expect admin().get("{path}?class_year=1991").int_at("reached") == 1
+    expect admin().get("{path}?class_year=soon").status() == 400
+    expect ann.get(path).status() == 403
+    expect admin().get("/campaigns/99/progress").status() == 404
   })
 }

@@ -326,6 +326,30 @@ fn Model.compare_reachable(
     == "[{expected.join(",")}]"
 }
 
+fn Model.heading(self, person: RecordId, campaign: CampaignId) -> Text {
+  if @is_reached(person, campaign) { return "reached" }
+  if @holders(person, campaign) > 0 { return "held" }
+  if @is_waiting(person, campaign) { return "waiting" }
+  if @is_reachable(person, campaign) { return "ready" }
+  uncapped = Model { ..self, max_contacts: Int.max_value() }
+  if uncapped.is_reachable(person, campaign) { "capped" } else { "unreachable" }
+}
+
+fn Model.is_reachable(self, person: RecordId, campaign: CampaignId) -> Bool {
+  Channel.all.any(channel => @answer(@class_of(person), person, campaign, channel) == "201")
+}
+
+fn Model.compare_progress(self, campaign: CampaignId, class: Int?) {
+  people = if class is some(year) { @people_in(year) } else { @people_in(1990) + @people_in(1991) }
+  headings = people.map(person => @heading(person, campaign))
+  query = if class is some(year) { "?class_year={year}" } else { "" }
+  progress = admin().get("/campaigns/{campaign}/progress{query}")
+  expect progress.int_at("people") == people.size
+  for heading in ["reached", "held", "waiting", "ready", "capped", "unreachable"] {
+    expect progress.int_at(heading) == headings.count(each => each == heading)
+  }
+}
+
 data Shown is json.Json { id: Int, alumnus_id: Int?, name: Text?, address: Text? }
 
 // Compares what a volunteer is shown of the people whom they've reserved.
@@ -350,6 +374,8 @@ fn Model.compare(self, edit rng: random.Rng, clients: [TestClient]) {
   for year in [1990, 1991] {
     @compare_reachable(admin(), year, pick_campaign(edit rng), none)
   }
+
+  @compare_progress(pick_campaign(edit rng), [1990, 1991].get(rng.below(3)))
 
   volunteer: Volunteer = rng.below(3)
   (client, class) = (clients[volunteer], volunteer_classes[volunteer])

@@ -7,7 +7,7 @@ import server/row
 import ./access { Alumni, Volunteer }
 import ./consent { Channel, Consent }
 import ./fields { Address, Addresses, ClassYear }
-import ./rules { Attempt, Cap, Ending, Hold, Person, Refusal, Request, Terms, Usage }
+import ./rules { Attempt, Cap, Ending, Hold, Person, Refusal, Request, Standing, Terms, Usage }
 
 const reservation_lifetime = 72h
 pub const batch_size = 500  // How many people are loaded at a time.
@@ -89,6 +89,16 @@ pub fn openings(edit tx: Tx, ids: [Int], terms: Terms) -> List<Opening> {
     if channels.is_empty() { return none }
     Opening { person_id: person.id, channels, room: person.room(cap, now) }
   })
+}
+
+pub fn standings(edit tx: Tx, ids: [Int], terms: Terms) -> List<Standing> {
+  Present { cap, now } = present(edit tx)
+  var found = List<Standing>()
+  for batch in ids.chunks(batch_size) {
+    for person in load(edit tx, batch, cap, now) { found.push(person.standing(terms, cap, now)) }
+  }
+
+  found
 }
 
 // The database counts these, since there may be 100,000.

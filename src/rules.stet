@@ -229,6 +229,46 @@ pub fn Person.reachable_by(self, terms: Terms, cap: Cap, now: Moment) -> List<Ch
   })
 }
 
+// How far a campaign has got with one person.
+pub type Standing = reached | held | waiting | ready | capped | unreachable
+
+// Whether the campaign may use this channel, and the person allows it and has an address for it.
+spec fn is_way_in(person: Person, terms: Terms, channel: Channel) -> Bool {
+  terms.is_open
+    and terms.channels.has(channel)
+    and person.consent.allows(channel)
+    and has_usable_address(person, channel)
+}
+
+pub fn Person.standing(self, terms: Terms, cap: Cap, now: Moment) -> Standing {
+  claim if reached_in(self, terms.campaign_id) {
+    result is :reached
+  } else if held_for(self, terms.campaign_id, now) {
+    result is :held
+  } else if not every_wait_is_over(self, terms.campaign_id, now) {
+    result is :waiting
+  } else if Channel.all.any(channel => is_way_in(self, terms, channel)) {
+    if @room(cap, now) > 0 { result is :ready } else { result is :capped }
+  } else {
+    result is :unreachable
+  }
+
+  // Those who are ready are exactly those in the reachable list.
+  claim (result is :ready) != @reachable_by(terms, cap, now).is_empty()
+
+  if @is_reached(terms.campaign_id) { return :reached }
+  if @is_held(terms.campaign_id, now) { return :held }
+  if @is_waiting(terms.campaign_id, now) { return :waiting }
+  if not @reachable_by(terms, cap, now).is_empty() { return :ready }
+
+  // The cap's refusal comes last, so it means that nothing else is in the way.
+  is_capped = Channel.all.any(channel => {
+    @refusal(Request { terms, channel, class_year: @class_year }, cap, now) == :cap_reached
+  })
+
+  if is_capped { :capped } else { :unreachable }
+}
+
 // Why a reservation can't stay open.
 pub type Ending =
   | expired
