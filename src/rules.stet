@@ -337,7 +337,18 @@ pub fn Person.review(self, cap: Cap, now: Moment) -> List<Ending?> {
 
   contacts = @recent_contacts(cap, now)
   var endings = List<Ending?>(), held_campaigns = List<Int>()
-  for hold in @holds {
+  for at, hold in @holds {
+    invariant endings.size == at
+    invariant held_campaigns.size == endings.count(ending => ending is none)
+    invariant held_campaigns.size <= max(cap.max_contacts - contacts, 0)
+    invariant every id: Int { held_campaigns.has(id) == one_stays(@holds, endings, at, id) }
+    invariant every i in 0..at {
+      (endings[i] is none)
+        == (is_permitted(self, @holds[i], now)
+          and not one_stays(@holds, endings, i, @holds[i].campaign_id)
+          and contacts + endings[..i].count(ending => ending is none) < cap.max_contacts)
+    }
+
     if @objection(hold, now) is some(ending) {
       endings.push(ending)
     } else if held_campaigns.has(hold.campaign_id) {
