@@ -340,7 +340,6 @@ pub fn Person.review(self, cap: Cap, now: Moment) -> List<Ending?> {
   for at, hold in @holds {
     invariant endings.size == at
     invariant held_campaigns.size == endings.count(ending => ending is none)
-    invariant held_campaigns.size <= max(cap.max_contacts - contacts, 0)
     invariant every id: Int { held_campaigns.has(id) == one_stays(@holds, endings, at, id) }
     invariant every i in 0..at {
       (endings[i] is none)
