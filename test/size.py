@@ -3,11 +3,13 @@
 import os
 import sys
 import threading
+from concurrent.futures import ThreadPoolExecutor
 
 sys.dont_write_bytecode = True
 from service import ALLOWS_ALL, psql, running
 
-# Twenty classes. Everyone was contacted lately, and two classes are also fully reserved.
+# Twenty classes. Everyone was contacted lately, and two classes are also fully reserved. One class was
+# reached, one asked to wait, and one had wrong numbers.
 ALUMNI = int(os.environ.get("ALUMNI", 100_000))
 ROWS = f"""
     insert into account (name, role, class_year)
@@ -21,8 +23,14 @@ ROWS = f"""
       (alumnus_id, campaign_id, volunteer_id, class_year, channel, status, created_at, expires_at)
     select id, 1, class_year - 1988, class_year, 'call', 'used', now(), now() + interval '3 days'
     from alumnus;
-    insert into contact (alumnus_id, reservation_id, campaign_id, volunteer_id, channel, note, is_late)
-    select alumnus_id, id, campaign_id, volunteer_id, channel, '', false from reservation;
+    insert into contact
+      (alumnus_id, reservation_id, campaign_id, volunteer_id, channel, note, is_late, outcome,
+        wait_until, marked_address)
+    select alumnus_id, id, campaign_id, volunteer_id, channel, '', false,
+      (array['reached', 'try_later', 'bad_address'])[class_year - 1999],
+      case when class_year = 2001 then now() + interval '90 days' end,
+      case when class_year = 2002 then '555-0100' end
+    from reservation;
     insert into reservation
       (alumnus_id, campaign_id, volunteer_id, class_year, channel, created_at, expires_at)
     select id, campaign, class_year - 1988, class_year, 'call', now(), now() + interval '3 days'
@@ -35,6 +43,14 @@ with running() as server:
     server.ok("PUT", "/quota", {"max_reservations": 100_000})
     psql(ROWS, "analyze account, alumnus, reservation, contact")
 
+    classes = dict(people=20, reached=1, held=2, waiting=1, ready=15, capped=0, unreachable=1)
+    progress = {heading: count * ALUMNI // 20 for heading, count in classes.items()}
+    assert timed("GET", "/campaigns/1/progress") == progress
+    assert timed("GET", "/campaigns/3/progress?class_year=1990")["capped"] == ALUMNI // 20
+    with ThreadPoolExecutor(10) as staff:
+        assert list(staff.map(timed, ["GET"] * 10, ["/campaigns/1/progress"] * 10)) == [progress] * 10
+
+    assert timed("GET", "/contacts?campaign_id=1&outcome=no_answer") == {"items": []}
     assert timed("GET", "/campaigns/1/reachable?class_year=1990") == {"items": []}
     assert len(timed("GET", "/campaigns/1/reachable?class_year=1999")["items"]) == 200
     assert len(timed("GET", "/reservations?status=open")["items"]) == 200
@@ -48,7 +64,9 @@ with running() as server:
     token = server.add_volunteer(1999)
     wanted = {"alumnus_id": pat, "campaign_id": 3, "channel": "call"}
     reserved = timed("POST", "/reservations", wanted, token=token)["id"]
-    timed("POST", f"/reservations/{reserved}/contact", {"note": "\U0001F393" * 10_000}, token=token)
+    logged = {"note": "\U0001F393" * 10_000, "outcome": "bad_address"}
+    timed("POST", f"/reservations/{reserved}/contact", logged, token=token)
+    assert server.call("POST", "/reservations", wanted, token)[1]["code"] == "no_address"
 
     # Volunteers go on working while staff make changes that touch thousands of reservations.
     is_done = threading.Event()

@@ -1,0 +1,35 @@
+#!/usr/bin/env python3
+"""Merges and reviews one person who is held up to the largest cap, and has the longest addresses."""
+import sys
+
+sys.dont_write_bytecode = True
+from service import ALLOWS_ALL, psql, running
+
+# Each of the two records is held for 1,000 campaigns, of which they share 500.
+ROWS = """
+    insert into campaign (name, channels) select 'Drive', '{call}' from generate_series(1, 1500);
+    insert into reservation
+      (alumnus_id, campaign_id, volunteer_id, class_year, channel, granted_address, created_at, expires_at)
+    select id, n + (id - 1) * 500, 2, 1990, 'call', phone, now(), now() + interval '3 days'
+    from alumnus, generate_series(1, 1000) n order by id, n;
+"""
+
+with running() as server:
+    token = server.add_volunteer(1990)
+    server.ok("PUT", "/cap", {"max_contacts": 1000, "period_days": 3650})
+    server.ok("PUT", "/quota", {"max_reservations": 100_000})
+    record = {"name": "Pat", "class_year": 1990, "consent": ALLOWS_ALL}
+    addresses = {kind: "\U0001F393" * 500 for kind in ["phone", "email", "postal"]}
+    for _ in range(2):
+        server.ok("POST", "/alumni", {**record, "addresses": addresses})
+    psql(ROWS)
+
+    merged = server.timed("POST", "/alumni/2/merge", {"duplicate_id": 1})
+    assert merged["cancelled_reservations"] == list(range(1001, 2001))
+    assert server.ok("GET", "/reservations/1500")["cancel_reason"] == "already_reserved"
+    assert server.ok("GET", "/reservations/1501")["cancel_reason"] == "cap_reached"
+
+    changed = server.timed("PATCH", "/alumni/2", {"addresses": {"email": None}})
+    assert changed["cancelled_reservations"] == []
+    server.timed("POST", "/reservations/1/contact", {"outcome": "bad_address"}, token)
+    assert server.ok("GET", "/reservations?status=open") == {"items": []}
