@@ -1,9 +1,10 @@
 # Consent Based Alumni Outreach
 
 An HTTP service on Postgres where class volunteers reserve classmates to contact, and log each
-contact. A reservation is granted only if the person allows that kind of contact and has room under
-the cap, counting every campaign, and the volunteer has quota left. Staff run campaigns, set the cap
-and the quota, merge duplicate records and strike out false contacts.
+contact and its outcome. A reservation is granted only if the person allows that kind of contact, has
+a usable address for it, isn't reached, waiting or held for that campaign, and has room under the cap,
+counting every campaign. The volunteer needs quota left too. Staff run campaigns and follow their
+progress, set the cap and the quota, merge duplicate records and strike out false contacts.
 
 ## Running it
 
@@ -18,8 +19,9 @@ can share them. It listens on `HOST` and `PORT`, which are 127.0.0.1 and 8080 by
 lists the names that it answers to. `ADMIN_TOKEN` signs in as account 1, the first member of staff.
 No route can revoke or replace it, so to end it, change the setting and restart every copy.
 
-To upgrade from a build that has no quota, stop every old copy first. They know nothing of strikes or
-of who issued a token, and won't start on the upgraded database.
+To upgrade from a build that has no outcomes, stop every old copy first. They'd grant reservations
+that are now forbidden, and won't start on the upgraded database. The upgrade cancels each open
+reservation that has no address, and then all but the oldest of a person's for one campaign.
 
 Once it's ready, add a volunteer, an alumnus and a campaign. Then reserve a call, and log it:
 
@@ -31,7 +33,7 @@ Once it's ready, add a volunteer, an alumnus and a campaign. Then reserve a call
     api $ADMIN_TOKEN /campaigns '{"name": "Reunion", "channels": ["call", "email"]}'
     api $ANN /reservations '{"alumnus_id": 1, "campaign_id": 1, "channel": "email"}'  # no_consent
     api $ANN /reservations '{"alumnus_id": 1, "campaign_id": 1, "channel": "call"}'
-    api $ANN /reservations/1/contact '{"note": "Coming in June"}'
+    api $ANN /reservations/1/contact '{"note": "Coming in June", "outcome": "reached"}'
 
 ## Routes
 
@@ -50,11 +52,12 @@ else is a 404 or is left out of a list.
 | `PUT /alumni/:id/consent/:channel` | All | `is_allowed`. A volunteer may only record a no |
 | `GET /alumni/:id/consent-history` | Staff | Each choice, with who recorded it and when |
 | `GET /alumni/:id/contacts` | All | The contact history |
-| `POST /alumni/:id/merge` | Staff | `duplicate_id`. The record in the path keeps its name, class and addresses, and the duplicate fills its blanks. The duplicate's id then names the same person |
+| `POST /alumni/:id/merge` | Staff | `duplicate_id`. The record in the path keeps its name, class and addresses, and the duplicate fills its blanks. Judged by both histories, the duplicate's usable address also replaces one that isn't usable. The duplicate's id then names the same person |
 | `POST /campaigns` | Staff | `name`, `channels` |
 | `GET /campaigns` | All | Lists them |
 | `POST /campaigns/:id/close` | Staff | Ends it |
 | `GET /campaigns/:id/reachable` | All | `class_year`, `channel?`. Whom a classmate with quota left could reserve now, by which `channels`, and their `room` under the cap |
+| `GET /campaigns/:id/progress` | Staff | `class_year?`. Counts `people`, and each of them under one of the six headings below |
 | `GET /cap` | All | It starts at 2 contacts in any 30 days |
 | `PUT /cap` | Staff | `max_contacts` (0 to 1,000) and `period_days` (1 to 3,650) |
 | `GET /quota` | All | It starts at 50 reservations for each volunteer in any 24 hours |
@@ -62,23 +65,45 @@ else is a 404 or is left out of a list.
 | `POST /reservations` | Volunteers | `alumnus_id`, `campaign_id`, `channel`. While it's open, it shows the name and that channel's address. It expires after 72 hours |
 | `GET /reservations`, `/reservations/:id` | All | Filters by `alumnus_id?`, `campaign_id?` and `status?` (`open`, `used`, `released`, `expired` or `cancelled`) |
 | `POST /reservations/:id/release` | All | Gives it back unused |
-| `POST /reservations/:id/contact` | Volunteers | `note?`. Logs its one contact. If the reservation has ended, that needs `allow_late: true` |
-| `GET /contacts` | Staff | All contacts, in order of id. Filters by `volunteer_id?` and `is_late?` |
-| `POST /contacts/:id/strike` | Staff | `reason` (1 to 500 characters). The contact stops counting against the cap, for good. It then has `struck_at`, and for staff `struck_by` and `strike_reason` |
+| `POST /reservations/:id/contact` | Volunteers | `note?`, `outcome?`, and `wait_days` with `try_later`. Logs its one contact. If the reservation has ended, that needs `allow_late: true` |
+| `GET /contacts` | Staff | All contacts, in order of id. Filters by `volunteer_id?`, `campaign_id?`, `is_late?` and `outcome?` |
+| `POST /contacts/:id/strike` | Staff | `reason` (1 to 500 characters). The contact stops counting against the cap, and its outcome stops having any effect, for good. It then has `struck_at`, and for staff `struck_by` and `strike_reason` |
 
 - A list returns `items`, and a `next` to pass as `after` if there are more. `limit` is at most 200.
-- A refusal is a 409 whose `code` is `no_consent`, `cap_reached`, `quota_reached`,
-  `campaign_closed`, `channel_not_in_campaign`, `reservation_ended`, `already_logged`,
-  `already_struck`, `same_person` or `token_is_a_setting`.
-- A merge, a no, a change of class, a stricter cap and a close each cancel the reservations that they
-  rule out, and list their ids in `cancelled_reservations`, whoever held them. A late contact can
-  cancel some too. Where the cap has room for only some, the oldest stay. Each cancelled one has a
-  `cancel_reason`.
+- A refusal is a 409 with a `code`. A reservation gets the first that applies of `campaign_closed`,
+  `channel_not_in_campaign`, `no_consent`, `no_address`, `already_reached`, `asked_to_wait`,
+  `already_reserved`, `cap_reached` and `quota_reached`. The others are `reservation_ended`,
+  `already_logged`, `already_struck`, `same_person` and `token_is_a_setting`.
+- A merge, a no, a change of class or address, a stricter cap and a close each cancel the reservations
+  that they rule out, and list their ids in `cancelled_reservations`, whoever held them. A contact can
+  cancel some too. Where several are for one campaign, or the cap has room for only some, the oldest
+  stay. Each cancelled one has a `cancel_reason`, which is the first refusal that applies.
 - Once someone has left a volunteer's class, that volunteer's reservations and late contacts for them
   have no `alumnus_id`.
 - To retry a write safely, send it with an `idempotency-key` header. A retry gets the first reply,
   except that a reservation is shown as it now is, and a token is issued afresh. A key lasts a day,
   and after that the request counts as a new one.
+
+## Outcomes and progress
+
+Every contact counts against the cap, whatever its outcome.
+
+| Outcome | What it does |
+|-|-|
+| `reached` | The person is finished with for this campaign, by every channel |
+| `try_later` | Needs `wait_days`, 1 to 90. The person waits, for this campaign, until the contact's `wait_until` |
+| `bad_address` | Marks the address that was on file for that channel when the reservation was granted. That text is then unusable for that person and channel, in every campaign. A reservation from before the upgrade marks nothing |
+| `no_answer`, or none | Settles nothing |
+
+Progress counts each person once, by their present class, under the first of these that fits. It
+works for a closed campaign too.
+
+1. `reached` for this campaign.
+2. `held` by an open reservation for it.
+3. `waiting` for it.
+4. `ready`: in its reachable list.
+5. `capped`: would be, but for the cap.
+6. `unreachable`: everyone else.
 
 ## When staff leave
 
@@ -101,17 +126,22 @@ could have issued. Account 1 always has a token, and no issuer.
 ### Proved
 **The decisions about one person,** given their record, unstruck contacts and reservations:
 - Apart from the quota, a reservation is allowed exactly when the volunteer is a classmate, the
-  campaign is open and uses the channel, the person allows it, and their recent contacts and open
-  reservations are under the cap.
+  campaign is open and uses the channel, the person allows it and has a usable address for it, they
+  aren't reached, waiting or held for that campaign, and their recent contacts and open reservations
+  are under the cap.
 - A review picks which reservations may stay open: exactly the oldest that are still allowed and
-  fit. Using all of them wouldn't take the person over the cap.
+  fit. No two are for one campaign, and using all of them wouldn't take the person over the cap.
 - A contact is only taken as on time if the person still allows it, and it fits under the cap.
 - The channels by which someone is reachable are exactly those that this rule allows a classmate.
+- Their heading in a campaign's progress is the first that fits, and is `ready` exactly when they're
+  reachable by some channel. The six counts add up to `people`.
+- Combining two records keeps the first's address if it's usable, and otherwise takes the duplicate's
+  if that is.
 
 **What the routes do with those decisions:**
-- A reservation is only saved if the rule allowed that same person, campaign, channel, class and
-  time, under the cap that was read from the database. It's the one that the volunteer asked for, and
-  if the rule and the quota allow it, it's sent to be saved, once.
+- A reservation is only saved if the rule allowed that same person, campaign, channel, address, class
+  and time, under the cap that was read from the database. It's the one that the volunteer asked for,
+  and if the rule and the quota allow it, it's sent to be saved, once.
 - A reservation is only saved if it fits in the quota, along with those that the database counted for
   that volunteer at that time. The quota is only looked at once the rule above has agreed. The
   counting itself isn't proved, but the database checks it.
@@ -121,9 +151,9 @@ could have issued. Account 1 always has a token, and no issuer.
   the duplicate's history.
 - A consent choice changes only its own channel, and is sent to the history. A volunteer's is never
   a yes.
-- A merge, a choice, a correction and a late contact each ask for a review of that person, and a
-  change of the cap asks for one of everyone. None of them writes anything afterwards. That the review
-  then cancels all that it should isn't proved, but the database checks it.
+- A merge, a choice, a correction and a contact that's late or has an outcome each ask for a review of
+  that person, and a change of the cap asks for one of everyone. None of them writes anything
+  afterwards. That the review then cancels all that it should isn't proved, but the database checks it.
 
 **What a reply shows,** whichever rows were read:
 - A volunteer is shown a name and an address on a reservation only if it's theirs, open and
@@ -146,6 +176,9 @@ The database refuses any commit, from any route, that breaks one of these:
   last 24 hours.
 - **Reservations.** No open one lacks consent, is for another class or is in a closed campaign. None
   is deleted, an ended one never reopens, and nor does a closed campaign.
+- **Holders, outcomes and addresses.** Nobody has two open reservations for one campaign, one for a
+  campaign in which they're reached or waiting, or one with no usable address. An outcome, a wait or a
+  mark is never rewritten.
 - **Histories.** A contact or a consent choice is never deleted or rewritten, and only a merge moves
   it to another record. A reservation has at most one contact. Consent only changes to what the
   history's latest choice says, and a new choice has to be saved on the record too.
@@ -153,19 +186,25 @@ The database refuses any commit, from any route, that breaks one of these:
 - **Merges.** The duplicate's no is kept, no reservation, contact or choice is left on it, and it
   stays merged.
 
-The checks of the cap, the quota and closed campaigns take no locks, so volunteers don't wait on them.
-They cover writes that overlap only if those are serializable, as all of the server's are.
+The checks of the cap, the quota, closed campaigns, holders, outcomes and addresses take no locks, so
+volunteers don't wait on them. They cover writes that overlap only if those are serializable, as all
+of the server's are.
 
 Each record that's shown to a volunteer, including in the list of who is reachable, is checked to be
 from their class. If a query let another through, the request would fail with a 500.
 
 ### Only tested
 - Finding the record or reservation that a request names, and loading the right rows for a decision.
-- That a valid request isn't refused for some other reason, and which `code` a refusal has.
+- That a valid request isn't refused for some other reason, and which `code` a refusal or which
+  `cancel_reason` a cancellation has.
 - That a new cap or quota is saved, and that a review cancels no more than it has to.
-- That a strike is saved, frees its room under the cap and changes no reservation.
+- That an outcome is checked and saved, with the right wait or the right mark.
+- That a merge judges addresses by both histories, and saves those that it chose.
+- What an upgrade cancels.
+- That a strike is saved, frees its room under the cap, undoes its outcome and changes no reservation.
 - The filters on the list of contacts, and who is shown as a token's issuer.
 - That the list of who is reachable leaves nobody out, and paging.
+- That progress takes in each person once, and gives each count under the right name.
 - Signing in, which role may call each route, and that volunteers reach only their own reservations
   and contacts.
 - That every route refuses a revoked or replaced token, even if its request was already arriving. One
@@ -180,6 +219,10 @@ the database writes that break its rules, inject crashes and lost replies, and r
 on one database.
 
 ### At size
+With 100,000 alumni, progress for everyone took 0.9 seconds, or 2.5 with ten such requests at once.
+Merging two records that each had 1,000 open reservations took 2.3 seconds. The figures below are from
+before there were outcomes.
+
 With 500,000 alumni and 100,000 open reservations, a change of the cap took 3 seconds, and a
 reservation 10 ms. Other writes may wait for such a change, for up to 10 seconds. One that needs longer
 can get a 503 until volunteers are less busy, as a cap of 0 did with 380,000 open reservations.
