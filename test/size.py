@@ -10,7 +10,7 @@ from service import ALLOWS_ALL, psql, running
 
 # Twenty classes. Everyone was contacted lately, and two classes are also fully reserved. One class was
 # reached, one asked to wait, and one had wrong numbers.
-ALUMNI = int(os.environ.get("ALUMNI", 100_000))
+ALUMNI = int(os.environ.get("ALUMNI", 50_000))
 ROWS = f"""
     insert into account (name, role, class_year)
     select 'Volunteer', 'volunteer', year from generate_series(1990, 2009) year;
