@@ -1,9 +1,7 @@
 # Notes
 
 ## Open questions about the spec
-- **Which address should `bad_address` mark, if it changed while the reservation was open?** It marks
-  the one from the grant, as the owner asked. But an open reservation shows the one that's on file now.
-  So a volunteer who looks again, and finds the new one wrong, marks the old one instead.
+None.
 
 ## Rules that must always hold
 1. Nobody is reserved for a kind of contact that they don't allow.
@@ -13,7 +11,7 @@
 4. A merge loses no history, and never turns a no into a yes.
 5. Every logged contact counts against the cap, once, for its period, unless staff struck it. Neither
    a contact nor its strike is ever lost or rewritten.
-6. A volunteer sees and reserves only people from their own class.
+6. A volunteer sees and reserves only people from their own class, as it is now.
 7. The people listed as reachable are exactly those whom a classmate with quota left could reserve at
    that moment.
 8. A volunteer sees an address only while they hold an open reservation for that channel.
@@ -25,6 +23,8 @@
 13. No open reservation lacks a usable address.
 14. A campaign's six counts add up to `people`, and a class's `ready` is exactly the length of its
     reachable list.
+15. Correcting an account keeps its id, role, token and token issuer, and what counts against its quota.
+16. Correcting an account never loses or rewrites a contact or a consent choice.
 
 ## Other rules
 - The quota is how many reservations one volunteer is granted in any 24 hours, across all campaigns.
@@ -50,8 +50,8 @@
 - A cap of 0 stops all outreach, and cancels every open reservation.
 - A reservation that has ended never reopens, and nor does a closed campaign.
 - A late contact has no deadline, and any reservation that ended unused will do, even after a no or a
-  change of class. It counts even if that takes the person over the cap, and leaves its reservation's
-  status as it was.
+  change of the person's or the volunteer's class. It counts even if that takes the person over the cap,
+  and leaves its reservation's status as it was.
 - Staff may strike any contact, late or on time, once. It then counts against the cap nowhere, even
   after a merge or a change of the cap, and stays in the history as it was logged.
 - A strike changes no reservation, so what the contact cancelled stays cancelled, and its own can't be
@@ -72,5 +72,12 @@
 - If neither of two merged addresses is usable, the kept record's stays, and a marked one still fills
   a blank.
 - Where merged records disagreed on consent, the history gets a no in the name of whoever merged.
-- An account's role and class never change. Revoking its token leaves its reservations to expire.
+- An account's role never changes. Revoking its token leaves its reservations to expire.
+- Changing a volunteer's class cancels all their open reservations with `other_class`, by rules 3 and
+  6, even if they have no token. Changing it back reopens none. They can still log a late contact for
+  each.
+- In a correction, a null `name` is a 400, and so is a null `class_year` for a volunteer. For staff, a
+  null `class_year` changes nothing.
+- A retry of a contact or a no gets its first reply, even if the volunteer or the person has since
+  changed class.
 - Nothing is ever deleted.

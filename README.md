@@ -95,6 +95,11 @@ Every contact counts against the cap, whatever its outcome.
 | `bad_address` | Marks the address that was on file for that channel when the reservation was granted. That text is then unusable for that person and channel, in every campaign. A reservation from before the upgrade marks nothing |
 | `no_answer`, or none | Settles nothing |
 
+**`bad_address` can mark the wrong address.** If staff change an address while a reservation is open,
+the reservation shows the new one, and the service can't know which of the two the volunteer tried. It
+always marks the one from the grant. So if it's the new one that's wrong, that stays usable until staff
+correct it, or a later reservation marks it.
+
 Progress counts each person once, by their present class, under the first of these that fits. It
 works for a closed campaign too.
 
