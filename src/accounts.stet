@@ -1,4 +1,4 @@
-// Staff add accounts, and hand out their tokens.
+// Staff add and correct accounts, and hand out their tokens.
 import error
 import json { Json }
 import sql { Row }
@@ -14,6 +14,7 @@ import ./fields { ClassYear, Name, Paging }
 pub fn add_routes(edit router: http.Router<Login>) {
   router.query("GET /accounts", list_accounts)
   router.change("POST /accounts", add_account)
+  router.change("PATCH /accounts/:id", correct_account)
 
   // A token is never stored, so a retry can't be sent the same one. It gets a new one.
   router.change("POST /accounts/:id/token", replace_token, key: :ignored)
@@ -24,7 +25,7 @@ data NewAccount is Json { name: Name, role: Role, class_year: ClassYear? }
 data Account is Json, Row { id: Id<Accounts>, name: Text, role: Role, class_year: ClassYear? }
 
 data Listed is Json, Row {
-  id: Int,
+  id: Id<Accounts>,
   name: Text,
   role: Role,
   class_year: ClassYear?,
@@ -32,14 +33,16 @@ data Listed is Json, Row {
   token_issued_by: Int?,  // A token from before issuers were recorded has none.
 }
 
-fn list_accounts(caller: StaffUser, edit tx: Tx, paging: Paging) -> Page<Listed> {
-  rows: sql.Rows<Listed> = """
+fn listing(caller: StaffUser) -> sql.Rows<Listed> {
+  """
     select id, name, role, class_year, token_issued_by,
       token_hash is not null or id = {access.admin_id} as has_token
     from {access.accounts(caller)}
     """
+}
 
-  tx.page<Listed>(rows, "id", paging.page())
+fn list_accounts(caller: StaffUser, edit tx: Tx, paging: Paging) -> Page<Listed> {
+  tx.page<Listed>(listing(caller), "id", paging.page())
 }
 
 fn add_account(caller: StaffUser, edit tx: Tx, new: NewAccount) -> Created<Account> {
@@ -52,6 +55,24 @@ fn add_account(caller: StaffUser, edit tx: Tx, new: NewAccount) -> Created<Accou
     insert into {access.accounts(caller)} (name, role, class_year)
     values ({new.name}, {new.role}, {new.class_year}) returning *
     """)))
+}
+
+// All that a correction can change.
+data Details is Json, Row { name: Name }
+data Editable is Row { id: Int, details: Details }
+
+data Corrected is Json { account: Listed }
+
+fn correct_account(
+  caller: StaffUser,
+  edit tx: Tx,
+  id: Int,
+  patch: http.Patch<Details>,
+) -> Corrected {
+  rows = access.accounts(caller)
+  was = error.found(tx.find<Editable>(rows, id))
+  tx.save(rows, was, Editable { ..was, details: patch.applied_to(was.details) })
+  Corrected { account: row.required(tx.find<Listed>(listing(caller), id)) }
 }
 
 // The account's last token stops working.

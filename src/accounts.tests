@@ -1,6 +1,8 @@
 import tasks
 import server/scenarios { TestClient, anonymous, fill_in_path, served_routes, wait }
-import ./scenes { add_volunteer, admin, outcome, with_server, with_token }
+import ./scenes {
+  add_volunteer, admin, new_alumnus, outcome, reserve_apart, status_of, with_server, with_token,
+}
 
 with scenarios
 
@@ -176,5 +178,47 @@ test "a token from before issuers were recorded shows none" {
   with_server(inserts, migrated: 3, () => {
     expect admin().get("/accounts").json_at("items.1")
       == `{"id":2,"name":"Sam","role":"staff","has_token":true}`
+  })
+}
+
+// Returns the account's entry in the list.
+fn as_listed(id: Int) -> Text { admin().get("/accounts").json_at("items.{id - 1}") }
+
+test "staff rename any account, including the admin's and their own, and nothing else changes" {
+  with_server(() => {
+    ann = add_volunteer("Ann")
+    _ = admin().post("/accounts", `{"name":"Sam","role":"staff"}`)
+    sam = with_token("Sam", admin().post("/accounts/3/token", "").text_at("token"))
+    for (id, name) in [(1, "admin"), (2, "Ann"), (3, "Sam")] {
+      expected = admin().get("/accounts").body.replace(name, "Kim")
+      reply = sam.patch("/accounts/{id}", `{"name":"Kim"}`)
+      expect reply.status() == 200 and reply.json_at("account") == as_listed(id)
+      expect admin().get("/accounts").body == expected
+    }
+
+    for client in [ann, sam] { expect client.get("/cap").status() == 200 }
+  })
+}
+
+test "a correction that's refused changes nothing" {
+  with_server(() => {
+    ann = add_volunteer("Ann")
+    held = reserve_apart(ann, new_alumnus("Pat"))
+    before = admin().get("/accounts").body
+    bodies: List<Text> = [
+      `{"name":" "}`,
+      `{"name":null}`,
+      json.object().put("name", "a".repeat(201)).finish(),
+      `{"role":"staff"}`,
+      `{"name":"Kim","role":"volunteer"}`,
+      `{"name":"Kim","role":null}`,
+      `{"token_issued_by":2}`,
+    ]
+
+    for body in bodies { expect admin().patch("/accounts/2", body).status() == 400 }
+    expect admin().patch("/accounts/999", `{"name":"Kim"}`).status() == 404
+    expect ann.patch("/accounts/2", `{"name":"Kim"}`).status() == 403
+    expect anonymous().patch("/accounts/2", `{"name":"Kim"}`).status() == 401
+    expect admin().get("/accounts").body == before and status_of(held) == "open"
   })
 }
