@@ -660,5 +660,48 @@ pub Migrations is db.Schema {
           execute function check_persons_holders()
         """,
     ),
+
+    // A reservation keeps the class that it was granted in, so its key to the volunteer's id and
+    // class would stop a correction. A key to the id and two triggers take its place.
+    db.step(
+      "tie_reservations_to_account_ids",
+      "alter table reservation add foreign key (volunteer_id) references account not valid",
+    ).ignorable(),
+    db.step(
+      "validate_reservations_account_ids",
+      "alter table reservation validate constraint reservation_volunteer_id_fkey",
+    ).ignorable(),
+
+    // These are triggers, or a volunteer's reservations would all take turns.
+    db.step(
+      "check_volunteers_classes",
+      """
+        create function check_grants_class() returns trigger language plpgsql as $$
+        begin
+          if not exists (
+            select 1 from account where id = new.volunteer_id and class_year = new.class_year)
+          then raise sqlstate '23R01' using constraint = 'volunteers_hold_classmates'; end if;
+          return null;
+        end $$;
+
+        create function check_volunteers_class() returns trigger language plpgsql as $$
+        begin
+          if exists (
+            select 1 from reservation
+            where volunteer_id = new.id and status = 'open'
+              and class_year is distinct from new.class_year)
+          then raise sqlstate '23R01' using constraint = 'volunteers_hold_classmates'; end if;
+          return null;
+        end $$;
+
+        alter table reservation drop constraint reservation_volunteer_id_class_year_fkey;
+        alter table account drop constraint account_id_class_year_key;
+        create trigger is_for_a_classmate
+          after insert or update of volunteer_id, class_year on reservation
+          for each row execute function check_grants_class();
+        create constraint trigger holds_classmates after update of class_year on account
+          initially deferred for each row execute function check_volunteers_class()
+        """,
+    ).ignorable(),
   ]
 }

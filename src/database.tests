@@ -431,6 +431,24 @@ test "the database refuses two open reservations on one person for one campaign"
   })
 }
 
+test "the database only changes a volunteer's class once they hold nobody, and grants in no other" {
+  with_server(() => {
+    (ann, _) = (add_volunteer("Ann"), add_volunteer("Cy", 1991))
+    pat = new_alumnus("Pat")
+    id = reserve_apart(ann, pat)
+    moving: Sql = "update account set class_year = 1991 where id = 2"
+    rule = "volunteers_hold_classmates"
+    for other in [1, 3] {
+      expect broken_rule(["update reservation set volunteer_id = {other}"]) == rule
+    }
+
+    expect broken_rule([moving]) == rule
+    expect broken_rule(["update account set class_year = 1990 where id = 2"]) is none
+    expect broken_rule([moving, ending(id, "released")]) is none
+    expect broken_rule([reserving(pat)]) == rule
+  })
+}
+
 const steps_before_outcomes = 40
 
 // Pat has a phone, and Lee only an email address. Each has a reservation for Fund that has expired,
