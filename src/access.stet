@@ -99,7 +99,7 @@ pub type Accounts {}
 
 Accounts is tables.Shared {
   name = "account"
-  fixed = ["role", "class_year"]
+  fixed = ["role"]
 }
 
 pub Accounts is row_ids.Table {

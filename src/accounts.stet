@@ -10,6 +10,7 @@ import server/row_ids { Id }
 import server/verbs { Verbs }
 import ./access { Accounts, Login, Role, StaffUser }
 import ./fields { ClassYear, Name, Paging }
+import ./people
 
 pub fn add_routes(edit router: http.Router<Login>) {
   router.query("GET /accounts", list_accounts)
@@ -45,12 +46,15 @@ fn list_accounts(caller: StaffUser, edit tx: Tx, paging: Paging) -> Page<Listed>
   tx.page<Listed>(listing(caller), "id", paging.page())
 }
 
-fn add_account(caller: StaffUser, edit tx: Tx, new: NewAccount) -> Created<Account> {
+fn check_class(role: Role, class_year: ClassYear?) {
   error.check(
-    (new.role is :volunteer) == (new.class_year is not none),
+    (role is :volunteer) == (class_year is not none),
     "a volunteer needs a class_year, and staff can't have one",
   )
+}
 
+fn add_account(caller: StaffUser, edit tx: Tx, new: NewAccount) -> Created<Account> {
+  check_class(new.role, new.class_year)
   Created(row.required(tx.execute_one<Account>("""
     insert into {access.accounts(caller)} (name, role, class_year)
     values ({new.name}, {new.role}, {new.class_year}) returning *
@@ -58,10 +62,10 @@ fn add_account(caller: StaffUser, edit tx: Tx, new: NewAccount) -> Created<Accou
 }
 
 // All that a correction can change.
-data Details is Json, Row { name: Name }
-data Editable is Row { id: Int, details: Details }
+data Details is Json, Row { name: Name, class_year: ClassYear? }
+data Editable is Row { id: Int, role: Role, details: Details }
 
-data Corrected is Json { account: Listed }
+data Corrected is Json { account: Listed, cancelled_reservations: List<Int> }
 
 fn correct_account(
   caller: StaffUser,
@@ -71,8 +75,22 @@ fn correct_account(
 ) -> Corrected {
   rows = access.accounts(caller)
   was = error.found(tx.find<Editable>(rows, id))
-  tx.save(rows, was, Editable { ..was, details: patch.applied_to(was.details) })
-  Corrected { account: row.required(tx.find<Listed>(listing(caller), id)) }
+  details = patch.applied_to(was.details)
+  check_class(was.role, details.class_year)
+  tx.save(rows, was, Editable { ..was, details })
+
+  // Everyone whom they hold is in the class that they've left.
+  cancelled_reservations = if details.class_year != was.details.class_year {
+    people.cancel_all(
+      edit tx,
+      caller.user.reservations().where("volunteer_id = {id}"),
+      :other_class,
+    )
+  } else {
+    []
+  }
+
+  Corrected { account: row.required(tx.find<Listed>(listing(caller), id)), cancelled_reservations }
 }
 
 // The account's last token stops working.

@@ -1,7 +1,9 @@
 import tasks
-import server/scenarios { TestClient, anonymous, fill_in_path, served_routes, wait }
+import server/scenarios { TestClient, anonymous, fill_in_path, move_clock, served_routes, wait }
 import ./scenes {
-  add_volunteer, admin, new_alumnus, outcome, reserve_apart, status_of, with_server, with_token,
+  add_volunteer, admin, change_quota, ids_in, log, log_as, move_volunteer, new_alumnus,
+  new_campaign, outcome, release, reserve_apart, reserve_for, set_consent, status_of, with_server,
+  with_token,
 }
 
 with scenarios
@@ -209,6 +211,11 @@ test "a correction that's refused changes nothing" {
       `{"name":" "}`,
       `{"name":null}`,
       json.object().put("name", "a".repeat(201)).finish(),
+      `{"class_year":999}`,
+      `{"class_year":10000}`,
+      `{"class_year":null}`,
+      `{"name":"Kim","class_year":999}`,
+      `{"name":"","class_year":1991}`,
       `{"role":"staff"}`,
       `{"name":"Kim","role":"volunteer"}`,
       `{"name":"Kim","role":null}`,
@@ -216,9 +223,145 @@ test "a correction that's refused changes nothing" {
     ]
 
     for body in bodies { expect admin().patch("/accounts/2", body).status() == 400 }
+    expect admin().patch("/accounts/1", `{"name":"Kim","class_year":1990}`).status() == 400
     expect admin().patch("/accounts/999", `{"name":"Kim"}`).status() == 404
     expect ann.patch("/accounts/2", `{"name":"Kim"}`).status() == 403
     expect anonymous().patch("/accounts/2", `{"name":"Kim"}`).status() == 401
     expect admin().get("/accounts").body == before and status_of(held) == "open"
+  })
+}
+
+const ann_id = 2
+const fund = 1
+const of_1990: List<Int> = [1, 2]
+const of_1991: List<Int> = [3, 4]
+
+// The scene is given Ann, who is a volunteer of 1990.
+fn with_two_classes(scene: fn(TestClient)) {
+  with_server(() => {
+    _ = new_campaign("Fund")
+    for year in [1990, 1990, 1991, 1991] { _ = new_alumnus("Pat", year) }
+    scene(add_volunteer("Ann"))
+  })
+}
+
+test "a volunteer whose class is corrected works in the new one, with the same token" {
+  with_two_classes(ann => {
+    reply = move_volunteer(ann_id, 1991)
+    expect reply.status() == 200 and reply.json_at("account") == as_listed(ann_id)
+    expect as_listed(ann_id)
+      == `{"id":2,"name":"Ann","role":"volunteer","class_year":1991,"has_token":true,"token_issued_by":1}`
+
+    expect ids_in(ann.get("/alumni")) == of_1991
+    expect outcome(reserve_for(ann, of_1991[0], fund)) == "201"
+    expect outcome(reserve_for(ann, of_1990[0], fund)) == "404"
+  })
+}
+
+test "a correction that leaves the class as it is cancels nothing" {
+  with_two_classes(ann => {
+    held = reserve_for(ann, of_1990[0], fund).int_at("id")
+    renamed = as_listed(ann_id).replace("Ann", "Anne")
+    for body in [`{"name":"Anne"}`, `{}`, `{"class_year":1990}`] {
+      reply = admin().patch("/accounts/{ann_id}", body)
+      expect reply.status() == 200 and reply.json_at("cancelled_reservations") == "[]"
+      expect as_listed(ann_id) == renamed
+    }
+
+    logged = log(ann, held)
+    expect logged.status() == 201 and logged.json_at("is_late") == "false"
+    expect admin().patch("/accounts/1", `{"class_year":null}`).status() == 200
+  })
+}
+
+test "a change of class keeps a volunteer's contacts, choices and use of the quota" {
+  with_two_classes(ann => {
+    change_quota(2)
+    for person in of_1990 {
+      _ = log_as(ann, reserve_for(ann, person, fund).int_at("id"), :reached)
+    }
+
+    expect set_consent(ann, of_1990[0], :email, false).status() == 200
+    paths = ["/contacts?volunteer_id={ann_id}", "/alumni/{of_1990[0]}/consent-history"]
+    histories = paths.map(path => admin().get(path).body)
+
+    expect move_volunteer(ann_id, 1991).status() == 200
+    expect paths.map(path => admin().get(path).body) == histories
+    expect admin().get(paths[0]).int_at("items.size") == 2
+    expect admin().get("/campaigns/{fund}/progress?class_year=1990").int_at("reached") == 2
+
+    expect outcome(reserve_for(ann, of_1991[0], fund)) == "409 quota_reached"
+    move_clock(24h)
+    expect outcome(reserve_for(ann, of_1991[0], fund)) == "201"
+  })
+}
+
+test "a volunteer's class can be corrected with no token, and the revoked one stays refused" {
+  with_two_classes(ann => {
+    expect admin().delete("/accounts/{ann_id}/token").status() == 204
+    reply = move_volunteer(ann_id, 1991)
+    expect reply.status() == 200 and reply.json_at("account.has_token") == "false"
+    expect ann.get("/alumni").status() == 401
+
+    again = with_token("Ann again", admin().post("/accounts/{ann_id}/token", "").text_at("token"))
+    expect outcome(reserve_for(again, of_1991[0], fund)) == "201"
+  })
+}
+
+test "a change of class cancels just that volunteer's open reservations, for good" {
+  has_token = each(true, false)
+  with_two_classes(ann => {
+    (bo, pat, lee) = (add_volunteer("Bo"), of_1990[0], of_1990[1])
+    expired = reserve_apart(ann, new_alumnus("Kim"))
+    move_clock(72h)
+    (used, released) = (reserve_apart(ann, pat), reserve_apart(ann, pat))
+    _ = log(ann, used)
+    release(ann, released)
+    open = of_1990.map(person => reserve_for(ann, person, fund).int_at("id"))
+    bos = reserve_apart(bo, lee)
+    if not has_token { _ = admin().delete("/accounts/{ann_id}/token") }
+
+    expect move_volunteer(ann_id, 1991).json_at("cancelled_reservations") == json.encode(open)
+    expect outcome(reserve_for(bo, pat, fund)) == "201"
+
+    expect move_volunteer(ann_id, 1990).json_at("cancelled_reservations") == "[]"
+    for id in open { expect status_of(id) == "cancelled other_class" }
+    expect [expired, used, released, bos].map(status_of) == ["expired", "used", "released", "open"]
+  })
+}
+
+test "a volunteer who has changed class can log a call that they had made, but not see to whom" {
+  with_two_classes(ann => {
+    (bo, pat) = (add_volunteer("Bo"), of_1990[0])
+    retrying = ann.with_header("idempotency-key", "k")
+    id = reserve_for(retrying, pat, fund).int_at("id")
+    _ = move_volunteer(ann_id, 1991)
+    for reply in [ann.get("/reservations/{id}"), reserve_for(retrying, pat, fund)] {
+      expect reply.text_at("status") == "cancelled"
+      expect not reply.contains("alumnus_id") and not reply.contains("Pat")
+    }
+
+    bos = reserve_for(bo, pat, fund).int_at("id")
+    expect outcome(log(ann, id)) == "409 reservation_ended"
+    late = log_as(ann, id, :reached, allow_late: true)
+    expect late.json_at("is_late") == "true" and not late.contains("alumnus_id")
+    expect status_of(bos) == "cancelled already_reached"
+    expect ann.get("/alumni/{pat}/contacts").status() == 404
+    expect set_consent(ann, pat, :call, false).status() == 404
+  })
+}
+
+test "a retry of a contact or a no gets its first reply, even after a change of class" {
+  with_two_classes(ann => {
+    (logging, refusing) =
+      (ann.with_header("idempotency-key", "a"), ann.with_header("idempotency-key", "b"))
+    pat = of_1990[0]
+    id = reserve_for(ann, pat, fund).int_at("id")
+    (logged, refused) = (log(logging, id), set_consent(refusing, pat, :call, false))
+    expect logged.status() == 201 and refused.status() == 200
+
+    _ = (move_volunteer(ann_id, 1991), set_consent(admin(), pat, :email, false))
+    expect log(logging, id).body == logged.body
+    expect set_consent(refusing, pat, :call, false).body == refused.body
   })
 }

@@ -86,12 +86,6 @@ fn close_campaign(caller: StaffUser, edit tx: Tx, id: Int) -> Closed {
     tx.execute_one<Campaign>("update {campaigns} set is_open = false where id = {id} returning *")
   )
 
-  reservations = caller.user.reservations().where("campaign_id = {id} and status = 'open'")
-  tx.execute("update {reservations} set status = 'expired' where expires_at <= now()")
-  cancelled = tx.execute_all<Int>("""
-    update {reservations} set status = 'cancelled', cancel_reason = 'campaign_closed'
-    where expires_at > now() returning id
-    """)
-
-  Closed { campaign, cancelled_reservations: cancelled.sorted() }
+  held = caller.user.reservations().where("campaign_id = {id}")
+  Closed { campaign, cancelled_reservations: people.cancel_all(edit tx, held, :campaign_closed) }
 }

@@ -5,8 +5,9 @@ import server/scenarios { move_clock }
 import ./consent { Channel }
 import ./rules { Outcome }
 import ./scenes {
-  add_volunteer, admin, allows_all, broken_rule, change_cap, change_quota, log, log_as, new_alumnus,
-  new_campaign, reserve_apart, reserve_for, set_consent, status_of, with_server, with_token,
+  add_volunteer, admin, allows_all, broken_rule, change_cap, change_quota, log, log_as,
+  move_volunteer, new_alumnus, new_campaign, reserve_apart, reserve_for, set_consent, status_of,
+  with_server, with_token,
 }
 
 with scenarios
@@ -496,5 +497,14 @@ test "an upgrade cancels the open reservations that are now forbidden" {
     ann = with_token("Ann", "the old token of Ann")
     expect log_as(ann, 4, :bad_address).text_at("outcome") == "bad_address"
     expect reserve_for(ann, pat, fund).text_at("address") == "555-0100"
+  })
+}
+
+const steps_before_corrections = 51
+
+test "after an upgrade, a volunteer with old reservations can change class" {
+  with_server(old_rows() + [reserving(1)], migrated: steps_before_corrections, () => {
+    expect move_volunteer(2, 1991).json_at("cancelled_reservations") == "[3]"
+    expect [1, 2, 3].map(status_of) == ["expired", "expired", "cancelled other_class"]
   })
 }

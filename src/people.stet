@@ -4,7 +4,7 @@ import error
 import sql { Row }
 import server/db { Db, Tx }
 import server/row
-import ./access { Alumni, Volunteer }
+import ./access { Alumni, Reservations, Volunteer }
 import ./consent { Channel, Consent }
 import ./fields { Address, Addresses, ClassYear }
 import ./rules { Attempt, Cap, Ending, Hold, Person, Refusal, Request, Standing, Terms, Usage }
@@ -287,6 +287,23 @@ pub fn review_everyone(edit tx: Tx) -> List<Int> {
     """)
 
   review(edit tx, ids)
+}
+
+// Use this in place of `review` after a change that rules out all of these reservations, whoever
+// they're for. It returns the ids of the ones that were open.
+pub fn cancel_all(
+  edit tx: Tx,
+  reservations: sql.Writable<Reservations, sql.Everyone>,
+  reason: Refusal,
+) -> List<Int> {
+  open = reservations.where("status = 'open'")
+  tx.execute("update {open} set status = 'expired' where expires_at <= now()")
+  cancelled = tx.execute_all<Int>("""
+    update {open} set status = 'cancelled', cancel_reason = {reason.name}
+    where expires_at > now() returning id
+    """)
+
+  cancelled.sorted()
 }
 
 fn end_disallowed(edit tx: Tx, people: [Person], cap: Cap, now: Moment) -> List<Int> {

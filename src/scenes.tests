@@ -39,6 +39,10 @@ pub fn add_volunteer(name: Str, class_year: Int = 1990) -> TestClient {
   with_token(name, admin().post("/accounts/{id}/token", "").text_at("token"))
 }
 
+pub fn move_volunteer(account: Int, class_year: Int) -> Reply {
+  admin().patch("/accounts/{account}", json.object().put("class_year", class_year).finish())
+}
+
 pub const allows_all = Consent { call: true, email: true, letter: true }
 
 pub fn new_alumnus(name: Str, class_year: Int = 1990, consent: Consent = allows_all) -> Int {
