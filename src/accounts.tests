@@ -365,3 +365,23 @@ test "a retry of a contact or a no gets its first reply, even after a change of 
     expect set_consent(refusing, pat, :call, false).body == refused.body
   })
 }
+
+test "a volunteer who is at work while their class changes is left holding nobody in the old one" {
+  with_two_classes(ann => {
+    held = reserve_for(ann, of_1990[0], fund).int_at("id")
+    replies = simulate(only: [], () => {
+      tasks.map_index(3, i => match i {
+        0 => move_volunteer(ann_id, 1991)
+        1 => reserve_for(ann, of_1990[1], fund)
+        else => log(ann, held)
+      })
+    })
+
+    expect outcome(replies[0]) == "200" and outcome(replies[1]) is "201" | "404"
+    expect outcome(replies[2])
+      == if status_of(held) == "used" { "201" } else { "409 reservation_ended" }
+    expect ids_in(admin().get("/reservations?status=open")) == []
+    expect replies[0].json_at("cancelled_reservations")
+      == json.encode(ids_in(admin().get("/reservations?status=cancelled")))
+  })
+}

@@ -6,12 +6,13 @@ import server/scenarios { TestClient, move_clock }
 import ./consent { Channel }
 import ./rules { Outcome }
 import ./scenes {
-  add_volunteer, admin, change_cap, change_quota, ids_in, log_as, merge_records, new_alumnus,
-  new_campaign, outcome, reserve_for, set_address, set_consent, strike_out, with_server,
+  add_volunteer, admin, change_cap, change_quota, ids_in, log_as, merge_records, move_volunteer,
+  new_alumnus, new_campaign, outcome, reserve_for, set_address, set_consent, strike_out,
+  with_server,
 }
 
 // There are few of each thing, so that steps often meet. Records 1 to 3 start in 1990, and 4 in
-// 1991. Volunteers 0 and 1 are from 1990, and 2 from 1991.
+// 1991. Volunteers 0 and 1 start in 1990, and 2 in 1991.
 type RecordId = Int where 1 <= it <= 4
 type CampaignId = Int where 1 <= it <= 3
 type Volunteer = Int where 0 <= it <= 2
@@ -54,6 +55,7 @@ data Model {
   max_reservations: Int = 50,
   kept: List<RecordId> = [1, 2, 3, 4],
   classes: List<Int> = copy record_classes,
+  volunteer_classes: List<Int> = copy volunteer_classes,
   refused: List<(RecordId, Channel)> = [],
   addresses: Map<(RecordId, Channel), Text>,
   closed: List<CampaignId> = [],
@@ -143,7 +145,7 @@ fn Model.end_what_is_disallowed(edit self) {
   for at in 0..@reservations.size {
     each = copy @reservations[at]
     if each.status != "asking" { continue }
-    answer = @answer(volunteer_classes[each.volunteer], each.record, each.campaign, each.channel)
+    answer = @answer(@volunteer_classes[each.volunteer], each.record, each.campaign, each.channel)
     @reservations[at].status = match answer {
       "201" => "open"
       "404" => "cancelled other_class"
@@ -161,7 +163,7 @@ fn pick_channel(edit rng: random.Rng) -> Channel { Channel.all[rng.below(3)] }
 fn Model.step(edit self, edit rng: random.Rng, clients: [TestClient]) {
   (record, campaign, channel) =
     (pick_record(edit rng), pick_campaign(edit rng), pick_channel(edit rng))
-  match rng.below(54) {
+  match rng.below(57) {
     0..=15 => @reserve(clients, rng.below(3), record, campaign, channel)
     16..=23 => if not @reservations.is_empty() { @log(edit rng, clients) }
     24..=25 => if not @reservations.is_empty() { @release(clients, rng.below(@reservations.size)) }
@@ -181,6 +183,7 @@ fn Model.step(edit self, edit rng: random.Rng, clients: [TestClient]) {
     44..=47 => @strike(edit rng)
     48..=49 => @readdress(record, channel, none)
     50..=52 => @readdress(record, channel, "Pat {pick_record(edit rng)}'s phone")
+    53..=55 => @correct_volunteer(rng.below(3), 1990 + rng.below(2))
     else => {
       expect outcome(admin().post("/campaigns/{campaign}/close", "")) == "200"
       @closed.push(campaign)
@@ -199,7 +202,7 @@ fn Model.reserve(
   channel: Channel,
 ) {
   reply = reserve_for(clients[volunteer], record, campaign, channel)
-  answer = @answer(volunteer_classes[volunteer], record, campaign, channel)
+  answer = @answer(@volunteer_classes[volunteer], record, campaign, channel)
   granted = @reservations.count(each => each.volunteer == volunteer and @hour < each.hour + 24)
   is_beyond_quota = answer == "201" and granted >= @max_reservations
   expect outcome(reply) == if is_beyond_quota { "409 quota_reached" } else { answer }
@@ -288,6 +291,12 @@ fn Model.correct_class(edit self, record: RecordId, year: Int) {
   @classes[@person(record) - 1] = year
 }
 
+fn Model.correct_volunteer(edit self, volunteer: Volunteer, year: Int) {
+  expect move_volunteer(account: 2 + volunteer, class_year: year).int_at("account.class_year")
+    == year
+  @volunteer_classes[volunteer] = year
+}
+
 fn Model.people_in(self, class: Int) -> List<RecordId> {
   records: List<RecordId> = [1, 2, 3, 4]
   records.filter(record => @person(record) == record and @class_of(record) == class)
@@ -356,7 +365,7 @@ data Shown is json.Json { id: Int, alumnus_id: Int?, name: Text?, address: Text?
 fn Model.compare_shown(self, clients: [TestClient], volunteer: Volunteer) {
   expected = @reservations.filter(each => each.volunteer == volunteer).map(each => {
     person = @person(each.record)
-    is_classmate = @class_of(person) == volunteer_classes[volunteer]
+    is_classmate = @class_of(person) == @volunteer_classes[volunteer]
     Shown {
       id: each.id,
       alumnus_id: if is_classmate { some(Int(person)) } else { none },
@@ -378,7 +387,7 @@ fn Model.compare(self, edit rng: random.Rng, clients: [TestClient]) {
   @compare_progress(pick_campaign(edit rng), [1990, 1991].get(rng.below(3)))
 
   volunteer: Volunteer = rng.below(3)
-  (client, class) = (clients[volunteer], volunteer_classes[volunteer])
+  (client, class) = (clients[volunteer], @volunteer_classes[volunteer])
   @compare_reachable(client, class, pick_campaign(edit rng), only: pick_channel(edit rng))
   @compare_shown(clients, volunteer)
   expect ids_in(client.get("/alumni")) == @people_in(class).map(id => Int(id))

@@ -3,8 +3,8 @@
 import server/scenarios { move_clock }
 import server/two_worlds
 import ./scenes {
-  add_volunteer, admin, change_cap, log, merge_records, new_alumnus, new_campaign, release,
-  reserve_apart, reserve_for, set_consent, strike_out, with_server, with_token,
+  add_volunteer, admin, change_cap, log, merge_records, move_volunteer, new_alumnus, new_campaign,
+  release, reserve_apart, reserve_for, set_consent, strike_out, with_server, with_token,
 }
 
 with scenarios
@@ -62,6 +62,23 @@ test "a volunteer can't follow someone who has left their class" {
       ids = [reserve_for(ann, pat, fund).int_at("id"), reserve_apart(ann, pat)]
       _ = log(ann, ids[0])
       _ = admin().patch("/alumni/{pat}", `{"class_year":1991}`)
+
+      _ = worlds.secretly(owner: admin(), outsiders: [ann], () => merge_records(lee, pat))
+      expect log(ann, ids[1], allow_late: true).status() == 201
+      worlds.also_get(lists)
+    },
+  )
+}
+
+test "a volunteer can't follow the class that they've left" {
+  set_time_limit(5m)
+  two_worlds.run(
+    scene => with_server(scene),
+    worlds => {
+      (ann, pat, lee) = (add_volunteer("Ann"), new_alumnus("Pat"), new_alumnus("Lee"))
+      ids = [reserve_apart(ann, pat), reserve_apart(ann, pat)]
+      _ = (log(ann, ids[0]), new_alumnus("Kim", 1991))
+      expect move_volunteer(2, 1991).status() == 200
 
       _ = worlds.secretly(owner: admin(), outsiders: [ann], () => merge_records(lee, pat))
       expect log(ann, ids[1], allow_late: true).status() == 201

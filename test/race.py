@@ -120,6 +120,20 @@ with running(0) as first, running(1) as second, ThreadPoolExecutor(32) as pool:
         assert set(answers) <= {"granted", "campaign_closed"}
         assert second.ok("GET", f"/reservations?status=open&campaign_id={closing}")["items"] == []
 
+    # A volunteer goes on reserving while staff correct their class.
+    fund = first.ok("POST", "/campaigns", {"name": "Fund", "channels": ["call"]})["id"]
+    classmates = [add_alumnus() for _ in range(12)]
+    for _ in range(20):
+        ann = first.add_volunteer(1990)
+        wanted = {"alumnus_id": classmates[0], "campaign_id": fund, "channel": "call"}
+        account = first.ok("POST", "/reservations", wanted, ann)["volunteer_id"]
+        answers = pool.map(insist, range(11), classmates[1:], [fund] * 11, [ann] * 11)
+        cancelled = second.ok("PATCH", f"/accounts/{account}", {"class_year": 1991})["cancelled_reservations"]
+        answers = collections.Counter(answers)
+        assert answers["granted"] + answers[404] == 11, answers
+        assert len(cancelled) == 1 + answers["granted"], (cancelled, answers)
+        assert first.ok("GET", "/reservations?status=open", token=ann)["items"] == []
+
     # Staff ask for a new token while theirs is revoked. In either order, they end up with none.
     token_path = f"/accounts/{first.ok('POST', '/accounts', {'name': 'Sam', 'role': 'staff'})['id']}/token"
     for _ in range(100):
