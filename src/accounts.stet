@@ -3,7 +3,7 @@ import error
 import json { Json }
 import sql { Row }
 import server/auth
-import server/db { Page, Tx }
+import server/db { Db, Page, Tx }
 import server/http { Created }
 import server/row
 import server/row_ids { Id }
@@ -73,6 +73,25 @@ fn correct_account(
   id: Int,
   patch: http.Patch<Details>,
 ) -> Corrected {
+  // Reservations are cancelled exactly when the class that's saved is a new one.
+  claim if succeeds {
+    any Tx.save<Accounts, sql.Everyone, Editable>(_, _, found, saved) returned _ {
+      if saved.details.class_year == found.details.class_year {
+        people.cancel_all never called
+      } else {
+        people.cancel_all(_, _, :other_class) returned result.cancelled_reservations
+      }
+    }
+  }
+
+  // Apart from that, it writes only the account's name and class.
+  claim before Tx.save<Accounts, sql.Everyone, Editable>(_, _, found, saved) {
+    saved.id == found.id and saved.role == found.role
+  }
+
+  claim Tx.save.calls.size <= 1
+  claim never uses Db.write except [Tx.save, people.cancel_all]
+
   rows = access.accounts(caller)
   was = error.found(tx.find<Editable>(rows, id))
   details = patch.applied_to(was.details)
