@@ -45,6 +45,7 @@ else is a 404 or is left out of a list.
 |-|-|-|
 | `POST /accounts` | Staff | `name`, `role` (`volunteer` or `staff`), and a volunteer's `class_year` |
 | `GET /accounts` | Staff | Lists them, with `has_token` and `token_issued_by`, the id of the account that issued the present token |
+| `PATCH /accounts/:id` | Staff | `name?`, and a volunteer's `class_year?`. Returns the `account` as it's listed. A volunteer then works in the new class with the same token, and their open reservations are cancelled with `other_class` |
 | `POST`, `DELETE /accounts/:id/token` | Staff | Issues a token in place of the last, or revokes it. Account 1 is refused |
 | `POST /alumni` | Staff | `name`, `class_year`, `consent` for each channel, `addresses?` (`phone?`, `email?`, `postal?`) |
 | `GET /alumni`, `/alumni/:id` | All | Filters by `class_year?` and part of a `name?`. Only staff see addresses |
@@ -74,12 +75,13 @@ else is a 404 or is left out of a list.
   `channel_not_in_campaign`, `no_consent`, `no_address`, `already_reached`, `asked_to_wait`,
   `already_reserved`, `cap_reached` and `quota_reached`. The others are `reservation_ended`,
   `already_logged`, `already_struck`, `same_person` and `token_is_a_setting`.
-- A merge, a no, a change of class or address, a stricter cap and a close each cancel the reservations
-  that they rule out, and list their ids in `cancelled_reservations`, whoever held them. A contact can
-  cancel some too. Where several are for one campaign, or the cap has room for only some, the oldest
-  stay. Each cancelled one has a `cancel_reason`, which is the first refusal that applies.
-- Once someone has left a volunteer's class, that volunteer's reservations and late contacts for them
-  have no `alumnus_id`.
+- A merge, a no, a change of address, a change of a person's or a volunteer's class, a stricter cap and
+  a close each cancel the reservations that they rule out, and list their ids in
+  `cancelled_reservations`, whoever held them. A contact can cancel some too. Where several are for one
+  campaign, or the cap has room for only some, the oldest stay. Each cancelled one has a
+  `cancel_reason`, which is the first refusal that applies.
+- Once a volunteer and a person are no longer classmates, whichever of them moved, that volunteer's
+  reservations and late contacts for them have no `alumnus_id`.
 - To retry a write safely, send it with an `idempotency-key` header. A retry gets the first reply,
   except that a reservation is shown as it now is, and a token is issued afresh. A key lasts a day,
   and after that the request counts as a new one.
@@ -156,9 +158,12 @@ could have issued. Account 1 always has a token, and no issuer.
   the duplicate's history.
 - A consent choice changes only its own channel, and is sent to the history. A volunteer's is never
   a yes.
-- A merge, a choice, a correction and a contact that's late or has an outcome each ask for a review of
-  that person, and a change of the cap asks for one of everyone. None of them writes anything
+- A merge, a choice, a correction of a record and a contact that's late or has an outcome each ask for
+  a review of that person, and a change of the cap asks for one of everyone. None of them writes anything
   afterwards. That the review then cancels all that it should isn't proved, but the database checks it.
+- Correcting an account asks for reservations to be cancelled exactly when it changes the class. Its
+  only other write is one save of a name and a class. Which reservations it cancels isn't proved, but
+  the database checks that none is left open.
 
 **What a reply shows,** whichever rows were read:
 - A volunteer is shown a name and an address on a reservation only if it's theirs, open and
@@ -181,6 +186,8 @@ The database refuses any commit, from any route, that breaks one of these:
   last 24 hours.
 - **Reservations.** No open one lacks consent, is for another class or is in a closed campaign. None
   is deleted, an ended one never reopens, and nor does a closed campaign.
+- **Volunteers' classes.** A reservation is granted in its volunteer's class, and doesn't stay open if
+  that changes.
 - **Holders, outcomes and addresses.** Nobody has two open reservations for one campaign, one for a
   campaign in which they're reached or waiting, or one with no usable address. An outcome, a wait or a
   mark is never rewritten.
@@ -191,9 +198,9 @@ The database refuses any commit, from any route, that breaks one of these:
 - **Merges.** The duplicate's no is kept, no reservation, contact or choice is left on it, and it
   stays merged.
 
-The checks of the cap, the quota, closed campaigns, holders, outcomes and addresses take no locks, so
-volunteers don't wait on them. They cover writes that overlap only if those are serializable, as all
-of the server's are.
+The checks of the cap, the quota, closed campaigns, volunteers' classes, holders, outcomes and
+addresses take no locks, so volunteers don't wait on them. They cover writes that overlap only if those
+are serializable, as all of the server's are.
 
 Each record that's shown to a volunteer, including in the list of who is reachable, is checked to be
 from their class. If a query let another through, the request would fail with a 500.
@@ -206,6 +213,7 @@ from their class. If a query let another through, the request would fail with a 
 - That an outcome is checked and saved, with the right wait or the right mark.
 - That a merge judges addresses by both histories, and saves those that it chose.
 - What an upgrade cancels.
+- That correcting an account saves what was sent, and keeps its token, issuer and use of the quota.
 - That a strike is saved, frees its room under the cap, undoes its outcome and changes no reservation.
 - The filters on the list of contacts, and who is shown as a token's issuer.
 - That the list of who is reachable leaves nobody out, and paging.
@@ -225,8 +233,11 @@ on one database.
 
 ### At size
 With 100,000 alumni, progress for everyone took 0.9 seconds, or 2.5 with ten such requests at once.
-Merging two records that each had 1,000 open reservations took 2.3 seconds. The figures below are from
-before there were outcomes.
+Merging two records that each had 1,000 open reservations took 2.3 seconds.
+
+Changing the class of a volunteer with 100,000 open reservations took 7 seconds. With 300,000, the most
+that the largest quota allows, it took 20 seconds on a quiet server, and got a 503 while another
+volunteer kept reserving. The figures below are from before there were outcomes.
 
 With 500,000 alumni and 100,000 open reservations, a change of the cap took 3 seconds, and a
 reservation 10 ms. Other writes may wait for such a change, for up to 10 seconds. One that needs longer
