@@ -77,10 +77,12 @@ test "a volunteer can't follow the class that they've left" {
     worlds => {
       (ann, pat, lee) = (add_volunteer("Ann"), new_alumnus("Pat"), new_alumnus("Lee"))
       ids = [reserve_apart(ann, pat), reserve_apart(ann, pat)]
-      _ = (log(ann, ids[0]), new_alumnus("Kim", 1991))
+      _ = log(ann, ids[0])
       expect move_volunteer(2, 1991).status() == 200
+      _ = reserve_apart(ann, new_alumnus("Kim", 1991))
 
       _ = worlds.secretly(owner: admin(), outsiders: [ann], () => merge_records(lee, pat))
+      expect ann.post("/reservations/{ids[1]}/release", "").status() == 409
       expect log(ann, ids[1], allow_late: true).status() == 201
       worlds.also_get(lists)
     },
