@@ -131,45 +131,46 @@ could have issued. Account 1 always has a token, and no issuer.
 ## What's proved, checked and tested
 
 ### Proved
-**The decisions about one person,** given their record, unstruck contacts and reservations:
+**The decisions about one person,** given their record, their unstruck contacts and their
+reservations, oldest first:
 - Apart from the quota, a reservation is allowed exactly when the volunteer is a classmate, the
   campaign is open and uses the channel, the person allows it and has a usable address for it, they
   aren't reached, waiting or held for that campaign, and their recent contacts and open reservations
   are under the cap.
-- A review picks which reservations may stay open: exactly the oldest that are still allowed and
-  fit. No two are for one campaign, and using all of them wouldn't take the person over the cap.
-- A contact is only taken as on time if the person still allows it, and it fits under the cap.
-- The channels by which someone is reachable are exactly those that this rule allows a classmate.
+- A *review* decides which of their reservations stay open after a change. It keeps exactly the oldest
+  that are still allowed and fit. No two are for one campaign, and using all of them wouldn't take the
+  person over the cap.
+- A contact is only taken as on time if a review would keep its reservation. So the person still allows
+  it, and it fits under the cap. A late contact is held to neither.
+- They're reachable by exactly the channels that a classmate would be allowed to reserve.
 - Their heading in a campaign's progress is the first that fits, and is `ready` exactly when they're
   reachable by some channel. The six counts add up to `people`.
-- Combining two records keeps the first's address if it's usable, and otherwise takes the duplicate's
-  if that is.
+- A merge chooses the kept record's address if it's usable, and otherwise the duplicate's if that is.
+
+A review doesn't look for a closed campaign, or a volunteer who has changed class. Their reservations
+are cancelled separately. That none stays open isn't proved, but the database checks it.
 
 **What the routes do with those decisions:**
-- A reservation is only saved if the rule allowed that same person, campaign, channel, address, class
-  and time, under the cap that was read from the database. It's the one that the volunteer asked for,
-  and if the rule and the quota allow it, it's sent to be saved, once.
-- A reservation is only saved if it fits in the quota, along with those that the database counted for
-  that volunteer at that time. The quota is only looked at once the rule above has agreed. The
-  counting itself isn't proved, but the database checks it.
-- A contact is only saved as on time if the rule said so of its reservation. Any other needs
+- A reservation is sent to be saved exactly when it's allowed, as above, and its volunteer has quota
+  left. It's the one that they asked for, and is sent once. The quota is looked at last. Counting what
+  they've used of it isn't proved, but the database checks it.
+- A contact is only saved as on time if that was the decision for its reservation. Any other needs
   `allow_late`.
 - A merge saves a yes for just the channels that both records allowed, and runs the step that moves
   the duplicate's history.
 - A consent choice changes only its own channel, and is sent to the history. A volunteer's is never
   a yes.
-- A merge, a choice, a correction of a record and a contact that's late or has an outcome each ask for
-  a review of that person, and a change of the cap asks for one of everyone. None of them writes anything
-  afterwards. That the review then cancels all that it should isn't proved, but the database checks it.
+- These end with a review of the person: a merge, a consent choice, a correction of their record, and
+  a contact that's late or has an outcome. A change of the cap ends with a review of everyone. That
+  what a review rules out is then cancelled isn't proved, but the database checks it.
 - Correcting an account asks for reservations to be cancelled exactly when it changes the class. Its
-  only other write is one save of a name and a class. Which reservations it cancels isn't proved, but
-  the database checks that none is left open.
+  only other write is one save of a name and a class. Which reservations it cancels isn't proved.
 
 **What a reply shows,** whichever rows were read:
 - A volunteer is shown a name and an address on a reservation only if it's theirs, open and
   unexpired, and for a classmate. The address is that channel's, and no other affects what's shown.
-- Once the person is in another class, a reservation shows the volunteer nothing of their id, name,
-  class or addresses.
+- Once the two are no longer classmates, a reservation shows the volunteer nothing of the person's id,
+  name, class or addresses.
 - A record shows a volunteer no address.
 - A contact shows a volunteer when it was struck, and nothing of who struck it or why.
 
@@ -180,8 +181,8 @@ a new one with SQL of its own is held only by the database's checks and the test
 ### Checked as it runs
 The database refuses any commit, from any route, that breaks one of these:
 - **The cap.** A person's open reservations fit under the cap, along with their recent contacts that
-  aren't struck. Only a late contact can take someone over it. A reservation is marked as used exactly
-  when it has a contact that was on time.
+  aren't struck. A contact that's on time never takes someone over it, though a late one, a merge or
+  a stricter cap can. A reservation is marked as used exactly when it has a contact that was on time.
 - **The quota.** A new reservation fits in it, along with all that its volunteer was granted in the
   last 24 hours.
 - **Reservations.** No open one lacks consent, is for another class or is in a closed campaign. None
@@ -209,14 +210,17 @@ from their class. If a query let another through, the request would fail with a 
 - Finding the record or reservation that a request names, and loading the right rows for a decision.
 - That a valid request isn't refused for some other reason, and which `code` a refusal or which
   `cancel_reason` a cancellation has.
-- That a new cap or quota is saved, and that a review cancels no more than it has to.
+- That a new cap or quota is saved.
+- That a review, a close or a change of a volunteer's class cancels no more than it has to.
 - That an outcome is checked and saved, with the right wait or the right mark.
 - That a merge judges addresses by both histories, and saves those that it chose.
 - What an upgrade cancels.
 - That correcting an account saves what was sent, and keeps its token, issuer and use of the quota.
 - That a strike is saved, frees its room under the cap, undoes its outcome and changes no reservation.
 - The filters on the list of contacts, and who is shown as a token's issuer.
-- That the list of who is reachable leaves nobody out, and paging.
+- That the list of who is reachable has everyone who is and nobody else, with the right `channels` and
+  `room`, and paging.
+- That a late contact has no `alumnus_id` for a volunteer who is no longer a classmate.
 - That progress takes in each person once, and gives each count under the right name.
 - Signing in, which role may call each route, and that volunteers reach only their own reservations
   and contacts.
