@@ -48,3 +48,62 @@ I saw each of these. They follow from gaps that README.md or NOTES.md names, and
    other classes reserved as fast as they could, and 3,192 of their 5,419 requests got a 503. The log
    has Postgres's error 53200, at its default settings. With 300,000, the move got a 503 too, and changed
    nothing. At a gentler pace, the close above refused nobody.
+
+## 2027-01-07, at a6229c9
+
+One bug, in progress for a large college. I looked where the review above didn't, and also found no way
+to break consent, the cap, the quota or a merge. The code hasn't changed, so its findings still stand.
+
+### What I tried
+All of it ran against the real server and Postgres 15, at its default settings, on four cores.
+- Upgrades from four older builds, each filled by random requests, and through all four in turn, with
+  three new copies starting at once. Exactly the right reservations were cancelled, no history changed,
+  and 6,662 retries from before an upgrade were answered as README.md says.
+- An upgrade with 100,000 open reservations, killed twelve times. It then finished, and was right.
+- The last release serving volunteers while this one migrated and changed their classes. No rule broke.
+- 400 reservations that expired, by the real clock, while a contact raced a new reservation for the
+  last room under the cap. Never did both succeed.
+- A backup and restore, paging across two builds, a new `ADMIN_TOKEN`, `HOSTS`, partial corrections of
+  addresses, accented names and README.md's example. None went wrong, though a search needs the accents.
+- 100,000 alumni with up to ten years of history, loaded by SQL. Reserving, merging and every list that
+  I tried took about a second at most. Progress didn't.
+
+### Bugs
+1. **Progress for everyone slows with each past campaign, and fails when several staff ask at once.**
+   - Input: 100,000 alumni, and a campaign every 91 days in which each was contacted once, 60% with
+     `reached` and the rest with `no_answer`. Send `GET /campaigns/:id/progress` for a new campaign.
+   - Right answer: 200 with the counts, in a few seconds. The ticket that added it (499ff1f) says
+     "Progress for 100,000 alumni should take a few seconds at most". README.md gives 0.9 seconds, or
+     2.5 for ten at once, with no exception for history, and nothing is ever deleted.
+   - What it did, on an otherwise quiet server:
+
+     | Past campaigns | One request | Ten at once |
+     |-|-|-|
+     | 4 | 1 second | All 200, in 3 seconds |
+     | 20 | 10 seconds | Two got a 500, and the rest took 18 seconds |
+     | 40 | 19 seconds | Two got a 500, and eight a 504 after 30 seconds |
+
+     With 40, five at once all got a 504. The 500 says "this needs more CPU time than a request's limit
+     of 250 ms". Two of ten also got it with 500,000 alumni and no history. One class's progress took a
+     second at most, and no count that came back was wrong.
+
+### For the owner to decide
+I saw each of these. None breaks a rule that's written down, but each could hurt someone.
+1. **One mistyped `duplicate_id` merges two strangers for good.** Sam Roy of 2005 was merged into Pat
+   Lee of 1990, with no warning. A volunteer who reserved Pat was then given Sam's phone, and no route
+   shows Sam's name, class or email again. Should a merge across classes or names need confirming?
+2. **One volunteer can still put a whole class out of reach, by recording noes.** With a quota of 1 and
+   no reservation, one said no to every channel for 300 classmates in 3 seconds, which cancelled another
+   volunteer's 50 reservations. No route lists choices by who recorded them, so staff have to read each
+   person's history, and restore each yes by hand.
+3. **A filter that a list doesn't have is ignored, with no warning,** though an unknown field in a body is
+   a 400. `GET /reservations?volunteer_id=2` and `GET /contacts?alumnus_id=1` each listed everyone's, and
+   each of those filters works on the other list. Staff who release or strike all that's listed would hit
+   other people's, and neither can be undone.
+4. **A retry after a day can turn a no back into a yes.** Staff's yes is saved, and a volunteer then
+   records a no. The yes is sent again with its key, over a day later. The person was then reserved.
+5. **A merge can bring back a bad address in another spelling.** The kept record's 555-0100 was marked,
+   and the duplicate's 555 0100 replaced it, and went to the next volunteer.
+6. **Changing the cap also slows with history, and volunteers may wait for it.** With 40 past campaigns
+   and 100,000 open reservations, raising it took 15 seconds and a cap of 0 took 21. README.md's 3 seconds
+   is from before there were outcomes.
