@@ -1,7 +1,8 @@
 import tasks
-import server/scenarios { move_clock }
+import server/scenarios { anonymous, move_clock }
 import ./scenes {
-  add_volunteer, admin, new_alumnus, new_campaign, outcome, reserve_apart, reserve_for, set_consent,
+  add_volunteer, admin, change_quota, ids_in, log, log_as, merge_records, move_volunteer,
+  new_alumnus, new_campaign, opt_out_on, outcome, reserve_apart, reserve_for, set_consent,
   status_of, with_server,
 }
 
@@ -75,5 +76,69 @@ test "when a yes and a no race, the history ends with the one that stands" {
     expect replies.map(outcome) == ["200", "200"]
     expect admin().get("/alumni/{pat}/consent-history").json_at("items.5.is_allowed")
       == admin().get("/alumni/{pat}").json_at("consent.call")
+  })
+}
+
+test "a volunteer who has changed class can still pass on a no, by their old reservation" {
+  with_server(() => {
+    (ann, bo) = (add_volunteer("Ann"), add_volunteer("Bo"))
+    (pat, fund) = (new_alumnus("Pat Lee"), new_campaign("Fund"))
+    anns = reserve_for(ann, pat, fund).int_at("id")
+    _ = move_volunteer(2, 1991)
+    bos = reserve_for(bo, pat, fund).int_at("id")
+    expect outcome(set_consent(ann, pat, :call, false)) == "404"
+
+    reply = opt_out_on(ann, anns, :call)
+    expect reply.status() == 204 and reply.body == ""
+    expect status_of(bos) == "cancelled no_consent"
+    expect outcome(reserve_for(bo, pat, fund)) == "409 no_consent"
+    expect admin().get("/alumni/{pat}").json_at("consent")
+      == `{"call":false,"email":true,"letter":true}`
+
+    history = admin().get("/alumni/{pat}/consent-history")
+    expect history.int_at("items.size") == 4 and history.int_at("items.3.recorded_by") == 2
+    expect history.text_at("items.3.channel") == "call"
+    expect history.json_at("items.3.is_allowed") == "false"
+
+    expect ids_in(admin().get("/alumni/{pat}/contacts")).is_empty()
+    expect log(ann, anns, allow_late: true).json_at("is_late") == "true"
+  })
+}
+
+test "an opt-out follows the person through a merge into another class, a year later" {
+  with_server(() => {
+    (ann, cy, fund) = (add_volunteer("Ann"), add_volunteer("Cy", 1991), new_campaign("Fund"))
+    (pat, roy) = (new_alumnus("Pat Lee"), new_alumnus("Pat Roy", 1991))
+    id = reserve_for(ann, pat, fund).int_at("id")
+    _ = log_as(ann, id, :no_answer)
+    expect outcome(merge_records(roy, pat)) == "200"
+    move_clock(24h * 365)
+
+    for _ in 0..2 { expect outcome(opt_out_on(ann, id, :letter)) == "204" }
+    expect outcome(reserve_for(cy, roy, fund, :letter)) == "409 no_consent"
+    expect outcome(reserve_for(cy, roy, fund, :call)) == "201"
+    expect not ann.get("/reservations/{id}").contains("alumnus_id")
+  })
+}
+
+test "only a reservation's volunteer opts out on it, of any channel, and needs no quota" {
+  with_server(() => {
+    (ann, bo, pat) = (add_volunteer("Ann"), add_volunteer("Bo"), new_alumnus("Pat Lee"))
+    id = reserve_for(ann, pat, new_campaign("Fund")).int_at("id")
+    paths = ["/alumni/{pat}", "/alumni/{pat}/consent-history", "/reservations"]
+    was = paths.map(path => admin().get(path).body)
+
+    expect [bo, admin(), anonymous()].map(client => outcome(opt_out_on(client, id, :call)))
+      == ["404", "403", "401"]
+    expect opt_out_on(ann, 99, :call).body == opt_out_on(bo, id, :call).body
+    for body in [`{"channel":"fax"}`, `{}`, `{"channel":"call","is_allowed":true}`] {
+      expect ann.post("/reservations/{id}/opt-out", body).status() == 400
+    }
+
+    expect paths.map(path => admin().get(path).body) == was
+
+    change_quota(1)
+    expect outcome(opt_out_on(ann, id, :email)) == "204" and status_of(id) == "open"
+    expect outcome(opt_out_on(ann, id, :call)) == "204" and status_of(id) == "cancelled no_consent"
   })
 }

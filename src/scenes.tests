@@ -120,6 +120,11 @@ pub fn set_consent(client: TestClient, alumnus: Int, channel: Channel, is_allowe
   client.put("/alumni/{alumnus}/consent/{channel.name}", body)
 }
 
+pub fn opt_out_on(client: TestClient, reservation: Int, channel: Channel) -> Reply {
+  body = json.object().put("channel", channel).finish()
+  client.post("/reservations/{reservation}/opt-out", body)
+}
+
 // None removes the address.
 pub fn set_address(alumnus: Int, channel: Channel, address: Text?) -> Reply {
   field = match channel {
