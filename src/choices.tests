@@ -142,3 +142,23 @@ test "only a reservation's volunteer opts out on it, of any channel, and needs n
     expect outcome(opt_out_on(ann, id, :call)) == "204" and status_of(id) == "cancelled no_consent"
   })
 }
+
+test "an opt-out that races with a merge and a reservation is kept, and leaves none open" {
+  with_server(() => {
+    (ann, cy, fund) = (add_volunteer("Ann"), add_volunteer("Cy", 1991), new_campaign("Fund"))
+    (pat, roy) = (new_alumnus("Pat Lee"), new_alumnus("Pat Roy", 1991))
+    id = reserve_for(ann, pat, fund).int_at("id")
+    _ = simulate(
+      only: [],
+      () => tasks.all(
+        () => expect outcome(merge_records(roy, pat)) == "200",
+        () => expect outcome(opt_out_on(ann, id, :email)) == "204",
+        () => reserve_for(cy, roy, fund, :email),
+      ),
+    )
+
+    expect admin().get("/alumni/{roy}").json_at("consent.email") == "false"
+    expect admin().get("/alumni/{roy}/consent-history").body.count(`"recorded_by":2`) == 1
+    expect ids_in(admin().get("/reservations?status=open")).is_empty()
+  })
+}

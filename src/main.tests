@@ -7,7 +7,7 @@ import ./consent { Channel }
 import ./rules { Outcome }
 import ./scenes {
   add_volunteer, admin, change_cap, change_quota, ids_in, log_as, merge_records, move_volunteer,
-  new_alumnus, new_campaign, outcome, reserve_for, set_address, set_consent, strike_out,
+  new_alumnus, new_campaign, opt_out_on, outcome, reserve_for, set_address, set_consent, strike_out,
   with_server,
 }
 
@@ -163,7 +163,7 @@ fn pick_channel(edit rng: random.Rng) -> Channel { Channel.all[rng.below(3)] }
 fn Model.step(edit self, edit rng: random.Rng, clients: [TestClient]) {
   (record, campaign, channel) =
     (pick_record(edit rng), pick_campaign(edit rng), pick_channel(edit rng))
-  match rng.below(57) {
+  match rng.below(60) {
     0..=15 => @reserve(clients, rng.below(3), record, campaign, channel)
     16..=23 => if not @reservations.is_empty() { @log(edit rng, clients) }
     24..=25 => if not @reservations.is_empty() { @release(clients, rng.below(@reservations.size)) }
@@ -184,6 +184,9 @@ fn Model.step(edit self, edit rng: random.Rng, clients: [TestClient]) {
     48..=49 => @readdress(record, channel, none)
     50..=52 => @readdress(record, channel, "Pat {pick_record(edit rng)}'s phone")
     53..=55 => @correct_volunteer(rng.below(3), 1990 + rng.below(2))
+    56..=58 => if not @reservations.is_empty() {
+      @opt_out(clients, rng.below(@reservations.size), channel)
+    }
     else => {
       expect outcome(admin().post("/campaigns/{campaign}/close", "")) == "200"
       @closed.push(campaign)
@@ -265,6 +268,18 @@ fn Model.choose(edit self, record: RecordId, channel: Channel, is_allowed: Bool)
   expect outcome(set_consent(admin(), record, channel, is_allowed)) == "200"
   @refused = @refused.filter(no => not (@is_same(no.0, record) and no.1 == channel))
   if not is_allowed { @refused.push((record, channel)) }
+}
+
+// Whatever has become of the reservation, its person and its volunteer, the no is taken.
+fn Model.opt_out(edit self, clients: [TestClient], at: Int, channel: Channel) {
+  each = copy @reservations[at]
+  expect outcome(opt_out_on(clients[each.volunteer], each.id, channel)) == "204"
+  @refused.push((each.record, channel))
+
+  for record in 1..=4 {
+    expect admin().get("/alumni/{record}").json_at("consent.{channel.name}")
+      == "{not @has_refused(record, channel)}"
+  }
 }
 
 fn Model.merge(edit self, record: RecordId, duplicate: RecordId) {
@@ -415,5 +430,7 @@ test "the server agrees with the model" (seed: u64) with scenarios {
       expect history.int_at("items.size") == logged.size
       expect history.body.count("struck_at") == logged.count(each => each.is_struck)
     }
+
+    for at in 0..model.reservations.size { model.opt_out(clients, at, pick_channel(edit rng)) }
   })
 }

@@ -4,7 +4,7 @@ import server/scenarios { move_clock }
 import server/two_worlds
 import ./scenes {
   add_volunteer, admin, change_cap, log, merge_records, move_volunteer, new_alumnus, new_campaign,
-  release, reserve_apart, reserve_for, set_consent, strike_out, with_server, with_token,
+  opt_out_on, release, reserve_apart, reserve_for, set_consent, strike_out, with_server, with_token,
 }
 
 with scenarios
@@ -65,6 +65,7 @@ test "a volunteer can't follow someone who has left their class" {
 
       _ = worlds.secretly(owner: admin(), outsiders: [ann], () => merge_records(lee, pat))
       expect log(ann, ids[1], allow_late: true).status() == 201
+      expect opt_out_on(ann, ids[0], :call).status() == 204
       worlds.also_get(lists)
     },
   )
@@ -84,6 +85,7 @@ test "a volunteer can't follow the class that they've left" {
       _ = worlds.secretly(owner: admin(), outsiders: [ann], () => merge_records(lee, pat))
       expect ann.post("/reservations/{ids[1]}/release", "").status() == 409
       expect log(ann, ids[1], allow_late: true).status() == 201
+      expect opt_out_on(ann, ids[0], :call).status() == 204
       worlds.also_get(lists)
     },
   )
