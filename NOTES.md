@@ -25,6 +25,8 @@ None.
     reachable list.
 15. Correcting an account keeps its id, role, token and token issuer, and what counts against its quota.
 16. Correcting an account never loses or rewrites a contact or a consent choice.
+17. A volunteer can always record a no for someone whom they have reserved, and learns nothing of
+    another class by it.
 
 ## Other rules
 - The quota is how many reservations one volunteer is granted in any 24 hours, across all campaigns.
@@ -40,8 +42,10 @@ None.
 - A no, a stricter cap, a change of class and a close all cancel the reservations that they rule out.
 - Consent is only yes or no. So a no that was entered for want of an answer wins in a merge.
 - Volunteers may ask who is reachable in their own class.
-- Ids are numbered across classes, and a volunteer's no lists the reservations that it cancelled,
-  whoever held them.
+- Ids are numbered across classes, and a volunteer's `PUT` of a no lists the reservations that it
+  cancelled, whoever held them.
+- An opt-out logs no contact. Each one adds a no to the history, even if that was already the choice,
+  and overrides any yes that staff have recorded since the reservation.
 - A consent history is in the order of effect, so two choices that overlap can have `recorded_at` the
   other way round. Old ones aren't repaired: one from before the migration `the_latest_choice_stands`
   may end with a choice that lost a race, until the record's consent is recorded again.

@@ -67,6 +67,7 @@ else is a 404 or is left out of a list.
 | `GET /reservations`, `/reservations/:id` | All | Filters by `alumnus_id?`, `campaign_id?` and `status?` (`open`, `used`, `released`, `expired` or `cancelled`) |
 | `POST /reservations/:id/release` | All | Gives it back unused |
 | `POST /reservations/:id/contact` | Volunteers | `note?`, `outcome?`, and `wait_days` with `try_later`. Logs its one contact. If the reservation has ended, that needs `allow_late: true` |
+| `POST /reservations/:id/opt-out` | Volunteers | Any `channel`. Records a no for the reservation's person, and returns 204. Any of the volunteer's own reservations will do, however old, even after a merge or a change of class. It uses no quota |
 | `GET /contacts` | Staff | All contacts, in order of id. Filters by `volunteer_id?`, `campaign_id?`, `is_late?` and `outcome?` |
 | `POST /contacts/:id/strike` | Staff | `reason` (1 to 500 characters). The contact stops counting against the cap, and its outcome stops having any effect, for good. It then has `struck_at`, and for staff `struck_by` and `strike_reason` |
 
@@ -77,9 +78,9 @@ else is a 404 or is left out of a list.
   `already_logged`, `already_struck`, `same_person` and `token_is_a_setting`.
 - A merge, a no, a change of address, a change of a person's or a volunteer's class, a stricter cap and
   a close each cancel the reservations that they rule out, and list their ids in
-  `cancelled_reservations`, whoever held them. A contact can cancel some too. Where several are for one
-  campaign, or the cap has room for only some, the oldest stay. Each cancelled one has a
-  `cancel_reason`, which is the first refusal that applies.
+  `cancelled_reservations`, whoever held them. A contact or an opt-out can cancel some too, and doesn't
+  list them. Where several are for one campaign, or the cap has room for only some, the oldest stay.
+  Each cancelled one has a `cancel_reason`, which is the first refusal that applies.
 - Once a volunteer and a person are no longer classmates, whichever of them moved, that volunteer's
   reservations and late contacts for them have no `alumnus_id`.
 - To retry a write safely, send it with an `idempotency-key` header. A retry gets the first reply,
@@ -160,9 +161,11 @@ are cancelled separately. That none stays open isn't proved, but the database ch
   the duplicate's history.
 - A consent choice changes only its own channel, and is sent to the history. A volunteer's is never
   a yes.
-- These end with a review of the person: a merge, a consent choice, a correction of their record, and
-  a contact that's late or has an outcome. A change of the cap ends with a review of everyone. That
-  what a review rules out is then cancelled isn't proved, but the database checks it.
+- Once an opt-out's reservation is found, a no for its person is sent to be saved, and to the history
+  in the volunteer's name. That each of their own reservations is found is only tested.
+- These end with a review of the person: a merge, a consent choice, an opt-out, a correction of their
+  record, and a contact that's late or has an outcome. A change of the cap ends with a review of
+  everyone. That what a review rules out is then cancelled isn't proved, but the database checks it.
 - Correcting an account asks for reservations to be cancelled exactly when it changes the class. Its
   only other write is one save of a name and a class. Which reservations it cancels isn't proved.
 

@@ -5,7 +5,7 @@ import sql { Row }
 import server/db { Db, Page, Tx }
 import server/http
 import server/verbs { Verbs }
-import ./access { Login, StaffUser, User }
+import ./access { Login, StaffUser, User, Volunteer }
 import ./consent { Channel, Consent }
 import ./fields { Paging }
 import ./people
@@ -13,6 +13,7 @@ import ./people
 pub fn add_routes(edit router: http.Router<Login>) {
   router.query("GET /alumni/:id/consent-history", list_choices)
   router.change("PUT /alumni/:id/consent/:channel", choose)
+  router.change("POST /reservations/:id/opt-out", opt_out)
 }
 
 data Choice is Json, Row {
@@ -59,6 +60,45 @@ fn choose(user: User, edit tx: Tx, id: Int, channel: Channel, choice: NewChoice)
   consent = people.change_consent(edit tx, person_id, channel, choice.is_allowed)
   record(edit tx, user, person_id, channel, choice.is_allowed)
   Chosen { consent, cancelled_reservations: people.review(edit tx, [person_id]) }
+}
+
+data OptOut is Json { channel: Channel }
+
+// Passes on a no from someone whom the volunteer has ever reserved. The two may be in different
+// classes by now, so the reply shows nothing.
+fn opt_out(volunteer: Volunteer, edit tx: Tx, id: Int, no: OptOut) {
+  claim before people.change_consent(_, person_id, changed, is_allowed) {
+    reserved_person(_, volunteer, id) returned person_id
+      and changed == no.channel
+      and not is_allowed
+  }
+
+  // Once the reservation is found, nothing about it or the person can keep the no out.
+  claim after reserved_person returned _ { people.change_consent called }
+  claim if succeeds {
+    any people.change_consent(_, person_id, _, _) returned _ {
+      record(_, volunteer.user, person_id, no.channel, false) returned _
+        and any people.review(_, ids) returned _ { ids.has(person_id) }
+    }
+  }
+
+  // No second save changes another channel, and the review sees the choice.
+  claim Tx.save.calls.size <= 1
+  claim before Db.write { people.review never returned _ }
+
+  person_id = reserved_person(edit tx, volunteer, id)
+  _ = people.change_consent(edit tx, person_id, no.channel, is_allowed: false)
+  record(edit tx, volunteer.user, person_id, no.channel, is_allowed: false)
+  _ = people.review(edit tx, [person_id])
+}
+
+// A merge moves reservations too, so this is never a duplicate's id.
+fn reserved_person(edit tx: Tx, volunteer: Volunteer, reservation_id: Int) -> Int {
+  error.found(
+    tx.one<Int>(
+      "select alumnus_id from {volunteer.user.reservations()} where id = {reservation_id}"
+    )
+  )
 }
 
 // Adds a choice to the person's history.

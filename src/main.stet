@@ -24,7 +24,7 @@ import ./reservations
 
 // No route, however new, can call these without going through the claims that guard them.
 claim never uses people.save_grant except [people.reserve]
-claim never uses people.change_consent except [choices.choose]
+claim never uses people.change_consent except [choices.choose, choices.opt_out]
 claim never uses contacts.save_contact except [contacts.log_contact]
 
 fn add_routes(edit router: http.Router<Login>) {
