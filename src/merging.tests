@@ -2,9 +2,9 @@ import tasks
 import server/scenarios
 import server/test_db
 import ./scenes {
-  add_volunteer, admin, allows_all, change_cap, ids_in, log, log_as, merge_records, new_alumnus,
-  new_campaign, outcome, reserve_apart, reserve_for, set_address, set_consent, status_of,
-  with_server,
+  add_volunteer, admin, allows_all, change_cap, ids_in, log, log_as, merge_as, merge_records,
+  new_alumnus, new_campaign, outcome, reserve_apart, reserve_for, set_address, set_consent,
+  status_of, with_server,
 }
 
 with scenarios
@@ -155,6 +155,44 @@ test "a merged record's id goes on naming the person, through any number of merg
       expect seen.int_at("id") == ids[0] and seen.json_at("consent.call") == "false"
       expect outcome(merge_records(id, ids[0])) == "409 same_person"
     }
+  })
+}
+
+test "strangers are merged only if staff name both, exactly" {
+  with_server(() => {
+    (ann, dee, fund) = (add_volunteer("Ann"), add_volunteer("Dee", 2005), new_campaign("Fund"))
+    (pat, sam) = (new_alumnus("Pat Lee"), new_alumnus("Sam Roy", 2005))
+    _ = log(dee, reserve_for(dee, sam, fund).int_at("id"))
+    _ = (reserve_for(ann, pat, fund), reserve_for(dee, sam, fund))
+    paths = [
+      "/alumni",
+      "/alumni/{pat}/consent-history",
+      "/alumni/{sam}/consent-history",
+      "/contacts",
+      "/reservations",
+    ].list()
+    was = paths.map(path => admin().get(path).body)
+
+    expect outcome(admin().post("/alumni/{pat}/merge", `{"duplicate_id":2}`)) == "409 not_confirmed"
+    expect outcome(merge_as(pat, sam, none, "Sam Roy")) == "409 not_confirmed"
+    expect outcome(merge_as(pat, sam, "Sam Roy", "Pat Lee")) == "409 not_confirmed"
+    expect outcome(merge_as(pat, sam, "Pat Lee", "sam roy")) == "409 not_confirmed"
+    expect paths.map(path => admin().get(path).body) == was
+
+    expect outcome(merge_as(pat, sam, "Pat Lee", "Sam Roy")) == "200"
+    expect outcome(merge_as(pat, sam, "Pat Lee", "Sam Roy")) == "409 same_person"
+  })
+}
+
+test "namesakes need naming only if their classes differ, but a name that's sent has to be right" {
+  with_server(() => {
+    (pat, twin, younger) =
+      (new_alumnus("Pat Lee"), new_alumnus("Pat Lee"), new_alumnus("Pat Lee", 1991))
+    expect outcome(merge_as(pat, twin, none, "Pat Leigh")) == "409 not_confirmed"
+    expect outcome(admin().post("/alumni/{pat}/merge", `{"duplicate_id":2}`)) == "200"
+    expect outcome(merge_as(pat, younger, none, none)) == "409 not_confirmed"
+    expect outcome(merge_as(pat, younger, "Pat Lee", "Pat Lee")) == "200"
+    expect outcome(merge_as(pat, 99, "Nobody", "")) == "404"
   })
 }
 

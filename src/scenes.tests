@@ -136,6 +136,11 @@ pub fn set_address(alumnus: Int, channel: Channel, address: Text?) -> Reply {
   admin().patch("/alumni/{alumnus}", "\{\"addresses\":\{\"{field}\":{json.encode(address)}}}")
 }
 
+pub fn merge_as(kept: Int, duplicate: Int, kept_name: Text?, duplicate_name: Text?) -> Reply {
+  body = json.object().put("duplicate_id", duplicate).put("kept_name", kept_name)
+  admin().post("/alumni/{kept}/merge", body.put("duplicate_name", duplicate_name).finish())
+}
+
 pub fn merge_records(kept: Int, duplicate: Int) -> Reply {
   admin().post("/alumni/{kept}/merge", json.object().put("duplicate_id", duplicate).finish())
 }
