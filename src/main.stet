@@ -26,6 +26,7 @@ import ./reservations
 claim never uses people.save_grant except [people.reserve]
 claim never uses people.change_consent except [choices.choose, choices.opt_out]
 claim never uses contacts.save_contact except [contacts.log_contact]
+claim never uses merging.move_into except [merging.merge]
 
 fn add_routes(edit router: http.Router<Login>) {
   accounts.add_routes(edit router)

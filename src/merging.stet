@@ -18,10 +18,11 @@ pub fn add_routes(edit router: http.Router<Login>) {
   router.change("POST /alumni/:id/merge", merge)
 }
 
-data Duplicate is Json { duplicate_id: Int }
+// The names are any text, since one that nobody could have is just a wrong one.
+data Duplicate is Json { duplicate_id: Int, kept_name: Text?, duplicate_name: Text? }
 
-// The part of a record that a merge combines. The kept record's name and class stay as they are.
-data Record is Row { id: Int, consent: Consent, addresses: Addresses }
+// A merge combines consent and addresses. The kept record's name and class stay as they are.
+data Record is Row { id: Int, name: Text, class_year: Int, consent: Consent, addresses: Addresses }
 
 fn Record.better_address(
   self,
@@ -64,7 +65,7 @@ fn Record.absorb(self, duplicate: Record, history: [Attempt]) -> Record {
     postal: @better_address(duplicate, :letter, history),
   }
 
-  Record { id: @id, consent: @consent.stricter(duplicate.consent), addresses }
+  Record { ..self, consent: @consent.stricter(duplicate.consent), addresses }
 }
 
 fn find(edit tx: Tx, caller: StaffUser, id: Int) -> Record {
@@ -96,7 +97,19 @@ fn merge(caller: StaffUser, edit tx: Tx, id: Int, named: Duplicate) -> Changed {
     }
   }
 
-  // Nothing undoes that, and the review sees all of it.
+  // Records that differ in name or class are never merged unless staff named both.
+  claim before move_into(_, _, kept_id, duplicate_id) {
+    any find returned kept {
+      any find returned duplicate {
+        kept.id == kept_id
+          and duplicate.id == duplicate_id
+          and ((kept.name == duplicate.name and kept.class_year == duplicate.class_year)
+            or (named.kept_name == kept.name and named.duplicate_name == duplicate.name))
+      }
+    }
+  }
+
+  // Nothing undoes the merge, and the review sees all of it.
   claim Tx.save.calls.size <= 1
   claim before Db.write { people.review never returned _ }
 

@@ -196,6 +196,37 @@ test "namesakes need naming only if their classes differ, but a name that's sent
   })
 }
 
+test "a merge goes ahead exactly when each name that's sent or needed is the present one" {
+  (name, year) = (each("Pat Lee", "pat lee", "Sam Roy"), each(1990, 1991))
+  with_server(() => {
+    // Both ids are of records that were merged before, so they name people who had other names.
+    (pat, other) = (new_alumnus("Pat Lee"), new_alumnus(name, year))
+    (kept, duplicate) = (new_alumnus("Former", 1980), new_alumnus("Former", 1980))
+    expect outcome(merge_as(pat, kept, "Pat Lee", "Former")) == "200"
+    expect outcome(merge_as(other, duplicate, name, "Former")) == "200"
+
+    needs_both = name != "Pat Lee" or year != 1990
+    choices: List<Text?> = [none, "Pat Lee", "pat lee", "Sam Roy", "Pat Lee ", "Former", "", "\0"]
+    var accepted = List<(Text?, Text?)>()
+    for first in choices {
+      for second in choices {
+        is_wrong =
+          (first is not none and first != "Pat Lee") or (second is not none and second != name)
+        if is_wrong or (needs_both and (first is none or second is none)) {
+          expect outcome(merge_as(kept, duplicate, first, second)) == "409 not_confirmed"
+        } else {
+          accepted.push((first, second))
+        }
+      }
+    }
+
+    expect ids_in(admin().get("/alumni")) == [pat, other]
+    for (first, second) in accepted {
+      expect outcome(merge_as(kept, new_alumnus(name, year), first, second)) == "200"
+    }
+  })
+}
+
 test "only staff merge, and only records that exist" {
   with_server(() => {
     (pat, _) = (new_alumnus("Pat"), new_alumnus("Patty"))
