@@ -27,6 +27,7 @@ None.
 16. Correcting an account never loses or rewrites a contact or a consent choice.
 17. A volunteer can always record a no for someone whom they have reserved, and learns nothing of
     another class by it.
+18. Records that differ in name or class are never merged unless staff named both.
 
 ## Other rules
 - The quota is how many reservations one volunteer is granted in any 24 hours, across all campaigns.

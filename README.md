@@ -53,7 +53,7 @@ else is a 404 or is left out of a list.
 | `PUT /alumni/:id/consent/:channel` | All | `is_allowed`. A volunteer may only record a no |
 | `GET /alumni/:id/consent-history` | Staff | Each choice, with who recorded it and when |
 | `GET /alumni/:id/contacts` | All | The contact history |
-| `POST /alumni/:id/merge` | Staff | `duplicate_id`. The record in the path keeps its name, class and addresses, and the duplicate fills its blanks. Judged by both histories, the duplicate's usable address also replaces one that isn't usable. The duplicate's id then names the same person |
+| `POST /alumni/:id/merge` | Staff | `duplicate_id`, `kept_name?`, `duplicate_name?`. The record in the path keeps its name, class and addresses, and the duplicate fills its blanks. Judged by both histories, the duplicate's usable address also replaces one that isn't usable. The duplicate's id then names the same person |
 | `POST /campaigns` | Staff | `name`, `channels` |
 | `GET /campaigns` | All | Lists them |
 | `POST /campaigns/:id/close` | Staff | Ends it |
@@ -75,7 +75,7 @@ else is a 404 or is left out of a list.
 - A refusal is a 409 with a `code`. A reservation gets the first that applies of `campaign_closed`,
   `channel_not_in_campaign`, `no_consent`, `no_address`, `already_reached`, `asked_to_wait`,
   `already_reserved`, `cap_reached` and `quota_reached`. The others are `reservation_ended`,
-  `already_logged`, `already_struck`, `same_person` and `token_is_a_setting`.
+  `already_logged`, `already_struck`, `same_person`, `not_confirmed` and `token_is_a_setting`.
 - A merge, a no, a change of address, a change of a person's or a volunteer's class, a stricter cap and
   a close each cancel the reservations that they rule out, and list their ids in
   `cancelled_reservations`, whoever held them. A contact or an opt-out can cancel some too, and doesn't
@@ -86,6 +86,16 @@ else is a 404 or is left out of a list.
 - To retry a write safely, send it with an `idempotency-key` header. A retry gets the first reply,
   except that a reservation is shown as it now is, and a token is issued afresh. A key lasts a day,
   and after that the request counts as a new one.
+
+## Confirming a merge
+
+A merge can't be undone, so it needs both `kept_name` and `duplicate_name` if the records differ in
+name or class. Each that's sent has to be the exact, present name of the person whom its id names,
+even if it isn't needed. Null is the same as leaving one out. Otherwise the answer is `not_confirmed`,
+and nothing changes. A 404 and `same_person` come first.
+
+**Strangers who share a name can still be merged.** If they share a class too, a mistyped id is
+enough. So look at both records first.
 
 ## Outcomes and progress
 
@@ -158,7 +168,9 @@ are cancelled separately. That none stays open isn't proved, but the database ch
 - A contact is only saved as on time if that was the decision for its reservation. Any other needs
   `allow_late`.
 - A merge saves a yes for just the channels that both records allowed, and runs the step that moves
-  the duplicate's history.
+  the duplicate's history. If the records that it found differ in name or class, it only runs that
+  step when staff sent both names exactly. That a wrong name is refused where none was needed is only
+  tested.
 - A consent choice changes only its own channel, and is sent to the history. A volunteer's is never
   a yes.
 - Once an opt-out's reservation is found, a no for its person is sent to be saved, and to the history

@@ -1,11 +1,12 @@
+import json
 import server/access_test { Customer }
 import server/request_search
 import server/scenarios
 import server/test_db
 import ./consent { Channel, Consent }
 import ./scenes {
-  add_volunteer, admin, allows_all, ids_in, log, merge_records, new_alumnus, new_campaign,
-  reserve_for, set_consent, strike_out, with_server,
+  add_volunteer, admin, allows_all, ids_in, log, new_alumnus, new_campaign, reserve_for,
+  set_consent, strike_out, with_server,
 }
 
 with scenarios
@@ -21,7 +22,12 @@ fn set_up_class(name: Str) -> Customer {
     letter: n != 2,
   }))
 
-  _ = merge_records(ids[2], ids[3])
+  // They become namesakes, so that a made-up merge of any two can succeed.
+  for id in ids {
+    _ = admin().patch("/alumni/{id}", json.object().put("name", name).finish())
+  }
+
+  _ = admin().post("/alumni/{ids[2]}/merge", json.object().put("duplicate_id", ids[3]).finish())
   _ = admin().post("/accounts", `{"name":"Sam","role":"staff"}`)
 
   for channel in [Channel.email, :letter] {

@@ -1,9 +1,9 @@
 import tasks
 import server/scenarios { anonymous, move_clock }
 import ./scenes {
-  add_volunteer, admin, change_quota, ids_in, log, log_as, merge_records, move_volunteer,
-  new_alumnus, new_campaign, opt_out_on, outcome, reserve_apart, reserve_for, set_consent,
-  status_of, with_server,
+  add_volunteer, admin, change_quota, ids_in, log, log_as, merge_as, move_volunteer, new_alumnus,
+  new_campaign, opt_out_on, outcome, reserve_apart, reserve_for, set_consent, status_of,
+  with_server,
 }
 
 with scenarios
@@ -111,7 +111,7 @@ test "an opt-out follows the person through a merge into another class, a year l
     (pat, roy) = (new_alumnus("Pat Lee"), new_alumnus("Pat Roy", 1991))
     id = reserve_for(ann, pat, fund).int_at("id")
     _ = log_as(ann, id, :no_answer)
-    expect outcome(merge_records(roy, pat)) == "200"
+    expect outcome(merge_as(roy, pat, "Pat Roy", "Pat Lee")) == "200"
     move_clock(24h * 365)
 
     for _ in 0..2 { expect outcome(opt_out_on(ann, id, :letter)) == "204" }
@@ -151,7 +151,7 @@ test "an opt-out that races with a merge and a reservation is kept, and leaves n
     _ = simulate(
       only: [],
       () => tasks.all(
-        () => expect outcome(merge_records(roy, pat)) == "200",
+        () => expect outcome(merge_as(roy, pat, "Pat Roy", "Pat Lee")) == "200",
         () => expect outcome(opt_out_on(ann, id, :email)) == "204",
         () => reserve_for(cy, roy, fund, :email),
       ),

@@ -4,9 +4,9 @@ import server/scenarios { move_clock }
 import server/test_db
 import ./rules { Outcome }
 import ./scenes {
-  add_volunteer, admin, broken_rule, change_cap, ids_in, log, log_as, merge_records, new_alumnus,
-  new_campaign, outcome, release, reserve_apart, reserve_for, set_address, set_consent, status_of,
-  strike_out, with_server,
+  add_volunteer, admin, broken_rule, change_cap, ids_in, log, log_as, merge_as, merge_records,
+  new_alumnus, new_campaign, outcome, release, reserve_apart, reserve_for, set_address, set_consent,
+  status_of, strike_out, with_server,
 }
 
 with scenarios
@@ -243,7 +243,7 @@ test "of two strikes at once only one stands, even if a merge is moving the cont
       only: [],
       () => tasks.all(
         () => tasks.map_index(2, i => strike_out(admin(), id, "Reason {i}")),
-        () => expect outcome(merge_records(pat, patty)) == "200",
+        () => expect outcome(merge_as(pat, patty, "Pat", "Patty")) == "200",
       ),
     )
 

@@ -6,7 +6,7 @@ import server/scenarios { TestClient, move_clock }
 import ./consent { Channel }
 import ./rules { Outcome }
 import ./scenes {
-  add_volunteer, admin, change_cap, change_quota, ids_in, log_as, merge_records, move_volunteer,
+  add_volunteer, admin, change_cap, change_quota, ids_in, log_as, merge_as, move_volunteer,
   new_alumnus, new_campaign, opt_out_on, outcome, reserve_for, set_address, set_consent, strike_out,
   with_server,
 }
@@ -284,7 +284,11 @@ fn Model.opt_out(edit self, clients: [TestClient], at: Int, channel: Channel) {
 
 fn Model.merge(edit self, record: RecordId, duplicate: RecordId) {
   (kept, gone) = (@person(record), @person(duplicate))
-  expect outcome(merge_records(record, duplicate))
+
+  // No two people here share a name.
+  expect outcome(merge_as(record, duplicate, "Pat {kept}", none))
+    == if kept == gone { "409 same_person" } else { "409 not_confirmed" }
+  expect outcome(merge_as(record, duplicate, "Pat {kept}", "Pat {gone}"))
     == if kept == gone { "409 same_person" } else { "200" }
   @kept = @kept.map(each => if each == gone { kept } else { each })
   for channel in Channel.all {

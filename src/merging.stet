@@ -24,6 +24,13 @@ data Duplicate is Json { duplicate_id: Int, kept_name: Text?, duplicate_name: Te
 // A merge combines consent and addresses. The kept record's name and class stay as they are.
 data Record is Row { id: Int, name: Text, class_year: Int, consent: Consent, addresses: Addresses }
 
+// A name that's sent has to be right, even if it wasn't needed.
+fn Duplicate.confirms(self, kept: Record, duplicate: Record) -> Bool {
+  are_alike = kept.name == duplicate.name and kept.class_year == duplicate.class_year
+  (@kept_name == kept.name or (@kept_name is none and are_alike))
+    and (@duplicate_name == duplicate.name or (@duplicate_name is none and are_alike))
+}
+
 fn Record.better_address(
   self,
   duplicate: Record,
@@ -117,6 +124,13 @@ fn merge(caller: StaffUser, edit tx: Tx, id: Int, named: Duplicate) -> Changed {
   duplicate = find(edit tx, caller, named.duplicate_id)
   if kept.id == duplicate.id {
     fail error.conflict("those are already the same person", code: "same_person")
+  }
+
+  if not named.confirms(kept, duplicate) {
+    fail error.conflict(
+      "kept_name and duplicate_name must be their exact names, and are needed if name or class differ",
+      code: "not_confirmed",
+    )
   }
 
   merged = kept.absorb(duplicate, people.attempts_on(edit tx, [kept.id, duplicate.id]))

@@ -75,7 +75,7 @@ test "a merge that races with reservations for one campaign leaves one holder" {
     _ = simulate(
       only: [],
       () => tasks.all(
-        () => expect outcome(merge_records(pat, patty)) == "200",
+        () => expect outcome(merge_as(pat, patty, "Pat", "Patty")) == "200",
         () => tasks.map([pat, patty], id => reserve_for(ann, id, fund)),
       ),
     )
@@ -153,7 +153,7 @@ test "a merged record's id goes on naming the person, through any number of merg
     for id in ids {
       seen = admin().get("/alumni/{id}")
       expect seen.int_at("id") == ids[0] and seen.json_at("consent.call") == "false"
-      expect outcome(merge_records(id, ids[0])) == "409 same_person"
+      expect outcome(merge_as(id, ids[0], none, "Nobody")) == "409 same_person"
     }
   })
 }
@@ -230,8 +230,15 @@ test "a merge goes ahead exactly when each name that's sent or needed is the pre
 test "only staff merge, and only records that exist" {
   with_server(() => {
     (pat, _) = (new_alumnus("Pat"), new_alumnus("Patty"))
-    expect add_volunteer("Ann").post("/alumni/{pat}/merge", `{"duplicate_id":2}`).status() == 403
-    expect outcome(merge_records(pat, 99)) == "404" and outcome(merge_records(99, pat)) == "404"
+    (ann, was) = (add_volunteer("Ann"), admin().get("/alumni").body)
+    for names in ["", `,"kept_name":"Pat","duplicate_name":"Patty"`] {
+      refused = ann.post("/alumni/{pat}/merge", "\{\"duplicate_id\":2{names}}")
+      expect refused.status() == 403 and not refused.contains("street")
+    }
+
+    expect admin().get("/alumni").body == was
+    expect outcome(merge_as(pat, 99, none, none)) == "404"
+    expect outcome(merge_as(99, pat, none, none)) == "404"
   })
 }
 
@@ -243,7 +250,7 @@ test "a merge that races with reservations and a no still keeps the cap and the 
     _ = simulate(
       only: [],
       () => tasks.all(
-        () => expect outcome(merge_records(pat, patty)) == "200",
+        () => expect outcome(merge_as(pat, patty, "Pat", "Patty")) == "200",
         () => expect outcome(set_consent(ann, patty, :email, false)) == "200",
         () => tasks.all(() => reserve_for(ann, pat, fund), () => reserve_for(ann, patty, gala)),
       ),
@@ -257,8 +264,12 @@ test "a merge that races with reservations and a no still keeps the cap and the 
 
 test "opposite merges at once leave one person" {
   with_server(() => {
-    ids = [new_alumnus("Pat"), new_alumnus("Patty")]
-    replies = simulate(only: [], () => tasks.map_index(2, i => merge_records(ids[i], ids[1 - i])))
+    names = ["Pat", "Patty"]
+    ids = names.map(name => new_alumnus(name))
+    replies = simulate(only: [], () => {
+      tasks.map_index(2, i => merge_as(ids[i], ids[1 - i], names[i], names[1 - i]))
+    })
+
     expect replies.map(outcome).sorted() == ["200", "409 same_person"]
     expect ids_in(admin().get("/alumni")).size == 1
   })
@@ -270,7 +281,7 @@ test "whatever fails, a merge happens whole or not at all" {
     pat = new_alumnus("Pat", consent: Consent { ..allows_all, call: false })
     patty = new_alumnus("Patty")
     _ = reserve_for(add_volunteer("Ann"), patty, new_campaign("Fund"))
-    _ = simulate(() => merge_records(pat, patty))
+    _ = simulate(() => merge_as(pat, patty, "Pat", "Patty"))
 
     is_merged = not test_db.rows("select 1 from alumnus where merged_into is not null").is_empty()
     expect test_db.rows("select alumnus_id || ' ' || status from reservation")[0][0]

@@ -116,6 +116,9 @@ test "a volunteer can't tell an address that they hold no open reservation for" 
           .patch("/alumni/{pat}", `{"addresses":{"email":"p@x.test","postal":"12 Elm Street"}}`)
       })
 
+      // A made-up merge wouldn't have the right names.
+      merge = `{"duplicate_id":1,"kept_name":"Lee","duplicate_name":"Pat"}`
+      expect ann.post("/alumni/{lee}/merge", merge).status() == 403
       worlds.also_get(lists)
     },
     except: ["POST /reservations"],  // That's how to be shown one.

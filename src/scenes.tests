@@ -141,8 +141,10 @@ pub fn merge_as(kept: Int, duplicate: Int, kept_name: Text?, duplicate_name: Tex
   admin().post("/alumni/{kept}/merge", body.put("duplicate_name", duplicate_name).finish())
 }
 
+// Looks up both names first, so use `merge_as` in a race.
 pub fn merge_records(kept: Int, duplicate: Int) -> Reply {
-  admin().post("/alumni/{kept}/merge", json.object().put("duplicate_id", duplicate).finish())
+  names = [kept, duplicate].map(id => admin().get("/alumni/{id}").text_at("name"))
+  merge_as(kept, duplicate, names[0], names[1])
 }
 
 // Returns the reservation's status, along with any reason, as in "cancelled no_consent".

@@ -55,7 +55,8 @@ with running() as server:
     assert len(timed("GET", "/campaigns/1/reachable?class_year=1999")["items"]) == 200
     assert len(timed("GET", "/reservations?status=open")["items"]) == 200
     assert timed("GET", "/alumni?name=nobody") == {"items": []}
-    assert len(timed("POST", "/alumni/20/merge", {"duplicate_id": 40})["cancelled_reservations"]) == 3
+    named = {"duplicate_id": 40, "kept_name": "Person 20", "duplicate_name": "Person 40"}
+    assert len(timed("POST", "/alumni/20/merge", named)["cancelled_reservations"]) == 3
 
     # The longest texts, in the characters that take the most room in JSON.
     addresses = {kind: "\U0001F393" * 500 for kind in ["phone", "email", "postal"]}
