@@ -1,6 +1,7 @@
 import tasks
 import server/scenarios { move_clock }
 import server/test_db
+import ./rules { Outcome }
 import ./scenes {
   add_volunteer, admin, ids_in, log, log_as, merge_records, new_alumnus, new_campaign, outcome,
   reserve_for, set_address, set_consent, status_of, with_server,
@@ -86,6 +87,29 @@ test "progress counts each person under the first heading that fits, even after 
     _ = admin().post("/campaigns/{fund}/close", "")
     expect admin().get(path).body
       == `{"people":7,"reached":1,"held":0,"waiting":1,"ready":0,"capped":0,"unreachable":5}`
+  })
+}
+
+test "an outcome still counts once its contact is older than the cap's period" {
+  (what_happened, wait_days, refusal, heading) = each<(Outcome, Int?, Text, Text)>(
+    (:reached, none, "already_reached", "reached"),
+    (:try_later, 90, "asked_to_wait", "waiting"),
+    (:bad_address, none, "no_address", "unreachable"),
+  )
+
+  with_server(() => {
+    (ann, fund) = (add_volunteer("Ann"), new_campaign("Fund", [:call]))
+    (pat, twin) = (new_alumnus("Pat"), new_alumnus("Pat"))
+    _ = log_as(ann, reserve_for(ann, pat, fund).int_at("id"), what_happened, wait_days)
+    move_clock(24h * 89)
+
+    expect outcome(reserve_for(ann, pat, fund)) == "409 {refusal}"
+    expect admin().get("/campaigns/{fund}/progress").int_at(heading) == 1
+    expect ids_in(ann.get("/campaigns/{fund}/reachable?class_year=1990")) == [twin]
+
+    held = reserve_for(ann, twin, fund).int_at("id")
+    _ = merge_records(twin, pat)
+    expect status_of(held) == "cancelled {refusal}"
   })
 }
 

@@ -58,6 +58,10 @@ def psql(*commands):
         )
 
 
+def number(query):
+    return int(subprocess.check_output(["psql", os.environ["DATABASE_URL"], "-At", "-c", query]))
+
+
 @contextlib.contextmanager
 def running(copy=0):
     """Runs a copy of the program, on a port of its own."""
