@@ -223,6 +223,7 @@ from their class. If a query let another through, the request would fail with a 
 
 ### Only tested
 - Finding the record or reservation that a request names, and loading the right rows for a decision.
+  That includes that the contacts which aren't loaded would have made no difference.
 - That a valid request isn't refused for some other reason, and which `code` a refusal or which
   `cancel_reason` a cancellation has.
 - That a new cap or quota is saved.
@@ -251,7 +252,20 @@ the database writes that break its rules, inject crashes and lost replies, and r
 on one database.
 
 ### At size
-With 100,000 alumni, progress for everyone took 0.9 seconds, or 2.5 with ten such requests at once.
+These are for progress for everyone, on four cores. Past campaigns were 91 days apart, and in each
+everyone was contacted once, and 60% were reached. The cap was 2 contacts.
+
+| Alumni | Past campaigns | The cap's period | One request | Ten at once |
+|-|-|-|-|-|
+| 100,000 | 40 | 30 days | 1.3 seconds | 2.4 seconds |
+| 100,000 | 40 | 3,650 days | 1.5 seconds | 3.4 seconds |
+| 500,000 | None | 30 days | 3.8 seconds | 8.7 seconds |
+
+Of each person's history, it reads only their marks, their outcomes in this campaign and any that holds
+them, and as many recent contacts as would fill the cap. So do the reachable list and a change of the
+cap. Progress and the reachable list get a 504 after two minutes. With those 40 campaigns and 100,000
+open reservations, raising the cap took 2 seconds, and a cap of 0 took 9.
+
 Merging two records that each had 1,000 open reservations took 2.3 seconds.
 
 Changing the class of a volunteer with 100,000 open reservations took 7 seconds. With 300,000, the most

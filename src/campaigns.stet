@@ -15,7 +15,7 @@ import ./rules { Standing }
 
 pub fn add_routes(edit router: http.Router<Login>) {
   router.query("GET /campaigns", list_campaigns)
-  router.query("GET /campaigns/:id/progress", show_progress)
+  router.with(people.long_read, group => group.query("GET /campaigns/:id/progress", show_progress))
   router.change("POST /campaigns", add_campaign)
   router.change("POST /campaigns/:id/close", close_campaign)
 }

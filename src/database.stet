@@ -703,5 +703,21 @@ pub Migrations is db.Schema {
           initially deferred for each row execute function check_volunteers_class()
         """,
     ).ignorable(),
+
+    // These find the few old contacts that still matter, without reading a person's whole history.
+    db.step(
+      "index_marks",
+      """
+        create index concurrently if not exists contact_by_mark
+        on contact (alumnus_id) where marked_address is not null
+        """,
+    ),
+    db.step(
+      "index_outcomes",
+      """
+        create index concurrently if not exists contact_by_outcome
+        on contact (alumnus_id, campaign_id) where (outcome = 'reached' or wait_until is not null)
+        """,
+    ),
   ]
 }

@@ -3,6 +3,7 @@
 import error
 import sql { Row }
 import server/db { Db, Tx }
+import server/http
 import server/row
 import ./access { Alumni, Reservations, Volunteer }
 import ./consent { Channel, Consent }
@@ -11,6 +12,10 @@ import ./rules { Attempt, Cap, Ending, Hold, Person, Refusal, Request, Standing,
 
 const reservation_lifetime = 72h
 pub const batch_size = 500  // How many people are loaded at a time.
+
+// For a route that may go through everyone. With a time limit of its own, the limit on CPU time is
+// for each batch, however many such requests are running.
+pub const long_read = http.Options { time_limit: 2m }
 
 // What every decision depends on. The time is the database's, so all copies of the server agree.
 data Present is Row { cap: Cap, now: Moment }
@@ -25,8 +30,8 @@ data Head is Row { id: Int, class_year: ClassYear, consent: Consent, addresses: 
 data HoldOf is Row { alumnus_id: Int, hold: Hold }
 data ContactOf is Row { alumnus_id: Int, attempt: Attempt }
 
-// Returns the people who have these ids, in order of id, with the contacts that may matter.
-fn load(edit tx: Tx, ids: [Int], cap: Cap, now: Moment) -> List<Person> {
+// Returns the people who have these ids, in order of id, with their reservations but no contacts.
+fn load_records(edit tx: Tx, ids: [Int]) -> Map<Int, Person> {
   heads = tx.all<Head>("select * from {access.all_alumni()} where id = any({ids}) order by id")
   var people = Map.of(heads, head => {
     Head { id, class_year, consent, addresses } = head
@@ -41,17 +46,72 @@ fn load(edit tx: Tx, ids: [Int], cap: Cap, now: Moment) -> List<Person> {
     person.holds.push(found.hold)
   }
 
-  for found in tx.all<ContactOf>("""
-    select * from {access.all_contacts()}
-    where alumnus_id = any({ids}) and struck_at is null
-      and (logged_at >= {cap.period_start(now)} or marked_address is not null
-        or outcome = 'reached' or wait_until > {now})
-    """) {
+  people
+}
+
+fn with_contacts(take records: Map<Int, Person>, contacts: [ContactOf]) -> List<Person> {
+  var people = take records
+  for found in contacts {
     edit person = people.get(found.alumnus_id) else panic("a foreign key keeps its alumnus")
     person.attempts.push(found.attempt)
   }
 
   people.values()
+}
+
+// Returns these people, with the contacts that may matter to any campaign. It reads the whole
+// history of each, which is the quickest way for one or two. For more, use `load_batch`.
+fn load(edit tx: Tx, ids: [Int], cap: Cap, now: Moment) -> List<Person> {
+  with_contacts(
+    load_records(edit tx, ids),
+    tx.all<ContactOf>("""
+      select * from {access.all_contacts()}
+      where alumnus_id = any({ids}) and struck_at is null
+        and (logged_at >= {cap.period_start(now)} or marked_address is not null
+          or outcome = 'reached' or wait_until > {now})
+      """),
+  )
+}
+
+// Returns these people, with just the contacts that matter to their open reservations, and to this
+// campaign. Those are their marks, their outcomes in those campaigns, and as many recent contacts
+// as would fill the cap. The rest of their history isn't read.
+fn load_batch(edit tx: Tx, ids: [Int], campaign_id: Int?, cap: Cap, now: Moment) -> List<Person> {
+  records = load_records(edit tx, ids)
+  var pairs = List<(Int, Int)>()
+  for id, person in records {
+    for hold in person.holds { pairs.push((id, hold.campaign_id)) }
+    if campaign_id is some(asked) { pairs.push((id, asked)) }
+  }
+
+  (person_ids, campaign_ids) = (pairs.map(pair => pair.0), pairs.map(pair => pair.1))
+  unstruck: sql.Rows<ContactOf> = """
+    select id, alumnus_id, campaign_id, channel, logged_at, outcome, wait_until, marked_address
+    from {access.all_contacts()} where struck_at is null
+    """
+
+  // Without statistics, as after a restore, Postgres would spend far longer compiling each batch's
+  // query than running it.
+  _ = tx.one<Text>("select set_config('jit', 'off', true)")
+
+  // Each part has an index, and its `offset` or `limit` stops it becoming a join that scans the
+  // table.
+  with_contacts(records, tx.all<ContactOf>("""
+    select found.* from unnest({ids}::bigint[]) person (id), lateral (
+      select * from {unstruck} where alumnus_id = person.id and marked_address is not null
+      offset 0) found
+    union
+    select found.*
+    from unnest({person_ids}::bigint[], {campaign_ids}::bigint[]) pair (id, campaign), lateral (
+      select * from {unstruck}
+      where alumnus_id = pair.id and campaign_id = pair.campaign
+        and (outcome = 'reached' or wait_until > {now})
+      offset 0) found
+    union
+    select found.* from unnest({ids}::bigint[]) person (id), lateral (
+      select * from {unstruck} where alumnus_id = person.id and logged_at >= {cap.period_start(now)}
+      order by logged_at desc limit {cap.max_contacts}) found
+    """))
 }
 
 fn load_one(edit tx: Tx, id: Int, cap: Cap, now: Moment) -> Person {
@@ -84,7 +144,7 @@ pub data Opening { person_id: Int, channels: List<Channel>, room: Int }
 // Returns an opening for each of these people who could be reserved now.
 pub fn openings(edit tx: Tx, ids: [Int], terms: Terms) -> List<Opening> {
   Present { cap, now } = present(edit tx)
-  load(edit tx, ids, cap, now).filter_map(person => {
+  load_batch(edit tx, ids, terms.campaign_id, cap, now).filter_map(person => {
     channels = person.reachable_by(terms, cap, now)
     if channels.is_empty() { return none }
     Opening { person_id: person.id, channels, room: person.room(cap, now) }
@@ -95,7 +155,9 @@ pub fn standings(edit tx: Tx, ids: [Int], terms: Terms) -> List<Standing> {
   Present { cap, now } = present(edit tx)
   var found = List<Standing>()
   for batch in ids.chunks(batch_size) {
-    for person in load(edit tx, batch, cap, now) { found.push(person.standing(terms, cap, now)) }
+    for person in load_batch(edit tx, batch, terms.campaign_id, cap, now) {
+      found.push(person.standing(terms, cap, now))
+    }
   }
 
   found
@@ -266,12 +328,7 @@ pub fn change_consent(edit tx: Tx, person_id: Int, channel: Channel, is_allowed:
 // that it cancelled. Call it after any change that could disallow one.
 pub fn review(edit tx: Tx, ids: [Int]) -> List<Int> {
   Present { cap, now } = present(edit tx)
-  var cancelled = List<Int>()
-  for batch in ids.chunks(batch_size) {
-    cancelled.append(end_disallowed(edit tx, load(edit tx, batch, cap, now), cap, now))
-  }
-
-  cancelled.sorted()
+  end_disallowed(edit tx, load(edit tx, ids, cap, now), cap, now).sorted()
 }
 
 // For a route's claims: whether this person was reviewed, and these reservations were cancelled.
@@ -286,7 +343,13 @@ pub fn review_everyone(edit tx: Tx) -> List<Int> {
     where status = 'open' and expires_at > now() order by alumnus_id
     """)
 
-  review(edit tx, ids)
+  Present { cap, now } = present(edit tx)
+  var cancelled = List<Int>()
+  for batch in ids.chunks(batch_size) {
+    cancelled.append(end_disallowed(edit tx, load_batch(edit tx, batch, none, cap, now), cap, now))
+  }
+
+  cancelled.sorted()
 }
 
 // Use this in place of `review` after a change that rules out all of these reservations, whoever

@@ -11,7 +11,10 @@ import ./people { Opening }
 import ./views { Profile }
 
 pub fn add_routes(edit router: http.Router<Login>) {
-  router.query("GET /campaigns/:id/reachable", list_reachable)
+  router.with(
+    people.long_read,
+    group => group.query("GET /campaigns/:id/reachable", list_reachable),
+  )
 }
 
 data Filter is http.Query { class_year: ClassYear, channel: Channel? }

@@ -98,3 +98,9 @@ if PAST:
 psql(HOLDS)
 assert alone("GET", f"/campaigns/{FUND}/progress") == counts(held=ALUMNI // 10, ready=ALUMNI * 9 // 10)
 assert alone("PUT", "/cap", {"max_contacts": 1, "period_days": 30})["cancelled_reservations"] == []
+
+# Now the whole history counts against the cap.
+if PAST:
+    longest = alone("PUT", "/cap", {"max_contacts": 1, "period_days": 3650})
+    assert len(longest["cancelled_reservations"]) == ALUMNI // 10
+    expect(f"/campaigns/{FUND}/progress", counts(capped=ALUMNI))
