@@ -28,6 +28,7 @@ None.
 17. A volunteer can always record a no for someone whom they have reserved, and learns nothing of
     another class by it.
 18. Records that differ in name or class are never merged unless staff named both.
+19. No list or report ignores a filter that it was sent.
 
 ## Other rules
 - The quota is how many reservations one volunteer is granted in any 24 hours, across all campaigns.
@@ -71,6 +72,8 @@ None.
   address again.
 - A late contact's outcome has its full effect, and its wait runs from when it's logged.
 - A null `outcome` or `wait_days` is the same as leaving it out.
+- `after` and `limit` are only parameters of a list, so on any other GET they're a 400. A bad query is
+  refused after a 401 or a 403, and before looking for what the path names.
 - The `outcome` filter lists struck contacts too.
 - A merge can't be undone. If both records have an address of one kind, the one that loses is no longer
   shown, even if its mark is later struck. Nor is the duplicate's name, which a search no longer finds.

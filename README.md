@@ -72,6 +72,8 @@ else is a 404 or is left out of a list.
 | `POST /contacts/:id/strike` | Staff | `reason` (1 to 500 characters). The contact stops counting against the cap, and its outcome stops having any effect, for good. It then has `struck_at`, and for staff `struck_by` and `strike_reason` |
 
 - A list returns `items`, and a `next` to pass as `after` if there are more. `limit` is at most 200.
+- On every GET but `/healthz`, a query parameter that the route doesn't have is a 400, whose `field`
+  names it. So is a filter with an empty value, except `name`.
 - A refusal is a 409 with a `code`. A reservation gets the first that applies of `campaign_closed`,
   `channel_not_in_campaign`, `no_consent`, `no_address`, `already_reached`, `asked_to_wait`,
   `already_reserved`, `cap_reached` and `quota_reached`. The others are `reservation_ended`,
@@ -233,7 +235,8 @@ from their class. If a query let another through, the request would fail with a 
 - What an upgrade cancels.
 - That correcting an account saves what was sent, and keeps its token, issuer and use of the quota.
 - That a strike is saved, frees its room under the cap, undoes its outcome and changes no reservation.
-- The filters on the list of contacts, and who is shown as a token's issuer.
+- That each filter is applied, and any other query parameter is refused.
+- Who is shown as a token's issuer.
 - That the list of who is reachable has everyone who is and nobody else, with the right `channels` and
   `room`, and paging.
 - That a late contact has no `alumnus_id` for a volunteer who is no longer a classmate.

@@ -9,6 +9,10 @@ limits src/main.stet
   only src/access may use http.SignedIn.admit, http.Staff.admit, http.MaybeStaff.admit
   only src/access may use http.IfSignedIn.admit, verbs.HasRole.admit
 
+  // The library's routes that read ignore a query parameter that they don't have.
+  only src/queries may use verbs.Verbs.query
+  nobody may use verbs.Verbs.read
+
   // One file says which rows a statement can reach. Plain SQL can reach any.
   only src/access may use server/tables
   only src/people may use src/access.all_alumni, src/access.all_reservations, src/access.all_contacts

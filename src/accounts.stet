@@ -11,9 +11,10 @@ import server/verbs { Verbs }
 import ./access { Accounts, Login, Role, StaffUser }
 import ./fields { ClassYear, Name, Paging }
 import ./people
+import ./queries
 
 pub fn add_routes(edit router: http.Router<Login>) {
-  router.query("GET /accounts", list_accounts)
+  queries.add(edit router, "GET /accounts", list_accounts)
   router.change("POST /accounts", add_account)
   router.change("PATCH /accounts/:id", correct_account)
 

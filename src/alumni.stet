@@ -11,11 +11,12 @@ import ./choices
 import ./consent { Channel, Consent }
 import ./fields { Addresses, ClassYear, Name, Paging }
 import ./people
+import ./queries
 import ./views { Alumnus, Profile }
 
 pub fn add_routes(edit router: http.Router<Login>) {
-  router.query("GET /alumni", list_alumni)
-  router.query("GET /alumni/:id", show_alumnus)
+  queries.add(edit router, "GET /alumni", list_alumni)
+  queries.add(edit router, "GET /alumni/:id", show_alumnus)
   router.change("POST /alumni", add_alumnus)
   router.change("PATCH /alumni/:id", correct_alumnus)
 }

@@ -11,11 +11,15 @@ import ./access { Campaigns, Login, StaffUser, User }
 import ./consent { Channel }
 import ./fields { ClassYear, Name, Paging }
 import ./people
+import ./queries
 import ./rules { Standing }
 
 pub fn add_routes(edit router: http.Router<Login>) {
-  router.query("GET /campaigns", list_campaigns)
-  router.with(people.long_read, group => group.query("GET /campaigns/:id/progress", show_progress))
+  queries.add(edit router, "GET /campaigns", list_campaigns)
+  router.with(
+    people.long_read,
+    group => queries.add(edit group, "GET /campaigns/:id/progress", show_progress),
+  )
   router.change("POST /campaigns", add_campaign)
   router.change("POST /campaigns/:id/close", close_campaign)
 }

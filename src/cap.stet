@@ -6,10 +6,11 @@ import server/row
 import server/verbs { Verbs }
 import ./access { Login, StaffUser, User }
 import ./people
+import ./queries
 import ./rules { Cap }
 
 pub fn add_routes(edit router: http.Router<Login>) {
-  router.query("GET /cap", show_cap)
+  queries.add(edit router, "GET /cap", show_cap)
   router.change("PUT /cap", set_cap)
 }
 

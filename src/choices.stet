@@ -9,9 +9,10 @@ import ./access { Login, StaffUser, User, Volunteer }
 import ./consent { Channel, Consent }
 import ./fields { Paging }
 import ./people
+import ./queries
 
 pub fn add_routes(edit router: http.Router<Login>) {
-  router.query("GET /alumni/:id/consent-history", list_choices)
+  queries.add(edit router, "GET /alumni/:id/consent-history", list_choices)
   router.change("PUT /alumni/:id/consent/:channel", choose)
   router.change("POST /reservations/:id/opt-out", opt_out)
 }

@@ -10,12 +10,13 @@ import ./access { Contacts, Login, StaffUser, User, Volunteer }
 import ./consent { Channel }
 import ./fields { Paging }
 import ./people
+import ./queries
 import ./rules { Outcome }
 import ./views { Contact, Logged }
 
 pub fn add_routes(edit router: http.Router<Login>) {
-  router.query("GET /contacts", list_all_contacts)
-  router.query("GET /alumni/:id/contacts", list_contacts)
+  queries.add(edit router, "GET /contacts", list_all_contacts)
+  queries.add(edit router, "GET /alumni/:id/contacts", list_contacts)
   router.change("POST /reservations/:id/contact", log_contact)
   router.change("POST /contacts/:id/strike", strike)
 }

@@ -349,7 +349,7 @@ fn Model.compare_reachable(
     }
   }
 
-  query = "class_year={class}&channel={only?.name else ""}"
+  query = "class_year={class}" + if only is some(channel) { "&channel={channel.name}" } else { "" }
   expect client.get("/campaigns/{campaign}/reachable?{query}").json_at("items")
     == "[{expected.join(",")}]"
 }

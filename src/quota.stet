@@ -4,10 +4,11 @@ import server/http
 import server/row
 import server/verbs { Verbs }
 import ./access { Login, StaffUser, User }
+import ./queries
 import ./rules { Quota }
 
 pub fn add_routes(edit router: http.Router<Login>) {
-  router.query("GET /quota", show_quota)
+  queries.add(edit router, "GET /quota", show_quota)
   router.change("PUT /quota", set_quota)
 }
 

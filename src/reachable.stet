@@ -3,17 +3,17 @@ import json { Json }
 import sql { Row }
 import server/db { Page, PageRequest, Tx }
 import server/http
-import server/verbs { Verbs }
 import ./access { Login, User }
 import ./consent { Channel }
 import ./fields { ClassYear, Paging }
 import ./people { Opening }
+import ./queries
 import ./views { Profile }
 
 pub fn add_routes(edit router: http.Router<Login>) {
   router.with(
     people.long_read,
-    group => group.query("GET /campaigns/:id/reachable", list_reachable),
+    group => queries.add(edit group, "GET /campaigns/:id/reachable", list_reachable),
   )
 }
 

@@ -9,11 +9,12 @@ import ./access { Login, User, Volunteer }
 import ./consent { Channel }
 import ./fields { Paging }
 import ./people
+import ./queries
 import ./views { Booking, Reservation, Status }
 
 pub fn add_routes(edit router: http.Router<Login>) {
-  router.query("GET /reservations", list_reservations)
-  router.query("GET /reservations/:id", show_reservation)
+  queries.add(edit router, "GET /reservations", list_reservations)
+  queries.add(edit router, "GET /reservations/:id", show_reservation)
   router.change("POST /reservations/:id/release", release)
 
   // A retry is shown the reservation as it is now, since it may have been cancelled.
