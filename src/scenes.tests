@@ -10,6 +10,8 @@ import ./database
 import ./main
 import ./rules { Outcome }
 
+pub const readme: Str = embed "../README.md"
+
 const admin_token: Str = "the admin's token for tests"
 
 // The database has only `migrated` steps when it's given `inserts`, and the server runs the rest.

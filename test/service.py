@@ -16,7 +16,7 @@ class Server:
     def __init__(self, port):
         self.url = f"http://127.0.0.1:{port}"
 
-    def call(self, method, path, body=None, token=ADMIN):
+    def call(self, method, path, body=None, token=ADMIN, key=None):
         """Returns the reply's status and its JSON."""
         request = urllib.request.Request(
             self.url + path,
@@ -24,6 +24,8 @@ class Server:
             data=None if body is None else json.dumps(body).encode(),
             headers={"authorization": f"Bearer {token}", "content-type": "application/json"},
         )
+        if key is not None:
+            request.add_header("idempotency-key", key)
         try:
             reply = urllib.request.urlopen(request, timeout=120)
         except urllib.error.HTTPError as refusal:
