@@ -3,8 +3,8 @@ import sql
 import tasks
 import server/scenarios { wait }
 import ./scenes {
-  add_volunteer, admin, change_quota, ids_in, new_alumnus, new_campaign, outcome, readme,
-  reserve_for, with_server, with_token,
+  add_volunteer, admin, change_quota, ids_in, new_alumnus, new_campaign, outcome, reserve_for,
+  with_server, with_token,
 }
 
 with scenarios
@@ -58,7 +58,6 @@ test "a volunteer who is revoked just as they're granted a reservation is told t
     }
 
     expect answers.keys().sorted() == ["201", "401", "409 already_done"]
-    expect readme.contains("`already_done`")
   })
 }
 

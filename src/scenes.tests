@@ -10,7 +10,7 @@ import ./database
 import ./main
 import ./rules { Outcome }
 
-pub const readme: Str = embed "../README.md"
+const readme: Str = embed "../README.md"
 
 const admin_token: Str = "the admin's token for tests"
 
@@ -157,8 +157,14 @@ pub fn status_of(reservation: Int) -> Text {
 }
 
 // Returns the reply's status, along with its code if it's a conflict, as in "409 no_consent".
+// Whichever test meets a code, README.md has to list it.
 pub fn outcome(reply: Reply) -> Text {
-  if reply.status() == 409 { "409 {reply.text_at("code")}" } else { "{reply.status()}" }
+  if reply.status() != 409 { return "{reply.status()}" }
+  code = reply.text_at("code")
+  (_, refusals) = readme.cut_text("- A refusal is a 409")
+  listed = (refusals else panic("README.md has lost its list of refusals")).cut_text("\n- ").0
+  expect listed.contains("`{code}`")
+  "409 {code}"
 }
 
 // Returns the ids on a page of a list.
