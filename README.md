@@ -77,7 +77,8 @@ else is a 404 or is left out of a list.
 - A refusal is a 409 with a `code`. A reservation gets the first that applies of `campaign_closed`,
   `channel_not_in_campaign`, `no_consent`, `no_address`, `already_reached`, `asked_to_wait`,
   `already_reserved`, `cap_reached` and `quota_reached`. The others are `reservation_ended`,
-  `already_logged`, `already_struck`, `same_person`, `not_confirmed` and `token_is_a_setting`.
+  `already_logged`, `already_struck`, `same_person`, `not_confirmed`, `token_is_a_setting` and
+  `key_reused`. The last code, `already_done`, means that **the change was saved** (see Retries).
 - A merge, a no, a change of address, a change of a person's or a volunteer's class, a stricter cap and
   a close each cancel the reservations that they rule out, and list their ids in
   `cancelled_reservations`, whoever held them. A contact or an opt-out can cancel some too, and doesn't
@@ -85,9 +86,32 @@ else is a 404 or is left out of a list.
   Each cancelled one has a `cancel_reason`, which is the first refusal that applies.
 - Once a volunteer and a person are no longer classmates, whichever of them moved, that volunteer's
   reservations and late contacts for them have no `alumnus_id`.
-- To retry a write safely, send it with an `idempotency-key` header. A retry gets the first reply,
-  except that a reservation is shown as it now is, and a token is issued afresh. A key lasts a day,
-  and after that the request counts as a new one.
+
+## Retries
+
+To retry a write safely, send it with an `idempotency-key` header. A retry usually gets the first reply,
+but a reservation is shown as it now is, and a token is issued afresh. A key lasts a day, and after that
+the request counts as a new one. Until then, a different request with that key gets `key_reused`.
+
+A 409 `already_done` says that the change was saved, once, but that its reply can't be sent. There are
+two ways to get it:
+
+- **The first reply was over 1 MiB** (1,048,576 bytes), so it wasn't kept for retries. That's about
+  150,000 `cancelled_reservations` with six-digit ids, or 130,000 with seven. To find what was
+  cancelled, go through every page of the list below, and keep the reservations that fit.
+
+  | After | List | Keep those with |
+  |-|-|-|
+  | A close | `GET /reservations?campaign_id=ID&status=cancelled` | `cancel_reason` `campaign_closed` |
+  | A change of a volunteer's class | `GET /reservations?status=cancelled` | `cancel_reason` `other_class`, and that `volunteer_id` |
+  | A stricter cap | `GET /reservations?status=cancelled` | `cancel_reason` `cap_reached` |
+
+  For a close, those are exactly the ids in the first reply. For the others, they include any that
+  another change cancelled for the same reason, since a reservation doesn't show when it was cancelled.
+  If that matters, list the open ones before you make the change.
+- **A volunteer's token was revoked or replaced just as their reservation was granted.** Even the first
+  reply is then `already_done`, and the reservation stands. Staff find it by `GET /reservations` with
+  its `alumnus_id` and `campaign_id`. A retry with a new token and the same key shows it too.
 
 ## Confirming a merge
 
@@ -233,6 +257,7 @@ from their class. If a query let another through, the request would fail with a 
 - That an outcome is checked and saved, with the right wait or the right mark.
 - That a merge judges addresses by both histories, and saves those that it chose.
 - What an upgrade cancels.
+- What a retry gets, and that each `code` which a test meets is listed here.
 - That correcting an account saves what was sent, and keeps its token, issuer and use of the quota.
 - That a strike is saved, frees its room under the cap, undoes its outcome and changes no reservation.
 - That each filter is applied, and any other query parameter is refused.
