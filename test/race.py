@@ -82,6 +82,18 @@ with running(0) as first, running(1) as second, ThreadPoolExecutor(32) as pool:
         assert set(answers) <= {"granted", "cap_reached", "no_consent"}
         assert count_open(pat) == 0
 
+    # An opt-out follows its person through a merge, while others reserve them.
+    for _ in range(10):
+        pat, patty = add_alumnus(), add_alumnus()
+        wanted = {"alumnus_id": patty, "campaign_id": campaigns[31], "channel": "call"}
+        held = first.ok("POST", "/reservations", wanted, tokens[0])["id"]
+        merge = pool.submit(first.ok, "POST", f"/alumni/{pat}/merge", {"duplicate_id": patty})
+        answers = pool.map(reserve, range(8), [pat, patty] * 4)
+        second.ok("POST", f"/reservations/{held}/opt-out", {"channel": "call"}, tokens[0])
+        merge.result()
+        assert set(answers) <= {"granted", "cap_reached", "no_consent"}
+        assert count_open(pat) == 0 and not first.ok("GET", f"/alumni/{pat}")["consent"]["call"]
+
     # A choice that changes nothing writes only to the history, which still has to end with the
     # choice that stands.
     def choose(turn, alumnus):
