@@ -199,8 +199,9 @@ are cancelled separately. That none stays open isn't proved, but the database ch
   tested.
 - A consent choice changes only its own channel, and is sent to the history. A volunteer's is never
   a yes.
-- Once an opt-out's reservation is found, a no for its person is sent to be saved, and to the history
-  in the volunteer's name. That each of their own reservations is found is only tested.
+- Once an opt-out's reservation is found, a no for its person and channel is sent to be saved. If it
+  succeeds, that no was also sent to the history, in the volunteer's name. That each of their own
+  reservations is found is only tested.
 - These end with a review of the person: a merge, a consent choice, an opt-out, a correction of their
   record, and a contact that's late or has an outcome. A change of the cap ends with a review of
   everyone. That what a review rules out is then cancelled isn't proved, but the database checks it.
