@@ -28,7 +28,9 @@ fn present(edit tx: Tx) -> Present {
 
 data Head is Row { id: Int, class_year: ClassYear, consent: Consent, addresses: Addresses }
 data HoldOf is Row { alumnus_id: Int, hold: Hold }
-data ContactOf is Row { alumnus_id: Int, attempt: Attempt }
+
+// Without its id, a `union` would take two contacts that are alike for one.
+data ContactOf is Row { id: Int, alumnus_id: Int, attempt: Attempt }
 
 // Returns the people who have these ids, in order of id, with their reservations but no contacts.
 fn load_records(edit tx: Tx, ids: [Int]) -> Map<Int, Person> {

@@ -1,8 +1,8 @@
 import server/scenarios { move_clock }
 import ./consent { Consent }
 import ./scenes {
-  add_volunteer, admin, allows_all, ids_in, log, new_alumnus, new_campaign, reserve_for,
-  with_server,
+  add_volunteer, admin, allows_all, broken_rule, change_cap, ids_in, log, new_alumnus, new_campaign,
+  reserve_for, status_of, with_server,
 }
 
 with scenarios
@@ -59,5 +59,33 @@ test "pages are full, and miss nobody, however many people in between can't be r
     third = admin().get("{path}&after={second.text_at("next")}")
     expect ids_in(first) == [1, 2] and ids_in(second) == [500, 501] and ids_in(third) == [1600]
     expect not third.contains(`"next"`)
+  })
+}
+
+// Two contacts that differ only in their ids, as an import or a merge can leave. Each is both
+// recent and a mark.
+const twin_contacts: Sql = """
+  with twins as (
+    insert into reservation
+      (alumnus_id, campaign_id, volunteer_id, class_year, channel, status, created_at, expires_at)
+    select 1, 1, 2, 1990, 'call', 'released', now(), now() from generate_series(1, 2)
+    returning *)
+  insert into contact
+    (alumnus_id, reservation_id, campaign_id, volunteer_id, channel, note, is_late, outcome,
+      marked_address)
+  select alumnus_id, id, campaign_id, volunteer_id, channel, '', true, 'bad_address', '555-0100'
+  from twins
+  """
+
+test "each contact takes its room once, even if another is just like it" {
+  with_server(() => {
+    change_cap(5)
+    (ann, pat, fund) = (add_volunteer("Ann"), new_alumnus("Pat"), new_campaign("Fund"))
+    expect broken_rule([twin_contacts]) is none
+    expect ann.get("/campaigns/{fund}/reachable?class_year=1990").int_at("items.0.room") == 3
+
+    held = reserve_for(ann, pat, fund).int_at("id")
+    change_cap(2)
+    expect status_of(held) == "cancelled cap_reached"
   })
 }
