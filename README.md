@@ -286,9 +286,10 @@ everyone was contacted once, and 60% were reached. The cap was 2 contacts.
 
 | Alumni | Past campaigns | The cap's period | One request | Ten at once |
 |-|-|-|-|-|
-| 100,000 | 40 | 30 days | 1.3 seconds | 2.4 seconds |
-| 100,000 | 40 | 3,650 days | 1.5 seconds | 3.4 seconds |
-| 500,000 | None | 30 days | 3.8 seconds | 8.7 seconds |
+| 100,000 | 20 | 30 days | 1.4 seconds | 3.0 seconds |
+| 100,000 | 40 | 30 days | 1.5 seconds | 2.7 seconds |
+| 100,000 | 40 | 3,650 days | 1.8 seconds | 3.9 seconds |
+| 500,000 | None | 30 days | 4.5 seconds | 13 seconds |
 
 Of each person's history, it reads only their marks, their outcomes in this campaign and any that holds
 them, and as many recent contacts as would fill the cap. So do the reachable list and a change of the
