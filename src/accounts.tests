@@ -1,5 +1,8 @@
 import tasks
 import server/scenarios { TestClient, anonymous, fill_in_path, move_clock, served_routes, wait }
+import server/test_db
+import ./database
+import ./main
 import ./scenes {
   add_volunteer, admin, change_quota, ids_in, log, log_as, move_volunteer, new_alumnus,
   new_campaign, outcome, release, reserve_apart, reserve_for, set_consent, status_of, with_server,
@@ -383,5 +386,27 @@ test "a volunteer who is at work while their class changes is left holding nobod
     expect ids_in(admin().get("/reservations?status=open")) == []
     expect replies[0].json_at("cancelled_reservations")
       == json.encode(ids_in(admin().get("/reservations?status=cancelled")))
+  })
+}
+
+test "a retry gets a new token, and staff can be their own token's issuer" {
+  with_server(() => {
+    id = admin().post("/accounts", `{"name":"Sam","role":"staff"}`).int_at("id")
+    (path, retrying) = ("/accounts/{id}/token", admin().with_header("idempotency-key", "k"))
+    first = with_token("first", retrying.post(path, "").text_at("token"))
+    second = with_token("second", retrying.post(path, "").text_at("token"))
+    expect first.get("/accounts").status() == 401 and second.get("/accounts").status() == 200
+
+    expect second.post(path, "").status() == 201
+    expect second.get("/accounts").status() == 401
+    expect admin().get("/accounts").int_at("items.1.token_issued_by") == id
+  })
+}
+
+test "the server won't start without an ADMIN_TOKEN of 16 bytes, and says so" {
+  setting = each("", "ADMIN_TOKEN={"x".repeat(15)}")
+  test_db.run(main.main, database.Migrations.steps, autostart: false, () => {
+    ended = scenarios.run_command(setting)
+    expect ended.exit_code == 2 and ended.stderr.contains("ADMIN_TOKEN")
   })
 }

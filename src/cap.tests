@@ -21,6 +21,14 @@ test "only staff set the cap, within its range" {
   })
 }
 
+test "the largest cap is 1,000 contacts, and the longest period 3,650 days" {
+  with_server(() => {
+    expect admin().put("/cap", `{"max_contacts":1001,"period_days":30}`).status() == 400
+    expect admin().put("/cap", `{"max_contacts":2,"period_days":3651}`).status() == 400
+    expect admin().put("/cap", `{"max_contacts":1000,"period_days":3650}`).status() == 200
+  })
+}
+
 test "a lower cap cancels the newest reservations that no longer fit" {
   with_server(() => {
     (ann, pat, lee) = (add_volunteer("Ann"), new_alumnus("Pat"), new_alumnus("Lee"))

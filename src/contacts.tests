@@ -444,3 +444,15 @@ test "an outcome that races with a reservation leaves none open" {
     expect test_db.rows("select id from reservation where status = 'open'").is_empty()
   })
 }
+
+test "a note has at most 10,000 characters, and a strike's reason is kept as it was sent" {
+  with_server(() => {
+    ann = add_volunteer("Ann")
+    id = reserve_for(ann, new_alumnus("Pat Lee"), new_campaign("Fund")).int_at("id")
+    expect log(ann, id, note: "é".repeat(10_001)).status() == 400 and status_of(id) == "open"
+
+    logged = log(ann, id, note: "é".repeat(10_000))
+    expect logged.status() == 201
+    expect strike_out(admin(), logged.int_at("id"), "   ").text_at("strike_reason") == "   "
+  })
+}

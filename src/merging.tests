@@ -288,3 +288,31 @@ test "whatever fails, a merge happens whole or not at all" {
       == if is_merged { "{pat} cancelled" } else { "{patty} open" }
   })
 }
+
+test "after a merge, a reservation shows the kept address, but marks the one from its grant" {
+  with_server(() => {
+    (ann, fund) = (add_volunteer("Ann"), new_campaign("Fund"))
+    (pat, patty) = (new_alumnus("Pat Lee"), new_alumnus("Patty Roy"))
+    _ = (set_address(pat, :call, "555-0100"), set_address(patty, :call, "555-0199"))
+    granted = reserve_for(ann, patty, fund)
+    expect granted.text_at("address") == "555-0199"
+
+    staff = admin().with_header("idempotency-key", "k")
+    body = `{"duplicate_id":2,"kept_name":"Pat Lee","duplicate_name":"Patty Roy"}`
+    (first, retry) =
+      (staff.post("/alumni/{pat}/merge", body), staff.post("/alumni/{pat}/merge", body))
+    expect first.status() == 200 and retry.status() == 200 and retry.body == first.body
+    expect ids_in(admin().get("/alumni?name=Roy")).is_empty()
+
+    id = granted.int_at("id")
+    shown = ann.get("/reservations/{id}")
+    expect ["status", "name", "address"].map(field => shown.text_at(field))
+      == ["open", "Pat Lee", "555-0100"]
+
+    expect log_as(ann, id, :bad_address).status() == 201
+    again = reserve_for(ann, pat, fund)
+    expect again.text_at("address") == "555-0100"
+    expect set_address(pat, :call, "555-0199").json_at("cancelled_reservations")
+      == "[{again.int_at("id")}]"
+  })
+}

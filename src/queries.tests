@@ -94,3 +94,21 @@ test "every GET takes just its own parameters, and ignores none" {
     }
   })
 }
+
+test "a bad query is refused after a 403, and before a 404" {
+  with_server(() => {
+    expect add_volunteer("Ann").get("/contacts?x=1").status() == 403
+    expect admin().get("/alumni/999?x=1").status() == 400
+    expect admin().get("/alumni/999").status() == 404
+  })
+}
+
+test "a page needs a limit of 1 to 200, and a real place to start" {
+  with_server(() => {
+    _ = new_alumnus("Pat Lee")
+    expect admin().get("/alumni?limit=200").status() == 200
+    for query in ["limit=0", "limit=201", "limit=", "after=x"] {
+      expect admin().get("/alumni?{query}").status() == 400
+    }
+  })
+}

@@ -1,10 +1,10 @@
 // Tests what README.md says of a retry. slow/retry.sh has the reply that's too large to keep.
 import sql
 import tasks
-import server/scenarios { wait }
+import server/scenarios { move_clock, wait }
 import ./scenes {
   add_volunteer, admin, change_quota, ids_in, new_alumnus, new_campaign, outcome, reserve_for,
-  with_server, with_token,
+  opt_out_on, set_consent, with_server, with_token,
 }
 
 with scenarios
@@ -65,4 +65,45 @@ test "a volunteer who is revoked just as they're granted a reservation is told t
 fn ann_again(key: Int) -> scenarios.TestClient {
   token = admin().post("/accounts/2/token", "").text_at("token")
   with_token("Ann", token).with_header("idempotency-key", "{key}")
+}
+
+fn history_size(alumnus: Int) -> Int {
+  admin().get("/alumni/{alumnus}/consent-history").int_at("items.size")
+}
+
+test "a yes that's retried changes nothing for a day, and after that overrides a later no" {
+  with_server(() => {
+    (ann, pat) = (add_volunteer("Ann"), new_alumnus("Pat Lee"))
+    id = reserve_for(ann, pat, new_campaign("Fund")).int_at("id")
+    staff = admin().with_header("idempotency-key", "k")
+    first = set_consent(staff, pat, :call, true)
+    expect first.status() == 200 and opt_out_on(ann, id, :call).status() == 204
+
+    move_clock(23h)
+    retry = set_consent(staff, pat, :call, true)
+    expect retry.status() == 200 and retry.body == first.body
+    expect admin().get("/alumni/{pat}").json_at("consent.call") == "false"
+    expect history_size(pat) == 5
+
+    move_clock(2h)
+    expect set_consent(staff, pat, :call, true).status() == 200
+    expect admin().get("/alumni/{pat}").json_at("consent.call") == "true"
+    expect history_size(pat) == 6
+  })
+}
+
+test "a retried opt-out is recorded once, and a new one overrides a later yes" {
+  with_server(() => {
+    (ann, pat, fund) = (add_volunteer("Ann"), new_alumnus("Pat Lee"), new_campaign("Fund"))
+    id = reserve_for(ann, pat, fund).int_at("id")
+    for _ in 0..2 {
+      expect opt_out_on(ann.with_header("idempotency-key", "a"), id, :call).status() == 204
+    }
+
+    expect history_size(pat) == 4
+    expect set_consent(admin(), pat, :call, true).status() == 200
+    expect opt_out_on(ann.with_header("idempotency-key", "b"), id, :call).status() == 204
+    expect history_size(pat) == 6
+    expect outcome(reserve_for(ann, pat, fund)) == "409 no_consent"
+  })
 }
