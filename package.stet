@@ -15,6 +15,8 @@ limits src/main.stet
 
   // One file says which rows a statement can reach. Plain SQL can reach any.
   only src/access may use server/tables
-  only src/people may use src/access.all_alumni, src/access.all_reservations, src/access.all_contacts
+  only src/people/choosing, src/people/loading may use src/access.all_alumni
+  only src/people/granting, src/people/loading, src/people/reviewing may use src/access.all_reservations
+  only src/people/loading may use src/access.all_contacts
   only src/reservations may use src/access.User.alumni_with_addresses
   nobody may use db.unchecked

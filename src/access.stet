@@ -217,7 +217,7 @@ pub fn User.contacts(self) -> sql.Writable<Contacts, sql.Everyone> {
 }
 
 // ## Everyone's rows
-// The rules need these, whoever is calling. package.stet lets only people.stet use them.
+// The rules need these, whoever is calling. package.stet lets only src/people use them.
 
 pub fn all_alumni() -> sql.Writable<Alumni, sql.Everyone> { Alumni.rows() }
 pub fn all_reservations() -> sql.Writable<Reservations, sql.Everyone> { Reservations.rows() }

@@ -10,7 +10,7 @@ import server/row_ids { Id }
 import server/verbs { Verbs }
 import ./access { Accounts, Login, Role, StaffUser }
 import ./fields { ClassYear, Name, Paging }
-import ./people
+import ./people/reviewing
 import ./queries
 
 pub fn add_routes(edit router: http.Router<Login>) {
@@ -78,9 +78,9 @@ fn correct_account(
   claim if succeeds {
     any Tx.save<Accounts, sql.Everyone, Editable>(_, _, found, saved) returned _ {
       if saved.details.class_year == found.details.class_year {
-        people.cancel_all never called
+        reviewing.cancel_all never called
       } else {
-        people.cancel_all(_, _, :other_class) returned result.cancelled_reservations
+        reviewing.cancel_all(_, _, :other_class) returned result.cancelled_reservations
       }
     }
   }
@@ -91,7 +91,7 @@ fn correct_account(
   }
 
   claim Tx.save.calls.size <= 1
-  claim never uses Db.write except [Tx.save, people.cancel_all]
+  claim never uses Db.write except [Tx.save, reviewing.cancel_all]
 
   rows = access.accounts(caller)
   was = error.found(tx.find<Editable>(rows, id))
@@ -101,7 +101,7 @@ fn correct_account(
 
   // Everyone whom they hold is in the class that they've left.
   cancelled_reservations = if details.class_year != was.details.class_year {
-    people.cancel_all(
+    reviewing.cancel_all(
       edit tx,
       caller.user.reservations().where("volunteer_id = {id}"),
       :other_class,

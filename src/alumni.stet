@@ -10,7 +10,7 @@ import ./access { Alumni, Login, StaffUser, User }
 import ./choices
 import ./consent { Channel, Consent }
 import ./fields { Addresses, ClassYear, Name, Paging }
-import ./people
+import ./people/reviewing
 import ./queries
 import ./views { Alumnus, Profile }
 
@@ -75,11 +75,11 @@ pub data Changed is Json { alumnus: Alumnus, cancelled_reservations: List<Int> }
 fn correct_alumnus(caller: StaffUser, edit tx: Tx, id: Int, patch: http.Patch<Details>) -> Changed {
   claim if succeeds {
     any Tx.save<Alumni, sql.Everyone, Editable>(_, _, _, saved) returned _ {
-      people.reviewed(saved.id, result.cancelled_reservations)
+      reviewing.reviewed(saved.id, result.cancelled_reservations)
     }
   }
 
-  claim before Db.write { people.review never returned _ }
+  claim before Db.write { reviewing.review never returned _ }
 
   rows = access.alumni_for_staff(caller)
   was = error.found(tx.find<Editable>(rows, caller.user.person_id(edit tx, id)))
@@ -89,6 +89,6 @@ fn correct_alumnus(caller: StaffUser, edit tx: Tx, id: Int, patch: http.Patch<De
 
 // Cancels the reservations that a change to this person has disallowed, and returns the reply.
 pub fn after_change(edit tx: Tx, user: User, id: Int) -> Changed {
-  cancelled_reservations = people.review(edit tx, [id])
+  cancelled_reservations = reviewing.review(edit tx, [id])
   Changed { alumnus: show_alumnus(user, edit tx, id), cancelled_reservations }
 }

@@ -10,14 +10,16 @@ import server/verbs { Verbs }
 import ./access { Campaigns, Login, StaffUser, User }
 import ./consent { Channel }
 import ./fields { ClassYear, Name, Paging }
-import ./people
+import ./people/loading
+import ./people/reporting
+import ./people/reviewing
 import ./queries
 import ./rules { Standing }
 
 pub fn add_routes(edit router: http.Router<Login>) {
   queries.add(edit router, "GET /campaigns", list_campaigns)
   router.with(
-    people.long_read,
+    queries.long_read,
     group => queries.add(edit group, "GET /campaigns/:id/progress", show_progress),
   )
   router.change("POST /campaigns", add_campaign)
@@ -46,11 +48,11 @@ data Progress is Json {
 
 // This asks the rule that grants reservations, as the reachable list does, so the two agree.
 fn show_progress(caller: StaffUser, edit tx: Tx, id: Int, filter: Filter) -> Progress {
-  terms = people.terms_of(edit tx, id)
+  terms = loading.terms_of(edit tx, id)
   var rows = caller.user.alumni()
   if filter.class_year is some(year) { rows = rows.where("class_year = {year}") }
   ids = tx.all<Int>("select id from {rows} order by id")
-  tally(people.standings(edit tx, ids, terms))
+  tally(reporting.standings(edit tx, ids, terms))
 }
 
 fn tally(standings: [Standing]) -> Progress {
@@ -91,5 +93,5 @@ fn close_campaign(caller: StaffUser, edit tx: Tx, id: Int) -> Closed {
   )
 
   held = caller.user.reservations().where("campaign_id = {id}")
-  Closed { campaign, cancelled_reservations: people.cancel_all(edit tx, held, :campaign_closed) }
+  Closed { campaign, cancelled_reservations: reviewing.cancel_all(edit tx, held, :campaign_closed) }
 }

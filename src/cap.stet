@@ -5,7 +5,7 @@ import server/http
 import server/row
 import server/verbs { Verbs }
 import ./access { Login, StaffUser, User }
-import ./people
+import ./people/reviewing
 import ./queries
 import ./rules { Cap }
 
@@ -22,15 +22,15 @@ data CapSet is Json { cap: Cap, cancelled_reservations: List<Int> }
 
 fn set_cap(caller: StaffUser, edit tx: Tx, cap: Cap) -> CapSet {
   claim if succeeds {
-    people.review_everyone returned result.cancelled_reservations
+    reviewing.review_everyone returned result.cancelled_reservations
   }
 
-  claim before Db.write { people.review_everyone never returned _ }
+  claim before Db.write { reviewing.review_everyone never returned _ }
 
   tx.must_change("""
     update {access.cap_for_staff(caller)}
     set max_contacts = {cap.max_contacts}, period_days = {cap.period_days}
     """)
 
-  CapSet { cap, cancelled_reservations: people.review_everyone(edit tx) }
+  CapSet { cap, cancelled_reservations: reviewing.review_everyone(edit tx) }
 }

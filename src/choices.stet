@@ -8,7 +8,8 @@ import server/verbs { Verbs }
 import ./access { Login, StaffUser, User, Volunteer }
 import ./consent { Channel, Consent }
 import ./fields { Paging }
-import ./people
+import ./people/choosing
+import ./people/reviewing
 import ./queries
 
 pub fn add_routes(edit router: http.Router<Login>) {
@@ -35,7 +36,7 @@ data Chosen is Json { consent: Consent, cancelled_reservations: List<Int> }
 
 // A volunteer can pass on a classmate's no, but can't give themselves a yes.
 fn choose(user: User, edit tx: Tx, id: Int, channel: Channel, choice: NewChoice) -> Chosen {
-  claim before people.change_consent(_, person_id, changed, is_allowed) {
+  claim before choosing.change_consent(_, person_id, changed, is_allowed) {
     User.person_id(user, _, id) returned person_id
       and changed == channel
       and is_allowed == choice.is_allowed
@@ -43,24 +44,24 @@ fn choose(user: User, edit tx: Tx, id: Int, channel: Channel, choice: NewChoice)
   }
 
   claim if succeeds {
-    any people.change_consent(_, person_id, _, _) returned _ {
+    any choosing.change_consent(_, person_id, _, _) returned _ {
       record(_, user, person_id, channel, choice.is_allowed) returned _
-        and people.reviewed(person_id, result.cancelled_reservations)
+        and reviewing.reviewed(person_id, result.cancelled_reservations)
     }
   }
 
   // No second save changes another channel, and the review sees the choice.
   claim Tx.save.calls.size <= 1
-  claim before Db.write { people.review never returned _ }
+  claim before Db.write { reviewing.review never returned _ }
 
   person_id = user.person_id(edit tx, id)
   if choice.is_allowed and not user.is_staff() {
     fail error.forbidden("only staff may record that someone allows contact")
   }
 
-  consent = people.change_consent(edit tx, person_id, channel, choice.is_allowed)
+  consent = choosing.change_consent(edit tx, person_id, channel, choice.is_allowed)
   record(edit tx, user, person_id, channel, choice.is_allowed)
-  Chosen { consent, cancelled_reservations: people.review(edit tx, [person_id]) }
+  Chosen { consent, cancelled_reservations: reviewing.review(edit tx, [person_id]) }
 }
 
 data OptOut is Json { channel: Channel }
@@ -68,29 +69,29 @@ data OptOut is Json { channel: Channel }
 // Passes on a no from someone whom the volunteer has ever reserved. The two may be in different
 // classes by now, so the reply shows nothing.
 fn opt_out(volunteer: Volunteer, edit tx: Tx, id: Int, no: OptOut) {
-  claim before people.change_consent(_, person_id, changed, is_allowed) {
+  claim before choosing.change_consent(_, person_id, changed, is_allowed) {
     reserved_person(_, volunteer, id) returned person_id
       and changed == no.channel
       and not is_allowed
   }
 
   // Once the reservation is found, nothing about it or the person can keep the no out.
-  claim after reserved_person returned _ { people.change_consent called }
+  claim after reserved_person returned _ { choosing.change_consent called }
   claim if succeeds {
-    any people.change_consent(_, person_id, _, _) returned _ {
+    any choosing.change_consent(_, person_id, _, _) returned _ {
       record(_, volunteer.user, person_id, no.channel, false) returned _
-        and any people.review(_, ids) returned _ { ids.has(person_id) }
+        and any reviewing.review(_, ids) returned _ { ids.has(person_id) }
     }
   }
 
   // No second save changes another channel, and the review sees the choice.
   claim Tx.save.calls.size <= 1
-  claim before Db.write { people.review never returned _ }
+  claim before Db.write { reviewing.review never returned _ }
 
   person_id = reserved_person(edit tx, volunteer, id)
-  _ = people.change_consent(edit tx, person_id, no.channel, is_allowed: false)
+  _ = choosing.change_consent(edit tx, person_id, no.channel, is_allowed: false)
   record(edit tx, volunteer.user, person_id, no.channel, is_allowed: false)
-  _ = people.review(edit tx, [person_id])
+  _ = reviewing.review(edit tx, [person_id])
 }
 
 // A merge moves reservations too, so this is never a duplicate's id.

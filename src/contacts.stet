@@ -9,7 +9,8 @@ import server/verbs { Verbs }
 import ./access { Contacts, Login, StaffUser, User, Volunteer }
 import ./consent { Channel }
 import ./fields { Paging }
-import ./people
+import ./people/granting
+import ./people/reviewing
 import ./queries
 import ./rules { Outcome }
 import ./views { Contact, Logged }
@@ -81,7 +82,7 @@ fn log_contact(volunteer: Volunteer, edit tx: Tx, id: Int, new: NewContact) -> C
   // A contact is on time only if its own reservation could be used. Any other needs `allow_late`.
   claim before save_contact(_, _, reserved, _, is_late) {
     Tx.find<Reserved> returned some(reserved)
-      and last people.use_reservation(_, reserved.alumnus_id, reserved.id) returned was_used
+      and last granting.use_reservation(_, reserved.alumnus_id, reserved.id) returned was_used
       and is_late != was_used
       and (new.allow_late or not is_late)
   }
@@ -90,11 +91,11 @@ fn log_contact(volunteer: Volunteer, edit tx: Tx, id: Int, new: NewContact) -> C
   claim if succeeds {
     any save_contact(_, _, reserved, _, is_late) returned _ {
       (not is_late and new.outcome is none)
-        or any people.review(_, ids) returned _ { ids.has(reserved.alumnus_id) }
+        or any reviewing.review(_, ids) returned _ { ids.has(reserved.alumnus_id) }
     }
   }
 
-  claim before Db.write { people.review never returned _ }
+  claim before Db.write { reviewing.review never returned _ }
   claim before Logged.view(_, viewer) { viewer == volunteer.user }
 
   user = volunteer.user
@@ -103,7 +104,7 @@ fn log_contact(volunteer: Volunteer, edit tx: Tx, id: Int, new: NewContact) -> C
     fail error.conflict("the reservation's contact is already logged", code: "already_logged")
   }
 
-  is_late = not people.use_reservation(edit tx, reserved.alumnus_id, reserved.id)
+  is_late = not granting.use_reservation(edit tx, reserved.alumnus_id, reserved.id)
   if is_late and not new.allow_late {
     fail error.conflict(
       "the reservation has ended, so send allow_late if the contact was already made",
@@ -115,7 +116,7 @@ fn log_contact(volunteer: Volunteer, edit tx: Tx, id: Int, new: NewContact) -> C
 
   // A late contact takes room that may since have gone to another reservation, and an outcome can
   // rule one out.
-  if is_late or new.outcome is not none { _ = people.review(edit tx, [reserved.alumnus_id]) }
+  if is_late or new.outcome is not none { _ = reviewing.review(edit tx, [reserved.alumnus_id]) }
 
   // The person may be in another class by now.
   if is_late {

@@ -399,9 +399,9 @@ pub Migrations is db.Schema {
         """,
     ),
 
-    // The quota, counted apart from people.stet, and with no lock, as the cap is. Only a grant is
-    // checked, since a lower quota can leave a volunteer over it. An import is counted once for
-    // each volunteer, and not for each row.
+    // The quota, counted apart from people/granting.stet, and with no lock, as the cap is. Only a
+    // grant is checked, since a lower quota can leave a volunteer over it. An import is counted
+    // once for each volunteer, and not for each row.
     db.step(
       "check_the_quota",
       """

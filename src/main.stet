@@ -17,14 +17,15 @@ import ./choices
 import ./contacts
 import ./database
 import ./merging
-import ./people
+import ./people/choosing
+import ./people/granting
 import ./quota
 import ./reachable
 import ./reservations
 
 // No route, however new, can call these without going through the claims that guard them.
-claim never uses people.save_grant except [people.reserve]
-claim never uses people.change_consent except [choices.choose, choices.opt_out]
+claim never uses granting.save_grant except [granting.reserve]
+claim never uses choosing.change_consent except [choices.choose, choices.opt_out]
 claim never uses contacts.save_contact except [contacts.log_contact]
 claim never uses merging.move_into except [merging.merge]
 

@@ -11,7 +11,8 @@ import ./alumni { Changed }
 import ./choices
 import ./consent { Channel, Consent }
 import ./fields { Address, Addresses }
-import ./people
+import ./people/loading
+import ./people/reviewing
 import ./rules { Attempt }
 
 pub fn add_routes(edit router: http.Router<Login>) {
@@ -99,7 +100,7 @@ fn merge(caller: StaffUser, edit tx: Tx, id: Int, named: Duplicate) -> Changed {
           and kept.id != duplicate.id
           and saved_stricter(kept, duplicate)
           and move_into(_, _, kept.id, duplicate.id) returned _
-          and people.reviewed(kept.id, result.cancelled_reservations)
+          and reviewing.reviewed(kept.id, result.cancelled_reservations)
       }
     }
   }
@@ -118,7 +119,7 @@ fn merge(caller: StaffUser, edit tx: Tx, id: Int, named: Duplicate) -> Changed {
 
   // Nothing undoes the merge, and the review sees all of it.
   claim Tx.save.calls.size <= 1
-  claim before Db.write { people.review never returned _ }
+  claim before Db.write { reviewing.review never returned _ }
 
   kept = find(edit tx, caller, id)
   duplicate = find(edit tx, caller, named.duplicate_id)
@@ -133,7 +134,7 @@ fn merge(caller: StaffUser, edit tx: Tx, id: Int, named: Duplicate) -> Changed {
     )
   }
 
-  merged = kept.absorb(duplicate, people.attempts_on(edit tx, [kept.id, duplicate.id]))
+  merged = kept.absorb(duplicate, loading.attempts_on(edit tx, [kept.id, duplicate.id]))
   tx.save(access.alumni_for_staff(caller), kept, merged)
   move_into(edit tx, caller, kept.id, duplicate.id)
 

@@ -9,6 +9,10 @@ import server/http { Input }
 import server/verbs { Caller, Verbs }
 import ./access { Login }
 
+// For a route that may go through everyone. With a time limit of its own, the limit on CPU time is
+// for each batch, however many such requests are running.
+pub const long_read = http.Options { time_limit: 2m }
+
 // Like `router.query`. The route's parameters are the fields of its handler's `http.Query` inputs.
 pub inline fn add<W: Caller<Login>, A: record of Input + HasParameters, R: http.Reply>(
   edit router: http.Router<Login>,

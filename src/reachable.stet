@@ -6,13 +6,14 @@ import server/http
 import ./access { Login, User }
 import ./consent { Channel }
 import ./fields { ClassYear, Paging }
-import ./people { Opening }
+import ./people/loading
+import ./people/reporting { Opening }
 import ./queries
 import ./views { Profile }
 
 pub fn add_routes(edit router: http.Router<Login>) {
   router.with(
-    people.long_read,
+    queries.long_read,
     group => queries.add(edit group, "GET /campaigns/:id/reachable", list_reachable),
   )
 }
@@ -31,15 +32,15 @@ fn list_reachable(
 ) -> Page<Reachable> {
   claim before Profile.view(_, viewer) { viewer == user }
 
-  terms = people.terms_of(edit tx, id)
+  terms = loading.terms_of(edit tx, id)
   class = user.alumni().where("class_year = {filter.class_year}")
   wanted = paging.page()
 
   // One more than a page is needed, to know whether another follows.
   var found = Map<Int, Opening>(), after = copy wanted.after
   while found.size <= wanted.limit {
-    batch = tx.page<Classmate>(class, "id", PageRequest { after, limit: people.batch_size })
-    for opening in people.openings(edit tx, batch.items.map(each => each.id), terms) {
+    batch = tx.page<Classmate>(class, "id", PageRequest { after, limit: loading.batch_size })
+    for opening in reporting.openings(edit tx, batch.items.map(each => each.id), terms) {
       if filter.channel is some(channel) and not opening.channels.has(channel) { continue }
       found[opening.person_id] = opening
     }

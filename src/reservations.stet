@@ -8,7 +8,7 @@ import server/verbs { Verbs }
 import ./access { Login, User, Volunteer }
 import ./consent { Channel }
 import ./fields { Paging }
-import ./people
+import ./people/granting
 import ./queries
 import ./views { Booking, Reservation, Status }
 
@@ -59,7 +59,7 @@ fn show_reservation(user: User, edit tx: Tx, id: Int) -> Reservation {
 data NewReservation is Json { alumnus_id: Int, campaign_id: Int, channel: Channel }
 
 fn reserve(volunteer: Volunteer, edit tx: Tx, new: NewReservation) -> Noted<db.NoNote, Int> {
-  claim before people.reserve(_, by, person_id, campaign_id, channel) {
+  claim before granting.reserve(_, by, person_id, campaign_id, channel) {
     identical(by, volunteer)
       and campaign_id == new.campaign_id
       and channel == new.channel
@@ -68,10 +68,10 @@ fn reserve(volunteer: Volunteer, edit tx: Tx, new: NewReservation) -> Noted<db.N
       }
   }
 
-  claim if succeeds { last people.reserve returned id and id == result.reply }
+  claim if succeeds { last granting.reserve returned id and id == result.reply }
 
   person_id = volunteer.user.person_id(edit tx, new.alumnus_id)
-  id = people.reserve(edit tx, volunteer, person_id, new.campaign_id, new.channel)
+  id = granting.reserve(edit tx, volunteer, person_id, new.campaign_id, new.channel)
   Noted { note: (), reply: id }
 }
 
