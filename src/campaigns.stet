@@ -46,13 +46,11 @@ data Progress is Json {
   unreachable: Int,
 }
 
-// This asks the rule that grants reservations, as the reachable list does, so the two agree.
 fn show_progress(caller: StaffUser, edit tx: Tx, id: Int, filter: Filter) -> Progress {
   terms = loading.terms_of(edit tx, id)
   var rows = caller.user.alumni()
   if filter.class_year is some(year) { rows = rows.where("class_year = {year}") }
-  ids = tx.all<Int>("select id from {rows} order by id")
-  tally(reporting.standings(edit tx, ids, terms))
+  tally(reporting.standings(edit tx, rows, terms))
 }
 
 fn tally(standings: [Standing]) -> Progress {

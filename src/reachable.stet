@@ -1,13 +1,12 @@
 // The route that says who in a class can still be reserved for a campaign.
 import json { Json }
-import sql { Row }
-import server/db { Page, PageRequest, Tx }
+import server/db { Page, Tx }
 import server/http
 import ./access { Login, User }
 import ./consent { Channel }
 import ./fields { ClassYear, Paging }
 import ./people/loading
-import ./people/reporting { Opening }
+import ./people/reporting
 import ./queries
 import ./views { Profile }
 
@@ -19,10 +18,8 @@ pub fn add_routes(edit router: http.Router<Login>) {
 }
 
 data Filter is http.Query { class_year: ClassYear, channel: Channel? }
-data Classmate is Row { id: Int }
 data Reachable is Json { id: Int, name: Text, channels: List<Channel>, room: Int }
 
-// This asks the rule that grants reservations, since a copy of it in SQL could come to differ.
 fn list_reachable(
   user: User,
   edit tx: Tx,
@@ -35,18 +32,7 @@ fn list_reachable(
   terms = loading.terms_of(edit tx, id)
   class = user.alumni().where("class_year = {filter.class_year}")
   wanted = paging.page()
-
-  // One more than a page is needed, to know whether another follows.
-  var found = Map<Int, Opening>(), after = copy wanted.after
-  while found.size <= wanted.limit {
-    batch = tx.page<Classmate>(class, "id", PageRequest { after, limit: loading.batch_size })
-    for opening in reporting.openings(edit tx, batch.items.map(each => each.id), terms) {
-      if filter.channel is some(channel) and not opening.channels.has(channel) { continue }
-      found[opening.person_id] = opening
-    }
-
-    after = batch.next else break
-  }
+  found = reporting.openings(edit tx, class, terms, filter.channel, wanted)
 
   page = tx.page<Profile>(class.where("id = any({found.keys()})"), "id", wanted)
   items = page.items.map(each => {

@@ -1,3 +1,4 @@
+import sql
 import server/scenarios { move_clock }
 import ./consent { Consent }
 import ./scenes {

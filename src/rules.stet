@@ -68,7 +68,9 @@ pub data Hold is Row {
   expires_at: Moment,
 }
 
-// One person's contacts and reservations, from every campaign. The oldest reservation is first.
+// What's known of one person. `holds` has their reservations from every campaign, oldest first.
+// `attempts` may leave out contacts that can't affect the decision at hand, so a person is only
+// right for what they were loaded for, which people/loading.stet gives.
 pub data Person {
   id: Int,
   class_year: ClassYear,

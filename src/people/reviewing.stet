@@ -19,17 +19,15 @@ pub spec fn reviewed(person_id: Int, cancelled: [Int]) -> Bool {
 
 // Like `review`, for everyone who has an open reservation.
 pub fn review_everyone(edit tx: Tx) -> List<Int> {
+  loader = loading.start_batches(edit tx, campaign_id: none)
   ids = tx.all<Int>("""
     select distinct alumnus_id from {access.all_reservations()}
     where status = 'open' and expires_at > now() order by alumnus_id
     """)
 
-  Present { cap, now } = loading.present(edit tx)
   var cancelled = List<Int>()
   for batch in ids.chunks(loading.batch_size) {
-    cancelled.append(
-      end_disallowed(edit tx, loading.load_batch(edit tx, batch, none, cap, now), cap, now)
-    )
+    cancelled.append(end_disallowed(edit tx, loader.load(edit tx, batch), loader.cap, loader.now))
   }
 
   cancelled.sorted()
