@@ -87,6 +87,7 @@ pub Terms is Row { campaign_id as "id" }
 // What a volunteer from `class_year` asks for.
 pub data Request { terms: read Terms, channel: Channel, class_year: ClassYear }
 
+// Why a reservation is ruled out, whether it's being asked for or is already open.
 pub type Refusal =
   | other_class
   | campaign_closed
@@ -189,6 +190,23 @@ fn Person.is_held(self, campaign_id: Int, now: Moment) -> Bool {
   @holds.any(hold => hold.campaign_id == campaign_id and now < hold.expires_at)
 }
 
+// The checks that a request and an open reservation both have to pass, in the order of their
+// reasons.
+fn Person.objection(
+  self,
+  class_year: ClassYear,
+  campaign_id: Int,
+  channel: Channel,
+  now: Moment,
+) -> Refusal? {
+  if class_year != @class_year { return :other_class }
+  if not @consent.allows(channel) { return :no_consent }
+  if not @can_address(channel) { return :no_address }
+  if @is_reached(campaign_id) { return :already_reached }
+  if @is_waiting(campaign_id, now) { return :asked_to_wait }
+  none
+}
+
 // Returns why the request can't be granted, or none if it can.
 pub fn Person.refusal(self, request: Request, cap: Cap, now: Moment) -> Refusal? {
   claim (result is none)
@@ -207,14 +225,16 @@ pub fn Person.refusal(self, request: Request, cap: Cap, now: Moment) -> Refusal?
   claim if request.channel is :email and not @consent.email { result is not none }
   claim if request.channel is :letter and not @consent.letter { result is not none }
 
-  if request.class_year != @class_year { return :other_class }
-  if not request.terms.is_open { return :campaign_closed }
-  if not request.terms.channels.has(request.channel) { return :channel_not_in_campaign }
-  if not @consent.allows(request.channel) { return :no_consent }
-  if not @can_address(request.channel) { return :no_address }
-  if @is_reached(request.terms.campaign_id) { return :already_reached }
-  if @is_waiting(request.terms.campaign_id, now) { return :asked_to_wait }
-  if @is_held(request.terms.campaign_id, now) { return :already_reserved }
+  Request { terms, channel, class_year } = request
+
+  // A volunteer from another class gets `other_class`, whatever the campaign.
+  if class_year == @class_year {
+    if not terms.is_open { return :campaign_closed }
+    if not terms.channels.has(channel) { return :channel_not_in_campaign }
+  }
+
+  if @objection(class_year, terms.campaign_id, channel, now) is some(refusal) { return refusal }
+  if @is_held(terms.campaign_id, now) { return :already_reserved }
   if @room(cap, now) == 0 { return :cap_reached }
   none
 }
@@ -272,15 +292,7 @@ pub fn Person.standing(self, terms: Terms, cap: Cap, now: Moment) -> Standing {
 }
 
 // Why a reservation can't stay open.
-pub type Ending =
-  | expired
-  | other_class
-  | no_consent
-  | no_address
-  | already_reached
-  | asked_to_wait
-  | already_reserved
-  | cap_reached
+pub type Ending = expired | cancelled(Refusal)
 
 // Whether a reservation could stay open if there were no cap, and no other reservation.
 spec fn is_permitted(person: Person, hold: Hold, now: Moment) -> Bool {
@@ -292,16 +304,11 @@ spec fn is_permitted(person: Person, hold: Hold, now: Moment) -> Bool {
     and every_wait_is_over(person, hold.campaign_id, now)
 }
 
-fn Person.objection(self, hold: Hold, now: Moment) -> Ending? {
+fn Person.ending_of(self, hold: Hold, now: Moment) -> Ending? {
   claim (result is none) == is_permitted(self, hold, now)
 
   if hold.expires_at <= now { return :expired }
-  if hold.class_year != @class_year { return :other_class }
-  if not @consent.allows(hold.channel) { return :no_consent }
-  if not @can_address(hold.channel) { return :no_address }
-  if @is_reached(hold.campaign_id) { return :already_reached }
-  if @is_waiting(hold.campaign_id, now) { return :asked_to_wait }
-  none
+  :cancelled(try @objection(hold.class_year, hold.campaign_id, hold.channel, now))
 }
 
 // Whether one of the first `count` reservations stays open for this campaign.
@@ -350,12 +357,12 @@ pub fn Person.review(self, cap: Cap, now: Moment) -> List<Ending?> {
           and contacts + endings[..i].count(ending => ending is none) < cap.max_contacts)
     }
 
-    if @objection(hold, now) is some(ending) {
+    if @ending_of(hold, now) is some(ending) {
       endings.push(ending)
     } else if held_campaigns.has(hold.campaign_id) {
-      endings.push(:already_reserved)
+      endings.push(:cancelled(:already_reserved))
     } else if contacts + held_campaigns.size >= cap.max_contacts {
-      endings.push(:cap_reached)
+      endings.push(:cancelled(:cap_reached))
     } else {
       endings.push(none)
       held_campaigns.push(hold.campaign_id)

@@ -34,6 +34,7 @@ test "each refusal names its reason" {
   closed = Request { ..call, terms: closed_terms }
   expect pat().refusal(call, two_a_week, noon) is none
   expect pat().refusal(Request { ..call, class_year: 1991 }, two_a_week, noon) == :other_class
+  expect pat().refusal(Request { ..closed, class_year: 1991 }, two_a_week, noon) == :other_class
   expect pat().refusal(closed, two_a_week, noon) == :campaign_closed
   expect pat().refusal(asking(:letter), two_a_week, noon) == :channel_not_in_campaign
   expect pat().refusal(asking(:email), two_a_week, noon) == :no_consent
@@ -65,10 +66,16 @@ test "a review ends what isn't allowed, and gives its room to the oldest of the 
     hold(5, :letter),
   ]
 
-  endings: List<Ending?> = [:expired, :no_consent, :other_class, none, :cap_reached]
+  endings: List<Ending?> = [
+    :expired,
+    :cancelled(:no_consent),
+    :cancelled(:other_class),
+    none,
+    :cancelled(:cap_reached),
+  ]
   expect pat([noon], holds).review(two_a_week, noon) == endings
   expect pat([], holds).review(two_a_week, noon)[4] is none
-  expect pat([noon, noon, noon], holds).review(two_a_week, noon)[3] == :cap_reached
+  expect pat([noon, noon, noon], holds).review(two_a_week, noon)[3] == :cancelled(:cap_reached)
   expect pat().review(two_a_week, noon).is_empty()
 }
 
@@ -117,21 +124,26 @@ test "a refusal, and a reason to cancel, is the first that applies" {
   var person = Person { ..pat(holds: holds), attempts }
   person.consent.call = false
   expect person.refusal(asking(:call), two_a_week, noon) == :no_consent
-  expect person.review(two_a_week, noon)[1] == :no_consent
+  expect person.review(two_a_week, noon)[1] == :cancelled(:no_consent)
 
   person.consent.call = true
-  for reason in ["no_address", "already_reached", "asked_to_wait", "already_reserved"] {
-    expect person.refusal(asking(:call), two_a_week, noon)?.name == reason
-    expect person.review(two_a_week, noon)[1]?.name == reason
+  for reason in [Refusal.no_address, :already_reached, :asked_to_wait, :already_reserved] {
+    expect person.refusal(asking(:call), two_a_week, noon) == reason
+    expect person.review(two_a_week, noon)[1] == :cancelled(reason)
     _ = person.attempts.pop()
   }
 }
 
 test "a campaign's oldest allowed reservation stays, and its others take no room" {
   holds = [hold(1, :email), Hold { ..hold(1), id: 2 }, Hold { ..hold(1), id: 3 }, hold(4)]
-  with_room: List<Ending?> = [:no_consent, none, :already_reserved, none]
+  with_room: List<Ending?> = [:cancelled(:no_consent), none, :cancelled(:already_reserved), none]
   expect pat([], holds).review(two_a_week, noon) == with_room
 
-  with_none: List<Ending?> = [:no_consent, :cap_reached, :cap_reached, :cap_reached]
+  with_none: List<Ending?> = [
+    :cancelled(:no_consent),
+    :cancelled(:cap_reached),
+    :cancelled(:cap_reached),
+    :cancelled(:cap_reached),
+  ]
   expect pat([noon, noon], holds).review(two_a_week, noon) == with_none
 }

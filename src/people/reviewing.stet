@@ -41,15 +41,15 @@ pub fn cancel_all(
   reason: Refusal,
 ) -> List<Int> {
   open = reservations.where("status = 'open'")
-  tx.execute("update {open} set status = 'expired' where expires_at <= now()")
-  cancelled = tx.execute_all<Int>("""
-    update {open} set status = 'cancelled', cancel_reason = {reason.name}
-    where expires_at > now() returning id
-    """)
+  tx.execute("update {open} set {ended_as(:expired)} where expires_at <= now()")
+  cancelled = tx.execute_all<Int>(
+    "update {open} set {ended_as(:cancelled(reason))} where expires_at > now() returning id"
+  )
 
   cancelled.sorted()
 }
 
+// Like `review`, for people who are already loaded. The ids aren't in order.
 internal fn end_disallowed(edit tx: Tx, people: [Person], cap: Cap, now: Moment) -> List<Int> {
   var ended = Map<Ending, List<Int>>()
   for person in people {
@@ -58,20 +58,19 @@ internal fn end_disallowed(edit tx: Tx, people: [Person], cap: Cap, now: Moment)
     }
   }
 
-  reservations = access.all_reservations()
   var cancelled = List<Int>()
   for ending, ids in ended {
-    if ending is :expired {
-      tx.execute("update {reservations} set status = 'expired' where id = any({ids})")
-    } else {
-      tx.execute("""
-        update {reservations} set status = 'cancelled', cancel_reason = {ending.name}
-        where id = any({ids})
-        """)
-
-      cancelled.extend(ids)
-    }
+    tx.execute("update {access.all_reservations()} set {ended_as(ending)} where id = any({ids})")
+    if ending is :cancelled(_) { cancelled.extend(ids) }
   }
 
   cancelled
+}
+
+// How an ending is stored.
+fn ended_as(ending: Ending) -> sql.Assign<Reservations, sql.Everyone> {
+  match ending {
+    :expired => "status = 'expired'"
+    :cancelled(reason) => "status = 'cancelled', cancel_reason = {reason.name}"
+  }
 }
