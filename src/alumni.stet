@@ -7,9 +7,9 @@ import server/http { Created }
 import server/row
 import server/verbs { Verbs }
 import ./access { Alumni, Login, StaffUser, User }
-import ./choices
 import ./consent { Channel, Consent }
 import ./fields { Addresses, ClassYear, Name, Paging }
+import ./people/choosing
 import ./people/reviewing
 import ./queries
 import ./views { Alumnus, Profile }
@@ -60,7 +60,7 @@ fn add_alumnus(caller: StaffUser, edit tx: Tx, new: NewAlumnus) -> Created<Alumn
     """))
 
   for channel in Channel.all {
-    choices.record(edit tx, caller.user, added.id.value, channel, new.consent.allows(channel))
+    choosing.record(edit tx, caller.user, added.id.value, channel, new.consent.allows(channel))
   }
 
   Created(added.view(caller.user))

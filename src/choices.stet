@@ -6,10 +6,9 @@ import server/db { Db, Page, Tx }
 import server/http
 import server/verbs { Verbs }
 import ./access { Login, StaffUser, User, Volunteer }
-import ./consent { Channel, Consent }
+import ./consent { Channel }
 import ./fields { Paging }
-import ./people/choosing
-import ./people/reviewing
+import ./people/choosing { Chosen }
 import ./queries
 
 pub fn add_routes(edit router: http.Router<Login>) {
@@ -32,36 +31,27 @@ fn list_choices(caller: StaffUser, edit tx: Tx, id: Int, paging: Paging) -> Page
 }
 
 data NewChoice is Json { is_allowed: Bool }
-data Chosen is Json { consent: Consent, cancelled_reservations: List<Int> }
 
 // A volunteer can pass on a classmate's no, but can't give themselves a yes.
 fn choose(user: User, edit tx: Tx, id: Int, channel: Channel, choice: NewChoice) -> Chosen {
-  claim before choosing.change_consent(_, person_id, changed, is_allowed) {
-    User.person_id(user, _, id) returned person_id
+  claim before choosing.apply(_, by, person_id, changed, is_allowed) {
+    by == user
+      and User.person_id(user, _, id) returned person_id
       and changed == channel
       and is_allowed == choice.is_allowed
       and (user.class_year is none or not is_allowed)
   }
 
-  claim if succeeds {
-    any choosing.change_consent(_, person_id, _, _) returned _ {
-      record(_, user, person_id, channel, choice.is_allowed) returned _
-        and reviewing.reviewed(person_id, result.cancelled_reservations)
-    }
-  }
-
-  // No second save changes another channel, and the review sees the choice.
-  claim Tx.save.calls.size <= 1
-  claim before Db.write { reviewing.review never returned _ }
+  claim if succeeds { choosing.apply returned result }
+  claim choosing.apply.calls.size <= 1
+  claim never uses Db.write except [choosing.apply]
 
   person_id = user.person_id(edit tx, id)
   if choice.is_allowed and not user.is_staff() {
     fail error.forbidden("only staff may record that someone allows contact")
   }
 
-  consent = choosing.change_consent(edit tx, person_id, channel, choice.is_allowed)
-  record(edit tx, user, person_id, channel, choice.is_allowed)
-  Chosen { consent, cancelled_reservations: reviewing.review(edit tx, [person_id]) }
+  choosing.apply(edit tx, user, person_id, channel, choice.is_allowed)
 }
 
 data OptOut is Json { channel: Channel }
@@ -69,29 +59,21 @@ data OptOut is Json { channel: Channel }
 // Passes on a no from someone whom the volunteer has ever reserved. The two may be in different
 // classes by now, so the reply shows nothing.
 fn opt_out(volunteer: Volunteer, edit tx: Tx, id: Int, no: OptOut) {
-  claim before choosing.change_consent(_, person_id, changed, is_allowed) {
-    reserved_person(_, volunteer, id) returned person_id
+  claim before choosing.apply(_, by, person_id, changed, is_allowed) {
+    by == volunteer.user
+      and reserved_person(_, volunteer, id) returned person_id
       and changed == no.channel
       and not is_allowed
   }
 
   // Once the reservation is found, nothing about it or the person can keep the no out.
-  claim after reserved_person returned _ { choosing.change_consent called }
-  claim if succeeds {
-    any choosing.change_consent(_, person_id, _, _) returned _ {
-      record(_, volunteer.user, person_id, no.channel, false) returned _
-        and any reviewing.review(_, ids) returned _ { ids.has(person_id) }
-    }
-  }
-
-  // No second save changes another channel, and the review sees the choice.
-  claim Tx.save.calls.size <= 1
-  claim before Db.write { reviewing.review never returned _ }
+  claim after reserved_person returned _ { choosing.apply called }
+  claim if succeeds { choosing.apply returned _ }
+  claim choosing.apply.calls.size <= 1
+  claim never uses Db.write except [choosing.apply]
 
   person_id = reserved_person(edit tx, volunteer, id)
-  _ = choosing.change_consent(edit tx, person_id, no.channel, is_allowed: false)
-  record(edit tx, volunteer.user, person_id, no.channel, is_allowed: false)
-  _ = reviewing.review(edit tx, [person_id])
+  _ = choosing.apply(edit tx, volunteer.user, person_id, no.channel, is_allowed: false)
 }
 
 // A merge moves reservations too, so this is never a duplicate's id.
@@ -101,12 +83,4 @@ fn reserved_person(edit tx: Tx, volunteer: Volunteer, reservation_id: Int) -> In
       "select alumnus_id from {volunteer.user.reservations()} where id = {reservation_id}"
     )
   )
-}
-
-// Adds a choice to the person's history.
-pub fn record(edit tx: Tx, by: User, person_id: Int, channel: Channel, is_allowed: Bool) {
-  tx.execute("""
-    insert into {by.choices()} (alumnus_id, channel, is_allowed, recorded_by)
-    values ({person_id}, {channel}, {is_allowed}, {by.id})
-    """)
 }

@@ -25,7 +25,8 @@ import ./reservations
 
 // No route, however new, can call these without going through the claims that guard them.
 claim never uses granting.save_grant except [granting.reserve]
-claim never uses choosing.change_consent except [choices.choose, choices.opt_out]
+claim never uses choosing.change_consent except [choosing.apply]
+claim never uses choosing.apply except [choices.choose, choices.opt_out]
 claim never uses contacts.save_contact except [contacts.log_contact]
 claim never uses merging.move_into except [merging.merge]
 

@@ -8,9 +8,9 @@ import server/row
 import server/verbs { Verbs }
 import ./access { Alumni, Login, StaffUser }
 import ./alumni { Changed }
-import ./choices
 import ./consent { Channel, Consent }
 import ./fields { Address, Addresses }
+import ./people/choosing
 import ./people/loading
 import ./people/reviewing
 import ./rules { Attempt }
@@ -141,7 +141,7 @@ fn merge(caller: StaffUser, edit tx: Tx, id: Int, named: Duplicate) -> Changed {
   // Where the two histories disagree, the combined one has to end with the choice that now stands.
   for channel in Channel.all {
     if kept.consent.allows(channel) != duplicate.consent.allows(channel) {
-      choices.record(edit tx, caller.user, kept.id, channel, merged.consent.allows(channel))
+      choosing.record(edit tx, caller.user, kept.id, channel, merged.consent.allows(channel))
     }
   }
 
