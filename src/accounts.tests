@@ -4,9 +4,9 @@ import server/test_db
 import ./database
 import ./main
 import ./scenes {
-  add_volunteer, admin, change_quota, ids_in, log, log_as, move_volunteer, new_alumnus,
-  new_campaign, outcome, release, reserve_apart, reserve_for, set_consent, status_of, with_server,
-  with_token,
+  add_volunteer, admin, change_quota, documented_status, ids_in, log, log_as, move_volunteer,
+  new_alumnus, new_campaign, release, reserve_apart, reserve_for, set_consent, status_of,
+  with_server, with_token,
 }
 
 with scenarios
@@ -116,8 +116,8 @@ test "no route takes a token that ended while its request was arriving" {
 
 test "a route can't revoke or replace ADMIN_TOKEN, and says so" {
   with_server(() => {
-    expect outcome(admin().delete("/accounts/1/token")) == "409 token_is_a_setting"
-    expect outcome(admin().post("/accounts/1/token", "")) == "409 token_is_a_setting"
+    expect documented_status(admin().delete("/accounts/1/token")) == "409 token_is_a_setting"
+    expect documented_status(admin().post("/accounts/1/token", "")) == "409 token_is_a_setting"
   })
 }
 
@@ -256,8 +256,8 @@ test "a volunteer whose class is corrected works in the new one, with the same t
       == `{"id":2,"name":"Ann","role":"volunteer","class_year":1991,"has_token":true,"token_issued_by":1}`
 
     expect ids_in(ann.get("/alumni")) == of_1991
-    expect outcome(reserve_for(ann, of_1991[0], fund)) == "201"
-    expect outcome(reserve_for(ann, of_1990[0], fund)) == "404"
+    expect documented_status(reserve_for(ann, of_1991[0], fund)) == "201"
+    expect documented_status(reserve_for(ann, of_1990[0], fund)) == "404"
   })
 }
 
@@ -293,9 +293,9 @@ test "a change of class keeps a volunteer's contacts, choices and use of the quo
     expect admin().get(paths[0]).int_at("items.size") == 2
     expect admin().get("/campaigns/{fund}/progress?class_year=1990").int_at("reached") == 2
 
-    expect outcome(reserve_for(ann, of_1991[0], fund)) == "409 quota_reached"
+    expect documented_status(reserve_for(ann, of_1991[0], fund)) == "409 quota_reached"
     move_clock(24h)
-    expect outcome(reserve_for(ann, of_1991[0], fund)) == "201"
+    expect documented_status(reserve_for(ann, of_1991[0], fund)) == "201"
   })
 }
 
@@ -307,7 +307,7 @@ test "a volunteer's class can be corrected with no token, and the revoked one st
     expect ann.get("/alumni").status() == 401
 
     again = with_token("Ann again", admin().post("/accounts/{ann_id}/token", "").text_at("token"))
-    expect outcome(reserve_for(again, of_1991[0], fund)) == "201"
+    expect documented_status(reserve_for(again, of_1991[0], fund)) == "201"
   })
 }
 
@@ -325,7 +325,7 @@ test "a change of class cancels just that volunteer's open reservations, for goo
     if not has_token { _ = admin().delete("/accounts/{ann_id}/token") }
 
     expect move_volunteer(ann_id, 1991).json_at("cancelled_reservations") == json.encode(open)
-    expect outcome(reserve_for(bo, pat, fund)) == "201"
+    expect documented_status(reserve_for(bo, pat, fund)) == "201"
 
     expect move_volunteer(ann_id, 1990).json_at("cancelled_reservations") == "[]"
     for id in open { expect status_of(id) == "cancelled other_class" }
@@ -345,7 +345,7 @@ test "a volunteer who has changed class can log a call that they had made, but n
     }
 
     bos = reserve_for(bo, pat, fund).int_at("id")
-    expect outcome(log(ann, id)) == "409 reservation_ended"
+    expect documented_status(log(ann, id)) == "409 reservation_ended"
     late = log_as(ann, id, :reached, allow_late: true)
     expect late.json_at("is_late") == "true" and not late.contains("alumnus_id")
     expect status_of(bos) == "cancelled already_reached"
@@ -380,8 +380,8 @@ test "a volunteer who is at work while their class changes is left holding nobod
       })
     })
 
-    expect outcome(replies[0]) == "200" and outcome(replies[1]) is "201" | "404"
-    expect outcome(replies[2])
+    expect documented_status(replies[0]) == "200" and documented_status(replies[1]) is "201" | "404"
+    expect documented_status(replies[2])
       == if status_of(held) == "used" { "201" } else { "409 reservation_ended" }
     expect ids_in(admin().get("/reservations?status=open")) == []
     expect replies[0].json_at("cancelled_reservations")

@@ -1,8 +1,8 @@
 import server/scenarios
 import ./consent { Channel }
 import ./scenes {
-  add_volunteer, admin, ids_in, new_alumnus, new_campaign, outcome, reserve_for, set_address,
-  status_of, with_server,
+  add_volunteer, admin, documented_status, ids_in, new_alumnus, new_campaign, reserve_for,
+  set_address, status_of, with_server,
 }
 
 with scenarios
@@ -79,7 +79,7 @@ test "removing an address cancels its channel's reservations, and no more are gr
 
     expect set_address(pat, channel, none).json_at("cancelled_reservations") == "[{id}]"
     expect status_of(id) == "cancelled no_address" and status_of(other) == "open"
-    expect outcome(reserve_for(ann, pat, fund, channel)) == "409 no_address"
+    expect documented_status(reserve_for(ann, pat, fund, channel)) == "409 no_address"
     expect ids_in(ann.get("/campaigns/{fund}/reachable?class_year=1990")).is_empty()
   })
 }

@@ -3,8 +3,8 @@ import server/scenarios { move_clock }
 import server/test_db
 import ./rules { Outcome }
 import ./scenes {
-  add_volunteer, admin, ids_in, log, log_as, merge_records, new_alumnus, new_campaign, outcome,
-  reserve_for, set_address, set_consent, status_of, with_server,
+  add_volunteer, admin, documented_status, ids_in, log, log_as, merge_records, new_alumnus,
+  new_campaign, reserve_for, set_address, set_consent, status_of, with_server,
 }
 
 with scenarios
@@ -43,8 +43,8 @@ test "closing a campaign cancels its open reservations, and no others" {
     expect closed.json_at("cancelled_reservations") == "[{ids[0]}]"
     expect ids.map(status_of) == ["cancelled campaign_closed", "open"]
     expect status_of(stale) == "expired"
-    expect outcome(log(ann, ids[0])) == "409 reservation_ended"
-    expect outcome(reserve_for(ann, pat, new_campaign("Drive"))) == "201"
+    expect documented_status(log(ann, ids[0])) == "409 reservation_ended"
+    expect documented_status(reserve_for(ann, pat, new_campaign("Drive"))) == "201"
   })
 }
 
@@ -91,7 +91,7 @@ test "progress counts each person under the first heading that fits, even after 
 }
 
 test "an outcome still counts once its contact is older than the cap's period" {
-  (what_happened, wait_days, refusal, heading) = each<(Outcome, Int?, Text, Text)>(
+  (outcome, wait_days, refusal, heading) = each<(Outcome, Int?, Text, Text)>(
     (:reached, none, "already_reached", "reached"),
     (:try_later, 90, "asked_to_wait", "waiting"),
     (:bad_address, none, "no_address", "unreachable"),
@@ -100,10 +100,10 @@ test "an outcome still counts once its contact is older than the cap's period" {
   with_server(() => {
     (ann, fund) = (add_volunteer("Ann"), new_campaign("Fund", [:call]))
     (pat, twin) = (new_alumnus("Pat"), new_alumnus("Pat"))
-    _ = log_as(ann, reserve_for(ann, pat, fund).int_at("id"), what_happened, wait_days)
+    _ = log_as(ann, reserve_for(ann, pat, fund).int_at("id"), outcome, wait_days)
     move_clock(24h * 89)
 
-    expect outcome(reserve_for(ann, pat, fund)) == "409 {refusal}"
+    expect documented_status(reserve_for(ann, pat, fund)) == "409 {refusal}"
     expect admin().get("/campaigns/{fund}/progress").int_at(heading) == 1
     expect ids_in(ann.get("/campaigns/{fund}/reachable?class_year=1990")) == [twin]
 

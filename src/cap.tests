@@ -2,8 +2,8 @@ import tasks
 import server/scenarios { move_clock }
 import server/test_db
 import ./scenes {
-  add_volunteer, admin, change_cap, log, new_alumnus, new_campaign, outcome, reserve_apart,
-  reserve_for, status_of, with_server,
+  add_volunteer, admin, change_cap, documented_status, log, new_alumnus, new_campaign,
+  reserve_apart, reserve_for, status_of, with_server,
 }
 
 with scenarios
@@ -56,7 +56,7 @@ test "a longer period makes old contacts count again" {
 test "a lower cap that races with a reservation leaves nobody over it" {
   with_server(() => {
     (ann, pat, fund) = (add_volunteer("Ann"), new_alumnus("Pat"), new_campaign("Fund"))
-    expect outcome(reserve_for(ann, pat, new_campaign("Gala"))) == "201"
+    expect documented_status(reserve_for(ann, pat, new_campaign("Gala"))) == "201"
     _ = simulate(only: [], () => tasks.all(() => reserve_for(ann, pat, fund), () => change_cap(1)))
     expect test_db.rows("select id from reservation where status = 'open'").size == 1
   })

@@ -1,9 +1,9 @@
 import tasks
 import server/scenarios { anonymous, move_clock }
 import ./scenes {
-  add_volunteer, admin, change_quota, ids_in, log, log_as, merge_as, move_volunteer, new_alumnus,
-  new_campaign, opt_out_on, outcome, reserve_apart, reserve_for, set_consent, status_of,
-  with_server,
+  add_volunteer, admin, change_quota, documented_status, ids_in, log, log_as, merge_as,
+  move_volunteer, new_alumnus, new_campaign, opt_out_on, reserve_apart, reserve_for, set_consent,
+  status_of, with_server,
 }
 
 with scenarios
@@ -17,11 +17,11 @@ test "a no cancels the open reservations for that channel, and a yes doesn't bri
     expect set_consent(admin(), pat, :call, false).json_at("cancelled_reservations") == "[{call}]"
     expect status_of(call) == "cancelled no_consent" and status_of(letter) == "open"
     expect not ann.get("/reservations/{call}").contains("phone")
-    expect outcome(reserve_for(ann, pat, fund, :call)) == "409 no_consent"
+    expect documented_status(reserve_for(ann, pat, fund, :call)) == "409 no_consent"
 
     _ = set_consent(admin(), pat, :call, true)
     expect status_of(call) == "cancelled no_consent"
-    expect outcome(reserve_for(ann, pat, fund, :call)) == "201"
+    expect documented_status(reserve_for(ann, pat, fund, :call)) == "201"
   })
 }
 
@@ -60,7 +60,7 @@ test "a no that races with a reservation leaves none open" {
     })
 
     expect refused.status() == 200
-    expect outcome(reserved) == "409 no_consent"
+    expect documented_status(reserved) == "409 no_consent"
       or status_of(reserved.int_at("id")) == "cancelled no_consent"
   })
 }
@@ -73,7 +73,7 @@ test "when a yes and a no race, the history ends with the one that stands" {
       tasks.map([true, false], is_allowed => set_consent(admin(), pat, :call, is_allowed))
     })
 
-    expect replies.map(outcome) == ["200", "200"]
+    expect replies.map(documented_status) == ["200", "200"]
     expect admin().get("/alumni/{pat}/consent-history").json_at("items.5.is_allowed")
       == admin().get("/alumni/{pat}").json_at("consent.call")
   })
@@ -86,12 +86,12 @@ test "a volunteer who has changed class can still pass on a no, by their old res
     anns = reserve_for(ann, pat, fund).int_at("id")
     _ = move_volunteer(2, 1991)
     bos = reserve_for(bo, pat, fund).int_at("id")
-    expect outcome(set_consent(ann, pat, :call, false)) == "404"
+    expect documented_status(set_consent(ann, pat, :call, false)) == "404"
 
     reply = opt_out_on(ann, anns, :call)
     expect reply.status() == 204 and reply.body == ""
     expect status_of(bos) == "cancelled no_consent"
-    expect outcome(reserve_for(bo, pat, fund)) == "409 no_consent"
+    expect documented_status(reserve_for(bo, pat, fund)) == "409 no_consent"
     expect admin().get("/alumni/{pat}").json_at("consent")
       == `{"call":false,"email":true,"letter":true}`
 
@@ -111,12 +111,15 @@ test "an opt-out follows the person through a merge into another class, a year l
     (pat, roy) = (new_alumnus("Pat Lee"), new_alumnus("Pat Roy", 1991))
     id = reserve_for(ann, pat, fund).int_at("id")
     _ = log_as(ann, id, :no_answer)
-    expect outcome(merge_as(roy, pat, "Pat Roy", "Pat Lee")) == "200"
+    expect documented_status(merge_as(roy, pat, "Pat Roy", "Pat Lee")) == "200"
     move_clock(24h * 365)
 
-    for _ in 0..2 { expect outcome(opt_out_on(ann, id, :letter)) == "204" }
-    expect outcome(reserve_for(cy, roy, fund, :letter)) == "409 no_consent"
-    expect outcome(reserve_for(cy, roy, fund, :call)) == "201"
+    for _ in 0..2 {
+      expect documented_status(opt_out_on(ann, id, :letter)) == "204"
+    }
+
+    expect documented_status(reserve_for(cy, roy, fund, :letter)) == "409 no_consent"
+    expect documented_status(reserve_for(cy, roy, fund, :call)) == "201"
     expect not ann.get("/reservations/{id}").contains("alumnus_id")
   })
 }
@@ -128,8 +131,9 @@ test "only a reservation's volunteer opts out on it, of any channel, and needs n
     paths = ["/alumni/{pat}", "/alumni/{pat}/consent-history", "/reservations"]
     was = paths.map(path => admin().get(path).body)
 
-    expect [bo, admin(), anonymous()].map(client => outcome(opt_out_on(client, id, :call)))
-      == ["404", "403", "401"]
+    expect [bo, admin(), anonymous()].map(
+      client => documented_status(opt_out_on(client, id, :call))
+    ) == ["404", "403", "401"]
     expect opt_out_on(ann, 99, :call).body == opt_out_on(bo, id, :call).body
     for body in [`{"channel":"fax"}`, `{}`, `{"channel":"call","is_allowed":true}`] {
       expect ann.post("/reservations/{id}/opt-out", body).status() == 400
@@ -138,8 +142,9 @@ test "only a reservation's volunteer opts out on it, of any channel, and needs n
     expect paths.map(path => admin().get(path).body) == was
 
     change_quota(1)
-    expect outcome(opt_out_on(ann, id, :email)) == "204" and status_of(id) == "open"
-    expect outcome(opt_out_on(ann, id, :call)) == "204" and status_of(id) == "cancelled no_consent"
+    expect documented_status(opt_out_on(ann, id, :email)) == "204" and status_of(id) == "open"
+    expect documented_status(opt_out_on(ann, id, :call)) == "204"
+      and status_of(id) == "cancelled no_consent"
   })
 }
 
@@ -151,8 +156,8 @@ test "an opt-out that races with a merge and a reservation is kept, and leaves n
     _ = simulate(
       only: [],
       () => tasks.all(
-        () => expect outcome(merge_as(roy, pat, "Pat Roy", "Pat Lee")) == "200",
-        () => expect outcome(opt_out_on(ann, id, :email)) == "204",
+        () => expect documented_status(merge_as(roy, pat, "Pat Roy", "Pat Lee")) == "200",
+        () => expect documented_status(opt_out_on(ann, id, :email)) == "204",
         () => reserve_for(cy, roy, fund, :email),
       ),
     )

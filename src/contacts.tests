@@ -4,9 +4,9 @@ import server/scenarios { move_clock }
 import server/test_db
 import ./rules { Outcome }
 import ./scenes {
-  add_volunteer, admin, broken_rule, change_cap, ids_in, log, log_as, merge_as, merge_records,
-  new_alumnus, new_campaign, outcome, release, reserve_apart, reserve_for, set_address, set_consent,
-  status_of, strike_out, with_server,
+  add_volunteer, admin, broken_rule, change_cap, documented_status, ids_in, log, log_as, merge_as,
+  merge_records, new_alumnus, new_campaign, release, reserve_apart, reserve_for, set_address,
+  set_consent, status_of, strike_out, with_server,
 }
 
 with scenarios
@@ -17,14 +17,14 @@ test "a contact uses up its reservation, and counts in every campaign for a peri
     (ann, bo, pat) = (add_volunteer("Ann"), add_volunteer("Bo"), new_alumnus("Pat"))
     (fund, gala) = (new_campaign("Fund"), new_campaign("Gala"))
     id = reserve_for(ann, pat, fund).int_at("id")
-    expect outcome(log(bo, id)) == "404" and outcome(log(admin(), id)) == "403"
-    expect outcome(log(ann, id)) == "201" and status_of(id) == "used"
-    expect outcome(log(ann, id, allow_late: true)) == "409 already_logged"
+    expect documented_status(log(bo, id)) == "404" and documented_status(log(admin(), id)) == "403"
+    expect documented_status(log(ann, id)) == "201" and status_of(id) == "used"
+    expect documented_status(log(ann, id, allow_late: true)) == "409 already_logged"
 
     move_clock(24h * 30 - 1m)
-    expect outcome(reserve_for(bo, pat, gala, :email)) == "409 cap_reached"
+    expect documented_status(reserve_for(bo, pat, gala, :email)) == "409 cap_reached"
     move_clock(1m)
-    expect outcome(reserve_for(bo, pat, gala, :email)) == "201"
+    expect documented_status(reserve_for(bo, pat, gala, :email)) == "201"
   })
 }
 
@@ -69,10 +69,10 @@ test "staff list all contacts in order of id, by volunteer and by lateness" {
 test "staff list contacts by campaign and by outcome, struck or not" {
   with_server(() => {
     (ann, fund, gala) = (add_volunteer("Ann"), new_campaign("Fund"), new_campaign("Gala"))
-    kinds: List<Outcome?> = [:reached, :no_answer, none]
+    outcomes: List<Outcome?> = [:reached, :no_answer, none]
     for campaign in [fund, gala] {
-      for kind in kinds {
-        _ = log_as(ann, reserve_for(ann, new_alumnus("Pat"), campaign).int_at("id"), kind)
+      for outcome in outcomes {
+        _ = log_as(ann, reserve_for(ann, new_alumnus("Pat"), campaign).int_at("id"), outcome)
       }
     }
 
@@ -90,7 +90,7 @@ test "a call in which someone said no can still be logged, but only as late" {
     (ann, pat) = (add_volunteer("Ann"), new_alumnus("Pat"))
     id = reserve_for(ann, pat, new_campaign("Fund")).int_at("id")
     _ = set_consent(ann, pat, :call, false)
-    expect outcome(log(ann, id)) == "409 reservation_ended"
+    expect documented_status(log(ann, id)) == "409 reservation_ended"
     late = log(ann, id, allow_late: true)
     expect late.json_at("is_late") == "true" and late.int_at("alumnus_id") == pat
     expect status_of(id) == "cancelled no_consent"
@@ -104,10 +104,10 @@ test "a late contact counts, and cancels the reservation that took its room" {
     (pat, fund) = (new_alumnus("Pat"), new_campaign("Fund"))
     anns = reserve_for(ann, pat, fund).int_at("id")
     move_clock(72h)
-    expect outcome(log(ann, anns)) == "409 reservation_ended"
+    expect documented_status(log(ann, anns)) == "409 reservation_ended"
 
     bos = reserve_for(bo, pat, fund).int_at("id")
-    expect outcome(log(ann, anns, allow_late: true)) == "201"
+    expect documented_status(log(ann, anns, allow_late: true)) == "201"
     expect status_of(anns) == "expired" and status_of(bos) == "cancelled cap_reached"
   })
 }
@@ -122,7 +122,8 @@ test "two logs of one reservation at once save one contact, and open no gap in t
       tasks.map_index(3, i => if i < 2 { log(ann, id) } else { reserve_for(bo, pat, fund) })
     })
 
-    expect replies.map(outcome).sorted() == ["201", "409 already_logged", "409 cap_reached"]
+    expect replies.map(documented_status).sorted()
+      == ["201", "409 already_logged", "409 cap_reached"]
     expect test_db.rows("select id from contact").size == 1
   })
 }
@@ -146,7 +147,7 @@ test "if the clock goes back, the oldest reservation can still be used" {
 
     // The first contact counts again, so the cap has room for only one of them.
     move_clock(-1m)
-    expect ids.map(id => outcome(log(ann, id))) == ["201", "409 reservation_ended"]
+    expect ids.map(id => documented_status(log(ann, id))) == ["201", "409 reservation_ended"]
   })
 }
 
@@ -163,7 +164,7 @@ test "striking false late contacts frees their room, and reopens nothing" {
     expect ids_in(admin().get("/contacts?volunteer_id=2&is_late=true")) == ids
 
     for id in ids {
-      expect outcome(strike_out(admin(), id, "Reason {id}")) == "200"
+      expect documented_status(strike_out(admin(), id, "Reason {id}")) == "200"
     }
 
     expect cy.get("/campaigns/{fund}/reachable?class_year=1991").int_at("items.0.room") == 2
@@ -173,9 +174,9 @@ test "striking false late contacts frees their room, and reopens nothing" {
       expect history.text_at("items.{at}.strike_reason") == "Reason {id}"
     }
 
-    expect outcome(log(ann, anns[0], allow_late: true)) == "409 already_logged"
+    expect documented_status(log(ann, anns[0], allow_late: true)) == "409 already_logged"
     expect status_of(cys) == "cancelled cap_reached"
-    expect outcome(reserve_for(cy, pat, fund)) == "201"
+    expect documented_status(reserve_for(cy, pat, fund)) == "201"
   })
 }
 
@@ -185,13 +186,15 @@ test "only staff strike a contact, once, and its volunteer only sees when" {
     reserved = reserve_for(ann, pat, new_campaign("Fund")).int_at("id")
     logged = log(ann, reserved, "Pledged")
     id = logged.int_at("id")
-    expect outcome(strike_out(ann, id)) == "403" and outcome(strike_out(admin(), 99)) == "404"
+    expect documented_status(strike_out(ann, id)) == "403"
+      and documented_status(strike_out(admin(), 99)) == "404"
 
     move_clock(1h)
     struck = strike_out(admin(), id, "Never made")
     expect struck.text_at("struck_at") > logged.text_at("logged_at")
-    expect status_of(reserved) == "used" and outcome(log(ann, reserved)) == "409 already_logged"
-    expect outcome(strike_out(admin(), id, "Something else")) == "409 already_struck"
+    expect status_of(reserved) == "used"
+      and documented_status(log(ann, reserved)) == "409 already_logged"
+    expect documented_status(strike_out(admin(), id, "Something else")) == "409 already_struck"
 
     for_ann = logged.body.trim_suffix(`}`) + `,"struck_at":` + struck.json_at("struck_at")
     expect struck.body == for_ann + `,"struck_by":1,"strike_reason":"Never made"}`
@@ -205,12 +208,12 @@ test "a strike needs a reason of 1 to 500 characters" {
     (ann, pat, fund) = (add_volunteer("Ann"), new_alumnus("Pat"), new_campaign("Fund"))
     ids = [pat, pat].map(id => log(ann, reserve_for(ann, id, fund).int_at("id")).int_at("id"))
     for body in [`{}`, `{"reason":""}`, `{"reason":"\u0000"}`] {
-      expect outcome(admin().post("/contacts/{ids[0]}/strike", body)) == "400"
+      expect documented_status(admin().post("/contacts/{ids[0]}/strike", body)) == "400"
     }
 
-    expect outcome(strike_out(admin(), ids[0], "é".repeat(501))) == "400"
-    expect outcome(strike_out(admin(), ids[0], "é".repeat(500))) == "200"
-    expect outcome(strike_out(admin(), ids[1], "?")) == "200"
+    expect documented_status(strike_out(admin(), ids[0], "é".repeat(501))) == "400"
+    expect documented_status(strike_out(admin(), ids[0], "é".repeat(500))) == "200"
+    expect documented_status(strike_out(admin(), ids[1], "?")) == "200"
   })
 }
 
@@ -230,7 +233,7 @@ test "a struck contact doesn't count after a merge or a change of the cap" {
     expect not history.json_at("items.1").contains("struck_at")
 
     change_cap(2, days: 60)
-    expect outcome(reserve_for(ann, pat, fund)) == "409 cap_reached"
+    expect documented_status(reserve_for(ann, pat, fund)) == "409 cap_reached"
     expect log(ann, open).json_at("is_late") == "false"
   })
 }
@@ -243,11 +246,11 @@ test "of two strikes at once only one stands, even if a merge is moving the cont
       only: [],
       () => tasks.all(
         () => tasks.map_index(2, i => strike_out(admin(), id, "Reason {i}")),
-        () => expect outcome(merge_as(pat, patty, "Pat", "Patty")) == "200",
+        () => expect documented_status(merge_as(pat, patty, "Pat", "Patty")) == "200",
       ),
     )
 
-    expect replies.map(outcome).sorted() == ["200", "409 already_struck"]
+    expect replies.map(documented_status).sorted() == ["200", "409 already_struck"]
     winner = if replies[0].status() == 200 { 0 } else { 1 }
     expect admin().get("/alumni/{pat}/contacts").text_at("items.0.strike_reason")
       == "Reason {winner}"
@@ -260,11 +263,11 @@ test "a strike is taken even if the clock has gone back, and left the person ove
     ids = [pat, pat].map(id => log(ann, reserve_for(ann, id, fund).int_at("id")).int_at("id"))
     move_clock(24h * 30)
     for _ in 0..2 {
-      expect outcome(reserve_for(ann, pat, new_campaign("Gala"))) == "201"
+      expect documented_status(reserve_for(ann, pat, new_campaign("Gala"))) == "201"
     }
 
     move_clock(-1m)
-    expect outcome(strike_out(admin(), ids[0])) == "200"
+    expect documented_status(strike_out(admin(), ids[0])) == "200"
   })
 }
 
@@ -273,17 +276,17 @@ test "a contact shows its outcome, late or on time and struck or not, and counts
   with_server(() => {
     change_cap(1)
     (ann, fund, gala) = (add_volunteer("Ann"), new_campaign("Fund"), new_campaign("Gala"))
-    for kind in Outcome.all {
+    for outcome in Outcome.all {
       pat = new_alumnus("Pat")
       id = reserve_for(ann, pat, fund).int_at("id")
       move_clock(if is_late { 72h } else { 1h })
-      wait_days = if kind is :try_later { some(90) } else { none }
-      logged = log_as(ann, id, kind, wait_days, allow_late: is_late)
-      expect outcome(reserve_for(ann, pat, gala, :email)) == "409 cap_reached"
+      wait_days = if outcome is :try_later { some(90) } else { none }
+      logged = log_as(ann, id, outcome, wait_days, allow_late: is_late)
+      expect documented_status(reserve_for(ann, pat, gala, :email)) == "409 cap_reached"
 
       for shown in [logged, strike_out(admin(), logged.int_at("id"))] {
-        expect shown.text_at("outcome") == kind.name and not shown.contains("Pat's phone")
-        if kind is :try_later {
+        expect shown.text_at("outcome") == outcome.name and not shown.contains("Pat's phone")
+        if outcome is :try_later {
           logged_at = time.parse(shown.text_at("logged_at")) else panic("it's a time")
           expect time.parse(shown.text_at("wait_until")) == logged_at + 24h * 90
         } else {
@@ -308,12 +311,12 @@ test "an outcome has to be known, and only try_later has wait_days, from 1 to 90
       `{"wait_days":3}`,
       `{"outcome":"maybe"}`,
     ] {
-      expect outcome(ann.post("/reservations/{id}/contact", body)) == "400"
+      expect documented_status(ann.post("/reservations/{id}/contact", body)) == "400"
       expect status_of(id) == "open"
     }
 
     logged = ann.post("/reservations/{id}/contact", `{"outcome":null,"wait_days":null}`)
-    expect outcome(logged) == "201" and not logged.contains("outcome")
+    expect documented_status(logged) == "201" and not logged.contains("outcome")
   })
 }
 
@@ -335,7 +338,7 @@ test "bad_address marks that text in every campaign, until it's struck" {
     expect ids_in(admin().get("/contacts?outcome=bad_address&campaign_id={gala}")).is_empty()
 
     _ = set_address(pat, :call, "555-0100")
-    expect outcome(reserve_for(bo, pat, fund)) == "409 no_address"
+    expect documented_status(reserve_for(bo, pat, fund)) == "409 no_address"
     for unusable in [none, some("555-0100")] {
       _ = set_address(pat, :call, "555-0199")
       id = reserve_for(bo, pat, fund).int_at("id")
@@ -343,9 +346,9 @@ test "bad_address marks that text in every campaign, until it's struck" {
     }
 
     move_clock(24h * 4000)
-    expect outcome(reserve_for(bo, pat, gala)) == "409 no_address"
+    expect documented_status(reserve_for(bo, pat, gala)) == "409 no_address"
     _ = strike_out(admin(), contact)
-    expect outcome(reserve_for(bo, pat, gala)) == "201"
+    expect documented_status(reserve_for(bo, pat, gala)) == "201"
   })
 }
 
@@ -373,11 +376,11 @@ test "someone who is reached is finished with for that campaign, until the conta
     (fund, gala) = (new_campaign("Fund"), new_campaign("Gala"))
     contact = log_as(ann, reserve_for(ann, pat, fund).int_at("id"), :reached).int_at("id")
     move_clock(24h * 31)
-    expect outcome(reserve_for(ann, pat, fund, :email)) == "409 already_reached"
-    expect outcome(reserve_for(ann, pat, gala)) == "201"
+    expect documented_status(reserve_for(ann, pat, fund, :email)) == "409 already_reached"
+    expect documented_status(reserve_for(ann, pat, gala)) == "201"
 
     expect strike_out(admin(), contact).text_at("outcome") == "reached"
-    expect outcome(reserve_for(ann, pat, fund)) == "201"
+    expect documented_status(reserve_for(ann, pat, fund)) == "201"
   })
 }
 
@@ -394,19 +397,19 @@ test "someone who asks to be tried later waits for that campaign only" {
     move_clock(72h - 1m)
     for period_days in [1, 30] {  // The wait can outlast the cap's period.
       change_cap(2, period_days)
-      expect outcome(reserve_for(bo, pat, fund)) == "409 asked_to_wait"
+      expect documented_status(reserve_for(bo, pat, fund)) == "409 asked_to_wait"
     }
 
     move_clock(1m)
     _ = log_as(bo, reserve_for(bo, pat, fund).int_at("id"), :no_answer)
     for id in [fund, gala] {
-      expect outcome(reserve_for(bo, pat, id)) == "409 cap_reached"
+      expect documented_status(reserve_for(bo, pat, id)) == "409 cap_reached"
     }
   })
 }
 
 test "a late outcome cancels the reservation that it forbids, which can still be logged late" {
-  (kind, status) = each(
+  (outcome, status) = each(
     (Outcome.reached, "cancelled already_reached"),
     (Outcome.try_later, "cancelled asked_to_wait"),
     (Outcome.bad_address, "cancelled no_address"),
@@ -419,23 +422,23 @@ test "a late outcome cancels the reservation that it forbids, which can still be
     anns = reserve_for(ann, pat, fund).int_at("id")
     release(ann, anns)
     bos = reserve_for(bo, pat, fund).int_at("id")
-    wait_days = if kind is :try_later { some(1) } else { none }
-    expect outcome(log_as(ann, anns, kind, wait_days, allow_late: true)) == "201"
+    wait_days = if outcome is :try_later { some(1) } else { none }
+    expect documented_status(log_as(ann, anns, outcome, wait_days, allow_late: true)) == "201"
     expect status_of(bos) == status
-    expect outcome(log_as(bo, bos, kind, wait_days, allow_late: true)) == "201"
+    expect documented_status(log_as(bo, bos, outcome, wait_days, allow_late: true)) == "201"
   })
 }
 
 test "an outcome that races with a reservation leaves none open" {
-  kind = each(Outcome.reached, :try_later, :bad_address)
+  outcome = each(Outcome.reached, :try_later, :bad_address)
   with_server(() => {
     (ann, pat, fund) = (add_volunteer("Ann"), new_alumnus("Pat"), new_campaign("Fund"))
     id = reserve_for(ann, pat, fund).int_at("id")
     release(ann, id)
-    wait_days = if kind is :try_later { some(1) } else { none }
+    wait_days = if outcome is :try_later { some(1) } else { none }
     (logged, reserved) = simulate(only: [], () => {
       tasks.all(
-        () => log_as(ann, id, kind, wait_days, allow_late: true),
+        () => log_as(ann, id, outcome, wait_days, allow_late: true),
         () => reserve_for(ann, pat, fund),
       )
     })

@@ -394,7 +394,7 @@ test "the database refuses to leave a reservation open with no usable address, o
 }
 
 test "the database refuses to leave a reservation open where its person is reached or waiting" {
-  kind = each(Outcome.reached, :try_later)
+  outcome = each(Outcome.reached, :try_later)
   with_server(() => {
     change_cap(9)
     (ann, pat, patty) = (add_volunteer("Ann"), new_alumnus("Pat"), new_alumnus("Patty"))
@@ -403,15 +403,16 @@ test "the database refuses to leave a reservation open where its person is reach
     move_clock(72h)
     open = reserve_for(ann, pat, fund).int_at("id")
     rule = "reservations_follow_outcomes"
-    expect broken_rule([logging_late(expired, kind)]) == rule
-    expect broken_rule([logging_late(expired, kind), ending(open, "released")]) is none
+    expect broken_rule([logging_late(expired, outcome)]) == rule
+    expect broken_rule([logging_late(expired, outcome), ending(open, "released")]) is none
     expect broken_rule([reserving(pat, gala), reserving(patty, fund)]) is none
     expect broken_rule(merging(pat, patty)) == rule and broken_rule(merging(patty, pat)) == rule
 
     move_clock(24h - 1m)
     expect broken_rule([reserving(pat, fund, :email)]) == rule
     move_clock(1m)
-    expect broken_rule([reserving(pat, fund)]) == if kind is :reached { some(rule) } else { none }
+    expect broken_rule([reserving(pat, fund)])
+      == if outcome is :reached { some(rule) } else { none }
   })
 }
 

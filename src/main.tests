@@ -6,9 +6,9 @@ import server/scenarios { TestClient, move_clock }
 import ./consent { Channel }
 import ./rules { Outcome }
 import ./scenes {
-  add_volunteer, admin, change_cap, change_quota, ids_in, log_as, merge_as, move_volunteer,
-  new_alumnus, new_campaign, opt_out_on, outcome, reserve_for, set_address, set_consent, strike_out,
-  with_server,
+  add_volunteer, admin, change_cap, change_quota, documented_status, ids_in, log_as, merge_as,
+  move_volunteer, new_alumnus, new_campaign, opt_out_on, reserve_for, set_address, set_consent,
+  strike_out, with_server,
 }
 
 // There are few of each thing, so that steps often meet. Records 1 to 3 start in 1990, and 4 in
@@ -31,7 +31,7 @@ data ModelReservation {
   status: Text = "open",
   logged_hour: Int? = none,
   contact_id: Int? = none,
-  what_happened: Outcome? = none,
+  outcome: Outcome? = none,
   wait_days: Int? = none,
   is_struck: Bool = false,
 }
@@ -76,9 +76,9 @@ fn Model.address(self, record: RecordId, channel: Channel) -> Text? {
 }
 
 // Returns the person's reservations whose contact had this outcome, and isn't struck.
-fn Model.logged_as(self, record: RecordId, kind: Outcome) -> List<ModelReservation> {
+fn Model.logged_as(self, record: RecordId, outcome: Outcome) -> List<ModelReservation> {
   @reservations.filter(each => {
-    @is_same(each.record, record) and each.what_happened == kind and not each.is_struck
+    @is_same(each.record, record) and each.outcome == outcome and not each.is_struck
   })
 }
 
@@ -188,7 +188,7 @@ fn Model.step(edit self, edit rng: random.Rng, clients: [TestClient]) {
       @opt_out(clients, rng.below(@reservations.size), channel)
     }
     else => {
-      expect outcome(admin().post("/campaigns/{campaign}/close", "")) == "200"
+      expect documented_status(admin().post("/campaigns/{campaign}/close", "")) == "200"
       @closed.push(campaign)
     }
   }
@@ -208,7 +208,7 @@ fn Model.reserve(
   answer = @answer(@volunteer_classes[volunteer], record, campaign, channel)
   granted = @reservations.count(each => each.volunteer == volunteer and @hour < each.hour + 24)
   is_beyond_quota = answer == "201" and granted >= @max_reservations
-  expect outcome(reply) == if is_beyond_quota { "409 quota_reached" } else { answer }
+  expect documented_status(reply) == if is_beyond_quota { "409 quota_reached" } else { answer }
   if reply.status() != 201 { return }
   id = reply.int_at("id")
   address = @address(record, channel)
@@ -229,12 +229,12 @@ fn Model.set_quota(edit self, max_reservations: Int) {
 }
 
 fn Model.log(edit self, edit rng: random.Rng, clients: [TestClient]) {
-  (what_happened, allow_late) = (Outcome.all.get(rng.below(5)), rng.below(2) == 0)
-  wait_days = if what_happened == :try_later { some(1 + rng.below(3)) } else { none }
+  (outcome, allow_late) = (Outcome.all.get(rng.below(5)), rng.below(2) == 0)
+  wait_days = if outcome == :try_later { some(1 + rng.below(3)) } else { none }
   at = rng.below(@reservations.size)
   edit each = @reservations[at]
-  reply = log_as(clients[each.volunteer], each.id, what_happened, wait_days, allow_late)
-  answer = outcome(reply)
+  reply = log_as(clients[each.volunteer], each.id, outcome, wait_days, allow_late)
+  answer = documented_status(reply)
   if each.logged_hour is not none {
     expect answer == "409 already_logged"
   } else if each.status != "open" and not allow_late {
@@ -242,7 +242,7 @@ fn Model.log(edit self, edit rng: random.Rng, clients: [TestClient]) {
   } else {
     expect answer == "201"
     each.logged_hour = @hour
-    (each.what_happened, each.wait_days) = (what_happened, wait_days)
+    (each.outcome, each.wait_days) = (outcome, wait_days)
     each.contact_id = reply.int_at("id")
     if each.status == "open" { each.status = "used" }
   }
@@ -252,20 +252,20 @@ fn Model.strike(edit self, edit rng: random.Rng) {
   ids = @reservations.filter_map(each => each.contact_id)
   id = rng.choice(ids) else return
   edit logged = @reservations.first_where(each => each.contact_id == id) else panic("it was listed")
-  expect outcome(strike_out(admin(), id))
+  expect documented_status(strike_out(admin(), id))
     == if logged.is_struck { "409 already_struck" } else { "200" }
   logged.is_struck = true
 }
 
 fn Model.release(edit self, clients: [TestClient], at: Int) {
   edit each = @reservations[at]
-  answer = outcome(clients[each.volunteer].post("/reservations/{each.id}/release", ""))
+  answer = documented_status(clients[each.volunteer].post("/reservations/{each.id}/release", ""))
   expect answer == if each.status == "open" { "204" } else { "409 reservation_ended" }
   if each.status == "open" { each.status = "released" }
 }
 
 fn Model.choose(edit self, record: RecordId, channel: Channel, is_allowed: Bool) {
-  expect outcome(set_consent(admin(), record, channel, is_allowed)) == "200"
+  expect documented_status(set_consent(admin(), record, channel, is_allowed)) == "200"
   @refused = @refused.filter(no => not (@is_same(no.0, record) and no.1 == channel))
   if not is_allowed { @refused.push((record, channel)) }
 }
@@ -273,7 +273,7 @@ fn Model.choose(edit self, record: RecordId, channel: Channel, is_allowed: Bool)
 // Whatever has become of the reservation, its person and its volunteer, the no is taken.
 fn Model.opt_out(edit self, clients: [TestClient], at: Int, channel: Channel) {
   each = copy @reservations[at]
-  expect outcome(opt_out_on(clients[each.volunteer], each.id, channel)) == "204"
+  expect documented_status(opt_out_on(clients[each.volunteer], each.id, channel)) == "204"
   @refused.push((each.record, channel))
 
   for record in 1..=4 {
@@ -286,9 +286,9 @@ fn Model.merge(edit self, record: RecordId, duplicate: RecordId) {
   (kept, gone) = (@person(record), @person(duplicate))
 
   // No two people here share a name.
-  expect outcome(merge_as(record, duplicate, "Pat {kept}", none))
+  expect documented_status(merge_as(record, duplicate, "Pat {kept}", none))
     == if kept == gone { "409 same_person" } else { "409 not_confirmed" }
-  expect outcome(merge_as(record, duplicate, "Pat {kept}", "Pat {gone}"))
+  expect documented_status(merge_as(record, duplicate, "Pat {kept}", "Pat {gone}"))
     == if kept == gone { "409 same_person" } else { "200" }
   @kept = @kept.map(each => if each == gone { kept } else { each })
   for channel in Channel.all {
@@ -299,7 +299,7 @@ fn Model.merge(edit self, record: RecordId, duplicate: RecordId) {
 }
 
 fn Model.readdress(edit self, record: RecordId, channel: Channel, address: Text?) {
-  expect outcome(set_address(record, channel, address)) == "200"
+  expect documented_status(set_address(record, channel, address)) == "200"
   key = (@person(record), channel)
   if address is some(text) { @addresses[key] = text } else { _ = @addresses.swap_remove(key) }
 }

@@ -2,8 +2,8 @@ import tasks
 import server/scenarios
 import server/test_db
 import ./scenes {
-  add_volunteer, admin, allows_all, change_cap, ids_in, log, log_as, merge_as, merge_records,
-  new_alumnus, new_campaign, outcome, reserve_apart, reserve_for, set_address, set_consent,
+  add_volunteer, admin, allows_all, change_cap, documented_status, ids_in, log, log_as, merge_as,
+  merge_records, new_alumnus, new_campaign, reserve_apart, reserve_for, set_address, set_consent,
   status_of, with_server,
 }
 
@@ -43,11 +43,11 @@ test "both histories count under the cap, and the oldest reservation stays" {
       [pat, patty].map(id => log(ann, reserve_for(ann, id, fund).int_at("id")).int_at("id"))
     ids = [patty, pat].map(id => reserve_apart(ann, id))
 
-    expect outcome(merge_records(pat, patty)) == "200"
+    expect documented_status(merge_records(pat, patty)) == "200"
     expect ids_in(admin().get("/alumni/{pat}/contacts")) == contacts
     expect admin().get("/reservations?alumnus_id={patty}").int_at("items.size") == 4
     expect ids.map(status_of) == ["open", "cancelled cap_reached"]
-    expect outcome(reserve_for(ann, patty, fund)) == "409 cap_reached"
+    expect documented_status(reserve_for(ann, patty, fund)) == "409 cap_reached"
   })
 }
 
@@ -75,7 +75,7 @@ test "a merge that races with reservations for one campaign leaves one holder" {
     _ = simulate(
       only: [],
       () => tasks.all(
-        () => expect outcome(merge_as(pat, patty, "Pat", "Patty")) == "200",
+        () => expect documented_status(merge_as(pat, patty, "Pat", "Patty")) == "200",
         () => tasks.map([pat, patty], id => reserve_for(ann, id, fund)),
       ),
     )
@@ -95,7 +95,7 @@ test "the kept record's class and addresses stand, and the duplicate fills its b
       == `{"phone":"Pat's phone","email":"Patty's email","postal":"Pat's street"}`
     expect status_of(id) == "cancelled other_class"
     expect cy.get("/alumni/{patty}").status() == 404 and ids_in(cy.get("/alumni")).is_empty()
-    expect outcome(reserve_for(cy, patty, fund)) == "404"
+    expect documented_status(reserve_for(cy, patty, fund)) == "404"
   })
 }
 
@@ -153,7 +153,7 @@ test "a merged record's id goes on naming the person, through any number of merg
     for id in ids {
       seen = admin().get("/alumni/{id}")
       expect seen.int_at("id") == ids[0] and seen.json_at("consent.call") == "false"
-      expect outcome(merge_as(id, ids[0], none, "Nobody")) == "409 same_person"
+      expect documented_status(merge_as(id, ids[0], none, "Nobody")) == "409 same_person"
     }
   })
 }
@@ -173,14 +173,15 @@ test "strangers are merged only if staff name both, exactly" {
     ].list()
     was = paths.map(path => admin().get(path).body)
 
-    expect outcome(admin().post("/alumni/{pat}/merge", `{"duplicate_id":2}`)) == "409 not_confirmed"
-    expect outcome(merge_as(pat, sam, none, "Sam Roy")) == "409 not_confirmed"
-    expect outcome(merge_as(pat, sam, "Sam Roy", "Pat Lee")) == "409 not_confirmed"
-    expect outcome(merge_as(pat, sam, "Pat Lee", "sam roy")) == "409 not_confirmed"
+    expect documented_status(admin().post("/alumni/{pat}/merge", `{"duplicate_id":2}`))
+      == "409 not_confirmed"
+    expect documented_status(merge_as(pat, sam, none, "Sam Roy")) == "409 not_confirmed"
+    expect documented_status(merge_as(pat, sam, "Sam Roy", "Pat Lee")) == "409 not_confirmed"
+    expect documented_status(merge_as(pat, sam, "Pat Lee", "sam roy")) == "409 not_confirmed"
     expect paths.map(path => admin().get(path).body) == was
 
-    expect outcome(merge_as(pat, sam, "Pat Lee", "Sam Roy")) == "200"
-    expect outcome(merge_as(pat, sam, "Pat Lee", "Sam Roy")) == "409 same_person"
+    expect documented_status(merge_as(pat, sam, "Pat Lee", "Sam Roy")) == "200"
+    expect documented_status(merge_as(pat, sam, "Pat Lee", "Sam Roy")) == "409 same_person"
   })
 }
 
@@ -188,11 +189,11 @@ test "namesakes need naming only if their classes differ, but a name that's sent
   with_server(() => {
     (pat, twin, younger) =
       (new_alumnus("Pat Lee"), new_alumnus("Pat Lee"), new_alumnus("Pat Lee", 1991))
-    expect outcome(merge_as(pat, twin, none, "Pat Leigh")) == "409 not_confirmed"
-    expect outcome(admin().post("/alumni/{pat}/merge", `{"duplicate_id":2}`)) == "200"
-    expect outcome(merge_as(pat, younger, none, none)) == "409 not_confirmed"
-    expect outcome(merge_as(pat, younger, "Pat Lee", "Pat Lee")) == "200"
-    expect outcome(merge_as(pat, 99, "Nobody", "")) == "404"
+    expect documented_status(merge_as(pat, twin, none, "Pat Leigh")) == "409 not_confirmed"
+    expect documented_status(admin().post("/alumni/{pat}/merge", `{"duplicate_id":2}`)) == "200"
+    expect documented_status(merge_as(pat, younger, none, none)) == "409 not_confirmed"
+    expect documented_status(merge_as(pat, younger, "Pat Lee", "Pat Lee")) == "200"
+    expect documented_status(merge_as(pat, 99, "Nobody", "")) == "404"
   })
 }
 
@@ -202,8 +203,8 @@ test "a merge goes ahead exactly when each name that's sent or needed is the pre
     // Both ids are of records that were merged before, so they name people who had other names.
     (pat, other) = (new_alumnus("Pat Lee"), new_alumnus(name, year))
     (kept, duplicate) = (new_alumnus("Former", 1980), new_alumnus("Former", 1980))
-    expect outcome(merge_as(pat, kept, "Pat Lee", "Former")) == "200"
-    expect outcome(merge_as(other, duplicate, name, "Former")) == "200"
+    expect documented_status(merge_as(pat, kept, "Pat Lee", "Former")) == "200"
+    expect documented_status(merge_as(other, duplicate, name, "Former")) == "200"
 
     needs_both = name != "Pat Lee" or year != 1990
     choices: List<Text?> = [none, "Pat Lee", "pat lee", "Sam Roy", "Pat Lee ", "Former", "", "\0"]
@@ -213,7 +214,7 @@ test "a merge goes ahead exactly when each name that's sent or needed is the pre
         is_wrong =
           (first is not none and first != "Pat Lee") or (second is not none and second != name)
         if is_wrong or (needs_both and (first is none or second is none)) {
-          expect outcome(merge_as(kept, duplicate, first, second)) == "409 not_confirmed"
+          expect documented_status(merge_as(kept, duplicate, first, second)) == "409 not_confirmed"
         } else {
           accepted.push((first, second))
         }
@@ -222,7 +223,7 @@ test "a merge goes ahead exactly when each name that's sent or needed is the pre
 
     expect ids_in(admin().get("/alumni")) == [pat, other]
     for (first, second) in accepted {
-      expect outcome(merge_as(kept, new_alumnus(name, year), first, second)) == "200"
+      expect documented_status(merge_as(kept, new_alumnus(name, year), first, second)) == "200"
     }
   })
 }
@@ -237,8 +238,8 @@ test "only staff merge, and only records that exist" {
     }
 
     expect admin().get("/alumni").body == was
-    expect outcome(merge_as(pat, 99, none, none)) == "404"
-    expect outcome(merge_as(99, pat, none, none)) == "404"
+    expect documented_status(merge_as(pat, 99, none, none)) == "404"
+    expect documented_status(merge_as(99, pat, none, none)) == "404"
   })
 }
 
@@ -250,8 +251,8 @@ test "a merge that races with reservations and a no still keeps the cap and the 
     _ = simulate(
       only: [],
       () => tasks.all(
-        () => expect outcome(merge_as(pat, patty, "Pat", "Patty")) == "200",
-        () => expect outcome(set_consent(ann, patty, :email, false)) == "200",
+        () => expect documented_status(merge_as(pat, patty, "Pat", "Patty")) == "200",
+        () => expect documented_status(set_consent(ann, patty, :email, false)) == "200",
         () => tasks.all(() => reserve_for(ann, pat, fund), () => reserve_for(ann, patty, gala)),
       ),
     )
@@ -270,7 +271,7 @@ test "opposite merges at once leave one person" {
       tasks.map_index(2, i => merge_as(ids[i], ids[1 - i], names[i], names[1 - i]))
     })
 
-    expect replies.map(outcome).sorted() == ["200", "409 same_person"]
+    expect replies.map(documented_status).sorted() == ["200", "409 same_person"]
     expect ids_in(admin().get("/alumni")).size == 1
   })
 }

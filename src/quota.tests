@@ -2,8 +2,8 @@ import sql
 import tasks
 import server/scenarios { anonymous, move_clock }
 import ./scenes {
-  add_volunteer, admin, allows_all, change_quota, ids_in, log, merge_records, new_alumnus,
-  new_campaign, outcome, release, reserve_for, set_consent, status_of, with_server, with_token,
+  add_volunteer, admin, allows_all, change_quota, documented_status, ids_in, log, merge_records,
+  new_alumnus, new_campaign, release, reserve_for, set_consent, status_of, with_server, with_token,
 }
 
 with scenarios
@@ -30,9 +30,9 @@ test "releasing gives no quota back, and the person stays reachable for a classm
     (ann, bo) = (add_volunteer("Ann"), add_volunteer("Bo"))
     (pat, fund) = (new_alumnus("Pat"), new_campaign("Fund"))
     for _ in 0..50 { release(ann, reserve_for(ann, pat, fund).int_at("id")) }
-    expect outcome(reserve_for(ann, pat, fund)) == "409 quota_reached"
+    expect documented_status(reserve_for(ann, pat, fund)) == "409 quota_reached"
     expect ids_in(ann.get("/campaigns/{fund}/reachable?class_year=1990")) == [pat]
-    expect outcome(reserve_for(bo, pat, fund)) == "201"
+    expect documented_status(reserve_for(bo, pat, fund)) == "201"
   })
 }
 
@@ -42,20 +42,20 @@ test "a grant counts for 24 hours, and a refusal or a retry doesn't count" {
     (ann, fund) = (add_volunteer("Ann"), new_campaign("Fund"))
     no_calls = new_alumnus("Pat", consent: allows_all.with_choice(:call, false))
     others = ["Lee", "Kim", "Lou", "Max"].map(name => new_alumnus(name))
-    expect outcome(reserve_for(ann, no_calls, fund)) == "409 no_consent"
-    expect outcome(reserve_for(ann, others[0], fund)) == "201"
+    expect documented_status(reserve_for(ann, no_calls, fund)) == "409 no_consent"
+    expect documented_status(reserve_for(ann, others[0], fund)) == "201"
 
     move_clock(1h)
     with_key = ann.with_header("idempotency-key", "k")
     granted = reserve_for(with_key, others[1], fund)
     expect granted.status() == 201 and reserve_for(with_key, others[1], fund).body == granted.body
-    expect outcome(reserve_for(ann, no_calls, fund)) == "409 no_consent"
+    expect documented_status(reserve_for(ann, no_calls, fund)) == "409 no_consent"
 
     move_clock(23h - 1m)
-    expect outcome(reserve_for(ann, others[2], fund)) == "409 quota_reached"
+    expect documented_status(reserve_for(ann, others[2], fund)) == "409 quota_reached"
     move_clock(1m)
-    expect outcome(reserve_for(ann, others[2], fund)) == "201"
-    expect outcome(reserve_for(ann, others[3], fund)) == "409 quota_reached"
+    expect documented_status(reserve_for(ann, others[2], fund)) == "201"
+    expect documented_status(reserve_for(ann, others[3], fund)) == "409 quota_reached"
   })
 }
 
@@ -72,11 +72,11 @@ test "a grant counts in any campaign, whatever becomes of it, and even if the cl
     expect ids.map(status_of)
       == ["used", "cancelled no_consent", "cancelled other_class", "cancelled campaign_closed"]
 
-    expect outcome(reserve_for(ann, people[3], gala)) == "409 quota_reached"
+    expect documented_status(reserve_for(ann, people[3], gala)) == "409 quota_reached"
     move_clock(-1h)
-    expect outcome(reserve_for(ann, people[3], gala)) == "409 quota_reached"
+    expect documented_status(reserve_for(ann, people[3], gala)) == "409 quota_reached"
     change_quota(5)
-    expect outcome(reserve_for(ann, people[3], gala)) == "201"
+    expect documented_status(reserve_for(ann, people[3], gala)) == "201"
   })
 }
 
@@ -86,17 +86,17 @@ test "every other refusal comes before the quota's" {
     (ann, pat) = (add_volunteer("Ann"), new_alumnus("Pat"))
     (fund, gala) = (new_campaign("Fund", [:call, :email]), new_campaign("Gala"))
     for _ in 0..2 {
-      expect outcome(reserve_for(ann, pat, new_campaign("Drive"))) == "201"
+      expect documented_status(reserve_for(ann, pat, new_campaign("Drive"))) == "201"
     }
 
     _ = (set_consent(ann, pat, :email, false), admin().post("/campaigns/{gala}/close", ""))
 
-    expect outcome(reserve_for(ann, new_alumnus("Lee", 1991), fund)) == "404"
-    expect outcome(reserve_for(ann, pat, 99)) == "404"
-    expect outcome(reserve_for(ann, pat, gala)) == "409 campaign_closed"
-    expect outcome(reserve_for(ann, pat, fund, :letter)) == "409 channel_not_in_campaign"
-    expect outcome(reserve_for(ann, pat, fund, :email)) == "409 no_consent"
-    expect outcome(reserve_for(ann, pat, fund)) == "409 cap_reached"
+    expect documented_status(reserve_for(ann, new_alumnus("Lee", 1991), fund)) == "404"
+    expect documented_status(reserve_for(ann, pat, 99)) == "404"
+    expect documented_status(reserve_for(ann, pat, gala)) == "409 campaign_closed"
+    expect documented_status(reserve_for(ann, pat, fund, :letter)) == "409 channel_not_in_campaign"
+    expect documented_status(reserve_for(ann, pat, fund, :email)) == "409 no_consent"
+    expect documented_status(reserve_for(ann, pat, fund)) == "409 cap_reached"
   })
 }
 
@@ -106,7 +106,8 @@ test "a volunteer who asks for several at once gets only the quota, and a lower 
     (ann, fund) = (add_volunteer("Ann"), new_campaign("Fund"))
     people = ["Pat", "Lee", "Kim", "Lou"].map(name => new_alumnus(name))
     replies = simulate(only: [], () => tasks.map(people, id => reserve_for(ann, id, fund)))
-    expect replies.map(outcome).sorted() == ["201", "201", "409 quota_reached", "409 quota_reached"]
+    expect replies.map(documented_status).sorted()
+      == ["201", "201", "409 quota_reached", "409 quota_reached"]
 
     change_quota(1)
     open = ids_in(ann.get("/reservations?status=open"))
@@ -137,11 +138,11 @@ test "an upgraded database has a quota of 50, which counts the last day's grants
   with_server(inserts, migrated: 15, () => {
     ann = with_token("Ann", "the old token of Ann")
     expect ann.get("/quota").int_at("max_reservations") == 50
-    expect outcome(reserve_for(ann, 1, new_campaign("Gala"))) == "409 quota_reached"
-    expect outcome(merge_records(new_alumnus("Patty"), 1)) == "200"
-    expect outcome(log(ann, 1)) == "201"
+    expect documented_status(reserve_for(ann, 1, new_campaign("Gala"))) == "409 quota_reached"
+    expect documented_status(merge_records(new_alumnus("Patty"), 1)) == "200"
+    expect documented_status(log(ann, 1)) == "201"
 
     move_clock(24h)
-    expect outcome(reserve_for(ann, 1, 1)) == "201"
+    expect documented_status(reserve_for(ann, 1, 1)) == "201"
   })
 }

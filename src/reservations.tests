@@ -3,8 +3,8 @@ import server/scenarios { move_clock }
 import server/test_db
 import ./consent { Channel, Consent }
 import ./scenes {
-  add_volunteer, admin, change_cap, ids_in, new_alumnus, new_campaign, outcome, reserve_for,
-  status_of, with_server,
+  add_volunteer, admin, change_cap, documented_status, ids_in, new_alumnus, new_campaign,
+  reserve_for, status_of, with_server,
 }
 
 with scenarios
@@ -13,13 +13,13 @@ test "a reservation needs consent, and an open campaign that uses the channel" {
   with_server(() => {
     (ann, fund) = (add_volunteer("Ann"), new_campaign("Fund", [:call, :email]))
     pat = new_alumnus("Pat", consent: Consent { call: false, email: true, letter: true })
-    expect outcome(reserve_for(ann, pat, fund, :call)) == "409 no_consent"
-    expect outcome(reserve_for(ann, pat, fund, :letter)) == "409 channel_not_in_campaign"
-    expect outcome(reserve_for(ann, pat, fund, :email)) == "201"
-    expect outcome(reserve_for(ann, pat, 99, :email)) == "404"
+    expect documented_status(reserve_for(ann, pat, fund, :call)) == "409 no_consent"
+    expect documented_status(reserve_for(ann, pat, fund, :letter)) == "409 channel_not_in_campaign"
+    expect documented_status(reserve_for(ann, pat, fund, :email)) == "201"
+    expect documented_status(reserve_for(ann, pat, 99, :email)) == "404"
 
     _ = admin().post("/campaigns/{fund}/close", "")
-    expect outcome(reserve_for(ann, pat, fund, :email)) == "409 campaign_closed"
+    expect documented_status(reserve_for(ann, pat, fund, :email)) == "409 campaign_closed"
   })
 }
 
@@ -27,21 +27,21 @@ test "only a classmate reserves, and another class looks like nobody" {
   with_server(() => {
     (pat, fund) = (new_alumnus("Pat"), new_campaign("Fund"))
     cy = add_volunteer("Cy", class_year: 1991)
-    expect outcome(reserve_for(cy, pat, fund)) == "404"
+    expect documented_status(reserve_for(cy, pat, fund)) == "404"
     expect reserve_for(cy, pat, fund).body == reserve_for(cy, 99, fund).body
-    expect outcome(reserve_for(admin(), pat, fund)) == "403"
+    expect documented_status(reserve_for(admin(), pat, fund)) == "403"
   })
 }
 
 test "the cap counts reservations from every campaign, volunteer and channel" {
   with_server(() => {
     (ann, bo, pat) = (add_volunteer("Ann"), add_volunteer("Bo"), new_alumnus("Pat"))
-    expect outcome(reserve_for(ann, pat, new_campaign("Fund"), :call)) == "201"
-    expect outcome(reserve_for(bo, pat, new_campaign("Reunion"), :email)) == "201"
+    expect documented_status(reserve_for(ann, pat, new_campaign("Fund"), :call)) == "201"
+    expect documented_status(reserve_for(bo, pat, new_campaign("Reunion"), :email)) == "201"
 
     gala = new_campaign("Gala")
-    expect outcome(reserve_for(bo, pat, gala, :letter)) == "409 cap_reached"
-    expect outcome(reserve_for(bo, new_alumnus("Lee"), gala)) == "201"
+    expect documented_status(reserve_for(bo, pat, gala, :letter)) == "409 cap_reached"
+    expect documented_status(reserve_for(bo, new_alumnus("Lee"), gala)) == "201"
   })
 }
 
@@ -56,11 +56,12 @@ test "a reservation shows its holder one address, until it expires after 72 hour
     expect bo.get("/reservations/{id}").status() == 404
 
     move_clock(72h - 1m)
-    expect status_of(id) == "open" and outcome(reserve_for(bo, pat, fund)) == "409 cap_reached"
+    expect status_of(id) == "open"
+      and documented_status(reserve_for(bo, pat, fund)) == "409 cap_reached"
 
     move_clock(1m)
     expect status_of(id) == "expired" and not ann.get("/reservations/{id}").contains("street")
-    expect outcome(reserve_for(bo, pat, fund)) == "201"
+    expect documented_status(reserve_for(bo, pat, fund)) == "201"
   })
 }
 
@@ -72,7 +73,8 @@ test "when volunteers ask at once, they get only what the cap has room for" {
       tasks.map_index(4, i => reserve_for(volunteers[i], pat, campaigns[i]))
     })
 
-    expect replies.map(outcome).sorted() == ["201", "201", "409 cap_reached", "409 cap_reached"]
+    expect replies.map(documented_status).sorted()
+      == ["201", "201", "409 cap_reached", "409 cap_reached"]
   })
 }
 
@@ -80,10 +82,11 @@ test "a campaign holds a person only once, whoever asks and by whichever channel
   with_server(() => {
     (ann, bo, pat) = (add_volunteer("Ann"), add_volunteer("Bo"), new_alumnus("Pat"))
     (fund, gala) = (new_campaign("Fund"), new_campaign("Gala"))
-    expect outcome(reserve_for(ann, pat, fund)) == "201"
+    expect documented_status(reserve_for(ann, pat, fund)) == "201"
     for volunteer in [ann, bo] {
       for channel in Channel.all {
-        expect outcome(reserve_for(volunteer, pat, fund, channel)) == "409 already_reserved"
+        expect documented_status(reserve_for(volunteer, pat, fund, channel))
+          == "409 already_reserved"
       }
     }
 
@@ -100,7 +103,8 @@ test "when volunteers ask at once for one campaign, only one holds the person" {
       tasks.map_index(3, i => reserve_for(volunteers[i], pat, fund, Channel.all[i]))
     })
 
-    expect replies.map(outcome).sorted() == ["201", "409 already_reserved", "409 already_reserved"]
+    expect replies.map(documented_status).sorted()
+      == ["201", "409 already_reserved", "409 already_reserved"]
   })
 }
 
@@ -110,7 +114,7 @@ test "a retry doesn't reserve twice, whatever failed" {
     ann = add_volunteer("Ann").with_header("idempotency-key", "k")
     (pat, fund) = (new_alumnus("Pat"), new_campaign("Fund"))
     _ = simulate(() => reserve_for(ann, pat, fund))
-    expect outcome(reserve_for(ann, pat, fund)) == "201"
+    expect documented_status(reserve_for(ann, pat, fund)) == "201"
     expect test_db.rows("select id from reservation").size == 1
   })
 }
@@ -121,12 +125,13 @@ test "its holder or staff can release a reservation, once, and that frees the ro
     (ann, bo) = (add_volunteer("Ann"), add_volunteer("Bo"))
     (pat, fund) = (new_alumnus("Pat"), new_campaign("Fund"))
     first = reserve_for(ann, pat, fund).int_at("id")
-    expect outcome(bo.post("/reservations/{first}/release", "")) == "404"
-    expect outcome(ann.post("/reservations/{first}/release", "")) == "204"
-    expect outcome(ann.post("/reservations/{first}/release", "")) == "409 reservation_ended"
+    expect documented_status(bo.post("/reservations/{first}/release", "")) == "404"
+    expect documented_status(ann.post("/reservations/{first}/release", "")) == "204"
+    expect documented_status(ann.post("/reservations/{first}/release", ""))
+      == "409 reservation_ended"
 
     second = reserve_for(bo, pat, fund).int_at("id")
-    expect outcome(admin().post("/reservations/{second}/release", "")) == "204"
+    expect documented_status(admin().post("/reservations/{second}/release", "")) == "204"
     expect status_of(second) == "released"
   })
 }

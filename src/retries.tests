@@ -3,8 +3,8 @@ import sql
 import tasks
 import server/scenarios { move_clock, wait }
 import ./scenes {
-  add_volunteer, admin, change_quota, ids_in, new_alumnus, new_campaign, outcome, reserve_for,
-  opt_out_on, set_consent, with_server, with_token,
+  add_volunteer, admin, change_quota, documented_status, ids_in, new_alumnus, new_campaign,
+  opt_out_on, reserve_for, set_consent, with_server, with_token,
 }
 
 with scenarios
@@ -26,7 +26,7 @@ test "a retry of a close gets the first reply, and another request can't use its
     expect first.int_at("cancelled_reservations.size") == 100
     retry = staff.post("/campaigns/{fund}/close", "")
     expect retry.status() == 200 and retry.body == first.body
-    expect outcome(staff.post("/campaigns/{gala}/close", "")) == "409 key_reused"
+    expect documented_status(staff.post("/campaigns/{gala}/close", "")) == "409 key_reused"
   })
 }
 
@@ -48,7 +48,7 @@ test "a volunteer who is revoked just as they're granted a reservation is told t
         },
       )
 
-      answer = outcome(reply)
+      answer = documented_status(reply)
       answers.add(answer)
       saved = ids_in(admin().get("/reservations?alumnus_id={person}&campaign_id={fund}"))
       expect saved.size == if answer == "401" { 0 } else { 1 }
@@ -104,6 +104,6 @@ test "a retried opt-out is recorded once, and a new one overrides a later yes" {
     expect set_consent(admin(), pat, :call, true).status() == 200
     expect opt_out_on(ann.with_header("idempotency-key", "b"), id, :call).status() == 204
     expect history_size(pat) == 6
-    expect outcome(reserve_for(ann, pat, fund)) == "409 no_consent"
+    expect documented_status(reserve_for(ann, pat, fund)) == "409 no_consent"
   })
 }

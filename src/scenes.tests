@@ -105,11 +105,11 @@ pub fn log(
 pub fn log_as(
   client: TestClient,
   reservation: Int,
-  what_happened: Outcome?,
+  outcome: Outcome?,
   wait_days: Int? = none,
   allow_late: Bool = false,
 ) -> Reply {
-  body = json.object().put("outcome", what_happened).put("wait_days", wait_days)
+  body = json.object().put("outcome", outcome).put("wait_days", wait_days)
   client.post("/reservations/{reservation}/contact", body.put("allow_late", allow_late).finish())
 }
 
@@ -157,14 +157,17 @@ pub fn status_of(reservation: Int) -> Text {
 }
 
 // Returns the reply's status, along with its code if it's a conflict, as in "409 no_consent".
-// Whichever test meets a code, README.md has to list it.
-pub fn outcome(reply: Reply) -> Text {
+// It fails the test if README.md doesn't document that code.
+pub fn documented_status(reply: Reply) -> Text {
   if reply.status() != 409 { return "{reply.status()}" }
   code = reply.text_at("code")
-  (_, refusals) = readme.cut_text("- A refusal is a 409")
-  listed = (refusals else panic("README.md has lost its list of refusals")).cut_text("\n- ").0
-  expect listed.contains("`{code}`")
+  expect refusals_in_readme().contains("`{code}`")
   "409 {code}"
+}
+
+fn refusals_in_readme() -> Str {
+  (_, rest) = readme.cut_text("- A refusal is a 409")
+  (rest else panic("README.md has lost its list of refusals")).cut_text("\n- ").0
 }
 
 // Returns the ids on a page of a list.
