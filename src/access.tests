@@ -5,8 +5,8 @@ import server/scenarios
 import server/test_db
 import ./consent { Channel, Consent }
 import ./scenes {
-  add_volunteer, admin, allows_all, ids_in, log, new_alumnus, new_campaign, reserve_for,
-  set_consent, strike_out, with_server,
+  add_volunteer, admin, allows_all, ids_in, log, new_alumnus, new_campaign, new_reservation,
+  reserve_for, set_consent, strike_out, with_server,
 }
 
 with scenarios
@@ -31,16 +31,13 @@ fn set_up_class(name: Str) -> Customer {
   _ = admin().post("/accounts", `{"name":"Sam","role":"staff"}`)
 
   for channel in [Channel.email, :letter] {
-    _ = log(volunteer, reserve_for(volunteer, ids[0], fund, channel).int_at("id"), note: name)
+    _ = log(volunteer, new_reservation(volunteer, ids[0], fund, channel), note: name)
   }
 
   contacts = ids_in(volunteer.get("/alumni/{ids[0]}/contacts"))
   _ = strike_out(admin(), contacts[0], "{name} never wrote")
 
-  _ = volunteer.post(
-    "/reservations/{reserve_for(volunteer, ids[1], fund).int_at("id")}/release",
-    "",
-  )
+  _ = volunteer.post("/reservations/{new_reservation(volunteer, ids[1], fund)}/release", "")
   _ = reserve_for(volunteer, ids[1], fund)
 
   for list in ["/alumni?limit=1", "/campaigns/{fund}/reachable?class_year={year}&limit=1"] {

@@ -4,8 +4,8 @@ import server/test_db
 import ./database
 import ./main
 import ./scenes {
-  add_volunteer, admin, change_quota, documented_status, ids_in, log, log_as, move_volunteer,
-  new_alumnus, new_campaign, release, reserve_apart, reserve_for, set_consent, status_of,
+  add_volunteer, admin, change_quota, documented_status, ids_in, log, move_volunteer, new_alumnus,
+  new_campaign, new_reservation, release, reserve_apart, reserve_for, set_consent, status_of,
   with_server, with_token,
 }
 
@@ -263,7 +263,7 @@ test "a volunteer whose class is corrected works in the new one, with the same t
 
 test "a correction that leaves the class as it is cancels nothing" {
   with_two_classes(ann => {
-    held = reserve_for(ann, of_1990[0], fund).int_at("id")
+    held = new_reservation(ann, of_1990[0], fund)
     renamed = as_listed(ann_id).replace("Ann", "Anne")
     for body in [`{"name":"Anne"}`, `{}`, `{"class_year":1990}`] {
       reply = admin().patch("/accounts/{ann_id}", body)
@@ -280,9 +280,7 @@ test "a correction that leaves the class as it is cancels nothing" {
 test "a change of class keeps a volunteer's contacts, choices and use of the quota" {
   with_two_classes(ann => {
     change_quota(2)
-    for person in of_1990 {
-      _ = log_as(ann, reserve_for(ann, person, fund).int_at("id"), :reached)
-    }
+    for person in of_1990 { _ = log(ann, new_reservation(ann, person, fund), :reached) }
 
     expect set_consent(ann, of_1990[0], :email, false).status() == 200
     paths = ["/contacts?volunteer_id={ann_id}", "/alumni/{of_1990[0]}/consent-history"]
@@ -320,7 +318,7 @@ test "a change of class cancels just that volunteer's open reservations, for goo
     (used, released) = (reserve_apart(ann, pat), reserve_apart(ann, pat))
     _ = log(ann, used)
     release(ann, released)
-    open = of_1990.map(person => reserve_for(ann, person, fund).int_at("id"))
+    open = of_1990.map(person => new_reservation(ann, person, fund))
     bos = reserve_apart(bo, lee)
     if not has_token { _ = admin().delete("/accounts/{ann_id}/token") }
 
@@ -337,16 +335,16 @@ test "a volunteer who has changed class can log a call that they had made, but n
   with_two_classes(ann => {
     (bo, pat) = (add_volunteer("Bo"), of_1990[0])
     retrying = ann.with_header("idempotency-key", "k")
-    id = reserve_for(retrying, pat, fund).int_at("id")
+    id = new_reservation(retrying, pat, fund)
     _ = move_volunteer(ann_id, 1991)
     for reply in [ann.get("/reservations/{id}"), reserve_for(retrying, pat, fund)] {
       expect reply.text_at("status") == "cancelled"
       expect not reply.contains("alumnus_id") and not reply.contains("Pat")
     }
 
-    bos = reserve_for(bo, pat, fund).int_at("id")
+    bos = new_reservation(bo, pat, fund)
     expect documented_status(log(ann, id)) == "409 reservation_ended"
-    late = log_as(ann, id, :reached, allow_late: true)
+    late = log(ann, id, :reached, allow_late: true)
     expect late.json_at("is_late") == "true" and not late.contains("alumnus_id")
     expect status_of(bos) == "cancelled already_reached"
     expect ann.get("/alumni/{pat}/contacts").status() == 404
@@ -359,7 +357,7 @@ test "a retry of a contact or a no gets its first reply, even after a change of 
     (logging, refusing) =
       (ann.with_header("idempotency-key", "a"), ann.with_header("idempotency-key", "b"))
     pat = of_1990[0]
-    id = reserve_for(ann, pat, fund).int_at("id")
+    id = new_reservation(ann, pat, fund)
     (logged, refused) = (log(logging, id), set_consent(refusing, pat, :call, false))
     expect logged.status() == 201 and refused.status() == 200
 
@@ -371,7 +369,7 @@ test "a retry of a contact or a no gets its first reply, even after a change of 
 
 test "a volunteer who is at work while their class changes is left holding nobody in the old one" {
   with_two_classes(ann => {
-    held = reserve_for(ann, of_1990[0], fund).int_at("id")
+    held = new_reservation(ann, of_1990[0], fund)
     replies = simulate(only: [], () => {
       tasks.map_index(3, i => match i {
         0 => move_volunteer(ann_id, 1991)

@@ -1,8 +1,8 @@
 import server/scenarios
 import ./consent { Channel }
 import ./scenes {
-  add_volunteer, admin, documented_status, ids_in, new_alumnus, new_campaign, reserve_for,
-  set_address, status_of, with_server,
+  add_volunteer, admin, documented_status, ids_in, new_alumnus, new_campaign, new_reservation,
+  reserve_for, set_address, status_of, with_server,
 }
 
 with scenarios
@@ -58,7 +58,7 @@ test "moving someone to another class cancels their old classmates' reservations
   with_server(() => {
     pat = new_alumnus("Pat")
     ann = add_volunteer("Ann")
-    id = reserve_for(ann, pat, new_campaign("Fund")).int_at("id")
+    id = new_reservation(ann, pat, new_campaign("Fund"))
     expect ann.get("/reservations/{id}").int_at("alumnus_id") == pat
 
     reply = admin().patch("/alumni/{pat}", `{"class_year":1991}`)
@@ -74,8 +74,8 @@ test "removing an address cancels its channel's reservations, and no more are gr
   with_server(() => {
     (ann, pat) = (add_volunteer("Ann"), new_alumnus("Pat"))
     (fund, gala) = (new_campaign("Fund", [channel]), new_campaign("Gala"))
-    id = reserve_for(ann, pat, fund, channel).int_at("id")
-    other = reserve_for(ann, pat, gala, if channel is :call { :email } else { :call }).int_at("id")
+    id = new_reservation(ann, pat, fund, channel)
+    other = new_reservation(ann, pat, gala, if channel is :call { :email } else { :call })
 
     expect set_address(pat, channel, none).json_at("cancelled_reservations") == "[{id}]"
     expect status_of(id) == "cancelled no_address" and status_of(other) == "open"

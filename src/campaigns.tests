@@ -3,8 +3,8 @@ import server/scenarios { move_clock }
 import server/test_db
 import ./rules { Outcome }
 import ./scenes {
-  add_volunteer, admin, documented_status, ids_in, log, log_as, merge_records, new_alumnus,
-  new_campaign, reserve_for, set_address, set_consent, status_of, with_server,
+  add_volunteer, admin, documented_status, ids_in, log, merge_records, new_alumnus, new_campaign,
+  new_reservation, reserve_for, set_address, set_consent, status_of, with_server,
 }
 
 with scenarios
@@ -35,9 +35,9 @@ test "closing a campaign cancels its open reservations, and no others" {
   with_server(() => {
     (ann, pat, lee) = (add_volunteer("Ann"), new_alumnus("Pat"), new_alumnus("Lee"))
     (fund, gala) = (new_campaign("Fund"), new_campaign("Gala"))
-    stale = reserve_for(ann, lee, fund).int_at("id")
+    stale = new_reservation(ann, lee, fund)
     move_clock(72h)
-    ids = [fund, gala].map(campaign => reserve_for(ann, pat, campaign).int_at("id"))
+    ids = [fund, gala].map(campaign => new_reservation(ann, pat, campaign))
 
     closed = admin().post("/campaigns/{fund}/close", "")
     expect closed.json_at("cancelled_reservations") == "[{ids[0]}]"
@@ -67,16 +67,14 @@ test "progress counts each person under the first heading that fits, even after 
   with_server(() => {
     (ann, fund, gala) = (add_volunteer("Ann"), new_campaign("Fund"), new_campaign("Gala"))
     ids = List.filled_by(7, i => new_alumnus("Pat {i}"))
-    _ = log_as(ann, reserve_for(ann, ids[0], fund).int_at("id"), :reached)
+    _ = log(ann, new_reservation(ann, ids[0], fund), :reached)
     for channel in Channel.all { _ = set_consent(ann, ids[0], channel, false) }
     _ = reserve_for(ann, ids[1], fund)
-    _ = log_as(ann, reserve_for(ann, ids[2], fund).int_at("id"), :try_later, wait_days: 3)
-    for _ in 0..2 {
-      _ = log_as(ann, reserve_for(ann, ids[3], fund).int_at("id"), :no_answer)
-    }
+    _ = log(ann, new_reservation(ann, ids[2], fund), :try_later, wait_days: 3)
+    for _ in 0..2 { _ = log(ann, new_reservation(ann, ids[3], fund), :no_answer) }
 
     for channel in Channel.all { _ = set_address(ids[4], channel, none) }
-    _ = log(ann, reserve_for(ann, ids[5], fund).int_at("id"))
+    _ = log(ann, new_reservation(ann, ids[5], fund))
     _ = reserve_for(ann, ids[6], gala)
 
     path = "/campaigns/{fund}/progress?class_year=1990"
@@ -100,14 +98,14 @@ test "an outcome still counts once its contact is older than the cap's period" {
   with_server(() => {
     (ann, fund) = (add_volunteer("Ann"), new_campaign("Fund", [:call]))
     (pat, twin) = (new_alumnus("Pat"), new_alumnus("Pat"))
-    _ = log_as(ann, reserve_for(ann, pat, fund).int_at("id"), outcome, wait_days)
+    _ = log(ann, new_reservation(ann, pat, fund), outcome, wait_days)
     move_clock(24h * 89)
 
     expect documented_status(reserve_for(ann, pat, fund)) == "409 {refusal}"
     expect admin().get("/campaigns/{fund}/progress").int_at(heading) == 1
     expect ids_in(ann.get("/campaigns/{fund}/reachable?class_year=1990")) == [twin]
 
-    held = reserve_for(ann, twin, fund).int_at("id")
+    held = new_reservation(ann, twin, fund)
     _ = merge_records(twin, pat)
     expect status_of(held) == "cancelled {refusal}"
   })
@@ -117,7 +115,7 @@ test "only staff see progress, which counts merged records once, in their presen
   with_server(() => {
     (ann, fund) = (add_volunteer("Ann"), new_campaign("Fund"))
     (pat, patty, _) = (new_alumnus("Pat"), new_alumnus("Patty", 1991), new_alumnus("Lee", 1992))
-    _ = log_as(ann, reserve_for(ann, pat, fund).int_at("id"), :reached)
+    _ = log(ann, new_reservation(ann, pat, fund), :reached)
     _ = merge_records(patty, pat)
 
     path = "/campaigns/{fund}/progress"

@@ -3,7 +3,7 @@ import server/scenarios { move_clock }
 import server/test_db
 import ./scenes {
   add_volunteer, admin, change_cap, documented_status, log, new_alumnus, new_campaign,
-  reserve_apart, reserve_for, status_of, with_server,
+  new_reservation, reserve_apart, reserve_for, status_of, with_server,
 }
 
 with scenarios
@@ -44,9 +44,9 @@ test "a longer period makes old contacts count again" {
   with_server(() => {
     change_cap(1, days: 7)
     (ann, pat, fund) = (add_volunteer("Ann"), new_alumnus("Pat"), new_campaign("Fund"))
-    _ = log(ann, reserve_for(ann, pat, fund).int_at("id"))
+    _ = log(ann, new_reservation(ann, pat, fund))
     move_clock(24h * 8)
-    id = reserve_for(ann, pat, fund).int_at("id")
+    id = new_reservation(ann, pat, fund)
 
     change_cap(1, days: 9)
     expect status_of(id) == "cancelled cap_reached"

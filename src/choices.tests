@@ -1,8 +1,8 @@
 import tasks
 import server/scenarios { anonymous, move_clock }
 import ./scenes {
-  add_volunteer, admin, change_quota, documented_status, ids_in, log, log_as, merge_as,
-  move_volunteer, new_alumnus, new_campaign, opt_out_on, reserve_apart, reserve_for, set_consent,
+  add_volunteer, admin, change_quota, documented_status, ids_in, log, merge_as, move_volunteer,
+  new_alumnus, new_campaign, new_reservation, opt_out_on, reserve_apart, reserve_for, set_consent,
   status_of, with_server,
 }
 
@@ -11,7 +11,7 @@ with scenarios
 test "a no cancels the open reservations for that channel, and a yes doesn't bring them back" {
   with_server(() => {
     (ann, pat, fund) = (add_volunteer("Ann"), new_alumnus("Pat"), new_campaign("Fund"))
-    call = reserve_for(ann, pat, fund, :call).int_at("id")
+    call = new_reservation(ann, pat, fund, :call)
     letter = reserve_apart(ann, pat, :letter)
 
     expect set_consent(admin(), pat, :call, false).json_at("cancelled_reservations") == "[{call}]"
@@ -28,7 +28,7 @@ test "a no cancels the open reservations for that channel, and a yes doesn't bri
 test "a reservation that had already expired isn't reported as cancelled" {
   with_server(() => {
     pat = new_alumnus("Pat")
-    id = reserve_for(add_volunteer("Ann"), pat, new_campaign("Fund")).int_at("id")
+    id = new_reservation(add_volunteer("Ann"), pat, new_campaign("Fund"))
     move_clock(72h)
     expect set_consent(admin(), pat, :call, false).json_at("cancelled_reservations") == "[]"
     expect status_of(id) == "expired"
@@ -83,9 +83,9 @@ test "a volunteer who has changed class can still pass on a no, by their old res
   with_server(() => {
     (ann, bo) = (add_volunteer("Ann"), add_volunteer("Bo"))
     (pat, fund) = (new_alumnus("Pat Lee"), new_campaign("Fund"))
-    anns = reserve_for(ann, pat, fund).int_at("id")
+    anns = new_reservation(ann, pat, fund)
     _ = move_volunteer(2, 1991)
-    bos = reserve_for(bo, pat, fund).int_at("id")
+    bos = new_reservation(bo, pat, fund)
     expect documented_status(set_consent(ann, pat, :call, false)) == "404"
 
     reply = opt_out_on(ann, anns, :call)
@@ -109,8 +109,8 @@ test "an opt-out follows the person through a merge into another class, a year l
   with_server(() => {
     (ann, cy, fund) = (add_volunteer("Ann"), add_volunteer("Cy", 1991), new_campaign("Fund"))
     (pat, roy) = (new_alumnus("Pat Lee"), new_alumnus("Pat Roy", 1991))
-    id = reserve_for(ann, pat, fund).int_at("id")
-    _ = log_as(ann, id, :no_answer)
+    id = new_reservation(ann, pat, fund)
+    _ = log(ann, id, :no_answer)
     expect documented_status(merge_as(roy, pat, "Pat Roy", "Pat Lee")) == "200"
     move_clock(24h * 365)
 
@@ -127,7 +127,7 @@ test "an opt-out follows the person through a merge into another class, a year l
 test "only a reservation's volunteer opts out on it, of any channel, and needs no quota" {
   with_server(() => {
     (ann, bo, pat) = (add_volunteer("Ann"), add_volunteer("Bo"), new_alumnus("Pat Lee"))
-    id = reserve_for(ann, pat, new_campaign("Fund")).int_at("id")
+    id = new_reservation(ann, pat, new_campaign("Fund"))
     paths = ["/alumni/{pat}", "/alumni/{pat}/consent-history", "/reservations"]
     was = paths.map(path => admin().get(path).body)
 
@@ -152,7 +152,7 @@ test "an opt-out that races with a merge and a reservation is kept, and leaves n
   with_server(() => {
     (ann, cy, fund) = (add_volunteer("Ann"), add_volunteer("Cy", 1991), new_campaign("Fund"))
     (pat, roy) = (new_alumnus("Pat Lee"), new_alumnus("Pat Roy", 1991))
-    id = reserve_for(ann, pat, fund).int_at("id")
+    id = new_reservation(ann, pat, fund)
     _ = simulate(
       only: [],
       () => tasks.all(

@@ -4,9 +4,9 @@ import server/scenarios { move_clock }
 import server/test_db
 import ./rules { Outcome }
 import ./scenes {
-  add_volunteer, admin, broken_rule, change_cap, documented_status, ids_in, log, log_as, merge_as,
-  merge_records, new_alumnus, new_campaign, release, reserve_apart, reserve_for, set_address,
-  set_consent, status_of, strike_out, with_server,
+  add_volunteer, admin, broken_rule, change_cap, documented_status, ids_in, log, merge_as,
+  merge_records, new_alumnus, new_campaign, new_reservation, release, reserve_apart, reserve_for,
+  set_address, set_consent, status_of, strike_out, with_server,
 }
 
 with scenarios
@@ -16,7 +16,7 @@ test "a contact uses up its reservation, and counts in every campaign for a peri
     change_cap(1, days: 30)
     (ann, bo, pat) = (add_volunteer("Ann"), add_volunteer("Bo"), new_alumnus("Pat"))
     (fund, gala) = (new_campaign("Fund"), new_campaign("Gala"))
-    id = reserve_for(ann, pat, fund).int_at("id")
+    id = new_reservation(ann, pat, fund)
     expect documented_status(log(bo, id)) == "404" and documented_status(log(admin(), id)) == "403"
     expect documented_status(log(ann, id)) == "201" and status_of(id) == "used"
     expect documented_status(log(ann, id, allow_late: true)) == "409 already_logged"
@@ -32,8 +32,8 @@ test "staff read a person's whole history, and a volunteer their own part" {
   with_server(() => {
     (ann, bo) = (add_volunteer("Ann"), add_volunteer("Bo"))
     (pat, fund) = (new_alumnus("Pat"), new_campaign("Fund"))
-    _ = log(ann, reserve_for(ann, pat, fund).int_at("id"), note: "Will come")
-    _ = log(bo, reserve_for(bo, pat, fund).int_at("id"), note: "Pledged")
+    _ = log(ann, new_reservation(ann, pat, fund), note: "Will come")
+    _ = log(bo, new_reservation(bo, pat, fund), note: "Pledged")
     expect admin().get("/alumni/{pat}/contacts").int_at("items.size") == 2
 
     bos = bo.get("/alumni/{pat}/contacts")
@@ -47,7 +47,7 @@ test "staff list all contacts in order of id, by volunteer and by lateness" {
     (ann, cy, fund) = (add_volunteer("Ann"), add_volunteer("Cy", 1991), new_campaign("Fund"))
     for is_late in [false, true] {
       for (volunteer, year) in [(ann, 1990), (cy, 1991)] {
-        id = reserve_for(volunteer, new_alumnus("Pat", year), fund).int_at("id")
+        id = new_reservation(volunteer, new_alumnus("Pat", year), fund)
         if is_late { release(volunteer, id) }
         _ = log(volunteer, id, allow_late: true)
       }
@@ -72,7 +72,7 @@ test "staff list contacts by campaign and by outcome, struck or not" {
     outcomes: List<Outcome?> = [:reached, :no_answer, none]
     for campaign in [fund, gala] {
       for outcome in outcomes {
-        _ = log_as(ann, reserve_for(ann, new_alumnus("Pat"), campaign).int_at("id"), outcome)
+        _ = log(ann, new_reservation(ann, new_alumnus("Pat"), campaign), outcome)
       }
     }
 
@@ -88,7 +88,7 @@ test "staff list contacts by campaign and by outcome, struck or not" {
 test "a call in which someone said no can still be logged, but only as late" {
   with_server(() => {
     (ann, pat) = (add_volunteer("Ann"), new_alumnus("Pat"))
-    id = reserve_for(ann, pat, new_campaign("Fund")).int_at("id")
+    id = new_reservation(ann, pat, new_campaign("Fund"))
     _ = set_consent(ann, pat, :call, false)
     expect documented_status(log(ann, id)) == "409 reservation_ended"
     late = log(ann, id, allow_late: true)
@@ -102,11 +102,11 @@ test "a late contact counts, and cancels the reservation that took its room" {
     change_cap(1)
     (ann, bo) = (add_volunteer("Ann"), add_volunteer("Bo"))
     (pat, fund) = (new_alumnus("Pat"), new_campaign("Fund"))
-    anns = reserve_for(ann, pat, fund).int_at("id")
+    anns = new_reservation(ann, pat, fund)
     move_clock(72h)
     expect documented_status(log(ann, anns)) == "409 reservation_ended"
 
-    bos = reserve_for(bo, pat, fund).int_at("id")
+    bos = new_reservation(bo, pat, fund)
     expect documented_status(log(ann, anns, allow_late: true)) == "201"
     expect status_of(anns) == "expired" and status_of(bos) == "cancelled cap_reached"
   })
@@ -131,7 +131,7 @@ test "two logs of one reservation at once save one contact, and open no gap in t
 test "the database refuses to delete or rewrite a contact" {
   with_server(() => {
     ann = add_volunteer("Ann")
-    _ = log(ann, reserve_for(ann, new_alumnus("Pat"), new_campaign("Fund")).int_at("id"))
+    _ = log(ann, new_reservation(ann, new_alumnus("Pat"), new_campaign("Fund")))
     expect broken_rule(["delete from contact"]) == "contacts_are_kept"
     expect broken_rule(["update contact set logged_at = '2001-01-01'"]) == "contacts_are_final"
     expect broken_rule(["update contact set note = 'Something else'"]) == "contacts_are_final"
@@ -141,7 +141,7 @@ test "the database refuses to delete or rewrite a contact" {
 test "if the clock goes back, the oldest reservation can still be used" {
   with_server(() => {
     (ann, pat, fund) = (add_volunteer("Ann"), new_alumnus("Pat"), new_campaign("Fund"))
-    _ = log(ann, reserve_for(ann, pat, fund).int_at("id"))
+    _ = log(ann, new_reservation(ann, pat, fund))
     move_clock(24h * 30)
     ids = [reserve_apart(ann, pat), reserve_apart(ann, pat)]
 
@@ -158,8 +158,8 @@ test "striking false late contacts frees their room, and reopens nothing" {
     anns = [reserve_apart(ann, pat), reserve_apart(ann, pat)]
     for id in anns { release(ann, id) }
     _ = admin().patch("/alumni/{pat}", `{"class_year":1991}`)
-    cys = reserve_for(cy, pat, fund).int_at("id")
-    ids = anns.map(id => log(ann, id, "Note {id}", allow_late: true).int_at("id"))
+    cys = new_reservation(cy, pat, fund)
+    ids = anns.map(id => log(ann, id, note: "Note {id}", allow_late: true).int_at("id"))
     expect status_of(cys) == "cancelled cap_reached"
     expect ids_in(admin().get("/contacts?volunteer_id=2&is_late=true")) == ids
 
@@ -183,8 +183,8 @@ test "striking false late contacts frees their room, and reopens nothing" {
 test "only staff strike a contact, once, and its volunteer only sees when" {
   with_server(() => {
     (ann, pat) = (add_volunteer("Ann"), new_alumnus("Pat"))
-    reserved = reserve_for(ann, pat, new_campaign("Fund")).int_at("id")
-    logged = log(ann, reserved, "Pledged")
+    reserved = new_reservation(ann, pat, new_campaign("Fund"))
+    logged = log(ann, reserved, note: "Pledged")
     id = logged.int_at("id")
     expect documented_status(strike_out(ann, id)) == "403"
       and documented_status(strike_out(admin(), 99)) == "404"
@@ -206,7 +206,7 @@ test "only staff strike a contact, once, and its volunteer only sees when" {
 test "a strike needs a reason of 1 to 500 characters" {
   with_server(() => {
     (ann, pat, fund) = (add_volunteer("Ann"), new_alumnus("Pat"), new_campaign("Fund"))
-    ids = [pat, pat].map(id => log(ann, reserve_for(ann, id, fund).int_at("id")).int_at("id"))
+    ids = [pat, pat].map(id => log(ann, new_reservation(ann, id, fund)).int_at("id"))
     for body in [`{}`, `{"reason":""}`, `{"reason":"\u0000"}`] {
       expect documented_status(admin().post("/contacts/{ids[0]}/strike", body)) == "400"
     }
@@ -222,7 +222,7 @@ test "a struck contact doesn't count after a merge or a change of the cap" {
   with_server(() => {
     (ann, fund) = (add_volunteer("Ann"), new_campaign("Fund"))
     (pat, patty) = (new_alumnus("Pat"), new_alumnus("Patty"))
-    ids = [pat, patty].map(id => log(ann, reserve_for(ann, id, fund).int_at("id")).int_at("id"))
+    ids = [pat, patty].map(id => log(ann, new_reservation(ann, id, fund)).int_at("id"))
     open = reserve_apart(ann, pat)
     struck_at = strike_out(admin(), ids[0]).text_at("struck_at")
 
@@ -241,7 +241,7 @@ test "a struck contact doesn't count after a merge or a change of the cap" {
 test "of two strikes at once only one stands, even if a merge is moving the contact" {
   with_server(() => {
     (ann, pat, patty) = (add_volunteer("Ann"), new_alumnus("Pat"), new_alumnus("Patty"))
-    id = log(ann, reserve_for(ann, patty, new_campaign("Fund")).int_at("id")).int_at("id")
+    id = log(ann, new_reservation(ann, patty, new_campaign("Fund"))).int_at("id")
     (replies, _) = simulate(
       only: [],
       () => tasks.all(
@@ -260,7 +260,7 @@ test "of two strikes at once only one stands, even if a merge is moving the cont
 test "a strike is taken even if the clock has gone back, and left the person over the cap" {
   with_server(() => {
     (ann, pat, fund) = (add_volunteer("Ann"), new_alumnus("Pat"), new_campaign("Fund"))
-    ids = [pat, pat].map(id => log(ann, reserve_for(ann, id, fund).int_at("id")).int_at("id"))
+    ids = [pat, pat].map(id => log(ann, new_reservation(ann, id, fund)).int_at("id"))
     move_clock(24h * 30)
     for _ in 0..2 {
       expect documented_status(reserve_for(ann, pat, new_campaign("Gala"))) == "201"
@@ -278,10 +278,10 @@ test "a contact shows its outcome, late or on time and struck or not, and counts
     (ann, fund, gala) = (add_volunteer("Ann"), new_campaign("Fund"), new_campaign("Gala"))
     for outcome in Outcome.all {
       pat = new_alumnus("Pat")
-      id = reserve_for(ann, pat, fund).int_at("id")
+      id = new_reservation(ann, pat, fund)
       move_clock(if is_late { 72h } else { 1h })
       wait_days = if outcome is :try_later { some(90) } else { none }
-      logged = log_as(ann, id, outcome, wait_days, allow_late: is_late)
+      logged = log(ann, id, outcome, wait_days, allow_late: is_late)
       expect documented_status(reserve_for(ann, pat, gala, :email)) == "409 cap_reached"
 
       for shown in [logged, strike_out(admin(), logged.int_at("id"))] {
@@ -300,7 +300,7 @@ test "a contact shows its outcome, late or on time and struck or not, and counts
 test "an outcome has to be known, and only try_later has wait_days, from 1 to 90" {
   with_server(() => {
     ann = add_volunteer("Ann")
-    id = reserve_for(ann, new_alumnus("Pat"), new_campaign("Fund")).int_at("id")
+    id = new_reservation(ann, new_alumnus("Pat"), new_campaign("Fund"))
     for body in [
       `{"outcome":"try_later"}`,
       `{"outcome":"try_later","wait_days":null}`,
@@ -315,7 +315,7 @@ test "an outcome has to be known, and only try_later has wait_days, from 1 to 90
       expect status_of(id) == "open"
     }
 
-    logged = ann.post("/reservations/{id}/contact", `{"outcome":null,"wait_days":null}`)
+    logged = ann.post("/reservations/{id}/contact", each(`{"outcome":null,"wait_days":null}`, `{}`))
     expect documented_status(logged) == "201" and not logged.contains("outcome")
   })
 }
@@ -325,9 +325,9 @@ test "bad_address marks that text in every campaign, until it's struck" {
     (ann, bo, pat) = (add_volunteer("Ann"), add_volunteer("Bo"), new_alumnus("Pat"))
     (fund, gala) = (new_campaign("Fund"), new_campaign("Gala"))
     _ = set_address(pat, :call, "555-0100")
-    anns = reserve_for(ann, pat, fund).int_at("id")
-    bos = reserve_for(bo, pat, gala).int_at("id")
-    contact = log_as(ann, anns, :bad_address).int_at("id")
+    anns = new_reservation(ann, pat, fund)
+    bos = new_reservation(bo, pat, gala)
+    contact = log(ann, anns, :bad_address).int_at("id")
     expect status_of(bos) == "cancelled no_address"
     for campaign in [fund, gala] {
       expect bo.get("/campaigns/{campaign}/reachable?class_year=1990").json_at("items")
@@ -341,7 +341,7 @@ test "bad_address marks that text in every campaign, until it's struck" {
     expect documented_status(reserve_for(bo, pat, fund)) == "409 no_address"
     for unusable in [none, some("555-0100")] {
       _ = set_address(pat, :call, "555-0199")
-      id = reserve_for(bo, pat, fund).int_at("id")
+      id = new_reservation(bo, pat, fund)
       expect set_address(pat, :call, unusable).json_at("cancelled_reservations") == "[{id}]"
     }
 
@@ -357,9 +357,9 @@ test "bad_address marks the address from the grant, and not one that was saved s
     (ann, bo) = (add_volunteer("Ann"), add_volunteer("Bo"))
     (pat, fund) = (new_alumnus("Pat"), new_campaign("Fund"))
     _ = set_address(pat, :call, "555-0100")
-    id = reserve_for(ann, pat, fund).int_at("id")
+    id = new_reservation(ann, pat, fund)
     expect set_address(pat, :call, "555-0199").json_at("cancelled_reservations") == "[]"
-    _ = log_as(ann, id, :bad_address)
+    _ = log(ann, id, :bad_address)
     expect not ann.get("/alumni/{pat}/contacts").contains("555-01")
     expect not ann.get("/reservations/{id}").contains("555-01")
 
@@ -374,7 +374,7 @@ test "someone who is reached is finished with for that campaign, until the conta
   with_server(() => {
     (ann, pat) = (add_volunteer("Ann"), new_alumnus("Pat"))
     (fund, gala) = (new_campaign("Fund"), new_campaign("Gala"))
-    contact = log_as(ann, reserve_for(ann, pat, fund).int_at("id"), :reached).int_at("id")
+    contact = log(ann, new_reservation(ann, pat, fund), :reached).int_at("id")
     move_clock(24h * 31)
     expect documented_status(reserve_for(ann, pat, fund, :email)) == "409 already_reached"
     expect documented_status(reserve_for(ann, pat, gala)) == "201"
@@ -388,7 +388,7 @@ test "someone who asks to be tried later waits for that campaign only" {
   with_server(() => {
     (ann, bo, pat) = (add_volunteer("Ann"), add_volunteer("Bo"), new_alumnus("Pat"))
     (fund, gala) = (new_campaign("Fund"), new_campaign("Gala"))
-    logged = log_as(ann, reserve_for(ann, pat, fund).int_at("id"), :try_later, wait_days: 3)
+    logged = log(ann, new_reservation(ann, pat, fund), :try_later, wait_days: 3)
     expect logged.text_at("logged_at").starts_with("2027-03-01T09:00")
     expect logged.text_at("wait_until").starts_with("2027-03-04T09:00")
     expect ids_in(bo.get("/campaigns/{fund}/reachable?class_year=1990")).is_empty()
@@ -401,7 +401,7 @@ test "someone who asks to be tried later waits for that campaign only" {
     }
 
     move_clock(1m)
-    _ = log_as(bo, reserve_for(bo, pat, fund).int_at("id"), :no_answer)
+    _ = log(bo, new_reservation(bo, pat, fund), :no_answer)
     for id in [fund, gala] {
       expect documented_status(reserve_for(bo, pat, id)) == "409 cap_reached"
     }
@@ -419,13 +419,13 @@ test "a late outcome cancels the reservation that it forbids, which can still be
   with_server(() => {
     (ann, bo) = (add_volunteer("Ann"), add_volunteer("Bo"))
     (pat, fund) = (new_alumnus("Pat"), new_campaign("Fund"))
-    anns = reserve_for(ann, pat, fund).int_at("id")
+    anns = new_reservation(ann, pat, fund)
     release(ann, anns)
-    bos = reserve_for(bo, pat, fund).int_at("id")
+    bos = new_reservation(bo, pat, fund)
     wait_days = if outcome is :try_later { some(1) } else { none }
-    expect documented_status(log_as(ann, anns, outcome, wait_days, allow_late: true)) == "201"
+    expect documented_status(log(ann, anns, outcome, wait_days, allow_late: true)) == "201"
     expect status_of(bos) == status
-    expect documented_status(log_as(bo, bos, outcome, wait_days, allow_late: true)) == "201"
+    expect documented_status(log(bo, bos, outcome, wait_days, allow_late: true)) == "201"
   })
 }
 
@@ -433,12 +433,12 @@ test "an outcome that races with a reservation leaves none open" {
   outcome = each(Outcome.reached, :try_later, :bad_address)
   with_server(() => {
     (ann, pat, fund) = (add_volunteer("Ann"), new_alumnus("Pat"), new_campaign("Fund"))
-    id = reserve_for(ann, pat, fund).int_at("id")
+    id = new_reservation(ann, pat, fund)
     release(ann, id)
     wait_days = if outcome is :try_later { some(1) } else { none }
     (logged, reserved) = simulate(only: [], () => {
       tasks.all(
-        () => log_as(ann, id, outcome, wait_days, allow_late: true),
+        () => log(ann, id, outcome, wait_days, allow_late: true),
         () => reserve_for(ann, pat, fund),
       )
     })
@@ -451,7 +451,7 @@ test "an outcome that races with a reservation leaves none open" {
 test "a note has at most 10,000 characters, and a strike's reason is kept as it was sent" {
   with_server(() => {
     ann = add_volunteer("Ann")
-    id = reserve_for(ann, new_alumnus("Pat Lee"), new_campaign("Fund")).int_at("id")
+    id = new_reservation(ann, new_alumnus("Pat Lee"), new_campaign("Fund"))
     expect log(ann, id, note: "é".repeat(10_001)).status() == 400 and status_of(id) == "open"
 
     logged = log(ann, id, note: "é".repeat(10_000))

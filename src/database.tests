@@ -5,8 +5,8 @@ import server/scenarios { move_clock }
 import ./consent { Channel }
 import ./rules { Outcome }
 import ./scenes {
-  add_volunteer, admin, allows_all, broken_rule, change_cap, change_quota, log, log_as,
-  move_volunteer, new_alumnus, new_campaign, reserve_apart, reserve_for, set_consent, status_of,
+  add_volunteer, admin, allows_all, broken_rule, change_cap, change_quota, log, move_volunteer,
+  new_alumnus, new_campaign, new_reservation, reserve_apart, reserve_for, set_consent, status_of,
   with_server, with_token,
 }
 
@@ -84,7 +84,7 @@ test "the database refuses a reservation over the cap, until room is freed" {
   with_server(() => {
     (ann, pat, lee) = (add_volunteer("Ann"), new_alumnus("Pat"), new_alumnus("Lee"))
     (_, gala, drive) = (new_campaign("Fund"), new_campaign("Gala"), new_campaign("Drive"))
-    _ = log(ann, reserve_for(ann, pat, gala, :email).int_at("id"))
+    _ = log(ann, new_reservation(ann, pat, gala, :email))
     expect broken_rule([reserving(pat)]) is none
     expect broken_rule([reserving(pat, gala)]) == over_the_cap
     expect broken_rule([reserving(lee), reserving(lee, gala), reserving(lee, drive)])
@@ -128,7 +128,7 @@ test "the database refuses a stricter cap that leaves too many reservations open
   with_server(() => {
     change_cap(2, days: 7)
     (ann, pat, fund) = (add_volunteer("Ann"), new_alumnus("Pat"), new_campaign("Fund"))
-    _ = log(ann, reserve_for(ann, pat, fund).int_at("id"))
+    _ = log(ann, new_reservation(ann, pat, fund))
     move_clock(24h * 8)
     ids = [reserve_apart(ann, pat), reserve_apart(ann, pat)]
 
@@ -161,9 +161,9 @@ test "the database takes a contact over the cap only if it's late, and nothing s
   with_server(() => {
     change_cap(1)
     (ann, pat, fund) = (add_volunteer("Ann"), new_alumnus("Pat"), new_campaign("Fund"))
-    released = reserve_for(ann, pat, fund).int_at("id")
+    released = new_reservation(ann, pat, fund)
     _ = admin().post("/reservations/{released}/release", "")
-    open = reserve_for(ann, pat, fund).int_at("id")
+    open = new_reservation(ann, pat, fund)
     late = logging(released, is_late: true)
     on_time = [ending(open, "used"), logging(open, is_late: false)]
 
@@ -178,7 +178,7 @@ test "the database counts no struck contact, for a reservation, a contact, a mer
   with_server(() => {
     change_cap(1)
     (ann, pat, fund) = (add_volunteer("Ann"), new_alumnus("Pat"), new_campaign("Fund"))
-    contact = log(ann, reserve_for(ann, pat, fund).int_at("id")).int_at("id")
+    contact = log(ann, new_reservation(ann, pat, fund)).int_at("id")
     expect broken_rule([reserving(pat)]) == over_the_cap
     expect broken_rule([striking(contact)]) is none
 
@@ -194,7 +194,7 @@ test "the database only takes a whole strike by staff, and never loses or rewrit
   with_server(() => {
     (ann, pat, fund) = (add_volunteer("Ann"), new_alumnus("Pat"), new_campaign("Fund"))
     sam = admin().post("/accounts", `{"name":"Sam","role":"staff"}`).int_at("id")
-    ids = [reserve_apart(ann, pat), reserve_for(ann, pat, fund).int_at("id")]
+    ids = [reserve_apart(ann, pat), new_reservation(ann, pat, fund)]
     contact = log(ann, ids[0]).int_at("id")
     logging_struck: Sql = """
       insert into contact
@@ -233,7 +233,7 @@ test "the database refuses an open reservation in a closed campaign, and never r
   with_server(() => {
     (ann, pat) = (add_volunteer("Ann"), new_alumnus("Pat"))
     (fund, gala) = (new_campaign("Fund"), new_campaign("Gala"))
-    id = reserve_for(ann, pat, fund).int_at("id")
+    id = new_reservation(ann, pat, fund)
     closing: Sql = "update campaign set is_open = false where id = {fund}"
     rule = "closed_campaigns_hold_nobody"
 
@@ -314,7 +314,7 @@ test "the database only changes consent along with its history" {
 test "the database refuses a write that leaves a disallowed reservation open, or reopens one" {
   with_server(() => {
     (ann, pat) = (add_volunteer("Ann"), new_alumnus("Pat"))
-    id = reserve_for(ann, pat, new_campaign("Fund")).int_at("id")
+    id = new_reservation(ann, pat, new_campaign("Fund"))
     rule = "open_reservations_are_allowed"
     expect broken_rule([allowing(pat, :call, false), recording(pat, :call, false)]) == rule
     expect broken_rule(["update alumnus set class_year = 1991"]) == rule
@@ -356,8 +356,8 @@ test "a database from before these rules upgrades, even with a history that's ou
 test "the database refuses to add, remove or rewrite an outcome" {
   with_server(() => {
     (ann, fund) = (add_volunteer("Ann"), new_campaign("Fund"))
-    ids = ["Pat", "Lee"].map(name => reserve_for(ann, new_alumnus(name), fund).int_at("id"))
-    _ = (log(ann, ids[0]), log_as(ann, ids[1], :try_later, wait_days: 3))
+    ids = ["Pat", "Lee"].map(name => new_reservation(ann, new_alumnus(name), fund))
+    _ = (log(ann, ids[0]), log(ann, ids[1], :try_later, wait_days: 3))
 
     rewrites: List<Sql> = [
       "update contact set outcome = 'reached' where id = 1",
@@ -374,7 +374,7 @@ test "the database refuses to leave a reservation open with no usable address, o
     change_cap(9)
     (ann, pat, twin) = (add_volunteer("Ann"), new_alumnus("Pat"), new_alumnus("Pat"))
     (fund, gala) = (new_campaign("Fund"), new_campaign("Gala"))
-    ids = [fund, gala].map(campaign => reserve_for(ann, pat, campaign).int_at("id"))
+    ids = [fund, gala].map(campaign => new_reservation(ann, pat, campaign))
     rule = "reservations_have_addresses"
     expect broken_rule(["update alumnus set phone = null"]) == rule
     expect broken_rule(["update alumnus set email = null, postal = phone"]) is none
@@ -399,9 +399,9 @@ test "the database refuses to leave a reservation open where its person is reach
     change_cap(9)
     (ann, pat, patty) = (add_volunteer("Ann"), new_alumnus("Pat"), new_alumnus("Patty"))
     (fund, gala) = (new_campaign("Fund"), new_campaign("Gala"))
-    expired = reserve_for(ann, pat, fund).int_at("id")
+    expired = new_reservation(ann, pat, fund)
     move_clock(72h)
-    open = reserve_for(ann, pat, fund).int_at("id")
+    open = new_reservation(ann, pat, fund)
     rule = "reservations_follow_outcomes"
     expect broken_rule([logging_late(expired, outcome)]) == rule
     expect broken_rule([logging_late(expired, outcome), ending(open, "released")]) is none
@@ -496,7 +496,7 @@ test "an upgrade cancels the open reservations that are now forbidden" {
 
     // An old reservation doesn't know its address, so it marks nothing.
     ann = with_token("Ann", "the old token of Ann")
-    expect log_as(ann, 4, :bad_address).text_at("outcome") == "bad_address"
+    expect log(ann, 4, :bad_address).text_at("outcome") == "bad_address"
     expect reserve_for(ann, pat, fund).text_at("address") == "555-0100"
   })
 }

@@ -6,7 +6,7 @@ import server/scenarios { TestClient, move_clock }
 import ./consent { Channel }
 import ./rules { Outcome }
 import ./scenes {
-  add_volunteer, admin, change_cap, change_quota, documented_status, ids_in, log_as, merge_as,
+  add_volunteer, admin, change_cap, change_quota, documented_status, ids_in, log, merge_as,
   move_volunteer, new_alumnus, new_campaign, opt_out_on, reserve_for, set_address, set_consent,
   strike_out, with_server,
 }
@@ -233,7 +233,7 @@ fn Model.log(edit self, edit rng: random.Rng, clients: [TestClient]) {
   wait_days = if outcome == :try_later { some(1 + rng.below(3)) } else { none }
   at = rng.below(@reservations.size)
   edit each = @reservations[at]
-  reply = log_as(clients[each.volunteer], each.id, outcome, wait_days, allow_late)
+  reply = log(clients[each.volunteer], each.id, outcome, wait_days, allow_late: allow_late)
   answer = documented_status(reply)
   if each.logged_hour is not none {
     expect answer == "409 already_logged"

@@ -2,9 +2,9 @@ import tasks
 import server/scenarios
 import server/test_db
 import ./scenes {
-  add_volunteer, admin, allows_all, change_cap, documented_status, ids_in, log, log_as, merge_as,
-  merge_records, new_alumnus, new_campaign, reserve_apart, reserve_for, set_address, set_consent,
-  status_of, with_server,
+  add_volunteer, admin, allows_all, change_cap, documented_status, ids_in, log, merge_as,
+  merge_records, new_alumnus, new_campaign, new_reservation, reserve_apart, reserve_for,
+  set_address, set_consent, status_of, with_server,
 }
 
 with scenarios
@@ -16,8 +16,8 @@ test "a merge keeps each no, and cancels the reservations that it rules out" {
     pat = new_alumnus("Pat", consent: Consent { ..allows_all, call: false })
     patty = new_alumnus("Patty", consent: Consent { ..allows_all, email: false })
     ids = [
-      reserve_for(ann, pat, fund, :email).int_at("id"),
-      reserve_for(ann, patty, fund, :call).int_at("id"),
+      new_reservation(ann, pat, fund, :email),
+      new_reservation(ann, patty, fund, :call),
       reserve_apart(ann, patty, :letter),
     ]
 
@@ -39,8 +39,7 @@ test "both histories count under the cap, and the oldest reservation stays" {
     change_cap(3)
     (ann, fund) = (add_volunteer("Ann"), new_campaign("Fund"))
     (pat, patty) = (new_alumnus("Pat"), new_alumnus("Patty"))
-    contacts =
-      [pat, patty].map(id => log(ann, reserve_for(ann, id, fund).int_at("id")).int_at("id"))
+    contacts = [pat, patty].map(id => log(ann, new_reservation(ann, id, fund)).int_at("id"))
     ids = [patty, pat].map(id => reserve_apart(ann, id))
 
     expect documented_status(merge_records(pat, patty)) == "200"
@@ -57,8 +56,8 @@ test "where both records are held for one campaign, a merge keeps the older rese
     (ann, bo, fund) = (add_volunteer("Ann"), add_volunteer("Bo"), new_campaign("Fund"))
     (pat, patty) = (new_alumnus("Pat"), new_alumnus("Patty"))
     ids = [
-      reserve_for(ann, pat, fund).int_at("id"),
-      reserve_for(bo, patty, fund).int_at("id"),
+      new_reservation(ann, pat, fund),
+      new_reservation(bo, patty, fund),
       reserve_apart(bo, patty),
     ]
 
@@ -89,7 +88,7 @@ test "the kept record's class and addresses stand, and the duplicate fills its b
     (cy, fund) = (add_volunteer("Cy", 1991), new_campaign("Fund"))
     (pat, patty) = (new_alumnus("Pat"), new_alumnus("Patty", class_year: 1991))
     _ = admin().patch("/alumni/{pat}", `{"addresses":{"email":null}}`)
-    id = reserve_for(cy, patty, fund).int_at("id")
+    id = new_reservation(cy, patty, fund)
 
     expect merge_records(pat, patty).json_at("alumnus.addresses")
       == `{"phone":"Pat's phone","email":"Patty's email","postal":"Pat's street"}`
@@ -105,8 +104,8 @@ test "the duplicate's usable address replaces a marked one, but the same text do
     (ann, fund) = (add_volunteer("Ann"), new_campaign("Fund"))
     (pat, patty) = (new_alumnus("Pat"), new_alumnus("Patty"))
     _ = (set_address(pat, :call, "555-0100"), set_address(patty, :call, phone))
-    _ = log_as(ann, reserve_for(ann, pat, fund).int_at("id"), :bad_address)
-    id = reserve_for(ann, patty, fund).int_at("id")
+    _ = log(ann, new_reservation(ann, pat, fund), :bad_address)
+    id = new_reservation(ann, patty, fund)
 
     expect merge_records(pat, patty).text_at("alumnus.addresses.phone") == phone
     expect status_of(id) == status
@@ -133,7 +132,7 @@ test "a merge judges each address by both histories" {
       (pat, twin) = (new_alumnus("Pat"), new_alumnus("Pat"))
       for (id, marked) in [(pat, "X"), (twin, "Y")] {
         _ = set_address(id, channel, marked)
-        _ = log_as(ann, reserve_for(ann, id, fund, channel).int_at("id"), :bad_address)
+        _ = log(ann, new_reservation(ann, id, fund, channel), :bad_address)
       }
 
       _ = (set_address(pat, channel, kept), set_address(twin, channel, duplicate))
@@ -162,7 +161,7 @@ test "strangers are merged only if staff name both, exactly" {
   with_server(() => {
     (ann, dee, fund) = (add_volunteer("Ann"), add_volunteer("Dee", 2005), new_campaign("Fund"))
     (pat, sam) = (new_alumnus("Pat Lee"), new_alumnus("Sam Roy", 2005))
-    _ = log(dee, reserve_for(dee, sam, fund).int_at("id"))
+    _ = log(dee, new_reservation(dee, sam, fund))
     _ = (reserve_for(ann, pat, fund), reserve_for(dee, sam, fund))
     paths = [
       "/alumni",
@@ -310,7 +309,7 @@ test "after a merge, a reservation shows the kept address, but marks the one fro
     expect ["status", "name", "address"].map(field => shown.text_at(field))
       == ["open", "Pat Lee", "555-0100"]
 
-    expect log_as(ann, id, :bad_address).status() == 201
+    expect log(ann, id, :bad_address).status() == 201
     again = reserve_for(ann, pat, fund)
     expect again.text_at("address") == "555-0100"
     expect set_address(pat, :call, "555-0199").json_at("cancelled_reservations")

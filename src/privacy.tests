@@ -4,7 +4,8 @@ import server/scenarios { move_clock }
 import server/two_worlds
 import ./scenes {
   add_volunteer, admin, change_cap, log, merge_records, move_volunteer, new_alumnus, new_campaign,
-  opt_out_on, release, reserve_apart, reserve_for, set_consent, strike_out, with_server, with_token,
+  new_reservation, opt_out_on, release, reserve_apart, reserve_for, set_consent, strike_out,
+  with_server, with_token,
 }
 
 with scenarios
@@ -27,7 +28,7 @@ test "a volunteer can't tell what happens in another class" {
       (pat, lee, leigh) = (new_alumnus("Pat"), new_alumnus("Lee", 1991), new_alumnus("Leigh", 1991))
       _ = reserve_for(ann, pat, fund)
       held = [(lee, fund), (lee, new_campaign("Gala")), (leigh, fund)].map(((person, campaign)) => {
-        reserve_for(cy, person, campaign).int_at("id")
+        new_reservation(cy, person, campaign)
       })
 
       // Each world logs one contact, since a gap in Ann's own ids would count them (NOTES.md).
@@ -59,7 +60,7 @@ test "a volunteer can't follow someone who has left their class" {
     worlds => {
       (ann, fund) = (add_volunteer("Ann"), new_campaign("Fund"))
       (pat, lee) = (new_alumnus("Pat"), new_alumnus("Lee", 1991))
-      ids = [reserve_for(ann, pat, fund).int_at("id"), reserve_apart(ann, pat)]
+      ids = [new_reservation(ann, pat, fund), reserve_apart(ann, pat)]
       _ = log(ann, ids[0])
       _ = admin().patch("/alumni/{pat}", `{"class_year":1991}`)
 
@@ -101,8 +102,8 @@ test "a volunteer can't tell an address that they hold no open reservation for" 
       (pat, lee, fund) = (new_alumnus("Pat"), new_alumnus("Lee"), new_campaign("Fund"))
 
       // Ann's letters have ended in each way, and the only open ones are Bo's or for Lee.
-      _ = log(ann, reserve_for(ann, pat, fund, :letter).int_at("id"))
-      release(ann, reserve_for(ann, pat, fund, :letter).int_at("id"))
+      _ = log(ann, new_reservation(ann, pat, fund, :letter))
+      release(ann, new_reservation(ann, pat, fund, :letter))
       _ = reserve_for(ann, pat, fund, :letter)
       for is_allowed in [false, true] { _ = set_consent(admin(), pat, :letter, is_allowed) }
       _ = reserve_for(ann, pat, fund, :letter)
@@ -133,7 +134,7 @@ test "a volunteer can't tell who struck their contact, or why" {
       (ann, pat, fund) = (add_volunteer("Ann"), new_alumnus("Pat"), new_campaign("Fund"))
       sam_id = admin().post("/accounts", `{"name":"Sam","role":"staff"}`).int_at("id")
       sam = with_token("Sam", admin().post("/accounts/{sam_id}/token", "").text_at("token"))
-      id = log(ann, reserve_for(ann, pat, fund).int_at("id")).int_at("id")
+      id = log(ann, new_reservation(ann, pat, fund)).int_at("id")
       _ = reserve_for(ann, pat, fund)
 
       _ = worlds.secretly_either(

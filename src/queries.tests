@@ -1,7 +1,7 @@
 import server/scenarios { anonymous, served_routes }
 import ./scenes {
-  add_volunteer, admin, ids_in, log, new_alumnus, new_campaign, reserve_for, with_server,
-  with_token,
+  add_volunteer, admin, ids_in, log, new_alumnus, new_campaign, new_reservation, reserve_for,
+  with_server, with_token,
 }
 
 with scenarios
@@ -10,7 +10,7 @@ test "a filter that a route doesn't have, or an empty one, is refused by name" {
   with_server(() => {
     (ann, fund) = (add_volunteer("Ann"), new_campaign("Fund"))
     for name in ["Pat Lee", "Sam Roy"] {
-      _ = log(ann, reserve_for(ann, new_alumnus(name), fund).int_at("id"))
+      _ = log(ann, new_reservation(ann, new_alumnus(name), fund))
     }
 
     for (path, parameter) in [

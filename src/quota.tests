@@ -3,7 +3,8 @@ import tasks
 import server/scenarios { anonymous, move_clock }
 import ./scenes {
   add_volunteer, admin, allows_all, change_quota, documented_status, ids_in, log, merge_records,
-  new_alumnus, new_campaign, release, reserve_for, set_consent, status_of, with_server, with_token,
+  new_alumnus, new_campaign, new_reservation, release, reserve_for, set_consent, status_of,
+  with_server, with_token,
 }
 
 with scenarios
@@ -29,7 +30,7 @@ test "releasing gives no quota back, and the person stays reachable for a classm
   with_server(() => {
     (ann, bo) = (add_volunteer("Ann"), add_volunteer("Bo"))
     (pat, fund) = (new_alumnus("Pat"), new_campaign("Fund"))
-    for _ in 0..50 { release(ann, reserve_for(ann, pat, fund).int_at("id")) }
+    for _ in 0..50 { release(ann, new_reservation(ann, pat, fund)) }
     expect documented_status(reserve_for(ann, pat, fund)) == "409 quota_reached"
     expect ids_in(ann.get("/campaigns/{fund}/reachable?class_year=1990")) == [pat]
     expect documented_status(reserve_for(bo, pat, fund)) == "201"
@@ -64,7 +65,7 @@ test "a grant counts in any campaign, whatever becomes of it, and even if the cl
     change_quota(4)
     (ann, fund, gala) = (add_volunteer("Ann"), new_campaign("Fund"), new_campaign("Gala"))
     people = ["Pat", "Lee", "Kim", "Lou"].map(name => new_alumnus(name))
-    ids = people.map(person => reserve_for(ann, person, fund).int_at("id"))
+    ids = people.map(person => new_reservation(ann, person, fund))
     _ = log(ann, ids[0])
     _ = set_consent(ann, people[1], :call, false)
     _ = merge_records(new_alumnus("Kimberly", 1991), people[2])

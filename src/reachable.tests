@@ -3,7 +3,7 @@ import server/scenarios { move_clock }
 import ./consent { Consent }
 import ./scenes {
   add_volunteer, admin, allows_all, broken_rule, change_cap, ids_in, log, new_alumnus, new_campaign,
-  reserve_for, status_of, with_server,
+  new_reservation, reserve_for, status_of, with_server,
 }
 
 with scenarios
@@ -16,7 +16,7 @@ test "who is reachable depends on consent, recent contacts and open reservations
     _ = new_alumnus("Letters only", consent: Consent { call: false, email: false, letter: true })
     _ = new_alumnus("Younger", class_year: 1991)
     lee = new_alumnus("Lee")
-    _ = log(ann, reserve_for(ann, lee, gala).int_at("id"))
+    _ = log(ann, new_reservation(ann, lee, gala))
     _ = reserve_for(ann, lee, gala)
 
     path = "/campaigns/{fund}/reachable?class_year=1990"
@@ -85,7 +85,7 @@ test "each contact takes its room once, even if another is just like it" {
     expect broken_rule([twin_contacts]) is none
     expect ann.get("/campaigns/{fund}/reachable?class_year=1990").int_at("items.0.room") == 3
 
-    held = reserve_for(ann, pat, fund).int_at("id")
+    held = new_reservation(ann, pat, fund)
     change_cap(2)
     expect status_of(held) == "cancelled cap_reached"
   })

@@ -4,7 +4,7 @@ import server/test_db
 import ./consent { Channel, Consent }
 import ./scenes {
   add_volunteer, admin, change_cap, documented_status, ids_in, new_alumnus, new_campaign,
-  reserve_for, status_of, with_server,
+  new_reservation, reserve_for, status_of, with_server,
 }
 
 with scenarios
@@ -124,13 +124,13 @@ test "its holder or staff can release a reservation, once, and that frees the ro
     change_cap(1)
     (ann, bo) = (add_volunteer("Ann"), add_volunteer("Bo"))
     (pat, fund) = (new_alumnus("Pat"), new_campaign("Fund"))
-    first = reserve_for(ann, pat, fund).int_at("id")
+    first = new_reservation(ann, pat, fund)
     expect documented_status(bo.post("/reservations/{first}/release", "")) == "404"
     expect documented_status(ann.post("/reservations/{first}/release", "")) == "204"
     expect documented_status(ann.post("/reservations/{first}/release", ""))
       == "409 reservation_ended"
 
-    second = reserve_for(bo, pat, fund).int_at("id")
+    second = new_reservation(bo, pat, fund)
     expect documented_status(admin().post("/reservations/{second}/release", "")) == "204"
     expect status_of(second) == "released"
   })
@@ -141,10 +141,10 @@ test "volunteers list their own reservations, and staff everyone's" {
     (ann, bo) = (add_volunteer("Ann"), add_volunteer("Bo"))
     (pat, lee) = (new_alumnus("Pat"), new_alumnus("Lee"))
     (fund, gala) = (new_campaign("Fund"), new_campaign("Gala"))
-    stale = reserve_for(ann, pat, fund).int_at("id")
+    stale = new_reservation(ann, pat, fund)
     move_clock(72h)
-    anns = reserve_for(ann, lee, gala).int_at("id")
-    bos = reserve_for(bo, lee, fund).int_at("id")
+    anns = new_reservation(ann, lee, gala)
+    bos = new_reservation(bo, lee, fund)
 
     expect ids_in(ann.get("/reservations")) == [stale, anns]
     expect ids_in(ann.get("/reservations?status=expired")) == [stale]

@@ -4,7 +4,7 @@ import tasks
 import server/scenarios { move_clock, wait }
 import ./scenes {
   add_volunteer, admin, change_quota, documented_status, ids_in, new_alumnus, new_campaign,
-  opt_out_on, reserve_for, set_consent, with_server, with_token,
+  new_reservation, opt_out_on, reserve_for, set_consent, with_server, with_token,
 }
 
 with scenarios
@@ -53,7 +53,7 @@ test "a volunteer who is revoked just as they're granted a reservation is told t
       saved = ids_in(admin().get("/reservations?alumnus_id={person}&campaign_id={fund}"))
       expect saved.size == if answer == "401" { 0 } else { 1 }
       if answer == "409 already_done" {
-        expect [reserve_for(ann_again(key: person), person, fund).int_at("id")] == saved
+        expect [new_reservation(ann_again(key: person), person, fund)] == saved
       }
     }
 
@@ -74,7 +74,7 @@ fn history_size(alumnus: Int) -> Int {
 test "a yes that's retried changes nothing for a day, and after that overrides a later no" {
   with_server(() => {
     (ann, pat) = (add_volunteer("Ann"), new_alumnus("Pat Lee"))
-    id = reserve_for(ann, pat, new_campaign("Fund")).int_at("id")
+    id = new_reservation(ann, pat, new_campaign("Fund"))
     staff = admin().with_header("idempotency-key", "k")
     first = set_consent(staff, pat, :call, true)
     expect first.status() == 200 and opt_out_on(ann, id, :call).status() == 204
@@ -95,7 +95,7 @@ test "a yes that's retried changes nothing for a day, and after that overrides a
 test "a retried opt-out is recorded once, and a new one overrides a later yes" {
   with_server(() => {
     (ann, pat, fund) = (add_volunteer("Ann"), new_alumnus("Pat Lee"), new_campaign("Fund"))
-    id = reserve_for(ann, pat, fund).int_at("id")
+    id = new_reservation(ann, pat, fund)
     for _ in 0..2 {
       expect opt_out_on(ann.with_header("idempotency-key", "a"), id, :call).status() == 204
     }

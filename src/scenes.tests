@@ -83,9 +83,19 @@ pub fn reserve_for(
   client.post("/reservations", body.put("channel", channel).finish())
 }
 
+// Returns the id of a reservation, which has to be granted.
+pub fn new_reservation(
+  client: TestClient,
+  alumnus: Int,
+  campaign: Int,
+  channel: Channel = :call,
+) -> Int {
+  reserve_for(client, alumnus, campaign, channel).int_at("id")
+}
+
 // Returns the id of a reservation that's in a new campaign, so that it clashes with no other.
 pub fn reserve_apart(client: TestClient, alumnus: Int, channel: Channel = :call) -> Int {
-  reserve_for(client, alumnus, new_campaign("Drive"), channel).int_at("id")
+  new_reservation(client, alumnus, new_campaign("Drive"), channel)
 }
 
 pub fn release(client: TestClient, id: Int) {
@@ -95,21 +105,12 @@ pub fn release(client: TestClient, id: Int) {
 pub fn log(
   client: TestClient,
   reservation: Int,
+  outcome: Outcome? = none,
+  wait_days: Int? = none,
   note: Str = "",
   allow_late: Bool = false,
 ) -> Reply {
-  body = json.object().put("note", note).put("allow_late", allow_late).finish()
-  client.post("/reservations/{reservation}/contact", body)
-}
-
-pub fn log_as(
-  client: TestClient,
-  reservation: Int,
-  outcome: Outcome?,
-  wait_days: Int? = none,
-  allow_late: Bool = false,
-) -> Reply {
-  body = json.object().put("outcome", outcome).put("wait_days", wait_days)
+  body = json.object().put("outcome", outcome).put("wait_days", wait_days).put("note", note)
   client.post("/reservations/{reservation}/contact", body.put("allow_late", allow_late).finish())
 }
 
