@@ -5,8 +5,8 @@ import server/scenarios
 import server/test_db
 import ./consent { Channel, Consent }
 import ./scenes {
-  add_volunteer, admin, allows_all, ids_in, log, new_alumnus, new_campaign, new_reservation,
-  reserve_for, set_consent, strike_out, with_server,
+  add_volunteer, admin, allows_all, ids_in, log, new_account, new_alumnus, new_campaign,
+  new_reservation, release, reserve_for, set_consent, strike_out, with_server,
 }
 
 with scenarios
@@ -28,7 +28,7 @@ fn set_up_class(name: Str) -> Customer {
   }
 
   _ = admin().post("/alumni/{ids[2]}/merge", json.object().put("duplicate_id", ids[3]).finish())
-  _ = admin().post("/accounts", `{"name":"Sam","role":"staff"}`)
+  _ = new_account("Sam")
 
   for channel in [Channel.email, :letter] {
     _ = log(volunteer, new_reservation(volunteer, ids[0], fund, channel), note: name)
@@ -37,7 +37,7 @@ fn set_up_class(name: Str) -> Customer {
   contacts = ids_in(volunteer.get("/alumni/{ids[0]}/contacts"))
   _ = strike_out(admin(), contacts[0], "{name} never wrote")
 
-  _ = volunteer.post("/reservations/{new_reservation(volunteer, ids[1], fund)}/release", "")
+  release(volunteer, new_reservation(volunteer, ids[1], fund))
   _ = reserve_for(volunteer, ids[1], fund)
 
   for list in ["/alumni?limit=1", "/campaigns/{fund}/reachable?class_year={year}&limit=1"] {

@@ -4,9 +4,9 @@ import server/test_db
 import ./database
 import ./main
 import ./scenes {
-  add_volunteer, admin, change_quota, documented_status, ids_in, log, move_volunteer, new_alumnus,
-  new_campaign, new_reservation, release, reserve_apart, reserve_for, set_consent, status_of,
-  with_server, with_token,
+  add_staff, add_volunteer, admin, change_quota, documented_status, ids_in, issue_token, log,
+  move_volunteer, new_account, new_alumnus, new_campaign, new_reservation, release, reserve_apart,
+  reserve_for, set_consent, status_of, with_server, with_token,
 }
 
 with scenarios
@@ -48,11 +48,11 @@ test "only staff manage accounts" {
 
 test "a token works until it's replaced or revoked" {
   with_server(() => {
-    id = admin().post("/accounts", `{"name":"Sam","role":"staff"}`).int_at("id")
-    first = with_token("first", admin().post("/accounts/{id}/token", "").text_at("token"))
+    id = new_account("Sam")
+    first = issue_token(admin(), id, "first")
     expect first.get("/accounts").status() == 200
 
-    second = with_token("second", admin().post("/accounts/{id}/token", "").text_at("token"))
+    second = issue_token(admin(), id, "second")
     expect first.get("/accounts").status() == 401 and second.get("/accounts").status() == 200
 
     expect admin().delete("/accounts/{id}/token").status() == 204
@@ -63,9 +63,8 @@ test "a token works until it's replaced or revoked" {
 
 test "revoked staff can't get a new token by finishing a request that they had begun" {
   with_server(() => {
-    id = admin().post("/accounts", `{"name":"Sam","role":"staff"}`).int_at("id")
-    path = "/accounts/{id}/token"
-    sam = with_token("Sam", admin().post(path, "").text_at("token"))
+    id = new_account("Sam")
+    (sam, path) = (issue_token(admin(), id, "Sam"), "/accounts/{id}/token")
     (reply, _) = tasks.all(
       () => sam.with_slow_body(1s).post(path, "\{}"),
       () => {
@@ -82,19 +81,17 @@ test "revoked staff can't get a new token by finishing a request that they had b
 // any input is read, so the requests needn't be ones that would work.
 test "no route takes a token that ended while its request was arriving" {
   set_time_limit(5m)
-  account =
-    each(`{"name":"Sam","role":"staff"}`, `{"name":"Ann","role":"volunteer","class_year":1990}`)
-
+  (name, class_year) = each<(Text, Int?)>(("Sam", none), ("Ann", 1990))
   (ending, ended) = each(("DELETE", 204), ("POST", 201))
   with_server(() => {
-    token_path = "/accounts/{admin().post("/accounts", account).int_at("id")}/token"
+    account = new_account(name, class_year)
     routes = served_routes().filter(route => route.1 != "/healthz")
     expect routes.has(("PUT", "/cap"))
 
     var let_in = List<Text>()
     for (method, pattern) in routes {
       path = fill_in_path(pattern, ["99"])[0]
-      client = with_token("leaver", admin().post(token_path, "").text_at("token"))
+      client = issue_token(admin(), account, "leaver")
       with_good_token = client.with_slow_body(1s).call(method, path, `{}`).status()
       expect with_good_token != 401
 
@@ -102,7 +99,7 @@ test "no route takes a token that ended while its request was arriving" {
         () => client.with_slow_body(1s).call(method, path, `{}`),
         () => {
           wait(200ms)
-          expect admin().call(ending, token_path, "").status() == ended
+          expect admin().call(ending, "/accounts/{account}/token", "").status() == ended
         },
       )
 
@@ -125,8 +122,7 @@ test "once a change of any account's token succeeds, none of its earlier tokens 
   (id, methods) = (each(1..=3), [each("POST", "DELETE"), each("POST", "DELETE")])
   with_server(() => {
     ann = add_volunteer("Ann")
-    _ = admin().post("/accounts", `{"name":"Sam","role":"staff"}`)
-    sam = with_token("Sam", admin().post("/accounts/3/token", "").text_at("token"))
+    sam = add_staff("Sam")
 
     var good: List<(Int, TestClient)> = [(1, admin()), (2, ann), (3, sam)]
     var ended = List<TestClient>()
@@ -158,10 +154,8 @@ test "an upgrade ends a token that was stored for the admin, and no other" {
 
 test "staff see who issued each token, which outlasts its issuer's" {
   with_server(() => {
-    _ = admin().post("/accounts", `{"name":"Sam","role":"staff"}`)
-    _ = admin().post("/accounts", `{"name":"Ann","role":"volunteer","class_year":1990}`)
-    sam = with_token("Sam", admin().post("/accounts/2/token", "").text_at("token"))
-    ann = with_token("Ann", sam.post("/accounts/3/token", "").text_at("token"))
+    sam = add_staff("Sam")
+    ann = issue_token(sam, new_account("Ann", 1990), "Ann")
     expect admin().delete("/accounts/2/token").status() == 204
 
     page = admin().get("/accounts")
@@ -192,8 +186,7 @@ fn as_listed(id: Int) -> Text { admin().get("/accounts").json_at("items.{id - 1}
 test "staff rename any account, including the admin's and their own, and nothing else changes" {
   with_server(() => {
     ann = add_volunteer("Ann")
-    _ = admin().post("/accounts", `{"name":"Sam","role":"staff"}`)
-    sam = with_token("Sam", admin().post("/accounts/3/token", "").text_at("token"))
+    sam = add_staff("Sam")
     for (id, name) in [(1, "admin"), (2, "Ann"), (3, "Sam")] {
       expected = admin().get("/accounts").body.replace(name, "Kim")
       reply = sam.patch("/accounts/{id}", `{"name":"Kim"}`)
@@ -304,7 +297,7 @@ test "a volunteer's class can be corrected with no token, and the revoked one st
     expect reply.status() == 200 and reply.json_at("account.has_token") == "false"
     expect ann.get("/alumni").status() == 401
 
-    again = with_token("Ann again", admin().post("/accounts/{ann_id}/token", "").text_at("token"))
+    again = issue_token(admin(), ann_id, "Ann again")
     expect documented_status(reserve_for(again, of_1991[0], fund)) == "201"
   })
 }
@@ -389,13 +382,12 @@ test "a volunteer who is at work while their class changes is left holding nobod
 
 test "a retry gets a new token, and staff can be their own token's issuer" {
   with_server(() => {
-    id = admin().post("/accounts", `{"name":"Sam","role":"staff"}`).int_at("id")
-    (path, retrying) = ("/accounts/{id}/token", admin().with_header("idempotency-key", "k"))
-    first = with_token("first", retrying.post(path, "").text_at("token"))
-    second = with_token("second", retrying.post(path, "").text_at("token"))
+    id = new_account("Sam")
+    retrying = admin().with_header("idempotency-key", "k")
+    (first, second) = (issue_token(retrying, id, "first"), issue_token(retrying, id, "second"))
     expect first.get("/accounts").status() == 401 and second.get("/accounts").status() == 200
 
-    expect second.post(path, "").status() == 201
+    expect second.post("/accounts/{id}/token", "").status() == 201
     expect second.get("/accounts").status() == 401
     expect admin().get("/accounts").int_at("items.1.token_issued_by") == id
   })

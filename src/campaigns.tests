@@ -3,8 +3,8 @@ import server/scenarios { move_clock }
 import server/test_db
 import ./rules { Outcome }
 import ./scenes {
-  add_volunteer, admin, documented_status, ids_in, log, merge_records, new_alumnus, new_campaign,
-  new_reservation, reserve_for, set_address, set_consent, status_of, with_server,
+  add_volunteer, admin, documented_status, end_campaign, ids_in, log, merge_records, new_alumnus,
+  new_campaign, new_reservation, reserve_for, set_address, set_consent, status_of, with_server,
 }
 
 with scenarios
@@ -13,14 +13,14 @@ test "staff open and close campaigns, and volunteers see them" {
   with_server(() => {
     (ann, id) = (add_volunteer("Ann"), new_campaign("Reunion", [:call]))
     expect ann.post("/campaigns", `{"name":"Mine","channels":["call"]}`).status() == 403
-    expect ann.post("/campaigns/{id}/close", "").status() == 403
+    expect end_campaign(ann, id).status() == 403
     expect ids_in(ann.get("/campaigns")) == [id]
     expect ann.get("/campaigns").json_at("items.0")
       == `{"id":1,"name":"Reunion","channels":["call"],"is_open":true}`
 
-    expect admin().post("/campaigns/{id}/close", "").status() == 200
+    expect end_campaign(admin(), id).status() == 200
     expect ann.get("/campaigns").json_at("items.0.is_open") == "false"
-    expect admin().post("/campaigns/99/close", "").status() == 404
+    expect end_campaign(admin(), 99).status() == 404
   })
 }
 
@@ -39,7 +39,7 @@ test "closing a campaign cancels its open reservations, and no others" {
     move_clock(72h)
     ids = [fund, gala].map(campaign => new_reservation(ann, pat, campaign))
 
-    closed = admin().post("/campaigns/{fund}/close", "")
+    closed = end_campaign(admin(), fund)
     expect closed.json_at("cancelled_reservations") == "[{ids[0]}]"
     expect ids.map(status_of) == ["cancelled campaign_closed", "open"]
     expect status_of(stale) == "expired"
@@ -52,10 +52,7 @@ test "a close that races with a reservation leaves none open" {
   with_server(() => {
     (ann, pat, fund) = (add_volunteer("Ann"), new_alumnus("Pat"), new_campaign("Fund"))
     (_, closed) = simulate(only: [], () => {
-      tasks.all(
-        () => reserve_for(ann, pat, fund),
-        () => admin().post("/campaigns/{fund}/close", ""),
-      )
+      tasks.all(() => reserve_for(ann, pat, fund), () => end_campaign(admin(), fund))
     })
 
     expect closed.status() == 200
@@ -82,7 +79,7 @@ test "progress counts each person under the first heading that fits, even after 
       == `{"people":7,"reached":1,"held":1,"waiting":1,"ready":2,"capped":1,"unreachable":1}`
     expect ids_in(ann.get("/campaigns/{fund}/reachable?class_year=1990")) == ids[5..]
 
-    _ = admin().post("/campaigns/{fund}/close", "")
+    _ = end_campaign(admin(), fund)
     expect admin().get(path).body
       == `{"people":7,"reached":1,"held":0,"waiting":1,"ready":0,"capped":0,"unreachable":5}`
   })

@@ -6,8 +6,8 @@ import ./consent { Channel }
 import ./rules { Outcome }
 import ./scenes {
   add_volunteer, admin, allows_all, broken_rule, change_cap, change_quota, log, move_volunteer,
-  new_alumnus, new_campaign, new_reservation, reserve_apart, reserve_for, set_consent, status_of,
-  with_server, with_token,
+  new_account, new_alumnus, new_campaign, new_reservation, release, reserve_apart, reserve_for,
+  set_consent, status_of, with_server, with_token,
 }
 
 with scenarios
@@ -162,7 +162,7 @@ test "the database takes a contact over the cap only if it's late, and nothing s
     change_cap(1)
     (ann, pat, fund) = (add_volunteer("Ann"), new_alumnus("Pat"), new_campaign("Fund"))
     released = new_reservation(ann, pat, fund)
-    _ = admin().post("/reservations/{released}/release", "")
+    release(admin(), released)
     open = new_reservation(ann, pat, fund)
     late = logging(released, is_late: true)
     on_time = [ending(open, "used"), logging(open, is_late: false)]
@@ -193,7 +193,7 @@ test "the database counts no struck contact, for a reservation, a contact, a mer
 test "the database only takes a whole strike by staff, and never loses or rewrites it" {
   with_server(() => {
     (ann, pat, fund) = (add_volunteer("Ann"), new_alumnus("Pat"), new_campaign("Fund"))
-    sam = admin().post("/accounts", `{"name":"Sam","role":"staff"}`).int_at("id")
+    sam = new_account("Sam")
     ids = [reserve_apart(ann, pat), new_reservation(ann, pat, fund)]
     contact = log(ann, ids[0]).int_at("id")
     logging_struck: Sql = """
@@ -320,7 +320,7 @@ test "the database refuses a write that leaves a disallowed reservation open, or
     expect broken_rule(["update alumnus set class_year = 1991"]) == rule
     expect broken_rule([allowing(pat, :email, false), recording(pat, :email, false)]) is none
 
-    _ = ann.post("/reservations/{id}/release", "")
+    release(ann, id)
     expect broken_rule(["update reservation set status = 'open'"]) == "an_ending_is_final"
   })
 }

@@ -6,9 +6,9 @@ import server/scenarios { TestClient, move_clock }
 import ./consent { Channel }
 import ./rules { Outcome }
 import ./scenes {
-  add_volunteer, admin, change_cap, change_quota, documented_status, ids_in, log, merge_as,
-  move_volunteer, new_alumnus, new_campaign, opt_out_on, reserve_for, set_address, set_consent,
-  strike_out, with_server,
+  add_volunteer, admin, change_cap, change_quota, documented_status, end_campaign, ids_in, log,
+  merge_as, move_volunteer, new_alumnus, new_campaign, opt_out_on, reserve_for, set_address,
+  set_consent, strike_out, with_server,
 }
 
 // There are few of each thing, so that steps often meet. Records 1 to 3 start in 1990, and 4 in
@@ -188,7 +188,7 @@ fn Model.step(edit self, edit rng: random.Rng, clients: [TestClient]) {
       @opt_out(clients, rng.below(@reservations.size), channel)
     }
     else => {
-      expect documented_status(admin().post("/campaigns/{campaign}/close", "")) == "200"
+      expect documented_status(end_campaign(admin(), campaign)) == "200"
       @closed.push(campaign)
     }
   }

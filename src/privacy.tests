@@ -3,9 +3,9 @@
 import server/scenarios { move_clock }
 import server/two_worlds
 import ./scenes {
-  add_volunteer, admin, change_cap, log, merge_records, move_volunteer, new_alumnus, new_campaign,
-  new_reservation, opt_out_on, release, reserve_apart, reserve_for, set_consent, strike_out,
-  with_server, with_token,
+  add_staff, add_volunteer, admin, change_cap, log, merge_records, move_volunteer, new_alumnus,
+  new_campaign, new_reservation, opt_out_on, release, reserve_apart, reserve_for, set_consent,
+  strike_out, with_server,
 }
 
 with scenarios
@@ -132,8 +132,7 @@ test "a volunteer can't tell who struck their contact, or why" {
     scene => with_server(scene),
     worlds => {
       (ann, pat, fund) = (add_volunteer("Ann"), new_alumnus("Pat"), new_campaign("Fund"))
-      sam_id = admin().post("/accounts", `{"name":"Sam","role":"staff"}`).int_at("id")
-      sam = with_token("Sam", admin().post("/accounts/{sam_id}/token", "").text_at("token"))
+      sam = add_staff("Sam")
       id = log(ann, new_reservation(ann, pat, fund)).int_at("id")
       _ = reserve_for(ann, pat, fund)
 

@@ -2,9 +2,9 @@ import sql
 import tasks
 import server/scenarios { anonymous, move_clock }
 import ./scenes {
-  add_volunteer, admin, allows_all, change_quota, documented_status, ids_in, log, merge_records,
-  new_alumnus, new_campaign, new_reservation, release, reserve_for, set_consent, status_of,
-  with_server, with_token,
+  add_volunteer, admin, allows_all, change_quota, documented_status, end_campaign, ids_in, log,
+  merge_records, new_alumnus, new_campaign, new_reservation, release, reserve_for, set_consent,
+  status_of, with_server, with_token,
 }
 
 with scenarios
@@ -69,7 +69,7 @@ test "a grant counts in any campaign, whatever becomes of it, and even if the cl
     _ = log(ann, ids[0])
     _ = set_consent(ann, people[1], :call, false)
     _ = merge_records(new_alumnus("Kimberly", 1991), people[2])
-    _ = admin().post("/campaigns/{fund}/close", "")
+    _ = end_campaign(admin(), fund)
     expect ids.map(status_of)
       == ["used", "cancelled no_consent", "cancelled other_class", "cancelled campaign_closed"]
 
@@ -90,7 +90,7 @@ test "every other refusal comes before the quota's" {
       expect documented_status(reserve_for(ann, pat, new_campaign("Drive"))) == "201"
     }
 
-    _ = (set_consent(ann, pat, :email, false), admin().post("/campaigns/{gala}/close", ""))
+    _ = (set_consent(ann, pat, :email, false), end_campaign(admin(), gala))
 
     expect documented_status(reserve_for(ann, new_alumnus("Lee", 1991), fund)) == "404"
     expect documented_status(reserve_for(ann, pat, 99)) == "404"

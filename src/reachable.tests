@@ -2,8 +2,8 @@ import sql
 import server/scenarios { move_clock }
 import ./consent { Consent }
 import ./scenes {
-  add_volunteer, admin, allows_all, broken_rule, change_cap, ids_in, log, new_alumnus, new_campaign,
-  new_reservation, reserve_for, status_of, with_server,
+  add_volunteer, admin, allows_all, broken_rule, change_cap, end_campaign, ids_in, log, new_alumnus,
+  new_campaign, new_reservation, reserve_for, status_of, with_server,
 }
 
 with scenarios
@@ -29,7 +29,7 @@ test "who is reachable depends on consent, recent contacts and open reservations
     expect ids_in(admin().get("{path}&channel=call")) == [lee]
     expect ids_in(admin().get("{path}&channel=letter")).is_empty()
 
-    _ = admin().post("/campaigns/{fund}/close", "")
+    _ = end_campaign(admin(), fund)
     expect ids_in(admin().get(path)).is_empty()
   })
 }

@@ -3,8 +3,8 @@ import server/scenarios { move_clock }
 import server/test_db
 import ./consent { Channel, Consent }
 import ./scenes {
-  add_volunteer, admin, change_cap, documented_status, ids_in, new_alumnus, new_campaign,
-  new_reservation, reserve_for, status_of, with_server,
+  add_volunteer, admin, change_cap, documented_status, end_campaign, ids_in, new_alumnus,
+  new_campaign, new_reservation, reserve_for, status_of, with_server,
 }
 
 with scenarios
@@ -18,7 +18,7 @@ test "a reservation needs consent, and an open campaign that uses the channel" {
     expect documented_status(reserve_for(ann, pat, fund, :email)) == "201"
     expect documented_status(reserve_for(ann, pat, 99, :email)) == "404"
 
-    _ = admin().post("/campaigns/{fund}/close", "")
+    _ = end_campaign(admin(), fund)
     expect documented_status(reserve_for(ann, pat, fund, :email)) == "409 campaign_closed"
   })
 }

@@ -3,8 +3,8 @@ import sql
 import tasks
 import server/scenarios { move_clock, wait }
 import ./scenes {
-  add_volunteer, admin, change_quota, documented_status, ids_in, new_alumnus, new_campaign,
-  new_reservation, opt_out_on, reserve_for, set_consent, with_server, with_token,
+  add_volunteer, admin, change_quota, documented_status, end_campaign, ids_in, issue_token,
+  new_alumnus, new_campaign, new_reservation, opt_out_on, reserve_for, set_consent, with_server,
 }
 
 with scenarios
@@ -22,11 +22,11 @@ test "a retry of a close gets the first reply, and another request can't use its
     for person in 1..=100 { _ = reserve_for(ann, person, fund) }
 
     staff = admin().with_header("idempotency-key", "k")
-    first = staff.post("/campaigns/{fund}/close", "")
+    first = end_campaign(staff, fund)
     expect first.int_at("cancelled_reservations.size") == 100
-    retry = staff.post("/campaigns/{fund}/close", "")
+    retry = end_campaign(staff, fund)
     expect retry.status() == 200 and retry.body == first.body
-    expect documented_status(staff.post("/campaigns/{gala}/close", "")) == "409 key_reused"
+    expect documented_status(end_campaign(staff, gala)) == "409 key_reused"
   })
 }
 
@@ -63,8 +63,7 @@ test "a volunteer who is revoked just as they're granted a reservation is told t
 
 // Issues Ann a new token.
 fn ann_again(key: Int) -> scenarios.TestClient {
-  token = admin().post("/accounts/2/token", "").text_at("token")
-  with_token("Ann", token).with_header("idempotency-key", "{key}")
+  issue_token(admin(), 2, "Ann").with_header("idempotency-key", "{key}")
 }
 
 fn history_size(alumnus: Int) -> Int {

@@ -35,11 +35,28 @@ pub fn with_token(name: Str, token: Str) -> TestClient {
 
 pub fn admin() -> TestClient { with_token("admin", admin_token) }
 
-pub fn add_volunteer(name: Str, class_year: Int = 1990) -> TestClient {
-  body = json.object().put("name", name).put("role", "volunteer").put("class_year", class_year)
-  id = admin().post("/accounts", body.finish()).int_at("id")
-  with_token(name, admin().post("/accounts/{id}/token", "").text_at("token"))
+// Returns the id of an account that has no token yet. One with no class is staff.
+pub fn new_account(name: Str, class_year: Int? = none) -> Int {
+  body = json.object().put("name", name)
+  account = if class_year is some(year) {
+    body.put("role", "volunteer").put("class_year", year)
+  } else {
+    body.put("role", "staff")
+  }
+
+  admin().post("/accounts", account.finish()).int_at("id")
 }
+
+// Returns a client who has the account's new token, and goes by `name` in the test's report.
+pub fn issue_token(issuer: TestClient, account: Int, name: Str) -> TestClient {
+  with_token(name, issuer.post("/accounts/{account}/token", "").text_at("token"))
+}
+
+pub fn add_volunteer(name: Str, class_year: Int = 1990) -> TestClient {
+  issue_token(admin(), new_account(name, class_year), name)
+}
+
+pub fn add_staff(name: Str) -> TestClient { issue_token(admin(), new_account(name), name) }
 
 pub fn move_volunteer(account: Int, class_year: Int) -> Reply {
   admin().patch("/accounts/{account}", json.object().put("class_year", class_year).finish())
@@ -60,6 +77,10 @@ pub fn new_alumnus(name: Str, class_year: Int = 1990, consent: Consent = allows_
 pub fn new_campaign(name: Str, channels: [Channel] = [:call, :email, :letter]) -> Int {
   body = json.object().put("name", name).put("channels", channels).finish()
   admin().post("/campaigns", body).int_at("id")
+}
+
+pub fn end_campaign(client: TestClient, campaign: Int) -> Reply {
+  client.post("/campaigns/{campaign}/close", "")
 }
 
 pub fn change_cap(max_contacts: Int, days: Int = 30) {
