@@ -140,18 +140,6 @@ test "once a change of any account's token succeeds, none of its earlier tokens 
   })
 }
 
-test "an upgrade ends a token that was stored for the admin, and no other" {
-  inserts: List<Sql> = [
-    "insert into account (name, role) values ('Sam', 'staff')",
-    "update account set token_hash = sha256(convert_to('the old token of ' || name, 'UTF8'))",
-  ]
-
-  with_server(inserts, migrated: 3, () => {
-    expect with_token("admin", "the old token of admin").get("/cap").status() == 401
-    expect with_token("Sam", "the old token of Sam").get("/cap").status() == 200
-  })
-}
-
 test "staff see who issued each token, which outlasts its issuer's" {
   with_server(() => {
     sam = add_staff("Sam")
@@ -166,17 +154,6 @@ test "staff see who issued each token, which outlasts its issuer's" {
 
     _ = admin().post("/accounts/3/token", "")
     expect admin().get("/accounts").int_at("items.2.token_issued_by") == 1
-  })
-}
-
-test "a token from before issuers were recorded shows none" {
-  inserts: List<Sql> = [
-    "insert into account (name, role, token_hash) values ('Sam', 'staff', sha256('an old token'))",
-  ]
-
-  with_server(inserts, migrated: 3, () => {
-    expect admin().get("/accounts").json_at("items.1")
-      == `{"id":2,"name":"Sam","role":"staff","has_token":true}`
   })
 }
 

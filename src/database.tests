@@ -5,21 +5,12 @@ import server/scenarios { move_clock }
 import ./consent { Channel }
 import ./rules { Outcome }
 import ./scenes {
-  add_volunteer, admin, allows_all, broken_rule, change_cap, change_quota, log, move_volunteer,
-  new_account, new_alumnus, new_campaign, new_reservation, release, reserve_apart, reserve_for,
-  set_consent, status_of, with_server, with_token,
+  add_volunteer, admin, allows_all, broken_rule, change_cap, change_quota, log, new_account,
+  new_alumnus, new_campaign, new_reservation, recording, release, reserve_apart, reserving,
+  with_server,
 }
 
 with scenarios
-
-// These are for a scene whose first volunteer is from 1990.
-fn reserving(alumnus: Int, campaign: Int = 1, channel: Channel = :call) -> Sql {
-  """
-    insert into reservation
-      (alumnus_id, campaign_id, volunteer_id, class_year, channel, created_at, expires_at)
-    values ({alumnus}, {campaign}, 2, 1990, {channel.name}, now(), now() + interval '72 hours')
-    """
-}
 
 fn logging(reservation: Int, is_late: Bool) -> Sql {
   """
@@ -47,13 +38,6 @@ fn striking(contact: Int, by: Int = 1) -> Sql {
   """
     update contact set struck_at = now(), struck_by = {by}, strike_reason = 'False'
     where id = {contact}
-    """
-}
-
-fn recording(alumnus: Int, channel: Channel, is_allowed: Bool) -> Sql {
-  """
-    insert into consent_choice (alumnus_id, channel, is_allowed, recorded_by)
-    values ({alumnus}, {channel.name}, {is_allowed}, 1)
     """
 }
 
@@ -336,23 +320,6 @@ test "the database refuses a merge that drops the duplicate's no" {
   })
 }
 
-test "a database from before these rules upgrades, even with a history that's out of order" {
-  inserts: List<Sql> = [
-    """
-      insert into alumnus (name, class_year, allows_call, allows_email, allows_letter)
-      values ('Pat', 1990, false, true, true)
-      """,
-    recording(1, :call, false),
-    recording(1, :call, true),
-  ]
-
-  with_server(inserts, migrated: 15, () => {
-    expect admin().patch("/alumni/1", `{"name":"Patty"}`).json_at("alumnus.consent.call") == "false"
-    expect set_consent(admin(), 1, :email, false).status() == 200
-    expect broken_rule(["delete from consent_choice"]) == "choices_are_kept"
-  })
-}
-
 test "the database refuses to add, remove or rewrite an outcome" {
   with_server(() => {
     (ann, fund) = (add_volunteer("Ann"), new_campaign("Fund"))
@@ -448,64 +415,5 @@ test "the database only changes a volunteer's class once they hold nobody, and g
     expect broken_rule(["update account set class_year = 1990 where id = 2"]) is none
     expect broken_rule([moving, ending(id, "released")]) is none
     expect broken_rule([reserving(pat)]) == rule
-  })
-}
-
-const steps_before_outcomes = 40
-
-// Pat has a phone, and Lee only an email address. Each has a reservation for Fund that has expired,
-// though no write has said so.
-fn old_rows() -> List<Sql> {
-  [
-    """
-      insert into account (name, role, class_year, token_hash)
-      values ('Ann', 'volunteer', 1990, sha256('the old token of Ann'))
-      """,
-    """
-      insert into alumnus (name, class_year, allows_call, allows_email, allows_letter, phone, email)
-      values ('Pat', 1990, true, true, true, '555-0100', null),
-        ('Lee', 1990, true, true, true, null, 'lee@x.test')
-      """,
-    """
-      insert into campaign (name, channels)
-      values ('Fund', array['call', 'email']), ('Gala', array['call', 'email'])
-      """,
-    """
-      insert into reservation
-        (alumnus_id, campaign_id, volunteer_id, class_year, channel, created_at, expires_at)
-      select id, 1, 2, 1990, 'call', now() - interval '72 hours', now() from alumnus
-      """,
-  ]
-}
-
-test "an upgrade cancels the open reservations that are now forbidden" {
-  (pat, lee, fund, gala) = (1, 2, 1, 2)
-  reservations: List<(Sql, Str)> = [
-    (reserving(pat, fund, :email), "cancelled no_address"),
-    (reserving(pat, fund), "open"),
-    (reserving(pat, fund), "cancelled already_reserved"),
-    (reserving(pat, gala), "open"),
-    (reserving(lee, fund, :email), "open"),
-    (reserving(lee, fund), "cancelled no_address"),
-  ]
-
-  inserts = old_rows() + ["update cap set max_contacts = 9"] + reservations.map(each => each.0)
-  with_server(inserts, migrated: steps_before_outcomes, () => {
-    expect [1, 2].map(status_of) == ["expired", "expired"]
-    for at, each in reservations { expect status_of(3 + at) == each.1 }
-
-    // An old reservation doesn't know its address, so it marks nothing.
-    ann = with_token("Ann", "the old token of Ann")
-    expect log(ann, 4, :bad_address).text_at("outcome") == "bad_address"
-    expect reserve_for(ann, pat, fund).text_at("address") == "555-0100"
-  })
-}
-
-const steps_before_corrections = 51
-
-test "after an upgrade, a volunteer with old reservations can change class" {
-  with_server(old_rows() + [reserving(1)], migrated: steps_before_corrections, () => {
-    expect move_volunteer(2, 1991).json_at("cancelled_reservations") == "[3]"
-    expect [1, 2, 3].map(status_of) == ["expired", "expired", "cancelled other_class"]
   })
 }

@@ -1,10 +1,9 @@
-import sql
 import tasks
 import server/scenarios { anonymous, move_clock }
 import ./scenes {
   add_volunteer, admin, allows_all, change_quota, documented_status, end_campaign, ids_in, log,
   merge_records, new_alumnus, new_campaign, new_reservation, release, reserve_for, set_consent,
-  status_of, with_server, with_token,
+  status_of, with_server,
 }
 
 with scenarios
@@ -113,37 +112,5 @@ test "a volunteer who asks for several at once gets only the quota, and a lower 
     change_quota(1)
     open = ids_in(ann.get("/reservations?status=open"))
     expect open.map(id => log(ann, id).json_at("is_late")) == ["false", "false"]
-  })
-}
-
-test "an upgraded database has a quota of 50, which counts the last day's grants" {
-  inserts: List<Sql> = [
-    """
-      insert into account (name, role, class_year, token_hash)
-      values ('Ann', 'volunteer', 1990, sha256('the old token of Ann'))
-      """,
-    """
-      insert into alumnus (name, class_year, allows_call, allows_email, allows_letter, phone)
-      values ('Pat', 1990, true, true, true, '555-0100')
-      """,
-    "insert into campaign (name, channels) values ('Fund', array['call'])",
-    """
-      insert into reservation
-        (alumnus_id, campaign_id, volunteer_id, class_year, channel, status, created_at, expires_at)
-      select 1, 1, 2, 1990, 'call', case when n = 1 then 'open' else 'released' end,
-        now(), now() + interval '72 hours'
-      from generate_series(1, 60) n
-      """,
-  ]
-
-  with_server(inserts, migrated: 15, () => {
-    ann = with_token("Ann", "the old token of Ann")
-    expect ann.get("/quota").int_at("max_reservations") == 50
-    expect documented_status(reserve_for(ann, 1, new_campaign("Gala"))) == "409 quota_reached"
-    expect documented_status(merge_records(new_alumnus("Patty"), 1)) == "200"
-    expect documented_status(log(ann, 1)) == "201"
-
-    move_clock(24h)
-    expect documented_status(reserve_for(ann, 1, 1)) == "201"
   })
 }

@@ -197,6 +197,23 @@ pub fn ids_in(page: Reply) -> List<Int> {
   List.filled_by(page.int_at("items.size"), i => page.int_at("items.{i}.id"))
 }
 
+// The statement that grants a reservation to account 2, who has to be a volunteer of 1990.
+pub fn reserving(alumnus: Int, campaign: Int = 1, channel: Channel = :call) -> Sql {
+  """
+    insert into reservation
+      (alumnus_id, campaign_id, volunteer_id, class_year, channel, created_at, expires_at)
+    values ({alumnus}, {campaign}, 2, 1990, {channel.name}, now(), now() + interval '72 hours')
+    """
+}
+
+// The statement that adds the admin's choice to a history, and does nothing else.
+pub fn recording(alumnus: Int, channel: Channel, is_allowed: Bool) -> Sql {
+  """
+    insert into consent_choice (alumnus_id, channel, is_allowed, recorded_by)
+    values ({alumnus}, {channel.name}, {is_allowed}, 1)
+    """
+}
+
 // Sends statements straight to the database, in one transaction, as a route with a bug might.
 // Returns the name of the rule that refused them, or none if they were saved.
 pub fn broken_rule(statements: [Sql]) -> Text? {
