@@ -7,25 +7,15 @@ import time
 
 sys.dont_write_bytecode = True
 sys.path.append(str(pathlib.Path(__file__).parent.parent / "test"))
+import rows
 from service import psql, running
-
-PEOPLE = """
-    insert into alumnus (name, class_year, allows_call, allows_email, allows_letter, phone)
-    select 'Person ' || n, 1990, true, true, true, '555-0100' from generate_series(1, 170000) n
-"""
 
 
 def close_twice(server, held, name="Fund"):
     """Closes a new campaign that holds this many people. Returns its id, and both answers."""
     campaign = server.ok("POST", "/campaigns", {"name": name, "channels": ["call"]})["id"]
-
-    # The grants are a day old, so the quota lets them all in.
-    psql(f"""
-        insert into reservation
-          (alumnus_id, campaign_id, volunteer_id, class_year, channel, created_at, expires_at)
-        select id, {campaign}, 2, 1990, 'call', now() - interval '24 hours', now() + interval '48 hours'
-        from alumnus where id <= {held}
-    """, "analyze reservation")
+    holds = rows.reservations(f"alumnus where id <= {held}", rows.A_DAY_AGO, campaign_id=campaign)
+    psql(holds, "analyze reservation")
 
     started = time.time()
     first, retry = (server.call("POST", f"/campaigns/{campaign}/close", key=f"k{campaign}") for _ in range(2))
@@ -50,7 +40,7 @@ def cancelled_by_close(server, campaign):
 
 with running() as server:
     server.add_volunteer(1990)
-    psql(PEOPLE, "analyze alumnus")
+    psql(rows.alumni(170_000), "analyze alumnus")
 
     fund, first, retry = close_twice(server, 170_000)
     assert (retry[0], retry[1]["code"]) == (409, "already_done"), retry

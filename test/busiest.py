@@ -3,21 +3,16 @@
 import sys
 
 sys.dont_write_bytecode = True
+import rows
 from service import psql, running
 
 # Account 2 is one short of the quota. Its notes are in a character that JSON has to escape.
-ROWS = """
-    insert into campaign (name, channels) values ('Fund', '{call}');
-    insert into alumnus (name, class_year, allows_call, allows_email, allows_letter, phone)
-    select 'Person ' || n, 1990, true, true, true, '555-0100' from generate_series(1, 10000) n;
-    insert into reservation
-      (alumnus_id, campaign_id, volunteer_id, class_year, channel, status, created_at, expires_at)
-    select 1 + n % 10000, 1, 2, 1990, 'call', 'released', now(), now() + interval '3 days'
-    from generate_series(1, 99999) n;
-    insert into contact (alumnus_id, reservation_id, campaign_id, volunteer_id, channel, note, is_late)
-    select alumnus_id, id, campaign_id, volunteer_id, channel, repeat(chr(1), 10000), true
-    from reservation order by id limit 200;
-"""
+ROWS = (
+    rows.campaigns(1)
+    + rows.alumni(10_000)
+    + rows.reservations(rows.numbers(99_999), alumnus_id="1 + n % 10000", status="'released'")
+    + rows.contacts("reservation order by id limit 200", note="repeat(chr(1), 10000)", is_late="true")
+)
 
 with running() as server:
     token = server.add_volunteer(1990)

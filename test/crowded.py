@@ -3,16 +3,13 @@
 import sys
 
 sys.dont_write_bytecode = True
+import rows
 from service import ALLOWS_ALL, psql, running
 
 # Each of the two records is held for 1,000 campaigns, of which they share 500.
-ROWS = """
-    insert into campaign (name, channels) select 'Drive', '{call}' from generate_series(1, 1500);
-    insert into reservation
-      (alumnus_id, campaign_id, volunteer_id, class_year, channel, granted_address, created_at, expires_at)
-    select id, n + (id - 1) * 500, 2, 1990, 'call', phone, now(), now() + interval '3 days'
-    from alumnus, generate_series(1, 1000) n order by id, n;
-"""
+ROWS = rows.campaigns(1500) + rows.reservations(
+    f"alumnus, {rows.numbers(1000)} order by id, n", campaign_id="n + (id - 1) * 500", granted_address="phone"
+)
 
 with running() as server:
     token = server.add_volunteer(1990)

@@ -6,6 +6,7 @@ import time
 from concurrent.futures import ThreadPoolExecutor
 
 sys.dont_write_bytecode = True
+import rows
 from service import number, psql, running
 
 ALUMNI = int(os.environ.get("ALUMNI", 5_000))
@@ -14,35 +15,26 @@ FUND = PAST + 1
 
 # The campaigns were 91 days apart, and each reached three people in five. The rows follow the rules,
 # which would take too long to check.
-ROWS = f"""
-    insert into account (name, role, class_year) values ('Volunteer', 'volunteer', 1990);
-    insert into campaign (name, channels, is_open)
-    select 'Fund', '{{call,email,letter}}', n = {FUND} from generate_series(1, {FUND}) n;
-    alter table reservation disable trigger user;
-    alter table contact disable trigger user;
-    insert into alumnus (name, class_year, allows_call, allows_email, allows_letter, phone, email, postal)
-    select 'Person ' || n, 1990, true, true, true, '555-0100', n || '@example.test', n || ' Elm Street'
-    from generate_series(1, {ALUMNI}) n;
-    insert into reservation
-      (alumnus_id, campaign_id, volunteer_id, class_year, channel, status, created_at, expires_at)
-    select person, past, 2, 1990, 'call', 'used', began, began + interval '3 days'
-    from generate_series(1, {PAST}) past, generate_series(1, {ALUMNI}) person,
-      lateral (select now() - ({FUND} - past) * interval '91 days' as began) dated
-    order by past, person;
-    insert into contact
-      (alumnus_id, reservation_id, campaign_id, volunteer_id, channel, note, is_late, logged_at, outcome)
-    select alumnus_id, id, campaign_id, volunteer_id, channel, '', false, created_at,
-      case when (alumnus_id + campaign_id) % 5 < 3 then 'reached' else 'no_answer' end
-    from reservation order by id;
-"""
+ROWS = (
+    rows.volunteers(1)
+    + rows.campaigns(FUND, channels="'{call,email,letter}'", is_open=f"n = {FUND}")
+    + "alter table reservation disable trigger user; alter table contact disable trigger user;"
+    + rows.alumni(ALUMNI, email="n || '@example.test'", postal="n || ' Elm Street'")
+    + rows.reservations(
+        f"generate_series(1, {PAST}) past, generate_series(1, {ALUMNI}) id order by past, id",
+        created_at=f"now() - ({FUND} - past) * interval '91 days'",
+        campaign_id="past",
+        status="'used'",
+    )
+    + rows.contacts(
+        "reservation order by id",
+        logged_at="created_at",
+        outcome="case when (alumnus_id + campaign_id) % 5 < 3 then 'reached' else 'no_answer' end",
+    )
+)
 
-# A tenth of them are held. The grants are a day old, so the quota lets them all in.
-HOLDS = f"""
-    insert into reservation
-      (alumnus_id, campaign_id, volunteer_id, class_year, channel, created_at, expires_at)
-    select id, {FUND}, 2, 1990, 'call', now() - interval '24 hours', now() + interval '48 hours'
-    from alumnus where id % 10 = 0;
-"""
+# A tenth of them are held.
+HOLDS = rows.reservations("alumnus where id % 10 = 0", rows.A_DAY_AGO, campaign_id=FUND)
 
 
 def counts(**headings):

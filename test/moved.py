@@ -5,19 +5,12 @@ import sys
 from concurrent.futures import ThreadPoolExecutor
 
 sys.dont_write_bytecode = True
+import rows
 from service import psql, running
 
-# Account 2 holds everyone but person 1. The grants are a day old, so the quota lets them all in.
+# Account 2 holds everyone but person 1.
 HELD = int(os.environ.get("HELD", 10_000))
-ROWS = f"""
-    insert into campaign (name, channels) values ('Fund', '{{call}}');
-    insert into alumnus (name, class_year, allows_call, allows_email, allows_letter, phone)
-    select 'Person ' || n, 1990, true, true, true, '555-0100' from generate_series(0, {HELD}) n;
-    insert into reservation
-      (alumnus_id, campaign_id, volunteer_id, class_year, channel, created_at, expires_at)
-    select id, 1, 2, 1990, 'call', now() - interval '24 hours', now() + interval '48 hours'
-    from alumnus where id > 1;
-"""
+ROWS = rows.campaigns(1) + rows.alumni(HELD + 1) + rows.reservations("alumnus where id > 1", rows.A_DAY_AGO)
 
 with running() as server, ThreadPoolExecutor(1) as staff:
     ann, bo = server.add_volunteer(1990), server.add_volunteer(1990)

@@ -6,36 +6,26 @@ import threading
 from concurrent.futures import ThreadPoolExecutor
 
 sys.dont_write_bytecode = True
+import rows
 from service import ALLOWS_ALL, psql, running
 
 # Twenty classes. Everyone was contacted lately, and two classes are also fully reserved. One class was
 # reached, one asked to wait, and one had wrong numbers.
 ALUMNI = int(os.environ.get("ALUMNI", 50_000))
-ROWS = f"""
-    insert into account (name, role, class_year)
-    select 'Volunteer', 'volunteer', year from generate_series(1990, 2009) year;
-    insert into campaign (name, channels) values
-      ('Fund', '{{call}}'), ('Gala', '{{call}}'), ('Reunion', '{{call}}');
-    insert into alumnus (name, class_year, allows_call, allows_email, allows_letter, phone)
-    select 'Person ' || n, 1990 + n % 20, true, true, true, '555-0100'
-    from generate_series(1, {ALUMNI}) n;
-    insert into reservation
-      (alumnus_id, campaign_id, volunteer_id, class_year, channel, status, created_at, expires_at)
-    select id, 1, class_year - 1988, class_year, 'call', 'used', now(), now() + interval '3 days'
-    from alumnus;
-    insert into contact
-      (alumnus_id, reservation_id, campaign_id, volunteer_id, channel, note, is_late, outcome,
-        wait_until, marked_address)
-    select alumnus_id, id, campaign_id, volunteer_id, channel, '', false,
-      (array['reached', 'try_later', 'bad_address'])[class_year - 1999],
-      case when class_year = 2001 then now() + interval '90 days' end,
-      case when class_year = 2002 then '555-0100' end
-    from reservation;
-    insert into reservation
-      (alumnus_id, campaign_id, volunteer_id, class_year, channel, created_at, expires_at)
-    select id, campaign, class_year - 1988, class_year, 'call', now(), now() + interval '3 days'
-    from alumnus, generate_series(1, 2) campaign where class_year < 1992;
-"""
+BY_A_CLASSMATE = dict(volunteer_id="class_year - 1988", class_year="class_year")
+ROWS = (
+    rows.volunteers(20, class_year="1989 + n")
+    + rows.campaigns(3)
+    + rows.alumni(ALUMNI, class_year="1990 + n % 20")
+    + rows.reservations("alumnus", status="'used'", **BY_A_CLASSMATE)
+    + rows.contacts(
+        "reservation",
+        outcome="(array['reached', 'try_later', 'bad_address'])[class_year - 1999]",
+        wait_until="case when class_year = 2001 then now() + interval '90 days' end",
+        marked_address="case when class_year = 2002 then '555-0100' end",
+    )
+    + rows.reservations(f"alumnus, {rows.numbers(2)} where class_year < 1992", campaign_id="n", **BY_A_CLASSMATE)
+)
 
 with running() as server:
     timed = server.timed
