@@ -1,13 +1,70 @@
-// The tables, and the rules that the database checks at each commit.
+// The tables, and the rules that the database checks. The steps below are in the order that they
+// were added, and some change earlier ones, so this opening says what's in force today. A test
+// compares its columns, and the names of its checks, with those of a new database.
+//
+// ## Today's tables
+// The server library has a few more, for migrations, rules and idempotency keys.
+// - account: id, name, role, class_year, token_hash, token_issued_by.
+// - alumnus: id, name, class_year, allows_call, allows_email, allows_letter, phone, email, postal,
+//   merged_into.
+// - campaign: id, name, channels, is_open.
+// - cap: id, max_contacts, period_days.
+// - consent_choice: id, alumnus_id, channel, is_allowed, recorded_by, recorded_at.
+// - contact: id, alumnus_id, reservation_id, campaign_id, volunteer_id, channel, note, is_late,
+//   logged_at, struck_at, struck_by, strike_reason, outcome, wait_until, marked_address.
+// - quota: id, max_reservations.
+// - reservation: id, alumnus_id, campaign_id, volunteer_id, class_year, channel, status,
+//   created_at, expires_at, cancel_reason, granted_address.
+//
+// ## Today's checks
+// Each goes by the name that the log shows when it refuses a write. It's a step of that name,
+// unless the step that has today's code is given. Keys and ranges are with their columns.
+//
+// What may be reserved:
+// - `open_reservations_are_allowed`, which is about consent and the person's class
+// - `reservations_fit_the_cap` and `contacts_fit_the_cap`, in struck_contacts_do_not_count
+// - `grants_fit_the_quota`, in check_the_quota
+// - `closed_campaigns_hold_nobody`, in check_closed_campaigns
+// - `reservations_have_addresses`, in check_addresses
+// - `reservations_follow_outcomes`, in check_outcomes
+// - `one_holder_in_a_campaign`, in check_holders
+// - `volunteers_hold_classmates`, in check_volunteers_classes
+//
+// How reservations and campaigns end:
+// - `reservations_are_kept`, `an_ending_is_final` and `a_close_is_final`
+// - `a_use_is_a_contact`, in check_uses
+//
+// Contacts:
+// - `contacts_are_kept`, `contacts_are_final`, `an_outcome_is_final` and `a_mark_is_final`
+// - `a_contact_starts_unstruck`, `a_strike_is_whole_and_by_staff` and `a_strike_is_final`
+// - `only_try_later_waits`, in record_outcomes
+// - `only_bad_address_marks`, in record_marks
+//
+// Consent:
+// - `choices_are_kept`, `choices_are_final`, `the_latest_choice_stands` and `consent_is_on_record`
+//
+// Merges:
+// - `a_merge_keeps_each_no` and `a_merge_is_final`
+// - `merged_records_are_empty` and `merged_records_have_no_choices`
+// - `only_a_merge_moves_a_choice` and `only_a_merge_moves_a_contact`
+//
+// Accounts:
+// - `admin_has_no_stored_token`
+// - `only_volunteers_have_a_class`, in create_account
+// - `only_a_token_has_an_issuer`, in record_token_issuers
 import server/db
 import server/db_rules
 import server/idempotency_sql
 
 pub type Migrations {}
 
-// At startup the server runs any of these that it hasn't run before. To change a table, add a step
-// at the end, and never edit one that has run. For a rule that spans rows, such as a total, add a
-// step from server/db_rules.
+// At startup the server runs any of these that it hasn't run before. To change a table or a check,
+// add a step at the end, and never edit one that has run. Then update the lists above, and leave a
+// comment on any step that the new one overrides.
+//
+// For a rule that spans rows, such as a total, add a step from server/db_rules. But that makes all
+// writers take turns on each row that it reads, so a rule that reads the cap, the quota or a
+// campaign is a trigger instead.
 pub Migrations is db.Schema {
   steps = [
     // Another app has another id, so neither starts on the other's database. Only change it if you
@@ -64,6 +121,8 @@ pub Migrations is db.Schema {
         insert into cap values (1, 2, 30)
         """,
     ),
+
+    // `check_volunteers_classes` drops the two keys here that have `class_year` in them.
     db.step(
       "create_reservation",
       """
@@ -172,6 +231,9 @@ pub Migrations is db.Schema {
     // it's enough to check the writes that can take some. With db_rules, every reservation would
     // wait its turn for the cap's one row. These triggers take no lock, so writes that overlap have
     // to be serializable. They fail with the same code as db_rules, so the log names the rule.
+    //
+    // Only the three triggers are still in force. `struck_contacts_do_not_count` replaces both of
+    // the functions.
     db.step(
       "check_the_cap",
       """
@@ -461,7 +523,7 @@ pub Migrations is db.Schema {
         """,
     ),
 
-    // These replace the functions of `check_the_cap`.
+    // These replace the functions of `check_the_cap`, whose triggers now call them.
     db.step(
       "struck_contacts_do_not_count",
       """
@@ -539,6 +601,8 @@ pub Migrations is db.Schema {
       "index_contacts_by_campaign",
       "create index concurrently if not exists contact_by_campaign on contact (campaign_id, id)",
     ),
+
+    // This and `cancel_second_holders` only mend old rows, so that the checks after them hold.
     db.step(
       "cancel_reservations_with_no_address",
       """

@@ -2,6 +2,7 @@
 // Each refusal has a write beside it that's only just allowed.
 import sql
 import server/scenarios { move_clock }
+import server/test_db
 import ./consent { Channel }
 import ./rules { Outcome }
 import ./scenes {
@@ -415,5 +416,44 @@ test "the database only changes a volunteer's class once they hold nobody, and g
     expect broken_rule(["update account set class_year = 1990 where id = 2"]) is none
     expect broken_rule([moving, ending(id, "released")]) is none
     expect broken_rule([reserving(pat)]) == rule
+  })
+}
+
+const source: Str = embed "database.stet"
+
+// Returns a section of the comment that database.stet opens with, on one line.
+fn listed_under(heading: Str) -> Text {
+  opening = source.cut_text("\nimport ").0.replace("//", "").words().list().join(" ")
+  (opening.cut_text("## {heading}").1 else panic("it has lost a heading")).cut_text("## ").0
+}
+
+fn texts_of(query: Sql) -> List<Text> { test_db.rows(query).filter_map(row => row[0]) }
+
+test "database.stet opens with just the tables and checks that a new database has" {
+  with_server(() => {
+    tables = texts_of("""
+      select table_name || ': ' || string_agg(column_name, ', ' order by ordinal_position) || '.'
+      from information_schema.columns
+      where table_schema = 'public' and table_name !~ '^(st_|acted_once$)' group by table_name
+      """)
+
+    listed_tables = listed_under("Today's tables").split_text(" - ").list()
+    expect listed_tables[1..].map(line => Text(line.trim())).sorted() == tables.sorted()
+
+    // Those that Postgres named itself end in _check.
+    checks = texts_of("""
+      select (regexp_matches(prosrc, 'constraint = .([a-z_]+)', 'g'))[1] from pg_proc
+      where pronamespace = 'public'::regnamespace
+      union
+      select conname from pg_constraint
+      where connamespace = 'public'::regnamespace and contype = 'c' and conname !~ '_check$'
+      """)
+
+    var listed_checks = List<Text>()
+    for at, part in listed_under("Today's checks").split('`').list() {
+      if at % 2 == 1 { listed_checks.push(part) }
+    }
+
+    expect listed_checks.sorted() == checks.sorted()
   })
 }
