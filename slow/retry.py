@@ -42,6 +42,10 @@ with running() as server:
     server.add_volunteer(1990)
     psql(rows.alumni(170_000), "analyze alumnus")
 
+    # If a vacuum finds nothing open just before a load is checked, Postgres takes the index of open
+    # reservations for empty, and scans all of it for each new row. The load then never seems to end.
+    psql("alter table reservation set (autovacuum_enabled = false)")
+
     fund, first, retry = close_twice(server, 170_000)
     assert (retry[0], retry[1]["code"]) == (409, "already_done"), retry
     assert cancelled_by_close(server, fund) == first[1]["cancelled_reservations"]
