@@ -56,21 +56,21 @@ These are the ones that neither SPEC.md nor README.md gives.
   lost a race, until the record's consent is recorded again.
 
 ### Contacts, outcomes and strikes
-- A late contact has no deadline, and any reservation that ended unused will do, even after a no or a
-  change of the person's or the volunteer's class. It leaves that reservation's status as it was. Its
-  outcome has its full effect, and its wait runs from when it's logged.
-- A mark is on exactly one text, for one channel of one person. Another spelling of it is usable, and
-  so is the same text on someone else's record, until the two are merged.
+- Any reservation that ended unused will do for a late contact, however old, even after a no or a
+  change of the person's class. The contact leaves that reservation's status as it was. Its outcome
+  has its full effect, and its wait runs from when it's logged.
+- A mark is on exactly one text, so another spelling of it is usable. So is the same text on someone
+  else's record, until the two are merged.
 - Only a strike undoes a `reached`, a wait or a mark. A later contact doesn't, nor does saving the
   address again.
-- Staff may strike any contact, late or on time. It stays in the history as it was logged, and the
-  `outcome` filter still lists it. The reason is kept as it was sent, even if that's only spaces.
+- Staff may strike any contact, late or on time. The `outcome` filter still lists it. The reason is
+  kept as it was sent, even if that's only spaces.
 - A strike changes no reservation, so what the contact cancelled stays cancelled, and its own can't be
   logged again.
 
 ### Merges
-- If both records have an address of one kind, the one that loses is no longer shown, even if its mark
-  is later struck. Nor is the duplicate's name, which a search no longer finds.
+- If both records have an address of one kind, the one that loses is no longer shown. Nor is the
+  duplicate's name, which a search no longer finds.
 - If neither of two addresses is usable, the kept record's stays, and a marked one still fills a blank.
 - Where the records disagreed on consent, the history gets a no in the name of whoever merged.
 
