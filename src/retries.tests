@@ -3,8 +3,9 @@ import sql
 import tasks
 import server/scenarios { move_clock, wait }
 import ./scenes {
-  add_volunteer, admin, change_quota, documented_status, end_campaign, ids_in, issue_token,
-  new_alumnus, new_campaign, new_reservation, opt_out_on, reserve_for, set_consent, with_server,
+  add_volunteer, admin, change_cap, change_quota, documented_status, end_campaign, ids_in,
+  issue_token, move_volunteer, new_alumnus, new_campaign, new_reservation, opt_out_on, reserve_for,
+  set_consent, with_server,
 }
 
 with scenarios
@@ -27,6 +28,53 @@ test "a retry of a close gets the first reply, and another request can't use its
     retry = end_campaign(staff, fund)
     expect retry.status() == 200 and retry.body == first.body
     expect documented_status(end_campaign(staff, gala)) == "409 key_reused"
+  })
+}
+
+// Ann, who is account 2, holds Pat for Fund, and then Bob does for Gala. The scene is given Fund's
+// id, and those of their reservations.
+fn with_pat_held_twice(scene: fn(Int, Int, Int)) {
+  with_server(() => {
+    (ann, bob, pat) = (add_volunteer("Ann"), add_volunteer("Bob"), new_alumnus("Pat"))
+    (fund, gala) = (new_campaign("Fund"), new_campaign("Gala"))
+    anns = new_reservation(ann, pat, fund)
+    scene(fund, anns, new_reservation(bob, pat, gala))
+  })
+}
+
+// Returns the ids in a list of one page that have this reason, and this volunteer if one is given.
+fn cancelled_in(list: Str, reason: Str, volunteer: Int? = none) -> List<Int> {
+  page = admin().get(list)
+  expect not page.contains(`"next"`)
+
+  var kept = List<Int>()
+  for i, id in ids_in(page) {
+    is_theirs = volunteer is none or volunteer == page.int_at("items.{i}.volunteer_id")
+    if is_theirs and page.text_at("items.{i}.cancel_reason") == reason { kept.push(id) }
+  }
+
+  kept
+}
+
+test "README.md's steps find what a close cancelled" {
+  with_pat_held_twice((fund, anns, _) => {
+    expect end_campaign(admin(), fund).status() == 200
+    list = "/reservations?campaign_id={fund}&status=cancelled"
+    expect cancelled_in(list, "campaign_closed") == [anns]
+  })
+}
+
+test "README.md's steps find what a change of a volunteer's class cancelled" {
+  with_pat_held_twice((_, anns, _) => {
+    expect move_volunteer(2, 1991).status() == 200
+    expect cancelled_in("/reservations?status=cancelled", "other_class", volunteer: 2) == [anns]
+  })
+}
+
+test "README.md's steps find what a stricter cap cancelled" {
+  with_pat_held_twice((_, _, bobs) => {
+    change_cap(1, days: 30)
+    expect cancelled_in("/reservations?status=cancelled", "cap_reached") == [bobs]
   })
 }
 
