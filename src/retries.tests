@@ -4,8 +4,8 @@ import tasks
 import server/scenarios { move_clock, wait }
 import ./scenes {
   add_volunteer, admin, change_cap, change_quota, documented_status, end_campaign, ids_in,
-  issue_token, move_volunteer, new_alumnus, new_campaign, new_reservation, opt_out_on, reserve_for,
-  set_consent, with_server,
+  issue_token, move_volunteer, new_alumnus, new_campaign, new_reservation, opt_out_on, part_of,
+  readme, reserve_for, set_consent, with_server,
 }
 
 with scenarios
@@ -76,6 +76,24 @@ test "README.md's steps find what a stricter cap cancelled" {
     change_cap(1, days: 30)
     expect cancelled_in("/reservations?status=cancelled", "cap_reached") == [bobs]
   })
+}
+
+test "README.md has a table of those steps, within its point about a reply that's too large" {
+  rows = [
+    "| After | List | Keep those with |",
+    "|-|-|-|",
+    "| A close | `GET /reservations?campaign_id=ID&status=cancelled` "
+      + "| `cancel_reason` `campaign_closed` |",
+    "| A change of a volunteer's class | `GET /reservations?status=cancelled` "
+      + "| `cancel_reason` `other_class`, and that `volunteer_id` |",
+    "| A stricter cap | `GET /reservations?status=cancelled` | `cancel_reason` `cap_reached` |",
+  ]
+
+  retries = part_of(readme, from: "\n### Retries\n", to: "\n#")
+  point = part_of(retries, from: "\n- **The first reply was over 1 MiB**", to: "\n- ")
+  paragraphs = point.split_text("\n\n").list()
+  expect paragraphs[1] == rows.map(row => "  {row}").join("\n")
+  expect paragraphs[2].starts_with("  For a close, those are exactly the ids in the first reply")
 }
 
 test "a volunteer who is revoked just as they're granted a reservation is told that it was saved" {

@@ -10,7 +10,7 @@ import ./database
 import ./main
 import ./rules { Outcome }
 
-const readme: Str = embed "../README.md"
+pub const readme: Str = embed "../README.md"
 
 const admin_token: Str = "the admin's token for tests"
 
@@ -183,13 +183,14 @@ pub fn status_of(reservation: Int) -> Text {
 pub fn documented_status(reply: Reply) -> Text {
   if reply.status() != 409 { return "{reply.status()}" }
   code = reply.text_at("code")
-  expect refusals_in_readme().contains("`{code}`")
+  expect part_of(readme, from: "- A refusal is a 409", to: "\n- ").contains("`{code}`")
   "409 {code}"
 }
 
-fn refusals_in_readme() -> Str {
-  (_, rest) = readme.cut_text("- A refusal is a 409")
-  (rest else panic("README.md has lost its list of refusals")).cut_text("\n- ").0
+// Returns the text between the first `from` and the next `to`.
+pub fn part_of(page: Str, from: Str, to: Str) -> Text {
+  rest = page.cut_text(from).1 else panic("the page has lost the words {from}")
+  rest.cut_text(to).0
 }
 
 // Returns the ids on a page of a list.
