@@ -277,11 +277,11 @@ two ways to get it:
   150,000 `cancelled_reservations` with six-digit ids, or 130,000 with seven. To find what was
   cancelled, go through every page of the list below, and keep the reservations that fit.
 
-| After | List | Keep those with | |-|-|-| | A close | `GET
-/reservations?campaign_id=ID&status=cancelled` | `cancel_reason` `campaign_closed` | | A change of a
-volunteer's class | `GET /reservations?status=cancelled` | `cancel_reason` `other_class`, and that
-`volunteer_id` | | A stricter cap | `GET /reservations?status=cancelled` | `cancel_reason`
-`cap_reached` |
+  | After | List | Keep those with |
+  |-|-|-|
+  | A close | `GET /reservations?campaign_id=ID&status=cancelled` | `cancel_reason` `campaign_closed` |
+  | A change of a volunteer's class | `GET /reservations?status=cancelled` | `cancel_reason` `other_class`, and that `volunteer_id` |
+  | A stricter cap | `GET /reservations?status=cancelled` | `cancel_reason` `cap_reached` |
 
   For a close, those are exactly the ids in the first reply. For the others, they include any that
   another change cancelled for the same reason, since a reservation doesn't show when it was cancelled.
